@@ -1,0 +1,97 @@
+// Reads email messages from the bytes of a file.
+import zone
+import extra/mbox
+import extra/mime
+
+const address_brackets = ascii_set("<> \t")
+
+pub data Message {
+  id: Text? = none,
+  // The ids of the messages that this one descends from, with its parent last.
+  references: List<Text> = [],
+  sender: Text = "",
+  date: Moment? = none,
+  subject: Text = "",
+  text: Text = "",
+  // What the reader should know is missing from `text`, such as attachments.
+  notes: List<Text> = [],
+}
+
+pub data NotMail {}
+
+// Returns the messages of an mbox file, or the one message of any other file.
+pub fn parse_file(file: [u8]) -> List<Message> {
+  contents = (file.strip_prefix("\u{feff}") else file).trim_start()
+  if contents.is_empty() { return [] }
+
+  if contents.starts_with("From ") {
+    stored = mbox.parse(contents) catch _ { fail NotMail {} }
+    return stored.map(message => parse_message(message.bytes, message.received_at))
+  }
+
+  headers = mime.Headers.parse(contents)
+  if ["from", "date", "message-id"].all(name => headers.get(name) is none) { fail NotMail {} }
+  [parse_message(contents, none)]
+}
+
+fn parse_message(bytes: [u8], received_at: Moment?) -> Message {
+  (root, problems) = mime.parse(bytes, mime.Limits {})
+  headers = root.headers
+
+  var notes = root.attachments().map(part => attachment_note(part.headers))
+  for problem in problems { notes.push("Damaged, so text may be missing: {problem}") }
+
+  Message {
+    id: ids(headers, "message-id").first(),
+    references: references(headers),
+    sender: sender(headers),
+    date: date(headers) else received_at,
+    subject: headers.get_text("subject") else "",
+    text: root.body_parts("text/plain").map(part => part.text_lossy()).join("\n"),
+    notes,
+  }
+}
+
+fn attachment_note(headers: mime.Headers) -> Text {
+  "Attachment: {headers.file_name() else headers.content_type()}"
+}
+
+// Messages that were written by hand often have no angle brackets around their ids.
+fn ids(headers: mime.Headers, field: Str) -> List<Text> {
+  value = headers.get(field) else return []
+  if value.has('<') {
+    mime.parse_message_ids(value)
+  } else {
+    value.words().map(id => id.utf8_lossy())
+  }
+}
+
+fn references(headers: mime.Headers) -> List<Text> {
+  ancestors = ids(headers, "references")
+  replied_to = ids(headers, "in-reply-to")
+  parent = replied_to.first() else return ancestors
+
+  // Some old programs put an address or a phrase in In-Reply-To, beside the id or in its place.
+  is_confirmed = ancestors.last() is some(last) and replied_to.has(last)
+  if is_confirmed { ancestors } else { ancestors + [parent] }
+}
+
+fn sender(headers: mime.Headers) -> Text {
+  value = headers.get("from") else return "(unknown sender)"
+  if mime.parse_mailboxes_lossy(value).first() is some(mailbox) {
+    if not mailbox.name.is_blank() { return mailbox.name }
+  }
+
+  // List archives put the name in a comment, as in "ann at example.com (Ann Lee)".
+  written = mime.decode_header_text(value)
+  if written.cut('(').1?.strip_suffix(")") is some(name) and not name.is_blank() { return name }
+  written.trim_chars(address_brackets)
+}
+
+// A date that has no time zone is taken to be in UTC.
+fn date(headers: mime.Headers) -> Moment? {
+  text = try headers.get_text("date")
+  parsed = try (zone.parse_email_date(text) else zone.parse_iso8601(text))
+  local = parsed.local_time()
+  parsed.moment() else local.date.at(local.time)
+}

@@ -1,0 +1,93 @@
+import time
+
+fn only_message(file: Str) -> Message {
+  [message] = parse_file(file) else panic("expected one message")
+  message
+}
+
+test "a file of one message gives its sender, date, references and text" {
+  file = """
+    From: Ann Lee <ann@example.com>
+    Date: Mon, 4 Jan 2027 10:00:00 +0100
+    Subject: Re: Plans
+    Message-ID: <c@x>
+    In-Reply-To: <b@x>
+    References: <a@x> <b@x>
+
+    Hello.
+    """
+  expect only_message(file) == Message {
+    id: "c@x",
+    references: ["a@x", "b@x"],
+    sender: "Ann Lee",
+    date: time.parse("2027-01-04T09:00:00Z"),
+    subject: "Re: Plans",
+    text: "Hello.",
+  }
+}
+
+test "an mbox file gives each message, and its separator stands in for a missing date" {
+  file = """
+    From ann@example.com Mon Jan  4 10:00:00 2027
+    From: ann@example.com
+
+    >From here on, all is well.
+
+    From bob at example.com  Mon Jan  4 11:00:00 2027
+    From: bob at example.com (Bob Roy)
+
+    From what I hear, it is.
+    """
+  messages = parse_file(file)
+  expect messages.map(message => message.sender) == ["ann@example.com", "Bob Roy"]
+  expect messages.map(message => message.text.trim())
+    == ["From here on, all is well.", "From what I hear, it is."]
+  expect messages[1].date == time.parse("2027-01-04T11:00:00Z")
+}
+
+test "a message may be written by hand" {
+  message =
+    only_message("From: Ann Lee\nDate: 2027-01-04 10:00\nMessage-ID: 2\nIn-Reply-To: 1\n\nHi")
+  expect message.sender == "Ann Lee" and message.id == "2" and message.references == ["1"]
+  expect message.date == time.parse("2027-01-04T10:00:00Z")
+}
+
+test "In-Reply-To names the parent when References stops short" {
+  expect only_message("From: a\nReferences: <1>\nIn-Reply-To: <2>\n\n").references == ["1", "2"]
+  expect only_message("From: a\nReferences: <1>\nIn-Reply-To: <ann@x> <1>\n\n").references == ["1"]
+}
+
+test "encoded text is decoded, and attachments are named" {
+  message = only_message("""
+    From: =?utf-8?q?Zo=C3=AB?= <zoe@example.com>
+    Content-Type: multipart/mixed; boundary=b
+
+    --b
+    Content-Type: text/plain; charset=iso-8859-1
+    Content-Transfer-Encoding: quoted-printable
+
+    Caf=E9 at no=
+    on?
+    --b
+    Content-Type: application/pdf; name=menu.pdf
+
+    %PDF
+    --b--
+    """)
+  expect message.sender == "Zoë" and message.text == "Café at noon?"
+  expect message.notes == ["Attachment: menu.pdf"]
+}
+
+test "a damaged message says so" {
+  message = only_message("From: a\nContent-Type: multipart/mixed; boundary=b\n\n--b\n\nCut sh")
+  expect message.text == "Cut sh" and message.notes[0].starts_with("Damaged")
+}
+
+test "other files are refused" {
+  expect parse_file("milk\neggs\n") fails NotMail {}
+  expect parse_file("\n").is_empty()
+}
+
+test "any bytes after a header make one message" (rest: List<u8>) {
+  expect parse_file(concat(["From: a\n", rest])).size == 1
+}
