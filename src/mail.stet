@@ -47,9 +47,16 @@ fn parse_message(bytes: [u8], received_at: Moment?) -> Message {
     sender: sender(headers),
     date: date(headers) else received_at,
     subject: headers.get_text("subject") else "",
-    text: root.body_parts("text/plain").map(part => part.text_lossy()).join("\n"),
+    text: text(root),
     notes,
   }
+}
+
+// How a message was stored changes its line endings and the blank lines after it. Without those,
+// two copies of it are equal.
+fn text(root: mime.Part) -> Text {
+  parts = root.body_parts("text/plain").map(part => part.text_lossy())
+  parts.join("\n").replace("\r\n", "\n").trim_end()
 }
 
 fn attachment_note(headers: mime.Headers) -> Text {
@@ -90,8 +97,8 @@ fn sender(headers: mime.Headers) -> Text {
 
 // A date that has no time zone is taken to be in UTC.
 fn date(headers: mime.Headers) -> Moment? {
-  text = try headers.get_text("date")
-  parsed = try (zone.parse_email_date(text) else zone.parse_iso8601(text))
+  written = try headers.get_text("date")
+  parsed = try (zone.parse_email_date(written) else zone.parse_iso8601(written))
   local = parsed.local_time()
   parsed.moment() else local.date.at(local.time)
 }

@@ -78,6 +78,10 @@ test "encoded text is decoded, and attachments are named" {
   expect message.notes == ["Attachment: menu.pdf"]
 }
 
+test "a message reads the same however it was stored" {
+  expect only_message("From: a\r\n\r\nOne\r\nTwo\r\n\r\n") == only_message("From: a\n\nOne\nTwo\n")
+}
+
 test "a damaged message says so" {
   message = only_message("From: a\nContent-Type: multipart/mixed; boundary=b\n\n--b\n\nCut sh")
   expect message.text == "Cut sh" and message.notes[0].starts_with("Damaged")

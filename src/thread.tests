@@ -1,0 +1,87 @@
+fn message(id: Str, references: Str, minute: Int?) -> Message {
+  Message {
+    id,
+    references: references.words().map(word => Text(word)),
+    date: minute.map(known => Moment.epoch() + 1m * known),
+    text: id,
+  }
+}
+
+// Lists the messages as they're read, with "b<a" for a reply to a, and "?" after an orphan.
+fn shape(messages: [Message]) -> Text {
+  thread = Thread.new(messages)
+  thread.reading_order
+    .map(index => {
+      post = thread.posts[index]
+      parent = if post.parent is some(above) { "<{thread.posts[above].message.text}" } else { "" }
+      "{post.message.text}{parent}{if post.is_orphan { "?" } else { "" }}"
+    })
+    .join(" ")
+}
+
+test "each message is followed by its replies, oldest first" {
+  expect shape([
+    message("d", "a b", 4),
+    message("c", "a", 3),
+    message("b", "a", 2),
+    message("a", "", 1),
+  ]) == "a b<a d<b c<a"
+}
+
+test "a message whose parent is missing goes under its nearest ancestor, or at the top" {
+  expect shape([message("a", "", 1), message("c", "a b", 3), message("y", "x", 2)]) == "a c<a? y?"
+}
+
+test "a wrong clock doesn't put a reply before its parent" {
+  expect shape([message("a", "", 9_000_000), message("b", "a", 2), message("c", "a", 1)])
+    == "a c<a b<a"
+}
+
+test "a message with no date, or the same one, keeps its place" {
+  expect shape([
+    message("a", "", 5),
+    message("b", "", none),
+    message("c", "", 5),
+    message("d", "", 1),
+  ]) == "d a b c"
+}
+
+test "references that go round in a circle lose no message" {
+  expect shape([message("a", "b", 1), message("b", "a", 2), message("c", "c", 3)]) == "b? a<b c?"
+}
+
+test "a copy appears once, but different messages with one id all appear" {
+  original = message("a", "", 1)
+  expect shape([original, Message { ..original, text: "other" }, original]) == "a other"
+}
+
+test "no messages make an empty thread" { expect shape([]) == "" }
+
+test "a chain of replies can be long" {
+  messages = List.filled_by(20_000, n => message("{n}", "{n - 1}", -n))
+  expect Thread.new(messages).reading_order == List.filled_by(20_000, n => Size(n))
+}
+
+type Name = Int where 0 <= it < 6
+
+fn walk(posts: [Post], parent: Size?) -> List<Size> {
+  var order = List<Size>()
+  for index, post in posts {
+    if post.parent == parent { order += [index] + walk(posts, index) }
+  }
+
+  order
+}
+
+test "any references make a tree of all the messages" (drawn: List<(Name, List<Name>, Name?)>) {
+  var messages = List<Message>()
+  for number, (id, references, minute) in drawn {
+    made = message("{id}", references.map(name => "{name}").join(" "), minute)
+    messages.push(Message { ..made, text: "{number}" })
+  }
+
+  thread = Thread.new(messages)
+  expect thread.reading_order == walk(thread.posts, none)
+  expect thread.reading_order.map(index => thread.posts[index].message.text).sorted()
+    == messages.map(each => each.text).sorted()
+}
