@@ -36,6 +36,16 @@ pub fn Thread.new(messages: [Message]) -> Thread {
   Thread { reading_order: reading_order(posts), posts }
 }
 
+// Returns the direct replies to each post, oldest first.
+pub fn Thread.replies(self) -> List<List<Size>> {
+  var replies = List.filled(@posts.size, List<Size>())
+  for index, post in @posts {
+    if post.parent is some(parent) { replies[parent].push(index) }
+  }
+
+  replies
+}
+
 // Overlapping archives hold some messages twice. Those that only share an id are all kept.
 fn without_copies(messages: [Message]) -> List<Message> {
   claim every message in messages { result.count_of(message) == 1 }

@@ -1,0 +1,29 @@
+import ./mail { Message }
+import ./samples { opening, reply }
+
+fn tree(messages: [Message], columns: Size) -> List<Text> {
+  rows(Thread.new(messages), columns).map(row => "{row.lead}{row.name}")
+}
+
+test "the outline forks only where a message has several replies" {
+  messages = [
+    opening("Ann", ""),
+    reply("Bob", "Ann", ""),
+    reply("Cy", "Ann", ""),
+    reply("Di", "Bob", ""),
+    reply("Ed", "Di", ""),
+    reply("Flo", "Di", ""),
+    reply("Gus", "lost", ""),
+  ]
+  expect tree(messages, 80)
+    == ["◆ Ann", "├─• Bob", "│ • Di", "│ ├─• Ed", "│ └─• Flo", "└─• Cy", "? Gus"]
+}
+
+test "forks that don't fit are counted" {
+  var messages: List<Message> = [opening("0", "")]
+  for level in 0..4 {
+    messages += [reply("leaf {level}", "{level}", ""), reply("{level + 1}", "{level}", "")]
+  }
+
+  expect tree(messages, 16).last() == "+2   └─• 4"
+}
