@@ -1,0 +1,164 @@
+// Splits a message's text into words, lines, paragraphs and sentences, and finds its quote marks.
+import ./conventions
+
+// The items from `start` up to `end`, which isn't included.
+pub data Span { start: Size, end: Size } where start <= end
+
+pub fn Span.size(self) -> Size { @end - @start }
+
+// A line that isn't blank.
+pub data Line {
+  // The offset of what follows the quote marks, including any indentation.
+  start: Size,
+  words: Span,
+}
+
+pub type Role =
+  | remark  // anything that the sender has to say, or quotes
+  | aside   // a signature, a "[snip]", or a line that introduces a quotation
+
+// Lines that are quoted to the same depth, with no blank line between them.
+pub data Paragraph {
+  // The number of > marks before each line.
+  depth: Size,
+  role: Role,
+  lines: Span,
+  words: Span,
+  follows_blank: Bool,
+}
+
+pub type Body {
+  pub readonly text: Text,
+  // Each word's bytes in `text`. Quote marks aren't words.
+  pub readonly words: List<Span> = [],
+  pub readonly lines: List<Line> = [],
+  pub readonly paragraphs: List<Paragraph> = [],
+  // Each sentence's words. Every word is in one sentence, and no sentence leaves its paragraph.
+  pub readonly sentences: List<Span> = [],
+}
+
+pub fn Body.new(text: Str) -> Body {
+  var body = Body { text }
+  var offset = 0, follows_blank = false, is_in_signature = false, was_snip = false
+  for line in text.split('\n') {
+    (depth, content) = conventions.split_quote_marks(line)
+    start = offset + line.size - content.size
+    offset += line.size + 1
+
+    first_word = body.words.size
+    add_words(edit body.words, content, start)
+    if body.words.size == first_word {
+      follows_blank = true
+      continue
+    }
+
+    is_snip = conventions.is_snip(content)
+    is_in_signature = depth == 0 and (is_in_signature or conventions.starts_signature(content))
+    role: Role = if is_snip or is_in_signature { :aside } else { :remark }
+    words = Span { start: first_word, end: body.words.size }
+    body.add_line(
+      Line { start, words },
+      depth,
+      role,
+      follows_blank,
+      stands_alone: is_snip or was_snip,
+    )
+    (follows_blank, was_snip) = (false, is_snip)
+  }
+
+  for paragraph in body.paragraphs { body.sentences += body.split_sentences(paragraph) }
+  body
+}
+
+// Chinese and Japanese can be wrapped between any two characters, so each counts as a word.
+fn add_words(edit words: List<Span>, line: Str, offset: Size) {
+  var start = offset, at = offset
+  for char in line.chars {
+    end = at + char.utf8_size()
+    if char.is_space() or conventions.is_unspaced(char) {
+      if start < at { words.push(Span { start, end: at }) }
+      if not char.is_space() { words.push(Span { start: at, end }) }
+      start = end
+    }
+
+    at = end
+  }
+
+  if start < at { words.push(Span { start, end: at }) }
+}
+
+fn Body.add_line(
+  edit self,
+  line: Line,
+  depth: Size,
+  role: Role,
+  follows_blank: Bool,
+  stands_alone: Bool,
+) {
+  if depth > 0 { @separate_attribution() }
+  @lines.push(line)
+
+  if edit @paragraphs.last() is some(last) {
+    if last.depth == depth and last.role == role and not follows_blank and not stands_alone {
+      last.lines.end = @lines.size
+      last.words.end = line.words.end
+      return
+    }
+  }
+
+  lines = Span { start: @lines.size - 1, end: @lines.size }
+  @paragraphs.push(Paragraph { depth, role, lines, words: line.words, follows_blank })
+}
+
+// If the last paragraph ends with "On Monday, Ann wrote:", makes that an aside of its own.
+fn Body.separate_attribution(edit self) {
+  last = copy (@paragraphs.last() else return)
+  if last.depth > 0 or last.role is :aside { return }
+
+  ending = @lines[last.lines.start..last.lines.end].last_items(2)
+  count = conventions.attribution_lines(ending.map(line => @text_of(line.words)))
+  if count == 0 { return }
+
+  line = last.lines.end - count
+  word = @lines[line].words.start
+  _ = @paragraphs.pop()
+  if line > last.lines.start {
+    @paragraphs.push(Paragraph {
+      ..last,
+      lines: Span { start: last.lines.start, end: line },
+      words: Span { start: last.words.start, end: word },
+    })
+  }
+
+  @paragraphs.push(Paragraph {
+    depth: 0,
+    role: :aside,
+    lines: Span { start: line, end: last.lines.end },
+    words: Span { start: word, end: last.words.end },
+    follows_blank: last.follows_blank and line == last.lines.start,
+  })
+}
+
+fn Body.split_sentences(self, paragraph: Paragraph) -> List<Span> {
+  var sentences = List<Span>(), start = paragraph.words.start
+  for line in @lines[paragraph.lines.start..paragraph.lines.end] {
+    for at in max(line.words.start, start + 1)..line.words.end {
+      starts_item = at == line.words.start and conventions.is_bullet(@word(at))
+      follows_bullet = at == start + 1 and conventions.is_bullet(@word(start))
+      if starts_item or (conventions.ends_sentence(@word(at - 1)) and not follows_bullet) {
+        sentences.push(Span { start, end: at })
+        start = at
+      }
+    }
+  }
+
+  sentences.push(Span { start, end: paragraph.words.end })
+  sentences
+}
+
+pub fn Body.word(self, index: Size) -> Str { @text[@words[index].start..@words[index].end] }
+
+// Returns the text from the first of these words to the last, with all that's between them.
+pub fn Body.text_of(self, words: Span) -> Str {
+  @text[@words[words.start].start..@words[words.end - 1].end]
+}

@@ -1,0 +1,86 @@
+fn spaced(body: Body, words: Span) -> Text {
+  List.filled_by(words.size(), offset => body.word(words.start + offset)).join(" ")
+}
+
+fn paragraphs(text: Str) -> List<Text> {
+  body = Body.new(text)
+  body.paragraphs.map(each => "{each.depth} {each.role.name}: {spaced(body, each.words)}")
+}
+
+fn sentences(text: Str) -> List<Text> {
+  body = Body.new(text)
+  body.sentences.map(words => spaced(body, words))
+}
+
+test "a paragraph ends at a blank line or a change of depth" {
+  expect paragraphs("> > a\n>> b\n> c\n>\n > d\ne\nf\n\n    > g")
+    == ["2 remark: a b", "1 remark: c", "1 remark: d", "0 remark: e f", "0 remark: > g"]
+}
+
+test "attributions, snips and signatures are asides" {
+  expect paragraphs(
+    "Hi.\nOn 4 Jan, Ann <\nann@x> wrote:\n\n> a\n> [...]\n> b\nYes.\n-- \nBob\n\nCTO"
+  )
+    == [
+      "0 remark: Hi.",
+      "0 aside: On 4 Jan, Ann < ann@x> wrote:",
+      "1 remark: a",
+      "1 aside: [...]",
+      "1 remark: b",
+      "0 remark: Yes.",
+      "0 aside: -- Bob",
+      "0 aside: CTO",
+    ]
+}
+
+test "an answer that leads into a quotation is still a remark" {
+  expect paragraphs("That is not what Ann wrote:\n> a")[0].starts_with("0 remark")
+}
+
+test "sentences end at their punctuation, and at each item of a list" {
+  expect sentences("Ask Dr. J. Lee (e.g. today).\nWhy? \"Because!\" Then:\n1. eat\n2. sleep\n- run")
+    == [
+      "Ask Dr. J. Lee (e.g. today).",
+      "Why?",
+      "\"Because!\"",
+      "Then:",
+      "1. eat",
+      "2. sleep",
+      "- run",
+    ]
+}
+
+test "each Chinese character is a word, and any space separates words" {
+  expect sentences("好吗？好。a\u{a0}b") == ["好 吗 ？", "好 。", "a b"]
+}
+
+table Piece   | text: Str {
+  word        | "word "
+  stop        | "end. "
+  mark        | "> "
+  line        | "\n"
+  bullet      | "- "
+  signature   | "\n-- \n"
+  snip        | "\n[...]\n"
+  attribution | "Ann wrote:\n"
+}
+
+fn is_covered(spans: [Span], count: Size) -> Bool {
+  spans.all(span => span.size() > 0)
+    and [0] + spans.map(span => Int(span.end)) == spans.map(span => Int(span.start)) + [Int(count)]
+}
+
+test "every word is in one line, one paragraph and one sentence" (pieces: List<Piece>, end: Text) {
+  body = Body.new(pieces.map(piece => piece.text).join("") + end)
+  expect is_covered(body.lines.map(line => line.words), body.words.size)
+  expect is_covered(body.paragraphs.map(each => each.words), body.words.size)
+  expect is_covered(body.paragraphs.map(each => each.lines), body.lines.size)
+  expect is_covered(body.sentences, body.words.size)
+}
+
+fn ink(text: Str) -> List<Char> { text.char_list().filter(c => not c.is_space() and c != '>') }
+
+test "nothing but spaces and quote marks is left out of the words" (text: Text) {
+  body = Body.new(text)
+  expect ink(spaced(body, Span { start: 0, end: body.words.size })) == ink(text)
+}

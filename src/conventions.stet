@@ -1,0 +1,76 @@
+// The habits of mail programs and of prose: quote marks, signatures, lists and ends of sentences.
+
+// A > that's indented further than this is part of some code.
+const max_mark_indent = 3
+
+const blanks = ascii_set(" ")
+const digits = ascii_set("0123456789")
+const closers = ascii_set(`"')]*_`)
+const openers = ascii_set(`"'([`)
+const snip_brackets = ascii_set("[]()<> \t")
+
+const abbreviations = ["e.g.", "i.e.", "cf.", "vs.", "Mr.", "Mrs.", "Ms.", "Dr.", "Prof.", "St."]
+
+const attribution_verbs = [
+  "wrote:", "writes:", "said:", "a écrit :", "schrieb", "escribió:", "scritto:",
+]
+
+// Returns how deeply a line is quoted, and the rest of it.
+pub fn split_quote_marks(line: Str) -> (Size, Str) {
+  var depth = 0, start = 0
+  loop {
+    mark = line.bytes.skip(start, blanks)
+    if mark - start > max_mark_indent or line.get(mark) != '>' { return (depth, line[start..]) }
+    depth += 1
+    start = if line.get(mark + 1) == ' ' { mark + 2 } else { mark + 1 }
+  }
+}
+
+// Whether a line only says that something was left out.
+pub fn is_snip(line: Str) -> Bool {
+  inside = line.trim_chars(snip_brackets)
+  inside == "..." or inside == "…" or inside.equals_no_case_ascii("snip")
+}
+
+// A row of underscores starts a mailing list's footer.
+pub fn starts_signature(line: Str) -> Bool {
+  line.trim_end() == "--" or line.starts_with("____________________")
+}
+
+// Returns how many of the last lines before a quotation only say whose it is.
+pub fn attribution_lines(lines: [Str]) -> Size {
+  last = lines.last() else return 0
+  if not last.ends_with(":") { return 0 }
+
+  // A long attribution is often wrapped.
+  if lines is [.., before, _] and before.starts_with("On ") and has_date_or_address(before) {
+    if not last.starts_with("On ") and last.ends_with("wrote:") { return 2 }
+  }
+
+  has_verb = attribution_verbs.any(verb => last.contains(verb))
+  if has_verb and (has_date_or_address(last) or last.words().count() <= 4) { 1 } else { 0 }
+}
+
+fn has_date_or_address(line: Str) -> Bool { line.has('@') or line.find_in(digits) is not none }
+
+// Whether a word that begins a line begins an item of a list.
+pub fn is_bullet(word: Str) -> Bool {
+  if word is "-" | "*" | "+" | "•" { return true }
+  number_size = word.bytes.skip(0, digits)
+  1 <= number_size <= 2 and word[number_size..] is "." | ")"
+}
+
+pub fn ends_sentence(word: Str) -> Bool {
+  bare = word.trim_chars(closers).trim_suffix("”").trim_suffix("’")
+  if not bare.ends_with(".") {
+    return bare.ends_with("?") or bare.ends_with("!") or bare is "。" | "？" | "！"
+  }
+
+  is_initial = bare.size == 2 and bare[0] is 'A'..='Z'
+  not is_initial and not abbreviations.has(bare.trim_chars(openers))
+}
+
+// Whether a character is from Chinese or Japanese, which have no spaces between words.
+pub fn is_unspaced(char: Char) -> Bool {
+  char is '\u{3001}'..='\u{9fff}' | '\u{ff01}'..='\u{ff60}' | '\u{20000}'..='\u{3ffff}'
+}
