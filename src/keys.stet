@@ -1,19 +1,28 @@
 // What each key does.
 import extra/tui { Key }
+import ./page { Zoom }
 import ./reader { Reader }
 
-pub table Command | keys: Str    | description: Str {
-  down            | "j ↓"        | "Down a line"
-  up              | "k ↑"        | "Up a line"
-  page_down       | "Space PgDn" | "Down a screen"
-  page_up         | "b PgUp"     | "Up a screen"
-  start           | "g Home"     | "To the start"
-  end             | "G End"      | "To the end"
-  help            | "?"          | "These keys"
-  quit            | "q"          | "Quit"
+pub table Command  | keys: Str    | description: Str {
+  zoom_in          | "+"          | "Zoom in, toward the full text"
+  zoom_out         | "-"          | "Zoom out, toward the outline"
+  next_message     | "n"          | "Next message"
+  previous_message | "p"          | "Previous message"
+  down             | "j ↓"        | "Down a line"
+  up               | "k ↑"        | "Up a line"
+  page_down        | "Space PgDn" | "Down a screen"
+  page_up          | "b PgUp"     | "Up a screen"
+  start            | "g Home"     | "To the start"
+  end              | "G End"      | "To the end"
+  help             | "?"          | "These keys"
+  quit             | "q"          | "Quit"
 }
 
 pub table command_for(key: Key) -> Command? {
+  :char('+') or :char('=') => :zoom_in
+  :char('-')               => :zoom_out
+  :char('n')               => :next_message
+  :char('p')               => :previous_message
   :char('j') or :down      => :down
   :char('k') or :up        => :up
   :char(' ') or :page_down => :page_down
@@ -31,6 +40,10 @@ pub fn App.run(edit self, command: Command) {
   // A line of the last screen stays in sight, to read on from.
   screenful = max(@reader.height - 1, 1)
   match command {
+    :zoom_in => if Zoom.all.get(Int(@reader.zoom) + 1) is some(zoom) { @reader.set_zoom(zoom) }
+    :zoom_out => if Zoom.all.get(Int(@reader.zoom) - 1) is some(zoom) { @reader.set_zoom(zoom) }
+    :next_message => @reader.next_message(:forward)
+    :previous_message => @reader.next_message(:backward)
     :down => @reader.move_by(1)
     :up => @reader.move_by(-1)
     :page_down => @reader.scroll_by(screenful)

@@ -6,10 +6,10 @@ import io
 import screen_io { ScreenIo }
 import terminal
 import extra/term_ui as ui
+import ./discussion { Discussion }
 import ./keys { App }
 import ./mail { Message }
 import ./reader { Reader }
-import ./thread { Thread }
 import ./view
 
 // Shows an email thread as one document. Each FILE is an mbox file, one message, or a folder of
@@ -78,7 +78,7 @@ fn main() -> u8 {
     return io.report(1, "longread: there are no messages to read")
   }
 
-  var app = App { reader: Reader.new(Thread.new(messages)) }
+  var app = App { reader: Reader.new(Discussion.new(messages)) }
   ending = run_on_screen(edit app) catch e {
     return io.report(1, "longread: can't use the terminal: {e}")
   }

@@ -34,7 +34,7 @@ test "files, folders and Maildirs are read together, and q puts the terminal bac
   Env.arguments = ["ann.eml", "mail", "maildir"]
   Stdin.after(1s, "q")
   expect main() == 0 and Terminal.mode is :normal
-  expect ["Ann", "Bob", "Cy", "Di", "4 messages"].all(text => Stdout.out.contains(text))
+  expect ["Ann", "Bob", "Cy", "Di", "1/4"].all(text => Stdout.out.contains(text))
 }
 
 test "input that can't be shown is refused" {

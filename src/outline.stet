@@ -1,8 +1,10 @@
 // Draws the thread as a tree, with one row for each message.
 //
 // An only reply goes straight below its parent, so a long exchange doesn't drift to the right.
+import ./discussion { Discussion }
 import ./page { Row }
-import ./thread { Post, Thread }
+import ./thread { Post }
+import ./typeset
 
 // The tree may take a quarter of the screen, at two columns for each fork.
 const columns_per_fork = 8
@@ -43,17 +45,20 @@ fn bullet(post: Post) -> Str {
   if post.is_orphan { "? " } else if post.parent is none { "◆ " } else { "• " }
 }
 
-pub fn rows(whole: Thread, columns: Size) -> List<Row> {
-  replies = whole.replies()
-  var rails = List.filled(whole.posts.size, Rails {}), entries = List<Row>()
-  for index in whole.reading_order {
-    post = whole.posts[index]
+pub fn rows(whole: Discussion, columns: Size) -> List<Row> {
+  posts = whole.thread.posts
+  var rails = List.filled(posts.size, Rails {}), entries = List<Row>()
+  for index in whole.thread.reading_order {
+    post = posts[index]
     var starts_branch = false
     if post.parent is some(parent) {
       rails[index] = rails[parent]
-      starts_branch = replies[parent].size > 1
+      starts_branch = whole.replies[parent].size > 1
       if starts_branch {
-        rails[index].add_fork(replies[parent].last() != index, max(columns / columns_per_fork, 1))
+        rails[index].add_fork(
+          whole.replies[parent].last() != index,
+          max(columns / columns_per_fork, 1),
+        )
       }
     }
 
@@ -62,7 +67,8 @@ pub fn rows(whole: Thread, columns: Size) -> List<Row> {
       post: index,
       lead: "{rails[index].draw(starts_branch)}{bullet(post)}",
       name: post.message.sender,
-      text: post.message.subject,
+      text: whole.gist(index).map(words => typeset.preview(whole.bodies[index], words, columns))
+        else "",
       trailer: page.date_label(post.message.date),
     })
   }

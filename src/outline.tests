@@ -2,7 +2,7 @@ import ./mail { Message }
 import ./samples { opening, reply }
 
 fn tree(messages: [Message], columns: Size) -> List<Text> {
-  rows(Thread.new(messages), columns).map(row => "{row.lead}{row.name}")
+  rows(Discussion.new(messages), columns).map(row => "{row.lead}{row.name}")
 }
 
 test "the outline forks only where a message has several replies" {
@@ -26,4 +26,9 @@ test "forks that don't fit are counted" {
   }
 
   expect tree(messages, 16).last() == "+2   └─• 4"
+}
+
+test "a row shows what the sender said, and not a greeting or a quotation" {
+  whole = Discussion.new([opening("Ann", "Hi all,\n\nBob wrote:\n> Friday?\n\nMonday is\nsafer.")])
+  expect rows(whole, 80)[0].text == "Monday is safer."
 }

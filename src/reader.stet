@@ -1,11 +1,13 @@
 // Where the user is in the document, and how that changes. It knows nothing about keys or styles.
+import ./discussion { Discussion }
+import ./document
 import ./outline
-import ./page { Row }
-import ./thread { Thread }
+import ./page { Row, Zoom }
 
 pub type Reader {
-  pub readonly thread: Thread,
-  pub readonly rows: List<Row>,
+  pub readonly discussion: Discussion,
+  pub readonly zoom: Zoom = :outline,
+  pub readonly rows: List<Row> = [],
   pub readonly cursor: Size = 0,
   // The first row on the screen.
   pub readonly top: Size = 0,
@@ -13,30 +15,115 @@ pub type Reader {
   pub readonly height: Size = 24,
 }
 
-pub fn Reader.new(take whole: Thread) -> Reader {
-  require not whole.posts.is_empty()
+// Where the cursor is, in terms that outlast a change of layout.
+type Bookmark { zoom: Zoom, row: Row, screen_line: Int }
 
-  Reader { rows: outline.rows(whole, 80), thread: whole }
+pub fn Reader.new(take whole: Discussion) -> Reader {
+  require not whole.thread.posts.is_empty()
+
+  var reader = Reader { discussion: whole }
+  reader.lay_out()
+  reader
 }
 
 pub fn Reader.row(self) -> read Row { @rows[@cursor] }
 
+fn Reader.lay_out(edit self) {
+  @rows.clear()
+  if @zoom is :outline {
+    @rows = outline.rows(@discussion, @columns)
+  } else {
+    for post in @discussion.thread.reading_order {
+      @rows.append(document.rows(@discussion, post, @columns))
+    }
+  }
+}
+
 pub fn Reader.resize(edit self, columns: Size, height: Size) {
   @height = max(height, 1)
-  if columns != @columns {
-    @columns = columns
-    @rows = outline.rows(@thread, columns)
+  if columns == @columns { return @place(@cursor, @top) }
+
+  here = @bookmark()
+  @columns = columns
+  @lay_out()
+  @go_to(here)
+}
+
+pub fn Reader.set_zoom(edit self, zoom: Zoom) {
+  here = @bookmark()
+
+  // A message that's opened from the outline goes to the top of the screen.
+  @go_to(Bookmark {
+    ..here,
+    zoom,
+    screen_line: if @zoom is :outline { 0 } else { here.screen_line },
+  })
+}
+
+fn Reader.bookmark(self) -> Bookmark {
+  Bookmark { zoom: @zoom, row: @row(), screen_line: @cursor - @top }
+}
+
+fn Reader.go_to(edit self, bookmark: Bookmark) {
+  if bookmark.zoom != @zoom {
+    @zoom = bookmark.zoom
+    @lay_out()
   }
 
-  @place(@cursor, @top)
+  found = @find_like(bookmark.row)
+  @place(found, found - bookmark.screen_line)
+}
+
+// Returns the row that has taken the place of one from another layout.
+fn Reader.find_like(self, wanted: Row) -> Size {
+  same = @rows.find_where(row => {
+    row.post == wanted.post and row.kind == wanted.kind and row.words == wanted.words
+  })
+
+  same else @find_word(wanted.post, if wanted.words.size() > 0 { wanted.words.start } else { none })
+}
+
+// Returns the row that has one of a post's words, or else the post's first row.
+fn Reader.find_word(self, post: Size, word: Size?) -> Size {
+  @rows.find_where(
+    row => row.post == post and word is some(at) and row.words.start <= at < row.words.end
+  )
+    else @rows.find_where(row => row.post == post)
+    else panic("every post has a row")
 }
 
 // Stops at the ends of the document, and scrolls from `top` only as far as the cursor needs.
 fn Reader.place(edit self, cursor: Int, top: Int) {
-  @cursor = cursor.clamp(0, @rows.size - 1)
-  @top = top.clamp(@cursor - @height + 1, @cursor).clamp(0, max(@rows.size - @height, 0))
+  var row = cursor.clamp(0, @rows.size - 1)
+
+  // The cursor steps over a blank row. There are never two together, nor one at the start.
+  if @rows[row].kind is :blank {
+    row += if @cursor < row < @rows.size - 1 { 1 } else { -1 }
+  }
+
+  @cursor = row
+  @top = max(top.clamp(row - @height + 1, row), 0)
+
+  // The outline is kept full, but the last message may scroll to the top like any other.
+  if @zoom is :outline { @top = min(@top, max(@rows.size - @height, 0)) }
 }
 
 pub fn Reader.move_by(edit self, rows: Int) { @place(@cursor + rows, @top) }
 
-pub fn Reader.scroll_by(edit self, rows: Int) { @place(@cursor + rows, @top + rows) }
+pub fn Reader.scroll_by(edit self, rows: Int) {
+  @place(@cursor + rows, min(@top + rows, max(@rows.size - @height, @top)))
+}
+
+pub type Direction = forward | backward
+
+fn Reader.find_next(self, direction: Direction, is_wanted: fn(Row) -> Bool) -> Size? {
+  match direction {
+    :forward => @rows[@cursor + 1..].find_where(is_wanted).map(offset => Size(@cursor + 1 + offset))
+    :backward => @rows[..@cursor].find_last_where(is_wanted)
+  }
+}
+
+pub fn Reader.next_message(edit self, direction: Direction) {
+  found = @find_next(direction, row => row.kind is :heading | :entry) else return
+  @place(found, if @zoom is :outline { @top } else { found })
+}

@@ -4,7 +4,7 @@ import unicode
 import extra/term_ui as ui
 import extra/tui { Color, Frame, Style }
 import ./keys { App, Command }
-import ./page { Row, RowKind }
+import ./page { Row, RowKind, Zoom }
 import ./reader { Reader }
 
 // The columns on the left for the cursor, and the one that's left free on the right.
@@ -60,13 +60,19 @@ fn draw_bar(edit frame: Frame, left: Str, right: Str) {
 }
 
 fn draw_title(edit frame: Frame, current: Reader) {
-  posts = current.thread.posts
+  posts = current.discussion.thread.posts
   post = posts[current.row().post]
-  draw_bar(edit frame, post.message.subject, posts.size.with_noun("message", "messages"))
+  levels =
+    Zoom.all.map(zoom => if zoom == current.zoom { "[{zoom.title}]" } else { " {zoom.title} " })
+  draw_bar(edit frame, post.message.subject, levels.join(""))
 }
 
 fn draw_status(edit frame: Frame, current: Reader) {
-  draw_bar(edit frame, current.thread.posts[current.row().post].message.sender, "? keys  q quit")
+  post = current.row().post
+  order = current.discussion.thread.reading_order
+  position = order.find(post) else panic("every post is in the reading order")
+  whereabouts = "{position + 1}/{order.size} {current.discussion.sender(post)}"
+  draw_bar(edit frame, whereabouts, "+ - zoom  ? keys")
 }
 
 fn draw_document(edit frame: Frame, current: Reader) {
@@ -96,10 +102,20 @@ fn draw_row(edit frame: Frame, line: Size, row: Row, is_current: Bool) {
 
   text = tui.truncate(row.text, max(end - column, 0))
   frame.put(column, line, text, Style { ..text_style(row.kind), bold: is_current })
+
+  if row.kind is :heading {
+    if not text.is_empty() { column += tui.display_width(text) + 1 }
+    frame.put(column, line, "─".repeat(max(end - column + 1, 0)), faint)
+  }
 }
 
 fn name_style(name: Str) -> Style {
   Style { color: name_colors[Int(fnv.hash_32(name)) % name_colors.size], bold: true }
 }
 
-table text_style(kind: RowKind) -> Style { :entry => Style {} }
+table text_style(kind: RowKind) -> Style {
+  :entry or :said or :blank => Style {}
+  :heading or :aside        => faint
+  :notice                   => Style { italic: true }
+  :quoted                   => Style { color: :cyan }
+}

@@ -1,13 +1,13 @@
 // A Session runs the view with no terminal.
+import ./discussion { Discussion }
 import ./mail { Message }
 import ./samples { opening, reply }
-import ./thread { Thread }
 
 type Screen { app: App, session: ui.Session }
 
 fn Screen.new(messages: [Message], columns: Int = 60, rows: Int = 12) -> Screen {
   var screen = Screen {
-    app: App { reader: Reader.new(Thread.new(messages)) },
+    app: App { reader: Reader.new(Discussion.new(messages)) },
     session: ui.Session.new((columns, rows)),
   }
 
@@ -39,8 +39,12 @@ fn chain(length: Size) -> List<Message> {
 
 test "the reader opens on the outline" {
   var screen = Screen.new([opening("Ann", "Shall we ship?"), reply("Bob", "Ann", "Yes.")], rows: 4)
-  expect screen.press("")
-    == ["Plans 2 messages", "❯ ◆ Ann Plans no date", "• Bob Re: Plans no date", "Ann ? keys q quit"]
+  expect screen.press("") == [
+    "Plans [Outline] Full text",
+    "❯ ◆ Ann Shall we ship? no date",
+    "• Bob Yes. no date",
+    "1/2 Ann + - zoom ? keys",
+  ]
 }
 
 test "the cursor moves by lines and screens, and stops at the ends" {
@@ -63,5 +67,24 @@ test "q closes the help, and then quits" {
 
 test "a screen of any size can be drawn" (columns: u8, rows: u8) {
   var screen = Screen.new(chain(3), Int(columns), Int(rows))
-  _ = screen.press("G?")
+  _ = screen.press("G+")
+  _ = screen.press("?")
+}
+
+const counting = "one two three four five six seven eight nine ten eleven twelve"
+
+test "zooming and resizing keep the place" {
+  var screen = Screen.new([opening("Ann", "Count."), reply("Bob", "Ann", counting)], columns: 30)
+  expect screen.cursor_after("j+").contains("Bob to Ann")
+  expect screen.cursor_after("jj") == "seven eight nine ten eleven"
+  screen.session.resize((21, 12))
+  expect screen.cursor_after("").contains("seven")
+  expect screen.cursor_after("-").starts_with("• Bob")
+}
+
+test "the cursor steps over blank lines, and from message to message" {
+  var screen = Screen.new([opening("Ann", "One.\n\nTwo."), reply("Bob", "Ann", "Three.")])
+  expect screen.cursor_after("+jjj") == "Two." and screen.cursor_after("k") == "One."
+  expect screen.cursor_after("nn").contains("Bob to Ann") and screen.cursor_after("Gj") == "Three."
+  expect screen.cursor_after("pp").starts_with("── Ann")
 }
