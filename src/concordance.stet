@@ -1,0 +1,86 @@
+// Finds where a run of words stands in earlier posts, however its lines were broken.
+import ./body { Body, Span }
+
+// Some consecutive words of a post.
+pub data Passage { post: Size, words: Span }
+
+pub data Position { post: Size, word: Size }
+
+pub fn Passage.start(self) -> Position { Position { post: @post, word: @words.start } }
+
+pub fn Passage.end(self) -> Position { Position { post: @post, word: @words.end } }
+
+// Whether `earlier` is in an earlier post than `quote`, and has the same words in the same order.
+pub spec fn is_word_for_word(bodies: [Body], quote: Passage, earlier: Passage) -> Bool {
+  earlier.post < quote.post
+    and earlier.words.end - earlier.words.start == quote.words.end - quote.words.start
+    and every offset in 0..quote.words.end - quote.words.start {
+      bodies[earlier.post].word(earlier.words.start + offset)
+        == bodies[quote.post].word(quote.words.start + offset)
+    }
+}
+
+// Returns the passage that starts here, if `quote` repeats it.
+pub fn match_at(bodies: [Body], quote: Passage, start: Position) -> Passage? {
+  claim if result is some(found) { is_word_for_word(bodies, quote, found) }
+
+  count = quote.words.size()
+  if start.post >= quote.post or start.word + count > bodies[start.post].words.size { return none }
+  for offset in 0..count {
+    if bodies[start.post].word(start.word + offset)
+        != bodies[quote.post].word(quote.words.start + offset) {
+      return none
+    }
+  }
+
+  Passage { post: start.post, words: Span { start: start.word, end: start.word + count } }
+}
+
+// Every place where each word stands, in order.
+pub type Concordance { positions: Map<Text, List<Position>> = Map() }
+
+pub fn Concordance.new() -> Concordance { Concordance {} }
+
+// Posts have to be added in order.
+pub fn Concordance.add(edit self, post: Size, source: Body) {
+  for word in 0..source.words.size {
+    @positions.get_or_insert(source.word(word), []).push(Position { post, word })
+  }
+}
+
+// Returns the places where a word stands, from `from` to the end of `last_post`.
+pub fn Concordance.between(self, word: Str, from: Position, last_post: Size) -> [Position] {
+  all = @positions.get(word) else return []
+  rest = all[all.partition_point(at => (at.post, at.word) < (from.post, from.word))..]
+  rest[..rest.partition_point(at => at.post <= last_post)]
+}
+
+// Returns the first passage that `quote` repeats and that `is_acceptable`, looking from `from` to
+// the end of `last_post`.
+pub fn Concordance.search(
+  self,
+  bodies: [Body],
+  quote: Passage,
+  from: Position,
+  last_post: Size,
+  is_acceptable: fn(Passage) -> Bool,
+) -> Passage? {
+  claim if result is some(found) { is_word_for_word(bodies, quote, found) }
+
+  // A match has every word of the quotation, so only the places of its rarest one need a look.
+  quoting = bodies[quote.post]
+  var rarest = 0, fewest = Int.max_value()
+  for offset in 0..quote.words.size() {
+    count = (try @positions.get(quoting.word(quote.words.start + offset))).size
+    if count < fewest { (rarest, fewest) = (offset, count) }
+  }
+
+  anchor = quoting.word(quote.words.start + rarest)
+  for at in @between(anchor, Position { ..from, word: from.word + rarest }, last_post) {
+    if at.word < rarest { continue }
+    found = match_at(bodies, quote, Position { ..at, word: at.word - rarest }) else continue
+    if is_acceptable(found) { return found }
+  }
+
+  none
+}
