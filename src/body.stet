@@ -162,3 +162,18 @@ pub fn Body.word(self, index: Size) -> Str { @text[@words[index].start..@words[i
 pub fn Body.text_of(self, words: Span) -> Str {
   @text[@words[words.start].start..@words[words.end - 1].end]
 }
+
+// Returns the index of the paragraph that has this word.
+pub fn Body.paragraph_at(self, word: Size) -> Size {
+  @paragraphs.partition_point(paragraph => paragraph.words.end <= word)
+}
+
+// Returns the index of the sentence that has this word.
+pub fn Body.sentence_at(self, word: Size) -> Size {
+  @sentences.partition_point(sentence => sentence.end <= word)
+}
+
+// Whether a sentence starts at this word, or the text ends there.
+pub fn Body.is_between_sentences(self, word: Size) -> Bool {
+  word == @words.size or @sentences[@sentence_at(word)].start == word
+}

@@ -10,13 +10,20 @@ pub fn Passage.start(self) -> Position { Position { post: @post, word: @words.st
 
 pub fn Passage.end(self) -> Position { Position { post: @post, word: @words.end } }
 
+// The bytes of a post's word, or none if there's no such word.
+pub spec fn spelling(bodies: [Body], post: Int, word: Int) -> [u8]? {
+  source = try bodies.get(post)
+  bytes = try source.words.get(word)
+  source.text.bytes.slice(bytes.start, bytes.end)
+}
+
 // Whether `earlier` is in an earlier post than `quote`, and has the same words in the same order.
 pub spec fn is_word_for_word(bodies: [Body], quote: Passage, earlier: Passage) -> Bool {
   earlier.post < quote.post
     and earlier.words.end - earlier.words.start == quote.words.end - quote.words.start
     and every offset in 0..quote.words.end - quote.words.start {
-      bodies[earlier.post].word(earlier.words.start + offset)
-        == bodies[quote.post].word(quote.words.start + offset)
+      spelling(bodies, quote.post, quote.words.start + offset) is some(quoted)
+        and spelling(bodies, earlier.post, earlier.words.start + offset) == quoted
     }
 }
 

@@ -1,0 +1,136 @@
+// Decides which quoted paragraphs only repeat an earlier message, and who first said them.
+//
+// A paragraph repeats as a whole or not at all. If its matching parts were folded one by one, a
+// quotation that leaves out a "not" would disappear into two folds.
+import ./body { Body, Paragraph, Span }
+import ./concordance { Concordance, Passage, Position, is_word_for_word, match_at }
+import ./thread { Post }
+
+// Fewer words than this could match by chance.
+const min_telling_words = 4
+
+pub data Repeat {
+  // What the sender copied, which may have been a quotation itself.
+  source: Passage,
+  // Where those words were first said.
+  origin: Passage,
+}
+
+// The two rules of folding: only a quotation is folded, and only if it's word for word.
+pub spec fn may_fold(bodies: [Body], post: Size, paragraph: Paragraph, repeat: Repeat) -> Bool {
+  paragraph.depth > 0
+    and is_word_for_word(bodies, Passage { post, words: paragraph.words }, repeat.origin)
+}
+
+// Returns what each paragraph of each post repeats.
+pub fn find_repeats(posts: [Post], bodies: [Body]) -> List<List<Repeat?>> {
+  claim result.size == bodies.size
+  claim every post, repeats in result {
+    repeats.size == bodies[post].paragraphs.size and every index, found in repeats {
+      if found is some(repeat) {
+        may_fold(bodies, post, bodies[post].paragraphs[index], repeat)
+      }
+    }
+  }
+
+  var index = Concordance.new(), found = List<List<Repeat?>>()
+  for post, source in bodies {
+    repeats =
+      Tracer { bodies, index, earlier_repeats: found, post, parent: posts[post].parent }.trace()
+    found.push(repeats)
+    index.add(post, source)
+  }
+
+  found
+}
+
+// Traces the quotations of one post.
+type Tracer {
+  bodies: [Body],
+  index: read Concordance,
+  earlier_repeats: [List<Repeat?>],
+  post: Size,
+  parent: Size?,
+}
+
+fn Tracer.trace(self) -> List<Repeat?> {
+  claim result.size == @bodies[@post].paragraphs.size
+  claim every index, found in result {
+    if found is some(repeat) {
+      may_fold(@bodies, @post, @bodies[@post].paragraphs[index], repeat)
+    }
+  }
+
+  var repeats = List<Repeat?>(), resume: Position? = none
+  for paragraph in @bodies[@post].paragraphs {
+    quote = Passage { post: @post, words: paragraph.words }
+    follows_fold = repeats.last() is some(some(_))
+    if paragraph.depth > 0 and @find_source(quote, resume, follows_fold) is some(source) {
+      repeats.push(Repeat { source, origin: @find_origin(quote, source) })
+      resume = source.end()
+    } else {
+      repeats.push(none)
+    }
+  }
+
+  repeats
+}
+
+// `resume` is the end of what the post's last quotation copied. The next most likely goes on from
+// there, or else is further on in the parent.
+fn Tracer.find_source(self, quote: Passage, resume: Position?, follows_fold: Bool) -> Passage? {
+  claim if result is some(found) { is_word_for_word(@bodies, quote, found) }
+
+  if resume is some(next) and match_at(@bodies, quote, next) is some(found) { return found }
+
+  if @parent is some(parent) {
+    if resume is some(next) and next.post == parent {
+      if @search(quote, next, parent, follows_fold) is some(found) { return found }
+    }
+
+    start = Position { post: parent, word: 0 }
+    if @search(quote, start, parent, follows_fold) is some(found) { return found }
+  }
+
+  if quote.words.size() < min_telling_words { return none }
+  @search(quote, Position { post: 0, word: 0 }, @post, follows_fold)
+}
+
+fn Tracer.search(
+  self,
+  quote: Passage,
+  from: Position,
+  last_post: Size,
+  follows_fold: Bool,
+) -> Passage? {
+  claim if result is some(found) { is_word_for_word(@bodies, quote, found) }
+
+  @index.search(@bodies, quote, from, last_post, found => {
+    source = @bodies[found.post]
+    starts_sentence = source.is_between_sentences(found.words.start)
+    if found.words.size() < min_telling_words {
+      starts_sentence and source.is_between_sentences(found.words.end)
+    } else {
+      // Two folds that met in the middle of a sentence would hide that words were cut from it.
+      starts_sentence or not follows_fold
+    }
+  })
+}
+
+fn Tracer.find_origin(self, quote: Passage, source: Passage) -> Passage {
+  claim if is_word_for_word(@bodies, quote, source) { is_word_for_word(@bodies, quote, result) }
+
+  index = @bodies[source.post].paragraph_at(source.words.start)
+  paragraph = @bodies[source.post].paragraphs[index]
+  if @earlier_repeats[source.post][index] is some(repeat) {
+    word = repeat.origin.words.start + source.words.start - paragraph.words.start
+    if match_at(@bodies, quote, Position { post: repeat.origin.post, word }) is some(found) {
+      return found
+    }
+  }
+
+  if paragraph.depth == 0 or quote.words.size() < min_telling_words { return source }
+
+  // The source is a quotation that couldn't be traced as a whole, but this part of it may be.
+  @search(quote, Position { post: 0, word: 0 }, source.post, false) else source
+}

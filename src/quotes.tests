@@ -1,0 +1,160 @@
+import ./mail { Message }
+import ./samples { opening, reply }
+import ./thread { Thread }
+
+// Says who first said each paragraph of the last message, or "-" if it stays visible.
+fn credits(messages: [Message]) -> Text {
+  posts = Thread.new(messages).posts
+  repeats = find_repeats(posts, posts.map(post => Body.new(post.message.text)))
+  repeats[posts.size - 1]
+    .map(found => if found is some(repeat) {
+      posts[repeat.origin.post].message.sender
+    } else {
+      "-"
+    })
+    .join(" ")
+}
+
+const proposal = """
+  Hi all,
+
+  I have thought about it and I do not agree with the plan to ship
+  on Friday. The tests are still red now.
+
+  Yes.
+  """
+
+fn credits_of_reply(text: Str) -> Text {
+  credits([opening("Ann", proposal), reply("Bob", "Ann", text)])
+}
+
+test "a quotation is recognized after it's rewrapped or trimmed" {
+  expect credits_of_reply(
+    "> I have thought about\n>   it and I do not agree with the plan to\n>ship on Friday."
+  ) == "Ann"
+  expect credits_of_reply("> on Friday. The tests are\nSo?") == "Ann -"
+}
+
+test "so is one whose wrapped words lost a quote mark, or that was double-spaced" {
+  expect credits_of_reply("> > I have thought about it and I do\n> not\n> > agree with the")
+    == "Ann Ann Ann"
+  expect credits_of_reply("> The tests are still\n>\n> red now.") == "Ann Ann"
+}
+
+test "a quotation that's altered in any way isn't a repeat" {
+  altered = each(
+    "I have thought about it and I do agree with the plan to ship",
+    "I have thought about it and I do not agree with the plan to ship on Monday.",
+    "The tests are not still red now.",
+    "The tests still are red now.",
+    "The tests are still RED now.",
+    "The tests are still red now?",
+    "The tests are still red now.\n> So fix them.",
+  )
+  expect credits_of_reply("> {altered}") == "-"
+}
+
+test "an alteration can't hide where a paragraph is broken" {
+  expect credits_of_reply("> I have thought about it and I do\n>\n> agree with the plan") == "Ann -"
+  expect credits_of_reply("> > I have thought about it and I do\n> still\n> > agree with the plan")
+    == "Ann - Ann"
+}
+
+test "a snip separates two quotations" {
+  expect credits_of_reply("> I have thought about it\n> [...]\n> the plan to ship") == "Ann - Ann"
+}
+
+test "an answer isn't a repeat, even if it has the same words" {
+  expect credits_of_reply("> Hi all,\nThe tests are still red now.\n> Yes.\nYes.") == "Ann - Ann -"
+}
+
+test "a few words only count if they're a whole sentence of the parent" {
+  expect credits_of_reply("> red now.") == "-"
+  expect credits([opening("Ann", "No."), opening("Bob", "Yes."), reply("Cy", "Bob", "> No.")])
+    == "-"
+}
+
+test "a quotation of a quotation leads to whoever first said it" {
+  bob = reply("Bob", "Ann", "Ann wrote:\n> The tests are still red now.\nOnly on Windows.")
+  cy = reply("Cy", "Bob", "> Ann wrote:\n> > The tests are\n> > still red now.\n> Only on Windows.")
+  expect credits([opening("Ann", proposal), bob, cy]) == "Bob Ann Bob"
+}
+
+test "the unaltered part of an altered quotation does too" {
+  bob = reply("Bob", "Ann", "> on Monday. The tests are still red now.")
+  expect credits([
+    opening("Ann", proposal),
+    bob,
+    reply("Cy", "Bob", "> > The tests are still red now."),
+  ]) == "Ann"
+}
+
+test "a quotation is found in another branch, or without a parent, but not in a later message" {
+  orphan = reply("Cy", "lost", "> The tests are still red now.")
+  expect credits([opening("Ann", proposal), opening("Bob", proposal), orphan]) == "Ann"
+
+  late = Message { ..opening("Ann", proposal), date: Moment.epoch() + 1m }
+  posts = Thread.new([late, Message { ..orphan, date: Moment.epoch() }]).posts
+  expect find_repeats(posts, posts.map(post => Body.new(post.message.text)))[0] == [none]
+}
+
+test "words that two people typed belong to the one who's being answered" {
+  same = "Sounds good to me."
+  expect credits([opening("Ann", same), opening("Bob", same), reply("Cy", "Bob", "> {same}")])
+    == "Bob"
+}
+
+test "Chinese is recognized wherever it's wrapped" {
+  expect credits([
+    opening("Ann", "我们周五发布吧。"),
+    reply("Bob", "Ann", "> 我们周\n> 五发布吧。"),
+  ]) == "Ann"
+}
+
+// Each word is followed by a space, or else by one of the ways in which a line can be broken.
+table Gap | text: Str {
+  space   | " "
+  line    | "\n> "
+  bare    | "\n>"
+  padded  | "  \n>   "
+}
+
+fn rewrapped(words: [Text], gaps: [Gap]) -> Text {
+  var text = "> "
+  for index, word in words { text.add("{word}{(gaps.get(index) else Gap.space).text}") }
+  text
+}
+
+const long_remark = List.filled_by(24, n => "word{n}")
+
+type Index = Size where it < 24
+
+test "any rewrapping of any stretch is a repeat" (a: Index, b: Index, gaps: List<Gap>) {
+  start = min(min(a, b), 20)
+  quote = rewrapped(long_remark[start..max(max(a, b), start + 4)], gaps)
+  expect credits([opening("Ann", long_remark.join(" ")), reply("Bob", "Ann", quote)]) == "Ann"
+}
+
+type Alteration = drop | insert | change | swap
+
+test "no alteration of a word is" (
+  alteration: Alteration,
+  where_at: Index,
+  from: Index,
+  gaps: List<Gap>,
+) {
+  // Dropping the first or the last word only makes a shorter quotation.
+  at = where_at.clamp(1, 22)
+  var words = copy long_remark
+  match alteration {
+    :drop => _ = words.remove(at)
+    :insert => words.insert(at, long_remark[from])
+    :change => words[at] = if from == at { "other" } else { long_remark[from] }
+    :swap => words.swap(at, at + 1)
+  }
+
+  expect credits([
+    opening("Ann", long_remark.join(" ")),
+    reply("Bob", "Ann", rewrapped(words, gaps)),
+  ]) == "-"
+}
