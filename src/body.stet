@@ -27,6 +27,8 @@ pub data Paragraph {
   follows_blank: Bool,
 }
 
+pub fn Paragraph.is_own_remark(self) -> Bool { @depth == 0 and @role is :remark }
+
 pub type Body {
   pub readonly text: Text,
   // Each word's bytes in `text`. Quote marks aren't words.

@@ -1,22 +1,43 @@
 // Lays out the messages' text as rows.
 import extra/tui
 import ./body { Paragraph, Span }
+import ./concordance { Passage }
 import ./discussion { Discussion }
-import ./page { Row, RowKind }
-import ./typeset
+import ./folds
+import ./page { Row, RowKind, Zoom }
+import ./typeset { LineBreaks }
 
 // Longer lines are hard to read.
 const max_text_columns = 100
 const max_depth_drawn = 5
 
+// The post that a fold is in, and its first paragraph.
+pub type FoldId = (Size, Size)
+
+pub data Layout { zoom: Zoom, columns: Size, opened: Set<FoldId> = Set() }
+
 // Returns the rows of one message, starting with its heading and ending with a blank one.
-pub fn rows(whole: Discussion, post: Size, columns: Size) -> List<Row> {
-  var section = Section { whole, post, columns: min(columns, max_text_columns) }
+pub fn rows(whole: Discussion, post: Size, layout: Layout) -> List<Row> {
+  is_full = layout.zoom is :full_text
+  var section = Section {
+    whole,
+    post,
+    columns: min(layout.columns, max_text_columns),
+    breaks: if is_full { :as_written } else { :reflowed },
+  }
+
   section.add_heading()
 
-  for paragraph in whole.bodies[post].paragraphs {
-    if paragraph.follows_blank { section.add_blank() }
-    section.add_text(paragraph, paragraph.words, text_kind(paragraph))
+  for block in folds.blocks(whole.repeats[post]) {
+    first = whole.bodies[post].paragraphs[block.paragraphs.start]
+    if first.follows_blank { section.add_blank() }
+    if not block.is_fold {
+      section.add_text(first, first.words, text_kind(first))
+    } else if is_full or layout.opened.has((post, block.paragraphs.start)) {
+      section.add_open_fold(block.paragraphs)
+    } else {
+      section.add_closed_fold(block.paragraphs)
+    }
   }
 
   for note in whole.thread.posts[post].message.notes { section.add_notice(note) }
@@ -28,7 +49,13 @@ fn text_kind(paragraph: Paragraph) -> RowKind {
   if paragraph.depth > 0 { :quoted } else if paragraph.role is :remark { :said } else { :aside }
 }
 
-type Section { whole: read Discussion, post: Size, columns: Size, rows: List<Row> = [] }
+type Section {
+  whole: read Discussion,
+  post: Size,
+  columns: Size,
+  breaks: LineBreaks,
+  rows: List<Row> = [],
+}
 
 fn Section.add_heading(edit self) {
   posts = @whole.thread.posts
@@ -76,9 +103,58 @@ fn Section.add_blank(edit self) {
 fn Section.add_text(edit self, paragraph: Paragraph, words: Span, kind: RowKind) {
   lead = quote_marks(paragraph.depth)
   columns = max(@columns - tui.display_width(lead), 1)
-  for line in typeset.set(@whole.bodies[@post], paragraph, words, columns, :as_written) {
+  for line in typeset.set(@whole.bodies[@post], paragraph, words, columns, @breaks) {
     @rows.push(Row { kind, post: @post, words: line.words, lead, text: line.text })
   }
+}
+
+fn Section.add_closed_fold(edit self, paragraphs: Span) {
+  all = @whole.bodies[@post].paragraphs
+  (first, last) = (all[paragraphs.start], all[paragraphs.end - 1])
+  gist = @whole.gist_of_fold(@post, paragraphs)
+  @rows.push(Row {
+    kind: :fold,
+    post: @post,
+    words: Span { start: first.words.start, end: last.words.end },
+    fold: paragraphs.start,
+    lead: "▸ ",
+    name: @whole.sender(gist.post),
+    text: "{if @is_secondhand(gist) { "quoted: " } else { "" }}{@whole.preview(gist, @columns)}",
+    trailer: (last.lines.end - first.lines.start).with_noun("line", "lines"),
+  })
+}
+
+// Whether a passage's post only quoted it, from a message that's missing or that said otherwise.
+fn Section.is_secondhand(self, passage: Passage) -> Bool {
+  source = @whole.bodies[passage.post]
+  source.paragraphs[source.paragraph_at(passage.words.start)].depth > 0
+}
+
+fn Section.add_open_fold(edit self, paragraphs: Span) {
+  first_row = @rows.size
+  var credited: (Size, Bool)? = none
+  for index in paragraphs.start..paragraphs.end {
+    paragraph = @whole.bodies[@post].paragraphs[index]
+    origin = @whole.repeats[@post][index]?.origin else panic("a fold has only repeats")
+    if paragraph.follows_blank and index > paragraphs.start { @add_blank() }
+
+    is_secondhand = @is_secondhand(origin)
+    if credited != (origin.post, is_secondhand) {
+      credited = (origin.post, is_secondhand)
+      @rows.push(Row {
+        kind: :credit,
+        post: @post,
+        words: paragraph.words,
+        lead: "▾ ",
+        name: @whole.sender(origin.post),
+        text: if is_secondhand { "quoted:" } else { "said:" },
+      })
+    }
+
+    @add_text(paragraph, paragraph.words, :quoted)
+  }
+
+  for edit row in @rows[first_row..] { row.fold = paragraphs.start }
 }
 
 fn quote_marks(depth: Size) -> Text {

@@ -2,8 +2,8 @@ import ./mail { Message }
 import ./samples { opening, reply }
 
 // Returns the rows of one message, between its heading and its last blank row.
-fn lines(messages: [Message], post: Size) -> List<Text> {
-  all = rows(Discussion.new(messages), post, 80)
+fn lines(messages: [Message], post: Size, zoom: Zoom = :conversation) -> List<Text> {
+  all = rows(Discussion.new(messages), post, Layout { zoom, columns: 80 })
   all[1..all.size - 1].map(
     row => "{row.lead}{row.name}{if row.name.is_empty() { "" } else { " " }}{row.text}"
   )
@@ -20,4 +20,35 @@ test "a missing parent, a new subject and an attachment are pointed out" {
   expect lines(messages, 1) == ["b"]
   expect lines(messages, 2) == ["Subject: Lunch", "c", "Attachment: menu"]
   expect lines(messages, 3) == ["Replies to a message that isn't here", "Subject: Re: Plans", "d"]
+}
+
+const ann = opening("Ann", "Hi all,\n\nWe should ship on Friday.\n\nThe tests are green.")
+
+const bob = reply(
+  "Bob",
+  "Ann",
+  "> Hi all,\n>\n> We should ship\n> on Friday.\nMonday.\n> The tests are green.\nNot mine.",
+)
+
+test "repeats are folded, and the answers between them stay" {
+  expect lines([ann, bob], 1)
+    == ["▸ Ann We should ship on Friday.", "Monday.", "▸ Ann The tests are green.", "Not mine."]
+}
+
+test "a whole history is one fold, and in the full text each part says whose it is" {
+  cy = reply("Cy", "Bob", "Right.\n> > The tests are green.\n> Not mine.")
+  expect lines([ann, bob, cy], 2) == ["Right.", "▸ Bob Not mine."]
+  expect lines([ann, bob, cy], 2, :full_text)
+    == ["Right.", "▾ Ann said:", ">> The tests are green.", "▾ Bob said:", "> Not mine."]
+}
+
+test "a fold shows where its quotation was cut" {
+  cut = reply("Bob", "Ann", "> should ship on Friday.\n>\n> Hi all,")
+  expect lines([ann, cut], 1) == ["▸ Ann …should ship on Friday.", "", "▸ Ann Hi all,"]
+}
+
+test "the words of a missing message are shown once, and aren't put in the quoter's mouth" {
+  messages = ["Bob", "Cy"].map(sender => reply(sender, "lost", "> Is anyone still here?"))
+  expect lines(messages, 0).last() == "> Is anyone still here?"
+  expect lines(messages, 1).last() == "▸ Bob quoted: Is anyone still here?"
 }

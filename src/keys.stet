@@ -6,6 +6,7 @@ import ./reader { Reader }
 pub table Command  | keys: Str    | description: Str {
   zoom_in          | "+"          | "Zoom in, toward the full text"
   zoom_out         | "-"          | "Zoom out, toward the outline"
+  toggle_fold      | "o"          | "Open or close a folded quotation"
   next_message     | "n"          | "Next message"
   previous_message | "p"          | "Previous message"
   down             | "j ↓"        | "Down a line"
@@ -21,6 +22,7 @@ pub table Command  | keys: Str    | description: Str {
 pub table command_for(key: Key) -> Command? {
   :char('+') or :char('=') => :zoom_in
   :char('-')               => :zoom_out
+  :char('o')               => :toggle_fold
   :char('n')               => :next_message
   :char('p')               => :previous_message
   :char('j') or :down      => :down
@@ -40,8 +42,13 @@ pub fn App.run(edit self, command: Command) {
   // A line of the last screen stays in sight, to read on from.
   screenful = max(@reader.height - 1, 1)
   match command {
-    :zoom_in => if Zoom.all.get(Int(@reader.zoom) + 1) is some(zoom) { @reader.set_zoom(zoom) }
-    :zoom_out => if Zoom.all.get(Int(@reader.zoom) - 1) is some(zoom) { @reader.set_zoom(zoom) }
+    :zoom_in => if Zoom.all.get(Int(@reader.layout.zoom) + 1) is some(zoom) {
+      @reader.set_zoom(zoom)
+    }
+    :zoom_out => if Zoom.all.get(Int(@reader.layout.zoom) - 1) is some(zoom) {
+      @reader.set_zoom(zoom)
+    }
+    :toggle_fold => @reader.toggle_fold()
     :next_message => @reader.next_message(:forward)
     :previous_message => @reader.next_message(:backward)
     :down => @reader.move_by(1)

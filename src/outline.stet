@@ -4,7 +4,6 @@
 import ./discussion { Discussion }
 import ./page { Row }
 import ./thread { Post }
-import ./typeset
 
 // The tree may take a quarter of the screen, at two columns for each fork.
 const columns_per_fork = 8
@@ -67,8 +66,7 @@ pub fn rows(whole: Discussion, columns: Size) -> List<Row> {
       post: index,
       lead: "{rails[index].draw(starts_branch)}{bullet(post)}",
       name: post.message.sender,
-      text: whole.gist(index).map(words => typeset.preview(whole.bodies[index], words, columns))
-        else "",
+      text: whole.gist(index).map(gist => whole.preview(gist, columns)) else "",
       trailer: page.date_label(post.message.date),
     })
   }

@@ -4,6 +4,7 @@ import ./body { Span }
 
 pub table Zoom | title: Str {
   outline      | "Outline"
+  conversation | "Conversation"
   full_text    | "Full text"
 }
 
@@ -14,6 +15,8 @@ pub type RowKind =
   | said
   | aside
   | quoted
+  | fold    // stands for quoted text that isn't shown
+  | credit  // says who first said the quoted text below it
   | blank
 
 pub data Row {
@@ -21,6 +24,8 @@ pub data Row {
   post: Size,
   // The post's words that the row shows, if any.
   words: Span = Span { start: 0, end: 0 },
+  // The first paragraph of the fold that the row is part of, whether it's open or closed.
+  fold: Size? = none,
   // These four are drawn from left to right, with the trailer against the right edge.
   lead: Text = "",
   name: Text = "",

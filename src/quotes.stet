@@ -44,6 +44,20 @@ pub fn find_repeats(posts: [Post], bodies: [Body]) -> List<List<Repeat?>> {
   found
 }
 
+// Returns the remarks that a quotation is about. Those leave out signatures and the like, and the
+// older quotations that were copied along with the remarks.
+pub fn addressed_remarks(bodies: [Body], repeats: [Repeat]) -> List<Passage> {
+  remarks = repeats.filter(repeat => {
+    source = bodies[repeat.origin.post]
+    source.paragraphs[source.paragraph_at(repeat.origin.words.start)].is_own_remark()
+  })
+
+  latest = remarks.map(repeat => repeat.origin.post).max()
+  remarks
+    .filter(repeat => repeat.origin.post == repeat.source.post or repeat.origin.post == latest)
+    .map(repeat => repeat.origin)
+}
+
 // Traces the quotations of one post.
 type Tracer {
   bodies: [Body],

@@ -1,17 +1,16 @@
 // Where the user is in the document, and how that changes. It knows nothing about keys or styles.
 import ./discussion { Discussion }
-import ./document
+import ./document { Layout }
 import ./outline
 import ./page { Row, Zoom }
 
 pub type Reader {
   pub readonly discussion: Discussion,
-  pub readonly zoom: Zoom = :outline,
+  pub readonly layout: Layout = Layout { zoom: :outline, columns: 80 },
   pub readonly rows: List<Row> = [],
   pub readonly cursor: Size = 0,
   // The first row on the screen.
   pub readonly top: Size = 0,
-  columns: Size = 80,
   pub readonly height: Size = 24,
 }
 
@@ -30,21 +29,21 @@ pub fn Reader.row(self) -> read Row { @rows[@cursor] }
 
 fn Reader.lay_out(edit self) {
   @rows.clear()
-  if @zoom is :outline {
-    @rows = outline.rows(@discussion, @columns)
+  if @layout.zoom is :outline {
+    @rows = outline.rows(@discussion, @layout.columns)
   } else {
     for post in @discussion.thread.reading_order {
-      @rows.append(document.rows(@discussion, post, @columns))
+      @rows.append(document.rows(@discussion, post, @layout))
     }
   }
 }
 
 pub fn Reader.resize(edit self, columns: Size, height: Size) {
   @height = max(height, 1)
-  if columns == @columns { return @place(@cursor, @top) }
+  if columns == @layout.columns { return @place(@cursor, @top) }
 
   here = @bookmark()
-  @columns = columns
+  @layout.columns = columns
   @lay_out()
   @go_to(here)
 }
@@ -56,17 +55,38 @@ pub fn Reader.set_zoom(edit self, zoom: Zoom) {
   @go_to(Bookmark {
     ..here,
     zoom,
-    screen_line: if @zoom is :outline { 0 } else { here.screen_line },
+    screen_line: if @layout.zoom is :outline { 0 } else { here.screen_line },
   })
 }
 
+// Opens or closes the fold that the cursor is on.
+pub fn Reader.toggle_fold(edit self) {
+  here = @bookmark()
+  post = here.row.post
+  fold = here.row.fold else return
+  if @layout.zoom is not :conversation { return }
+
+  if @layout.opened.has((post, fold)) {
+    _ = @layout.opened.swap_remove((post, fold))
+  } else {
+    @layout.opened.add((post, fold))
+  }
+
+  start = @find_word(post, none)
+  rest = @rows.split_off(start + @rows[start..].count(row => row.post == post))
+  @rows.truncate(start)
+  @rows.append(document.rows(@discussion, post, @layout))
+  @rows.append(rest)
+  @place(@find_like(here.row), @top)
+}
+
 fn Reader.bookmark(self) -> Bookmark {
-  Bookmark { zoom: @zoom, row: @row(), screen_line: @cursor - @top }
+  Bookmark { zoom: @layout.zoom, row: @row(), screen_line: @cursor - @top }
 }
 
 fn Reader.go_to(edit self, bookmark: Bookmark) {
-  if bookmark.zoom != @zoom {
-    @zoom = bookmark.zoom
+  if bookmark.zoom != @layout.zoom {
+    @layout.zoom = bookmark.zoom
     @lay_out()
   }
 
@@ -105,7 +125,7 @@ fn Reader.place(edit self, cursor: Int, top: Int) {
   @top = max(top.clamp(row - @height + 1, row), 0)
 
   // The outline is kept full, but the last message may scroll to the top like any other.
-  if @zoom is :outline { @top = min(@top, max(@rows.size - @height, 0)) }
+  if @layout.zoom is :outline { @top = min(@top, max(@rows.size - @height, 0)) }
 }
 
 pub fn Reader.move_by(edit self, rows: Int) { @place(@cursor + rows, @top) }
@@ -125,5 +145,5 @@ fn Reader.find_next(self, direction: Direction, is_wanted: fn(Row) -> Bool) -> S
 
 pub fn Reader.next_message(edit self, direction: Direction) {
   found = @find_next(direction, row => row.kind is :heading | :entry) else return
-  @place(found, if @zoom is :outline { @top } else { found })
+  @place(found, if @layout.zoom is :outline { @top } else { found })
 }

@@ -62,8 +62,12 @@ fn draw_bar(edit frame: Frame, left: Str, right: Str) {
 fn draw_title(edit frame: Frame, current: Reader) {
   posts = current.discussion.thread.posts
   post = posts[current.row().post]
-  levels =
-    Zoom.all.map(zoom => if zoom == current.zoom { "[{zoom.title}]" } else { " {zoom.title} " })
+  levels = Zoom.all.map(zoom => if zoom == current.layout.zoom {
+    "[{zoom.title}]"
+  } else {
+    " {zoom.title} "
+  })
+
   draw_bar(edit frame, post.message.subject, levels.join(""))
 }
 
@@ -114,8 +118,8 @@ fn name_style(name: Str) -> Style {
 }
 
 table text_style(kind: RowKind) -> Style {
-  :entry or :said or :blank => Style {}
-  :heading or :aside        => faint
-  :notice                   => Style { italic: true }
-  :quoted                   => Style { color: :cyan }
+  :entry or :said or :blank              => Style {}
+  :heading or :aside or :fold or :credit => faint
+  :notice                                => Style { italic: true }
+  :quoted                                => Style { color: :cyan }
 }

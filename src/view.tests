@@ -40,7 +40,7 @@ fn chain(length: Size) -> List<Message> {
 test "the reader opens on the outline" {
   var screen = Screen.new([opening("Ann", "Shall we ship?"), reply("Bob", "Ann", "Yes.")], rows: 4)
   expect screen.press("") == [
-    "Plans [Outline] Full text",
+    "Plans [Outline] Conversation Full text",
     "❯ ◆ Ann Shall we ship? no date",
     "• Bob Yes. no date",
     "1/2 Ann + - zoom ? keys",
@@ -87,4 +87,13 @@ test "the cursor steps over blank lines, and from message to message" {
   expect screen.cursor_after("+jjj") == "Two." and screen.cursor_after("k") == "One."
   expect screen.cursor_after("nn").contains("Bob to Ann") and screen.cursor_after("Gj") == "Three."
   expect screen.cursor_after("pp").starts_with("── Ann")
+}
+
+test "o opens a fold, and closes it from any of its lines" {
+  bob = reply("Bob", "Ann", "> Shall we\n> ship?\nYes.")
+  var screen = Screen.new([opening("Ann", "Shall we ship?"), bob, reply("Cy", "Bob", "No.")])
+  expect screen.cursor_after("j+j") == "▸ Ann Shall we ship? 2 lines"
+  closed = screen.press("")
+  expect screen.press("o")[2..6] == ["❯ ▾ Ann said:", "> Shall we", "> ship?", "Yes."]
+  expect screen.press("jjo") == closed
 }
