@@ -63,6 +63,7 @@ fn Section.add_heading(edit self) {
   @rows.push(Row {
     kind: :heading,
     post: @post,
+    link: post.parent.map(parent => page.heading_of(parent)),
     lead: "── ",
     name: post.message.sender,
     text: if post.parent is some(parent) and not post.is_orphan {
@@ -100,11 +101,17 @@ fn Section.add_blank(edit self) {
   if @rows.last()?.kind != :blank { @rows.push(Row { kind: :blank, post: @post }) }
 }
 
-fn Section.add_text(edit self, paragraph: Paragraph, words: Span, kind: RowKind) {
+fn Section.add_text(
+  edit self,
+  paragraph: Paragraph,
+  words: Span,
+  kind: RowKind,
+  link: Passage? = none,
+) {
   lead = quote_marks(paragraph.depth)
   columns = max(@columns - tui.display_width(lead), 1)
   for line in typeset.set(@whole.bodies[@post], paragraph, words, columns, @breaks) {
-    @rows.push(Row { kind, post: @post, words: line.words, lead, text: line.text })
+    @rows.push(Row { kind, post: @post, words: line.words, link, lead, text: line.text })
   }
 }
 
@@ -117,6 +124,7 @@ fn Section.add_closed_fold(edit self, paragraphs: Span) {
     post: @post,
     words: Span { start: first.words.start, end: last.words.end },
     fold: paragraphs.start,
+    link: gist,
     lead: "▸ ",
     name: @whole.sender(gist.post),
     text: "{if @is_secondhand(gist) { "quoted: " } else { "" }}{@whole.preview(gist, @columns)}",
@@ -145,13 +153,14 @@ fn Section.add_open_fold(edit self, paragraphs: Span) {
         kind: :credit,
         post: @post,
         words: paragraph.words,
+        link: origin,
         lead: "▾ ",
         name: @whole.sender(origin.post),
         text: if is_secondhand { "quoted:" } else { "said:" },
       })
     }
 
-    @add_text(paragraph, paragraph.words, :quoted)
+    @add_text(paragraph, paragraph.words, :quoted, origin)
   }
 
   for edit row in @rows[first_row..] { row.fold = paragraphs.start }

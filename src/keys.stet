@@ -1,9 +1,14 @@
 // What each key does.
-import extra/tui { Key }
+import extra/tui { Event, Key }
 import ./page { Zoom }
 import ./reader { Reader }
 
 pub table Command  | keys: Str    | description: Str {
+  follow           | "Enter l →"  | "Open a message, or follow a link"
+  back             | "Bksp h ←"   | "Go back to where you jumped from"
+  next_link        | "Tab"        | "Next link"
+  previous_link    | "Shift-Tab"  | "Previous link"
+  parent           | "u"          | "Up to the message that this one replies to"
   zoom_in          | "+"          | "Zoom in, toward the full text"
   zoom_out         | "-"          | "Zoom out, toward the outline"
   toggle_fold      | "o"          | "Open or close a folded quotation"
@@ -19,21 +24,33 @@ pub table Command  | keys: Str    | description: Str {
   quit             | "q"          | "Quit"
 }
 
-pub table command_for(key: Key) -> Command? {
-  :char('+') or :char('=') => :zoom_in
-  :char('-')               => :zoom_out
-  :char('o')               => :toggle_fold
-  :char('n')               => :next_message
-  :char('p')               => :previous_message
-  :char('j') or :down      => :down
-  :char('k') or :up        => :up
-  :char(' ') or :page_down => :page_down
-  :char('b') or :page_up   => :page_up
-  :char('g') or :home      => :start
-  :char('G') or :end       => :end
-  :char('?')               => :help
-  :char('q')               => :quit
-  else                     => none
+pub fn command_for(event: Event) -> Command? {
+  match event {
+    :key(:tab, :shift) => :previous_link
+    :key(key, :plain) => command_for_key(key)
+    else => none
+  }
+}
+
+table command_for_key(key: Key) -> Command? {
+  :enter or :char('l') or :right    => :follow
+  :backspace or :char('h') or :left => :back
+  :tab                              => :next_link
+  :char('u')                        => :parent
+  :char('+') or :char('=')          => :zoom_in
+  :char('-')                        => :zoom_out
+  :char('o')                        => :toggle_fold
+  :char('n')                        => :next_message
+  :char('p')                        => :previous_message
+  :char('j') or :down               => :down
+  :char('k') or :up                 => :up
+  :char(' ') or :page_down          => :page_down
+  :char('b') or :page_up            => :page_up
+  :char('g') or :home               => :start
+  :char('G') or :end                => :end
+  :char('?')                        => :help
+  :char('q')                        => :quit
+  else                              => none
 }
 
 pub type App { pub reader: Reader, pub shows_help: Bool = false, pub has_quit: Bool = false }
@@ -42,6 +59,11 @@ pub fn App.run(edit self, command: Command) {
   // A line of the last screen stays in sight, to read on from.
   screenful = max(@reader.height - 1, 1)
   match command {
+    :follow => @reader.follow()
+    :back => @reader.go_back()
+    :next_link => @reader.next_link(:forward)
+    :previous_link => @reader.next_link(:backward)
+    :parent => @reader.go_to_parent()
     :zoom_in => if Zoom.all.get(Int(@reader.layout.zoom) + 1) is some(zoom) {
       @reader.set_zoom(zoom)
     }

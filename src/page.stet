@@ -1,6 +1,7 @@
 // The rows that make up the document. They say what each piece is, and the view chooses its look.
 import zone
 import ./body { Span }
+import ./concordance { Passage }
 
 pub table Zoom | title: Str {
   outline      | "Outline"
@@ -26,11 +27,21 @@ pub data Row {
   words: Span = Span { start: 0, end: 0 },
   // The first paragraph of the fold that the row is part of, whether it's open or closed.
   fold: Size? = none,
+  // Where the row leads. A passage with no words stands for its post's heading.
+  link: Passage? = none,
   // These four are drawn from left to right, with the trailer against the right edge.
   lead: Text = "",
   name: Text = "",
   text: Text = "",
   trailer: Text = "",
+}
+
+pub fn heading_of(post: Size) -> Passage { Passage { post, words: Span { start: 0, end: 0 } } }
+
+// Whether the row shows any of these words.
+pub fn Row.shows(self, passage: Passage) -> Bool {
+  @post == passage.post
+    and max(@words.start, passage.words.start) < min(@words.end, passage.words.end)
 }
 
 pub fn date_label(date: Moment?) -> Text {

@@ -1,4 +1,5 @@
 // Where the user is in the document, and how that changes. It knows nothing about keys or styles.
+import ./concordance { Passage }
 import ./discussion { Discussion }
 import ./document { Layout }
 import ./outline
@@ -12,6 +13,10 @@ pub type Reader {
   // The first row on the screen.
   pub readonly top: Size = 0,
   pub readonly height: Size = 24,
+  // What the last jump led to.
+  pub readonly highlight: Passage? = none,
+  // Where each jump was made from, with the latest last.
+  trail: List<Bookmark> = [],
 }
 
 // Where the cursor is, in terms that outlast a change of layout.
@@ -72,7 +77,7 @@ pub fn Reader.toggle_fold(edit self) {
     @layout.opened.add((post, fold))
   }
 
-  start = @find_word(post, none)
+  start = @find(page.heading_of(post))
   rest = @rows.split_off(start + @rows[start..].count(row => row.post == post))
   @rows.truncate(start)
   @rows.append(document.rows(@discussion, post, @layout))
@@ -97,18 +102,17 @@ fn Reader.go_to(edit self, bookmark: Bookmark) {
 // Returns the row that has taken the place of one from another layout.
 fn Reader.find_like(self, wanted: Row) -> Size {
   same = @rows.find_where(row => {
-    row.post == wanted.post and row.kind == wanted.kind and row.words == wanted.words
+    (row.post, row.kind, row.words, row.link)
+      == (wanted.post, wanted.kind, wanted.words, wanted.link)
   })
 
-  same else @find_word(wanted.post, if wanted.words.size() > 0 { wanted.words.start } else { none })
+  same else @find(Passage { post: wanted.post, words: wanted.words })
 }
 
-// Returns the row that has one of a post's words, or else the post's first row.
-fn Reader.find_word(self, post: Size, word: Size?) -> Size {
-  @rows.find_where(
-    row => row.post == post and word is some(at) and row.words.start <= at < row.words.end
-  )
-    else @rows.find_where(row => row.post == post)
+// Returns the first row that shows some of a passage, or else its post's first row.
+fn Reader.find(self, passage: Passage) -> Size {
+  @rows.find_where(row => row.shows(passage))
+    else @rows.find_where(row => row.post == passage.post)
     else panic("every post has a row")
 }
 
@@ -146,4 +150,40 @@ fn Reader.find_next(self, direction: Direction, is_wanted: fn(Row) -> Bool) -> S
 pub fn Reader.next_message(edit self, direction: Direction) {
   found = @find_next(direction, row => row.kind is :heading | :entry) else return
   @place(found, if @layout.zoom is :outline { @top } else { found })
+}
+
+pub fn Reader.next_link(edit self, direction: Direction) {
+  @place(@find_next(direction, row => row.kind is :fold | :credit) else return, @top)
+}
+
+// Follows the current row's link. In the outline, that opens the message.
+pub fn Reader.follow(edit self) {
+  if @layout.zoom is :outline {
+    @trail.push(@bookmark())
+    @set_zoom(:conversation)
+  } else {
+    @jump(@row().link else return)
+  }
+}
+
+pub fn Reader.go_to_parent(edit self) {
+  @jump(page.heading_of(@discussion.thread.posts[@row().post].parent else return))
+}
+
+fn Reader.jump(edit self, target: Passage) {
+  @trail.push(@bookmark())
+  @highlight = target
+  found = @find(target)
+
+  // The screen stays still if it can. Otherwise it shows what leads up to the target.
+  is_in_sight = @top <= found < @top + @height - @height / 4
+  lines_above = if @rows[found].kind is :heading { 0 } else { @height / 3 }
+  @place(found, if is_in_sight { @top } else { found - lines_above })
+}
+
+pub fn Reader.can_go_back(self) -> Bool { not @trail.is_empty() }
+
+pub fn Reader.go_back(edit self) {
+  @go_to(@trail.pop() else return)
+  @highlight = none
 }

@@ -30,9 +30,8 @@ pub fn show(edit app: App) {
 
   if app.shows_help { show_help(edit app) }
   ui.intercept_keys(event => {
-    :key(key, :plain) = event else return false
     if app.shows_help { return false }
-    app.run(keys.command_for(key) else return false)
+    app.run(keys.command_for(event) else return false)
     true
   })
 
@@ -76,13 +75,34 @@ fn draw_status(edit frame: Frame, current: Reader) {
   order = current.discussion.thread.reading_order
   position = order.find(post) else panic("every post is in the reading order")
   whereabouts = "{position + 1}/{order.size} {current.discussion.sender(post)}"
-  draw_bar(edit frame, whereabouts, "+ - zoom  ? keys")
+  draw_bar(edit frame, whereabouts, hints(current).join("  "))
+}
+
+// Names the keys that do something on the current row.
+fn hints(current: Reader) -> List<Text> {
+  row = current.row()
+  var keys = List<Text>()
+  if row.kind is :entry { keys.push("Enter read") }
+  if row.link is not none {
+    keys.push(if row.kind is :heading { "Enter parent" } else { "Enter original" })
+  }
+
+  if row.fold is not none and current.layout.zoom is :conversation {
+    keys.push(if row.kind is :fold { "o open" } else { "o close" })
+  }
+
+  if current.can_go_back() { keys.push("← back") }
+  keys + ["+ - zoom", "? keys"]
 }
 
 fn draw_document(edit frame: Frame, current: Reader) {
   for line, row in current.rows[current.top..].first_items(frame.rows) {
     is_current = current.top + line == current.cursor
     if is_current { frame.put(0, line, "❯", Style { bold: true }) }
+    if current.highlight is some(passage) and row.shows(passage) {
+      frame.put(1, line, "▏", Style { color: :yellow, bold: true })
+    }
+
     draw_row(edit frame, line, row, is_current)
   }
 }

@@ -26,7 +26,7 @@ fn Screen.press(edit self, keys: Str) -> List<Text> {
 fn Screen.cursor_after(edit self, keys: Str) -> Text {
   lines = @press(keys)
   line = lines.first_where(each => each.starts_with("❯")) else panic("the cursor is out of sight")
-  line.trim_prefix("❯").trim()
+  line.trim_prefix("❯").trim_prefix("▏").trim()
 }
 
 fn chain(length: Size) -> List<Message> {
@@ -43,7 +43,7 @@ test "the reader opens on the outline" {
     "Plans [Outline] Conversation Full text",
     "❯ ◆ Ann Shall we ship? no date",
     "• Bob Yes. no date",
-    "1/2 Ann + - zoom ? keys",
+    "1/2 Ann Enter read + - zoom ? keys",
   ]
 }
 
@@ -96,4 +96,19 @@ test "o opens a fold, and closes it from any of its lines" {
   closed = screen.press("")
   expect screen.press("o")[2..6] == ["❯ ▾ Ann said:", "> Shall we", "> ship?", "Yes."]
   expect screen.press("jjo") == closed
+}
+
+test "Enter leads from a fold to where it was first said, and Backspace retraces the steps" {
+  var screen = Screen.new([
+    opening("Ann", "Hello.\n\nShall we ship on Friday?"),
+    reply("Bob", "Ann", "> Shall we ship on Friday?\nYes."),
+    reply("Cy", "Bob", "> > Shall we ship on Friday?\nNo."),
+  ])
+  expect screen.cursor_after("G\r").contains("Cy to Bob")
+  at_fold = screen.press("\t")
+  expect screen.press("\r").has("❯▏Shall we ship on Friday?")
+  expect screen.press("\x7f") == at_fold
+  expect screen.cursor_after("\x1b[Z").starts_with("▸ Ann") and screen.app.reader.row().post == 1
+  expect screen.cursor_after("u").starts_with("── Ann")
+  expect screen.cursor_after("hh").starts_with("• Cy")
 }
