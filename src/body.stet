@@ -1,6 +1,8 @@
 // Splits a message's text into words, lines, paragraphs and sentences, and finds its quote marks.
 import ./conventions
 
+const max_greeting_words = 3
+
 // The items from `start` up to `end`, which isn't included.
 pub data Span { start: Size, end: Size } where start <= end
 
@@ -178,4 +180,25 @@ pub fn Body.sentence_at(self, word: Size) -> Size {
 // Whether a sentence starts at this word, or the text ends there.
 pub fn Body.is_between_sentences(self, word: Size) -> Bool {
   word == @words.size or @sentences[@sentence_at(word)].start == word
+}
+
+// Returns the parts of these words that are the sender's own remarks.
+pub fn Body.own_remarks_in(self, words: Span) -> List<Span> {
+  @paragraphs[@paragraph_at(words.start)..@paragraph_at(words.end - 1) + 1]
+    .filter(paragraph => paragraph.is_own_remark())
+    .map(paragraph => Span {
+      start: max(paragraph.words.start, words.start),
+      end: min(paragraph.words.end, words.end),
+    })
+}
+
+// Returns the paragraph that best stands for the message: the first that says more than hello.
+pub fn Body.gist(self) -> Span? {
+  said =
+    @paragraphs.filter(paragraph => paragraph.is_own_remark()).map(paragraph => paragraph.words)
+  said.first_where(words => not @is_greeting(words)) else said.first()
+}
+
+pub fn Body.is_greeting(self, words: Span) -> Bool {
+  words.size() <= max_greeting_words and @text_of(words).ends_with(",")
 }

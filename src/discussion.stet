@@ -1,12 +1,11 @@
 // Everything that's known about the messages, whatever the screen shows of it.
+import ./answers { Exchange, Marks }
 import ./body { Body, Span }
 import ./concordance { Passage }
 import ./mail { Message }
 import ./quotes { Repeat }
 import ./thread { Thread }
 import ./typeset
-
-const max_greeting_words = 3
 
 // Each list has an item for each of the thread's posts.
 pub type Discussion {
@@ -15,35 +14,36 @@ pub type Discussion {
   pub readonly bodies: List<Body>,
   // What each of a post's paragraphs repeats.
   pub readonly repeats: List<List<Repeat?>>,
+  // The remarks that a post answers.
+  pub readonly exchanges: List<List<Exchange>>,
+  marks: List<Marks>,
 }
 
 pub fn Discussion.new(messages: [Message]) -> Discussion {
   whole = Thread.new(messages)
   bodies = whole.posts.map(post => Body.new(post.message.text))
   repeats = quotes.find_repeats(whole.posts, bodies)
-  Discussion { replies: whole.replies(), thread: whole, bodies, repeats }
+  exchanges = List.filled_by(bodies.size, post => answers.exchanges(bodies, post, repeats[post]))
+  marks = answers.mark_sentences(bodies, exchanges)
+  Discussion { replies: whole.replies(), thread: whole, bodies, repeats, exchanges, marks }
 }
 
 pub fn Discussion.sender(self, post: Size) -> Str { @thread.posts[post].message.sender }
 
-// Returns the paragraph that best stands for a post.
 pub fn Discussion.gist(self, post: Size) -> Passage? {
-  said = @bodies[post].paragraphs.filter(paragraph => paragraph.is_own_remark())
-  @first_after_greeting(said.map(paragraph => Passage { post, words: paragraph.words }))
+  Passage { post, words: try @bodies[post].gist() }
 }
 
 // Returns the passage that best stands for some quoted paragraphs, which all have to be repeats.
 pub fn Discussion.gist_of_fold(self, post: Size, paragraphs: Span) -> Passage {
   repeats = @repeats[post][paragraphs.start..paragraphs.end].filter_map(repeat => repeat)
-  @first_after_greeting(quotes.addressed_remarks(@bodies, repeats)) else repeats[0].origin
+  remarks = quotes.addressed_remarks(@bodies, repeats)
+  remarks.first_where(remark => not @bodies[remark.post].is_greeting(remark.words))
+    else repeats[0].origin
 }
 
-fn Discussion.first_after_greeting(self, passages: [Passage]) -> Passage? {
-  if passages is [first, second, ..] and first.words.size() <= max_greeting_words {
-    if @bodies[first.post].text_of(first.words).ends_with(",") { return second }
-  }
-
-  passages.first()
+pub fn Discussion.answers_to(self, post: Size, sentence: Size) -> [Passage] {
+  @marks[post].get(sentence) else []
 }
 
 // Returns a passage on one line, with … wherever it cuts into a sentence.

@@ -47,15 +47,17 @@ pub fn find_repeats(posts: [Post], bodies: [Body]) -> List<List<Repeat?>> {
 // Returns the remarks that a quotation is about. Those leave out signatures and the like, and the
 // older quotations that were copied along with the remarks.
 pub fn addressed_remarks(bodies: [Body], repeats: [Repeat]) -> List<Passage> {
-  remarks = repeats.filter(repeat => {
-    source = bodies[repeat.origin.post]
-    source.paragraphs[source.paragraph_at(repeat.origin.words.start)].is_own_remark()
-  })
+  var remarks = List<(Passage, Bool)>()
+  for Repeat { source, origin } in repeats {
+    for words in bodies[origin.post].own_remarks_in(origin.words) {
+      remarks.push((Passage { post: origin.post, words }, origin.post == source.post))
+    }
+  }
 
-  latest = remarks.map(repeat => repeat.origin.post).max()
+  latest = remarks.map(((remark, _)) => remark.post).max()
   remarks
-    .filter(repeat => repeat.origin.post == repeat.source.post or repeat.origin.post == latest)
-    .map(repeat => repeat.origin)
+    .filter(((remark, is_firsthand)) => is_firsthand or remark.post == latest)
+    .map(((remark, _)) => remark)
 }
 
 // Traces the quotations of one post.

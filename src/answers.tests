@@ -1,0 +1,60 @@
+import ./discussion { Discussion }
+import ./mail { Message }
+import ./samples { opening, reply }
+
+// Lists each sentence that drew an answer, with that answer.
+fn marked(messages: [Message]) -> List<Text> {
+  whole = Discussion.new(messages)
+  var found = List<Text>()
+  for post, source in whole.bodies {
+    for sentence, words in source.sentences {
+      for answer in whole.answers_to(post, sentence) {
+        found.push("{source.text_of(words)} / {whole.preview(answer, 80)}")
+      }
+    }
+  }
+
+  found
+}
+
+const ann = opening("Ann", "We ship on Friday. The tests are green. Cake is at noon.\n-- \nAnn")
+
+fn marked_by(text: Str) -> List<Text> { marked([ann, reply("Bob", "Ann", text)]) }
+
+test "each answer marks the sentences that are quoted above it" {
+  expect marked_by(
+    "> We ship on Friday.\nMonday.\n\nPlease.\n> The tests are green. Cake\nHm.\n> is at noon."
+  )
+    == [
+      "We ship on Friday. / Monday. Please.",
+      "The tests are green. / Hm.",
+      "Cake is at noon. / Hm.",
+    ]
+}
+
+test "a sentence collects answers from several replies, in order" {
+  replies = ["Bob", "Cy"].map(name => reply(name, "Ann", "> Cake is at noon.\n{name} is in."))
+  expect marked([ann] + replies)
+    == ["Cake is at noon. / Bob is in.", "Cake is at noon. / Cy is in."]
+}
+
+test "an older quotation is only answered if it's quoted by itself" {
+  bob = reply("Bob", "Ann", "Ann wrote:\n> We ship on Friday.\nMonday.")
+  expect marked([ann, bob, reply("Cy", "Bob", "> > We ship on Friday.\n> Monday.\nYes.")])
+    == ["We ship on Friday. / Monday.", "Monday. / Yes."]
+  expect marked([ann, bob, reply("Cy", "Bob", "> Ann wrote:\n> > We ship on Friday.\nYes.")])
+    == ["We ship on Friday. / Monday.", "We ship on Friday. / Yes."]
+}
+
+test "a reply on top marks an excerpt, but not a whole message" {
+  everything = "> We ship on Friday. The tests are green. Cake is at noon.\n> -- \n> Ann"
+  expect marked_by("Yum.\n\n> Cake is at noon.") == ["Cake is at noon. / Yum."]
+  expect marked_by("Yum.\n\n{everything}").is_empty()
+  expect marked_by("Yum.\n\n{everything}\n\nSent from my phone").is_empty()
+  expect marked_by("Hi Ann,\n\n{everything}\n\nYum.").size == 3
+}
+
+test "a signature neither answers nor is answered" {
+  expect marked_by("> We ship on Friday.\n-- \nBob").is_empty()
+  expect marked_by("> -- \n> Ann\nHello.").is_empty()
+}
