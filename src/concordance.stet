@@ -10,6 +10,10 @@ pub fn Passage.start(self) -> Position { Position { post: @post, word: @words.st
 
 pub fn Passage.end(self) -> Position { Position { post: @post, word: @words.end } }
 
+pub fn Passage.overlaps(self, other: Passage) -> Bool {
+  @post == other.post and max(@words.start, other.words.start) < min(@words.end, other.words.end)
+}
+
 // The bytes of a post's word, or none if there's no such word.
 pub spec fn spelling(bodies: [Body], post: Int, word: Int) -> [u8]? {
   source = try bodies.get(post)

@@ -46,6 +46,18 @@ pub fn Discussion.answers_to(self, post: Size, sentence: Size) -> [Passage] {
   @marks[post].get(sentence) else []
 }
 
+// Returns the replies to a post that answer none of its sentences in particular.
+pub fn Discussion.general_replies(self, post: Size) -> List<Size> {
+  @replies[post].filter(
+    reply => not @exchanges[reply].any(exchange => exchange.remark.post == post)
+  )
+}
+
+// Returns the remark that some words answer, or the last one if they answer several.
+pub fn Discussion.remark_answered(self, words: Passage) -> Passage? {
+  @exchanges[words.post].last_where(exchange => exchange.answer.overlaps(words))?.remark
+}
+
 // Returns a passage on one line, with … wherever it cuts into a sentence.
 pub fn Discussion.preview(self, passage: Passage, columns: Size) -> Text {
   source = @bodies[passage.post]

@@ -32,7 +32,7 @@ pub fn rows(whole: Discussion, post: Size, layout: Layout) -> List<Row> {
     first = whole.bodies[post].paragraphs[block.paragraphs.start]
     if first.follows_blank { section.add_blank() }
     if not block.is_fold {
-      section.add_text(first, first.words, text_kind(first))
+      section.add_paragraph(first)
     } else if is_full or layout.opened.has((post, block.paragraphs.start)) {
       section.add_open_fold(block.paragraphs)
     } else {
@@ -41,12 +41,9 @@ pub fn rows(whole: Discussion, post: Size, layout: Layout) -> List<Row> {
   }
 
   for note in whole.thread.posts[post].message.notes { section.add_notice(note) }
+  section.add_general_replies()
   section.add_blank()
   take section.rows
-}
-
-fn text_kind(paragraph: Paragraph) -> RowKind {
-  if paragraph.depth > 0 { :quoted } else if paragraph.role is :remark { :said } else { :aside }
 }
 
 type Section {
@@ -108,10 +105,61 @@ fn Section.add_text(
   kind: RowKind,
   link: Passage? = none,
 ) {
-  lead = quote_marks(paragraph.depth)
+  lead = if kind is :remark { "┃ " } else { quote_marks(paragraph.depth) }
   columns = max(@columns - tui.display_width(lead), 1)
   for line in typeset.set(@whole.bodies[@post], paragraph, words, columns, @breaks) {
     @rows.push(Row { kind, post: @post, words: line.words, link, lead, text: line.text })
+  }
+}
+
+// Sentences that drew answers start a line of their own, so that each row has one set of answers.
+fn Section.add_paragraph(edit self, paragraph: Paragraph) {
+  if not paragraph.is_own_remark() {
+    return @add_text(paragraph, paragraph.words, if paragraph.depth > 0 { :quoted } else { :aside })
+  }
+
+  source = @whole.bodies[@post]
+  var start = paragraph.words.start
+  for sentence in source.sentence_at(start)..source.sentence_at(paragraph.words.end) {
+    words = Span { start, end: source.sentences[sentence].end }
+    answers = @whole.answers_to(@post, sentence)
+    next_has_same = answers == @whole.answers_to(@post, sentence + 1)
+    if next_has_same and words.end < paragraph.words.end { continue }
+
+    @add_text(paragraph, words, if answers.is_empty() { :said } else { :remark }, answers.first())
+    if not next_has_same { @add_answers(words, answers) }
+    start = words.end
+  }
+}
+
+fn Section.add_answers(edit self, remark: Span, answers: [Passage]) {
+  for index, answer in answers {
+    @rows.push(Row {
+      kind: :answer,
+      post: @post,
+      words: remark,
+      link: answer,
+      lead: if index == answers.size - 1 { "┗→ " } else { "┣→ " },
+      name: @whole.sender(answer.post),
+      text: @whole.preview(answer, @columns),
+    })
+  }
+}
+
+fn Section.add_general_replies(edit self) {
+  // An only reply comes next in the document.
+  if @whole.replies[@post].size < 2 { return }
+
+  for index, reply in @whole.general_replies(@post) {
+    if index == 0 { @add_blank() }
+    @rows.push(Row {
+      kind: :answer,
+      post: @post,
+      link: page.heading_of(reply),
+      lead: "→ ",
+      name: @whole.sender(reply),
+      text: @whole.gist(reply).map(gist => @whole.preview(gist, @columns)) else "",
+    })
   }
 }
 

@@ -52,3 +52,25 @@ test "the words of a missing message are shown once, and aren't put in the quote
   expect lines(messages, 0).last() == "> Is anyone still here?"
   expect lines(messages, 1).last() == "▸ Bob quoted: Is anyone still here?"
 }
+
+test "a remark is set apart, with its answers below it" {
+  messages = [
+    opening("Ann", "One. Two. Three.\n\nFour. Five."),
+    reply("Bob", "Ann", "> Two.\nEven."),
+    reply("Cy", "Ann", "> Two.\nPrime.\n> Three.\n>\n> Four.\nSeven."),
+    reply("Di", "Ann", "Nice counting."),
+  ]
+  expect lines(messages, 0)[1..] == [
+    "One.",
+    "┃ Two.",
+    "┣→ Bob Even.",
+    "┗→ Cy Prime.",
+    "┃ Three.",
+    "",
+    "┃ Four.",
+    "┗→ Cy Seven.",
+    "Five.",
+    "",
+    "→ Di Nice counting.",
+  ]
+}

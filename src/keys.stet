@@ -8,7 +8,8 @@ pub table Command  | keys: Str    | description: Str {
   back             | "Bksp h ←"   | "Go back to where you jumped from"
   next_link        | "Tab"        | "Next link"
   previous_link    | "Shift-Tab"  | "Previous link"
-  parent           | "u"          | "Up to the message that this one replies to"
+  next_answer      | "a"          | "On to the next answer to the same remark"
+  answered         | "u"          | "Up to the remark or message that this answers"
   zoom_in          | "+"          | "Zoom in, toward the full text"
   zoom_out         | "-"          | "Zoom out, toward the outline"
   toggle_fold      | "o"          | "Open or close a folded quotation"
@@ -36,7 +37,8 @@ table command_for_key(key: Key) -> Command? {
   :enter or :char('l') or :right    => :follow
   :backspace or :char('h') or :left => :back
   :tab                              => :next_link
-  :char('u')                        => :parent
+  :char('u')                        => :answered
+  :char('a')                        => :next_answer
   :char('+') or :char('=')          => :zoom_in
   :char('-')                        => :zoom_out
   :char('o')                        => :toggle_fold
@@ -63,7 +65,8 @@ pub fn App.run(edit self, command: Command) {
     :back => @reader.go_back()
     :next_link => @reader.next_link(:forward)
     :previous_link => @reader.next_link(:backward)
-    :parent => @reader.go_to_parent()
+    :next_answer => @reader.next_answer()
+    :answered => @reader.go_up()
     :zoom_in => if Zoom.all.get(Int(@reader.layout.zoom) + 1) is some(zoom) {
       @reader.set_zoom(zoom)
     }

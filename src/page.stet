@@ -14,6 +14,8 @@ pub type RowKind =
   | heading
   | notice  // something that the reader has to say about a message
   | said
+  | remark  // a sentence that drew answers
+  | answer  // leads to one of those, or to a reply to the whole message
   | aside
   | quoted
   | fold    // stands for quoted text that isn't shown
@@ -23,7 +25,7 @@ pub type RowKind =
 pub data Row {
   kind: RowKind,
   post: Size,
-  // The post's words that the row shows, if any.
+  // The post's words that the row shows or is about, if any.
   words: Span = Span { start: 0, end: 0 },
   // The first paragraph of the fold that the row is part of, whether it's open or closed.
   fold: Size? = none,
@@ -38,11 +40,7 @@ pub data Row {
 
 pub fn heading_of(post: Size) -> Passage { Passage { post, words: Span { start: 0, end: 0 } } }
 
-// Whether the row shows any of these words.
-pub fn Row.shows(self, passage: Passage) -> Bool {
-  @post == passage.post
-    and max(@words.start, passage.words.start) < min(@words.end, passage.words.end)
-}
+pub fn Row.passage(self) -> Passage { Passage { post: @post, words: @words } }
 
 pub fn date_label(date: Moment?) -> Text {
   if date is some(known) { zone.format("%Y-%m-%d %H:%M", known) } else { "no date" }

@@ -20,7 +20,7 @@ pub type Reader {
 }
 
 // Where the cursor is, in terms that outlast a change of layout.
-type Bookmark { zoom: Zoom, row: Row, screen_line: Int }
+type Bookmark { zoom: Zoom, row: Row, screen_line: Int, highlight: Passage? }
 
 pub fn Reader.new(take whole: Discussion) -> Reader {
   require not whole.thread.posts.is_empty()
@@ -86,7 +86,7 @@ pub fn Reader.toggle_fold(edit self) {
 }
 
 fn Reader.bookmark(self) -> Bookmark {
-  Bookmark { zoom: @layout.zoom, row: @row(), screen_line: @cursor - @top }
+  Bookmark { zoom: @layout.zoom, row: @row(), screen_line: @cursor - @top, highlight: @highlight }
 }
 
 fn Reader.go_to(edit self, bookmark: Bookmark) {
@@ -95,6 +95,7 @@ fn Reader.go_to(edit self, bookmark: Bookmark) {
     @lay_out()
   }
 
+  @highlight = bookmark.highlight
   found = @find_like(bookmark.row)
   @place(found, found - bookmark.screen_line)
 }
@@ -106,12 +107,12 @@ fn Reader.find_like(self, wanted: Row) -> Size {
       == (wanted.post, wanted.kind, wanted.words, wanted.link)
   })
 
-  same else @find(Passage { post: wanted.post, words: wanted.words })
+  same else @find(wanted.passage())
 }
 
 // Returns the first row that shows some of a passage, or else its post's first row.
 fn Reader.find(self, passage: Passage) -> Size {
-  @rows.find_where(row => row.shows(passage))
+  @rows.find_where(row => row.passage().overlaps(passage))
     else @rows.find_where(row => row.post == passage.post)
     else panic("every post has a row")
 }
@@ -153,7 +154,7 @@ pub fn Reader.next_message(edit self, direction: Direction) {
 }
 
 pub fn Reader.next_link(edit self, direction: Direction) {
-  @place(@find_next(direction, row => row.kind is :fold | :credit) else return, @top)
+  @place(@find_next(direction, row => row.kind is :fold | :credit | :answer) else return, @top)
 }
 
 // Follows the current row's link. In the outline, that opens the message.
@@ -166,12 +167,35 @@ pub fn Reader.follow(edit self) {
   }
 }
 
-pub fn Reader.go_to_parent(edit self) {
-  @jump(page.heading_of(@discussion.thread.posts[@row().post].parent else return))
+// Jumps to the remark that the current row answers, or else to the message that it replies to.
+pub fn Reader.go_up(edit self) {
+  parent = @discussion.thread.posts[@row().post].parent.map(post => page.heading_of(post))
+  @jump(@discussion.remark_answered(@row().passage()) else parent else return)
+}
+
+// If the last jump was from a remark to an answer, returns which of the remark's answers that is,
+// and all of them.
+pub fn Reader.answer_in_view(self) -> (Size, [Passage])? {
+  from = (try @trail.last()).row
+  if from.kind is not :remark | :answer or from.words.size() == 0 { return none }
+
+  answers =
+    @discussion.answers_to(from.post, @discussion.bodies[from.post].sentence_at(from.words.start))
+  (try answers.find(try @highlight), answers)
+}
+
+// Goes round a remark's answers. Going back from any of them returns to the remark.
+pub fn Reader.next_answer(edit self) {
+  (index, answers) = @answer_in_view() else return
+  @show(copy answers[(index + 1) % answers.size])
 }
 
 fn Reader.jump(edit self, target: Passage) {
   @trail.push(@bookmark())
+  @show(target)
+}
+
+fn Reader.show(edit self, target: Passage) {
   @highlight = target
   found = @find(target)
 
@@ -183,7 +207,4 @@ fn Reader.jump(edit self, target: Passage) {
 
 pub fn Reader.can_go_back(self) -> Bool { not @trail.is_empty() }
 
-pub fn Reader.go_back(edit self) {
-  @go_to(@trail.pop() else return)
-  @highlight = none
-}
+pub fn Reader.go_back(edit self) { @go_to(@trail.pop() else return) }

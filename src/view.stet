@@ -16,6 +16,7 @@ const min_text_columns = 32
 const max_name_columns = 24
 
 const faint = Style { dim: true }
+const accent = Style { color: :yellow }
 const name_colors: [Color] = [:cyan, :green, :magenta, :blue, :red]
 
 // This runs again after every key, so it may change the state only for an event or a new size.
@@ -82,11 +83,11 @@ fn draw_status(edit frame: Frame, current: Reader) {
 fn hints(current: Reader) -> List<Text> {
   row = current.row()
   var keys = List<Text>()
-  if row.kind is :entry { keys.push("Enter read") }
-  if row.link is not none {
-    keys.push(if row.kind is :heading { "Enter parent" } else { "Enter original" })
+  if current.answer_in_view() is some((index, answers)) and answers.size > 1 {
+    keys.push("a next answer ({index + 1}/{answers.size})")
   }
 
+  if row.link is not none or row.kind is :entry { keys.push("Enter {destination(row.kind)}") }
   if row.fold is not none and current.layout.zoom is :conversation {
     keys.push(if row.kind is :fold { "o open" } else { "o close" })
   }
@@ -95,12 +96,19 @@ fn hints(current: Reader) -> List<Text> {
   keys + ["+ - zoom", "? keys"]
 }
 
+table destination(kind: RowKind) -> Str {
+  :entry             => "read"
+  :heading           => "parent"
+  :remark or :answer => "answer"
+  else               => "original"
+}
+
 fn draw_document(edit frame: Frame, current: Reader) {
   for line, row in current.rows[current.top..].first_items(frame.rows) {
     is_current = current.top + line == current.cursor
     if is_current { frame.put(0, line, "❯", Style { bold: true }) }
-    if current.highlight is some(passage) and row.shows(passage) {
-      frame.put(1, line, "▏", Style { color: :yellow, bold: true })
+    if current.highlight is some(passage) and row.passage().overlaps(passage) {
+      frame.put(1, line, "▏", accent)
     }
 
     draw_row(edit frame, line, row, is_current)
@@ -115,7 +123,7 @@ fn draw_row(edit frame: Frame, line: Size, row: Row, is_current: Bool) {
     end -= trailer_width + 2
   }
 
-  frame.put(column, line, row.lead, faint)
+  frame.put(column, line, row.lead, if row.kind is :remark | :answer { accent } else { faint })
   column += tui.display_width(row.lead)
 
   if not row.name.is_empty() {
@@ -138,8 +146,8 @@ fn name_style(name: Str) -> Style {
 }
 
 table text_style(kind: RowKind) -> Style {
-  :entry or :said or :blank              => Style {}
-  :heading or :aside or :fold or :credit => faint
-  :notice                                => Style { italic: true }
-  :quoted                                => Style { color: :cyan }
+  :entry or :said or :remark or :blank => Style {}
+  :heading or :answer or :aside or :fold or :credit => faint
+  :notice                              => Style { italic: true }
+  :quoted                              => Style { color: :cyan }
 }

@@ -106,9 +106,24 @@ test "Enter leads from a fold to where it was first said, and Backspace retraces
   ])
   expect screen.cursor_after("G\r").contains("Cy to Bob")
   at_fold = screen.press("\t")
-  expect screen.press("\r").has("❯▏Shall we ship on Friday?")
+  expect screen.press("\r").has("❯▏┃ Shall we ship on Friday?")
   expect screen.press("\x7f") == at_fold
   expect screen.cursor_after("\x1b[Z").starts_with("▸ Ann") and screen.app.reader.row().post == 1
   expect screen.cursor_after("u").starts_with("── Ann")
   expect screen.cursor_after("hh").starts_with("• Cy")
+}
+
+test "a remark leads to each of its answers, and each answer leads to it" {
+  var screen = Screen.new([
+    opening("Ann", "Hello. Shall we ship?"),
+    reply("Bob", "Ann", "> Shall we ship?\nYes."),
+    reply("Cy", "Ann", "> Shall we ship?\nNo."),
+  ])
+  expect screen.cursor_after("\rjjj") == "┃ Shall we ship?"
+  expect screen.cursor_after("\r") == "Yes."
+  expect screen.cursor_after("a") == "No." and screen.cursor_after("a") == "Yes."
+  expect screen.cursor_after("h") == "┃ Shall we ship?"
+  expect screen.cursor_after("\t\t\r") == "No."
+  expect screen.cursor_after("u") == "┃ Shall we ship?"
+  expect screen.cursor_after("ha") == "Yes."
 }
