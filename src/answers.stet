@@ -2,26 +2,26 @@
 // quotations.
 import ./body { Body, Span }
 import ./concordance { Passage }
-import ./quotes { Repeat }
+import ./quotes { Citation }
 
 pub data Exchange { remark: Passage, answer: Passage }
 
 // Returns the remarks that a post answers, in its order.
-pub fn exchanges(bodies: [Body], post: Size, repeats: [Repeat?]) -> List<Exchange> {
+pub fn exchanges(bodies: [Body], post: Size, citations: [Citation?]) -> List<Exchange> {
   source = bodies[post]
   gist = source.gist() else return []
 
-  var found = List<Exchange>(), quoted = List<Repeat>()
+  var found = List<Exchange>(), quoted = List<Citation>()
   for index, paragraph in source.paragraphs {
-    if repeats[index] is some(repeat) {
-      quoted.push(repeat)
+    if citations[index] is some(citation) {
+      quoted.push(citation)
     } else if paragraph.is_own_remark() and not quoted.is_empty() {
       remarks = quotes.addressed_remarks(bodies, replace(edit quoted, []))
 
       // What follows a whole message, when the reply has been made above it, is only a sign-off.
       if gist.start < paragraph.words.start and is_whole_message(bodies, remarks) { continue }
 
-      answer = Passage { post, words: own_words_from(source, index, repeats) }
+      answer = Passage { post, words: own_words_from(source, index, citations) }
       for remark in remarks { found.push(Exchange { remark, answer }) }
     }
   }
@@ -35,9 +35,9 @@ pub fn exchanges(bodies: [Body], post: Size, repeats: [Repeat?]) -> List<Exchang
 }
 
 // Returns the sender's words from this paragraph up to the next quotation or aside.
-fn own_words_from(source: Body, first: Size, repeats: [Repeat?]) -> Span {
+fn own_words_from(source: Body, first: Size, citations: [Citation?]) -> Span {
   var end = first + 1
-  while end < repeats.size and source.paragraphs[end].is_own_remark() and repeats[end] is none {
+  while end < citations.size and source.paragraphs[end].is_own_remark() and citations[end] is none {
     end += 1
   }
 

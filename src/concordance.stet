@@ -48,19 +48,21 @@ pub fn match_at(bodies: [Body], quote: Passage, start: Position) -> Passage? {
 }
 
 // Every place where each word stands, in order.
-pub type Concordance { positions: Map<Text, List<Position>> = Map() }
+pub type Concordance { positions: Map<Text, List<Position>> }
 
-pub fn Concordance.new() -> Concordance { Concordance {} }
-
-// Posts have to be added in order.
-pub fn Concordance.add(edit self, post: Size, source: Body) {
-  for word in 0..source.words.size {
-    @positions.get_or_insert(source.word(word), []).push(Position { post, word })
+pub fn Concordance.new(bodies: [Body]) -> Concordance {
+  var positions = Map<Text, List<Position>>()
+  for post, source in bodies {
+    for word in 0..source.words.size {
+      positions.get_or_insert(source.word(word), []).push(Position { post, word })
+    }
   }
+
+  Concordance { positions }
 }
 
 // Returns the places where a word stands, from `from` to the end of `last_post`.
-pub fn Concordance.between(self, word: Str, from: Position, last_post: Size) -> [Position] {
+pub fn Concordance.between(self, word: Str, from: Position, last_post: Int) -> [Position] {
   all = @positions.get(word) else return []
   rest = all[all.partition_point(at => (at.post, at.word) < (from.post, from.word))..]
   rest[..rest.partition_point(at => at.post <= last_post)]
@@ -73,7 +75,7 @@ pub fn Concordance.search(
   bodies: [Body],
   quote: Passage,
   from: Position,
-  last_post: Size,
+  last_post: Int,
   is_acceptable: fn(Passage) -> Bool,
 ) -> Passage? {
   claim if result is some(found) { is_word_for_word(bodies, quote, found) }

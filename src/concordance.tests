@@ -21,8 +21,7 @@ test "a search finds the first place that a plain one does" (
 ) {
   quoted = [first] + rest.first_items(4)
   bodies = posts.map(words => written(words, " ")) + [written(quoted, "\n> ")]
-  var index = Concordance.new()
-  for post in 0..posts.size { index.add(post, bodies[post]) }
+  index = Concordance.new(bodies)
 
   quote = Passage { post: posts.size, words: Span { start: 0, end: quoted.size } }
   found = index.search(bodies, quote, Position { post: 0, word: 0 }, posts.size, _ => true)

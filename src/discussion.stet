@@ -1,9 +1,10 @@
 // Everything that's known about the messages, whatever the screen shows of it.
+import ./alterations { Alteration }
 import ./answers { Exchange, Marks }
 import ./body { Body, Span }
-import ./concordance { Passage }
+import ./concordance { Concordance, Passage }
 import ./mail { Message }
-import ./quotes { Repeat }
+import ./quotes { Citation }
 import ./thread { Thread }
 import ./typeset
 
@@ -13,7 +14,9 @@ pub type Discussion {
   pub readonly replies: List<List<Size>>,
   pub readonly bodies: List<Body>,
   // What each of a post's paragraphs repeats.
-  pub readonly repeats: List<List<Repeat?>>,
+  pub readonly repeats: List<List<Citation?>>,
+  // What each of its other quoted paragraphs is most like.
+  pub readonly alterations: List<List<Alteration?>>,
   // The remarks that a post answers.
   pub readonly exchanges: List<List<Exchange>>,
   marks: List<Marks>,
@@ -22,10 +25,45 @@ pub type Discussion {
 pub fn Discussion.new(messages: [Message]) -> Discussion {
   whole = Thread.new(messages)
   bodies = whole.posts.map(post => Body.new(post.message.text))
-  repeats = quotes.find_repeats(whole.posts, bodies)
-  exchanges = List.filled_by(bodies.size, post => answers.exchanges(bodies, post, repeats[post]))
+  index = Concordance.new(bodies)
+  repeats = quotes.find_repeats(whole.posts, bodies, index)
+
+  var altered = List<List<Alteration?>>(), exchanges = List<List<Exchange>>()
+  for post, source in bodies {
+    var guesses = List<Alteration?>(), citations = List<Citation?>()
+    for at, paragraph in source.paragraphs {
+      is_unexplained =
+        paragraph.depth > 0 and paragraph.role is :remark and repeats[post][at] is none
+      guess = if is_unexplained and whole.posts[post].parent is some(parent) {
+        alterations.find(
+          bodies,
+          index,
+          Passage { post, words: paragraph.words },
+          parent,
+          repeats[parent],
+        )
+      } else {
+        none
+      }
+
+      citations.push(repeats[post][at] else guess?.citation)
+      guesses.push(guess)
+    }
+
+    altered.push(guesses)
+    exchanges.push(answers.exchanges(bodies, post, citations))
+  }
+
   marks = answers.mark_sentences(bodies, exchanges)
-  Discussion { replies: whole.replies(), thread: whole, bodies, repeats, exchanges, marks }
+  Discussion {
+    replies: whole.replies(),
+    thread: whole,
+    bodies,
+    repeats,
+    alterations: altered,
+    exchanges,
+    marks,
+  }
 }
 
 pub fn Discussion.sender(self, post: Size) -> Str { @thread.posts[post].message.sender }
@@ -63,5 +101,9 @@ pub fn Discussion.preview(self, passage: Passage, columns: Size) -> Text {
   source = @bodies[passage.post]
   before = if source.is_between_sentences(passage.words.start) { "" } else { "…" }
   after = if source.is_between_sentences(passage.words.end) { "" } else { "…" }
-  "{before}{typeset.preview(source, passage.words, columns)}{after}"
+  "{before}{@words_of(passage, columns)}{after}"
+}
+
+pub fn Discussion.words_of(self, passage: Passage, columns: Size) -> Text {
+  typeset.preview(@bodies[passage.post], passage.words, columns)
 }

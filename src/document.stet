@@ -1,5 +1,6 @@
 // Lays out the messages' text as rows.
 import extra/tui
+import ./alterations { Alteration }
 import ./body { Paragraph, Span }
 import ./concordance { Passage }
 import ./discussion { Discussion }
@@ -10,6 +11,7 @@ import ./typeset { LineBreaks }
 // Longer lines are hard to read.
 const max_text_columns = 100
 const max_depth_drawn = 5
+const max_change_columns = 24
 
 // The post that a fold is in, and its first paragraph.
 pub type FoldId = (Size, Size)
@@ -31,7 +33,9 @@ pub fn rows(whole: Discussion, post: Size, layout: Layout) -> List<Row> {
   for block in folds.blocks(whole.repeats[post]) {
     first = whole.bodies[post].paragraphs[block.paragraphs.start]
     if first.follows_blank { section.add_blank() }
-    if not block.is_fold {
+    if whole.alterations[post][block.paragraphs.start] is some(alteration) and not block.is_fold {
+      section.add_altered(first, alteration)
+    } else if not block.is_fold {
       section.add_paragraph(first)
     } else if is_full or layout.opened.has((post, block.paragraphs.start)) {
       section.add_open_fold(block.paragraphs)
@@ -194,24 +198,57 @@ fn Section.add_open_fold(edit self, paragraphs: Span) {
     origin = @whole.repeats[@post][index]?.origin else panic("a fold has only repeats")
     if paragraph.follows_blank and index > paragraphs.start { @add_blank() }
 
-    is_secondhand = @is_secondhand(origin)
-    if credited != (origin.post, is_secondhand) {
-      credited = (origin.post, is_secondhand)
-      @rows.push(Row {
-        kind: :credit,
-        post: @post,
-        words: paragraph.words,
-        link: origin,
-        lead: "▾ ",
-        name: @whole.sender(origin.post),
-        text: if is_secondhand { "quoted:" } else { "said:" },
-      })
-    }
+    speaker = (origin.post, @is_secondhand(origin))
+    if credited != speaker { @add_credit(paragraph, origin, "▾ ") }
+    credited = speaker
 
     @add_text(paragraph, paragraph.words, :quoted, origin)
   }
 
   for edit row in @rows[first_row..] { row.fold = paragraphs.start }
+}
+
+fn Section.add_credit(edit self, paragraph: Paragraph, origin: Passage, lead: Str) {
+  @rows.push(Row {
+    kind: :credit,
+    post: @post,
+    words: paragraph.words,
+    link: origin,
+    lead,
+    name: @whole.sender(origin.post),
+    text: if @is_secondhand(origin) { "quoted:" } else { "said:" },
+  })
+}
+
+fn Section.add_altered(edit self, paragraph: Paragraph, alteration: Alteration) {
+  origin = alteration.citation.origin
+  changes = [
+    @describe("without", alteration.dropped),
+    @describe("with", alteration.added),
+  ].filter_map(change => change)
+  if changes.is_empty() {
+    @add_credit(paragraph, origin, "  ")
+  } else {
+    @rows.push(Row {
+      kind: :warning,
+      post: @post,
+      words: paragraph.words,
+      link: origin,
+      lead: "≠ ",
+      name: @whole.sender(origin.post),
+      text: "is quoted {changes.join(" and ")}",
+    })
+  }
+
+  @add_text(paragraph, paragraph.words, :quoted, origin)
+}
+
+fn Section.describe(self, label: Str, runs: [Passage]) -> Text? {
+  if runs.is_empty() { return none }
+  quoted = runs.map(
+    run => "“{tui.truncate(@whole.words_of(run, max_change_columns), max_change_columns)}”"
+  )
+  "{label} {quoted.join(" ")}"
 }
 
 fn quote_marks(depth: Size) -> Text {

@@ -74,3 +74,13 @@ test "a remark is set apart, with its answers below it" {
     "→ Di Nice counting.",
   ]
 }
+
+test "an altered quotation stays visible, says what changed, and still marks the original" {
+  messages = [ann, reply("Bob", "Ann", "> We should ship on Monday.\nAgreed.")]
+  expect lines(messages, 1) == [
+    "≠ Ann is quoted without “Friday.” and with “Monday.”",
+    "> We should ship on Monday.",
+    "Agreed.",
+  ]
+  expect lines(messages, 0)[3..5] == ["┃ We should ship on Friday.", "┗→ Bob Agreed."]
+}

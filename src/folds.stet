@@ -1,12 +1,12 @@
 // Groups a post's paragraphs into those that are shown and those that are folded together.
 import ./body { Span }
-import ./quotes { Repeat }
+import ./quotes { Citation }
 
 // A fold, or one paragraph that's always shown.
 pub data Block { paragraphs: Span, is_fold: Bool }
 
 // A fold holds one unbroken stretch of the message that was copied, so it never hides a cut.
-pub fn blocks(repeats: [Repeat?]) -> List<Block> {
+pub fn blocks(repeats: [Citation?]) -> List<Block> {
   // The blocks follow each other from the first paragraph to the last.
   claim every index, block in result {
     block.paragraphs.start == if index == 0 { 0 } else { result[index - 1].paragraphs.end }
@@ -31,6 +31,6 @@ pub fn blocks(repeats: [Repeat?]) -> List<Block> {
   found
 }
 
-fn runs_on(above: Repeat?, below: Repeat?) -> Bool {
+fn runs_on(above: Citation?, below: Citation?) -> Bool {
   above is some(first) and below is some(second) and first.source.end() == second.source.start()
 }

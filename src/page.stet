@@ -18,8 +18,9 @@ pub type RowKind =
   | answer  // leads to one of those, or to a reply to the whole message
   | aside
   | quoted
-  | fold    // stands for quoted text that isn't shown
-  | credit  // says who first said the quoted text below it
+  | fold     // stands for quoted text that isn't shown
+  | credit   // says who first said the quoted text below it
+  | warning  // says how the quoted text below it was altered
   | blank
 
 pub data Row {

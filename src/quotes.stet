@@ -9,7 +9,8 @@ import ./thread { Post }
 // Fewer words than this could match by chance.
 const min_telling_words = 4
 
-pub data Repeat {
+// What a quoted paragraph refers to.
+pub data Citation {
   // What the sender copied, which may have been a quotation itself.
   source: Passage,
   // Where those words were first said.
@@ -17,28 +18,25 @@ pub data Repeat {
 }
 
 // The two rules of folding: only a quotation is folded, and only if it's word for word.
-pub spec fn may_fold(bodies: [Body], post: Size, paragraph: Paragraph, repeat: Repeat) -> Bool {
+pub spec fn may_fold(bodies: [Body], post: Size, paragraph: Paragraph, repeat: Citation) -> Bool {
   paragraph.depth > 0
     and is_word_for_word(bodies, Passage { post, words: paragraph.words }, repeat.origin)
 }
 
 // Returns what each paragraph of each post repeats.
-pub fn find_repeats(posts: [Post], bodies: [Body]) -> List<List<Repeat?>> {
+pub fn find_repeats(posts: [Post], bodies: [Body], index: Concordance) -> List<List<Citation?>> {
   claim result.size == bodies.size
   claim every post, repeats in result {
-    repeats.size == bodies[post].paragraphs.size and every index, found in repeats {
-      if found is some(repeat) {
-        may_fold(bodies, post, bodies[post].paragraphs[index], repeat)
-      }
+    repeats.size == bodies[post].paragraphs.size and every at, found in repeats {
+      if found is some(repeat) { may_fold(bodies, post, bodies[post].paragraphs[at], repeat) }
     }
   }
 
-  var index = Concordance.new(), found = List<List<Repeat?>>()
-  for post, source in bodies {
+  var found = List<List<Citation?>>()
+  for post in 0..bodies.size {
     repeats =
       Tracer { bodies, index, earlier_repeats: found, post, parent: posts[post].parent }.trace()
     found.push(repeats)
-    index.add(post, source)
   }
 
   found
@@ -46,9 +44,9 @@ pub fn find_repeats(posts: [Post], bodies: [Body]) -> List<List<Repeat?>> {
 
 // Returns the remarks that a quotation is about. Those leave out signatures and the like, and the
 // older quotations that were copied along with the remarks.
-pub fn addressed_remarks(bodies: [Body], repeats: [Repeat]) -> List<Passage> {
+pub fn addressed_remarks(bodies: [Body], citations: [Citation]) -> List<Passage> {
   var remarks = List<(Passage, Bool)>()
-  for Repeat { source, origin } in repeats {
+  for Citation { source, origin } in citations {
     for words in bodies[origin.post].own_remarks_in(origin.words) {
       remarks.push((Passage { post: origin.post, words }, origin.post == source.post))
     }
@@ -64,12 +62,12 @@ pub fn addressed_remarks(bodies: [Body], repeats: [Repeat]) -> List<Passage> {
 type Tracer {
   bodies: [Body],
   index: read Concordance,
-  earlier_repeats: [List<Repeat?>],
+  earlier_repeats: [List<Citation?>],
   post: Size,
   parent: Size?,
 }
 
-fn Tracer.trace(self) -> List<Repeat?> {
+fn Tracer.trace(self) -> List<Citation?> {
   claim result.size == @bodies[@post].paragraphs.size
   claim every index, found in result {
     if found is some(repeat) {
@@ -77,12 +75,12 @@ fn Tracer.trace(self) -> List<Repeat?> {
     }
   }
 
-  var repeats = List<Repeat?>(), resume: Position? = none
+  var repeats = List<Citation?>(), resume: Position? = none
   for paragraph in @bodies[@post].paragraphs {
     quote = Passage { post: @post, words: paragraph.words }
     follows_fold = repeats.last() is some(some(_))
     if paragraph.depth > 0 and @find_source(quote, resume, follows_fold) is some(source) {
-      repeats.push(Repeat { source, origin: @find_origin(quote, source) })
+      repeats.push(Citation { source, origin: @find_origin(quote, source) })
       resume = source.end()
     } else {
       repeats.push(none)
@@ -109,14 +107,14 @@ fn Tracer.find_source(self, quote: Passage, resume: Position?, follows_fold: Boo
   }
 
   if quote.words.size() < min_telling_words { return none }
-  @search(quote, Position { post: 0, word: 0 }, @post, follows_fold)
+  @search(quote, Position { post: 0, word: 0 }, @post - 1, follows_fold)
 }
 
 fn Tracer.search(
   self,
   quote: Passage,
   from: Position,
-  last_post: Size,
+  last_post: Int,
   follows_fold: Bool,
 ) -> Passage? {
   claim if result is some(found) { is_word_for_word(@bodies, quote, found) }

@@ -1,17 +1,12 @@
+import ./discussion { Discussion }
 import ./mail { Message }
 import ./samples { opening, reply }
-import ./thread { Thread }
 
 // Says who first said each paragraph of the last message, or "-" if it stays visible.
 fn credits(messages: [Message]) -> Text {
-  posts = Thread.new(messages).posts
-  repeats = find_repeats(posts, posts.map(post => Body.new(post.message.text)))
-  repeats[posts.size - 1]
-    .map(found => if found is some(repeat) {
-      posts[repeat.origin.post].message.sender
-    } else {
-      "-"
-    })
+  whole = Discussion.new(messages)
+  whole.repeats[messages.size - 1]
+    .map(found => if found is some(repeat) { whole.sender(repeat.origin.post) } else { "-" })
     .join(" ")
 }
 
@@ -94,8 +89,7 @@ test "a quotation is found in another branch, or without a parent, but not in a 
   expect credits([opening("Ann", proposal), opening("Bob", proposal), orphan]) == "Ann"
 
   late = Message { ..opening("Ann", proposal), date: Moment.epoch() + 1m }
-  posts = Thread.new([late, Message { ..orphan, date: Moment.epoch() }]).posts
-  expect find_repeats(posts, posts.map(post => Body.new(post.message.text)))[0] == [none]
+  expect Discussion.new([late, Message { ..orphan, date: Moment.epoch() }]).repeats[0] == [none]
 }
 
 test "words that two people typed belong to the one who's being answered" {

@@ -154,7 +154,10 @@ pub fn Reader.next_message(edit self, direction: Direction) {
 }
 
 pub fn Reader.next_link(edit self, direction: Direction) {
-  @place(@find_next(direction, row => row.kind is :fold | :credit | :answer) else return, @top)
+  @place(
+    @find_next(direction, row => row.kind is :fold | :credit | :warning | :answer) else return,
+    @top,
+  )
 }
 
 // Follows the current row's link. In the outline, that opens the message.

@@ -148,6 +148,7 @@ fn name_style(name: Str) -> Style {
 table text_style(kind: RowKind) -> Style {
   :entry or :said or :remark or :blank => Style {}
   :heading or :answer or :aside or :fold or :credit => faint
+  :warning                             => Style { color: :red }
   :notice                              => Style { italic: true }
   :quoted                              => Style { color: :cyan }
 }

@@ -1,0 +1,139 @@
+// Finds what a quotation that stays visible was probably taken from, and how it differs.
+//
+// This only ever adds a label and a link. Nothing is folded on the strength of a guess.
+import diff
+import ./body { Body, Span }
+import ./concordance { Concordance, Passage, Position }
+import ./quotes { Citation }
+
+// A word that's in the parent more often than this says little about where a quotation is from.
+const max_telling_count = 20
+
+// A lone matching word that's further than this from the rest is a coincidence.
+const max_stray_distance = 3
+
+// Each item of the lists is a run of words. Both are empty for an excerpt that's exact.
+pub data Alteration { citation: Citation, dropped: List<Passage>, added: List<Passage> }
+
+// The indexes of a word in the parent and of the same word in the quotation.
+data Pair { said: Size, quoted: Size }
+
+// Compares a quotation with the part of its parent that's most like it. Returns none unless that
+// has more than half of its words.
+pub fn find(
+  bodies: [Body],
+  index: Concordance,
+  quote: Passage,
+  parent: Size,
+  parent_repeats: [Citation?],
+) -> Alteration? {
+  source = bodies[parent]
+  count = quote.words.size()
+  start = try likeliest_start(bodies, index, quote, parent)
+
+  // The margins leave room for what was cut from the middle.
+  margin = count + max_stray_distance
+  window = Span {
+    start: max(start - margin, 0),
+    end: min(start + count + margin, source.words.size),
+  }
+
+  pairs =
+    without_strays(drawn_together(source, pair_up(source, window, bodies[quote.post], quote.words)))
+  if pairs.size * 2 <= count { return none }
+
+  // Words that differ at either end are taken to replace as many of the same sentence.
+  (first, last) = (pairs[0], pairs[pairs.size - 1])
+  said = Span {
+    start: max(
+      first.said - (first.quoted - quote.words.start),
+      source.sentences[source.sentence_at(first.said)].start,
+    ),
+    end: min(
+      last.said + (quote.words.end - last.quoted),
+      source.sentences[source.sentence_at(last.said)].end,
+    ),
+  }
+
+  copied = Passage { post: parent, words: said }
+  Alteration {
+    citation: Citation { source: copied, origin: origin_of(source, copied, parent_repeats) },
+    dropped: gaps(copied, pairs.map(pair => pair.said)),
+    added: gaps(quote, pairs.map(pair => pair.quoted)),
+  }
+}
+
+// Each word votes for where the quotation would start, if it were one of that word's places.
+fn likeliest_start(bodies: [Body], index: Concordance, quote: Passage, parent: Size) -> Int? {
+  var votes = Map<Int, Int>()
+  for offset in 0..quote.words.size() {
+    word = bodies[quote.post].word(quote.words.start + offset)
+    places = index.between(word, Position { post: parent, word: 0 }, parent)
+    if places.size > max_telling_count { continue }
+    for place in places { votes.increment(place.word - offset) }
+  }
+
+  votes.entry_list().max_by(entry => (entry.value, -entry.key))?.key
+}
+
+fn pair_up(source: Body, window: Span, quoting: Body, quote: Span) -> List<Pair> {
+  said = List.filled_by(window.size(), offset => Text(source.word(window.start + offset)))
+  quoted = List.filled_by(quote.size(), offset => Text(quoting.word(quote.start + offset)))
+  diff.items(said, quoted).filter_map(change => {
+    :same(before, after) = change else return none
+    Pair { said: window.start + before, quoted: quote.start + after }
+  })
+}
+
+// A diff may pair a word with any of its twins. This picks those that are nearest the middle.
+fn drawn_together(source: Body, take pairs: List<Pair>) -> List<Pair> {
+  middle = pairs.size / 2
+  for at in reverse 0..middle {
+    var nearest = pairs[at + 1].said - 1
+    while source.word(nearest) != source.word(pairs[at].said) { nearest -= 1 }
+    pairs[at].said = nearest
+  }
+
+  for at in middle + 1..pairs.size {
+    var nearest = pairs[at - 1].said + 1
+    while source.word(nearest) != source.word(pairs[at].said) { nearest += 1 }
+    pairs[at].said = nearest
+  }
+
+  pairs
+}
+
+fn without_strays(pairs: [Pair]) -> List<Pair> {
+  var rest = pairs
+  while rest is [first, second, ..] and second.said - first.said > max_stray_distance {
+    rest = rest[1..]
+  }
+
+  while rest is [.., before, last] and last.said - before.said > max_stray_distance {
+    rest = rest[..rest.size - 1]
+  }
+
+  copy rest
+}
+
+// If the parent was itself quoting, returns what it quoted.
+fn origin_of(source: Body, copied: Passage, repeats: [Citation?]) -> Passage {
+  index = source.paragraph_at(copied.words.start)
+  origin = repeats[index]?.origin else return copied
+  start = origin.words.start + copied.words.start - source.paragraphs[index].words.start
+  Passage {
+    ..origin,
+    words: Span { start, end: min(start + copied.words.size(), origin.words.end) },
+  }
+}
+
+// Returns the runs of a passage's words that aren't among `kept`, which is in order.
+fn gaps(passage: Passage, kept: [Size]) -> List<Passage> {
+  var runs = List<Passage>(), start = passage.words.start
+  for end in kept + [passage.words.end] {
+    if start < end { runs.push(Passage { ..passage, words: Span { start, end } }) }
+    start = end + 1
+  }
+
+  runs
+}

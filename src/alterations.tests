@@ -1,0 +1,67 @@
+import ./discussion { Discussion }
+import ./mail { Message }
+import ./samples { opening, reply }
+
+// Says what the last message's first paragraph was taken from, and what it drops and adds.
+fn described(messages: [Message]) -> Text {
+  whole = Discussion.new(messages)
+  found = whole.alterations[messages.size - 1][0] else return "unknown"
+  origin = found.citation.origin
+  changes = found.dropped.map(run => " -{whole.words_of(run, 80)}")
+    + found.added.map(run => " +{whole.words_of(run, 80)}")
+  "{whole.sender(origin.post)}: {whole.preview(origin, 80)}{changes.join("")}"
+}
+
+const ann =
+  opening("Ann", "I see. I do not agree. We ship on Friday. The build is red. We need the logs.")
+
+fn described_quote(text: Str) -> Text { described([ann, reply("Bob", "Ann", "> {text}")]) }
+
+test "an altered quotation says what it drops and adds" {
+  expect described_quote("I do agree.") == "Ann: I do not agree. -not"
+  expect described_quote("We never ship on Friday.") == "Ann: We ship on Friday. +never"
+  expect described_quote("We ship on Monday.") == "Ann: We ship on Friday. -Friday. +Monday."
+  expect described_quote("We ship on Friday. We need the logs.")
+    == "Ann: We ship on Friday. The build is red. We need the logs. -The build is red."
+  expect described_quote("I do not agree.\n> Why the fuss?")
+    == "Ann: I do not agree. +Why the fuss?"
+}
+
+test "a few exact words are linked too" {
+  expect described_quote("on Friday.") == "Ann: …on Friday."
+}
+
+test "a quotation from elsewhere isn't" {
+  expect described_quote("The manual says to restart the server.") == "unknown"
+}
+
+test "an altered quotation of a quotation leads to who first said it" {
+  bob = reply("Bob", "Ann", "> We ship on Friday.\nGood.")
+  expect described([ann, bob, reply("Cy", "Bob", "> > We ship on Monday.")])
+    .starts_with("Ann: We ship")
+}
+
+type Word = a | b | c | stop
+
+fn written(words: [Word]) -> Text {
+  words.map(word => if word is :stop { "end." } else { word.name }).join(" ")
+}
+
+test "what's dropped and added accounts for the whole difference" (
+  said: List<Word>,
+  quoted: List<Word>,
+) {
+  whole =
+    Discussion.new([opening("Ann", written(said)), reply("Bob", "Ann", "> {written(quoted)}")])
+  some(some(found)) = whole.alterations[1].first() else return
+  kept_of_quote =
+    kept(whole, Passage { post: 1, words: Span { start: 0, end: quoted.size } }, found.added)
+  expect kept(whole, found.citation.source, found.dropped) == kept_of_quote
+}
+
+fn kept(whole: Discussion, passage: Passage, runs: [Passage]) -> List<Text> {
+  List
+    .filled_by(passage.words.size(), offset => passage.words.start + offset)
+    .filter(word => not runs.any(run => run.words.start <= word < run.words.end))
+    .map(word => Text(whole.bodies[passage.post].word(word)))
+}
