@@ -18,6 +18,8 @@ pub data Line {
 pub type Role =
   | remark  // anything that the sender has to say, or quotes
   | aside   // a signature, a "[snip]", or a line that introduces a quotation
+  | header  // the sender, date and so on, above a message that's copied without quote marks
+  | copied  // text below such a header that has turned out to be from an earlier message
 
 // Lines that are quoted to the same depth, with no blank line between them.
 pub data Paragraph {
@@ -27,9 +29,12 @@ pub data Paragraph {
   lines: Span,
   words: Span,
   follows_blank: Bool,
+  is_below_header: Bool,
 }
 
 pub fn Paragraph.is_own_remark(self) -> Bool { @depth == 0 and @role is :remark }
+
+pub fn Paragraph.is_quoted(self) -> Bool { @depth > 0 or @role is :copied }
 
 pub type Body {
   pub readonly text: Text,
@@ -42,9 +47,10 @@ pub type Body {
 }
 
 pub fn Body.new(text: Str) -> Body {
-  var body = Body { text }
-  var offset = 0, follows_blank = false, is_in_signature = false, was_snip = false
-  for line in text.split('\n') {
+  var body = Body { text }, offset = 0
+  var follows_blank = false, was_snip = false, is_below_header = false, running_role = Role.remark
+  lines = text.split('\n').list()
+  for index, line in lines {
     (depth, content) = conventions.split_quote_marks(line)
     start = offset + line.size - content.size
     offset += line.size + 1
@@ -56,22 +62,33 @@ pub fn Body.new(text: Str) -> Body {
       continue
     }
 
+    running_role = next_role(running_role, line, lines.get(index + 1) else "", depth, follows_blank)
+    if running_role is :header { is_below_header = true }
     is_snip = conventions.is_snip(content)
-    is_in_signature = depth == 0 and (is_in_signature or conventions.starts_signature(content))
-    role: Role = if is_snip or is_in_signature { :aside } else { :remark }
-    words = Span { start: first_word, end: body.words.size }
-    body.add_line(
-      Line { start, words },
+    paragraph = Paragraph {
       depth,
-      role,
+      role: if is_snip { :aside } else { running_role },
+      lines: Span { start: body.lines.size, end: body.lines.size + 1 },
+      words: Span { start: first_word, end: body.words.size },
       follows_blank,
-      stands_alone: is_snip or was_snip,
-    )
+      is_below_header,
+    }
+
+    body.lines.push(Line { start, words: paragraph.words })
+    body.add_paragraph(paragraph, may_join: not (follows_blank or is_snip or was_snip))
     (follows_blank, was_snip) = (false, is_snip)
   }
 
   for paragraph in body.paragraphs { body.sentences += body.split_sentences(paragraph) }
   body
+}
+
+// A header lasts until a blank line, and a signature until a quotation or a header.
+fn next_role(role: Role, line: Str, next_line: Str, depth: Size, follows_blank: Bool) -> Role {
+  if depth > 0 { return :remark }
+  if conventions.starts_copy_header(line, next_line) { return :header }
+  if conventions.starts_signature(line) { return :aside }
+  if role is :header and follows_blank { :remark } else { role }
 }
 
 // Chinese and Japanese can be wrapped between any two characters, so each counts as a word.
@@ -91,33 +108,23 @@ fn add_words(edit words: List<Span>, line: Str, offset: Size) {
   if start < at { words.push(Span { start, end: at }) }
 }
 
-fn Body.add_line(
-  edit self,
-  line: Line,
-  depth: Size,
-  role: Role,
-  follows_blank: Bool,
-  stands_alone: Bool,
-) {
-  if depth > 0 { @separate_attribution() }
-  @lines.push(line)
-
+fn Body.add_paragraph(edit self, next: Paragraph, may_join: Bool) {
+  if next.depth > 0 { @separate_attribution() }
   if edit @paragraphs.last() is some(last) {
-    if last.depth == depth and last.role == role and not follows_blank and not stands_alone {
-      last.lines.end = @lines.size
-      last.words.end = line.words.end
+    if may_join and last.depth == next.depth and last.role == next.role {
+      last.lines.end = next.lines.end
+      last.words.end = next.words.end
       return
     }
   }
 
-  lines = Span { start: @lines.size - 1, end: @lines.size }
-  @paragraphs.push(Paragraph { depth, role, lines, words: line.words, follows_blank })
+  @paragraphs.push(next)
 }
 
 // If the last paragraph ends with "On Monday, Ann wrote:", makes that an aside of its own.
 fn Body.separate_attribution(edit self) {
   last = copy (@paragraphs.last() else return)
-  if last.depth > 0 or last.role is :aside { return }
+  if last.depth > 0 or last.role is not :remark { return }
 
   ending = @lines[last.lines.start..last.lines.end].last_items(2)
   count = conventions.attribution_lines(ending.map(line => @text_of(line.words)))
@@ -135,7 +142,7 @@ fn Body.separate_attribution(edit self) {
   }
 
   @paragraphs.push(Paragraph {
-    depth: 0,
+    ..last,
     role: :aside,
     lines: Span { start: line, end: last.lines.end },
     words: Span { start: word, end: last.words.end },
@@ -160,6 +167,8 @@ fn Body.split_sentences(self, paragraph: Paragraph) -> List<Span> {
   sentences
 }
 
+pub fn Body.mark_as_copied(edit self, paragraph: Size) { @paragraphs[paragraph].role = :copied }
+
 pub fn Body.word(self, index: Size) -> Str { @text[@words[index].start..@words[index].end] }
 
 // Returns the text from the first of these words to the last, with all that's between them.
@@ -180,6 +189,11 @@ pub fn Body.sentence_at(self, word: Size) -> Size {
 // Whether a sentence starts at this word, or the text ends there.
 pub fn Body.is_between_sentences(self, word: Size) -> Bool {
   word == @words.size or @sentences[@sentence_at(word)].start == word
+}
+
+// Whether a line ends just before this word.
+pub fn Body.ends_line(self, word: Size) -> Bool {
+  @lines.get(@lines.partition_point(line => line.words.end < word))?.words.end == word
 }
 
 // Returns the parts of these words that are the sender's own remarks.

@@ -60,6 +60,7 @@ table Piece   | text: Str {
   mark        | "> "
   line        | "\n"
   bullet      | "- "
+  header      | "\nFrom: a\nSent: b\n"
   signature   | "\n-- \n"
   snip        | "\n[...]\n"
   attribution | "Ann wrote:\n"

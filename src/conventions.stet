@@ -11,6 +11,10 @@ const snip_brackets = ascii_set("[]()<> \t")
 
 const abbreviations = ["e.g.", "i.e.", "cf.", "vs.", "Mr.", "Mrs.", "Ms.", "Dr.", "Prof.", "St."]
 
+const copy_titles = ["original message", "forwarded message"]
+const sender_fields = ["From:", "*From:*", "Von:", "De :", "De:"]
+const date_fields = ["Sent:", "*Sent:*", "Date:", "*Date:*", "Gesendet:", "Envoyé", "Enviado"]
+
 const attribution_verbs = [
   "wrote:", "writes:", "said:", "a écrit :", "schrieb", "escribió:", "scritto:",
 ]
@@ -35,6 +39,16 @@ pub fn is_snip(line: Str) -> Bool {
 // A row of underscores starts a mailing list's footer.
 pub fn starts_signature(line: Str) -> Bool {
   line.trim_end() == "--" or line.starts_with("____________________")
+}
+
+// Whether a line starts the header above a message that's copied without quote marks.
+pub fn starts_copy_header(line: Str, next_line: Str) -> Bool {
+  if line.starts_with("--") {
+    return copy_titles.any(title => line.lower_ascii().contains(title))
+  }
+
+  sender_fields.any(field => line.starts_with(field))
+    and date_fields.any(field => next_line.starts_with(field))
 }
 
 // Returns how many of the last lines before a quotation only say whose it is.

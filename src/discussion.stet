@@ -24,9 +24,16 @@ pub type Discussion {
 
 pub fn Discussion.new(messages: [Message]) -> Discussion {
   whole = Thread.new(messages)
-  bodies = whole.posts.map(post => Body.new(post.message.text))
+  var bodies = whole.posts.map(post => Body.new(post.message.text))
   index = Concordance.new(bodies)
   repeats = quotes.find_repeats(whole.posts, bodies, index)
+  for post, found in repeats {
+    for at, repeat in found {
+      if repeat is not none and bodies[post].paragraphs[at].depth == 0 {
+        bodies[post].mark_as_copied(at)
+      }
+    }
+  }
 
   var altered = List<List<Alteration?>>(), exchanges = List<List<Exchange>>()
   for post, source in bodies {

@@ -187,7 +187,7 @@ fn Section.add_closed_fold(edit self, paragraphs: Span) {
 // Whether a passage's post only quoted it, from a message that's missing or that said otherwise.
 fn Section.is_secondhand(self, passage: Passage) -> Bool {
   source = @whole.bodies[passage.post]
-  source.paragraphs[source.paragraph_at(passage.words.start)].depth > 0
+  source.paragraphs[source.paragraph_at(passage.words.start)].is_quoted()
 }
 
 fn Section.add_open_fold(edit self, paragraphs: Span) {

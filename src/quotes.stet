@@ -4,6 +4,7 @@
 // quotation that leaves out a "not" would disappear into two folds.
 import ./body { Body, Paragraph, Span }
 import ./concordance { Concordance, Passage, Position, is_word_for_word, match_at }
+import ./history { Progress }
 import ./thread { Post }
 
 // Fewer words than this could match by chance.
@@ -17,9 +18,10 @@ pub data Citation {
   origin: Passage,
 }
 
-// The two rules of folding: only a quotation is folded, and only if it's word for word.
+// The two rules of folding. A line that has no quote mark is never folded, unless it's in a copied
+// message. And nothing is folded unless it's word for word what its link leads to.
 pub spec fn may_fold(bodies: [Body], post: Size, paragraph: Paragraph, repeat: Citation) -> Bool {
-  paragraph.depth > 0
+  (paragraph.depth > 0 or paragraph.is_below_header)
     and is_word_for_word(bodies, Passage { post, words: paragraph.words }, repeat.origin)
 }
 
@@ -75,15 +77,23 @@ fn Tracer.trace(self) -> List<Citation?> {
     }
   }
 
-  var repeats = List<Citation?>(), resume: Position? = none
+  var repeats = List<Citation?>(), progress = Progress {}
   for paragraph in @bodies[@post].paragraphs {
     quote = Passage { post: @post, words: paragraph.words }
-    follows_fold = repeats.last() is some(some(_))
-    if paragraph.depth > 0 and @find_source(quote, resume, follows_fold) is some(source) {
+    found = if paragraph.depth > 0 {
+      @find_source(quote, progress.resume, follows_fold: repeats.last() is some(some(_)))
+    } else if paragraph.is_below_header {
+      history.find_source(@bodies, @index, quote, @parent, progress)
+    } else {
+      none
+    }
+
+    if found is some(source) {
       repeats.push(Citation { source, origin: @find_origin(quote, source) })
-      resume = source.end()
+      progress = progress.after_repeat(@bodies, paragraph, source)
     } else {
       repeats.push(none)
+      progress = progress.after_mismatch(paragraph)
     }
   }
 

@@ -1,0 +1,101 @@
+// Follows a message that was copied below an "Original Message" header, without quote marks.
+//
+// Answers typed there look just like the copied text, so matching some earlier message isn't
+// enough. A paragraph has to match about where the copy had got to.
+import ./body { Body, Paragraph }
+import ./concordance { Concordance, Passage, Position, is_word_for_word, match_at }
+
+// It takes a paragraph of this many words to find the place again after a difference.
+const min_words_to_resume = 8
+
+// How far the copying has got.
+pub data Progress {
+  // The end of what the last repeat copied.
+  resume: Position? = none,
+  // How many words have matched nothing since then, or since the last header.
+  unmatched: Int = 0,
+  // Whether a header has come since then, so that a copy of any message may start.
+  follows_header: Bool = false,
+  // Whether the copy has quote marks after all, so that the lines without them are the sender's.
+  adds_marks: Bool = false,
+}
+
+pub fn Progress.after_repeat(
+  self,
+  bodies: [Body],
+  paragraph: Paragraph,
+  source: Passage,
+) -> Progress {
+  copied = bodies[source.post]
+  has_new_mark = paragraph.depth > copied.paragraphs[copied.paragraph_at(source.words.start)].depth
+  Progress {
+    resume: source.end(),
+    adds_marks: @adds_marks or (paragraph.is_below_header and has_new_mark),
+  }
+}
+
+pub fn Progress.after_mismatch(self, paragraph: Paragraph) -> Progress {
+  if paragraph.role is :header {
+    return Progress { ..self, unmatched: 0, follows_header: true }
+  }
+
+  Progress {
+    ..self,
+    unmatched: @unmatched + paragraph.words.size(),
+    adds_marks: @adds_marks or (@follows_header and @unmatched == 0 and paragraph.depth > 0),
+  }
+}
+
+pub fn find_source(
+  bodies: [Body],
+  index: Concordance,
+  quote: Passage,
+  parent: Size?,
+  progress: Progress,
+) -> Passage? {
+  claim if result is some(found) { is_word_for_word(bodies, quote, found) }
+
+  if progress.adds_marks { return none }
+  if progress.resume is some(resume) {
+    if find_near(bodies, index, quote, resume, progress) is some(found) { return found }
+  }
+
+  if not progress.follows_header { return none }
+  if parent is some(post) {
+    start = Position { post, word: 0 }
+    if find_near(bodies, index, quote, start, progress) is some(found) { return found }
+  }
+
+  if quote.words.size() < min_words_to_resume { return none }
+  index.search(bodies, quote, Position { post: 0, word: 0 }, quote.post - 1, found => {
+    may_skip_to(bodies[found.post], 0, found, progress)
+  })
+}
+
+fn find_near(
+  bodies: [Body],
+  index: Concordance,
+  quote: Passage,
+  expected: Position,
+  progress: Progress,
+) -> Passage? {
+  claim if result is some(found) { is_word_for_word(bodies, quote, found) }
+
+  source = bodies[expected.post]
+  is_long = quote.words.size() >= min_words_to_resume
+  if match_at(bodies, quote, expected) is some(found) {
+    // An answer such as "Yes." may happen to be how the next copied line starts.
+    if is_long or source.ends_line(found.words.end) { return found }
+  }
+
+  if not is_long { return none }
+  index.search(bodies, quote, expected, expected.post, found => {
+    may_skip_to(source, expected.word, found, progress)
+  })
+}
+
+// Text that matched nothing may be an altered copy of what's skipped, even of somewhat more.
+fn may_skip_to(source: Body, from: Size, found: Passage, progress: Progress) -> Bool {
+  source.is_between_sentences(found.words.start)
+    and found.words.start - from <= 2 * progress.unmatched
+}

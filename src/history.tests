@@ -1,0 +1,69 @@
+import ./discussion { Discussion }
+import ./mail { Message }
+import ./samples { opening, reply }
+
+const header = "-----Original Message-----\nFrom: Ann\nSent: Monday\n\n"
+const first = "The first thing that we need is a date for the launch."
+const second = "The second thing that we need is a person to run it."
+const ann = opening("Ann", "Hi all,\n\n{first}\n\n{second}\n\nYes. That's all.")
+
+// Returns the paragraphs of the last message that stay visible, apart from headers.
+fn visible(messages: [Message]) -> List<Text> {
+  whole = Discussion.new(messages)
+  post = messages.size - 1
+  var shown = List<Text>()
+  for index, paragraph in whole.bodies[post].paragraphs {
+    if whole.repeats[post][index] is none and paragraph.role is not :header {
+      shown.push(whole.bodies[post].text_of(paragraph.words))
+    }
+  }
+
+  shown
+}
+
+fn visible_in_reply(text: Str) -> List<Text> { visible([ann, reply("Bob", "Ann", text)]) }
+
+test "a message that's copied below a header is folded" {
+  heading = each(header, "From: Ann\nDate: Monday\nTo: Bob\n\n", "---- Forwarded message ----\n\n")
+  expect visible_in_reply("Fine.\n{heading}{ann.text}") == ["Fine."]
+}
+
+test "without a header it isn't" { expect visible_in_reply(ann.text).size == 4 }
+
+test "answers that are typed into the copy stay, even if an earlier message has their words" {
+  text = "See below.\n\n{header}Hi all,\n\n{first}\n\nYes. That's all.\n\n{second}\n\nYes.\n\nYes. That's all.\n\n{first}"
+  expect visible_in_reply(text) == ["See below.", "Yes. That's all.", "Yes.", first]
+}
+
+test "an altered paragraph stays, and the rest is still folded" {
+  altered = first.replace("date", "place")
+  expect visible_in_reply("{header}{ann.text.replace(first, altered)}") == [altered]
+}
+
+test "a copy is found when its message isn't named as the parent" {
+  expect visible([ann, opening("Bob", "{header}{ann.text}")]) == ["Hi all,"]
+}
+
+test "a copy of a copy leads to who first said each part, and isn't taken for the sender's" {
+  bob = reply("Bob", "Ann", "Fine.\n\n{header}{ann.text}")
+  whole = Discussion.new([ann, bob, reply("Cy", "Bob", "{header}{bob.text}")])
+  expect whole.repeats[2].map(repeat => repeat?.origin.post) == [none, 1, 1, 0, 0, 0, 0]
+  expect whole.gist(2) is none and whole.exchanges.all(made => made.is_empty())
+}
+
+test "an answer in the copy marks what's above it" {
+  whole =
+    Discussion.new([ann, reply("Bob", "Ann", "{header}Hi all,\n\n{first}\n\nMay.\n\n{second}")])
+  expect whole.answers_to(0, 1).map(answer => whole.preview(answer, 80)) == ["May."]
+  expect whole.answers_to(0, 2).is_empty()
+}
+
+test "if the copy has quote marks, every line without them stays" {
+  expect visible_in_reply("{header}> {first}\n{second}") == [second]
+  expect visible_in_reply("{header}> Something else.\nHi all,") == ["Something else.", "Hi all,"]
+}
+
+test "the parent's own quote marks don't count as those" {
+  bob = reply("Bob", "Ann", "> {first}\nMay.")
+  expect visible([ann, bob, reply("Cy", "Bob", "{header}{bob.text}")]).is_empty()
+}
