@@ -2,6 +2,7 @@
 import zone
 import extra/mbox
 import extra/mime
+import ./plain_text
 
 const address_brackets = ascii_set("<> \t")
 
@@ -55,8 +56,21 @@ fn parse_message(bytes: [u8], received_at: Moment?) -> Message {
 // How a message was stored changes its line endings and the blank lines after it. Without those,
 // two copies of it are equal.
 fn text(root: mime.Part) -> Text {
-  parts = root.body_parts("text/plain").map(part => part.text_lossy())
+  parts = root.body_parts("text/plain").map(part => part_text(part))
   parts.join("\n").replace("\r\n", "\n").trim_end()
+}
+
+fn part_text(part: mime.Part) -> Text {
+  decoded = part.text_lossy()
+  if part.headers.content_type() == "text/html" { return plain_text.from_html(decoded) }
+
+  is_flowed =
+    has_parameter(part.headers, "format", "flowed") and has_parameter(part.headers, "delsp", "yes")
+  if is_flowed { plain_text.from_flowed(decoded) } else { decoded }
+}
+
+fn has_parameter(headers: mime.Headers, name: Str, value: Str) -> Bool {
+  headers.param_lossy("content-type", name) is some(found) and found.equals_no_case_ascii(value)
 }
 
 fn attachment_note(headers: mime.Headers) -> Text {

@@ -82,6 +82,13 @@ test "a message reads the same however it was stored" {
   expect only_message("From: a\r\n\r\nOne\r\nTwo\r\n\r\n") == only_message("From: a\n\nOne\nTwo\n")
 }
 
+test "HTML and flowed text become plain" {
+  expect only_message("From: a\nContent-Type: text/html\n\n<blockquote>Hi</blockquote>").text
+    == "> Hi"
+  expect only_message("From: a\nContent-Type: text/plain; format=flowed; DelSp=Yes\n\nH \ni").text
+    == "Hi"
+}
+
 test "a damaged message says so" {
   message = only_message("From: a\nContent-Type: multipart/mixed; boundary=b\n\n--b\n\nCut sh")
   expect message.text == "Cut sh" and message.notes[0].starts_with("Damaged")
