@@ -179,7 +179,7 @@ fn Section.add_closed_fold(edit self, paragraphs: Span) {
     link: gist,
     lead: "▸ ",
     name: @whole.sender(gist.post),
-    text: "{if @is_secondhand(gist) { "quoted: " } else { "" }}{@whole.preview(gist, @columns)}",
+    text: "{if @is_secondhand(gist) { "(quoting) " } else { "" }}{@whole.preview(gist, @columns)}",
     trailer: (last.lines.end - first.lines.start).with_noun("line", "lines"),
   })
 }

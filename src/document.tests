@@ -50,7 +50,7 @@ test "a fold shows where its quotation was cut" {
 test "the words of a missing message are shown once, and aren't put in the quoter's mouth" {
   messages = ["Bob", "Cy"].map(sender => reply(sender, "lost", "> Is anyone still here?"))
   expect lines(messages, 0).last() == "> Is anyone still here?"
-  expect lines(messages, 1).last() == "▸ Bob quoted: Is anyone still here?"
+  expect lines(messages, 1).last() == "▸ Bob (quoting) Is anyone still here?"
 }
 
 test "a remark is set apart, with its answers below it" {

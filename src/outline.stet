@@ -41,7 +41,7 @@ table rail(is_fork: Bool, continues: Bool) -> Str {
 }
 
 fn bullet(post: Post) -> Str {
-  if post.is_orphan { "? " } else if post.parent is none { "◆ " } else { "• " }
+  if post.parent is none { "◆ " } else { "• " }
 }
 
 pub fn rows(whole: Discussion, columns: Size) -> List<Row> {
@@ -61,12 +61,13 @@ pub fn rows(whole: Discussion, columns: Size) -> List<Row> {
       }
     }
 
+    gist = whole.gist(index).map(words => whole.preview(words, columns)) else ""
     entries.push(Row {
       kind: :entry,
       post: index,
       lead: "{rails[index].draw(starts_branch)}{bullet(post)}",
       name: post.message.sender,
-      text: whole.gist(index).map(gist => whole.preview(gist, columns)) else "",
+      text: if post.is_orphan { "(parent missing) {gist}" } else { gist },
       trailer: page.date_label(post.message.date),
     })
   }

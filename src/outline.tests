@@ -16,7 +16,8 @@ test "the outline forks only where a message has several replies" {
     reply("Gus", "lost", ""),
   ]
   expect tree(messages, 80)
-    == ["◆ Ann", "├─• Bob", "│ • Di", "│ ├─• Ed", "│ └─• Flo", "└─• Cy", "? Gus"]
+    == ["◆ Ann", "├─• Bob", "│ • Di", "│ ├─• Ed", "│ └─• Flo", "└─• Cy", "◆ Gus"]
+  expect rows(Discussion.new(messages), 80)[6].text.starts_with("(parent missing)")
 }
 
 test "forks that don't fit are counted" {

@@ -127,7 +127,8 @@ fn draw_row(edit frame: Frame, line: Size, row: Row, is_current: Bool) {
   column += tui.display_width(row.lead)
 
   if not row.name.is_empty() {
-    name = tui.truncate(row.name, (end - column).clamp(0, max_name_columns))
+    name = tui.truncate(row.name, (end - column - 1).clamp(0, max_name_columns))
+      + if row.kind is :entry | :answer | :fold { ":" } else { "" }
     frame.put(column, line, name, Style { ..name_style(row.name), reverse: is_current })
     column += tui.display_width(name) + 1
   }

@@ -41,19 +41,19 @@ test "the reader opens on the outline" {
   var screen = Screen.new([opening("Ann", "Shall we ship?"), reply("Bob", "Ann", "Yes.")], rows: 4)
   expect screen.press("") == [
     "Plans [Outline] Conversation Full text",
-    "❯ ◆ Ann Shall we ship? no date",
-    "• Bob Yes. no date",
+    "❯ ◆ Ann: Shall we ship? no date",
+    "• Bob: Yes. no date",
     "1/2 Ann Enter read + - zoom ? keys",
   ]
 }
 
 test "the cursor moves by lines and screens, and stops at the ends" {
   var screen = Screen.new(chain(40))
-  expect screen.cursor_after("kjjk").contains("P1 ")
-  expect screen.cursor_after("  ").contains("P19 ")
-  expect screen.cursor_after("b").contains("P10 ")
-  expect screen.cursor_after("Gj ").contains("P39 ")
-  expect screen.cursor_after("g").contains("P0 ")
+  expect screen.cursor_after("kjjk").contains("P1:")
+  expect screen.cursor_after("  ").contains("P19:")
+  expect screen.cursor_after("b").contains("P10:")
+  expect screen.cursor_after("Gj ").contains("P39:")
+  expect screen.cursor_after("g").contains("P0:")
 }
 
 test "q closes the help, and then quits" {
@@ -92,7 +92,7 @@ test "the cursor steps over blank lines, and from message to message" {
 test "o opens a fold, and closes it from any of its lines" {
   bob = reply("Bob", "Ann", "> Shall we\n> ship?\nYes.")
   var screen = Screen.new([opening("Ann", "Shall we ship?"), bob, reply("Cy", "Bob", "No.")])
-  expect screen.cursor_after("j+j") == "▸ Ann Shall we ship? 2 lines"
+  expect screen.cursor_after("j+j") == "▸ Ann: Shall we ship? 2 lines"
   closed = screen.press("")
   expect screen.press("o")[2..6] == ["❯ ▾ Ann said:", "> Shall we", "> ship?", "Yes."]
   expect screen.press("jjo") == closed
