@@ -20,7 +20,7 @@ pub type Reader {
 }
 
 // Where the cursor is, in terms that outlast a change of layout.
-type Bookmark { zoom: Zoom, row: Row, screen_line: Int, highlight: Passage? }
+type Bookmark { zoom: Zoom, row: Row, index: Size, screen_line: Int, highlight: Passage? }
 
 pub fn Reader.new(take whole: Discussion) -> Reader {
   require not whole.thread.posts.is_empty()
@@ -86,7 +86,13 @@ pub fn Reader.toggle_fold(edit self) {
 }
 
 fn Reader.bookmark(self) -> Bookmark {
-  Bookmark { zoom: @layout.zoom, row: @row(), screen_line: @cursor - @top, highlight: @highlight }
+  Bookmark {
+    zoom: @layout.zoom,
+    row: @row(),
+    index: @cursor,
+    screen_line: @cursor - @top,
+    highlight: @highlight,
+  }
 }
 
 fn Reader.go_to(edit self, bookmark: Bookmark) {
@@ -96,7 +102,8 @@ fn Reader.go_to(edit self, bookmark: Bookmark) {
   }
 
   @highlight = bookmark.highlight
-  found = @find_like(bookmark.row)
+  is_unmoved = @rows.get(bookmark.index) == bookmark.row
+  found = if is_unmoved { bookmark.index } else { @find_like(bookmark.row) }
   @place(found, found - bookmark.screen_line)
 }
 

@@ -127,3 +127,21 @@ test "a remark leads to each of its answers, and each answer leads to it" {
   expect screen.cursor_after("u") == "┃ Shall we ship?"
   expect screen.cursor_after("ha") == "Yes."
 }
+
+const demo: [u8] = embed "../demo/queue.mbox"
+
+test "no keys or sizes put the cursor out of sight" (steps: List<(Command, u8?)>) {
+  var screen = Screen.new(mail.parse_file(demo))
+  for (command, size) in steps.first_items(30) {
+    if command is :help | :quit { continue }
+    screen.app.run(command)
+    if size is some(n) { screen.session.resize((1 + Int(n) / 2, 3 + Int(n) % 16)) }
+    _ = screen.cursor_after("")
+    expect screen.app.reader.row().kind is not :blank
+  }
+}
+
+test "a message can't send commands to the terminal" {
+  var screen = Screen.new([opening("A\x1b[2Jnn", "Hello\x1b]0;title\x07.")])
+  expect screen.press("+").has("Hello?]0;title?.") and screen.cursor_after("").contains("A?[2Jnn")
+}

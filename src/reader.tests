@@ -1,0 +1,161 @@
+// Checks the rules in NOTES.md on the rows of whole generated discussions. What each message says
+// is known from how it was made, and not from the code that reads it.
+import ./mail { Message }
+
+table Word | text: Str {
+  we       | "we"
+  ship     | "ship"
+  late     | "late"
+  done     | "done."
+}
+
+type Choice = Size where it < 8
+
+type Step =
+  | new_message(parent: Choice)  // A message that names itself has no parent.
+  | say(Word, List<Word>)
+  | quote(message: Choice, first_line: Choice, lines: Choice)
+  | misquote(Word, Word, List<Word>)
+  | blank_line
+
+data Line { depth: Size, words: List<Text> }
+data Draft { parent: Size, lines: List<Line> = [] }
+
+fn drafts(steps: [Step]) -> List<Draft> {
+  var made: List<Draft> = [Draft { parent: 99 }]
+  for step in steps.first_items(40) {
+    added: List<Line> = match step {
+      :new_message(parent) => {
+        made.push(Draft { parent: min(parent, made.size) })
+        continue
+      }
+      :say(first, rest) => [Line { depth: 0, words: spelled([first] + rest) }]
+      :misquote(first, second, rest) => [Line { depth: 1, words: spelled([first, second] + rest) }]
+      :blank_line => [Line { depth: 0, words: [] }]
+      :quote(message, first_line, lines) => {
+        source = made[message % made.size].lines
+        source[first_line % (source.size + 1)..].first_items(lines + 1)
+          .map(line => Line { ..line, depth: line.depth + 1 })
+      }
+    }
+
+    made[made.size - 1].lines += added
+  }
+
+  made
+}
+
+fn spelled(words: [Word]) -> List<Text> { words.first_items(9).map(word => Text(word.text)) }
+
+fn discussion_of(made: [Draft]) -> Discussion {
+  Discussion.new(List.filled_by(made.size, number => Message {
+    id: "{number}",
+    // Referring only backward, or to itself, keeps each post's index equal to its number.
+    references: ["{made[number].parent}"],
+    sender: "{number}",
+    text: made[number].lines
+      .map(line => "{"> ".repeat(line.depth)}{line.words.join(" ")}")
+      .join("\n"),
+  }))
+}
+
+fn words_of(draft: Draft) -> List<Text> { draft.lines.flat_map(line => line.words) }
+
+fn words_on(row: Row) -> List<Text> {
+  if row.kind is :said | :remark | :aside | :quoted {
+    row.text.words().map(word => Text(word))
+  } else {
+    []
+  }
+}
+
+type Columns = Size where 12 <= it <= 90
+
+fn reader_of(made: [Draft], zoom: Zoom, columns: Size) -> Reader {
+  var reader = Reader.new(discussion_of(made))
+  reader.resize(columns, 10)
+  reader.set_zoom(zoom)
+  reader
+}
+
+test "every message appears once at every zoom" (steps: List<Step>, zoom: Zoom) {
+  made = drafts(steps)
+  names =
+    reader_of(made, zoom, 80).rows.filter(row => row.kind is :entry | :heading).map(row => row.name)
+  expect names.sorted() == List.filled_by(made.size, number => "{number}").sorted()
+}
+
+test "every word is shown or folded, and only repeated quotations are folded" (
+  steps: List<Step>,
+  columns: Columns,
+) {
+  made = drafts(steps)
+  reader = reader_of(made, :conversation, columns)
+  for post, draft in made {
+    all = words_of(draft)
+    is_quoted = draft.lines.flat_map(line => line.words.map(_ => line.depth > 0))
+    var seen = List<Text>()
+    for row in reader.rows.filter(each => each.post == post) {
+      seen += words_on(row)
+      if row.kind is not :fold { continue }
+
+      hidden = all[seen.size..row.words.end]
+      expect is_quoted[seen.size..row.words.end].all(quoted => quoted)
+      expect made[..post].any(
+        earlier => " {words_of(earlier).join(" ")} ".contains(" {hidden.join(" ")} ")
+      )
+      seen += hidden
+    }
+
+    expect seen == all
+  }
+}
+
+test "opening every fold shows every word, as the full text does" (
+  steps: List<Step>,
+  is_full: Bool,
+) {
+  made = drafts(steps)
+  var reader = reader_of(made, if is_full { :full_text } else { :conversation }, 40)
+  while reader.rows.find_where(row => row.kind is :fold) is some(fold) {
+    reader.move_by(fold - reader.cursor)
+    reader.toggle_fold()
+  }
+
+  for post, draft in made {
+    expect reader.rows.filter(row => row.post == post).flat_map(row => words_on(row))
+      == words_of(draft)
+  }
+}
+
+test "every link leads to its target, and back" (steps: List<Step>, zoom: Zoom, columns: Columns) {
+  var reader = reader_of(drafts(steps), zoom, columns)
+  for index, row in copy reader.rows {
+    target = row.link else continue
+    reader.move_by(index - reader.cursor)
+    top = copy reader.top
+    reader.follow()
+    expect reader.row().post == target.post
+    expect reader.row().passage().overlaps(target)
+      or (target.words.size() == 0 and reader.row().kind is :heading)
+    reader.go_back()
+    expect reader.cursor == index and reader.top == top
+  }
+}
+
+test "going back finds the same line of a word that fills several" {
+  word = "a".repeat(30)
+  made = [
+    Draft { parent: 99, lines: [Line { depth: 0, words: [word] }] },
+    Draft {
+      parent: 0,
+      lines: [Line { depth: 1, words: [word] }, Line { depth: 0, words: ["ok"] }],
+    },
+  ]
+  var reader = reader_of(made, :conversation, 12)
+  second_line = (reader.rows.find_where(row => row.kind is :remark) else panic("no remark")) + 1
+  reader.move_by(second_line)
+  reader.follow()
+  reader.go_back()
+  expect reader.cursor == second_line
+}
