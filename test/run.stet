@@ -1,6 +1,5 @@
-// Types into the built program, PROGRAM, on a terminal of its own, and checks what it draws.
-//
-// Keep this to starting, a key or two and quitting. Test whole screens with a ui.Session.
+// Types into the built program, PROGRAM, on a terminal of its own, and checks what it draws. The
+// thread has four hundred messages, each of which quotes all of those before it.
 import exec
 import io
 import net
@@ -8,10 +7,32 @@ import settings
 import tasks
 import extra/tui
 
-// Plays the program's output on `screen`, which is a terminal emulator, until that shows `text`.
-fn wait_for(terminal: net.Conn, edit screen: tui.Pane, text: Str) {
+const message_count = 400
+
+fn remark(number: Int) -> Text {
+  "This is remark {number}, which goes on for long enough\nto take a second line in message {number}."
+}
+
+fn thread() -> Text {
+  var file = "", text = remark(0)
+  for number in 0..message_count {
+    if number > 0 {
+      quoted = text.lines().map(line => ">{line}").join("\n")
+      text = "{remark(number)}\n\nPerson{number - 1} wrote:\n{quoted}"
+    }
+
+    file.add("From list@example.org Mon Jan  4 09:00:00 2027\nFrom: Person{number}\n")
+    file.add("Message-ID: <{number}>\nIn-Reply-To: <{number - 1}>\n\n{text}\n\n")
+  }
+
+  file
+}
+
+// Types the keys, and plays the program's output on `screen` until that shows `text`.
+fn press(terminal: net.Conn, edit screen: tui.Pane, keys: Str, text: Str) {
+  terminal.add(keys.bytes)
   while not screen.frame(0).text().contains(text) {
-    output = tasks.limit_waits(10s, () => terminal.next()) catch _ { none }
+    output = tasks.limit_waits(30s, () => terminal.next()) catch _ { none }
     _ = screen.push(output else panic("it didn't show {text}, but {screen.frame(0).text()}"))
   }
 }
@@ -26,14 +47,17 @@ fn main() {
     input_permit: exec.any_input(),
   }
 
-  io.save("ann.eml", "From: Ann\nSubject: Plans\n\nShall we ship?\n")
-  :started(child) = exec.start("{program} ann.eml", options) else panic("it didn't start")
+  io.save("thread.mbox", thread())
+  :started(child) = exec.start("{program} thread.mbox", options) else panic("it didn't start")
   terminal = Exec.stream(child, :input) else panic("it has no terminal")
   var screen = tui.Pane.new(80, 24, 0)
-  wait_for(terminal, edit screen, "Plans")
-  terminal.add("?".bytes)
-  wait_for(terminal, edit screen, "Down a line")
-  terminal.add("qq".bytes)
+  press(terminal, edit screen, "", "1/400 Person0")
+  press(terminal, edit screen, "G", "400/400 Person399")
+  press(terminal, edit screen, "\r", "▸ Person398: This is remark 398")
+  press(terminal, edit screen, "\t\r", "399/400 Person398")
+  press(terminal, edit screen, "h+G", "399> to take a second line in message 0.")
+  press(terminal, edit screen, "\r", " 1/400 Person0")
+  terminal.add("q".bytes)
 
   // Read to the end, since it can't end while the terminal's buffer is full.
   while tasks.limit_waits(10s, () => terminal.next()) is not none {}
