@@ -18,9 +18,28 @@ pub data Alteration { citation: Citation, dropped: List<Passage>, added: List<Pa
 // The indexes of a word in the parent and of the same word in the quotation.
 data Pair { said: Size, quoted: Size }
 
+// Returns an item for each of a post's paragraphs. `repeats` has those of every post.
+pub fn find_all(
+  bodies: [Body],
+  index: Concordance,
+  post: Size,
+  parent: Size?,
+  repeats: [List<Citation?>],
+) -> List<Alteration?> {
+  List.filled_by(bodies[post].paragraphs.size, at => {
+    paragraph = bodies[post].paragraphs[at]
+    if paragraph.depth == 0 or paragraph.role is :aside or repeats[post][at] is not none {
+      return none
+    }
+
+    source = try parent
+    find(bodies, index, Passage { post, words: paragraph.words }, source, repeats[source])
+  })
+}
+
 // Compares a quotation with the part of its parent that's most like it. Returns none unless that
 // has more than half of its words.
-pub fn find(
+fn find(
   bodies: [Body],
   index: Concordance,
   quote: Passage,

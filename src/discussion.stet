@@ -27,38 +27,14 @@ pub fn Discussion.new(messages: [Message]) -> Discussion {
   var bodies = whole.posts.map(post => Body.new(post.message.text))
   index = Concordance.new(bodies)
   repeats = quotes.find_repeats(whole.posts, bodies, index)
-  for post, found in repeats {
-    for at, repeat in found {
-      if repeat is not none and bodies[post].paragraphs[at].depth == 0 {
-        bodies[post].mark_as_copied(at)
-      }
-    }
-  }
+  mark_copies(edit bodies, repeats)
 
   var altered = List<List<Alteration?>>(), exchanges = List<List<Exchange>>()
-  for post, source in bodies {
-    var guesses = List<Alteration?>(), citations = List<Citation?>()
-    for at, paragraph in source.paragraphs {
-      is_unexplained =
-        paragraph.depth > 0 and paragraph.role is :remark and repeats[post][at] is none
-      guess = if is_unexplained and whole.posts[post].parent is some(parent) {
-        alterations.find(
-          bodies,
-          index,
-          Passage { post, words: paragraph.words },
-          parent,
-          repeats[parent],
-        )
-      } else {
-        none
-      }
-
-      citations.push(repeats[post][at] else guess?.citation)
-      guesses.push(guess)
-    }
-
-    altered.push(guesses)
+  for post in 0..bodies.size {
+    guesses = alterations.find_all(bodies, index, post, whole.posts[post].parent, repeats)
+    citations = List.filled_by(guesses.size, at => repeats[post][at] else guesses[at]?.citation)
     exchanges.push(answers.exchanges(bodies, post, citations))
+    altered.push(guesses)
   }
 
   marks = answers.mark_sentences(bodies, exchanges)
@@ -70,6 +46,17 @@ pub fn Discussion.new(messages: [Message]) -> Discussion {
     alterations: altered,
     exchanges,
     marks,
+  }
+}
+
+// Text that has no quote marks counts as the sender's own until it's found to be a repeat.
+fn mark_copies(edit bodies: [Body], repeats: [List<Citation?>]) {
+  for post, found in repeats {
+    for at, repeat in found {
+      if repeat is not none and bodies[post].paragraphs[at].depth == 0 {
+        bodies[post].mark_as_copied(at)
+      }
+    }
   }
 }
 
