@@ -17,7 +17,7 @@ const max_name_columns = 24
 
 const faint = Style { dim: true }
 const accent = Style { color: :yellow }
-const name_colors: [Color] = [:cyan, :green, :magenta, :blue, :red]
+const name_colors: [Color] = [:cyan, :green, :magenta, :blue]
 
 // This runs again after every key, so it may change the state only for an event or a new size.
 pub fn show(edit app: App) {
