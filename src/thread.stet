@@ -122,7 +122,6 @@ fn sorted_by_keys(messages: [Message], keys: [Int]) -> List<Message> {
   var keyed = List.filled_by(messages.size, index => (keys[index], messages[index]))
   spec unsorted = keyed
   keyed.sort_by(pair => pair.0)
-  proof permutation_map(keyed, unsorted, pair => pair.1)
   prove identical(unsorted.map(pair => pair.1), messages)
   keyed.map(pair => pair.1)
 }
