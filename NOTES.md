@@ -1,11 +1,7 @@
 # Notes
 
 ## Open questions
-- **What format is "messages as text"?** The reader takes ordinary mail: mbox files, files of one message each, and folders of those.
-- **Who "first said" words that two people each typed,** such as "Sounds good to me."? A quotation is traced back through the replies that quoted it, to the person who typed it there. It isn't credited to a stranger to that branch who happened to type it sooner.
-- **Which sentences "drew" a reply that sits on top of a whole quoted message?** None in particular, so it's listed as a reply to the message. Otherwise every sentence would carry every name.
-- **Is a trimmed quotation an altered one?** No. Words cut from its start or end still leave a word-for-word match, so it's folded, with … where it cuts into a sentence. Words cut from its middle are an alteration.
-- **Is a message that's copied below "Original Message", without `>`, a quotation?** Yes, since many mail programs quote that way. Only its position tells an answer from the copy there. So a paragraph is folded only if it matches where the copy had got to, or has eight words or more and matches a little further on. An answer that's exactly that text can't be told from it.
+None.
 
 ## Rules that must always hold
 1. Every message appears exactly once, even when its parent is missing.
@@ -16,15 +12,20 @@
 6. A remark leads to its answers, and I can always get back to where I was.
 
 ## Other rules
+- The reader takes ordinary mail: mbox files, files of one message each, and folders of those.
 - Messages are copies, and appear once, if their id, references, sender, date, subject, text and attachments' names are all the same. Different messages that share an id all appear.
 - A message whose parent is missing goes under its nearest ancestor that's there, or else at the top level. Subjects play no part. References that go round in a circle are cut, and the message at the cut counts as having lost its parent.
 - "Earlier" goes by date, except that a message always comes before its replies. One with no date stays after the one before it in the input. Times are shown in UTC, and a date with no zone is taken to be in UTC.
 - Case and punctuation are part of a word. Spaces, line breaks and the `>` marks at the start of a line aren't. Each Chinese or Japanese character is a word.
 - `>` is the only quote mark. One that rewrapping has moved into the middle of a line counts as an added word, and a wrapped line that has lost all its marks counts as the sender's own. Both stay visible.
+- A quotation is traced back through the replies that quoted it, to the person who typed it there. It isn't credited to a stranger to that branch who happened to type it sooner.
+- A trimmed quotation isn't an altered one. Words cut from its start or end still leave a word-for-word match, so it's folded, with … where it cuts into a sentence. Words cut from its middle are an alteration.
+- A message that's copied below "Original Message", without `>`, is a quotation. Only its position tells an answer from the copy there. So a paragraph is folded only if it matches where the copy had got to, or has eight words or more and matches a little further on. An answer that's exactly that text can't be told from it.
 - A quoted paragraph is folded whole or not at all. A blank line, a change of depth and a "[snip]" each end a paragraph.
 - A quotation of under four words is only folded if it's whole sentences of the parent, or goes on from the quotation before it.
 - A quotation that stays visible is linked to the parent if more than half of its words are there, in order.
-- An answer marks all the sentences that are quoted since the sender's last words, apart from signatures and the older quotations among them. A reply on top marks what it quotes, unless that's several sentences and over three quarters of the message.
+- An answer marks all the sentences that are quoted since the sender's last words, apart from signatures and the older quotations among them.
+- A reply on top marks what it quotes, unless that's several sentences and over three quarters of the message. Then no sentence in particular drew it, and it's listed as a reply to the message.
 - Signatures, "Ann wrote:" lines and the headers of copies are dimmed, and count neither as answers nor as remarks.
 - The conversation reflows prose, but not lists, code or tables. The full text keeps every line break.
 - HTML is read only when a message has no plain text. Attachments are only named.
