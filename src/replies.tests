@@ -1,0 +1,125 @@
+// Checks the marks on generated replies. Who wrote which words, and what they answer, is known from
+// how each reply was made, and not from the code that reads it.
+import ./discussion { Discussion }
+import ./document { Layout }
+import ./samples { opening, reply }
+
+table Break | text: Str {
+  line      | "\n"
+  paragraph | "\n\n"
+}
+
+type Answer = short | long | two_lines | two_paragraphs
+
+type Length = Size where 3 <= it <= 14
+
+// One of Ann's sentences, and what Bob types below it.
+data Sentence { length: Length, ends_with: Break, answer: Answer? }
+
+// With the closing that makes several, so words on top answer no sentence in particular.
+type Sentences = List<Sentence> where 1 <= it.size <= 6
+
+type Style = quoted | copied
+
+const header = "-----Original Message-----\nFrom: Ann\nSent: Monday\n\n"
+
+// Every message ends with this, so that each answer has some of the quotation below it.
+const closing = "Thanks, Ann"
+
+fn words_of(sentence: Sentence, number: Size) -> List<Text> {
+  List.filled_by(sentence.length, at => {
+    if at == 1 {
+      "the"
+    } else {
+      "s{number}w{at}{if at == sentence.length - 1 { "." } else { "" }}"
+    }
+  })
+}
+
+fn text_of(answer: Answer, number: Size) -> Text {
+  match answer {
+    :short => "No{number}."
+    :long =>
+      "No{number}, that is not what the rest of us had in mind at all, as I said at the time."
+    :two_lines => "No{number}, not\nthe one."
+    :two_paragraphs => "No{number}.\n\nNot the one."
+  }
+}
+
+fn written(sentences: [Sentence]) -> Text {
+  var text = ""
+  for number, sentence in sentences {
+    text.add("{words_of(sentence, number).join(" ")}{sentence.ends_with.text}")
+  }
+
+  text + closing
+}
+
+// Has Bob's reply, and what the reader should make of it.
+type Draft {
+  style: Style,
+  text: Text,
+  // The words that Bob typed.
+  own: List<Text>,
+  // The answers that each of Ann's sentences drew.
+  marks: List<List<Text>> = [],
+}
+
+fn Draft.new(style: Style, has_top: Bool) -> Draft {
+  top = if has_top { "Answers below.\n\n" } else { "" }
+  Draft { style, text: "{top}{if style is :copied { header } else { "" }}", own: split(top) }
+}
+
+fn split(text: Str) -> List<Text> { text.words().map(word => Text(word)) }
+
+fn Draft.quote(edit self, text: Str) {
+  if @style is :quoted and (@text.is_empty() or @text.ends_with("\n")) { @text.add("> ") }
+  @text.add(text)
+}
+
+// An answer is to all the sentences since the last one.
+fn Draft.answer(edit self, text: Str, sentence_count: Size) {
+  @text.add("\n\n{text}\n\n")
+  @own += split(text)
+  @marks.grow_to(sentence_count, [split(text).join(" ")])
+}
+
+fn Draft.add_sentence(edit self, sentence: Sentence, number: Size) {
+  @quote(words_of(sentence, number).join(" "))
+  if sentence.answer is some(answer) {
+    @answer(text_of(answer, number), number + 1)
+  } else {
+    @text.add(sentence.ends_with.text)
+  }
+}
+
+fn Draft.finish(edit self, sentences: [Sentence]) -> Discussion {
+  @quote(closing)
+  @marks.grow_to(sentences.size + 1, [])
+  Discussion.new([opening("Ann", written(sentences)), reply("Bob", "Ann", @text)])
+}
+
+fn marks(whole: Discussion) -> List<List<Text>> {
+  List.filled_by(whole.bodies[0].sentences.size, sentence => {
+    whole.answers_to(0, sentence).map(answer => whole.words_of(answer, 999))
+  })
+}
+
+// Returns the words that the conversation shows as Bob's own.
+fn shown_as_own(whole: Discussion) -> List<Text> {
+  document.rows(whole, 1, Layout { zoom: :conversation, columns: 80 })
+    .filter(row => row.kind is :said | :remark)
+    .flat_map(row => split(row.text))
+}
+
+test "each answer is shown, and the sentences above it lead to it" (
+  sentences: Sentences,
+  style: Style,
+  has_top: Bool,
+) {
+  var draft = Draft(style, has_top)
+  for number, sentence in sentences { draft.add_sentence(sentence, number) }
+  whole = draft.finish(sentences)
+  expect shown_as_own(whole) == draft.own
+  expect marks(whole) == draft.marks
+}
