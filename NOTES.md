@@ -6,7 +6,7 @@ None.
 ## Rules that must always hold
 1. Every message appears exactly once, even when its parent is missing.
 2. Only text that matches an earlier message word for word is folded, so an altered quotation stays visible.
-3. Answers typed between quoted lines are never hidden.
+3. An answer typed between quoted or copied lines is never hidden, and the sentence above it leads to it.
 4. A quotation is recognized however it was rewrapped, and leads to the message that first said it.
 5. No word is lost: whatever isn't on the page is in a fold that I can open.
 6. A remark leads to its answers, and I can always get back to where I was.
@@ -25,6 +25,7 @@ None.
 - A quotation of under four words is only folded if it's whole sentences of the parent, or goes on from the quotation before it.
 - A quotation that stays visible is linked to the parent if more than half of its words are there, in order.
 - An answer marks all the sentences that are quoted since the sender's last words, apart from signatures and the older quotations among them.
+- The sender's words between two parts of a quotation are an answer, however much is quoted above them, and they mark the paragraph right above even if that's an older quotation. Words after the last quotation are a sign-off, and mark nothing, if they follow a whole message and there's a reply on top.
 - A reply on top marks what it quotes, unless that's several sentences and over three quarters of the message. Then no sentence in particular drew it, and it's listed as a reply to the message.
 - Signatures, "Ann wrote:" lines and the headers of copies are dimmed, and count neither as answers nor as remarks.
 - The conversation reflows prose, but not lists, code or tables. The full text keeps every line break.

@@ -11,15 +11,25 @@ pub fn exchanges(bodies: [Body], post: Size, citations: [Citation?]) -> List<Exc
   source = bodies[post]
   gist = source.gist() else return []
 
+  last_quoted = source.paragraphs.find_last_where(paragraph => paragraph.is_quoted()) else 0
   var found = List<Exchange>(), quoted = List<Citation>()
   for index, paragraph in source.paragraphs {
     if citations[index] is some(citation) {
       quoted.push(citation)
     } else if paragraph.is_own_remark() and not quoted.is_empty() {
-      remarks = quotes.addressed_remarks(bodies, replace(edit quoted, []))
+      above = replace(edit quoted, [])
+      var remarks = quotes.addressed_remarks(bodies, above)
 
-      // What follows a whole message, when the reply has been made above it, is only a sign-off.
-      if gist.start < paragraph.words.start and is_whole_message(bodies, remarks) { continue }
+      // Words below a header start another message, and aren't in the middle of a quotation.
+      if index < last_quoted and source.paragraphs[index - 1].role is not :header {
+        // The sender chose this place, so what's right above is answered even if it's older.
+        for nearest in quotes.addressed_remarks(bodies, above.last_items(1)) {
+          remarks.push_unique(nearest)
+        }
+      } else if gist.start < paragraph.words.start and is_whole_message(bodies, remarks) {
+        // What follows a whole message, when the reply has been made above it, is only a sign-off.
+        continue
+      }
 
       answer = Passage { post, words: own_words_from(source, index, citations) }
       for remark in remarks { found.push(Exchange { remark, answer }) }
