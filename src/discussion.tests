@@ -71,3 +71,44 @@ test "an answer in the middle of an older quotation is marked there" {
   whole = replied(bob, typed_under(quoted(bob), when, "Not in the US."))
   expect marks(whole) == ["{when} → Carla: Not in the US."]
 }
+
+const link = "https://example.org/q"
+
+// Ann's message, quoted by a program that pushed the link onto a line with no mark.
+fn quoted_and_wrapped() -> Text { quoted(plan).replace(" {link} ", "\n{link}\n> ") }
+
+test "a wrapped piece of a quotation stays visible, and isn't an answer" {
+  whole = replied("Approved.\n\n{quoted_and_wrapped()}")
+  expect marks(whole) == []
+  expect shown(whole).filter(line => not line.starts_with("▸")) == ["Approved.", link]
+}
+
+test "an answer below a wrapped quotation is still one" {
+  above = each("for all to read.", link)
+  whole = replied("Approved.\n\n{typed_under(quoted_and_wrapped(), above, "Which report?")}")
+  expect marks(whole) == ["The report is at {link} for all to read. → Bob: Which report?"]
+  expect shown(whole).filter(line => not line.starts_with("▸"))
+    == ["Approved.", link, "Which report?"]
+}
+
+test "a wrapped piece isn't the sender's remark when it's quoted in turn" {
+  bob = quoted_and_wrapped()
+  whole = replied(bob, "{quoted(bob)}\n\nAgreed.")
+  expect whole.gist(1) is none
+  expect marks(whole, 1) == []
+}
+
+test "the few words that end a wrapped quotation are folded too" {
+  whole = replied("> Can we start on\nthe\n> 18th?")
+  expect shown(whole) == ["▸ Ann Can we start on…", "the", "▸ Ann …18th?"]
+}
+
+test "any other line below a quotation is an answer" {
+  (quotation, typed) = each(
+    ("> {when}\n", who),
+    ("> Can we start on\n\n", "the 18th?"),
+    ("> Can we start on\n", "the 18th? No."),
+    ("> Can we start on\n", "18th?"),
+  )
+  expect marks(replied(quotation + typed)) == ["{when} → Bob: {typed}"]
+}
