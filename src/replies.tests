@@ -13,8 +13,16 @@ type Answer = short | long | two_lines | two_paragraphs
 
 type Length = Size where 3 <= it <= 14
 
+type Place = Size where it < 14
+
 // One of Ann's sentences, and what Bob types below it.
-data Sentence { length: Length, ends_with: Break, answer: Answer? }
+data Sentence {
+  length: Length,
+  ends_with: Break,
+  answer: Answer?,
+  // Whether the answer has no blank lines around it.
+  is_tight: Bool,
+}
 
 // With the closing that makes several, so words on top answer no sentence in particular.
 type Sentences = List<Sentence> where 1 <= it.size <= 6
@@ -78,16 +86,17 @@ fn Draft.quote(edit self, text: Str) {
 }
 
 // An answer is to all the sentences since the last one.
-fn Draft.answer(edit self, text: Str, sentence_count: Size) {
-  @text.add("\n\n{text}\n\n")
+fn Draft.answer(edit self, text: Str, sentence_count: Size, is_tight: Bool) {
+  @text.add(if is_tight { "\n{text}\n" } else { "\n\n{text}\n\n" })
   @own += split(text)
   @marks.grow_to(sentence_count, [split(text).join(" ")])
 }
 
-fn Draft.add_sentence(edit self, sentence: Sentence, number: Size) {
-  @quote(words_of(sentence, number).join(" "))
+// Adds Bob's version of a sentence, and his answer to it.
+fn Draft.add_sentence(edit self, sentence: Sentence, number: Size, version: Str) {
+  @quote(version)
   if sentence.answer is some(answer) {
-    @answer(text_of(answer, number), number + 1)
+    @answer(text_of(answer, number), number + 1, sentence.is_tight and @style is :quoted)
   } else {
     @text.add(sentence.ends_with.text)
   }
@@ -118,7 +127,43 @@ test "each answer is shown, and the sentences above it lead to it" (
   has_top: Bool,
 ) {
   var draft = Draft(style, has_top)
-  for number, sentence in sentences { draft.add_sentence(sentence, number) }
+  for number, sentence in sentences {
+    draft.add_sentence(sentence, number, words_of(sentence, number).join(" "))
+  }
+
+  whole = draft.finish(sentences)
+  expect shown_as_own(whole) == draft.own
+  expect marks(whole) == draft.marks
+}
+
+// A mail program breaks a sentence before one of its words, and may leave the mark off the rest.
+data Wrap { before: Place, keeps_mark: Bool }
+
+fn wrapped(words: [Text], wraps: [Wrap]) -> Text {
+  var text = copy words[0]
+  for at in 1..words.size {
+    text.add(match wraps.first_where(wrap => wrap.before == at) {
+      some(wrap) => if wrap.keeps_mark { "\n> " } else { "\n" }
+      none => " "
+    })
+
+    text.add(words[at])
+  }
+
+  text
+}
+
+test "however a quotation is wrapped, only what Bob typed is his" (
+  sentences: Sentences,
+  wraps: List<List<Wrap>>,
+  has_top: Bool,
+) {
+  var draft = Draft(:quoted, has_top)
+  for number, sentence in sentences {
+    version = wrapped(words_of(sentence, number), wraps.get(number) else [])
+    draft.add_sentence(sentence, number, version)
+  }
+
   whole = draft.finish(sentences)
   expect shown_as_own(whole) == draft.own
   expect marks(whole) == draft.marks
