@@ -10,6 +10,7 @@ None.
 4. A quotation is recognized however it was rewrapped, and leads to the message that first said it.
 5. No word is lost: whatever isn't on the page is in a fold that I can open.
 6. A remark leads to its answers, and I can always get back to where I was.
+7. Words that a sender only quoted or copied aren't shown as that sender's answer, within the limits that README.md gives.
 
 ## Other rules
 - The reader takes ordinary mail: mbox files, files of one message each, and folders of those.
@@ -17,7 +18,7 @@ None.
 - A message whose parent is missing goes under its nearest ancestor that's there, or else at the top level. Subjects play no part. References that go round in a circle are cut, and the message at the cut counts as having lost its parent.
 - "Earlier" goes by date, except that a message always comes before its replies. One with no date stays after the one before it in the input. Times are shown in UTC, and a date with no zone is taken to be in UTC.
 - Case and punctuation are part of a word. Spaces, line breaks and the `>` marks at the start of a line aren't. Each Chinese or Japanese character is a word.
-- `>` is the only quote mark. One that rewrapping has moved into the middle of a line counts as an added word, and a wrapped line that has lost all its marks counts as the sender's own. Both stay visible.
+- `>` is the only quote mark. One that rewrapping has moved into the middle of a line counts as an added word, and stays visible.
 - A quotation is traced back through the replies that quoted it, to the person who typed it there. It isn't credited to a stranger to that branch who happened to type it sooner.
 - A trimmed quotation isn't an altered one. Words cut from its start or end still leave a word-for-word match, so it's folded, with … where it cuts into a sentence. Words cut from its middle are an alteration.
 - A message that's copied below "Original Message", without `>`, is a quotation. Only its position tells an answer from the copy there. So a paragraph is folded only if it matches where the copy had got to, or has eight words or more and matches a little further on. An answer that's exactly that text can't be told from it.

@@ -33,6 +33,10 @@ It opens on the outline. Press Enter to read:
 | `j` `k`, ↓ ↑, Space `b`, `g` `G` | Move by a line, by a screen, or to either end |
 | `?` `q` | List the keys, or quit |
 
+## Whose words are they?
+Without `>`, the text can't always settle that. These are the rules, and where they go wrong.
+- **A wrapped piece.** A line without marks is part of a quotation if it's directly under a quoted line that stops in the middle of a sentence, and is exactly the next words of the original. So is a further such line below it. It stays visible, since it might have been typed, but if it was, it isn't listed as an answer. A piece that was altered too counts as the sender's.
+
 ## What's proved
 - Every message that's read in is in the thread exactly once, and in its reading order exactly once, whatever its dates and references. Identical copies count as one message.
 - A paragraph is only folded if its words are, in order and byte for byte, a run of words in the message that it's traced to, and that message is earlier in the thread's order of writing.

@@ -5,6 +5,7 @@ import diff
 import ./body { Body, Span }
 import ./concordance { Concordance, Passage, Position }
 import ./quotes { Citation }
+import ./wraps
 
 // A word that's in the parent more often than this says little about where a quotation is from.
 const max_telling_count = 20
@@ -12,29 +13,52 @@ const max_telling_count = 20
 // A lone matching word that's further than this from the rest is a coincidence.
 const max_stray_distance = 3
 
-// Each item of the lists is a run of words. Both are empty for an excerpt that's exact.
-pub data Alteration { citation: Citation, dropped: List<Passage>, added: List<Passage> }
+pub data Alteration {
+  citation: Citation,
+  // Each item of these lists is a run of words. Both are empty for an excerpt that's exact.
+  dropped: List<Passage> = [],
+  added: List<Passage> = [],
+  // Whether it's the end of the quoted line above it, and so needs no label of its own.
+  is_wrapped_piece: Bool = false,
+}
 
 // The indexes of a word in the parent and of the same word in the quotation.
 data Pair { said: Size, quoted: Size }
 
-// Returns an item for each of a post's paragraphs. `repeats` has those of every post.
+// Returns an item for each of a post's paragraphs. `repeats` is what they repeat, and
+// `earlier_repeats` has that for the posts before.
 pub fn find_all(
   bodies: [Body],
   index: Concordance,
   post: Size,
   parent: Size?,
-  repeats: [List<Citation?>],
+  repeats: [Citation?],
+  earlier_repeats: [List<Citation?>],
 ) -> List<Alteration?> {
-  List.filled_by(bodies[post].paragraphs.size, at => {
-    paragraph = bodies[post].paragraphs[at]
-    if paragraph.depth == 0 or paragraph.role is :aside or repeats[post][at] is not none {
-      return none
+  var found = List<Alteration?>(), above: Citation? = none
+  for at, paragraph in bodies[post].paragraphs {
+    quote = Passage { post, words: paragraph.words }
+    alteration: Alteration? = if paragraph.role is :aside or repeats[at] is not none {
+      none
+    } else if above is some(cited) and wraps.find_piece(bodies, post, at, cited) is some(piece) {
+      is_whole = piece.origin.words.size() == quote.words.size()
+      if is_whole { Alteration { citation: piece, is_wrapped_piece: true } } else { none }
+    } else if paragraph.depth > 0 and parent is some(source) {
+      find(bodies, index, quote, source, earlier_repeats[source])
+    } else {
+      none
     }
 
-    source = try parent
-    find(bodies, index, Passage { post, words: paragraph.words }, source, repeats[source])
-  })
+    above = repeats[at] else alteration?.citation
+    found.push(alteration)
+  }
+
+  found
+}
+
+// Returns what each of a post's paragraphs quotes, whether it's folded or not.
+pub fn citations(repeats: [Citation?], altered: [Alteration?]) -> List<Citation?> {
+  List.filled_by(repeats.size, at => repeats[at] else altered[at]?.citation)
 }
 
 // Compares a quotation with the part of its parent that's most like it. Returns none unless that

@@ -19,7 +19,7 @@ pub type Role =
   | remark  // anything that the sender has to say, or quotes
   | aside   // a signature, a "[snip]", or a line that introduces a quotation
   | header  // the sender, date and so on, above a message that's copied without quote marks
-  | copied  // text below such a header that has turned out to be from an earlier message
+  | copied  // text without quote marks that has turned out to be from an earlier message
 
 // Lines that are quoted to the same depth, with no blank line between them.
 pub data Paragraph {
@@ -79,7 +79,7 @@ pub fn Body.new(text: Str) -> Body {
     (follows_blank, was_snip) = (false, is_snip)
   }
 
-  for paragraph in body.paragraphs { body.sentences += body.split_sentences(paragraph) }
+  body.find_sentences()
   body
 }
 
@@ -150,6 +150,10 @@ fn Body.separate_attribution(edit self) {
   })
 }
 
+fn Body.find_sentences(edit self) {
+  @sentences = @paragraphs.flat_map(paragraph => @split_sentences(paragraph))
+}
+
 fn Body.split_sentences(self, paragraph: Paragraph) -> List<Span> {
   var sentences = List<Span>(), start = paragraph.words.start
   for line in @lines[paragraph.lines.start..paragraph.lines.end] {
@@ -167,6 +171,29 @@ fn Body.split_sentences(self, paragraph: Paragraph) -> List<Span> {
   sentences
 }
 
+// Splits paragraphs as a blank line above each of these lines would.
+pub fn Body.start_paragraphs_at(edit self, lines: [Size]) {
+  starts = Set.of(lines)
+  var pieces = List<Paragraph>()
+  for paragraph in @paragraphs {
+    var start = paragraph.lines.start
+    for end in start + 1..=paragraph.lines.end {
+      if end < paragraph.lines.end and not starts.has(end) { continue }
+      pieces.push(Paragraph {
+        ..paragraph,
+        lines: Span { start, end },
+        words: @words_on(Span { start, end }),
+        follows_blank: paragraph.follows_blank and start == paragraph.lines.start,
+      })
+
+      start = end
+    }
+  }
+
+  @paragraphs = pieces
+  @find_sentences()
+}
+
 pub fn Body.mark_as_copied(edit self, paragraph: Size) { @paragraphs[paragraph].role = :copied }
 
 pub fn Body.word(self, index: Size) -> Str { @text[@words[index].start..@words[index].end] }
@@ -174,6 +201,15 @@ pub fn Body.word(self, index: Size) -> Str { @text[@words[index].start..@words[i
 // Returns the text from the first of these words to the last, with all that's between them.
 pub fn Body.text_of(self, words: Span) -> Str {
   @text[@words[words.start].start..@words[words.end - 1].end]
+}
+
+pub fn Body.words_on(self, lines: Span) -> Span {
+  Span { start: @lines[lines.start].words.start, end: @lines[lines.end - 1].words.end }
+}
+
+// Returns the index of the line that has this word.
+pub fn Body.line_at(self, word: Size) -> Size {
+  @lines.partition_point(line => line.words.end <= word)
 }
 
 // Returns the index of the paragraph that has this word.

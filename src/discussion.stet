@@ -1,6 +1,7 @@
 // Everything that's known about the messages, whatever the screen shows of it.
 import ./alterations { Alteration }
 import ./answers { Exchange, Marks }
+import ./authorship
 import ./body { Body, Span }
 import ./concordance { Concordance, Passage }
 import ./mail { Message }
@@ -26,37 +27,21 @@ pub fn Discussion.new(messages: [Message]) -> Discussion {
   whole = Thread.new(messages)
   var bodies = whole.posts.map(post => Body.new(post.message.text))
   index = Concordance.new(bodies)
-  repeats = quotes.find_repeats(whole.posts, bodies, index)
-  mark_copies(edit bodies, repeats)
-
-  var altered = List<List<Alteration?>>(), exchanges = List<List<Exchange>>()
-  for post in 0..bodies.size {
-    guesses = alterations.find_all(bodies, index, post, whole.posts[post].parent, repeats)
-    citations = List.filled_by(guesses.size, at => repeats[post][at] else guesses[at]?.citation)
-    exchanges.push(answers.exchanges(bodies, post, citations))
-    altered.push(guesses)
-  }
+  found = authorship.settle(whole.posts, edit bodies, index)
+  exchanges = List.filled_by(bodies.size, post => {
+    citations = alterations.citations(found.repeats[post], found.alterations[post])
+    answers.exchanges(bodies, post, citations)
+  })
 
   marks = answers.mark_sentences(bodies, exchanges)
   Discussion {
     replies: whole.replies(),
     thread: whole,
     bodies,
-    repeats,
-    alterations: altered,
+    repeats: take found.repeats,
+    alterations: take found.alterations,
     exchanges,
     marks,
-  }
-}
-
-// Text that has no quote marks counts as the sender's own until it's found to be a repeat.
-fn mark_copies(edit bodies: [Body], repeats: [List<Citation?>]) {
-  for post, found in repeats {
-    for at, repeat in found {
-      if repeat is not none and bodies[post].paragraphs[at].depth == 0 {
-        bodies[post].mark_as_copied(at)
-      }
-    }
   }
 }
 

@@ -227,7 +227,7 @@ fn Section.add_altered(edit self, paragraph: Paragraph, alteration: Alteration) 
     @describe("with", alteration.added),
   ].filter_map(change => change)
   if changes.is_empty() {
-    @add_credit(paragraph, origin, "  ")
+    if not alteration.is_wrapped_piece { @add_credit(paragraph, origin, "  ") }
   } else {
     @rows.push(Row {
       kind: :warning,

@@ -5,7 +5,7 @@
 import ./body { Body, Paragraph, Span }
 import ./concordance { Concordance, Passage, Position, is_word_for_word, match_at }
 import ./history { Progress }
-import ./thread { Post }
+import ./wraps
 
 // Fewer words than this could match by chance.
 const min_telling_words = 4
@@ -25,23 +25,16 @@ pub spec fn may_fold(bodies: [Body], post: Size, paragraph: Paragraph, repeat: C
     and is_word_for_word(bodies, Passage { post, words: paragraph.words }, repeat.origin)
 }
 
-// Returns what each paragraph of each post repeats.
-pub fn find_repeats(posts: [Post], bodies: [Body], index: Concordance) -> List<List<Citation?>> {
-  claim result.size == bodies.size
-  claim every post, repeats in result {
-    repeats.size == bodies[post].paragraphs.size and every at, found in repeats {
-      if found is some(repeat) { may_fold(bodies, post, bodies[post].paragraphs[at], repeat) }
-    }
-  }
-
-  var found = List<List<Citation?>>()
-  for post in 0..bodies.size {
-    repeats =
-      Tracer { bodies, index, earlier_repeats: found, post, parent: posts[post].parent }.trace()
-    found.push(repeats)
-  }
-
-  found
+// Returns what each of a post's paragraphs repeats. `earlier_repeats` has that for the posts
+// before.
+pub fn find_repeats(
+  bodies: [Body],
+  index: Concordance,
+  post: Size,
+  parent: Size?,
+  earlier_repeats: [List<Citation?>],
+) -> List<Citation?> {
+  Tracer { bodies, index, earlier_repeats, post, parent }.trace()
 }
 
 // Returns the remarks that a quotation is about. Those leave out signatures and the like, and the
@@ -78,7 +71,7 @@ fn Tracer.trace(self) -> List<Citation?> {
   }
 
   var repeats = List<Citation?>(), progress = Progress {}
-  for paragraph in @bodies[@post].paragraphs {
+  for at, paragraph in @bodies[@post].paragraphs {
     quote = Passage { post: @post, words: paragraph.words }
     found = if paragraph.depth > 0 {
       @find_source(quote, progress.resume, follows_fold: repeats.last() is some(some(_)))
@@ -92,8 +85,15 @@ fn Tracer.trace(self) -> List<Citation?> {
       repeats.push(Citation { source, origin: @find_origin(quote, source) })
       progress = progress.after_repeat(@bodies, paragraph, source)
     } else {
-      repeats.push(none)
       progress = progress.after_mismatch(paragraph)
+      if repeats.last() is some(some(above)) {
+        // The quotation goes on from the end of a wrapped piece, though that isn't folded.
+        if wraps.find_piece(@bodies, @post, at, above) is some(piece) {
+          progress = Progress { ..progress, resume: piece.source.end(), unmatched: 0 }
+        }
+      }
+
+      repeats.push(none)
     }
   }
 
@@ -153,7 +153,7 @@ fn Tracer.find_origin(self, quote: Passage, source: Passage) -> Passage {
     }
   }
 
-  if paragraph.depth == 0 or quote.words.size() < min_telling_words { return source }
+  if not paragraph.is_quoted() or quote.words.size() < min_telling_words { return source }
 
   // The source is a quotation that couldn't be traced as a whole, but this part of it may be.
   @search(quote, Position { post: 0, word: 0 }, source.post, false) else source

@@ -1,0 +1,52 @@
+// Recognizes the end of a quoted line that a mail program has pushed onto a line with no mark.
+//
+// The sender might have typed those words, so they're never folded on the strength of this.
+import ./body { Body, Paragraph, Span }
+import ./concordance { Passage, Position, match_at }
+import ./quotes { Citation }
+
+// Returns what the first lines of a paragraph quote, if they were wrapped off the one before it.
+// `above` is what that one quotes.
+pub fn find_piece(bodies: [Body], post: Size, index: Size, above: Citation) -> Citation? {
+  paragraph = bodies[post].paragraphs[index]
+  if paragraph.follows_blank or not paragraph.is_own_remark() { return none }
+  if bodies[post].paragraphs[index - 1].depth == 0 { return none }
+
+  origin = try (next_words(bodies, post, paragraph, above.origin.end())
+    else next_words(bodies, post, paragraph, above.source.end()))
+
+  start = paragraph.words.start
+  piece = Passage { post, words: Span { start, end: start + origin.words.size() } }
+  Citation { source: match_at(bodies, piece, above.source.end()) else origin, origin }
+}
+
+// Returns the words from `start` that a paragraph's first lines repeat, for as long as each of
+// those lines starts in the middle of a sentence.
+fn next_words(bodies: [Body], post: Size, paragraph: Paragraph, start: Position) -> Passage? {
+  var end = start.word
+  for line in bodies[post].lines[paragraph.lines.start..paragraph.lines.end] {
+    if bodies[start.post].is_between_sentences(end) { break }
+    next = Position { ..start, word: end }
+    end = (match_at(bodies, Passage { post, words: line.words }, next) else break).words.end
+  }
+
+  if end == start.word { return none }
+  Passage { post: start.post, words: Span { start: start.word, end } }
+}
+
+// Returns the first line of each answer that's directly under a wrapped piece. `citations` has what
+// each of the post's paragraphs quotes.
+pub fn answer_lines(bodies: [Body], post: Size, citations: [Citation?]) -> List<Size> {
+  source = bodies[post]
+  var lines = List<Size>()
+  for index in 1..citations.size {
+    above = citations[index - 1] else continue
+    piece = find_piece(bodies, post, index, above) else continue
+    words = source.paragraphs[index].words
+    if citations[index] is none {
+      lines.push(source.line_at(words.start + piece.origin.words.size()))
+    }
+  }
+
+  lines
+}
