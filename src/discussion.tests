@@ -51,6 +51,10 @@ fn shown(whole: Discussion, post: Size = 1) -> List<Text> {
     .map(row => "{row.lead}{row.name}{if row.name.is_empty() { "" } else { " " }}{row.text}")
 }
 
+fn unfolded(whole: Discussion) -> List<Text> {
+  shown(whole).filter(line => not line.starts_with("▸"))
+}
+
 const both_answered = ["{when} → Bob: No, that is a holiday.", "{who} → Bob: I will."]
 
 test "answers are marked however much is quoted above them" {
@@ -58,8 +62,7 @@ test "answers are marked however much is quoted above them" {
   text = typed_under(typed_under(below, when, "\nNo, that is a holiday.\n"), who, "\nI will.\n")
   whole = replied("Answers below.\n\n{text}")
   expect marks(whole) == both_answered
-  expect shown(whole).filter(line => not line.starts_with("▸"))
-    == ["Answers below.", "No, that is a holiday.", "I will."]
+  expect unfolded(whole) == ["Answers below.", "No, that is a holiday.", "I will."]
 }
 
 test "a sign-off below the whole message marks nothing" {
@@ -80,15 +83,14 @@ fn quoted_and_wrapped() -> Text { quoted(plan).replace(" {link} ", "\n{link}\n> 
 test "a wrapped piece of a quotation stays visible, and isn't an answer" {
   whole = replied("Approved.\n\n{quoted_and_wrapped()}")
   expect marks(whole) == []
-  expect shown(whole).filter(line => not line.starts_with("▸")) == ["Approved.", link]
+  expect unfolded(whole) == ["Approved.", link]
 }
 
 test "an answer below a wrapped quotation is still one" {
   above = each("for all to read.", link)
   whole = replied("Approved.\n\n{typed_under(quoted_and_wrapped(), above, "Which report?")}")
   expect marks(whole) == ["The report is at {link} for all to read. → Bob: Which report?"]
-  expect shown(whole).filter(line => not line.starts_with("▸"))
-    == ["Approved.", link, "Which report?"]
+  expect unfolded(whole) == ["Approved.", link, "Which report?"]
 }
 
 test "a wrapped piece isn't the sender's remark when it's quoted in turn" {
@@ -111,4 +113,69 @@ test "any other line below a quotation is an answer" {
     ("> Can we start on\n", "18th?"),
   )
   expect marks(replied(quotation + typed)) == ["{when} → Bob: {typed}"]
+}
+
+// Returns the words that each ≠ label of Bob's leads to.
+fn label_targets(whole: Discussion) -> List<Text> {
+  document.rows(whole, 1, Layout { zoom: :conversation, columns: 100 })
+    .filter(row => row.kind is :warning)
+    .filter_map(row => row.link)
+    .map(target => "{whole.sender(target.post)}: {whole.preview(target, 200)}")
+}
+
+test "a copy whose link was rewritten is an altered quotation" {
+  whole = replied("Approved.\n\n{copied(plan).replace(link, "{link}<{link}>")}")
+  expect marks(whole) == []
+  expect label_targets(whole) == ["Ann: {proposal}"]
+  expect unfolded(whole) == [
+    "Approved.",
+    "≠ Ann is quoted without “{link}” and with “{link}<h…”",
+    "I propose that we move the job queue to Postgres. The report is at",
+    "{link}<{link}> for all to read.",
+  ]
+}
+
+test "so is one with a line that's typed into the middle of a sentence" {
+  whole = replied("Approved.\n\n{copied(plan).replace("that we move", "that we\nnever\nmove")}")
+  expect marks(whole) == []
+  expect unfolded(whole) == [
+    "Approved.",
+    "≠ Ann is quoted with “never”",
+    "I propose that we",
+    "never",
+    "move the job queue to Postgres. The report is at {link} for all to read.",
+  ]
+}
+
+test "and one with words added to a line, however many" {
+  added =
+    each("[BO] No.", "[BO] No. Thanks, but that is a holiday, and nobody is at work that day.")
+  whole = replied("Answers below.\n\n{copied(plan).replace(when, "{when} {added}")}")
+  expect marks(whole) == []
+  expect label_targets(whole) == ["Ann: {when} {who}"]
+  expect unfolded(whole).join(" ").contains("{when} {added} {who}")
+}
+
+test "an answer below an altered copy marks the original" {
+  text = typed_under(copied(plan).replace(link, "[link]"), "to read.", "\nWhich report?")
+  expect marks(replied(text)) == ["The report is at {link} for all to read. → Bob: Which report?"]
+}
+
+test "an answer that echoes the copy is still an answer" {
+  (above, typed) = each((when, "I will tell the customers."), (who, "I will tell the customers."))
+  whole = replied(typed_under(copied(plan), above, "\n{typed}\n"))
+  expect marks(whole) == ["{above} → Bob: {typed}"]
+}
+
+test "an altered copy isn't the sender's remark when it's quoted in turn" {
+  bob = copied(plan).replace(link, "[link]")
+  whole = replied(bob, "> I propose that we move the job queue to Postgres.\nGood.")
+  expect whole.gist(1) is none
+  expect marks(whole) == ["I propose that we move the job queue to Postgres. → Carla: Good."]
+}
+
+test "an altered header in a copy doesn't make what's below it the sender's" {
+  bob = "Approved.\n\n{copied(plan)}"
+  whole = replied(bob, "Agreed.\n\n{copied(bob.replace("Ann Lee", "Ann Lee<mailto:ann>"))}")
+  expect marks(whole) == [] and marks(whole, 1) == []
 }
