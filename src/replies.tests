@@ -5,6 +5,7 @@ import ./document { Layout }
 import ./samples { opening, reply }
 
 table Break | text: Str {
+  space     | " "
   line      | "\n"
   paragraph | "\n\n"
 }
@@ -167,4 +168,55 @@ test "however a quotation is wrapped, only what Bob typed is his" (
   whole = draft.finish(sentences)
   expect shown_as_own(whole) == draft.own
   expect marks(whole) == draft.marks
+}
+
+type Change = rewrite(Place) | insert(Place) | insert_line(Place) | drop(Place) | comment(Answer)
+
+// Keeps at least four of the words, and more than half, which is README.md's limit.
+fn changed(take words: List<Text>, change: Change) -> Text {
+  inner = words.size - 2
+  match change {
+    :rewrite(at) => words[at % (inner + 1)].add("<link>")
+    :insert(at) => words.insert(1 + at % inner, "never")
+    :insert_line(at) => words.insert(1 + at % inner, "\nnever\n")
+    :drop(at) => _ = words.remove(1 + at % inner)
+    :comment(answer) =>
+      words.push("[Bob] {split(text_of(answer, 9)).join(" ")}".replace("the", "a"))
+  }
+
+  words.join(" ")
+}
+
+test "however a copy is altered, only what Bob typed below it is his" (
+  sentences: Sentences,
+  changes: List<Change?>,
+  has_top: Bool,
+) {
+  var draft = Draft(:copied, has_top), versions = List<Text>()
+  for number, sentence in sentences {
+    words = words_of(sentence, number)
+    var version = words.join(" ")
+    if changes.get(number) is some(some(change)) and words.size > 4 {
+      version = changed(words, change)
+      versions.push(split(version).join(" "))
+    }
+
+    draft.add_sentence(sentence, number, version)
+  }
+
+  whole = draft.finish(sentences)
+  expect shown_as_own(whole) == draft.own
+  expect marks(whole) == draft.marks
+  expect versions.all(version => shown_as_altered(whole).contains(version))
+}
+
+// Returns the text that the conversation shows under ≠ labels.
+fn shown_as_altered(whole: Discussion) -> Text {
+  var words = List<Text>(), is_labeled = false
+  for row in document.rows(whole, 1, Layout { zoom: :conversation, columns: 80 }) {
+    if row.kind is not :quoted { is_labeled = row.kind is :warning }
+    if row.kind is :quoted and is_labeled { words += split(row.text) }
+  }
+
+  words.join(" ")
 }
