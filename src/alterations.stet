@@ -3,7 +3,7 @@
 // This only ever adds a label and a link. Nothing is folded on the strength of a guess.
 import diff
 import ./body { Body, Span }
-import ./concordance { Concordance, Passage, Position }
+import ./concordance { Concordance, Passage, Position, match_at }
 import ./quotes { Citation }
 import ./wraps
 
@@ -20,6 +20,11 @@ pub data Alteration {
   added: List<Passage> = [],
   // Whether it's the end of the quoted line above it, and so needs no label of its own.
   is_wrapped_piece: Bool = false,
+}
+
+// Returns how many of the original's words the quotation still has.
+pub fn Alteration.kept_count(self) -> Int {
+  @citation.source.words.size() - @dropped.sum(run => run.words.size())
 }
 
 // The indexes of a word in the parent and of the same word in the quotation.
@@ -43,7 +48,12 @@ pub fn find_all(
     } else if above is some(cited) and wraps.find_piece(bodies, post, at, cited) is some(piece) {
       is_whole = piece.origin.words.size() == quote.words.size()
       if is_whole { Alteration { citation: piece, is_wrapped_piece: true } } else { none }
-    } else if paragraph.depth > 0 and parent is some(source) {
+    } else if paragraph.depth == 0 {
+      none
+    } else if found.last() is some(some(piece))
+        and find_after_piece(bodies, quote, piece, earlier_repeats) is some(rest) {
+      rest
+    } else if parent is some(source) {
       find(bodies, index, quote, source, earlier_repeats[source])
     } else {
       none
@@ -61,8 +71,20 @@ pub fn citations(repeats: [Citation?], altered: [Alteration?]) -> List<Citation?
   List.filled_by(repeats.size, at => repeats[at] else altered[at]?.citation)
 }
 
-// Compares a quotation with the part of its parent that's most like it. Returns none unless that
-// has more than half of its words.
+// A few words that go on from a wrapped piece are from there, whatever twins they have.
+fn find_after_piece(
+  bodies: [Body],
+  quote: Passage,
+  above: Alteration,
+  repeats: [List<Citation?>],
+) -> Alteration? {
+  if not above.is_wrapped_piece { return none }
+  source = try match_at(bodies, quote, above.citation.source.end())
+  origin = origin_of(bodies[source.post], source, repeats[source.post])
+  Alteration { citation: Citation { source, origin } }
+}
+
+// Compares a quotation with its parent. Returns none unless that has more than half of its words.
 fn find(
   bodies: [Body],
   index: Concordance,
@@ -70,48 +92,60 @@ fn find(
   parent: Size,
   parent_repeats: [Citation?],
 ) -> Alteration? {
-  source = bodies[parent]
+  all = Passage { post: parent, words: Span { start: 0, end: bodies[parent].words.size } }
+  found = try compare(bodies, index, quote, all, parent_repeats)
+  if found.kept_count() * 2 > quote.words.size() { found } else { none }
+}
+
+// Compares a quotation with the part of `text` that's most like it, however little that is.
+// `repeats` are those of the post that has `text`.
+pub fn compare(
+  bodies: [Body],
+  index: Concordance,
+  quote: Passage,
+  text: Passage,
+  repeats: [Citation?],
+) -> Alteration? {
+  source = bodies[text.post]
   count = quote.words.size()
-  start = try likeliest_start(bodies, index, quote, parent)
+  start = try likeliest_start(bodies, index, quote, text)
 
   // The margins leave room for what was cut from the middle.
   margin = count + max_stray_distance
   window = Span {
-    start: max(start - margin, 0),
-    end: min(start + count + margin, source.words.size),
+    start: max(start - margin, text.words.start),
+    end: min(start + count + margin, text.words.end),
   }
 
   pairs =
     without_strays(drawn_together(source, pair_up(source, window, bodies[quote.post], quote.words)))
-  if pairs.size * 2 <= count { return none }
 
   // Words that differ at either end are taken to replace as many of the same sentence.
-  (first, last) = (pairs[0], pairs[pairs.size - 1])
+  (first, last) = (try pairs.first(), try pairs.last())
+  sentences = source.whole_sentences(Span { start: first.said, end: last.said + 1 })
   said = Span {
     start: max(
       first.said - (first.quoted - quote.words.start),
-      source.sentences[source.sentence_at(first.said)].start,
+      max(sentences.start, text.words.start),
     ),
-    end: min(
-      last.said + (quote.words.end - last.quoted),
-      source.sentences[source.sentence_at(last.said)].end,
-    ),
+    end: min(last.said + (quote.words.end - last.quoted), min(sentences.end, text.words.end)),
   }
 
-  copied = Passage { post: parent, words: said }
+  copied = Passage { ..text, words: said }
   Alteration {
-    citation: Citation { source: copied, origin: origin_of(source, copied, parent_repeats) },
+    citation: Citation { source: copied, origin: origin_of(source, copied, repeats) },
     dropped: gaps(copied, pairs.map(pair => pair.said)),
     added: gaps(quote, pairs.map(pair => pair.quoted)),
   }
 }
 
 // Each word votes for where the quotation would start, if it were one of that word's places.
-fn likeliest_start(bodies: [Body], index: Concordance, quote: Passage, parent: Size) -> Int? {
+fn likeliest_start(bodies: [Body], index: Concordance, quote: Passage, text: Passage) -> Int? {
   var votes = Map<Int, Int>()
   for offset in 0..quote.words.size() {
     word = bodies[quote.post].word(quote.words.start + offset)
-    places = index.between(word, Position { post: parent, word: 0 }, parent)
+    onward = index.between(word, text.start(), text.post)
+    places = onward[..onward.partition_point(place => place.word < text.words.end)]
     if places.size > max_telling_count { continue }
     for place in places { votes.increment(place.word - offset) }
   }

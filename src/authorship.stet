@@ -5,6 +5,7 @@
 import ./alterations { Alteration }
 import ./body { Body }
 import ./concordance { Concordance }
+import ./copies { Follower }
 import ./quotes { Citation, may_fold }
 import ./thread { Post }
 import ./wraps
@@ -23,24 +24,40 @@ pub fn settle(posts: [Post], edit bodies: [Body], index: Concordance) -> Finding
   var found = Findings { repeats: [], alterations: [] }
   for post in 0..bodies.size {
     parent = posts[post].parent
-    var repeats = quotes.find_repeats(bodies, index, post, parent, found.repeats)
-    var altered = alterations.find_all(bodies, index, post, parent, repeats, found.repeats)
-    starts = wraps.answer_lines(bodies, post, alterations.citations(repeats, altered))
+    var reading = read_post(bodies, index, post, parent, found.repeats)
+    starts = wraps.answer_lines(bodies, post, reading.citations())
     if not starts.is_empty() {
       bodies[post].start_paragraphs_at(starts)
-      repeats = quotes.find_repeats(bodies, index, post, parent, found.repeats)
-      altered = alterations.find_all(bodies, index, post, parent, repeats, found.repeats)
+      reading = read_post(bodies, index, post, parent, found.repeats)
     }
 
-    for at, citation in alterations.citations(repeats, altered) {
+    for at, citation in reading.citations() {
       if citation is not none and bodies[post].paragraphs[at].depth == 0 {
         bodies[post].mark_as_copied(at)
       }
     }
 
-    found.repeats.push(repeats)
-    found.alterations.push(altered)
+    found.repeats.push(take reading.repeats)
+    found.alterations.push(take reading.altered)
   }
 
   found
+}
+
+// What one post's paragraphs quote, as they're split so far.
+data Reading { repeats: List<Citation?>, altered: List<Alteration?> }
+
+fn Reading.citations(self) -> List<Citation?> { alterations.citations(@repeats, @altered) }
+
+fn read_post(
+  bodies: [Body],
+  index: Concordance,
+  post: Size,
+  parent: Size?,
+  earlier_repeats: [List<Citation?>],
+) -> Reading {
+  repeats = quotes.find_repeats(bodies, index, post, parent, earlier_repeats)
+  quoted = alterations.find_all(bodies, index, post, parent, repeats, earlier_repeats)
+  copied = Follower { bodies, index, earlier_repeats, post, parent }.find_altered(repeats)
+  Reading { altered: List.filled_by(repeats.size, at => quoted[at] else copied[at]), repeats }
 }

@@ -222,6 +222,14 @@ pub fn Body.sentence_at(self, word: Size) -> Size {
   @sentences.partition_point(sentence => sentence.end <= word)
 }
 
+// Returns all of the sentences that have some of these words.
+pub fn Body.whole_sentences(self, words: Span) -> Span {
+  Span {
+    start: @sentences[@sentence_at(words.start)].start,
+    end: @sentences[@sentence_at(words.end - 1)].end,
+  }
+}
+
 // Whether a sentence starts at this word, or the text ends there.
 pub fn Body.is_between_sentences(self, word: Size) -> Bool {
   word == @words.size or @sentences[@sentence_at(word)].start == word

@@ -105,6 +105,10 @@ test "the few words that end a wrapped quotation are folded too" {
   expect shown(whole) == ["▸ Ann Can we start on…", "the", "▸ Ann …18th?"]
 }
 
+test "a word between two wrapped pieces is taken from there, and not from its twin" {
+  expect marks(replied("> Who will\ntell\n> the\ncustomers?")) == []
+}
+
 test "any other line below a quotation is an answer" {
   (quotation, typed) = each(
     ("> {when}\n", who),
@@ -177,5 +181,11 @@ test "an altered copy isn't the sender's remark when it's quoted in turn" {
 test "an altered header in a copy doesn't make what's below it the sender's" {
   bob = "Approved.\n\n{copied(plan)}"
   whole = replied(bob, "Agreed.\n\n{copied(bob.replace("Ann Lee", "Ann Lee<mailto:ann>"))}")
-  expect marks(whole) == [] and marks(whole, 1) == []
+  expect marks(whole) == []
+  expect marks(whole, 1) == ["Approved. → Carla: Agreed."]
+}
+
+test "where text is cut from a copy, a short answer isn't taken for some of it" {
+  text = copied("Hi all,\n\nPostgres.\n\nThanks,\nAnn")
+  expect marks(replied(text)) == ["Hi all, → Bob: Postgres."]
 }

@@ -16,6 +16,8 @@ pub data Progress {
   unmatched: Int = 0,
   // Whether a header has come since then, so that a copy of any message may start.
   follows_header: Bool = false,
+  // How many words those headers have. They may be altered copies too.
+  header_words: Int = 0,
   // Whether the copy has quote marks after all, so that the lines without them are the sender's.
   adds_marks: Bool = false,
 }
@@ -36,7 +38,8 @@ pub fn Progress.after_repeat(
 
 pub fn Progress.after_mismatch(self, paragraph: Paragraph) -> Progress {
   if paragraph.role is :header {
-    return Progress { ..self, unmatched: 0, follows_header: true }
+    header_words = @header_words + paragraph.words.size()
+    return Progress { ..self, unmatched: 0, follows_header: true, header_words }
   }
 
   Progress {
@@ -57,18 +60,19 @@ pub fn find_source(
 
   if progress.adds_marks { return none }
   if progress.resume is some(resume) {
-    if find_near(bodies, index, quote, resume, progress) is some(found) { return found }
+    unmatched = progress.header_words + progress.unmatched
+    if find_near(bodies, index, quote, resume, unmatched) is some(found) { return found }
   }
 
   if not progress.follows_header { return none }
   if parent is some(post) {
     start = Position { post, word: 0 }
-    if find_near(bodies, index, quote, start, progress) is some(found) { return found }
+    if find_near(bodies, index, quote, start, progress.unmatched) is some(found) { return found }
   }
 
   if quote.words.size() < min_words_to_resume { return none }
   index.search(bodies, quote, Position { post: 0, word: 0 }, quote.post - 1, found => {
-    may_skip_to(bodies[found.post], 0, found, progress)
+    may_skip_to(bodies[found.post], 0, found, progress.unmatched)
   })
 }
 
@@ -77,7 +81,7 @@ fn find_near(
   index: Concordance,
   quote: Passage,
   expected: Position,
-  progress: Progress,
+  unmatched: Int,
 ) -> Passage? {
   claim if result is some(found) { is_word_for_word(bodies, quote, found) }
 
@@ -90,12 +94,11 @@ fn find_near(
 
   if not is_long { return none }
   index.search(bodies, quote, expected, expected.post, found => {
-    may_skip_to(source, expected.word, found, progress)
+    may_skip_to(source, expected.word, found, unmatched)
   })
 }
 
 // Text that matched nothing may be an altered copy of what's skipped, even of somewhat more.
-fn may_skip_to(source: Body, from: Size, found: Passage, progress: Progress) -> Bool {
-  source.is_between_sentences(found.words.start)
-    and found.words.start - from <= 2 * progress.unmatched
+fn may_skip_to(source: Body, from: Size, found: Passage, unmatched: Int) -> Bool {
+  source.is_between_sentences(found.words.start) and found.words.start - from <= 2 * unmatched
 }

@@ -8,7 +8,7 @@ import ./history { Progress }
 import ./wraps
 
 // Fewer words than this could match by chance.
-const min_telling_words = 4
+pub const min_telling_words = 4
 
 // What a quoted paragraph refers to.
 pub data Citation {

@@ -1,0 +1,192 @@
+// Reads the paragraphs of a copy without quote marks that aren't folded: the altered ones, those
+// that were too short to fold, and the sender's answers.
+//
+// An answer often echoes the question. So a paragraph is only compared with the text that would
+// otherwise be missing from the copy at that place.
+import ./alterations { Alteration }
+import ./body { Body, Span }
+import ./concordance { Concordance, Passage, Position, match_at }
+import ./history { Progress }
+import ./quotes { Citation, min_telling_words }
+
+// Paragraphs in a row that aren't folded, and the text that the folds around them leave out.
+data Gap { paragraphs: Span, missing: Passage }
+
+// Some lines of one paragraph that repeat `source` word for word, up to the end of a sentence.
+data Run { lines: Span, source: Span }
+
+// Follows the copies in one post.
+pub data Follower {
+  bodies: [Body],
+  index: read Concordance,
+  earlier_repeats: [List<Citation?>],
+  post: Size,
+  parent: Size?,
+}
+
+// Returns what each of the post's paragraphs is an altered or a visible copy of. `repeats` is what
+// they repeat.
+pub fn Follower.find_altered(self, repeats: [Citation?]) -> List<Alteration?> {
+  var found: List<Alteration?> = List.filled(repeats.size, none)
+  for gap in @find_gaps(repeats) {
+    runs = @find_runs(gap)
+    var reached = gap.missing.words.start
+    for at in gap.paragraphs.start..gap.paragraphs.end {
+      paragraph = @bodies[@post].paragraphs[at]
+      missing = missing_at(gap, runs, paragraph.lines, reached)
+      if paragraph.depth == 0 and @compare(paragraph.lines, missing) is some(alteration) {
+        reached = alteration.citation.source.words.end
+        found[at] = alteration
+      }
+    }
+  }
+
+  found
+}
+
+// A header ends a gap, since what's below it may be from the start of another message.
+fn Follower.find_gaps(self, repeats: [Citation?]) -> List<Gap> {
+  paragraphs = @bodies[@post].paragraphs
+  var gaps = List<Gap>(), progress = Progress {}
+  for at, paragraph in paragraphs {
+    if repeats[at] is some(repeat) {
+      progress = progress.after_repeat(@bodies, paragraph, repeat.source)
+      continue
+    }
+
+    before = replace(edit progress, progress.after_mismatch(paragraph))
+    if progress.adds_marks { break }
+
+    is_in_copy = at > 0 and paragraphs[at - 1].is_below_header
+    is_same_header = before.follows_header and paragraph.role is :header
+    if not is_in_copy or before.unmatched > 0 or is_same_header { continue }
+
+    var end = at + 1
+    while end < repeats.size and repeats[end] is none and paragraphs[end - 1].role is not :header {
+      end += 1
+    }
+
+    is_open = end == repeats.size or repeats[end] is none
+    next = if is_open { none } else { repeats[end]?.source.start() }
+    if @text_between(before, next) is some(missing) {
+      gaps.push(Gap { paragraphs: Span { start: at, end }, missing })
+    }
+  }
+
+  gaps
+}
+
+// Returns the text from where the copy had got to, up to where it goes on or its message ends.
+fn Follower.text_between(self, progress: Progress, next: Position?) -> Passage? {
+  from = if progress.follows_header {
+    Position { post: try (next?.post else @parent), word: 0 }
+  } else {
+    try progress.resume
+  }
+
+  var end = @bodies[from.post].words.size
+  if next is some(to) and to.post == from.post and to.word >= from.word { end = to.word }
+  Passage { post: from.post, words: Span { start: from.word, end } }
+}
+
+// Finds the sentences in a gap that are copied exactly, in order.
+fn Follower.find_runs(self, gap: Gap) -> List<Run> {
+  var runs = List<Run>()
+  for paragraph in @bodies[@post].paragraphs[gap.paragraphs.start..gap.paragraphs.end] {
+    var lines = paragraph.lines
+    while lines.size() > 0 {
+      if @next_run(gap, lines, edit runs) is some(run) {
+        lines.start = run.lines.end
+        runs.push(run)
+      } else {
+        lines.start += 1
+      }
+    }
+  }
+
+  runs
+}
+
+// Returns the run that these lines start with. If that shows the last of `runs` to be an answer,
+// which only happened to match, this removes it.
+fn Follower.next_run(self, gap: Gap, lines: Span, edit runs: List<Run>) -> Run? {
+  reached = reached_after(gap, runs)
+  if @run_at(gap, lines, reached) is some(run) { return run }
+
+  if runs.last() is some(last) {
+    if @run_at(gap, lines, reached_after(gap, runs[..runs.size - 1])) is some(run) {
+      if run.source.start < last.source.start or run.source.end > last.source.end {
+        _ = runs.pop()
+        return run
+      }
+    }
+  }
+
+  if reached == gap.missing.words.end { return none }
+  line = Passage { post: @post, words: @bodies[@post].lines[lines.start].words }
+  from = Position { post: gap.missing.post, word: reached }
+  source = @bodies[from.post]
+  further_on = try @index.search(@bodies, line, from, from.post, found => {
+    source.is_between_sentences(found.words.start)
+      and @run_at(gap, lines, found.words.start) is some(run)
+      and is_telling(source, run.source)
+  })
+
+  @run_at(gap, lines, further_on.words.start)
+}
+
+fn reached_after(gap: Gap, runs: [Run]) -> Size {
+  runs.last()?.source.end else gap.missing.words.start
+}
+
+// Returns the shortest run that these lines start with, and that starts at this missing word.
+fn Follower.run_at(self, gap: Gap, lines: Span, start: Size) -> Run? {
+  var next = Position { post: gap.missing.post, word: start }
+  for line in lines.start..lines.end {
+    words = @bodies[@post].lines[line].words
+    if next.word + words.size() > gap.missing.words.end { return none }
+
+    next = (try match_at(@bodies, Passage { post: @post, words }, next)).end()
+    if @bodies[next.post].is_between_sentences(next.word) {
+      return Run { lines: Span { ..lines, end: line + 1 }, source: Span { start, end: next.word } }
+    }
+  }
+
+  none
+}
+
+// Returns the text that's left for these lines, between the runs above and below them. The altered
+// paragraphs above have used it up as far as `reached`.
+fn missing_at(gap: Gap, runs: [Run], lines: Span, reached: Size) -> Passage {
+  above = runs[..runs.partition_point(run => run.lines.end <= lines.start)]
+  below = runs[runs.partition_point(run => run.lines.start < lines.end)..]
+  words = Span {
+    start: max(reached_after(gap, above), reached),
+    end: below.first()?.source.start else gap.missing.words.end,
+  }
+
+  Passage { ..gap.missing, words }
+}
+
+// Returns how these lines differ from the missing text, if they're a copy of some of it.
+fn Follower.compare(self, lines: Span, missing: Passage) -> Alteration? {
+  quote = Passage { post: @post, words: @bodies[@post].words_on(lines) }
+  found = try alterations.compare(@bodies, @index, quote, missing, @earlier_repeats[missing.post])
+  (source, copied) = (@bodies[missing.post], found.citation.source.words)
+  if copied.start > missing.words.start and not is_telling(source, copied) { return none }
+
+  original = source.whole_sentences(copied)
+  if is_copy(found.kept_count(), quote.words.size(), original.size()) { found } else { none }
+}
+
+// Whether these words are enough to show that the copy has skipped to them.
+fn is_telling(source: Body, words: Span) -> Bool {
+  words.size() >= min_telling_words
+    or source.paragraphs[source.paragraph_at(words.start)].words == words
+}
+
+// The rule that tells an altered copy from new text: most of the words of one are in the other. The
+// second half is for a sentence with a long comment on the same line.
+fn is_copy(shared: Int, paragraph_size: Size, original_size: Size) -> Bool {
+  shared * 2 > paragraph_size or (shared * 2 > original_size and shared >= min_telling_words)
+}
