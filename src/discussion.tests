@@ -51,8 +51,8 @@ fn shown(whole: Discussion, post: Size = 1) -> List<Text> {
     .map(row => "{row.lead}{row.name}{if row.name.is_empty() { "" } else { " " }}{row.text}")
 }
 
-fn unfolded(whole: Discussion) -> List<Text> {
-  shown(whole).filter(line => not line.starts_with("▸"))
+fn unfolded(whole: Discussion, post: Size = 1) -> List<Text> {
+  shown(whole, post).filter(line => not line.starts_with("▸"))
 }
 
 const both_answered = ["{when} → Bob: No, that is a holiday.", "{who} → Bob: I will."]
@@ -188,4 +188,56 @@ test "an altered header in a copy doesn't make what's below it the sender's" {
 test "where text is cut from a copy, a short answer isn't taken for some of it" {
   text = copied("Hi all,\n\nPostgres.\n\nThanks,\nAnn")
   expect marks(replied(text)) == ["Hi all, → Bob: Postgres."]
+}
+
+// Bob's copy of Ann's message, with his answers directly under her questions.
+fn answered_in_copy() -> Text {
+  text = typed_under(typed_under(plan, when, "No, that is a holiday."), who, "I will.")
+  "Answers below.\n\n{copied(text)}"
+}
+
+test "lines that are typed into a copy are answers to the sentences above them" {
+  whole = replied(answered_in_copy())
+  expect marks(whole) == both_answered
+  expect unfolded(whole) == ["Answers below.", "No, that is a holiday.", "I will."]
+}
+
+test "they still are when another paragraph is altered or cut" {
+  changed = each(proposal.replace(link, "[link]"), "")
+  expect marks(replied(answered_in_copy().replace(proposal, changed))) == both_answered
+}
+
+test "or when the copy stops there" {
+  expect marks(replied(copied("Hi all,\n\n{proposal}\n\n{when}\nNo."))) == ["{when} → Bob: No."]
+}
+
+test "such an answer can be quoted and answered in turn" {
+  whole = replied(answered_in_copy(), "> No, that is a holiday.\n\nOnly in the US.")
+  expect shown(whole, 2) == ["▸ Bob No, that is a holiday.", "Only in the US."]
+  expect marks(whole, 1) == ["No, that is a holiday. → Carla: Only in the US."]
+  expect marks(whole) == both_answered
+}
+
+test "a quotation of such a copy credits each line to who typed it" {
+  bob = answered_in_copy()
+  whole = replied(bob, each(quoted(bob), copied(bob)))
+  speakers = whole.repeats[2].filter_map(repeat => repeat?.origin.post)
+  expect speakers.last_items(5) == [0, 1, 0, 1, 0]
+  expect unfolded(whole, 2) == []
+}
+
+test "an answer that's how the next sentence starts isn't hidden" {
+  ann = opening("Ann", "{proposal}\n\nYes. That's all.")
+  text = "{proposal}\nYes.{each("\n", "\n\n")}Yes. That's all."
+  whole = Discussion.new([ann, reply("Bob", "Ann", copied(text))])
+  expect unfolded(whole) == ["Yes."]
+  expect marks(whole) == ["The report is at {link} for all to read. → Bob: Yes."]
+}
+
+test "a line that replaces one of the copy's isn't an answer" {
+  (said, changed) = each((who, "Who will tell the staff?"), (when, "[link]"), (who, "[link]"))
+  whole = replied(copied(plan).replace(said, changed))
+  expect marks(whole) == []
+  expect label_targets(whole).size == 1
+  expect unfolded(whole).join("\n").contains("{when}\n{who}".replace(said, changed))
 }
