@@ -2,6 +2,7 @@
 // how each reply was made, and not from the code that reads it.
 import ./discussion { Discussion }
 import ./document { Layout }
+import ./page { Row }
 import ./samples { opening, reply }
 
 table Break | text: Str {
@@ -10,7 +11,7 @@ table Break | text: Str {
   paragraph | "\n\n"
 }
 
-type Answer = short | long | two_lines | two_paragraphs
+type Answer = short | long | two_lines | two_paragraphs | echo
 
 type Length = Size where 3 <= it <= 14
 
@@ -52,6 +53,7 @@ fn text_of(answer: Answer, number: Size) -> Text {
       "No{number}, that is not what the rest of us had in mind at all, as I said at the time."
     :two_lines => "No{number}, not\nthe one."
     :two_paragraphs => "No{number}.\n\nNot the one."
+    :echo => "s{number}w0 the s{number}w2 again."
   }
 }
 
@@ -97,7 +99,7 @@ fn Draft.answer(edit self, text: Str, sentence_count: Size, is_tight: Bool) {
 fn Draft.add_sentence(edit self, sentence: Sentence, number: Size, version: Str) {
   @quote(version)
   if sentence.answer is some(answer) {
-    @answer(text_of(answer, number), number + 1, sentence.is_tight and @style is :quoted)
+    @answer(text_of(answer, number), number + 1, sentence.is_tight)
   } else {
     @text.add(sentence.ends_with.text)
   }
@@ -135,6 +137,28 @@ test "each answer is shown, and the sentences above it lead to it" (
   whole = draft.finish(sentences)
   expect shown_as_own(whole) == draft.own
   expect marks(whole) == draft.marks
+}
+
+// Returns the folds in a copy of these sentences that has a line break after every few words.
+fn folds_of(sentences: [Sentence], width: Length) -> List<Row> {
+  var draft = Draft(:copied, true)
+  for number, sentence in sentences {
+    lines = words_of(sentence, number).chunks(width).map(words => words.join(" "))
+    draft.add_sentence(sentence, number, lines.join("\n"))
+  }
+
+  whole = draft.finish(sentences)
+  expect marks(whole) == draft.marks
+  document.rows(whole, 1, Layout { zoom: :conversation, columns: 80 })
+    .filter(row => row.kind is :fold)
+}
+
+test "a copy is folded the same with or without blank lines around its answers" (
+  sentences: Sentences,
+  width: Length,
+) {
+  spaced = sentences.map(sentence => Sentence { ..sentence, is_tight: false })
+  expect folds_of(sentences, width) == folds_of(spaced, width)
 }
 
 // A mail program breaks a sentence before one of its words, and may leave the mark off the rest.
@@ -201,7 +225,8 @@ test "however a copy is altered, only what Bob typed below it is his" (
       versions.push(split(version).join(" "))
     }
 
-    draft.add_sentence(sentence, number, version)
+    // A line that's typed into an altered paragraph is one more alteration.
+    draft.add_sentence(Sentence { ..sentence, is_tight: false }, number, version)
   }
 
   whole = draft.finish(sentences)
