@@ -37,6 +37,7 @@ It opens on the outline. Press Enter to read:
 Without `>`, the text can't always settle that. These are the rules, and where they go wrong.
 - **A wrapped piece.** A line without marks is part of a quotation if it's directly under a quoted line that stops in the middle of a sentence, and is exactly the next words of the original. So is a further such line below it. It stays visible, since it might have been typed, but if it was, it isn't listed as an answer. A piece that was altered too counts as the sender's.
 - **An altered copy.** Below "Original Message", a paragraph is an altered quotation if it stands where text is missing from the copy, and more than half of the words of one are in the other, in order. So a copy that's altered more than that, such as a link on its own, counts as the sender's. And an answer that has that much in common with text that was cut or altered right there is shown as a quotation, and marks nothing. Under four shared words only count if they're most of the paragraph, and are the next text or a whole paragraph of the original. If no paragraph below the header is folded, the copy is only compared with the message that the reply names.
+- **Answers in a copy.** Whole lines between the sentences of a copy are answers, with or without blank lines around them, if their paragraph is otherwise word for word. Words on the same line as copied ones, in the middle of a sentence, or in a paragraph that's changed in any other way, are shown as an alteration. An answer that's exactly the next copied text can't be told from it.
 
 ## What's proved
 - Every message that's read in is in the thread exactly once, and in its reading order exactly once, whatever its dates and references. Identical copies count as one message.

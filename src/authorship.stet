@@ -25,9 +25,15 @@ pub fn settle(posts: [Post], edit bodies: [Body], index: Concordance) -> Finding
   for post in 0..bodies.size {
     parent = posts[post].parent
     var reading = read_post(bodies, index, post, parent, found.repeats)
-    starts = wraps.answer_lines(bodies, post, reading.citations())
-    if not starts.is_empty() {
-      bodies[post].start_paragraphs_at(starts)
+    if not reading.turns.is_empty() {
+      bodies[post].start_paragraphs_at(reading.turns)
+      reading = read_post(bodies, index, post, parent, found.repeats)
+    }
+
+    // Only now is it known all that the post repeats.
+    inherited = repeated_turns(bodies, post, reading.repeats)
+    if not inherited.is_empty() {
+      bodies[post].start_paragraphs_at(inherited)
       reading = read_post(bodies, index, post, parent, found.repeats)
     }
 
@@ -45,7 +51,12 @@ pub fn settle(posts: [Post], edit bodies: [Body], index: Concordance) -> Finding
 }
 
 // What one post's paragraphs quote, as they're split so far.
-data Reading { repeats: List<Citation?>, altered: List<Alteration?> }
+data Reading {
+  repeats: List<Citation?>,
+  altered: List<Alteration?>,
+  // The lines inside paragraphs at which the sender's words start or stop.
+  turns: List<Size>,
+}
 
 fn Reading.citations(self) -> List<Citation?> { alterations.citations(@repeats, @altered) }
 
@@ -58,6 +69,29 @@ fn read_post(
 ) -> Reading {
   repeats = quotes.find_repeats(bodies, index, post, parent, earlier_repeats)
   quoted = alterations.find_all(bodies, index, post, parent, repeats, earlier_repeats)
-  copied = Follower { bodies, index, earlier_repeats, post, parent }.find_altered(repeats)
-  Reading { altered: List.filled_by(repeats.size, at => quoted[at] else copied[at]), repeats }
+  copied = Follower { bodies, index, earlier_repeats, post, parent }.follow(repeats)
+  altered = List.filled_by(repeats.size, at => quoted[at] else copied.altered[at])
+  turns = copied.turns + wraps.answer_lines(bodies, post, alterations.citations(repeats, altered))
+  Reading { repeats, altered, turns }
+}
+
+// Returns the lines inside repeats at which an earlier sender's words start or stop, so that each
+// part can be traced to who typed it.
+fn repeated_turns(bodies: [Body], post: Size, repeats: [Citation?]) -> List<Size> {
+  var turns = List<Size>()
+  for at, repeat in repeats {
+    source = repeat?.source else continue
+    copied = bodies[source.post]
+    for index in copied.paragraph_at(source.words.start)..copied.paragraph_at(
+      source.words.end - 1
+    ) {
+      (above, below) = (copied.paragraphs[index], copied.paragraphs[index + 1])
+      if below.follows_blank or (above.role is :copied) == (below.role is :copied) { continue }
+
+      word = bodies[post].paragraphs[at].words.start + below.words.start - source.words.start
+      if bodies[post].ends_line(word) { turns.push(bodies[post].line_at(word)) }
+    }
+  }
+
+  turns
 }

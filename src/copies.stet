@@ -24,19 +24,29 @@ pub data Follower {
   parent: Size?,
 }
 
-// Returns what each of the post's paragraphs is an altered or a visible copy of. `repeats` is what
-// they repeat.
-pub fn Follower.find_altered(self, repeats: [Citation?]) -> List<Alteration?> {
-  var found: List<Alteration?> = List.filled(repeats.size, none)
-  for gap in @find_gaps(repeats) {
+pub data Copies {
+  // What each of the post's paragraphs is an altered or a visible copy of.
+  altered: List<Alteration?>,
+  // The lines inside paragraphs at which an answer starts, or the copy goes on after one.
+  turns: List<Size> = [],
+}
+
+// `repeats` is what the post's paragraphs repeat.
+pub fn Follower.follow(self, repeats: [Citation?]) -> Copies {
+  var found = Copies { altered: List.filled(repeats.size, none) }
+  for gap in @find_gaps(List.filled_by(repeats.size, at => @sure_source(at, repeats[at]))) {
     runs = @find_runs(gap)
     var reached = gap.missing.words.start
     for at in gap.paragraphs.start..gap.paragraphs.end {
       paragraph = @bodies[@post].paragraphs[at]
+      if paragraph.depth > 0 { continue }
+
       missing = missing_at(gap, runs, paragraph.lines, reached)
-      if paragraph.depth == 0 and @compare(paragraph.lines, missing) is some(alteration) {
+      if @find_turns(paragraph.lines, runs_in(runs, paragraph.lines), missing) is some(turns) {
+        found.turns += turns
+      } else if repeats[at] is none and @compare(paragraph.lines, missing) is some(alteration) {
         reached = alteration.citation.source.words.end
-        found[at] = alteration
+        found.altered[at] = alteration
       }
     }
   }
@@ -44,13 +54,29 @@ pub fn Follower.find_altered(self, repeats: [Citation?]) -> List<Alteration?> {
   found
 }
 
+// Returns what a paragraph repeats, unless its last line needs a closer look. That may be an answer
+// such as "Yes." which happens to be how the next copied line starts.
+fn Follower.sure_source(self, at: Size, repeat: Citation?) -> Passage? {
+  source = (try repeat).source
+  paragraph = @bodies[@post].paragraphs[at]
+  if paragraph.depth > 0 or paragraph.lines.size() == 1 { return source }
+
+  original = @bodies[source.post]
+  end = source.words.end
+  last_line = @bodies[@post].lines[paragraph.lines.end - 1].words
+  is_doubtful = not original.ends_line(end)
+    and original.is_between_sentences(end)
+    and original.is_between_sentences(end - last_line.size())
+  if is_doubtful { none } else { source }
+}
+
 // A header ends a gap, since what's below it may be from the start of another message.
-fn Follower.find_gaps(self, repeats: [Citation?]) -> List<Gap> {
+fn Follower.find_gaps(self, sources: [Passage?]) -> List<Gap> {
   paragraphs = @bodies[@post].paragraphs
   var gaps = List<Gap>(), progress = Progress {}
   for at, paragraph in paragraphs {
-    if repeats[at] is some(repeat) {
-      progress = progress.after_repeat(@bodies, paragraph, repeat.source)
+    if sources[at] is some(source) {
+      progress = progress.after_repeat(@bodies, paragraph, source)
       continue
     }
 
@@ -62,12 +88,11 @@ fn Follower.find_gaps(self, repeats: [Citation?]) -> List<Gap> {
     if not is_in_copy or before.unmatched > 0 or is_same_header { continue }
 
     var end = at + 1
-    while end < repeats.size and repeats[end] is none and paragraphs[end - 1].role is not :header {
+    while end < sources.size and sources[end] is none and paragraphs[end - 1].role is not :header {
       end += 1
     }
 
-    is_open = end == repeats.size or repeats[end] is none
-    next = if is_open { none } else { repeats[end]?.source.start() }
+    next = if end < sources.size { sources[end]?.start() } else { none }
     if @text_between(before, next) is some(missing) {
       gaps.push(Gap { paragraphs: Span { start: at, end }, missing })
     }
@@ -155,6 +180,11 @@ fn Follower.run_at(self, gap: Gap, lines: Span, start: Size) -> Run? {
   none
 }
 
+fn runs_in(runs: [Run], lines: Span) -> [Run] {
+  onward = runs[runs.partition_point(run => run.lines.start < lines.start)..]
+  onward[..onward.partition_point(run => run.lines.start < lines.end)]
+}
+
 // Returns the text that's left for these lines, between the runs above and below them. The altered
 // paragraphs above have used it up as far as `reached`.
 fn missing_at(gap: Gap, runs: [Run], lines: Span, reached: Size) -> Passage {
@@ -166,6 +196,54 @@ fn missing_at(gap: Gap, runs: [Run], lines: Span, reached: Size) -> Passage {
   }
 
   Passage { ..gap.missing, words }
+}
+
+// Returns where a paragraph turns from the copy to an answer, or back. Returns none unless it has
+// both, and is word for word apart from the answers. `runs` are the paragraph's own.
+fn Follower.find_turns(self, lines: Span, runs: [Run], missing: Passage) -> List<Size>? {
+  (first, last) = (try runs.first(), try runs.last())
+  var turns = List<Size>()
+  if lines.start < first.lines.start {
+    skipped = Passage { ..missing, words: Span { ..missing.words, end: first.source.start } }
+    if not @is_answer(Span { ..lines, end: first.lines.start }, skipped, first.source.start) {
+      return none
+    }
+
+    turns.push(first.lines.start)
+  }
+
+  for at in 1..runs.size {
+    (above, below) = (runs[at - 1], runs[at])
+    if above.source.end != below.source.start { return none }
+    if above.lines.end < below.lines.start { turns += [above.lines.end, below.lines.start] }
+  }
+
+  if last.lines.end < lines.end {
+    skipped = Passage { ..missing, words: Span { ..missing.words, start: last.source.end } }
+    if not @is_answer(Span { ..lines, start: last.lines.end }, skipped, last.source.end) {
+      return none
+    }
+
+    turns.push(last.lines.end)
+  }
+
+  if turns.is_empty() { none } else { turns }
+}
+
+// Whether some lines at one end of a paragraph are an answer, and not what's become of the text
+// that the copy skips there. They meet the copied lines at the original's word `edge`.
+fn Follower.is_answer(self, lines: Span, skipped: Passage, edge: Size) -> Bool {
+  original = @bodies[skipped.post]
+  if not original.is_between_sentences(edge) { return false }
+  if skipped.words.size() == 0 { return true }
+
+  // If they replace some of the same paragraph, that's altered, however unlike it they are.
+  goes_on = skipped.words.end < original.words.size
+  if goes_on and original.paragraphs[original.paragraph_at(edge)].words.start != edge {
+    return false
+  }
+
+  @compare(lines, skipped) is none
 }
 
 // Returns how these lines differ from the missing text, if they're a copy of some of it.

@@ -203,8 +203,9 @@ test "lines that are typed into a copy are answers to the sentences above them" 
 }
 
 test "they still are when another paragraph is altered or cut" {
-  changed = each(proposal.replace(link, "[link]"), "")
-  expect marks(replied(answered_in_copy().replace(proposal, changed))) == both_answered
+  expect marks(replied(answered_in_copy().replace(link, "[link]"))) == both_answered
+  expect marks(replied(answered_in_copy().replace(proposal, "")))
+    == ["Hi all, → Bob: No, that is a holiday.", both_answered[0], both_answered[1]]
 }
 
 test "or when the copy stops there" {
