@@ -15,11 +15,16 @@ type Step =
   | new_message(parent: Choice)  // A message that names itself has no parent.
   | say(Word, List<Word>)
   | quote(message: Choice, first_line: Choice, lines: Choice)
+  | copy_bare(message: Choice, first_line: Choice, lines: Choice)
+  | header
   | misquote(Word, Word, List<Word>)
   | blank_line
 
 data Line { depth: Size, words: List<Text> }
 data Draft { parent: Size, lines: List<Line> = [] }
+
+// Its words are short, so that each fits on the narrowest row.
+const header_lines = [Line { depth: 0, words: ["From:"] }, Line { depth: 0, words: ["Sent:"] }]
 
 fn drafts(steps: [Step]) -> List<Draft> {
   var made: List<Draft> = [Draft { parent: 99 }]
@@ -32,9 +37,10 @@ fn drafts(steps: [Step]) -> List<Draft> {
       :say(first, rest) => [Line { depth: 0, words: spelled([first] + rest) }]
       :misquote(first, second, rest) => [Line { depth: 1, words: spelled([first, second] + rest) }]
       :blank_line => [Line { depth: 0, words: [] }]
+      :header => [header_lines[0], header_lines[1], Line { depth: 0, words: [] }]
+      :copy_bare(message, first_line, lines) => excerpt(made, message, first_line, lines)
       :quote(message, first_line, lines) => {
-        source = made[message % made.size].lines
-        source[first_line % (source.size + 1)..].first_items(lines + 1)
+        excerpt(made, message, first_line, lines)
           .map(line => Line { ..line, depth: line.depth + 1 })
       }
     }
@@ -43,6 +49,23 @@ fn drafts(steps: [Step]) -> List<Draft> {
   }
 
   made
+}
+
+fn excerpt(made: [Draft], message: Choice, first_line: Choice, lines: Choice) -> List<Line> {
+  source = made[message % made.size].lines
+  copy source[first_line % (source.size + 1)..].first_items(lines + 1)
+}
+
+// Returns whether each word is on a line that has a quote mark, or that isn't above the first
+// header.
+fn may_be_quoted(draft: Draft) -> List<Bool> {
+  var found = List<Bool>(), has_header = false
+  for at, line in draft.lines {
+    if draft.lines[at..].first_items(2) == header_lines[..] { has_header = true }
+    found.grow_by(line.words.size, line.depth > 0 or has_header)
+  }
+
+  found
 }
 
 fn spelled(words: [Word]) -> List<Text> { words.first_items(9).map(word => Text(word.text)) }
@@ -93,7 +116,7 @@ test "every word is shown or folded, and only repeated quotations are folded" (
   reader = reader_of(made, :conversation, columns)
   for post, draft in made {
     all = words_of(draft)
-    is_quoted = draft.lines.flat_map(line => line.words.map(_ => line.depth > 0))
+    is_quoted = may_be_quoted(draft)
     var seen = List<Text>()
     for row in reader.rows.filter(each => each.post == post) {
       seen += words_on(row)
