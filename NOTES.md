@@ -25,7 +25,7 @@ None.
 - A quoted paragraph is folded whole or not at all. A blank line, a change of depth and a "[snip]" each end a paragraph. So do the start and the end of an answer that's typed into a copy, there and where it's quoted later on lines of its own.
 - A quotation of under four words is only folded if it's whole sentences of the parent, or goes on from the quotation before it.
 - A quotation that stays visible is linked to the parent if more than half of its words are there, in order.
-- A paragraph of a copy that's altered is shown as one with `>` is. One that's exact, but too short to fold there, stays visible and is linked to its original.
+- A paragraph of a copy that's altered is shown as one with `>` is, even if it's a signature or an older header. One that's exact, but too short to fold there, stays visible and is linked to its original.
 - An answer marks all the sentences that are quoted since the sender's last words, apart from signatures and the older quotations among them.
 - The sender's words between two parts of a quotation are an answer, however much is quoted above them, and they mark the paragraph right above even if that's an older quotation. Words after the last quotation are a sign-off, and mark nothing, if they follow a whole message and there's a reply on top.
 - A reply on top marks what it quotes, unless that's several sentences and over three quarters of the message. Then no sentence in particular drew it, and it's listed as a reply to the message.

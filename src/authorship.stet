@@ -13,6 +13,7 @@ import ./wraps
 // Each list has an item for each paragraph of each post.
 pub data Findings { repeats: List<List<Citation?>>, alterations: List<List<Alteration?>> }
 
+// Splits each body's paragraphs where their author changes, and marks those that were copied.
 pub fn settle(posts: [Post], edit bodies: [Body], index: Concordance) -> Findings {
   claim result.repeats.size == bodies.size
   claim every post, repeats in result.repeats {
@@ -30,7 +31,7 @@ pub fn settle(posts: [Post], edit bodies: [Body], index: Concordance) -> Finding
       reading = read_post(bodies, index, post, parent, found.repeats)
     }
 
-    // Only now is it known all that the post repeats.
+    // This comes second, since the parts of a paragraph that was just split may be repeats.
     inherited = repeated_turns(bodies, post, reading.repeats)
     if not inherited.is_empty() {
       bodies[post].start_paragraphs_at(inherited)
@@ -82,9 +83,8 @@ fn repeated_turns(bodies: [Body], post: Size, repeats: [Citation?]) -> List<Size
   for at, repeat in repeats {
     source = repeat?.source else continue
     copied = bodies[source.post]
-    for index in copied.paragraph_at(source.words.start)..copied.paragraph_at(
-      source.words.end - 1
-    ) {
+    last = copied.paragraph_at(source.words.end - 1)
+    for index in copied.paragraph_at(source.words.start)..last {
       (above, below) = (copied.paragraphs[index], copied.paragraphs[index + 1])
       if below.follows_blank or (above.role is :copied) == (below.role is :copied) { continue }
 

@@ -31,7 +31,7 @@ pub data Copies {
   turns: List<Size> = [],
 }
 
-// `repeats` is what the post's paragraphs repeat.
+// Reads the gaps between the post's folds. `repeats` is what its paragraphs repeat.
 pub fn Follower.follow(self, repeats: [Citation?]) -> Copies {
   var found = Copies { altered: List.filled(repeats.size, none) }
   for gap in @find_gaps(List.filled_by(repeats.size, at => @sure_source(at, repeats[at]))) {
@@ -83,6 +83,7 @@ fn Follower.find_gaps(self, sources: [Passage?]) -> List<Gap> {
     before = replace(edit progress, progress.after_mismatch(paragraph))
     if progress.adds_marks { break }
 
+    // A gap starts right after a repeat or a header, but not inside a header that has blank lines.
     is_in_copy = at > 0 and paragraphs[at - 1].is_below_header
     is_same_header = before.follows_header and paragraph.role is :header
     if not is_in_copy or before.unmatched > 0 or is_same_header { continue }
