@@ -1,5 +1,5 @@
-// Splits a message's text into words, lines, paragraphs and sentences, and finds its quote marks.
-import ./conventions
+// A message's text, split into words, lines, paragraphs and sentences.
+import ./splitting { Scan }
 
 const max_greeting_words = 3
 
@@ -8,11 +8,34 @@ pub data Span { start: Size, end: Size } where start <= end
 
 pub fn Span.size(self) -> Size { @end - @start }
 
+pub spec fn Span.has(self, item: Int) -> Bool { @start <= item < @end }
+
+// Whether these spans follow each other from 0 up to `end`, and none of them is empty.
+pub spec fn tiles(spans: [Span], end: Int) -> Bool {
+  end == (spans.last()?.end else 0) and every index, span in spans {
+    span.start < span.end and span.start == if index == 0 { 0 } else { spans[index - 1].end }
+  }
+}
+
+pub proof fn tiles_are_in_order(spans: [Span], end: Int) {
+  require tiles(spans, end)
+  claim every later in 0..spans.size {
+    every earlier in 0..later { spans[earlier].end <= spans[later].start }
+  }
+
+  claim every span in spans { span.end <= end }
+}
+
 // A line that isn't blank.
 pub data Line {
   // The offset of what follows the quote marks, including any indentation.
   start: Size,
   words: Span,
+  depth: Size,
+  // What the lines above make it, whatever its paragraph turns out to be.
+  role: Role,
+  is_snip: Bool,
+  follows_blank: Bool,
 }
 
 pub type Role =
@@ -36,162 +59,54 @@ pub fn Paragraph.is_own_remark(self) -> Bool { @depth == 0 and @role is :remark 
 
 pub fn Paragraph.is_quoted(self) -> Bool { @depth > 0 or @role is :copied }
 
+// Whether the paragraph has just the words on its lines.
+pub spec fn is_made_of(paragraph: Paragraph, lines: [Line]) -> Bool {
+  paragraph.lines.start < paragraph.lines.end <= lines.size
+    and paragraph.words.start == lines[paragraph.lines.start].words.start
+    and paragraph.words.end == lines[paragraph.lines.end - 1].words.end
+}
+
 pub type Body {
   pub readonly text: Text,
   // Each word's bytes in `text`. Quote marks aren't words.
-  pub readonly words: List<Span> = [],
-  pub readonly lines: List<Line> = [],
-  pub readonly paragraphs: List<Paragraph> = [],
-  // Each sentence's words. Every word is in one sentence, and no sentence leaves its paragraph.
-  pub readonly sentences: List<Span> = [],
+  pub readonly words: List<Span>,
+  pub readonly lines: List<Line>,
+  pub readonly paragraphs: List<Paragraph>,
+  // Each sentence's words.
+  pub readonly sentences: List<Span>,
 }
+  // Every word is in one line, one paragraph and one sentence.
+  claim tiles(@lines.map(line => line.words), @words.size)
+  claim tiles(@paragraphs.map(paragraph => paragraph.words), @words.size)
+  claim tiles(@sentences, @words.size)
+
+  // A paragraph is whole lines, and no sentence leaves it.
+  claim tiles(@paragraphs.map(paragraph => paragraph.lines), @lines.size)
+  claim every paragraph in @paragraphs { is_made_of(paragraph, @lines) }
+  claim every paragraph in @paragraphs {
+    any sentence in @sentences { sentence.end == paragraph.words.end }
+  }
 
 pub fn Body.new(text: Str) -> Body {
-  var body = Body { text }, offset = 0
-  var follows_blank = false, was_snip = false, is_below_header = false, running_role = Role.remark
-  lines = text.split('\n').list()
-  for index, line in lines {
-    (depth, content) = conventions.split_quote_marks(line)
-    start = offset + line.size - content.size
-    offset += line.size + 1
+  claim result.text == text
 
-    first_word = body.words.size
-    add_words(edit body.words, content, start)
-    if body.words.size == first_word {
-      follows_blank = true
-      continue
-    }
-
-    running_role = next_role(running_role, line, lines.get(index + 1) else "", depth, follows_blank)
-    if running_role is :header { is_below_header = true }
-    is_snip = conventions.is_snip(content)
-    paragraph = Paragraph {
-      depth,
-      role: if is_snip { :aside } else { running_role },
-      lines: Span { start: body.lines.size, end: body.lines.size + 1 },
-      words: Span { start: first_word, end: body.words.size },
-      follows_blank,
-      is_below_header,
-    }
-
-    body.lines.push(Line { start, words: paragraph.words })
-    body.add_paragraph(paragraph, may_join: not (follows_blank or is_snip or was_snip))
-    (follows_blank, was_snip) = (false, is_snip)
-  }
-
-  body.find_sentences()
-  body
-}
-
-// A header lasts until a blank line, and a signature until a quotation or a header.
-fn next_role(role: Role, line: Str, next_line: Str, depth: Size, follows_blank: Bool) -> Role {
-  if depth > 0 { return :remark }
-  if conventions.starts_copy_header(line, next_line) { return :header }
-  if conventions.starts_signature(line) { return :aside }
-  if role is :header and follows_blank { :remark } else { role }
-}
-
-// Chinese and Japanese can be wrapped between any two characters, so each counts as a word.
-fn add_words(edit words: List<Span>, line: Str, offset: Size) {
-  var start = offset, at = offset
-  for char in line.chars {
-    end = at + char.utf8_size()
-    if char.is_space() or conventions.is_unspaced(char) {
-      if start < at { words.push(Span { start, end: at }) }
-      if not char.is_space() { words.push(Span { start: at, end }) }
-      start = end
-    }
-
-    at = end
-  }
-
-  if start < at { words.push(Span { start, end: at }) }
-}
-
-fn Body.add_paragraph(edit self, next: Paragraph, may_join: Bool) {
-  if next.depth > 0 { @separate_attribution() }
-  if edit @paragraphs.last() is some(last) {
-    if may_join and last.depth == next.depth and last.role == next.role {
-      last.lines.end = next.lines.end
-      last.words.end = next.words.end
-      return
-    }
-  }
-
-  @paragraphs.push(next)
-}
-
-// If the last paragraph ends with "On Monday, Ann wrote:", makes that an aside of its own.
-fn Body.separate_attribution(edit self) {
-  last = copy (@paragraphs.last() else return)
-  if last.depth > 0 or last.role is not :remark { return }
-
-  ending = @lines[last.lines.start..last.lines.end].last_items(2)
-  count = conventions.attribution_lines(ending.map(line => @text_of(line.words)))
-  if count == 0 { return }
-
-  line = last.lines.end - count
-  word = @lines[line].words.start
-  _ = @paragraphs.pop()
-  if line > last.lines.start {
-    @paragraphs.push(Paragraph {
-      ..last,
-      lines: Span { start: last.lines.start, end: line },
-      words: Span { start: last.words.start, end: word },
-    })
-  }
-
-  @paragraphs.push(Paragraph {
-    ..last,
-    role: :aside,
-    lines: Span { start: line, end: last.lines.end },
-    words: Span { start: word, end: last.words.end },
-    follows_blank: last.follows_blank and line == last.lines.start,
-  })
-}
-
-fn Body.find_sentences(edit self) {
-  @sentences = @paragraphs.flat_map(paragraph => @split_sentences(paragraph))
-}
-
-fn Body.split_sentences(self, paragraph: Paragraph) -> List<Span> {
-  var sentences = List<Span>(), start = paragraph.words.start
-  for line in @lines[paragraph.lines.start..paragraph.lines.end] {
-    for at in max(line.words.start, start + 1)..line.words.end {
-      starts_item = at == line.words.start and conventions.is_bullet(@word(at))
-      follows_bullet = at == start + 1 and conventions.is_bullet(@word(start))
-      if starts_item or (conventions.ends_sentence(@word(at - 1)) and not follows_bullet) {
-        sentences.push(Span { start, end: at })
-        start = at
-      }
-    }
-  }
-
-  sentences.push(Span { start, end: paragraph.words.end })
-  sentences
+  (words, lines) = splitting.find_lines(text)
+  scan = Scan { text, words, lines }
+  paragraphs = scan.find_paragraphs()
+  proof splitting.paragraphs_tile_words(paragraphs, lines, words.size)
+  sentences = scan.find_sentences(paragraphs)
+  Body { text, words, lines, paragraphs, sentences }
 }
 
 // Splits paragraphs as a blank line above each of these lines would.
 pub fn Body.start_paragraphs_at(edit self, lines: [Size]) {
-  starts = Set.of(lines)
-  var pieces = List<Paragraph>()
-  for paragraph in @paragraphs {
-    var start = paragraph.lines.start
-    for end in start + 1..=paragraph.lines.end {
-      if end < paragraph.lines.end and not starts.has(end) { continue }
-      pieces.push(Paragraph {
-        ..paragraph,
-        lines: Span { start, end },
-        words: @words_on(Span { start, end }),
-        follows_blank: paragraph.follows_blank and start == paragraph.lines.start,
-      })
+  claim @text == old @text and @words == old @words and @lines == old @lines
 
-      start = end
-    }
-  }
-
+  scan = Scan { text: @text, words: @words, lines: @lines }
+  pieces = scan.split_paragraphs(@paragraphs, Set.of(lines))
+  proof splitting.paragraphs_tile_words(pieces, @lines, @words.size)
+  @sentences = scan.find_sentences(pieces)
   @paragraphs = pieces
-  @find_sentences()
 }
 
 pub fn Body.mark_as_copied(edit self, paragraph: Size) { @paragraphs[paragraph].role = :copied }
@@ -214,11 +129,17 @@ pub fn Body.line_at(self, word: Size) -> Size {
 
 // Returns the index of the paragraph that has this word.
 pub fn Body.paragraph_at(self, word: Size) -> Size {
+  claim if word < @words.size {
+    result < @paragraphs.size and @paragraphs[result].words.has(word)
+  }
+
   @paragraphs.partition_point(paragraph => paragraph.words.end <= word)
 }
 
 // Returns the index of the sentence that has this word.
 pub fn Body.sentence_at(self, word: Size) -> Size {
+  claim if word < @words.size { result < @sentences.size and @sentences[result].has(word) }
+
   @sentences.partition_point(sentence => sentence.end <= word)
 }
 

@@ -85,3 +85,19 @@ test "nothing but spaces and quote marks is left out of the words" (text: Text) 
   body = Body.new(text)
   expect ink(spaced(body, Span { start: 0, end: body.words.size })) == ink(text)
 }
+
+test "splitting paragraphs starts one at each of the lines, and nowhere else" (
+  pieces: List<Piece>,
+  chosen: List<u8>,
+) {
+  whole = Body.new(pieces.map(piece => piece.text).join("") + "end")
+  lines = chosen.map(line => Size(Int(line) % whole.lines.size))
+  var split = copy whole
+  split.start_paragraphs_at(lines)
+  expect Set.of(split.paragraphs.map(each => each.lines.start))
+    == Set.of(whole.paragraphs.map(each => each.lines.start) + lines)
+  for piece in split.paragraphs {
+    before = whole.paragraphs[whole.paragraph_at(piece.words.start)]
+    expect piece.role == before.role and piece.is_below_header == before.is_below_header
+  }
+}

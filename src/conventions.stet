@@ -41,14 +41,15 @@ pub fn starts_signature(line: Str) -> Bool {
   line.trim_end() == "--" or line.starts_with("____________________")
 }
 
-// Whether a line starts the header above a message that's copied without quote marks.
-pub fn starts_copy_header(line: Str, next_line: Str) -> Bool {
+// Whether a line starts the header above a message that's copied without quote marks. `below`
+// is the text from the next line on.
+pub fn starts_copy_header(line: Str, below: Str) -> Bool {
   if line.starts_with("--") {
     return copy_titles.any(title => line.lower_ascii().contains(title))
   }
 
   sender_fields.any(field => line.starts_with(field))
-    and date_fields.any(field => next_line.starts_with(field))
+    and date_fields.any(field => below.starts_with(field))
 }
 
 // Returns how many of the last lines before a quotation only say whose it is.

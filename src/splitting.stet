@@ -1,0 +1,229 @@
+// Splits a message's text into words, lines, paragraphs and sentences, and finds its quote marks.
+import ./body { Line, Paragraph, Role, Span, is_made_of, tiles }
+import ./conventions
+
+// Returns each word's bytes, and the lines that have any words.
+pub fn find_lines(text: Str) -> (List<Span>, List<Line>) {
+  claim tiles(result.1.map(line => line.words), result.0.size)
+
+  var words = List<Span>(), lines = List<Line>()
+  var offset = 0, follows_blank = false, role = Role.remark
+  while offset < text.size {
+    invariant tiles(lines.map(line => line.words), words.size)
+
+    (line, below) = text[offset..].cut('\n')
+    (depth, content) = conventions.split_quote_marks(line)
+    start = offset + line.size - content.size
+    offset += line.size + 1
+
+    first_word = words.size
+    add_words(edit words, content, start)
+    if words.size == first_word {
+      follows_blank = true
+      continue
+    }
+
+    role = next_role(role, line, below else "", depth, follows_blank)
+    lines.push(Line {
+      start,
+      words: Span { start: first_word, end: words.size },
+      depth,
+      role,
+      is_snip: conventions.is_snip(content),
+      follows_blank,
+    })
+
+    follows_blank = false
+  }
+
+  (words, lines)
+}
+
+// A header lasts until a blank line, and a signature until a quotation or a header.
+fn next_role(role: Role, line: Str, below: Str, depth: Size, follows_blank: Bool) -> Role {
+  if depth > 0 { return :remark }
+  if conventions.starts_copy_header(line, below) { return :header }
+  if conventions.starts_signature(line) { return :aside }
+  if role is :header and follows_blank { :remark } else { role }
+}
+
+// Chinese and Japanese can be wrapped between any two characters, so each counts as a word.
+fn add_words(edit words: List<Span>, line: Str, offset: Size) {
+  claim words.size >= (old words).size
+
+  var start = offset, at = offset
+  for char in line.chars {
+    end = at + char.utf8_size()
+    if char.is_space() or conventions.is_unspaced(char) {
+      if start < at { words.push(Span { start, end: at }) }
+      if not char.is_space() { words.push(Span { start: at, end }) }
+      start = end
+    }
+
+    at = end
+  }
+
+  if start < at { words.push(Span { start, end: at }) }
+}
+
+// A text whose words and lines have been found.
+pub data Scan { text: Str, words: [Span], lines: [Line] }
+
+fn Scan.word(self, index: Size) -> Str { @text[@words[index].start..@words[index].end] }
+
+fn Scan.text_of(self, line: Line) -> Str {
+  @text[@words[line.words.start].start..@words[line.words.end - 1].end]
+}
+
+// Whether the paragraphs are made of the first `count` lines, in order.
+pub spec fn are_paragraphs(paragraphs: [Paragraph], lines: [Line], count: Int) -> Bool {
+  count == (paragraphs.last()?.lines.end else 0) and every index, paragraph in paragraphs {
+    is_made_of(paragraph, lines)
+      and paragraph.lines.start == if index == 0 { 0 } else { paragraphs[index - 1].lines.end }
+  }
+}
+
+pub proof fn paragraphs_tile_words(paragraphs: [Paragraph], lines: [Line], word_count: Int) {
+  require tiles(lines.map(line => line.words), word_count)
+  require are_paragraphs(paragraphs, lines, lines.size)
+  claim tiles(paragraphs.map(paragraph => paragraph.words), word_count)
+
+  body.tiles_are_in_order(lines.map(line => line.words), word_count)
+}
+
+pub fn Scan.find_paragraphs(self) -> List<Paragraph> {
+  claim are_paragraphs(result, @lines, @lines.size)
+
+  var paragraphs = List<Paragraph>(), is_below_header = false
+  for index, line in @lines {
+    invariant are_paragraphs(paragraphs, @lines, index)
+
+    if line.role is :header { is_below_header = true }
+    if line.depth > 0 { @separate_attribution(edit paragraphs) }
+
+    role = if line.is_snip { Role.aside } else { line.role }
+    if edit paragraphs.last() is some(last) {
+      may_join = not (line.follows_blank or line.is_snip or @lines[index - 1].is_snip)
+      if may_join and last.depth == line.depth and last.role == role {
+        last.lines.end = index + 1
+        last.words.end = line.words.end
+        continue
+      }
+    }
+
+    paragraphs.push(Paragraph {
+      depth: line.depth,
+      role,
+      lines: Span { start: index, end: index + 1 },
+      words: line.words,
+      follows_blank: line.follows_blank,
+      is_below_header,
+    })
+  }
+
+  paragraphs
+}
+
+// If the last paragraph ends with "On Monday, Ann wrote:", makes that an aside of its own.
+fn Scan.separate_attribution(self, edit paragraphs: List<Paragraph>) {
+  proved require are_paragraphs(paragraphs, @lines, paragraphs.last()?.lines.end else 0)
+  claim are_paragraphs(paragraphs, @lines, (old paragraphs).last()?.lines.end else 0)
+
+  last = copy (paragraphs.last() else return)
+  if not last.is_own_remark() { return }
+
+  ending = @lines[last.lines.start..last.lines.end].last_items(2)
+  count = conventions.attribution_lines(ending.map(line => @text_of(line)))
+  if count == 0 { return }
+
+  line = last.lines.end - count
+  _ = paragraphs.pop()
+  if line > last.lines.start {
+    paragraphs.push(@part_of(last, Span { ..last.lines, end: line }))
+  }
+
+  paragraphs.push(Paragraph { ..@part_of(last, Span { ..last.lines, start: line }), role: :aside })
+}
+
+// Returns some of a paragraph's lines, as a paragraph of their own.
+fn Scan.part_of(self, paragraph: Paragraph, lines: Span) -> Paragraph {
+  Paragraph {
+    ..paragraph,
+    lines,
+    words: Span { start: @lines[lines.start].words.start, end: @lines[lines.end - 1].words.end },
+    follows_blank: paragraph.follows_blank and lines.start == paragraph.lines.start,
+  }
+}
+
+// Splits the paragraphs above each of the lines in `starts`.
+pub fn Scan.split_paragraphs(self, paragraphs: [Paragraph], starts: Set<Size>) -> List<Paragraph> {
+  proved require are_paragraphs(paragraphs, @lines, @lines.size)
+  claim are_paragraphs(result, @lines, @lines.size)
+
+  var pieces = List<Paragraph>()
+  for index, paragraph in paragraphs {
+    invariant are_paragraphs(
+      pieces,
+      @lines,
+      if index == 0 { 0 } else { paragraphs[index - 1].lines.end },
+    )
+
+    var start = paragraph.lines.start
+    for line in start + 1..paragraph.lines.end {
+      invariant paragraph.lines.start <= start < line and are_paragraphs(pieces, @lines, start)
+
+      if not starts.has(line) { continue }
+      pieces.push(@part_of(paragraph, Span { start, end: line }))
+      start = line
+    }
+
+    pieces.push(@part_of(paragraph, Span { ..paragraph.lines, start }))
+  }
+
+  pieces
+}
+
+// Returns each sentence's words.
+pub fn Scan.find_sentences(self, paragraphs: [Paragraph]) -> List<Span> {
+  proved require tiles(paragraphs.map(paragraph => paragraph.words), @words.size)
+  claim tiles(result, @words.size)
+  claim every paragraph in paragraphs {
+    any sentence in result { sentence.end == paragraph.words.end }
+  }
+
+  var sentences = List<Span>()
+  for index, paragraph in paragraphs {
+    invariant tiles(sentences, if index == 0 { 0 } else { paragraphs[index - 1].words.end })
+    invariant every done in 0..index {
+      any sentence in sentences { sentence.end == paragraphs[done].words.end }
+    }
+
+    @add_sentences(edit sentences, paragraph)
+  }
+
+  sentences
+}
+
+fn Scan.add_sentences(self, edit sentences: List<Span>, paragraph: Paragraph) {
+  proved require tiles(sentences, paragraph.words.start) and paragraph.words.size() > 0
+  claim tiles(sentences, paragraph.words.end)
+  claim (old sentences).is_prefix_of(sentences)
+
+  var start = paragraph.words.start, line = paragraph.lines.start
+  for at in start + 1..paragraph.words.end {
+    invariant start < at and tiles(sentences, start)
+    invariant (old sentences).is_prefix_of(sentences)
+
+    starts_line = at == @lines[line].words.end
+    if starts_line { line += 1 }
+
+    starts_item = starts_line and conventions.is_bullet(@word(at))
+    follows_bullet = at == start + 1 and conventions.is_bullet(@word(start))
+    if starts_item or (conventions.ends_sentence(@word(at - 1)) and not follows_bullet) {
+      sentences.push(Span { start, end: at })
+      start = at
+    }
+  }
+
+  sentences.push(Span { start, end: paragraph.words.end })
+}
