@@ -1,4 +1,5 @@
 // A message's text, split into words, lines, paragraphs and sentences.
+import ./conventions { has_quote_mark, is_copy_header }
 import ./splitting { Scan }
 
 const max_greeting_words = 3
@@ -28,6 +29,8 @@ pub proof fn tiles_are_in_order(spans: [Span], end: Int) {
 
 // A line that isn't blank.
 pub data Line {
+  // All of it, apart from the line break.
+  bytes: Span,
   // The offset of what follows the quote marks, including any indentation.
   start: Size,
   words: Span,
@@ -36,6 +39,37 @@ pub data Line {
   role: Role,
   is_snip: Bool,
   follows_blank: Bool,
+}
+
+// Whether this is one whole line of the text that has its words on it, and has a depth if and only
+// if it starts with a quote mark.
+pub spec fn is_line_of(line: Line, text: [u8], words: [Span]) -> Bool {
+  opaque
+  Span { start, end } = line.bytes
+  end <= text.size
+    and (start == 0 or text[start - 1] == '\n')
+    and (end == text.size or text[end] == '\n')
+    and not text[start..end].has('\n')
+    and (line.depth > 0) == has_quote_mark(text[start..end])
+    and every index in line.words.start..line.words.end {
+      index < words.size and start <= words[index].start and words[index].end <= end
+    }
+}
+
+pub spec fn starts_header(line: Line, text: [u8]) -> Bool {
+  opaque
+  Span { start, end } = line.bytes
+  end <= text.size and is_copy_header(text[start..end], text[min(end + 1, text.size)..])
+}
+
+// Whether each line of a header either starts it, or is directly below another of its lines.
+pub spec fn has_real_headers(lines: [Line], text: [u8]) -> Bool {
+  every index, line in lines {
+    if line.role is :header {
+      starts_header(line, text)
+        or (index > 0 and lines[index - 1].role is :header and not line.follows_blank)
+    }
+  }
 }
 
 pub type Role =
@@ -59,11 +93,21 @@ pub fn Paragraph.is_own_remark(self) -> Bool { @depth == 0 and @role is :remark 
 
 pub fn Paragraph.is_quoted(self) -> Bool { @depth > 0 or @role is :copied }
 
-// Whether the paragraph has just the words on its lines.
+// Whether the paragraph has just the words on its lines, and is only quoted, a header or below one
+// if they are.
 pub spec fn is_made_of(paragraph: Paragraph, lines: [Line]) -> Bool {
-  paragraph.lines.start < paragraph.lines.end <= lines.size
-    and paragraph.words.start == lines[paragraph.lines.start].words.start
-    and paragraph.words.end == lines[paragraph.lines.end - 1].words.end
+  Span { start, end } = paragraph.lines
+  start < end <= lines.size
+    and paragraph.words.start == lines[start].words.start
+    and paragraph.words.end == lines[end - 1].words.end
+    and (every at in start..end { lines[at].depth == paragraph.depth })
+    and (paragraph.role is not :header or every at in start..end { lines[at].role is :header })
+    and (not paragraph.is_below_header or has_header_by(lines, start))
+}
+
+// Whether this line, or one above it, is in a header.
+pub spec fn has_header_by(lines: [Line], last: Int) -> Bool {
+  any at, line in lines { at <= last and line.role is :header }
 }
 
 pub type Body {
@@ -79,6 +123,10 @@ pub type Body {
   claim tiles(@lines.map(line => line.words), @words.size)
   claim tiles(@paragraphs.map(paragraph => paragraph.words), @words.size)
   claim tiles(@sentences, @words.size)
+
+  // Quote marks and headers are only seen where the text has them.
+  claim every line in @lines { is_line_of(line, @text.bytes, @words) }
+  claim has_real_headers(@lines, @text.bytes)
 
   // A paragraph is whole lines, and no sentence leaves it.
   claim tiles(@paragraphs.map(paragraph => paragraph.lines), @lines.size)

@@ -101,3 +101,22 @@ test "splitting paragraphs starts one at each of the lines, and nowhere else" (
     expect piece.role == before.role and piece.is_below_header == before.is_below_header
   }
 }
+
+// The claims about headers share their lists of titles and fields with the code.
+test "only a title, or a sender above a date, starts a header" {
+  (lines, is_header) = each(
+    ("-----Original Message-----", true),
+    ("-- FORWARDED MESSAGE", true),
+    ("From: Ann\nSent: Monday", true),
+    ("Von: Ann\nGesendet: Montag", true),
+    ("Your original message was clear.", false),
+    ("-- that's all", false),
+    ("From: here on\nwe wait.", false),
+    ("From: Ann\n\nSent: Monday", false),
+    ("Date: Monday\nFrom: Ann", false),
+    ("> -----Original Message-----", false),
+  )
+  paragraphs = Body.new("Above.\n{lines}\n\nBelow.").paragraphs
+  expect not paragraphs[0].is_below_header
+  expect paragraphs.last()?.is_below_header == is_header
+}

@@ -19,10 +19,23 @@ const attribution_verbs = [
   "wrote:", "writes:", "said:", "a écrit :", "schrieb", "escribió:", "scritto:",
 ]
 
+// Whether a line starts with a >, after at most three spaces.
+pub spec fn has_quote_mark(line: [u8]) -> Bool {
+  line.starts_with(">")
+    or line.starts_with(" >")
+    or line.starts_with("  >")
+    or line.starts_with("   >")
+}
+
 // Returns how deeply a line is quoted, and the rest of it.
 pub fn split_quote_marks(line: Str) -> (Size, Str) {
+  claim (result.0 > 0) == has_quote_mark(line.bytes)
+  claim result.1.size <= line.size
+
   var depth = 0, start = 0
   loop {
+    invariant if depth == 0 { start == 0 } else { has_quote_mark(line.bytes) }
+
     mark = line.bytes.skip(start, blanks)
     if mark - start > max_mark_indent or line.get(mark) != '>' { return (depth, line[start..]) }
     depth += 1
@@ -41,9 +54,18 @@ pub fn starts_signature(line: Str) -> Bool {
   line.trim_end() == "--" or line.starts_with("____________________")
 }
 
-// Whether a line starts the header above a message that's copied without quote marks. `below`
-// is the text from the next line on.
+// Whether a line starts the header above a message that's copied without quote marks: it's a title
+// such as "--Original Message", or it names the sender and the next line gives the date. `below` is
+// the text from that next line on.
+pub spec fn is_copy_header(line: [u8], below: [u8]) -> Bool {
+  (line.starts_with("--") and any title in copy_titles { line.lower_ascii().contains(title) })
+    or ((any field in sender_fields { line.starts_with(field) })
+      and any field in date_fields { below.starts_with(field) })
+}
+
 pub fn starts_copy_header(line: Str, below: Str) -> Bool {
+  claim if result { is_copy_header(line.bytes, below.bytes) }
+
   if line.starts_with("--") {
     return copy_titles.any(title => line.lower_ascii().contains(title))
   }

@@ -1,20 +1,29 @@
 // Splits a message's text into words, lines, paragraphs and sentences, and finds its quote marks.
-import ./body { Line, Paragraph, Role, Span, is_made_of, tiles }
+import ./body {
+  Line, Paragraph, Role, Span, has_header_by, has_real_headers, is_line_of, is_made_of, tiles,
+}
 import ./conventions
 
 // Returns each word's bytes, and the lines that have any words.
 pub fn find_lines(text: Str) -> (List<Span>, List<Line>) {
   claim tiles(result.1.map(line => line.words), result.0.size)
+  claim every line in result.1 { is_line_of(line, text.bytes, result.0) }
+  claim has_real_headers(result.1, text.bytes)
 
   var words = List<Span>(), lines = List<Line>()
   var offset = 0, follows_blank = false, role = Role.remark
   while offset < text.size {
     invariant tiles(lines.map(line => line.words), words.size)
+    invariant every line in lines { is_line_of(line, text.bytes, words) }
+    invariant has_real_headers(lines, text.bytes)
+    invariant offset == 0 or offset > text.size or text[offset - 1] == '\n'
+    invariant role == (lines.last()?.role else :remark)
 
     (line, below) = text[offset..].cut('\n')
+    bytes = Span { start: offset, end: offset + line.size }
     (depth, content) = conventions.split_quote_marks(line)
-    start = offset + line.size - content.size
-    offset += line.size + 1
+    start = bytes.end - content.size
+    offset = bytes.end + 1
 
     first_word = words.size
     add_words(edit words, content, start)
@@ -25,6 +34,7 @@ pub fn find_lines(text: Str) -> (List<Span>, List<Line>) {
 
     role = next_role(role, line, below else "", depth, follows_blank)
     lines.push(Line {
+      bytes,
       start,
       words: Span { start: first_word, end: words.size },
       depth,
@@ -49,10 +59,19 @@ fn next_role(role: Role, line: Str, below: Str, depth: Size, follows_blank: Bool
 
 // Chinese and Japanese can be wrapped between any two characters, so each counts as a word.
 fn add_words(edit words: List<Span>, line: Str, offset: Size) {
-  claim words.size >= (old words).size
+  claim (old words).is_prefix_of(words)
+  claim every at in (old words).size..words.size {
+    offset <= words[at].start and words[at].end <= offset + line.size
+  }
 
   var start = offset, at = offset
   for char in line.chars {
+    invariant (old words).is_prefix_of(words)
+    invariant offset <= start <= at and at + _rest.size == offset + line.size
+    invariant every index in (old words).size..words.size {
+      offset <= words[index].start and words[index].end <= at
+    }
+
     end = at + char.utf8_size()
     if char.is_space() or conventions.is_unspaced(char) {
       if start < at { words.push(Span { start, end: at }) }
@@ -97,6 +116,7 @@ pub fn Scan.find_paragraphs(self) -> List<Paragraph> {
   var paragraphs = List<Paragraph>(), is_below_header = false
   for index, line in @lines {
     invariant are_paragraphs(paragraphs, @lines, index)
+    invariant if is_below_header { has_header_by(@lines, index - 1) }
 
     if line.role is :header { is_below_header = true }
     if line.depth > 0 { @separate_attribution(edit paragraphs) }
