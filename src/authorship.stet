@@ -3,10 +3,11 @@
 // Text without quote marks counts as the sender's own until it's found in an earlier message, and
 // that may show one paragraph to be several. So the posts are settled in turn, oldest first.
 import ./alterations { Alteration }
-import ./body { Body }
+import ./body { Body, has_same_lines, has_same_paragraphs }
 import ./concordance { Concordance }
 import ./copies { Follower }
-import ./quotes { Citation, may_fold }
+import ./fold_rules { may_fold_all }
+import ./quotes { Citation }
 import ./thread { Post }
 import ./wraps
 
@@ -15,33 +16,27 @@ pub data Findings { repeats: List<List<Citation?>>, alterations: List<List<Alter
 
 // Splits each body's paragraphs where their author changes, and marks those that were copied.
 pub fn settle(posts: [Post], edit bodies: [Body], index: Concordance) -> Findings {
+  claim bodies.size == (old bodies).size
+  claim every post, each in bodies { has_same_lines(each, (old bodies)[post]) }
   claim result.repeats.size == bodies.size
   claim every post, repeats in result.repeats {
-    repeats.size == bodies[post].paragraphs.size and every at, found in repeats {
-      if found is some(repeat) { may_fold(bodies, post, bodies[post].paragraphs[at], repeat) }
-    }
+    post < posts.size and may_fold_all(bodies, post, posts[post].parent, repeats)
   }
 
   var found = Findings { repeats: [], alterations: [] }
   for post in 0..bodies.size {
-    parent = posts[post].parent
-    var reading = read_post(bodies, index, post, parent, found.repeats)
-    if not reading.turns.is_empty() {
-      bodies[post].start_paragraphs_at(reading.turns)
-      reading = read_post(bodies, index, post, parent, found.repeats)
+    invariant bodies.size == (old bodies).size and found.repeats.size == post <= posts.size
+    invariant every at, each in bodies { has_same_lines(each, (old bodies)[at]) }
+    invariant every at, repeats in found.repeats {
+      may_fold_all(bodies, at, posts[at].parent, repeats)
     }
 
-    // This comes second, since the parts of a paragraph that was just split may be repeats.
-    inherited = repeated_turns(bodies, post, reading.repeats)
-    if not inherited.is_empty() {
-      bodies[post].start_paragraphs_at(inherited)
-      reading = read_post(bodies, index, post, parent, found.repeats)
-    }
-
-    for at, citation in reading.citations() {
-      if citation is not none and bodies[post].paragraphs[at].depth == 0 {
-        bodies[post].mark_as_copied(at)
-      }
+    spec before = bodies
+    reading = settle_post(edit bodies, index, post, posts[post].parent, found.repeats)
+    prove every at, repeats in found.repeats {
+      may_fold_all(bodies, at, posts[at].parent, repeats)
+    } by {
+      fold_rules.still_may_fold_all(before, bodies, at, posts[at].parent, repeats)
     }
 
     found.repeats.push(take reading.repeats)
@@ -49,6 +44,47 @@ pub fn settle(posts: [Post], edit bodies: [Body], index: Concordance) -> Finding
   }
 
   found
+}
+
+fn settle_post(
+  edit bodies: [Body],
+  index: Concordance,
+  post: Size,
+  parent: Size?,
+  earlier_repeats: [List<Citation?>],
+) -> Reading {
+  proved require post < bodies.size
+  claim bodies.size == (old bodies).size and has_same_lines(bodies[post], (old bodies)[post])
+  claim every at, each in bodies { at == post or each == (old bodies)[at] }
+  claim may_fold_all(bodies, post, parent, result.repeats)
+
+  var reading = read_post(bodies, index, post, parent, earlier_repeats)
+  if not reading.turns.is_empty() {
+    bodies[post].start_paragraphs_at(reading.turns)
+    reading = read_post(bodies, index, post, parent, earlier_repeats)
+  }
+
+  // This comes second, since the parts of a paragraph that was just split may be repeats.
+  inherited = repeated_turns(bodies, post, reading.repeats)
+  if not inherited.is_empty() {
+    bodies[post].start_paragraphs_at(inherited)
+    reading = read_post(bodies, index, post, parent, earlier_repeats)
+  }
+
+  spec unmarked = bodies
+  mark_copies(edit bodies[post], reading.citations())
+  proof fold_rules.still_may_fold_all(unmarked, bodies, post, parent, reading.repeats)
+  reading
+}
+
+fn mark_copies(edit copying: Body, citations: [Citation?]) {
+  claim has_same_paragraphs(copying, old copying)
+
+  for at, citation in citations {
+    invariant has_same_paragraphs(copying, old copying)
+
+    if citation is not none and copying.paragraphs[at].depth == 0 { copying.mark_as_copied(at) }
+  }
 }
 
 // What one post's paragraphs quote, as they're split so far.
@@ -68,6 +104,8 @@ fn read_post(
   parent: Size?,
   earlier_repeats: [List<Citation?>],
 ) -> Reading {
+  claim may_fold_all(bodies, post, parent, result.repeats)
+
   repeats = quotes.find_repeats(bodies, index, post, parent, earlier_repeats)
   quoted = alterations.find_all(bodies, index, post, parent, repeats, earlier_repeats)
   copied = Follower { bodies, index, earlier_repeats, post, parent }.follow(repeats)

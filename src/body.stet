@@ -146,9 +146,23 @@ pub fn Body.new(text: Str) -> Body {
   Body { text, words, lines, paragraphs, sentences }
 }
 
+// Whether two bodies only differ in how their lines are grouped, and in whose they are.
+pub spec fn has_same_lines(a: Body, b: Body) -> Bool {
+  a.text == b.text and a.words == b.words and a.lines == b.lines
+}
+
+// Whether they only differ in their paragraphs' roles.
+pub spec fn has_same_paragraphs(a: Body, b: Body) -> Bool {
+  has_same_lines(a, b)
+    and a.paragraphs.size == b.paragraphs.size
+    and every at, paragraph in a.paragraphs {
+      b.paragraphs[at] == Paragraph { ..paragraph, role: b.paragraphs[at].role }
+    }
+}
+
 // Splits paragraphs as a blank line above each of these lines would.
 pub fn Body.start_paragraphs_at(edit self, lines: [Size]) {
-  claim @text == old @text and @words == old @words and @lines == old @lines
+  claim has_same_lines(self, old self)
 
   scan = Scan { text: @text, words: @words, lines: @lines }
   pieces = scan.split_paragraphs(@paragraphs, Set.of(lines))
@@ -157,7 +171,14 @@ pub fn Body.start_paragraphs_at(edit self, lines: [Size]) {
   @paragraphs = pieces
 }
 
-pub fn Body.mark_as_copied(edit self, paragraph: Size) { @paragraphs[paragraph].role = :copied }
+pub fn Body.mark_as_copied(edit self, paragraph: Size) {
+  claim has_same_paragraphs(self, old self)
+  claim every at, each in @paragraphs {
+    each.role == if at == paragraph { :copied } else { (old @paragraphs)[at].role }
+  }
+
+  @paragraphs[paragraph].role = :copied
+}
 
 pub fn Body.word(self, index: Size) -> Str { @text[@words[index].start..@words[index].end] }
 

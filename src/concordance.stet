@@ -6,6 +6,10 @@ pub data Passage { post: Size, words: Span }
 
 pub data Position { post: Size, word: Size }
 
+pub spec fn is_before(a: Position, b: Position) -> Bool {
+  a.post < b.post or (a.post == b.post and a.word < b.word)
+}
+
 pub fn Passage.start(self) -> Position { Position { post: @post, word: @words.start } }
 
 pub fn Passage.end(self) -> Position { Position { post: @post, word: @words.end } }
@@ -21,19 +25,25 @@ pub spec fn spelling(bodies: [Body], post: Int, word: Int) -> [u8]? {
   source.text.bytes.slice(bytes.start, bytes.end)
 }
 
+// Whether the words of `earlier`, which is in an earlier post, stand in `post` from `start` on.
+pub spec fn has_same_words(bodies: [Body], post: Int, start: Int, earlier: Passage) -> Bool {
+  earlier.post < post and every offset in 0..earlier.words.end - earlier.words.start {
+    spelling(bodies, post, start + offset) is some(quoted)
+      and spelling(bodies, earlier.post, earlier.words.start + offset) == quoted
+  }
+}
+
 // Whether `earlier` is in an earlier post than `quote`, and has the same words in the same order.
 pub spec fn is_word_for_word(bodies: [Body], quote: Passage, earlier: Passage) -> Bool {
-  earlier.post < quote.post
-    and earlier.words.end - earlier.words.start == quote.words.end - quote.words.start
-    and every offset in 0..quote.words.end - quote.words.start {
-      spelling(bodies, quote.post, quote.words.start + offset) is some(quoted)
-        and spelling(bodies, earlier.post, earlier.words.start + offset) == quoted
-    }
+  earlier.words.end - earlier.words.start == quote.words.end - quote.words.start
+    and has_same_words(bodies, quote.post, quote.words.start, earlier)
 }
 
 // Returns the passage that starts here, if `quote` repeats it.
 pub fn match_at(bodies: [Body], quote: Passage, start: Position) -> Passage? {
-  claim if result is some(found) { is_word_for_word(bodies, quote, found) }
+  claim if result is some(found) {
+    is_word_for_word(bodies, quote, found) and found.start() == start
+  }
 
   count = quote.words.size()
   if start.post >= quote.post or start.word + count > bodies[start.post].words.size { return none }
@@ -49,11 +59,26 @@ pub fn match_at(bodies: [Body], quote: Passage, start: Position) -> Passage? {
 
 // Every place where each word stands, in order.
 pub type Concordance { positions: Map<Text, List<Position>> }
+  claim every _, places in @positions { is_in_order(places) }
+
+spec fn is_in_order(places: [Position]) -> Bool {
+  every later in 0..places.size {
+    every earlier in 0..later { is_before(places[earlier], places[later]) }
+  }
+}
 
 pub fn Concordance.new(bodies: [Body]) -> Concordance {
   var positions = Map<Text, List<Position>>()
   for post, source in bodies {
+    invariant every _, places in positions {
+      is_in_order(places) and every place in places { place.post < post }
+    }
+
     for word in 0..source.words.size {
+      invariant every _, places in positions {
+        is_in_order(places) and every place in places { is_before(place, Position { post, word }) }
+      }
+
       positions.get_or_insert(source.word(word), []).push(Position { post, word })
     }
   }
@@ -63,6 +88,8 @@ pub fn Concordance.new(bodies: [Body]) -> Concordance {
 
 // Returns the places where a word stands, from `from` to the end of `last_post`.
 pub fn Concordance.between(self, word: Str, from: Position, last_post: Int) -> [Position] {
+  claim every place in result { not is_before(place, from) and place.post <= last_post }
+
   all = @positions.get(word) else return []
   rest = all[all.partition_point(at => (at.post, at.word) < (from.post, from.word))..]
   rest[..rest.partition_point(at => at.post <= last_post)]
@@ -78,7 +105,12 @@ pub fn Concordance.search(
   last_post: Int,
   is_acceptable: fn(Passage) -> Bool,
 ) -> Passage? {
-  claim if result is some(found) { is_word_for_word(bodies, quote, found) }
+  claim if result is some(found) {
+    is_word_for_word(bodies, quote, found)
+      and not is_before(found.start(), from)
+      and found.post <= last_post
+      and is_acceptable(found)
+  }
 
   // A match has every word of the quotation, so only the places of its rarest one need a look.
   quoting = bodies[quote.post]

@@ -4,6 +4,7 @@
 // enough. A paragraph has to match about where the copy had got to.
 import ./body { Body, Paragraph }
 import ./concordance { Concordance, Passage, Position, is_word_for_word, match_at }
+import ./fold_rules { is_long, is_near }
 
 // It takes a paragraph of this many words to find the place again after a difference.
 const min_words_to_resume = 8
@@ -56,7 +57,15 @@ pub fn find_source(
   parent: Size?,
   progress: Progress,
 ) -> Passage? {
+  proved require progress.unmatched >= 0 and progress.header_words >= 0
   claim if result is some(found) { is_word_for_word(bodies, quote, found) }
+  claim if result is some(found) {
+    unfolded = progress.header_words + progress.unmatched
+    (progress.resume is some(resume) and is_near(bodies, found, resume.post, resume.word, unfolded))
+      or (progress.follows_header
+        and (found.post == parent or is_long(found))
+        and is_near(bodies, found, found.post, 0, unfolded))
+  }
 
   if progress.adds_marks { return none }
   if progress.resume is some(resume) {
@@ -83,16 +92,20 @@ fn find_near(
   expected: Position,
   unmatched: Int,
 ) -> Passage? {
-  claim if result is some(found) { is_word_for_word(bodies, quote, found) }
-
-  source = bodies[expected.post]
-  is_long = quote.words.size() >= min_words_to_resume
-  if match_at(bodies, quote, expected) is some(found) {
-    // An answer such as "Yes." may happen to be how the next copied line starts.
-    if is_long or source.ends_line(found.words.end) { return found }
+  proved require unmatched >= 0
+  claim if result is some(found) {
+    is_word_for_word(bodies, quote, found)
+      and is_near(bodies, found, expected.post, expected.word, unmatched)
   }
 
-  if not is_long { return none }
+  source = bodies[expected.post]
+  can_resume = quote.words.size() >= min_words_to_resume
+  if match_at(bodies, quote, expected) is some(found) {
+    // An answer such as "Yes." may happen to be how the next copied line starts.
+    if can_resume or source.ends_line(found.words.end) { return found }
+  }
+
+  if not can_resume { return none }
   index.search(bodies, quote, expected, expected.post, found => {
     may_skip_to(source, expected.word, found, unmatched)
   })

@@ -2,8 +2,9 @@
 //
 // A paragraph repeats as a whole or not at all. If its matching parts were folded one by one, a
 // quotation that leaves out a "not" would disappear into two folds.
-import ./body { Body, Paragraph, Span }
+import ./body { Body, Span }
 import ./concordance { Concordance, Passage, Position, is_word_for_word, match_at }
+import ./fold_rules { had_got_to, has_header_in, last_repeat, may_fold, may_fold_all }
 import ./history { Progress }
 import ./wraps
 
@@ -16,13 +17,6 @@ pub data Citation {
   source: Passage,
   // Where those words were first said.
   origin: Passage,
-}
-
-// The two rules of folding. A line that has no quote mark is never folded, unless it's in a copied
-// message. And nothing is folded unless it's word for word what its link leads to.
-pub spec fn may_fold(bodies: [Body], post: Size, paragraph: Paragraph, repeat: Citation) -> Bool {
-  (paragraph.depth > 0 or paragraph.is_below_header)
-    and is_word_for_word(bodies, Passage { post, words: paragraph.words }, repeat.origin)
 }
 
 // Returns what each of a post's paragraphs repeats. `earlier_repeats` has that for the posts
@@ -63,15 +57,15 @@ type Tracer {
 }
 
 fn Tracer.trace(self) -> List<Citation?> {
-  claim result.size == @bodies[@post].paragraphs.size
-  claim every index, found in result {
-    if found is some(repeat) {
-      may_fold(@bodies, @post, @bodies[@post].paragraphs[index], repeat)
-    }
-  }
+  claim may_fold_all(@bodies, @post, @parent, result)
 
   var repeats = List<Citation?>(), progress = Progress {}
   for at, paragraph in @bodies[@post].paragraphs {
+    invariant repeats.size == at and is_progress(progress, @bodies, @post, repeats)
+    invariant every index, found in repeats {
+      if found is some(repeat) { may_fold(@bodies, @post, @parent, repeats[..index], repeat) }
+    }
+
     quote = Passage { post: @post, words: paragraph.words }
     found = if paragraph.depth > 0 {
       @find_source(quote, progress.resume, follows_fold: repeats.last() is some(some(_)))
@@ -98,6 +92,18 @@ fn Tracer.trace(self) -> List<Citation?> {
   }
 
   repeats
+}
+
+// Whether `progress` is true of a post whose first paragraphs have these repeats.
+spec fn is_progress(progress: Progress, bodies: [Body], post: Size, repeats: [Citation?]) -> Bool {
+  copying = bodies.get(post) else return false
+  unfolded_from = copying.paragraphs.get(last_repeat(repeats))?.words.end else 0
+  reached = copying.paragraphs.get(repeats.size - 1)?.words.end else 0
+  progress.unmatched >= 0
+    and progress.header_words >= 0
+    and progress.header_words + progress.unmatched <= reached - unfolded_from
+    and (not progress.follows_header or has_header_in(copying, unfolded_from, reached))
+    and (progress.resume is not some(place) or had_got_to(bodies, post, repeats, place))
 }
 
 // `resume` is the end of what the post's last quotation copied. The next most likely goes on from

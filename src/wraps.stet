@@ -2,12 +2,15 @@
 //
 // The sender might have typed those words, so they're never folded on the strength of this.
 import ./body { Body, Paragraph, Span }
-import ./concordance { Passage, Position, match_at }
+import ./concordance { Passage, Position, has_same_words, match_at }
+import ./fold_rules { is_piece }
 import ./quotes { Citation }
 
 // Returns what the first lines of a paragraph quote, if they were wrapped off the one before it.
 // `above` is what that one quotes.
 pub fn find_piece(bodies: [Body], post: Size, index: Size, above: Citation) -> Citation? {
+  claim if result is some(piece) { is_piece(bodies, post, index, above, piece.source) }
+
   paragraph = bodies[post].paragraphs[index]
   if paragraph.follows_blank or not paragraph.is_own_remark() { return none }
   if bodies[post].paragraphs[index - 1].depth == 0 { return none }
@@ -23,8 +26,22 @@ pub fn find_piece(bodies: [Body], post: Size, index: Size, above: Citation) -> C
 // Returns the words from `start` that a paragraph's first lines repeat, for as long as each of
 // those lines starts in the middle of a sentence.
 fn next_words(bodies: [Body], post: Size, paragraph: Paragraph, start: Position) -> Passage? {
+  proved require post < bodies.size and bodies[post].paragraphs.has(paragraph)
+  claim if result is some(found) {
+    found.start() == start and has_same_words(bodies, post, paragraph.words.start, found)
+  }
+
   var end = start.word
-  for line in bodies[post].lines[paragraph.lines.start..paragraph.lines.end] {
+  lines = bodies[post].lines[paragraph.lines.start..paragraph.lines.end]
+  for at, line in lines {
+    invariant end - start.word
+      == if at == 0 { 0 } else { lines[at - 1].words.end - paragraph.words.start }
+    invariant end == start.word
+      or (start.word < end and has_same_words(bodies, post, paragraph.words.start, Passage {
+        post: start.post,
+        words: Span { start: start.word, end },
+      }))
+
     if bodies[start.post].is_between_sentences(end) { break }
     next = Position { ..start, word: end }
     end = (match_at(bodies, Passage { post, words: line.words }, next) else break).words.end
