@@ -3,7 +3,7 @@
 // Text without quote marks counts as the sender's own until it's found in an earlier message, and
 // that may show one paragraph to be several. So the posts are settled in turn, oldest first.
 import ./alterations { Alteration }
-import ./body { Body, has_same_lines, has_same_paragraphs }
+import ./body { Body, has_no_copies, has_same_lines, has_same_paragraphs }
 import ./concordance { Concordance }
 import ./copies { Follower }
 import ./fold_rules { may_fold_all }
@@ -14,11 +14,27 @@ import ./wraps
 // Each list has an item for each paragraph of each post.
 pub data Findings { repeats: List<List<Citation?>>, alterations: List<List<Alteration?>> }
 
+// Whether no paragraph that was traced to an earlier message counts as the sender's, and no other
+// is taken for a copy.
+pub spec fn is_marked(copying: Body, repeats: [Citation?], altered: [Alteration?]) -> Bool {
+  opaque
+  repeats.size == altered.size == copying.paragraphs.size
+    and every at, paragraph in copying.paragraphs {
+      is_traced = repeats[at] is not none or altered[at] is not none
+      (paragraph.role is :copied) == (is_traced and paragraph.depth == 0)
+    }
+}
+
 // Splits each body's paragraphs where their author changes, and marks those that were copied.
 pub fn settle(posts: [Post], edit bodies: [Body], index: Concordance) -> Findings {
+  proved require every each in bodies { has_no_copies(each.paragraphs) }
   claim bodies.size == (old bodies).size
   claim every post, each in bodies { has_same_lines(each, (old bodies)[post]) }
-  claim result.repeats.size == bodies.size
+  claim result.repeats.size == result.alterations.size == bodies.size
+  claim every post, each in bodies {
+    is_marked(each, result.repeats[post], result.alterations[post])
+  }
+
   claim every post, repeats in result.repeats {
     post < posts.size and may_fold_all(bodies, post, posts[post].parent, repeats)
   }
@@ -26,6 +42,12 @@ pub fn settle(posts: [Post], edit bodies: [Body], index: Concordance) -> Finding
   var found = Findings { repeats: [], alterations: [] }
   for post in 0..bodies.size {
     invariant bodies.size == (old bodies).size and found.repeats.size == post <= posts.size
+    invariant found.alterations.size == post
+    invariant every at in post..bodies.size { has_no_copies(bodies[at].paragraphs) }
+    invariant every at in 0..post {
+      is_marked(bodies[at], found.repeats[at], found.alterations[at])
+    }
+
     invariant every at, each in bodies { has_same_lines(each, (old bodies)[at]) }
     invariant every at, repeats in found.repeats {
       may_fold_all(bodies, at, posts[at].parent, repeats)
@@ -53,10 +75,11 @@ fn settle_post(
   parent: Size?,
   earlier_repeats: [List<Citation?>],
 ) -> Reading {
-  proved require post < bodies.size
+  proved require post < bodies.size and has_no_copies(bodies[post].paragraphs)
   claim bodies.size == (old bodies).size and has_same_lines(bodies[post], (old bodies)[post])
   claim every at, each in bodies { at == post or each == (old bodies)[at] }
   claim may_fold_all(bodies, post, parent, result.repeats)
+  claim is_marked(bodies[post], result.repeats, result.altered)
 
   var reading = read_post(bodies, index, post, parent, earlier_repeats)
   if not reading.turns.is_empty() {
@@ -72,16 +95,24 @@ fn settle_post(
   }
 
   spec unmarked = bodies
-  mark_copies(edit bodies[post], reading.citations())
+  mark_copies(edit bodies[post], reading)
   proof fold_rules.still_may_fold_all(unmarked, bodies, post, parent, reading.repeats)
   reading
 }
 
-fn mark_copies(edit copying: Body, citations: [Citation?]) {
+fn mark_copies(edit copying: Body, reading: Reading) {
+  proved require has_no_copies(copying.paragraphs)
+  proved require reading.repeats.size == reading.altered.size == copying.paragraphs.size
   claim has_same_paragraphs(copying, old copying)
+  claim is_marked(copying, reading.repeats, reading.altered)
 
+  citations = alterations.citations(reading.repeats, reading.altered)
   for at, citation in citations {
     invariant has_same_paragraphs(copying, old copying)
+    invariant every index, paragraph in copying.paragraphs {
+      (paragraph.role is :copied)
+        == (index < at and citations[index] is not none and paragraph.depth == 0)
+    }
 
     if citation is not none and copying.paragraphs[at].depth == 0 { copying.mark_as_copied(at) }
   }
@@ -95,8 +126,6 @@ data Reading {
   turns: List<Size>,
 }
 
-fn Reading.citations(self) -> List<Citation?> { alterations.citations(@repeats, @altered) }
-
 fn read_post(
   bodies: [Body],
   index: Concordance,
@@ -105,6 +134,7 @@ fn read_post(
   earlier_repeats: [List<Citation?>],
 ) -> Reading {
   claim may_fold_all(bodies, post, parent, result.repeats)
+  claim result.altered.size == result.repeats.size == bodies[post].paragraphs.size
 
   repeats = quotes.find_repeats(bodies, index, post, parent, earlier_repeats)
   quoted = alterations.find_all(bodies, index, post, parent, repeats, earlier_repeats)

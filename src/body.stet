@@ -110,6 +110,10 @@ pub spec fn has_header_by(lines: [Line], last: Int) -> Bool {
   any at, line in lines { at <= last and line.role is :header }
 }
 
+pub spec fn has_no_copies(paragraphs: [Paragraph]) -> Bool {
+  every paragraph in paragraphs { paragraph.role is not :copied }
+}
+
 pub type Body {
   pub readonly text: Text,
   // Each word's bytes in `text`. Quote marks aren't words.
@@ -136,7 +140,7 @@ pub type Body {
   }
 
 pub fn Body.new(text: Str) -> Body {
-  claim result.text == text
+  claim result.text == text and has_no_copies(result.paragraphs)
 
   (words, lines) = splitting.find_lines(text)
   scan = Scan { text, words, lines }
@@ -163,6 +167,7 @@ pub spec fn has_same_paragraphs(a: Body, b: Body) -> Bool {
 // Splits paragraphs as a blank line above each of these lines would.
 pub fn Body.start_paragraphs_at(edit self, lines: [Size]) {
   claim has_same_lines(self, old self)
+  claim if has_no_copies(old @paragraphs) { has_no_copies(@paragraphs) }
 
   scan = Scan { text: @text, words: @words, lines: @lines }
   pieces = scan.split_paragraphs(@paragraphs, Set.of(lines))

@@ -1,9 +1,10 @@
 // Everything that's known about the messages, whatever the screen shows of it.
 import ./alterations { Alteration }
 import ./answers { Exchange, Marks }
-import ./authorship
+import ./authorship { is_marked }
 import ./body { Body, Span }
 import ./concordance { Concordance, Passage }
+import ./fold_rules { may_fold_all }
 import ./mail { Message }
 import ./quotes { Citation }
 import ./thread { Thread }
@@ -22,8 +23,21 @@ pub type Discussion {
   pub readonly exchanges: List<List<Exchange>>,
   marks: List<Marks>,
 }
+  claim @thread.posts.size == @bodies.size == @repeats.size == @alterations.size
+  claim every index, post in @thread.posts { @bodies[index].text == post.message.text }
+  claim every index, post in @thread.posts {
+    may_fold_all(@bodies, index, post.parent, @repeats[index])
+  }
+  claim every post, each in @bodies { is_marked(each, @repeats[post], @alterations[post]) }
 
 pub fn Discussion.new(messages: [Message]) -> Discussion {
+  // Every message is there exactly once, and nothing else is.
+  claim every message in messages {
+    result.thread.posts.map(post => post.message).count_of(message) == 1
+  }
+
+  claim every post in result.thread.posts { messages.has(post.message) }
+
   whole = Thread.new(messages)
   var bodies = whole.posts.map(post => Body.new(post.message.text))
   index = Concordance.new(bodies)

@@ -1,6 +1,7 @@
 // Splits a message's text into words, lines, paragraphs and sentences, and finds its quote marks.
 import ./body {
-  Line, Paragraph, Role, Span, has_header_by, has_real_headers, is_line_of, is_made_of, tiles,
+  Line, Paragraph, Role, Span, has_header_by, has_no_copies, has_real_headers, is_line_of,
+  is_made_of, tiles,
 }
 import ./conventions
 
@@ -9,6 +10,7 @@ pub fn find_lines(text: Str) -> (List<Span>, List<Line>) {
   claim tiles(result.1.map(line => line.words), result.0.size)
   claim every line in result.1 { is_line_of(line, text.bytes, result.0) }
   claim has_real_headers(result.1, text.bytes)
+  claim every line in result.1 { line.role is not :copied }
 
   var words = List<Span>(), lines = List<Line>()
   var offset = 0, follows_blank = false, role = Role.remark
@@ -16,6 +18,7 @@ pub fn find_lines(text: Str) -> (List<Span>, List<Line>) {
     invariant tiles(lines.map(line => line.words), words.size)
     invariant every line in lines { is_line_of(line, text.bytes, words) }
     invariant has_real_headers(lines, text.bytes)
+    invariant every line in lines { line.role is not :copied }
     invariant offset == 0 or offset > text.size or text[offset - 1] == '\n'
     invariant role == (lines.last()?.role else :remark)
 
@@ -111,11 +114,12 @@ pub proof fn paragraphs_tile_words(paragraphs: [Paragraph], lines: [Line], word_
 }
 
 pub fn Scan.find_paragraphs(self) -> List<Paragraph> {
-  claim are_paragraphs(result, @lines, @lines.size)
+  proved require every line in @lines { line.role is not :copied }
+  claim are_paragraphs(result, @lines, @lines.size) and has_no_copies(result)
 
   var paragraphs = List<Paragraph>(), is_below_header = false
   for index, line in @lines {
-    invariant are_paragraphs(paragraphs, @lines, index)
+    invariant are_paragraphs(paragraphs, @lines, index) and has_no_copies(paragraphs)
     invariant if is_below_header { has_header_by(@lines, index - 1) }
 
     if line.role is :header { is_below_header = true }
@@ -148,6 +152,7 @@ pub fn Scan.find_paragraphs(self) -> List<Paragraph> {
 fn Scan.separate_attribution(self, edit paragraphs: List<Paragraph>) {
   proved require are_paragraphs(paragraphs, @lines, paragraphs.last()?.lines.end else 0)
   claim are_paragraphs(paragraphs, @lines, (old paragraphs).last()?.lines.end else 0)
+  claim if has_no_copies(old paragraphs) { has_no_copies(paragraphs) }
 
   last = copy (paragraphs.last() else return)
   if not last.is_own_remark() { return }
@@ -179,9 +184,11 @@ fn Scan.part_of(self, paragraph: Paragraph, lines: Span) -> Paragraph {
 pub fn Scan.split_paragraphs(self, paragraphs: [Paragraph], starts: Set<Size>) -> List<Paragraph> {
   proved require are_paragraphs(paragraphs, @lines, @lines.size)
   claim are_paragraphs(result, @lines, @lines.size)
+  claim if has_no_copies(paragraphs) { has_no_copies(result) }
 
   var pieces = List<Paragraph>()
   for index, paragraph in paragraphs {
+    invariant if has_no_copies(paragraphs) { has_no_copies(pieces) }
     invariant are_paragraphs(
       pieces,
       @lines,
@@ -190,6 +197,7 @@ pub fn Scan.split_paragraphs(self, paragraphs: [Paragraph], starts: Set<Size>) -
 
     var start = paragraph.lines.start
     for line in start + 1..paragraph.lines.end {
+      invariant if has_no_copies(paragraphs) { has_no_copies(pieces) }
       invariant paragraph.lines.start <= start < line and are_paragraphs(pieces, @lines, start)
 
       if not starts.has(line) { continue }
