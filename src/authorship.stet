@@ -27,6 +27,7 @@ pub spec fn is_marked(copying: Body, repeats: [Citation?], altered: [Alteration?
 
 // Splits each body's paragraphs where their author changes, and marks those that were copied.
 pub fn settle(posts: [Post], edit bodies: [Body], index: Concordance) -> Findings {
+  proved require posts.size == bodies.size
   proved require every each in bodies { has_no_copies(each.paragraphs) }
   claim bodies.size == (old bodies).size
   claim every post, each in bodies { has_same_lines(each, (old bodies)[post]) }
@@ -36,12 +37,12 @@ pub fn settle(posts: [Post], edit bodies: [Body], index: Concordance) -> Finding
   }
 
   claim every post, repeats in result.repeats {
-    post < posts.size and may_fold_all(bodies, post, posts[post].parent, repeats)
+    may_fold_all(bodies, post, posts[post].parent, repeats)
   }
 
   var found = Findings { repeats: [], alterations: [] }
   for post in 0..bodies.size {
-    invariant bodies.size == (old bodies).size and found.repeats.size == post <= posts.size
+    invariant bodies.size == (old bodies).size and found.repeats.size == post
     invariant found.alterations.size == post
     invariant every at in post..bodies.size { has_no_copies(bodies[at].paragraphs) }
     invariant every at in 0..post {
@@ -54,7 +55,7 @@ pub fn settle(posts: [Post], edit bodies: [Body], index: Concordance) -> Finding
     }
 
     spec before = bodies
-    reading = settle_post(edit bodies, index, post, posts[post].parent, found.repeats)
+    reading = settle_post(edit bodies, index, posts, post, found.repeats)
     prove every at, repeats in found.repeats {
       may_fold_all(bodies, at, posts[at].parent, repeats)
     } by {
@@ -71,32 +72,32 @@ pub fn settle(posts: [Post], edit bodies: [Body], index: Concordance) -> Finding
 fn settle_post(
   edit bodies: [Body],
   index: Concordance,
+  posts: [Post],
   post: Size,
-  parent: Size?,
   earlier_repeats: [List<Citation?>],
 ) -> Reading {
-  proved require post < bodies.size and has_no_copies(bodies[post].paragraphs)
+  proved require post < bodies.size == posts.size and has_no_copies(bodies[post].paragraphs)
   claim bodies.size == (old bodies).size and has_same_lines(bodies[post], (old bodies)[post])
   claim every at, each in bodies { at == post or each == (old bodies)[at] }
-  claim may_fold_all(bodies, post, parent, result.repeats)
+  claim may_fold_all(bodies, post, posts[post].parent, result.repeats)
   claim is_marked(bodies[post], result.repeats, result.altered)
 
-  var reading = read_post(bodies, index, post, parent, earlier_repeats)
+  var reading = read_post(bodies, index, posts, post, earlier_repeats)
   if not reading.turns.is_empty() {
     bodies[post].start_paragraphs_at(reading.turns)
-    reading = read_post(bodies, index, post, parent, earlier_repeats)
+    reading = read_post(bodies, index, posts, post, earlier_repeats)
   }
 
   // This comes second, since the parts of a paragraph that was just split may be repeats.
   inherited = repeated_turns(bodies, post, reading.repeats)
   if not inherited.is_empty() {
     bodies[post].start_paragraphs_at(inherited)
-    reading = read_post(bodies, index, post, parent, earlier_repeats)
+    reading = read_post(bodies, index, posts, post, earlier_repeats)
   }
 
   spec unmarked = bodies
   mark_copies(edit bodies[post], reading)
-  proof fold_rules.still_may_fold_all(unmarked, bodies, post, parent, reading.repeats)
+  proof fold_rules.still_may_fold_all(unmarked, bodies, post, posts[post].parent, reading.repeats)
   reading
 }
 
@@ -129,14 +130,16 @@ data Reading {
 fn read_post(
   bodies: [Body],
   index: Concordance,
+  posts: [Post],
   post: Size,
-  parent: Size?,
   earlier_repeats: [List<Citation?>],
 ) -> Reading {
-  claim may_fold_all(bodies, post, parent, result.repeats)
+  proved require post < posts.size
+  claim may_fold_all(bodies, post, posts[post].parent, result.repeats)
   claim result.altered.size == result.repeats.size == bodies[post].paragraphs.size
 
-  repeats = quotes.find_repeats(bodies, index, post, parent, earlier_repeats)
+  parent = posts[post].parent
+  repeats = quotes.find_repeats(bodies, index, posts, post, earlier_repeats)
   quoted = alterations.find_all(bodies, index, post, parent, repeats, earlier_repeats)
   copied = Follower { bodies, index, earlier_repeats, post, parent }.follow(repeats)
   altered = List.filled_by(repeats.size, at => quoted[at] else copied.altered[at])

@@ -6,6 +6,7 @@ import ./body { Body, Span }
 import ./concordance { Concordance, Passage, Position, is_word_for_word, match_at }
 import ./fold_rules { had_got_to, has_header_in, last_repeat, may_fold, may_fold_all }
 import ./history { Progress }
+import ./thread { Post }
 import ./wraps
 
 // Fewer words than this could match by chance.
@@ -24,11 +25,11 @@ pub data Citation {
 pub fn find_repeats(
   bodies: [Body],
   index: Concordance,
+  posts: [Post],
   post: Size,
-  parent: Size?,
   earlier_repeats: [List<Citation?>],
 ) -> List<Citation?> {
-  Tracer { bodies, index, earlier_repeats, post, parent }.trace()
+  Tracer { bodies, index, posts, earlier_repeats, post, parent: posts[post].parent }.trace()
 }
 
 // Returns the remarks that a quotation is about. Those leave out signatures and the like, and the
@@ -51,6 +52,7 @@ pub fn addressed_remarks(bodies: [Body], citations: [Citation]) -> List<Passage>
 type Tracer {
   bodies: [Body],
   index: read Concordance,
+  posts: [Post],
   earlier_repeats: [List<Citation?>],
   post: Size,
   parent: Size?,
@@ -147,20 +149,41 @@ fn Tracer.search(
   })
 }
 
+// Follows some quoted words back, for as long as they lead to another quotation.
 fn Tracer.find_origin(self, quote: Passage, source: Passage) -> Passage {
-  claim if is_word_for_word(@bodies, quote, source) { is_word_for_word(@bodies, quote, result) }
+  proved require is_word_for_word(@bodies, quote, source)
+  claim is_word_for_word(@bodies, quote, result)
 
-  index = @bodies[source.post].paragraph_at(source.words.start)
-  paragraph = @bodies[source.post].paragraphs[index]
-  if @earlier_repeats[source.post][index] is some(repeat) {
-    word = repeat.origin.words.start + source.words.start - paragraph.words.start
+  var origin = source
+  while @quoted_from(quote, origin) is some(earlier) {
+    invariant is_word_for_word(@bodies, quote, origin)
+
+    origin = earlier
+  }
+
+  origin
+}
+
+// Returns where `passage` got its words, if it only quoted them. They're the same as `quote`'s.
+fn Tracer.quoted_from(self, quote: Passage, passage: Passage) -> Passage? {
+  claim if result is some(found) { is_word_for_word(@bodies, quote, found) }
+
+  index = @bodies[passage.post].paragraph_at(passage.words.start)
+  paragraph = @bodies[passage.post].paragraphs[index]
+  if @earlier_repeats[passage.post][index] is some(repeat) {
+    word = repeat.origin.words.start + passage.words.start - paragraph.words.start
     if match_at(@bodies, quote, Position { post: repeat.origin.post, word }) is some(found) {
       return found
     }
   }
 
-  if not paragraph.is_quoted() or quote.words.size() < min_telling_words { return source }
+  if not paragraph.is_quoted() or quote.words.size() < min_telling_words { return none }
 
-  // The source is a quotation that couldn't be traced as a whole, but this part of it may be.
-  @search(quote, Position { post: 0, word: 0 }, source.post, false) else source
+  // That's a quotation that couldn't be traced as a whole, but this part of it may be.
+  if @posts[passage.post].parent is some(parent) {
+    start = Position { post: parent, word: 0 }
+    if @search(quote, start, parent, false) is some(found) { return found }
+  }
+
+  @search(quote, Position { post: 0, word: 0 }, passage.post - 1, false)
 }

@@ -152,3 +152,52 @@ test "no alteration of a word is" (
     reply("Bob", "Ann", rewrapped(words, gaps)),
   ]) == "-"
 }
+
+const red = "The tests are still red now."
+
+test "part of a quotation is traced past a reply that altered the rest" {
+  bob = reply("Bob", "Ann", "> on Monday. {red}")
+  cy = reply("Cy", "Bob", "> {bob.text}")
+  expect credits([opening("Ann", proposal), bob, cy, reply("Di", "Cy", "> > > {red}")]) == "Ann"
+}
+
+test "and past one that ran it together with an answer" {
+  bob = reply("Bob", "Ann", "Only on Windows.\n> {red}")
+  cy = reply("Cy", "Bob", "> Only on Windows. {red}")
+  expect credits([opening("Ann", proposal), bob, cy, reply("Di", "Cy", "> > {red}")]) == "Ann"
+}
+
+test "it isn't credited to a stranger to the branch who typed it sooner" {
+  bob = reply("Bob", "Ann", "> on Monday. {red}")
+  cy = reply("Cy", "Bob", "> > {red}")
+  expect credits([opening("Eve", red), opening("Ann", proposal), bob, cy]) == "Ann"
+}
+
+// How a reply quotes all of its parent, and where it adds a sentence of its own.
+data Quoting { is_run_together: Bool, is_altered: Bool, is_on_top: Bool }
+
+type Chain = List<Quoting> where it.size <= 6
+
+fn typed_by(post: Int) -> Text { "This is from P{post}, truly." }
+
+test "a sentence leads to who typed it, however the replies since have quoted it" (
+  chain: Chain,
+  has_stranger: Bool,
+) {
+  var messages = List<Message>(), paragraphs: List<Text> = [typed_by(0)]
+  if has_stranger {
+    messages.push(opening("Eve", List.filled_by(7, post => typed_by(post)).join(" Well. ")))
+  }
+
+  messages.push(opening("P0", typed_by(0)))
+  for parent, quoting in chain {
+    if quoting.is_run_together { paragraphs = [paragraphs.join(" ").replace("> ", "")] }
+    paragraphs = paragraphs.map(each => "> {each}{if quoting.is_altered { " Sic." } else { "" }}")
+    paragraphs.insert(if quoting.is_on_top { 0 } else { paragraphs.size }, typed_by(parent + 1))
+    messages.push(reply("P{parent + 1}", "P{parent}", paragraphs.join("\n\n")))
+  }
+
+  for post in 0..=chain.size {
+    expect credits(messages + [reply("Zed", "P{chain.size}", "> {typed_by(post)}")]) == "P{post}"
+  }
+}
