@@ -6,7 +6,7 @@ import ./alterations { Alteration }
 import ./body { Body, has_no_copies, has_same_lines, has_same_paragraphs }
 import ./concordance { Concordance }
 import ./copies { Follower }
-import ./fold_rules { may_fold_all }
+import ./fold_rules { is_folded_right }
 import ./quotes { Citation }
 import ./thread { Post }
 import ./wraps
@@ -27,7 +27,7 @@ pub spec fn is_marked(copying: Body, repeats: [Citation?], altered: [Alteration?
 
 // Splits each body's paragraphs where their author changes, and marks those that were copied.
 pub fn settle(posts: [Post], edit bodies: [Body], index: Concordance) -> Findings {
-  proved require posts.size == bodies.size
+  proved require posts.size == bodies.size and index.covers(bodies)
   proved require every each in bodies { has_no_copies(each.paragraphs) }
   claim bodies.size == (old bodies).size
   claim every post, each in bodies { has_same_lines(each, (old bodies)[post]) }
@@ -37,13 +37,14 @@ pub fn settle(posts: [Post], edit bodies: [Body], index: Concordance) -> Finding
   }
 
   claim every post, repeats in result.repeats {
-    may_fold_all(bodies, post, posts[post].parent, repeats)
+    is_folded_right(bodies, post, posts[post].parent, repeats)
   }
 
   var found = Findings { repeats: [], alterations: [] }
   for post in 0..bodies.size {
     invariant bodies.size == (old bodies).size and found.repeats.size == post
     invariant found.alterations.size == post
+    invariant index.covers(bodies)
     invariant every at in post..bodies.size { has_no_copies(bodies[at].paragraphs) }
     invariant every at in 0..post {
       is_marked(bodies[at], found.repeats[at], found.alterations[at])
@@ -51,17 +52,18 @@ pub fn settle(posts: [Post], edit bodies: [Body], index: Concordance) -> Finding
 
     invariant every at, each in bodies { has_same_lines(each, (old bodies)[at]) }
     invariant every at, repeats in found.repeats {
-      may_fold_all(bodies, at, posts[at].parent, repeats)
+      is_folded_right(bodies, at, posts[at].parent, repeats)
     }
 
     spec before = bodies
     reading = settle_post(edit bodies, index, posts, post, found.repeats)
     prove every at, repeats in found.repeats {
-      may_fold_all(bodies, at, posts[at].parent, repeats)
+      is_folded_right(bodies, at, posts[at].parent, repeats)
     } by {
-      fold_rules.still_may_fold_all(before, bodies, at, posts[at].parent, repeats)
+      fold_rules.is_still_folded_right(before, bodies, at, posts[at].parent, repeats)
     }
 
+    proof concordance.still_covers(index, before, bodies)
     found.repeats.push(take reading.repeats)
     found.alterations.push(take reading.altered)
   }
@@ -77,14 +79,16 @@ fn settle_post(
   earlier_repeats: [List<Citation?>],
 ) -> Reading {
   proved require post < bodies.size == posts.size and has_no_copies(bodies[post].paragraphs)
+  proved require index.covers(bodies)
   claim bodies.size == (old bodies).size and has_same_lines(bodies[post], (old bodies)[post])
   claim every at, each in bodies { at == post or each == (old bodies)[at] }
-  claim may_fold_all(bodies, post, posts[post].parent, result.repeats)
+  claim is_folded_right(bodies, post, posts[post].parent, result.repeats)
   claim is_marked(bodies[post], result.repeats, result.altered)
 
   var reading = read_post(bodies, index, posts, post, earlier_repeats)
   if not reading.turns.is_empty() {
     bodies[post].start_paragraphs_at(reading.turns)
+    proof concordance.still_covers(index, old bodies, bodies)
     reading = read_post(bodies, index, posts, post, earlier_repeats)
   }
 
@@ -92,12 +96,19 @@ fn settle_post(
   inherited = repeated_turns(bodies, post, reading.repeats)
   if not inherited.is_empty() {
     bodies[post].start_paragraphs_at(inherited)
+    proof concordance.still_covers(index, old bodies, bodies)
     reading = read_post(bodies, index, posts, post, earlier_repeats)
   }
 
   spec unmarked = bodies
   mark_copies(edit bodies[post], reading)
-  proof fold_rules.still_may_fold_all(unmarked, bodies, post, posts[post].parent, reading.repeats)
+  proof fold_rules.is_still_folded_right(
+    unmarked,
+    bodies,
+    post,
+    posts[post].parent,
+    reading.repeats,
+  )
   reading
 }
 
@@ -134,8 +145,8 @@ fn read_post(
   post: Size,
   earlier_repeats: [List<Citation?>],
 ) -> Reading {
-  proved require post < posts.size
-  claim may_fold_all(bodies, post, posts[post].parent, result.repeats)
+  proved require post < posts.size and index.covers(bodies)
+  claim is_folded_right(bodies, post, posts[post].parent, result.repeats)
   claim result.altered.size == result.repeats.size == bodies[post].paragraphs.size
 
   parent = posts[post].parent

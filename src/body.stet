@@ -207,6 +207,9 @@ pub fn Body.paragraph_at(self, word: Size) -> Size {
     result < @paragraphs.size and @paragraphs[result].words.has(word)
   }
 
+  claim every index, paragraph in @paragraphs { not paragraph.words.has(word) or index == result }
+
+  proof tiles_are_in_order(@paragraphs.map(paragraph => paragraph.words), @words.size)
   @paragraphs.partition_point(paragraph => paragraph.words.end <= word)
 }
 
@@ -225,8 +228,15 @@ pub fn Body.whole_sentences(self, words: Span) -> Span {
   }
 }
 
+pub spec fn Body.starts_sentence(self, word: Int) -> Bool {
+  any sentence in @sentences { sentence.start == word }
+}
+
 // Whether a sentence starts at this word, or the text ends there.
 pub fn Body.is_between_sentences(self, word: Size) -> Bool {
+  claim if @starts_sentence(word) { result }
+
+  proof tiles_are_in_order(@sentences, @words.size)
   word == @words.size or @sentences[@sentence_at(word)].start == word
 }
 

@@ -1,5 +1,5 @@
 // Finds where a run of words stands in earlier posts, however its lines were broken.
-import ./body { Body, Span }
+import ./body { Body, Span, has_same_lines }
 
 // Some consecutive words of a post.
 pub data Passage { post: Size, words: Span }
@@ -39,10 +39,19 @@ pub spec fn is_word_for_word(bodies: [Body], quote: Passage, earlier: Passage) -
     and has_same_words(bodies, quote.post, quote.words.start, earlier)
 }
 
+// Whether `quote` has some words, and they're just those of `earlier`.
+pub spec fn is_repeated(bodies: [Body], quote: Passage, earlier: Passage) -> Bool {
+  quote.words.start < quote.words.end and is_word_for_word(bodies, quote, earlier)
+}
+
 // Returns the passage that starts here, if `quote` repeats it.
 pub fn match_at(bodies: [Body], quote: Passage, start: Position) -> Passage? {
   claim if result is some(found) {
     is_word_for_word(bodies, quote, found) and found.start() == start
+  }
+
+  claim every earlier: Passage {
+    if earlier.start() == start and is_repeated(bodies, quote, earlier) { result == earlier }
   }
 
   count = quote.words.size()
@@ -67,16 +76,37 @@ spec fn is_in_order(places: [Position]) -> Bool {
   }
 }
 
+spec fn is_listed(positions: Map<Text, List<Position>>, bodies: [Body], place: Position) -> Bool {
+  bytes = spelling(bodies, place.post, place.word) else return true
+  any word, places in positions { word.bytes == bytes and places.has(place) }
+}
+
+// Whether it has every word of these bodies.
+pub spec fn Concordance.covers(self, bodies: [Body]) -> Bool {
+  opaque
+  every place: Position { is_listed(@positions, bodies, place) }
+}
+
 pub fn Concordance.new(bodies: [Body]) -> Concordance {
+  claim result.covers(bodies)
+
   var positions = Map<Text, List<Position>>()
   for post, source in bodies {
     invariant every _, places in positions {
       is_in_order(places) and every place in places { place.post < post }
     }
 
+    invariant every place: Position {
+      if place.post < post { is_listed(positions, bodies, place) }
+    }
+
     for word in 0..source.words.size {
       invariant every _, places in positions {
         is_in_order(places) and every place in places { is_before(place, Position { post, word }) }
+      }
+
+      invariant every place: Position {
+        if is_before(place, Position { post, word }) { is_listed(positions, bodies, place) }
       }
 
       positions.get_or_insert(source.word(word), []).push(Position { post, word })
@@ -86,9 +116,45 @@ pub fn Concordance.new(bodies: [Body]) -> Concordance {
   Concordance { positions }
 }
 
+pub proof fn still_covers(index: Concordance, before: [Body], after: [Body]) {
+  require index.covers(before), after.size == before.size
+  require every post, each in after { has_same_lines(each, before[post]) }
+  claim index.covers(after)
+
+  prove every place: Position { is_listed(index.positions, after, place) } by {
+    prove is_listed(index.positions, before, place)
+  }
+}
+
+// Whatever `quote` repeats is listed under each of its words.
+proof fn has_each_word(index: Concordance, bodies: [Body], quote: Passage, offset: Int, word: Str) {
+  require offset == 0 or 0 <= offset < quote.words.end - quote.words.start
+  require spelling(bodies, quote.post, quote.words.start + offset) == word.bytes
+  claim every earlier: Passage {
+    if index.covers(bodies) and is_repeated(bodies, quote, earlier) {
+      (index.positions.get(word) else []).has(Position {
+        post: earlier.post,
+        word: earlier.words.start + offset,
+      })
+    }
+  } by {
+    if index.covers(bodies) and is_repeated(bodies, quote, earlier) {
+      prove spelling(bodies, earlier.post, earlier.words.start + offset) == word.bytes
+      prove is_listed(index.positions, bodies, Position {
+        post: earlier.post,
+        word: earlier.words.start + offset,
+      })
+    }
+  }
+}
+
 // Returns the places where a word stands, from `from` to the end of `last_post`.
 pub fn Concordance.between(self, word: Str, from: Position, last_post: Int) -> [Position] {
   claim every place in result { not is_before(place, from) and place.post <= last_post }
+  claim is_in_order(result)
+  claim every place in (@positions.get(word) else []) {
+    if not is_before(place, from) and place.post <= last_post { result.has(place) }
+  }
 
   all = @positions.get(word) else return []
   rest = all[all.partition_point(at => (at.post, at.word) < (from.post, from.word))..]
@@ -112,16 +178,52 @@ pub fn Concordance.search(
       and is_acceptable(found)
   }
 
+  // No acceptable match is missed, and none comes before the one that's returned.
+  claim if @covers(bodies) {
+    every earlier: Passage {
+      if is_repeated(bodies, quote, earlier)
+          and not is_before(earlier.start(), from)
+          and earlier.post <= last_post
+          and is_acceptable(earlier) {
+        result is some(found) and not is_before(earlier.start(), found.start())
+      }
+    }
+  }
+
   // A match has every word of the quotation, so only the places of its rarest one need a look.
   quoting = bodies[quote.post]
   var rarest = 0, fewest = Int.max_value()
   for offset in 0..quote.words.size() {
-    count = (try @positions.get(quoting.word(quote.words.start + offset))).size
+    word = quoting.word(quote.words.start + offset)
+    proof has_each_word(self, bodies, quote, offset, word)
+    count = (try @positions.get(word)).size
     if count < fewest { (rarest, fewest) = (offset, count) }
   }
 
   anchor = quoting.word(quote.words.start + rarest)
-  for at in @between(anchor, Position { ..from, word: from.word + rarest }, last_post) {
+  proof has_each_word(self, bodies, quote, rarest, anchor)
+  places = @between(anchor, Position { ..from, word: from.word + rarest }, last_post)
+  prove if @covers(bodies) {
+    every earlier: Passage {
+      if is_repeated(bodies, quote, earlier)
+          and not is_before(earlier.start(), from)
+          and earlier.post <= last_post {
+        any at in places {
+          at.post == earlier.post and at.word == earlier.words.start + rarest
+        }
+      }
+    }
+  }
+
+  for index, at in places {
+    invariant every earlier: Passage {
+      if is_repeated(bodies, quote, earlier) and is_acceptable(earlier) {
+        every tried in places[..index] {
+          tried.post != earlier.post or tried.word != earlier.words.start + rarest
+        }
+      }
+    }
+
     if at.word < rarest { continue }
     found = match_at(bodies, quote, Position { ..at, word: at.word - rarest }) else continue
     if is_acceptable(found) { return found }

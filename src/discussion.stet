@@ -4,7 +4,7 @@ import ./answers { Exchange, Marks }
 import ./authorship { is_marked }
 import ./body { Body, Span }
 import ./concordance { Concordance, Passage }
-import ./fold_rules { may_fold_all }
+import ./fold_rules { is_folded_right }
 import ./mail { Message }
 import ./quotes { Citation }
 import ./thread { Thread }
@@ -26,7 +26,7 @@ pub type Discussion {
   claim @thread.posts.size == @bodies.size == @repeats.size == @alterations.size
   claim every index, post in @thread.posts { @bodies[index].text == post.message.text }
   claim every index, post in @thread.posts {
-    may_fold_all(@bodies, index, post.parent, @repeats[index])
+    is_folded_right(@bodies, index, post.parent, @repeats[index])
   }
   claim every post, each in @bodies { is_marked(each, @repeats[post], @alterations[post]) }
 

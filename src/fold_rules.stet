@@ -1,15 +1,25 @@
-// Says what may be folded. Only claims use this module.
+// Says what may be folded, what has to be, and where a fold leads. Only claims use this module.
 import ./body { Body, has_same_lines, has_same_paragraphs }
 import ./concordance { Passage, Position, has_same_words, is_word_for_word }
 import ./quotes { Citation }
 
 // Whether a post keeps the rules of folding. `repeats` has an item for each of its paragraphs.
-pub spec fn may_fold_all(bodies: [Body], post: Size, parent: Size?, repeats: [Citation?]) -> Bool {
+pub spec fn is_folded_right(
+  bodies: [Body],
+  post: Size,
+  parent: Size?,
+  repeats: [Citation?],
+) -> Bool {
   opaque
   post < bodies.size
     and repeats.size == bodies[post].paragraphs.size
     and every at, found in repeats {
-      if found is some(repeat) { may_fold(bodies, post, parent, repeats[..at], repeat) }
+      if found is some(repeat) {
+        may_fold(bodies, post, parent, repeats[..at], repeat)
+          and is_first_said(bodies, post, repeat.origin)
+      } else {
+        not must_fold(bodies, post, repeats[..at])
+      }
     }
 }
 
@@ -29,6 +39,46 @@ pub spec fn may_fold(
     and is_word_for_word(bodies, quote, repeat.origin)
     and (paragraph.depth > 0
       or (paragraph.is_below_header and is_in_place(bodies, post, parent, above, repeat.source)))
+}
+
+// A quoted paragraph of four words or more has to be folded if any earlier message has them. Right
+// below another fold, they also have to start a sentence there.
+pub spec fn must_fold(bodies: [Body], post: Size, above: [Citation?]) -> Bool {
+  opaque
+  paragraph = bodies.get(post)?.paragraphs.get(above.size) else return false
+  paragraph.depth > 0
+    and can_find(bodies, Passage { post, words: paragraph.words }, above.last() is some(some(_)))
+}
+
+pub spec fn can_find(bodies: [Body], quote: Passage, follows_fold: Bool) -> Bool {
+  is_telling(quote) and any earlier: Passage { is_findable(bodies, quote, earlier, follows_fold) }
+}
+
+pub spec fn is_findable(
+  bodies: [Body],
+  quote: Passage,
+  earlier: Passage,
+  follows_fold: Bool,
+) -> Bool {
+  original = bodies.get(earlier.post) else return false
+  is_word_for_word(bodies, quote, earlier)
+    and (not follows_fold or original.starts_sentence(earlier.words.start))
+}
+
+pub spec fn is_telling(passage: Passage) -> Bool { passage.words.end - passage.words.start >= 4 }
+
+// A fold of four words or more only leads to another quotation if no message before that has them.
+pub spec fn is_first_said(bodies: [Body], post: Size, origin: Passage) -> Bool {
+  opaque
+  origin.post < post
+    and not (starts_in_quotation(bodies, origin) and can_find(bodies, origin, false))
+}
+
+pub spec fn starts_in_quotation(bodies: [Body], passage: Passage) -> Bool {
+  quoting = bodies.get(passage.post) else return false
+  any paragraph in quoting.paragraphs {
+    paragraph.words.has(passage.words.start) and paragraph.is_quoted()
+  }
 }
 
 // Whether `source` is what a copy would have in the next paragraph: it goes on from the last fold,
@@ -119,18 +169,35 @@ pub spec fn is_near(bodies: [Body], source: Passage, post: Int, word: Int, unfol
     }
 }
 
-// What may be folded doesn't depend on roles, or on how other posts are split.
-pub proof fn still_may_fold_all(
+// The rules don't depend on the post's own roles, or on how later posts are split.
+pub proof fn is_still_folded_right(
   before: [Body],
   after: [Body],
   post: Size,
   parent: Size?,
   repeats: [Citation?],
 ) {
-  require may_fold_all(before, post, parent, repeats), after.size == before.size
+  require is_folded_right(before, post, parent, repeats), after.size == before.size
   require every at, each in after { has_same_lines(each, before[at]) }
   require post < after.size, has_same_paragraphs(after[post], before[post])
-  claim may_fold_all(after, post, parent, repeats)
+  require every at in 0..post { after[at] == before[at] }
+  claim is_folded_right(after, post, parent, repeats)
+
+  prove every quote: Passage {
+    every follows_fold: Bool {
+      if quote.post <= post and can_find(after, quote, follows_fold) {
+        can_find(before, quote, follows_fold)
+      }
+    }
+  }
+
+  prove every at, found in repeats {
+    if found is some(repeat) {
+      is_first_said(after, post, repeat.origin)
+    } else {
+      not must_fold(after, post, repeats[..at])
+    }
+  }
 
   prove every at, found in repeats {
     if found is some(repeat) { may_fold(after, post, parent, repeats[..at], repeat) }

@@ -3,8 +3,11 @@
 // A paragraph repeats as a whole or not at all. If its matching parts were folded one by one, a
 // quotation that leaves out a "not" would disappear into two folds.
 import ./body { Body, Span }
-import ./concordance { Concordance, Passage, Position, is_word_for_word, match_at }
-import ./fold_rules { had_got_to, has_header_in, last_repeat, may_fold, may_fold_all }
+import ./concordance { Concordance, Passage, Position, is_before, is_word_for_word, match_at }
+import ./fold_rules {
+  can_find, is_findable, is_first_said, is_telling, must_fold, starts_in_quotation, had_got_to,
+  has_header_in, last_repeat, may_fold, is_folded_right,
+}
 import ./history { Progress }
 import ./thread { Post }
 import ./wraps
@@ -29,6 +32,8 @@ pub fn find_repeats(
   post: Size,
   earlier_repeats: [List<Citation?>],
 ) -> List<Citation?> {
+  proved require index.covers(bodies)
+
   Tracer { bodies, index, posts, earlier_repeats, post, parent: posts[post].parent }.trace()
 }
 
@@ -57,15 +62,21 @@ type Tracer {
   post: Size,
   parent: Size?,
 }
+  claim @index.covers(@bodies)
 
 fn Tracer.trace(self) -> List<Citation?> {
-  claim may_fold_all(@bodies, @post, @parent, result)
+  claim is_folded_right(@bodies, @post, @parent, result)
 
   var repeats = List<Citation?>(), progress = Progress {}
   for at, paragraph in @bodies[@post].paragraphs {
     invariant repeats.size == at and is_progress(progress, @bodies, @post, repeats)
     invariant every index, found in repeats {
-      if found is some(repeat) { may_fold(@bodies, @post, @parent, repeats[..index], repeat) }
+      if found is some(repeat) {
+        may_fold(@bodies, @post, @parent, repeats[..index], repeat)
+          and is_first_said(@bodies, @post, repeat.origin)
+      } else {
+        not must_fold(@bodies, @post, repeats[..index])
+      }
     }
 
     quote = Passage { post: @post, words: paragraph.words }
@@ -111,7 +122,9 @@ spec fn is_progress(progress: Progress, bodies: [Body], post: Size, repeats: [Ci
 // `resume` is the end of what the post's last quotation copied. The next most likely goes on from
 // there, or else is further on in the parent.
 fn Tracer.find_source(self, quote: Passage, resume: Position?, follows_fold: Bool) -> Passage? {
+  proved require quote.post == @post
   claim if result is some(found) { is_word_for_word(@bodies, quote, found) }
+  claim if can_find(@bodies, quote, follows_fold) { result is not none }
 
   if resume is some(next) and match_at(@bodies, quote, next) is some(found) { return found }
 
@@ -136,6 +149,14 @@ fn Tracer.search(
   follows_fold: Bool,
 ) -> Passage? {
   claim if result is some(found) { is_word_for_word(@bodies, quote, found) }
+  claim every earlier: Passage {
+    if is_telling(quote)
+        and is_findable(@bodies, quote, earlier, follows_fold)
+        and not is_before(earlier.start(), from)
+        and earlier.post <= last_post {
+      result is not none
+    }
+  }
 
   @index.search(@bodies, quote, from, last_post, found => {
     source = @bodies[found.post]
@@ -151,8 +172,8 @@ fn Tracer.search(
 
 // Follows some quoted words back, for as long as they lead to another quotation.
 fn Tracer.find_origin(self, quote: Passage, source: Passage) -> Passage {
-  proved require is_word_for_word(@bodies, quote, source)
-  claim is_word_for_word(@bodies, quote, result)
+  proved require quote.post == @post and is_word_for_word(@bodies, quote, source)
+  claim is_word_for_word(@bodies, quote, result) and is_first_said(@bodies, @post, result)
 
   var origin = source
   while @quoted_from(quote, origin) is some(earlier) {
@@ -166,7 +187,11 @@ fn Tracer.find_origin(self, quote: Passage, source: Passage) -> Passage {
 
 // Returns where `passage` got its words, if it only quoted them. They're the same as `quote`'s.
 fn Tracer.quoted_from(self, quote: Passage, passage: Passage) -> Passage? {
+  proved require is_word_for_word(@bodies, quote, passage)
   claim if result is some(found) { is_word_for_word(@bodies, quote, found) }
+  claim if starts_in_quotation(@bodies, passage) and can_find(@bodies, passage, false) {
+    result is not none
+  }
 
   index = @bodies[passage.post].paragraph_at(passage.words.start)
   paragraph = @bodies[passage.post].paragraphs[index]
