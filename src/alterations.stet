@@ -45,7 +45,7 @@ pub fn find_all(
     quote = Passage { post, words: paragraph.words }
     alteration: Alteration? = if paragraph.role is :aside or repeats[at] is not none {
       none
-    } else if above is some(cited) and wraps.find_piece(bodies, post, at, cited) is some(piece) {
+    } else if above is some(quoted) and wraps.find_piece(bodies, post, at, quoted) is some(piece) {
       is_whole = piece.origin.words.size() == quote.words.size()
       if is_whole { Alteration { citation: piece, is_wrapped_piece: true } } else { none }
     } else if paragraph.depth == 0 {
@@ -66,8 +66,15 @@ pub fn find_all(
   found
 }
 
+pub spec fn cited(repeats: [Citation?], altered: [Alteration?]) -> [Citation?] {
+  range_list(0, repeats.size)
+    .map(at => (repeats.get(at) else none) else (altered.get(at) else none)?.citation)
+}
+
 // Returns what each of a post's paragraphs quotes, whether it's folded or not.
 pub fn citations(repeats: [Citation?], altered: [Alteration?]) -> List<Citation?> {
+  claim result == cited(repeats, altered)
+
   List.filled_by(repeats.size, at => repeats[at] else altered[at]?.citation)
 }
 

@@ -62,12 +62,13 @@ pub spec fn starts_header(line: Line, text: [u8]) -> Bool {
   end <= text.size and is_copy_header(text[start..end], text[min(end + 1, text.size)..])
 }
 
-// Whether each line of a header either starts it, or is directly below another of its lines.
+// Whether each line of a header is unquoted, and either starts it or is directly below another.
 pub spec fn has_real_headers(lines: [Line], text: [u8]) -> Bool {
   every index, line in lines {
     if line.role is :header {
-      starts_header(line, text)
-        or (index > 0 and lines[index - 1].role is :header and not line.follows_blank)
+      line.depth == 0
+        and (starts_header(line, text)
+          or (index > 0 and lines[index - 1].role is :header and not line.follows_blank))
     }
   }
 }
@@ -245,8 +246,31 @@ pub fn Body.ends_line(self, word: Size) -> Bool {
   @lines.get(@lines.partition_point(line => line.words.end < word))?.words.end == word
 }
 
+// Whether a word is in one of the sender's own remarks.
+pub spec fn Body.is_own_word(self, word: Int) -> Bool {
+  any paragraph in @paragraphs { paragraph.words.has(word) and paragraph.is_own_remark() }
+}
+
+pub spec fn Body.has_only_own(self, words: Span) -> Bool {
+  opaque
+  words.start < words.end <= @words.size
+    and every word in words.start..words.end { @is_own_word(word) }
+}
+
 // Returns the parts of these words that are the sender's own remarks.
 pub fn Body.own_remarks_in(self, words: Span) -> List<Span> {
+  require words.start < words.end <= @words.size
+  claim every part in result {
+    @has_only_own(part) and words.start <= part.start and part.end <= words.end
+  }
+
+  claim every word in words.start..words.end {
+    if @is_own_word(word) {
+      any part in result { part.has(word) }
+    }
+  }
+
+  proof tiles_are_in_order(@paragraphs.map(paragraph => paragraph.words), @words.size)
   @paragraphs[@paragraph_at(words.start)..@paragraph_at(words.end - 1) + 1]
     .filter(paragraph => paragraph.is_own_remark())
     .map(paragraph => Span {
@@ -257,6 +281,10 @@ pub fn Body.own_remarks_in(self, words: Span) -> List<Span> {
 
 // Returns the paragraph that best stands for the message: the first that says more than hello.
 pub fn Body.gist(self) -> Span? {
+  claim (result is none) == not @paragraphs.any(paragraph => paragraph.is_own_remark())
+  claim if result is some(words) { @has_only_own(words) }
+
+  proof tiles_are_in_order(@paragraphs.map(paragraph => paragraph.words), @words.size)
   said =
     @paragraphs.filter(paragraph => paragraph.is_own_remark()).map(paragraph => paragraph.words)
   said.first_where(words => not @is_greeting(words)) else said.first()

@@ -1,11 +1,12 @@
 // Everything that's known about the messages, whatever the screen shows of it.
-import ./alterations { Alteration }
+import ./alterations { Alteration, cited }
 import ./answers { Exchange, Marks }
 import ./authorship { is_marked }
 import ./body { Body, Span }
 import ./concordance { Concordance, Passage }
 import ./fold_rules { is_folded_right }
 import ./mail { Message }
+import ./mark_rules { Mark, are_marks_of, is_answered_right, is_made }
 import ./quotes { Citation }
 import ./thread { Thread }
 import ./typeset
@@ -23,12 +24,22 @@ pub type Discussion {
   pub readonly exchanges: List<List<Exchange>>,
   marks: List<Marks>,
 }
-  claim @thread.posts.size == @bodies.size == @repeats.size == @alterations.size
+  claim @thread.posts.size
+    == @bodies.size
+    == @repeats.size
+    == @alterations.size
+    == @exchanges.size
+    == @marks.size
   claim every index, post in @thread.posts { @bodies[index].text == post.message.text }
   claim every index, post in @thread.posts {
     is_folded_right(@bodies, index, post.parent, @repeats[index])
   }
   claim every post, each in @bodies { is_marked(each, @repeats[post], @alterations[post]) }
+  claim every post, made in @exchanges {
+    is_answered_right(@bodies, post, cited(@repeats[post], @alterations[post]), made)
+  }
+
+  claim are_marks_of(@marks, @bodies, @exchanges)
 
 pub fn Discussion.new(messages: [Message]) -> Discussion {
   // Every message is there exactly once, and nothing else is.
@@ -74,6 +85,10 @@ pub fn Discussion.gist_of_fold(self, post: Size, paragraphs: Span) -> Passage {
 }
 
 pub fn Discussion.answers_to(self, post: Size, sentence: Size) -> [Passage] {
+  claim every answer: Passage {
+    result.has(answer) == is_made(Mark { post, sentence, answer }, @bodies, @exchanges)
+  }
+
   @marks[post].get(sentence) else []
 }
 

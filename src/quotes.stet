@@ -9,6 +9,7 @@ import ./fold_rules {
   has_header_in, last_repeat, may_fold, is_folded_right,
 }
 import ./history { Progress }
+import ./mark_rules { is_remark_in }
 import ./thread { Post }
 import ./wraps
 
@@ -40,14 +41,45 @@ pub fn find_repeats(
 // Returns the remarks that a quotation is about. Those leave out signatures and the like, and the
 // older quotations that were copied along with the remarks.
 pub fn addressed_remarks(bodies: [Body], citations: [Citation]) -> List<Passage> {
-  var remarks = List<(Passage, Bool)>()
-  for Citation { source, origin } in citations {
-    for words in bodies[origin.post].own_remarks_in(origin.words) {
-      remarks.push((Passage { post: origin.post, words }, origin.post == source.post))
+  claim every remark in result {
+    any citation in citations { is_remark_in(bodies, remark, citation.origin) }
+  }
+
+  // Nothing is left out of a single quotation.
+  claim if citations is [Citation { origin, .. }] and bodies.get(origin.post) is some(original) {
+    every word in origin.words.start..origin.words.end {
+      if original.is_own_word(word) {
+        any remark in result { remark.words.has(word) }
+      }
     }
   }
 
+  var remarks = List<(Passage, Bool)>()
+  for at, citation in citations {
+    invariant every (remark, _) in remarks {
+      any earlier in citations { is_remark_in(bodies, remark, earlier.origin) }
+    }
+
+    invariant if at > 0
+        and citations is [Citation { origin, .. }]
+        and bodies.get(origin.post) is some(original) {
+      every word in origin.words.start..origin.words.end {
+        if original.is_own_word(word) {
+          any pair in remarks { pair.0.words.has(word) }
+        }
+      }
+    }
+
+    Citation { source, origin } = citation
+    remarks += bodies[origin.post].own_remarks_in(origin.words)
+      .map(words => (Passage { post: origin.post, words }, origin.post == source.post))
+  }
+
   latest = remarks.map(((remark, _)) => remark.post).max()
+  prove if citations.size == 1 {
+    every pair in remarks { pair.0.post == latest }
+  }
+
   remarks
     .filter(((remark, is_firsthand)) => is_firsthand or remark.post == latest)
     .map(((remark, _)) => remark)

@@ -1,0 +1,121 @@
+// Says which sentences lead to which answers. Only claims use this module.
+import ./answers { Exchange, Marks }
+import ./body { Body, Span }
+import ./concordance { Passage }
+import ./quotes { Citation }
+
+// Whether a post answers what it should. `citations` has what each of its paragraphs quotes.
+pub spec fn is_answered_right(
+  bodies: [Body],
+  post: Size,
+  citations: [Citation?],
+  exchanges: [Exchange],
+) -> Bool {
+  opaque
+  replying = bodies.get(post) else return false
+  (every exchange in exchanges { is_real(bodies, post, citations, exchange) })
+    and every at in 0..citations.size {
+      is_answer_listed(bodies, replying, citations, at, exchanges)
+    }
+}
+
+// The answer is the sender's own words, and the remark is an earlier sender's own words that this
+// post quotes. If the sender says anything below that quotation, the answer starts there.
+pub spec fn is_real(
+  bodies: [Body],
+  post: Size,
+  citations: [Citation?],
+  exchange: Exchange,
+) -> Bool {
+  Exchange { remark, answer } = exchange
+  replying = bodies.get(post) else return false
+  answer.post == post and is_own(bodies, answer) and any at, found in citations {
+    found is some(citation)
+      and is_remark_in(bodies, remark, citation.origin)
+      and starts_next_remark(replying, at, answer.words.start)
+  }
+}
+
+// Whether a passage has some words, and its sender typed them all as remarks.
+pub spec fn is_own(bodies: [Body], passage: Passage) -> Bool {
+  source = bodies.get(passage.post) else return false
+  source.has_only_own(passage.words)
+}
+
+pub spec fn is_remark_in(bodies: [Body], remark: Passage, origin: Passage) -> Bool {
+  is_own(bodies, remark)
+    and remark.post == origin.post
+    and origin.words.start <= remark.words.start
+    and remark.words.end <= origin.words.end
+}
+
+// Whether the sender's first remark below a paragraph starts at this word, if there is one.
+pub spec fn starts_next_remark(replying: Body, above: Int, word: Int) -> Bool {
+  every at, paragraph in replying.paragraphs {
+    if at > above and paragraph.is_own_remark() and has_no_remark_between(replying, above, at) {
+      paragraph.words.start == word
+    }
+  }
+}
+
+pub spec fn has_no_remark_between(replying: Body, above: Int, below: Int) -> Bool {
+  every at, paragraph in replying.paragraphs {
+    not (above < at < below and paragraph.is_own_remark())
+  }
+}
+
+// If this paragraph is typed between two parts of a quotation, every word of a remark that's quoted
+// right above it leads to it.
+pub spec fn is_answer_listed(
+  bodies: [Body],
+  replying: Body,
+  citations: [Citation?],
+  at: Int,
+  exchanges: [Exchange],
+) -> Bool {
+  paragraph = replying.paragraphs.get(at) else return true
+  some(some(Citation { origin, .. })) = citations.get(at - 1) else return true
+  original = bodies.get(origin.post) else return true
+  is_between = paragraph.is_own_remark()
+    and any below, other in replying.paragraphs { below > at and other.is_quoted() }
+
+  not is_between or every word in origin.words.start..origin.words.end {
+    if original.is_own_word(word) {
+      any exchange in exchanges { leads_to(exchange, origin.post, word, paragraph.words) }
+    }
+  }
+}
+
+pub spec fn leads_to(exchange: Exchange, post: Size, word: Int, typed: Span) -> Bool {
+  Exchange { remark, answer } = exchange
+  remark.post == post and remark.words.has(word) and answer.words.start == typed.start
+}
+
+// A sentence of a post, and an answer that it might lead to.
+pub data Mark { post: Size, sentence: Size, answer: Passage }
+
+// Whether each sentence leads to the answers to the remarks that have some of it, and to no others.
+pub spec fn are_marks_of(marks: [Marks], bodies: [Body], by_post: [List<Exchange>]) -> Bool {
+  every mark: Mark { has_mark(marks, mark) == is_made(mark, bodies, by_post) }
+}
+
+pub spec fn has_mark(marks: [Marks], mark: Mark) -> Bool {
+  marks.get(mark.post) is some(of_post)
+    and of_post.get(mark.sentence) is some(answers)
+    and answers.has(mark.answer)
+}
+
+pub spec fn is_made(mark: Mark, bodies: [Body], by_post: [List<Exchange>]) -> Bool {
+  any made in by_post {
+    any exchange in made { makes(exchange, bodies, mark) }
+  }
+}
+
+pub spec fn makes(exchange: Exchange, bodies: [Body], mark: Mark) -> Bool {
+  Exchange { remark, answer } = exchange
+  words = bodies.get(mark.post)?.sentences.get(mark.sentence) else return false
+  answer == mark.answer
+    and remark.post == mark.post
+    and remark.words.start < words.end
+    and words.start < remark.words.end
+}
