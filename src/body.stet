@@ -11,6 +11,10 @@ pub fn Span.size(self) -> Size { @end - @start }
 
 pub spec fn Span.has(self, item: Int) -> Bool { @start <= item < @end }
 
+pub spec fn Span.is_within(self, outer: Span) -> Bool {
+  outer.start <= @start and @end <= outer.end
+}
+
 // Whether these spans follow each other from 0 up to `end`, and none of them is empty.
 pub spec fn tiles(spans: [Span], end: Int) -> Bool {
   end == (spans.last()?.end else 0) and every index, span in spans {
@@ -25,6 +29,15 @@ pub proof fn tiles_are_in_order(spans: [Span], end: Int) {
   }
 
   claim every span in spans { span.end <= end }
+}
+
+pub proof fn tiles_have_each(spans: [Span], end: Int) {
+  require tiles(spans, end)
+  claim every item in 0..end {
+    any span in spans { span.has(item) }
+  }
+
+  if spans.last() is some(last) { tiles_have_each(spans[..spans.size - 1], last.start) }
 }
 
 // A line that isn't blank.
@@ -260,9 +273,7 @@ pub spec fn Body.has_only_own(self, words: Span) -> Bool {
 // Returns the parts of these words that are the sender's own remarks.
 pub fn Body.own_remarks_in(self, words: Span) -> List<Span> {
   require words.start < words.end <= @words.size
-  claim every part in result {
-    @has_only_own(part) and words.start <= part.start and part.end <= words.end
-  }
+  claim every part in result { @has_only_own(part) and part.is_within(words) }
 
   claim every word in words.start..words.end {
     if @is_own_word(word) {

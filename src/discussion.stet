@@ -78,13 +78,25 @@ pub fn Discussion.gist(self, post: Size) -> Passage? {
 
 // Returns the passage that best stands for some quoted paragraphs, which all have to be repeats.
 pub fn Discussion.gist_of_fold(self, post: Size, paragraphs: Span) -> Passage {
+  claim any at in paragraphs.start..paragraphs.end {
+    @repeats[post][at] is some(repeat)
+      and result.post == repeat.origin.post
+      and result.words.is_within(repeat.origin.words)
+  }
+
   repeats = @repeats[post][paragraphs.start..paragraphs.end].filter_map(repeat => repeat)
   remarks = quotes.addressed_remarks(@bodies, repeats)
   remarks.first_where(remark => not @bodies[remark.post].is_greeting(remark.words))
     else repeats[0].origin
 }
 
+pub spec fn Discussion.drawn_by(self, post: Size, sentence: Size) -> [Passage] {
+  marks = @marks.get(post) else return []
+  marks.get(sentence) else []
+}
+
 pub fn Discussion.answers_to(self, post: Size, sentence: Size) -> [Passage] {
+  claim result == @drawn_by(post, sentence)
   claim every answer: Passage {
     result.has(answer) == is_made(Mark { post, sentence, answer }, @bodies, @exchanges)
   }

@@ -6,6 +6,7 @@ import ./concordance { Passage }
 import ./discussion { Discussion }
 import ./folds
 import ./page { Row, RowKind, Zoom }
+import ./row_rules { has_word, hides_only_repeats, is_true, leads_to_answers }
 import ./typeset { LineBreaks }
 
 // Longer lines are hard to read.
@@ -20,18 +21,33 @@ pub data Layout { zoom: Zoom, columns: Size, opened: Set<FoldId> = Set() }
 
 // Returns the rows of one message, starting with its heading and ending with a blank one.
 pub fn rows(whole: Discussion, post: Size, layout: Layout) -> List<Row> {
+  require post < whole.bodies.size
+  claim every row in result { row.post == post and is_true(row, whole, layout) }
+  claim result.count(row => row.starts_message()) == 1
+  claim every word in 0..whole.bodies[post].words.size { has_word(result, post, word) }
+
   is_full = layout.zoom is :full_text
   var section = Section {
     whole,
     post,
+    layout,
     columns: min(layout.columns, max_text_columns),
     breaks: if is_full { :as_written } else { :reflowed },
+    rows: [heading(whole, post)],
   }
 
-  section.add_heading()
+  section.add_opening_notices()
 
-  for block in folds.blocks(whole.repeats[post]) {
-    first = whole.bodies[post].paragraphs[block.paragraphs.start]
+  paragraphs = whole.bodies[post].paragraphs
+  blocks = folds.blocks(whole.repeats[post])
+  for at, block in blocks {
+    invariant section.post == post
+      and identical(section.whole, whole)
+      and identical(section.layout, layout)
+    invariant section.reached
+      == if at == 0 { 0 } else { paragraphs[blocks[at - 1].paragraphs.end - 1].words.end }
+
+    first = paragraphs[block.paragraphs.start]
     if first.follows_blank { section.add_blank() }
     if whole.alterations[post][block.paragraphs.start] is some(alteration) and not block.is_fold {
       section.add_altered(first, alteration)
@@ -53,28 +69,40 @@ pub fn rows(whole: Discussion, post: Size, layout: Layout) -> List<Row> {
 type Section {
   whole: read Discussion,
   post: Size,
+  layout: read Layout,
   columns: Size,
   breaks: LineBreaks,
-  rows: List<Row> = [],
+  rows: List<Row>,
+  // The open fold that rows are being added to.
+  fold: Size? = none,
+  // How many of the post's words the rows have so far.
+  reached: ProofOnly<Int> = proof_only(0),
 }
+  claim @post < @whole.bodies.size
+  claim every row in @rows { row.post == @post and is_true(row, @whole, @layout) }
+  claim @rows.count(row => row.starts_message()) == 1
+  claim every word in 0..@reached { has_word(@rows, @post, word) }
 
-fn Section.add_heading(edit self) {
-  posts = @whole.thread.posts
-  post = posts[@post]
-  @rows.push(Row {
+fn heading(whole: Discussion, index: Size) -> Row {
+  post = whole.thread.posts[index]
+  Row {
     kind: :heading,
-    post: @post,
+    post: index,
     link: post.parent.map(parent => page.heading_of(parent)),
     lead: "── ",
     name: post.message.sender,
     text: if post.parent is some(parent) and not post.is_orphan {
-      "to {@whole.sender(parent)}"
+      "to {whole.sender(parent)}"
     } else {
       ""
     },
     trailer: page.date_label(post.message.date),
-  })
+  }
+}
 
+fn Section.add_opening_notices(edit self) {
+  posts = @whole.thread.posts
+  post = posts[@post]
   if post.is_orphan { @add_notice("Replies to a message that isn't here") }
 
   subject = post.message.subject
@@ -99,7 +127,7 @@ fn Section.add_notice(edit self, text: Str) {
 }
 
 fn Section.add_blank(edit self) {
-  if @rows.last()?.kind != :blank { @rows.push(Row { kind: :blank, post: @post }) }
+  if @rows.last()?.kind != :blank { @rows.push(Row { kind: :blank, post: @post, fold: @fold }) }
 }
 
 fn Section.add_text(
@@ -109,22 +137,68 @@ fn Section.add_text(
   kind: RowKind,
   link: Passage? = none,
 ) {
+  proved require @whole.bodies[@post].paragraphs.has(paragraph) and words.is_within(paragraph.words)
+  proved require words.start == @reached
+  proved require if paragraph.is_own_remark() {
+    kind is :said | :remark and leads_to_answers(Row { kind, post: @post, words, link }, @whole)
+  } else {
+    kind is :aside | :quoted
+  }
+
+  claim @reached == words.end
+
   lead = if kind is :remark { "┃ " } else { quote_marks(paragraph.depth) }
   columns = max(@columns - tui.display_width(lead), 1)
-  for line in typeset.set(@whole.bodies[@post], paragraph, words, columns, @breaks) {
-    @rows.push(Row { kind, post: @post, words: line.words, link, lead, text: line.text })
+  lines = typeset.set(@whole.bodies[@post], paragraph, words, columns, @breaks)
+  for at, line in lines {
+    invariant @reached == words.start
+    invariant every done in lines[..at] {
+      every word in done.words.start..done.words.end { has_word(@rows, @post, word) }
+    }
+
+    @rows.push(Row {
+      kind,
+      post: @post,
+      words: line.words,
+      fold: @fold,
+      link,
+      lead,
+      text: line.text,
+    })
   }
+
+  @reached = proof_only(words.end)
 }
 
 // Sentences that drew answers start a line of their own, so that each row has one set of answers.
 fn Section.add_paragraph(edit self, paragraph: Paragraph) {
+  proved require @whole.bodies[@post].paragraphs.has(paragraph)
+    and paragraph.words.start == @reached
+  claim @reached == paragraph.words.end
+
   if not paragraph.is_own_remark() {
     return @add_text(paragraph, paragraph.words, if paragraph.depth > 0 { :quoted } else { :aside })
   }
 
   source = @whole.bodies[@post]
+  proof body.tiles_are_in_order(source.sentences, source.words.size)
+  proof body.tiles_are_in_order(source.paragraphs.map(each => each.words), source.words.size)
   var start = paragraph.words.start
-  for sentence in source.sentence_at(start)..source.sentence_at(paragraph.words.end) {
+  last = source.sentence_at(paragraph.words.end - 1)
+  prove source.sentences[last].end == paragraph.words.end
+  for sentence in source.sentence_at(start)..last + 1 {
+    invariant @reached == start and paragraph.words.start <= start
+    invariant if sentence <= last {
+      start < source.sentences[sentence].end
+    } else {
+      start == paragraph.words.end
+    }
+
+    invariant every at in 0..sentence {
+      source.sentences[at].end <= start
+        or @whole.drawn_by(@post, at) == @whole.drawn_by(@post, sentence)
+    }
+
     words = Span { start, end: source.sentences[sentence].end }
     answers = @whole.answers_to(@post, sentence)
     next_has_same = answers == @whole.answers_to(@post, sentence + 1)
@@ -167,11 +241,44 @@ fn Section.add_general_replies(edit self) {
   }
 }
 
+// Whether these paragraphs are all repeats, and are the next that need rows.
+spec fn Section.is_next_fold(self, paragraphs: Span) -> Bool {
+  all = @whole.bodies[@post].paragraphs
+  paragraphs.start < paragraphs.end <= all.size
+    and all[paragraphs.start].words.start == @reached
+    and every at in paragraphs.start..paragraphs.end {
+      @whole.repeats[@post].get(at) is some(some(_))
+    }
+}
+
 fn Section.add_closed_fold(edit self, paragraphs: Span) {
+  proved require @is_next_fold(paragraphs)
+  proved require @layout.zoom is not :full_text
+    and not @layout.opened.has((@post, paragraphs.start))
+  claim @reached == @whole.bodies[@post].paragraphs[paragraphs.end - 1].words.end
+
+  row = @closed_fold(paragraphs)
+  @reached = proof_only(row.words.end)
+  @rows.push(row)
+}
+
+fn Section.closed_fold(self, paragraphs: Span) -> Row {
+  proved require @is_next_fold(paragraphs)
+  claim result.kind is :fold and result.post == @post and result.fold == paragraphs.start
+  claim result.words.start == @reached
+  claim result.words.end == @whole.bodies[@post].paragraphs[paragraphs.end - 1].words.end
+  claim hides_only_repeats(result, @whole)
+
   all = @whole.bodies[@post].paragraphs
   (first, last) = (all[paragraphs.start], all[paragraphs.end - 1])
   gist = @whole.gist_of_fold(@post, paragraphs)
-  @rows.push(Row {
+  proof body.tiles_are_in_order(all.map(each => each.words), @whole.bodies[@post].words.size)
+  proof body.tiles_have_each(all.map(each => each.words), @whole.bodies[@post].words.size)
+  prove every word in first.words.start..last.words.end {
+    any at in paragraphs.start..paragraphs.end { all[at].words.has(word) }
+  }
+
+  Row {
     kind: :fold,
     post: @post,
     words: Span { start: first.words.start, end: last.words.end },
@@ -181,7 +288,7 @@ fn Section.add_closed_fold(edit self, paragraphs: Span) {
     name: @whole.sender(gist.post),
     text: "{if @is_secondhand(gist) { "(quoting) " } else { "" }}{@whole.preview(gist, @columns)}",
     trailer: (last.lines.end - first.lines.start).with_noun("line", "lines"),
-  })
+  }
 }
 
 // Whether a passage's post only quoted it, from a message that's missing or that said otherwise.
@@ -191,9 +298,19 @@ fn Section.is_secondhand(self, passage: Passage) -> Bool {
 }
 
 fn Section.add_open_fold(edit self, paragraphs: Span) {
-  first_row = @rows.size
+  proved require @is_next_fold(paragraphs)
+  claim @reached == @whole.bodies[@post].paragraphs[paragraphs.end - 1].words.end
+
+  @fold = paragraphs.start
   var credited: (Size, Bool)? = none
   for index in paragraphs.start..paragraphs.end {
+    invariant @reached
+      == if index == paragraphs.start {
+        old @reached
+      } else {
+        @whole.bodies[@post].paragraphs[index - 1].words.end
+      }
+
     paragraph = @whole.bodies[@post].paragraphs[index]
     origin = @whole.repeats[@post][index]?.origin else panic("a fold has only repeats")
     if paragraph.follows_blank and index > paragraphs.start { @add_blank() }
@@ -205,7 +322,7 @@ fn Section.add_open_fold(edit self, paragraphs: Span) {
     @add_text(paragraph, paragraph.words, :quoted, origin)
   }
 
-  for edit row in @rows[first_row..] { row.fold = paragraphs.start }
+  @fold = none
 }
 
 fn Section.add_credit(edit self, paragraph: Paragraph, origin: Passage, lead: Str) {
@@ -213,6 +330,7 @@ fn Section.add_credit(edit self, paragraph: Paragraph, origin: Passage, lead: St
     kind: :credit,
     post: @post,
     words: paragraph.words,
+    fold: @fold,
     link: origin,
     lead,
     name: @whole.sender(origin.post),
@@ -221,6 +339,11 @@ fn Section.add_credit(edit self, paragraph: Paragraph, origin: Passage, lead: St
 }
 
 fn Section.add_altered(edit self, paragraph: Paragraph, alteration: Alteration) {
+  proved require @whole.bodies[@post].paragraphs.has(paragraph)
+    and paragraph.words.start == @reached
+  proved require paragraph.is_quoted()
+  claim @reached == paragraph.words.end
+
   origin = alteration.citation.origin
   changes = [
     @describe("without", alteration.dropped),

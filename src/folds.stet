@@ -21,6 +21,16 @@ pub fn blocks(repeats: [Citation?]) -> List<Block> {
     }
   }
 
+  // Only a fold has several paragraphs, and each of those goes on from the one above it.
+  claim every block in result {
+    block.paragraphs.size() > 0 and every at in block.paragraphs.start + 1..block.paragraphs.end {
+      repeats.get(at - 1) is some(some(above))
+        and repeats.get(at) is some(some(below))
+        and above.source.post == below.source.post
+        and above.source.words.end == below.source.words.start
+    }
+  }
+
   var found = List<Block>(), start = 0
   for at, repeat in repeats {
     if at + 1 < repeats.size and runs_on(repeat, repeats[at + 1]) { continue }

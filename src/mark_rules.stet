@@ -43,10 +43,7 @@ pub spec fn is_own(bodies: [Body], passage: Passage) -> Bool {
 }
 
 pub spec fn is_remark_in(bodies: [Body], remark: Passage, origin: Passage) -> Bool {
-  is_own(bodies, remark)
-    and remark.post == origin.post
-    and origin.words.start <= remark.words.start
-    and remark.words.end <= origin.words.end
+  is_own(bodies, remark) and remark.post == origin.post and remark.words.is_within(origin.words)
 }
 
 // Whether the sender's first remark below a paragraph starts at this word, if there is one.

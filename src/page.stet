@@ -41,6 +41,8 @@ pub data Row {
 
 pub fn heading_of(post: Size) -> Passage { Passage { post, words: Span { start: 0, end: 0 } } }
 
+pub fn Row.starts_message(self) -> Bool { @kind is :heading | :entry }
+
 pub fn Row.passage(self) -> Passage { Passage { post: @post, words: @words } }
 
 pub fn date_label(date: Moment?) -> Text {

@@ -156,7 +156,7 @@ fn Reader.find_next(self, direction: Direction, is_wanted: fn(Row) -> Bool) -> S
 }
 
 pub fn Reader.next_message(edit self, direction: Direction) {
-  found = @find_next(direction, row => row.kind is :heading | :entry) else return
+  found = @find_next(direction, row => row.starts_message()) else return
   @place(found, if @layout.zoom is :outline { @top } else { found })
 }
 

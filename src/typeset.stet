@@ -14,6 +14,14 @@ pub type LineBreaks = as_written | reflowed
 
 pub data SetLine { words: Span, text: Text }
 
+// Whether the lines have each of the words from `start` up to `end`, and no others.
+pub spec fn are_set(lines: [SetLine], start: Int, end: Int) -> Bool {
+  (every line in lines { start <= line.words.start < line.words.end <= end })
+    and every word in start..end {
+      any line in lines { line.words.has(word) }
+    }
+}
+
 // Sets some of a paragraph's words. Only a single character can be wider than `columns`.
 pub fn set(
   source: Body,
@@ -22,9 +30,17 @@ pub fn set(
   columns: Size,
   breaks: LineBreaks,
 ) -> List<SetLine> {
+  proved require source.paragraphs.has(paragraph) and words.is_within(paragraph.words)
+  claim are_set(result, words.start, words.end)
+
+  proof body.tiles_are_in_order(source.lines.map(line => line.words), source.words.size)
   lines = source.lines[paragraph.lines.start..paragraph.lines.end]
   var setter = Setter { columns, words: Span { start: words.start, end: words.start } }
   for index in lines.partition_point(line => line.words.end <= words.start)..lines.size {
+    invariant setter.has_set(words.start) and setter.words.end <= words.end
+    invariant setter.words.end
+      == (lines.get(index)?.words.start else words.end).clamp(words.start, words.end)
+
     line = lines[index]
     if line.words.start >= words.end { break }
 
@@ -32,6 +48,8 @@ pub fn set(
     if not runs_on { setter.end_line() }
 
     for at in max(line.words.start, words.start)..min(line.words.end, words.end) {
+      invariant setter.has_set(words.start) and setter.words.end == at
+
       gap = if at > line.words.start {
         if at == words.start {
           ""
@@ -77,8 +95,18 @@ type Setter {
   width: Int = 0,
 }
 
+spec fn Setter.has_set(self, first_word: Int) -> Bool {
+  first_word <= @words.start
+    and every line in @lines {
+      first_word <= line.words.start < line.words.end <= @words.end
+    }
+    and every word in first_word..@words.start {
+      any line in @lines { line.words.has(word) }
+    }
+}
+
 fn Setter.end_line(edit self) {
-  if @text.is_empty() { return }
+  if @words.size() == 0 { return }
   @lines.push(SetLine { words: @words, text: replace(edit @text, "") })
   @words.start = @words.end
   @width = 0
@@ -106,10 +134,18 @@ fn Setter.add(edit self, gap: Str, word: Str) {
 
 // Spreads a word such as a long address over several lines, each of which counts as having it.
 fn Setter.add_long_word(edit self, word: Str) {
-  word_alone = copy @words
-  for runs in tui.wrap([tui.Run { text: word }], @columns) {
-    @end_line()
-    @words = word_alone
+  proved require @words.size() > 0
+  claim @words == old @words
+  claim every first: Size { not (old self).has_set(first) or @has_set(first) }
+
+  for index, runs in tui.wrap([tui.Run { text: word }], @columns) {
+    invariant @words == old @words
+    invariant every first: Size { not (old self).has_set(first) or @has_set(first) }
+
+    if index > 0 {
+      @lines.push(SetLine { words: @words, text: replace(edit @text, "") })
+    }
+
     for run in runs { @text.add(run.text) }
     @width = tui.display_width(@text)
   }

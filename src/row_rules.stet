@@ -1,0 +1,69 @@
+// Says what the rows have to show. Only claims use this module.
+import ./discussion { Discussion }
+import ./document { Layout }
+import ./page { Row }
+
+// Whether a word is shown on one of the rows, or is in a closed fold that's on one.
+pub spec fn has_word(rows: [Row], post: Int, word: Int) -> Bool {
+  any row in rows {
+    row.post == post and row.words.has(word) and (shows_text(row) or row.kind is :fold)
+  }
+}
+
+pub spec fn shows_text(row: Row) -> Bool { row.kind is :said | :remark | :aside | :quoted }
+
+// Whether the row is true to the discussion. The layout only says which folds are open.
+pub spec fn is_true(row: Row, whole: Discussion, layout: Layout) -> Bool {
+  match row.kind {
+    :fold => hides_only_repeats(row, whole) and is_closed(row, layout)
+    :said | :remark => is_whose(row, whole, is_own: true) and leads_to_answers(row, whole)
+    :aside | :quoted => is_whose(row, whole, is_own: false)
+    :blank | :heading | :entry => row.words.size() == 0
+    :notice | :answer | :credit | :warning => true
+  }
+}
+
+// Whether the row stands for a fold that can be opened.
+pub spec fn is_closed(row: Row, layout: Layout) -> Bool {
+  layout.zoom is not :full_text
+    and row.fold is some(fold)
+    and not layout.opened.has((row.post, fold))
+}
+
+// Whether every word of the row is in a repeat, and it leads to where one of those was first said.
+pub spec fn hides_only_repeats(row: Row, whole: Discussion) -> Bool {
+  opaque
+  paragraphs = whole.bodies.get(row.post)?.paragraphs else return false
+  repeats = whole.repeats.get(row.post) else return false
+  link = row.link else return false
+  (every word in row.words.start..row.words.end {
+    any at, paragraph in paragraphs {
+      paragraph.words.has(word) and repeats.get(at) is some(some(_))
+    }
+  })
+    and any at, paragraph in paragraphs {
+      paragraph.words.is_within(row.words)
+        and repeats.get(at) is some(some(repeat))
+        and link.post == repeat.origin.post
+        and link.words.is_within(repeat.origin.words)
+    }
+}
+
+// Whether the row's words are all from one of the sender's own remarks, or all from a paragraph
+// that isn't one.
+pub spec fn is_whose(row: Row, whole: Discussion, is_own: Bool) -> Bool {
+  source = whole.bodies.get(row.post) else return false
+  any paragraph in source.paragraphs {
+    row.words.is_within(paragraph.words) and paragraph.is_own_remark() == is_own
+  }
+}
+
+// Whether the row is marked if its sentences drew answers, and then leads to their first.
+pub spec fn leads_to_answers(row: Row, whole: Discussion) -> Bool {
+  source = whole.bodies.get(row.post) else return false
+  (row.kind is :remark) == (row.link is not none) and every at, sentence in source.sentences {
+    if sentence.start < row.words.end and row.words.start < sentence.end {
+      row.link == whole.drawn_by(row.post, at).first()
+    }
+  }
+}
