@@ -109,6 +109,9 @@ fn Reader.go_to(edit self, bookmark: Bookmark) {
 
 // Returns the row that has taken the place of one from another layout.
 fn Reader.find_like(self, wanted: Row) -> Size {
+  // Only their text tells one notice from another.
+  if @rows.find(wanted) is some(unchanged) { return unchanged }
+
   same = @rows.find_where(row => {
     (row.post, row.kind, row.words, row.link)
       == (wanted.post, wanted.kind, wanted.words, wanted.link)

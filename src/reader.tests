@@ -1,6 +1,8 @@
 // Checks the rules in NOTES.md on the rows of whole generated discussions. What each message says
 // is known from how it was made, and not from the code that reads it.
+import ./document { FoldId }
 import ./mail { Message }
+import ./samples { opening, reply }
 
 table Word | text: Str {
   we       | "we"
@@ -181,4 +183,92 @@ test "going back finds the same line of a word that fills several" {
   reader.follow()
   reader.go_back()
   expect reader.cursor == second_line
+}
+
+test "going back finds the same notice after a fold above it is opened" {
+  quoting = Message { ..reply("Bob", "Ann", "> Shall we\n> ship?\nYes."), notes: ["One", "Two"] }
+  var reader = Reader.new(Discussion.new([opening("Ann", "Shall we ship?"), quoting]))
+  reader.set_zoom(:conversation)
+  reader.move_by(reader.rows.size)
+  expect reader.row().text == "Two"
+  reader.go_up()
+  reader.move_by(
+    (reader.rows.find_where(row => row.kind is :fold) else panic("no fold")) - reader.cursor
+  )
+  reader.toggle_fold()
+  reader.go_back()
+  expect reader.row().text == "Two"
+}
+
+type Move = to(u8) | follow | up | next_answer | back | toggle(u8) | zoom(Zoom) | resize(Columns)
+
+// Where a jump was made from.
+data Place { row: Row, zoom: Zoom, columns: Size, opened: Set<FoldId> }
+
+fn place_of(reader: Reader) -> Place {
+  Layout { zoom, columns, opened } = reader.layout
+  Place { row: reader.row(), zoom, columns, opened }
+}
+
+fn Reader.move_to_any(edit self, choice: u8, is_wanted: fn(Row) -> Bool) {
+  wanted = List.filled_by(@rows.size, at => at).filter(at => is_wanted(@rows[at]))
+  if not wanted.is_empty() { @move_by(wanted[Int(choice) % wanted.size] - @cursor) }
+}
+
+fn expect_back_at(reader: Reader, place: Place) {
+  row = reader.row()
+  expect reader.layout.zoom == place.zoom and row.post == place.row.post
+  if place.columns == reader.layout.columns and place.opened == reader.layout.opened {
+    expect row == place.row
+  } else if place.row.words.size() > 0 {
+    expect row.passage().overlaps(place.row.passage())
+  } else {
+    expect row.kind == place.row.kind and row.link == place.row.link
+  }
+}
+
+test "whatever I do in between, going back retraces my jumps" (
+  steps: List<Step>,
+  moves: List<Move>,
+) {
+  made = drafts([:say(:we, [:ship, :late, :done]), :new_message(0), :quote(0, 0, 0)] + steps)
+  var reader = reader_of(made, :conversation, 40), places = List<Place>()
+  for move in moves.first_items(30) {
+    here = place_of(reader)
+    match move {
+      :to(choice) => reader.move_to_any(choice, row => row.kind is not :blank)
+      :follow => {
+        if here.row.link is not none or here.zoom is :outline { places.push(here) }
+        reader.follow()
+      }
+      :up => {
+        post = here.row.post
+        is_answer = reader.discussion.remark_answered(here.row.passage()) is not none
+        if made[post].parent < post or is_answer { places.push(here) }
+        reader.go_up()
+      }
+      :next_answer => reader.next_answer()
+      :back => {
+        reader.go_back()
+        if places.pop() is some(place) { expect_back_at(reader, place) }
+      }
+      :toggle(choice) => {
+        reader.move_to_any(choice, row => row.fold is not none)
+        reader.toggle_fold()
+      }
+      :zoom(zoom) => reader.set_zoom(zoom)
+      :resize(columns) => reader.resize(columns, 10)
+    }
+
+    // Opening a fold only replaces one message's rows.
+    var fresh = copy reader
+    fresh.lay_out()
+    expect reader.rows == fresh.rows
+    expect reader.can_go_back() == not places.is_empty()
+  }
+
+  for place in reverse places {
+    reader.go_back()
+    expect_back_at(reader, place)
+  }
 }
