@@ -6,7 +6,9 @@ import ./concordance { Passage }
 import ./discussion { Discussion }
 import ./folds
 import ./page { Row, RowKind, Zoom }
-import ./row_rules { has_word, hides_only_repeats, is_true, leads_to_answers }
+import ./row_rules {
+  has_word, hides_only_repeats, is_true, leads_to_answers, start_count, are_rows_of,
+}
 import ./typeset { LineBreaks }
 
 // Longer lines are hard to read.
@@ -19,11 +21,34 @@ pub type FoldId = (Size, Size)
 
 pub data Layout { zoom: Zoom, columns: Size, opened: Set<FoldId> = Set() }
 
+// Returns the rows of all the messages.
+pub fn all_rows(whole: Discussion, layout: Layout) -> List<Row> {
+  claim are_rows_of(result, whole, layout)
+
+  order = whole.thread.reading_order
+  var all = List<Row>()
+  for at, next in order {
+    invariant every row in all { row.post < whole.bodies.size and is_true(row, whole, layout) }
+    invariant every post in 0..whole.bodies.size {
+      start_count(all, post) == order[..at].count_of(post)
+    }
+
+    invariant every post in order[..at] {
+      post < whole.bodies.size
+        and every word in 0..whole.bodies[post].words.size { has_word(all, post, word) }
+    }
+
+    all.append(rows(whole, next, layout))
+  }
+
+  all
+}
+
 // Returns the rows of one message, starting with its heading and ending with a blank one.
 pub fn rows(whole: Discussion, post: Size, layout: Layout) -> List<Row> {
   require post < whole.bodies.size
   claim every row in result { row.post == post and is_true(row, whole, layout) }
-  claim result.count(row => row.starts_message()) == 1
+  claim start_count(result, post) == 1
   claim every word in 0..whole.bodies[post].words.size { has_word(result, post, word) }
 
   is_full = layout.zoom is :full_text
@@ -80,7 +105,7 @@ type Section {
 }
   claim @post < @whole.bodies.size
   claim every row in @rows { row.post == @post and is_true(row, @whole, @layout) }
-  claim @rows.count(row => row.starts_message()) == 1
+  claim start_count(@rows, @post) == 1
   claim every word in 0..@reached { has_word(@rows, @post, word) }
 
 fn heading(whole: Discussion, index: Size) -> Row {

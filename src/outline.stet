@@ -3,6 +3,7 @@
 // An only reply goes straight below its parent, so a long exchange doesn't drift to the right.
 import ./discussion { Discussion }
 import ./page { Row }
+import ./row_rules { start_count }
 import ./thread { Post }
 
 // The tree may take a quarter of the screen, at two columns for each fork.
@@ -45,9 +46,20 @@ fn bullet(post: Post) -> Str {
 }
 
 pub fn rows(whole: Discussion, columns: Size) -> List<Row> {
+  claim every row in result {
+    row.kind is :entry and row.post < whole.bodies.size and row.words.size() == 0
+  }
+
+  claim every post in 0..whole.bodies.size { start_count(result, post) == 1 }
+
   posts = whole.thread.posts
   var rails = List.filled(posts.size, Rails {}), entries = List<Row>()
-  for index in whole.thread.reading_order {
+  order = whole.thread.reading_order
+  for at, index in order {
+    invariant every post in 0..posts.size {
+      start_count(entries, post) == order[..at].count_of(post)
+    }
+
     post = posts[index]
     var starts_branch = false
     if post.parent is some(parent) {

@@ -4,11 +4,12 @@ import ./discussion { Discussion }
 import ./document { Layout }
 import ./outline
 import ./page { Row, Zoom }
+import ./row_rules { are_rows_of }
 
 pub type Reader {
   pub readonly discussion: Discussion,
-  pub readonly layout: Layout = Layout { zoom: :outline, columns: 80 },
-  pub readonly rows: List<Row> = [],
+  pub readonly layout: Layout,
+  pub readonly rows: List<Row>,
   pub readonly cursor: Size = 0,
   // The first row on the screen.
   pub readonly top: Size = 0,
@@ -18,6 +19,7 @@ pub type Reader {
   // Where each jump was made from, with the latest last.
   trail: List<Bookmark> = [],
 }
+  claim are_rows_of(@rows, @discussion, @layout)
 
 // Where the cursor is, in terms that outlast a change of layout.
 type Bookmark { zoom: Zoom, row: Row, index: Size, screen_line: Int, highlight: Passage? }
@@ -25,21 +27,20 @@ type Bookmark { zoom: Zoom, row: Row, index: Size, screen_line: Int, highlight: 
 pub fn Reader.new(take whole: Discussion) -> Reader {
   require not whole.thread.posts.is_empty()
 
-  var reader = Reader { discussion: whole }
-  reader.lay_out()
-  reader
+  layout = Layout { zoom: :outline, columns: 80 }
+  Reader { layout, rows: outline.rows(whole, layout.columns), discussion: whole }
 }
 
 pub fn Reader.row(self) -> read Row { @rows[@cursor] }
 
-fn Reader.lay_out(edit self) {
+fn Reader.lay_out(edit self, zoom: Zoom, columns: Size) {
   @rows.clear()
-  if @layout.zoom is :outline {
-    @rows = outline.rows(@discussion, @layout.columns)
+  @layout.zoom = zoom
+  @layout.columns = columns
+  @rows = if zoom is :outline {
+    outline.rows(@discussion, columns)
   } else {
-    for post in @discussion.thread.reading_order {
-      @rows.append(document.rows(@discussion, post, @layout))
-    }
+    document.all_rows(@discussion, @layout)
   }
 }
 
@@ -48,8 +49,7 @@ pub fn Reader.resize(edit self, columns: Size, height: Size) {
   if columns == @layout.columns { return @place(@cursor, @top) }
 
   here = @bookmark()
-  @layout.columns = columns
-  @lay_out()
+  @lay_out(@layout.zoom, columns)
   @go_to(here)
 }
 
@@ -71,16 +71,18 @@ pub fn Reader.toggle_fold(edit self) {
   fold = here.row.fold else return
   if @layout.zoom is not :conversation { return }
 
+  start = @find(page.heading_of(post))
   if @layout.opened.has((post, fold)) {
     _ = @layout.opened.swap_remove((post, fold))
   } else {
     @layout.opened.add((post, fold))
   }
 
-  start = @find(page.heading_of(post))
-  rest = @rows.split_off(start + @rows[start..].count(row => row.post == post))
-  @rows.truncate(start)
-  @rows.append(document.rows(@discussion, post, @layout))
+  section = document.rows(@discussion, post, @layout)
+  @rows.retain(row => row.post != post)
+  rest = @rows.split_off(start)
+  proof row_rules.other_starts_stay(old @rows, post, start, section)
+  @rows.append(section)
   @rows.append(rest)
   @place(@find_like(here.row), @top)
 }
@@ -96,10 +98,7 @@ fn Reader.bookmark(self) -> Bookmark {
 }
 
 fn Reader.go_to(edit self, bookmark: Bookmark) {
-  if bookmark.zoom != @layout.zoom {
-    @layout.zoom = bookmark.zoom
-    @lay_out()
-  }
+  if bookmark.zoom != @layout.zoom { @lay_out(bookmark.zoom, @layout.columns) }
 
   @highlight = bookmark.highlight
   is_unmoved = @rows.get(bookmark.index) == bookmark.row

@@ -262,7 +262,7 @@ test "whatever I do in between, going back retraces my jumps" (
 
     // Opening a fold only replaces one message's rows.
     var fresh = copy reader
-    fresh.lay_out()
+    fresh.lay_out(reader.layout.zoom, reader.layout.columns)
     expect reader.rows == fresh.rows
     expect reader.can_go_back() == not places.is_empty()
   }

@@ -3,6 +3,21 @@ import ./discussion { Discussion }
 import ./document { Layout }
 import ./page { Row }
 
+// Whether these are the rows of the whole document. Each message starts once, and outside the
+// outline every word is shown or folded.
+pub spec fn are_rows_of(rows: [Row], whole: Discussion, layout: Layout) -> Bool {
+  (every row in rows { row.post < whole.bodies.size and is_true(row, whole, layout) })
+    and every post, source in whole.bodies {
+      start_count(rows, post) == 1
+        and (layout.zoom is :outline
+          or every word in 0..source.words.size { has_word(rows, post, word) })
+    }
+}
+
+pub spec fn start_count(rows: [Row], post: Int) -> Int {
+  rows.count(row => row.post == post and row.kind is :heading | :entry)
+}
+
 // Whether a word is shown on one of the rows, or is in a closed fold that's on one.
 pub spec fn has_word(rows: [Row], post: Int, word: Int) -> Bool {
   any row in rows {
@@ -65,5 +80,21 @@ pub spec fn leads_to_answers(row: Row, whole: Discussion) -> Bool {
     if sentence.start < row.words.end and row.words.start < sentence.end {
       row.link == whole.drawn_by(row.post, at).first()
     }
+  }
+}
+
+// Replacing one message's rows with `section` doesn't change how often another starts.
+pub proof fn other_starts_stay(rows: [Row], replaced: Size, at: Int, section: [Row]) {
+  require every row in section { row.post == replaced }
+  require 0 <= at <= rows.filter(row => row.post != replaced).size
+  claim every post: Size {
+    kept = rows.filter(row => row.post != replaced)
+    start_count(kept[..at] + section + kept[at..], post)
+      == start_count(if post == replaced { section } else { rows }, post)
+  } by {
+    spec kept = rows.filter(row => row.post != replaced)
+    prove start_count(kept, post) == if post == replaced { 0 } else { start_count(rows, post) }
+    prove start_count(kept, post) == start_count(kept[..at], post) + start_count(kept[at..], post)
+    prove post == replaced or start_count(section, post) == 0
   }
 }
