@@ -58,6 +58,13 @@ table command_for_key(key: Key) -> Command? {
 pub type App { pub reader: Reader, pub shows_help: Bool = false, pub has_quit: Bool = false }
 
 pub fn App.run(edit self, command: Command) {
+  // Only a jump or going back changes the way back.
+  claim match command {
+    :back => (old @reader.trail).last() is not some(from) or @reader.is_at(from)
+    :follow | :answered => @reader.has_jumped_from(old @reader) or identical(@reader, old @reader)
+    else => @reader.trail == old @reader.trail
+  }
+
   // A line of the last screen stays in sight, to read on from.
   screenful = max(@reader.height - 1, 1)
   match command {

@@ -17,12 +17,52 @@ pub type Reader {
   // What the last jump led to.
   pub readonly highlight: Passage? = none,
   // Where each jump was made from, with the latest last.
-  trail: List<Bookmark> = [],
+  pub readonly trail: List<Bookmark> = [],
 }
   claim are_rows_of(@rows, @discussion, @layout)
+  claim every method { identical(@discussion, old @discussion) }
 
 // Where the cursor is, in terms that outlast a change of layout.
-type Bookmark { zoom: Zoom, row: Row, index: Size, screen_line: Int, highlight: Passage? }
+pub data Bookmark { zoom: Zoom, row: Row, index: Size, screen_line: Int, highlight: Passage? }
+
+// Whether a jump from `before` has been added to the trail, and nothing else has changed there.
+pub spec fn Reader.has_jumped_from(self, before: Reader) -> Bool {
+  @trail.size == before.trail.size + 1
+    and before.trail.is_prefix_of(@trail)
+    and @trail.last() is some(from)
+    and from.zoom == before.layout.zoom
+    and from.index == before.cursor
+    and before.rows.get(before.cursor) == from.row
+}
+
+// Whether the cursor is in the bookmark's message at its zoom, and on its very row if that's still
+// in the document.
+pub spec fn Reader.is_at(self, bookmark: Bookmark) -> Bool {
+  row = @rows.get(@cursor) else return false
+  @layout.zoom == bookmark.zoom
+    and (bookmark.row.kind is :blank
+      or (row.post == bookmark.row.post
+        and (row == bookmark.row or not @rows.has(bookmark.row))
+        and (@cursor == bookmark.index or @rows.get(bookmark.index) != bookmark.row)))
+}
+
+// Whether the cursor is on a row that has some of these words, or else at the start of their post
+// because none does.
+pub spec fn Reader.is_showing(self, target: Passage) -> Bool {
+  row = @rows.get(@cursor) else return false
+  is_row_for(row, target, @rows)
+}
+
+spec fn is_row_for(row: Row, target: Passage, rows: [Row]) -> Bool {
+  row.post == target.post
+    and (has_some_of(row, target)
+      or (row.kind is :heading | :entry and not any other in rows { has_some_of(other, target) }))
+}
+
+spec fn has_some_of(row: Row, target: Passage) -> Bool {
+  row.post == target.post
+    and max(row.words.start, target.words.start) < min(row.words.end, target.words.end)
+}
 
 pub fn Reader.new(take whole: Discussion) -> Reader {
   require not whole.thread.posts.is_empty()
@@ -45,6 +85,8 @@ fn Reader.lay_out(edit self, zoom: Zoom, columns: Size) {
 }
 
 pub fn Reader.resize(edit self, columns: Size, height: Size) {
+  claim @trail == old @trail
+
   @height = max(height, 1)
   if columns == @layout.columns { return @place(@cursor, @top) }
 
@@ -98,6 +140,8 @@ fn Reader.bookmark(self) -> Bookmark {
 }
 
 fn Reader.go_to(edit self, bookmark: Bookmark) {
+  claim @is_at(bookmark)
+
   if bookmark.zoom != @layout.zoom { @lay_out(bookmark.zoom, @layout.columns) }
 
   @highlight = bookmark.highlight
@@ -108,6 +152,10 @@ fn Reader.go_to(edit self, bookmark: Bookmark) {
 
 // Returns the row that has taken the place of one from another layout.
 fn Reader.find_like(self, wanted: Row) -> Size {
+  claim result < @rows.size and @rows[result].post == wanted.post
+  claim @rows[result] == wanted or not @rows.has(wanted)
+  claim wanted.kind is :blank or @rows[result].kind is not :blank
+
   // Only their text tells one notice from another.
   if @rows.find(wanted) is some(unchanged) { return unchanged }
 
@@ -121,13 +169,20 @@ fn Reader.find_like(self, wanted: Row) -> Size {
 
 // Returns the first row that shows some of a passage, or else its post's first row.
 fn Reader.find(self, passage: Passage) -> Size {
+  claim result < @rows.size
+    and is_row_for(@rows[result], passage, @rows)
+    and @rows[result].kind is not :blank
+
   @rows.find_where(row => row.passage().overlaps(passage))
-    else @rows.find_where(row => row.post == passage.post)
+    else @rows.find_where(row => row.post == passage.post and row.starts_message())
     else panic("every post has a row")
 }
 
 // Stops at the ends of the document, and scrolls from `top` only as far as the cursor needs.
 fn Reader.place(edit self, cursor: Int, top: Int) {
+  claim @cursor < @rows.size
+  claim if @rows.get(cursor) is some(wanted) and wanted.kind is not :blank { @cursor == cursor }
+
   var row = cursor.clamp(0, @rows.size - 1)
 
   // The cursor steps over a blank row. There are never two together, nor one at the start.
@@ -171,6 +226,14 @@ pub fn Reader.next_link(edit self, direction: Direction) {
 
 // Follows the current row's link. In the outline, that opens the message.
 pub fn Reader.follow(edit self) {
+  claim if old @layout.zoom is :outline {
+    @has_jumped_from(old self) and @layout.zoom is :conversation
+  } else if (old @rows).get(old @cursor)?.link is some(target) {
+    @has_jumped_from(old self) and @is_showing(target)
+  } else {
+    identical(self, old self)
+  }
+
   if @layout.zoom is :outline {
     @trail.push(@bookmark())
     @set_zoom(:conversation)
@@ -181,6 +244,8 @@ pub fn Reader.follow(edit self) {
 
 // Jumps to the remark that the current row answers, or else to the message that it replies to.
 pub fn Reader.go_up(edit self) {
+  claim @has_jumped_from(old self) or identical(self, old self)
+
   parent = @discussion.thread.posts[@row().post].parent.map(post => page.heading_of(post))
   @jump(@discussion.remark_answered(@row().passage()) else parent else return)
 }
@@ -208,6 +273,8 @@ fn Reader.jump(edit self, target: Passage) {
 }
 
 fn Reader.show(edit self, target: Passage) {
+  claim @is_showing(target)
+
   @highlight = target
   found = @find(target)
 
@@ -219,4 +286,12 @@ fn Reader.show(edit self, target: Passage) {
 
 pub fn Reader.can_go_back(self) -> Bool { not @trail.is_empty() }
 
-pub fn Reader.go_back(edit self) { @go_to(@trail.pop() else return) }
+pub fn Reader.go_back(edit self) {
+  claim if (old @trail).last() is some(from) {
+    @is_at(from) and @trail + [from] == old @trail
+  } else {
+    identical(self, old self)
+  }
+
+  @go_to(@trail.pop() else return)
+}
