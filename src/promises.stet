@@ -1,0 +1,63 @@
+// What the other claims add up to, for someone who only sees the messages and the page.
+import ./body { Line, has_header_by, has_real_headers, is_line_of, starts_header }
+import ./conventions { has_quote_mark }
+import ./reader { Reader }
+import ./row_rules { has_word, shows_text }
+
+// Whether a word is shown as text, and not just in a fold.
+pub spec fn is_shown(current: Reader, post: Int, word: Int) -> Bool {
+  any row in current.rows { row.post == post and shows_text(row) and row.words.has(word) }
+}
+
+// The full text shows every word.
+pub proof fn full_text_hides_nothing(current: Reader) {
+  require current.layout.zoom is :full_text
+  claim every post, source in current.discussion.bodies {
+    every word in 0..source.words.size { is_shown(current, post, word) }
+  }
+}
+
+// Whether a line of the text has no quote mark, and no header starts there or above it.
+pub spec fn is_typed(text: [u8], lines: [Line], number: Int) -> Bool {
+  bytes = lines.get(number)?.bytes else return false
+  bytes.end <= text.size
+    and not has_quote_mark(text[bytes.start..bytes.end])
+    and every above in 0..number + 1 { not starts_header(lines[above], text) }
+}
+
+// Such a line is never hidden, whatever it says and whatever is quoted around it.
+pub proof fn typed_lines_are_shown(current: Reader, post: Size, number: Size, word: Size) {
+  require current.layout.zoom is not :outline
+  require current.discussion.bodies.get(post) is some(source)
+    and is_typed(source.text.bytes, source.lines, number)
+    and source.lines[number].words.has(word)
+  claim is_shown(current, post, word)
+
+  source = current.discussion.bodies[post]
+  body.tiles_are_in_order(source.lines.map(line => line.words), source.words.size)
+  no_header_without_a_start(source.text.bytes, source.lines, number)
+  prove is_line_of(source.lines[number], source.text.bytes, source.words)
+    and source.lines[number].depth == 0
+  prove every paragraph in source.paragraphs {
+    if paragraph.words.has(word) {
+      paragraph.lines.has(number) and paragraph.depth == 0 and not paragraph.is_below_header
+    }
+  }
+
+  prove every at, paragraph in source.paragraphs {
+    if paragraph.words.has(word) {
+      current.discussion.repeats[post].get(at) is not some(some(_))
+    }
+  }
+
+  prove has_word(current.rows, post, word)
+}
+
+proof fn no_header_without_a_start(text: [u8], lines: [Line], last: Int) {
+  require has_real_headers(lines, text), last < lines.size
+  require every above in 0..last + 1 { not starts_header(lines[above], text) }
+  claim not has_header_by(lines, last)
+  decreases last + 1
+
+  if last >= 0 { no_header_without_a_start(text, lines, last - 1) }
+}
