@@ -102,3 +102,40 @@ test "other files are refused" {
 test "any bytes after a header make one message" (rest: List<u8>) {
   expect parse_file(concat(["From: a\n", rest])).size == 1
 }
+
+test "a byte order mark, a missing sender and an unnamed attachment lose nothing" {
+  message = only_message(
+    "\u{feff}Message-ID: <1>\nContent-Type: multipart/mixed; boundary=b\n\n"
+      + "--b\n\nAbove.\n--b\nContent-Type: image/png\n\nPNG\n--b\n\nBelow.\n--b--"
+  )
+  expect message.id == "1" and message.sender == "(unknown sender)"
+  expect message.text == "Above.\nBelow." and message.notes == ["Attachment: image/png"]
+}
+
+// Lines that look like the structure of an mbox file, as they're stored in one and as they read.
+table Lookalike | stored: Str                          | text: Str {
+  blank         | ""                                   | ""
+  prose         | "From what I hear, yes."             | "From what I hear, yes."
+  separator     | ">From a@x Mon Jan  4 10:00:00 2027" | "From a@x Mon Jan  4 10:00:00 2027"
+  quotation     | "> From here on"                     | "> From here on"
+  field         | "From: Bob"                          | "From: Bob"
+  boundary      | "--b"                                | "--b"
+}
+
+test "an mbox file gives every message once, with all of its lines" (
+  bodies: List<List<Lookalike>>,
+  has_crlf: Bool,
+) {
+  var file = ""
+  for number, lines in bodies {
+    file.add("From a@x Mon Jan  4 10:00:00 2027\nMessage-ID: <{number}>\n\n")
+    file.add("{lines.map(line => line.stored).join("\n")}\n\n")
+  }
+
+  messages = parse_file(if has_crlf { file.replace("\n", "\r\n") } else { file })
+  expect messages.size == bodies.size
+  for number, lines in bodies {
+    expect messages[number].id == "{number}"
+    expect messages[number].text == lines.map(line => line.text).join("\n").trim_end()
+  }
+}

@@ -272,3 +272,28 @@ test "whatever I do in between, going back retraces my jumps" (
     expect_back_at(reader, place)
   }
 }
+
+test "each answer is listed below the last of the sentences in a row that drew it" (
+  steps: List<Step>,
+  columns: Columns,
+) {
+  made = drafts([:say(:we, [:ship, :late, :done]), :new_message(0), :quote(0, 0, 0)] + steps)
+  reader = reader_of(made, :conversation, columns)
+  whole = reader.discussion
+  var listed = List<(Size, Size, Passage?)>(), drawn = List<(Size, Size, Passage?)>()
+  for row in reader.rows {
+    if row.kind is :answer and row.words.size() > 0 {
+      listed.push((row.post, row.words.end, row.link))
+    }
+  }
+
+  for post in whole.thread.reading_order {
+    for sentence, words in whole.bodies[post].sentences {
+      answers = whole.answers_to(post, sentence)
+      if answers == whole.answers_to(post, sentence + 1) { continue }
+      for answer in answers { drawn.push((post, words.end, answer)) }
+    }
+  }
+
+  expect listed == drawn
+}

@@ -145,3 +145,38 @@ test "a message can't send commands to the terminal" {
   var screen = Screen.new([opening("A\x1b[2Jnn", "Hello\x1b]0;title\x07.")])
   expect screen.press("+").has("Hello?]0;title?.") and screen.cursor_after("").contains("A?[2Jnn")
 }
+
+// Text whose width isn't its size, or that can't be broken at a space.
+table Piece | text: Str {
+  word      | "word"
+  space     | " "
+  tab       | "\t"
+  line      | "\n"
+  quoted    | "\n> "
+  deep      | "\n>>>>>>> "
+  address   | "https://example.org/a/long/path"
+  wide      | "好"
+  emoji     | "👍🏽"
+  accent    | "e\u{301}"
+  unbroken  | "\u{a0}"
+  escape    | "\x1b"
+}
+
+type Width = Int where 12 <= it <= 50
+
+fn ink(text: Str) -> Text {
+  var kept = ""
+  for char in text.replace("\x1b", "?").replace("7> ", "").chars {
+    if not char.is_space() and char != '>' { kept.push_char(char) }
+  }
+
+  kept
+}
+
+// The claims stop at which words a row stands for. This looks at what's drawn.
+test "every character of a message reaches the screen" (pieces: List<Piece>, width: Width) {
+  text = pieces.first_items(30).map(piece => piece.text).join("")
+  var screen = Screen.new([Message { sender: "Ann", text }], width, 100)
+  lines = screen.press(each("+", "++"))
+  expect ink(lines[2..lines.size - 1].join("\n")) == ink(text)
+}
