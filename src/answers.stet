@@ -47,7 +47,9 @@ pub fn exchanges(bodies: [Body], post: Size, citations: [Citation?]) -> List<Exc
     }
   }
 
-  if not found.is_empty() { return found }
+  is_on_top =
+    not source.paragraphs.any(above => above.is_quoted() and above.words.start < gist.start)
+  if not found.is_empty() or not is_on_top { return found }
 
   // A reply on top answers the quotation below it, if the sender picked that out.
   remarks = quotes.addressed_remarks(bodies, quoted)

@@ -242,3 +242,10 @@ test "a line that replaces one of the copy's isn't an answer" {
   expect label_targets(whole).size == 1
   expect unfolded(whole).join("\n").contains("{when}\n{who}".replace(said, changed))
 }
+
+test "an answer to words that nobody here typed stays visible, and doesn't mark those below it" {
+  bob = "> Can we start on the 19th?"
+  whole = replied(bob, "{each("> {bob}", "> From a message that's lost.")}\nNo.\n> > {who}")
+  expect unfolded(whole, 2).last() == "No."
+  expect marks(whole) == [] and marks(whole, 1) == []
+}

@@ -20,7 +20,8 @@ pub spec fn is_answered_right(
 }
 
 // The answer is the sender's own words, and the remark is an earlier sender's own words that this
-// post quotes. If the sender says anything below that quotation, the answer starts there.
+// post quotes. The answer is the first that the sender says below that quotation. If there's
+// nothing below, it's on top of all the quotations.
 pub spec fn is_real(
   bodies: [Body],
   post: Size,
@@ -32,7 +33,9 @@ pub spec fn is_real(
   answer.post == post and is_own(bodies, answer) and any at, found in citations {
     found is some(citation)
       and is_remark_in(bodies, remark, citation.origin)
-      and starts_next_remark(replying, at, answer.words.start)
+      and (starts_next_remark(replying, at, answer.words.start)
+        or (has_no_remark_between(replying, at, citations.size)
+          and is_on_top(replying, answer.words)))
   }
 }
 
@@ -46,12 +49,16 @@ pub spec fn is_remark_in(bodies: [Body], remark: Passage, origin: Passage) -> Bo
   is_own(bodies, remark) and remark.post == origin.post and remark.words.is_within(origin.words)
 }
 
-// Whether the sender's first remark below a paragraph starts at this word, if there is one.
+// Whether the sender's first remark below a paragraph starts at this word.
 pub spec fn starts_next_remark(replying: Body, above: Int, word: Int) -> Bool {
-  every at, paragraph in replying.paragraphs {
-    if at > above and paragraph.is_own_remark() and has_no_remark_between(replying, above, at) {
-      paragraph.words.start == word
-    }
+  any at, paragraph in replying.paragraphs {
+    at > above and paragraph.words.start == word and has_no_remark_between(replying, above, at)
+  }
+}
+
+pub spec fn is_on_top(replying: Body, words: Span) -> Bool {
+  every paragraph in replying.paragraphs {
+    not paragraph.is_quoted() or words.start <= paragraph.words.start
   }
 }
 
