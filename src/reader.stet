@@ -66,6 +66,7 @@ spec fn has_some_of(row: Row, target: Passage) -> Bool {
 
 pub fn Reader.new(take whole: Discussion) -> Reader {
   require not whole.thread.posts.is_empty()
+  claim identical(result.discussion, whole)
 
   layout = Layout { zoom: :outline, columns: 80 }
   Reader { layout, rows: outline.rows(whole, layout.columns), discussion: whole }
@@ -123,7 +124,15 @@ pub fn Reader.toggle_fold(edit self) {
   section = document.rows(@discussion, post, @layout)
   @rows.retain(row => row.post != post)
   rest = @rows.split_off(start)
-  proof row_rules.other_starts_stay(old @rows, post, start, section)
+  proof row_rules.replacing_a_message_is_safe(
+    old @rows,
+    @discussion,
+    old @layout,
+    @layout,
+    post,
+    section,
+    start,
+  )
   @rows.append(section)
   @rows.append(rest)
   @place(@find_like(here.row), @top)

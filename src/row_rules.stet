@@ -1,11 +1,12 @@
 // Says what the rows have to show. Only claims use this module.
 import ./discussion { Discussion }
-import ./document { Layout }
+import ./document { FoldId, Layout }
 import ./page { Row }
 
 // Whether these are the rows of the whole document. Each message starts once, and outside the
 // outline every word is shown or folded.
 pub spec fn are_rows_of(rows: [Row], whole: Discussion, layout: Layout) -> Bool {
+  opaque
   (every row in rows { row.post < whole.bodies.size and is_true(row, whole, layout) })
     and every post, source in whole.bodies {
       start_count(rows, post) == 1
@@ -83,18 +84,44 @@ pub spec fn leads_to_answers(row: Row, whole: Discussion) -> Bool {
   }
 }
 
-// Replacing one message's rows with `section` doesn't change how often another starts.
-pub proof fn other_starts_stay(rows: [Row], replaced: Size, at: Int, section: [Row]) {
-  require every row in section { row.post == replaced }
-  require 0 <= at <= rows.filter(row => row.post != replaced).size
-  claim every post: Size {
-    kept = rows.filter(row => row.post != replaced)
-    start_count(kept[..at] + section + kept[at..], post)
-      == start_count(if post == replaced { section } else { rows }, post)
-  } by {
-    spec kept = rows.filter(row => row.post != replaced)
+// The rows stay right when one message's are replaced by `section`, after a fold in it is opened or
+// closed.
+pub proof fn replacing_a_message_is_safe(
+  rows: [Row],
+  whole: Discussion,
+  before: Layout,
+  after: Layout,
+  replaced: Size,
+  section: [Row],
+  at: Int,
+) {
+  require are_rows_of(rows, whole, before), replaced < whole.bodies.size, after.zoom == before.zoom
+  require every fold: FoldId {
+    fold.0 == replaced or after.opened.has(fold) == before.opened.has(fold)
+  }
+
+  require every row in section { row.post == replaced and is_true(row, whole, after) }
+  require start_count(section, replaced) == 1
+  require every word in 0..whole.bodies[replaced].words.size { has_word(section, replaced, word) }
+  require 0 <= at <= others(rows, replaced).size
+  claim are_rows_of(
+    others(rows, replaced)[..at] + section + others(rows, replaced)[at..],
+    whole,
+    after,
+  )
+
+  // The three parts of the rule are shown one at a time, which keeps the search short.
+  kept = others(rows, replaced)
+  spliced = kept[..at] + section + kept[at..]
+  prove every row in spliced { row.post < whole.bodies.size and is_true(row, whole, after) }
+  prove every post in 0..whole.bodies.size { start_count(spliced, post) == 1 } by {
     prove start_count(kept, post) == if post == replaced { 0 } else { start_count(rows, post) }
     prove start_count(kept, post) == start_count(kept[..at], post) + start_count(kept[at..], post)
     prove post == replaced or start_count(section, post) == 0
   }
+
+  prove every row in kept { spliced.has(row) }
+  prove every row in section { spliced.has(row) }
 }
+
+pub spec fn others(rows: [Row], post: Size) -> [Row] { rows.filter(row => row.post != post) }
