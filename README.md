@@ -44,17 +44,28 @@ Without `>`, the text can't always settle that. These are the rules, and where t
 - **Answers in a copy.** Whole lines between the sentences of a copy are answers, with or without blank lines around them, if their paragraph is otherwise word for word. Words on the same line as copied ones, or in the middle of a sentence, alter the paragraph instead, and so does a line that replaces part of it where the copy goes on afterward. Whatever is typed into an altered paragraph stays visible, but marks nothing. An answer that's exactly the next copied text can't be told from it.
 
 ## What's proved
-- Every message that's read in is in the thread exactly once, and in its reading order exactly once, whatever its dates and references. Identical copies count as one message.
-- A paragraph is only folded if its words are, in order and byte for byte, a run of words in the message that it's traced to, and that message is earlier in the thread's order of writing.
-- A paragraph that has no `>` is never folded, unless it's below an "Original Message" header.
-- Each paragraph is either in a fold or among those to be shown, and none that failed to match is in a fold.
+The proofs run from the messages that were read in to the rows that the reader holds, after any keys. They take the words as they were found, and stop at which words a row stands for. They don't say that the program never panics.
+- **Messages.** Each is in the thread exactly once, whatever its dates and references, and has exactly one heading at every zoom. Identical copies count as one message.
+- **No word is lost.** Each word is in exactly one line, one paragraph and one sentence, also after paragraphs are split. In the conversation it's on a row or in a closed fold, and in the full text it's on a row.
+- **Only repeats are folded.** A paragraph is only folded if its words are, in order and byte for byte, a run of words in a message that's earlier in the order of writing. A closed fold leads to some of those words.
+- **A typed line is never hidden** if it has no `>` and there's no header such as "Original Message" at or above it.
+- **Below a header,** a paragraph without `>` is only folded where the copy had got to. That's the end of the last fold or of a piece that was wrapped off it, or the start of the parent if there's been a header since. Under eight words have to start exactly there, and end where a line of the original does. Eight or more may skip two words for each that's unfolded since the last fold, and after a header they may start any earlier message. An answer that fits this rule can be hidden.
+- **Repeats are found.** A paragraph with `>` and four words or more is recognized as a repeat if any earlier message has those words, however they're wrapped. Right below another repeat, they also have to start a sentence there.
+- **They're traced back.** A repeat of four words or more is only traced to another quotation if no message before that one has the words.
+- **Whose words.** A paragraph that's been traced to an earlier message, altered or not, is never shown or listed as the sender's own.
+- **Marks.** An answer is its sender's own words. It only marks sentences of remarks that its message's quotations were traced to, and it's either the first thing said below that quotation, or on top of them all. Words between two quoted paragraphs always mark the remarks that the upper one was traced to. A marked sentence's row leads to its first answer.
+- **There and back.** Following a link lands on a row that has some of its target's words, or on the target's heading if no row does. Each jump is remembered, and no other key or resize disturbs that, apart from going back. Going back returns to the same zoom and message, and to the same row if it's still in the document. That assumes that the jump wasn't made from a blank row.
 
 ## What's only tested
-- Reading mail, choosing parents, ordering messages by date, and splitting text into words, quote marks, headers and paragraphs. The proofs rest on those.
-- That repeats are found after rewrapping, that they're traced to who *first* said them, and that a cut can't hide between two folds.
-- That answers stay visible when they're typed into a copy below an "Original Message" header.
-- Whose words are whose. Generated replies that are wrapped, altered and answered anywhere check that only what the sender typed is shown as theirs, and that the right sentences lead to each answer.
-- Which sentences drew which answers, the labels on altered quotations, and everything on the screen. Generated discussions check that each message has one heading, that every word is shown or folded, and that every link leads to its target and back.
+- Reading mail, choosing parents, ordering messages by date, and finding the words in a line. Also which titles and fields start a header, what's a signature or an attribution, and where paragraphs and sentences end.
+- That a copy without `>` or a quotation of under four words is recognized, that a repeat is drawn folded and `o` opens it, and that a cut can't hide between two folds.
+- Who gets the credit if several people typed the same words. Generated chains of replies that alter their quotations or run them together check that it's the one in the same branch.
+- Tracing altered quotations, wrapped pieces and answers in a copy, and the labels on them. Generated replies that are wrapped, altered and answered anywhere check that only what the sender typed is shown as theirs, and that the right sentences lead to each answer.
+- Which of several quoted paragraphs an answer marks, apart from the nearest, and whether words above or below all the quotations mark any.
+- The order and the text of the rows, the list of answers below a remark, and everything on the screen. Generated messages check that every character is drawn.
+- That the cursor is never on a blank row, and that going back restores the scroll position and finds the same words after a resize. Generated runs of jumps, zooms, folds and resizes are retraced.
+
+Indexes and ranges that aren't proved to be in bounds are checked as the program runs, and it panics if one isn't.
 
 ## Size
 Four hundred messages that each quote all the earlier ones (200 MB) open in about 3 seconds and take 1.3 GB. Twenty thousand shorter ones (27 MB) open in about 2 seconds. Four hundred copies of copies with every link and header altered (22 MB) open in about 6.
