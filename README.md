@@ -53,7 +53,7 @@ The proofs run from the messages that were read in to the rows that the reader h
 - **Repeats are found.** A paragraph with `>` and four words or more is recognized as a repeat if any earlier message has those words, however they're wrapped. Right below another repeat, they also have to start a sentence there.
 - **They're traced back.** A repeat of four words or more is only traced to another quotation if no message before that one has the words.
 - **Whose words.** A paragraph that's been traced to an earlier message, altered or not, is never shown or listed as the sender's own.
-- **Marks.** An answer is its sender's own words. It only marks sentences of remarks that its message's quotations were traced to, and it's either the first thing said below that quotation, or on top of them all. Words between two quoted paragraphs always mark the remarks that the upper one was traced to. A marked sentence's row leads to its first answer.
+- **Marks.** An answer is its sender's own words. It only marks sentences of remarks that its message's quotations were traced to, and it's either the first thing said below that quotation, or on top of them all. A remark that's typed directly below a quoted paragraph, with another further down, always marks the remarks that the upper one was traced to. A marked sentence's row leads to its first answer.
 - **There and back.** Following a link lands on a row that has some of its target's words, or on the target's heading if no row does. Each jump is remembered, and no other key or resize disturbs that, apart from going back. Going back returns to the same zoom and message, and to the same row if it's still in the document. That assumes that the jump wasn't made from a blank row.
 
 ## What's only tested

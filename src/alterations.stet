@@ -3,7 +3,7 @@
 // This only ever adds a label and a link. Nothing is folded on the strength of a guess.
 import diff
 import ./body { Body, Span }
-import ./concordance { Concordance, Passage, Position, match_at }
+import ./concordance { Concordance, Passage, match_at }
 import ./quotes { Citation }
 import ./wraps
 

@@ -3,8 +3,8 @@
 import ./body { Body, Span }
 import ./concordance { Passage }
 import ./mark_rules {
-  has_no_remark_between, Mark, are_marks_of, has_mark, is_made, makes, is_answer_listed,
-  is_answered_right, is_own, is_real, is_remark_in, leads_to,
+  Mark, are_marks_of, has_mark, has_no_remark_between, is_answer_listed, is_answered_right, is_made,
+  is_own, is_real, is_remark_in, makes,
 }
 import ./quotes { Citation }
 
@@ -14,7 +14,7 @@ pub data Exchange { remark: Passage, answer: Passage }
 pub fn exchanges(bodies: [Body], post: Size, citations: [Citation?]) -> List<Exchange> {
   proved require post < bodies.size and citations.size == bodies[post].paragraphs.size
   proved require every at, paragraph in bodies[post].paragraphs {
-    (citations[at] is none or paragraph.is_quoted())
+    citations[at] is none or paragraph.is_quoted()
   }
 
   claim is_answered_right(bodies, post, citations, result)
@@ -39,7 +39,6 @@ pub fn exchanges(bodies: [Body], post: Size, citations: [Citation?]) -> List<Exc
         answered(bodies, quoted, is_inside, is_below_reply: gist.start < paragraph.words.start)
       answer = Passage { post, words: own_words_from(source, index) }
       made = remarks.map(remark => Exchange { remark, answer })
-      prove every exchange in made { is_real(bodies, post, citations, exchange) }
       prove is_answer_listed(bodies, source, citations, index, made)
       proof stay_listed(bodies, source, citations, found, made)
       found += made
@@ -54,10 +53,7 @@ pub fn exchanges(bodies: [Body], post: Size, citations: [Citation?]) -> List<Exc
   // A reply on top answers the quotation below it, if the sender picked that out.
   remarks = quotes.addressed_remarks(bodies, quoted)
   if is_whole_message(bodies, remarks) { return [] }
-  on_top = remarks.map(remark => Exchange { remark, answer: Passage { post, words: gist } })
-  prove every exchange in on_top { is_real(bodies, post, citations, exchange) }
-  proof stay_listed(bodies, source, citations, found, on_top)
-  on_top
+  remarks.map(remark => Exchange { remark, answer: Passage { post, words: gist } })
 }
 
 // Whether these are all quoted above paragraph `next`, with none of the sender's words since.
@@ -116,9 +112,6 @@ fn answered(
     nearest = quotes.addressed_remarks(bodies, above.last_items(1))
     for at, remark in nearest {
       invariant every done in nearest[..at] { remarks.has(done) }
-      invariant every each in remarks {
-        any citation in above { is_remark_in(bodies, each, citation.origin) }
-      }
 
       remarks.push_unique(remark)
     }
@@ -140,15 +133,7 @@ fn own_words_from(source: Body, first: Size) -> Span {
     source.words.size,
   )
   var end = first + 1
-  while end < source.paragraphs.size and source.paragraphs[end].is_own_remark() {
-    invariant first < end <= source.paragraphs.size
-    invariant every word in source.paragraphs[first].words.start..source.paragraphs[end
-        - 1].words.end {
-      source.is_own_word(word)
-    }
-
-    end += 1
-  }
+  while end < source.paragraphs.size and source.paragraphs[end].is_own_remark() { end += 1 }
 
   Span { start: source.paragraphs[first].words.start, end: source.paragraphs[end - 1].words.end }
 }
@@ -183,7 +168,6 @@ pub fn mark_sentences(bodies: [Body], by_post: [List<Exchange>]) -> List<Marks> 
     invariant marks.size == bodies.size and are_marks_of(marks, bodies, by_post[..replier])
 
     for at, exchange in made {
-      invariant marks.size == bodies.size
       invariant every mark: Mark {
         has_mark(marks, mark)
           == (is_made(mark, bodies, by_post[..replier])

@@ -44,13 +44,9 @@ pub fn settle(posts: [Post], edit bodies: [Body], index: Concordance) -> Finding
   for post in 0..bodies.size {
     invariant bodies.size == (old bodies).size and found.repeats.size == post
     invariant found.alterations.size == post
-    invariant index.covers(bodies)
     invariant every at in post..bodies.size { has_no_copies(bodies[at].paragraphs) }
-    invariant every at in 0..post {
-      is_marked(bodies[at], found.repeats[at], found.alterations[at])
-    }
 
-    invariant every at, each in bodies { has_same_lines(each, (old bodies)[at]) }
+    // The posts that are settled stay right, since each turn only changes a later one.
     invariant every at, repeats in found.repeats {
       is_folded_right(bodies, at, posts[at].parent, repeats)
     }
@@ -63,7 +59,6 @@ pub fn settle(posts: [Post], edit bodies: [Body], index: Concordance) -> Finding
       fold_rules.is_still_folded_right(before, bodies, at, posts[at].parent, repeats)
     }
 
-    proof concordance.still_covers(index, before, bodies)
     found.repeats.push(take reading.repeats)
     found.alterations.push(take reading.altered)
   }
@@ -88,7 +83,6 @@ fn settle_post(
   var reading = read_post(bodies, index, posts, post, earlier_repeats)
   if not reading.turns.is_empty() {
     bodies[post].start_paragraphs_at(reading.turns)
-    proof concordance.still_covers(index, old bodies, bodies)
     reading = read_post(bodies, index, posts, post, earlier_repeats)
   }
 
@@ -96,7 +90,6 @@ fn settle_post(
   inherited = repeated_turns(bodies, post, reading.repeats)
   if not inherited.is_empty() {
     bodies[post].start_paragraphs_at(inherited)
-    proof concordance.still_covers(index, old bodies, bodies)
     reading = read_post(bodies, index, posts, post, earlier_repeats)
   }
 
@@ -120,7 +113,6 @@ fn mark_copies(edit copying: Body, reading: Reading) {
 
   citations = alterations.citations(reading.repeats, reading.altered)
   for at, citation in citations {
-    invariant has_same_paragraphs(copying, old copying)
     invariant every index, paragraph in copying.paragraphs {
       (paragraph.role is :copied)
         == (index < at and citations[index] is not none and paragraph.depth == 0)

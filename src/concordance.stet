@@ -1,5 +1,5 @@
 // Finds where a run of words stands in earlier posts, however its lines were broken.
-import ./body { Body, Span, has_same_lines }
+import ./body { Body, Span }
 
 // Some consecutive words of a post.
 pub data Passage { post: Size, words: Span }
@@ -116,16 +116,6 @@ pub fn Concordance.new(bodies: [Body]) -> Concordance {
   Concordance { positions }
 }
 
-pub proof fn still_covers(index: Concordance, before: [Body], after: [Body]) {
-  require index.covers(before), after.size == before.size
-  require every post, each in after { has_same_lines(each, before[post]) }
-  claim index.covers(after)
-
-  prove every place: Position { is_listed(index.positions, after, place) } by {
-    prove is_listed(index.positions, before, place)
-  }
-}
-
 // Whatever `quote` repeats is listed under each of its words.
 proof fn has_each_word(index: Concordance, bodies: [Body], quote: Passage, offset: Int, word: Str) {
   require offset == 0 or 0 <= offset < quote.words.end - quote.words.start
@@ -133,14 +123,6 @@ proof fn has_each_word(index: Concordance, bodies: [Body], quote: Passage, offse
   claim every earlier: Passage {
     if index.covers(bodies) and is_repeated(bodies, quote, earlier) {
       (index.positions.get(word) else []).has(Position {
-        post: earlier.post,
-        word: earlier.words.start + offset,
-      })
-    }
-  } by {
-    if index.covers(bodies) and is_repeated(bodies, quote, earlier) {
-      prove spelling(bodies, earlier.post, earlier.words.start + offset) == word.bytes
-      prove is_listed(index.positions, bodies, Position {
         post: earlier.post,
         word: earlier.words.start + offset,
       })

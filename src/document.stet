@@ -7,7 +7,7 @@ import ./discussion { Discussion }
 import ./folds
 import ./page { Row, RowKind, Zoom }
 import ./row_rules {
-  has_word, hides_only_repeats, is_true, leads_to_answers, start_count, are_rows_of,
+  are_rows_of, has_word, hides_only_repeats, is_true, leads_to_answers, start_count,
 }
 import ./typeset { LineBreaks }
 
@@ -28,7 +28,6 @@ pub fn all_rows(whole: Discussion, layout: Layout) -> List<Row> {
   order = whole.thread.reading_order
   var all = List<Row>()
   for at, next in order {
-    invariant every row in all { row.post < whole.bodies.size and is_true(row, whole, layout) }
     invariant every post in 0..whole.bodies.size {
       start_count(all, post) == order[..at].count_of(post)
     }
@@ -66,9 +65,6 @@ pub fn rows(whole: Discussion, post: Size, layout: Layout) -> List<Row> {
   paragraphs = whole.bodies[post].paragraphs
   blocks = folds.blocks(whole.repeats[post])
   for at, block in blocks {
-    invariant section.post == post
-      and identical(section.whole, whole)
-      and identical(section.layout, layout)
     invariant section.reached
       == if at == 0 { 0 } else { paragraphs[blocks[at - 1].paragraphs.end - 1].words.end }
 
@@ -176,7 +172,6 @@ fn Section.add_text(
   columns = max(@columns - tui.display_width(lead), 1)
   lines = typeset.set(@whole.bodies[@post], paragraph, words, columns, @breaks)
   for at, line in lines {
-    invariant @reached == words.start
     invariant every done in lines[..at] {
       every word in done.words.start..done.words.end { has_word(@rows, @post, word) }
     }
@@ -207,7 +202,6 @@ fn Section.add_paragraph(edit self, paragraph: Paragraph) {
 
   source = @whole.bodies[@post]
   proof body.tiles_are_in_order(source.sentences, source.words.size)
-  proof body.tiles_are_in_order(source.paragraphs.map(each => each.words), source.words.size)
   var start = paragraph.words.start
   last = source.sentence_at(paragraph.words.end - 1)
   prove source.sentences[last].end == paragraph.words.end

@@ -2,11 +2,11 @@
 //
 // A paragraph repeats as a whole or not at all. If its matching parts were folded one by one, a
 // quotation that leaves out a "not" would disappear into two folds.
-import ./body { Body, Span }
+import ./body { Body }
 import ./concordance { Concordance, Passage, Position, is_before, is_word_for_word, match_at }
 import ./fold_rules {
-  can_find, is_findable, is_first_said, is_telling, must_fold, starts_in_quotation, had_got_to,
-  has_header_in, last_repeat, may_fold, is_folded_right,
+  can_find, had_got_to, has_header_in, is_findable, is_first_said, is_folded_right, is_telling,
+  last_repeat, may_fold, must_fold, starts_in_quotation,
 }
 import ./history { Progress }
 import ./mark_rules { is_remark_in }
@@ -76,9 +76,6 @@ pub fn addressed_remarks(bodies: [Body], citations: [Citation]) -> List<Passage>
   }
 
   latest = remarks.map(((remark, _)) => remark.post).max()
-  prove if citations.size == 1 {
-    every pair in remarks { pair.0.post == latest }
-  }
 
   remarks
     .filter(((remark, is_firsthand)) => is_firsthand or remark.post == latest)
@@ -208,11 +205,7 @@ fn Tracer.find_origin(self, quote: Passage, source: Passage) -> Passage {
   claim is_word_for_word(@bodies, quote, result) and is_first_said(@bodies, @post, result)
 
   var origin = source
-  while @quoted_from(quote, origin) is some(earlier) {
-    invariant is_word_for_word(@bodies, quote, origin)
-
-    origin = earlier
-  }
+  while @quoted_from(quote, origin) is some(earlier) { origin = earlier }
 
   origin
 }

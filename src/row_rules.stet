@@ -110,18 +110,11 @@ pub proof fn replacing_a_message_is_safe(
     after,
   )
 
-  // The three parts of the rule are shown one at a time, which keeps the search short.
+  // Showing these parts of the rule one at a time keeps the search short.
   kept = others(rows, replaced)
   spliced = kept[..at] + section + kept[at..]
   prove every row in spliced { row.post < whole.bodies.size and is_true(row, whole, after) }
-  prove every post in 0..whole.bodies.size { start_count(spliced, post) == 1 } by {
-    prove start_count(kept, post) == if post == replaced { 0 } else { start_count(rows, post) }
-    prove start_count(kept, post) == start_count(kept[..at], post) + start_count(kept[at..], post)
-    prove post == replaced or start_count(section, post) == 0
-  }
-
-  prove every row in kept { spliced.has(row) }
-  prove every row in section { spliced.has(row) }
+  prove every post in 0..whole.bodies.size { start_count(spliced, post) == 1 }
 }
 
 pub spec fn others(rows: [Row], post: Size) -> [Row] { rows.filter(row => row.post != post) }

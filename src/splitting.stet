@@ -15,10 +15,6 @@ pub fn find_lines(text: Str) -> (List<Span>, List<Line>) {
   var words = List<Span>(), lines = List<Line>()
   var offset = 0, follows_blank = false, role = Role.remark
   while offset < text.size {
-    invariant tiles(lines.map(line => line.words), words.size)
-    invariant every line in lines { is_line_of(line, text.bytes, words) }
-    invariant has_real_headers(lines, text.bytes)
-    invariant every line in lines { line.role is not :copied }
     invariant offset == 0 or offset > text.size or text[offset - 1] == '\n'
     invariant role == (lines.last()?.role else :remark)
 
@@ -69,11 +65,7 @@ fn add_words(edit words: List<Span>, line: Str, offset: Size) {
 
   var start = offset, at = offset
   for char in line.chars {
-    invariant (old words).is_prefix_of(words)
     invariant offset <= start <= at and at + _rest.size == offset + line.size
-    invariant every index in (old words).size..words.size {
-      offset <= words[index].start and words[index].end <= at
-    }
 
     end = at + char.utf8_size()
     if char.is_space() or conventions.is_unspaced(char) {
@@ -197,7 +189,6 @@ pub fn Scan.split_paragraphs(self, paragraphs: [Paragraph], starts: Set<Size>) -
 
     var start = paragraph.lines.start
     for line in start + 1..paragraph.lines.end {
-      invariant if has_no_copies(paragraphs) { has_no_copies(pieces) }
       invariant paragraph.lines.start <= start < line and are_paragraphs(pieces, @lines, start)
 
       if not starts.has(line) { continue }
@@ -220,14 +211,7 @@ pub fn Scan.find_sentences(self, paragraphs: [Paragraph]) -> List<Span> {
   }
 
   var sentences = List<Span>()
-  for index, paragraph in paragraphs {
-    invariant tiles(sentences, if index == 0 { 0 } else { paragraphs[index - 1].words.end })
-    invariant every done in 0..index {
-      any sentence in sentences { sentence.end == paragraphs[done].words.end }
-    }
-
-    @add_sentences(edit sentences, paragraph)
-  }
+  for paragraph in paragraphs { @add_sentences(edit sentences, paragraph) }
 
   sentences
 }
@@ -240,7 +224,6 @@ fn Scan.add_sentences(self, edit sentences: List<Span>, paragraph: Paragraph) {
   var start = paragraph.words.start, line = paragraph.lines.start
   for at in start + 1..paragraph.words.end {
     invariant start < at and tiles(sentences, start)
-    invariant (old sentences).is_prefix_of(sentences)
 
     starts_line = at == @lines[line].words.end
     if starts_line { line += 1 }

@@ -37,7 +37,6 @@ pub fn set(
   lines = source.lines[paragraph.lines.start..paragraph.lines.end]
   var setter = Setter { columns, words: Span { start: words.start, end: words.start } }
   for index in lines.partition_point(line => line.words.end <= words.start)..lines.size {
-    invariant setter.has_set(words.start) and setter.words.end <= words.end
     invariant setter.words.end
       == (lines.get(index)?.words.start else words.end).clamp(words.start, words.end)
 
@@ -139,9 +138,6 @@ fn Setter.add_long_word(edit self, word: Str) {
   claim every first: Size { not (old self).has_set(first) or @has_set(first) }
 
   for index, runs in tui.wrap([tui.Run { text: word }], @columns) {
-    invariant @words == old @words
-    invariant every first: Size { not (old self).has_set(first) or @has_set(first) }
-
     if index > 0 {
       @lines.push(SetLine { words: @words, text: replace(edit @text, "") })
     }
