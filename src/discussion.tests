@@ -69,6 +69,12 @@ test "a sign-off below the whole message marks nothing" {
   expect marks(replied("Approved.\n\n{each(quoted(plan), copied(plan))}\n\nCheers,\nBob")) == []
 }
 
+test "the last of several answers is no sign-off, however much is quoted above it" {
+  top = each("", "Answers below.\n\n")
+  whole = replied("{top}> Hi all,\nHello.\n{quoted("{proposal}\n\n{when}\n{who}")}\nI will.")
+  expect marks(whole) == ["Hi all, → Bob: Hello.", "{who} → Bob: I will."]
+}
+
 test "an answer in the middle of an older quotation is marked there" {
   bob = "Approved.\n\n{quoted(plan)}"
   whole = replied(bob, typed_under(quoted(bob), when, "Not in the US."))
