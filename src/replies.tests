@@ -33,7 +33,7 @@ type Style = quoted | copied
 
 const header = "-----Original Message-----\nFrom: Ann\nSent: Monday\n\n"
 
-// Every message ends with this, so that each answer has some of the quotation below it.
+// Every message ends with this, so that an answer can have some of the quotation below it.
 const closing = "Thanks, Ann"
 
 fn words_of(sentence: Sentence, number: Size) -> List<Text> {
@@ -107,6 +107,11 @@ fn Draft.add_sentence(edit self, sentence: Sentence, number: Size, version: Str)
 
 fn Draft.finish(edit self, sentences: [Sentence]) -> Discussion {
   @quote(closing)
+  @stop(sentences)
+}
+
+// Ends the reply without quoting any more.
+fn Draft.stop(edit self, sentences: [Sentence]) -> Discussion {
   @marks.grow_to(sentences.size + 1, [])
   Discussion.new([opening("Ann", written(sentences)), reply("Bob", "Ann", @text)])
 }
@@ -135,6 +140,29 @@ test "each answer is shown, and the sentences above it lead to it" (
   }
 
   whole = draft.finish(sentences)
+  expect shown_as_own(whole) == draft.own
+  expect marks(whole) == draft.marks
+}
+
+test "so is the last answer, unless it's the only one and there's a reply on top" (
+  sentences: Sentences,
+  last: Answer,
+  style: Style,
+  wants_top: Bool,
+) {
+  count = sentences.size
+  has_others = sentences[..count - 1].any(sentence => sentence.answer is not none)
+  var draft = Draft(style, has_top: wants_top and has_others)
+  for number, sentence in sentences {
+    answer = if number == count - 1 { last } else { sentence.answer }
+    draft.add_sentence(
+      Sentence { ..sentence, answer },
+      number,
+      words_of(sentence, number).join(" "),
+    )
+  }
+
+  whole = draft.stop(sentences)
   expect shown_as_own(whole) == draft.own
   expect marks(whole) == draft.marks
 }
