@@ -22,6 +22,8 @@ pub fn exchanges(bodies: [Body], post: Size, citations: [Citation?]) -> List<Exc
   source = bodies[post]
   gist = source.gist() else return []
 
+  is_on_top =
+    not source.paragraphs.any(above => above.is_quoted() and above.words.start < gist.start)
   last_quoted = source.paragraphs.find_last_where(paragraph => paragraph.is_quoted()) else 0
   var found = List<Exchange>(), quoted = List<Citation>()
   for index, paragraph in source.paragraphs {
@@ -35,8 +37,7 @@ pub fn exchanges(bodies: [Body], post: Size, citations: [Citation?]) -> List<Exc
     } else if paragraph.is_own_remark() and not quoted.is_empty() {
       // Words below a header start another message, and aren't in the middle of a quotation.
       is_inside = index < last_quoted and source.paragraphs[index - 1].role is not :header
-      remarks =
-        answered(bodies, quoted, is_inside, is_below_reply: gist.start < paragraph.words.start)
+      remarks = answered(bodies, quoted, is_inside, may_be_sign_off: is_on_top and found.is_empty())
       answer = Passage { post, words: own_words_from(source, index) }
       made = remarks.map(remark => Exchange { remark, answer })
       prove is_answer_listed(bodies, source, citations, index, made)
@@ -46,8 +47,6 @@ pub fn exchanges(bodies: [Body], post: Size, citations: [Citation?]) -> List<Exc
     }
   }
 
-  is_on_top =
-    not source.paragraphs.any(above => above.is_quoted() and above.words.start < gist.start)
   if not found.is_empty() or not is_on_top { return found }
 
   // A reply on top answers the quotation below it, if the sender picked that out.
@@ -90,7 +89,7 @@ fn answered(
   bodies: [Body],
   above: [Citation],
   is_inside: Bool,
-  is_below_reply: Bool,
+  may_be_sign_off: Bool,
 ) -> List<Passage> {
   claim every remark in result {
     any citation in above { is_remark_in(bodies, remark, citation.origin) }
@@ -115,7 +114,7 @@ fn answered(
 
       remarks.push_unique(remark)
     }
-  } else if is_below_reply and is_whole_message(bodies, remarks) {
+  } else if may_be_sign_off and is_whole_message(bodies, remarks) {
     // What follows a whole message, when the reply has been made above it, is only a sign-off.
     return []
   }
