@@ -1,5 +1,6 @@
 // Ordinary kinds of reply to one message, as the conversation shows them.
 import ./document { Layout }
+import ./mail { Message }
 import ./samples { opening, reply }
 
 const proposal = "I propose that we move the job queue to Postgres. The report is at https://example.org/q for all to read."
@@ -254,4 +255,27 @@ test "an answer to words that nobody here typed stays visible, and doesn't mark 
   whole = replied(bob, "{each("> {bob}", "> From a message that's lost.")}\nNo.\n> > {who}")
   expect unfolded(whole, 2).last() == "No."
   expect marks(whole) == [] and marks(whole, 1) == []
+}
+
+test "an answer to a missing message isn't put on the older one that it quoted" {
+  bob = "No, that is far too soon."
+  text = each(
+    "> > {when}\n> {bob}\nI agree.",
+    "> > {when}\n> {bob}\nI agree.\n> > {who}",
+    "I agree.\n\n> {bob}\n>\n> Ann wrote:\n> > {when}",
+    "I agree.\n\n{copied("{bob}\n\n{copied("Hi all,")}")}",
+    "{quoted("{bob}\n\n{copied(plan)}")}\n\nI agree.",
+  )
+  carla = Message { ..reply("Carla", "Bob", text), references: ["Ann", "Bob"] }
+  expect marks(Discussion.new([opening("Ann", plan), carla])) == []
+}
+
+test "but an answer to just that older quotation is" {
+  text = each(
+    "> Ann wrote:\n> > {when}\nYes.",
+    "> Ann wrote:\n> {when}\nYes.",
+    "> Let us see.\n> > {when}\nYes.\n> No, that is far too soon.",
+  )
+  carla = Message { ..reply("Carla", "Bob", text), references: ["Ann", "Bob"] }
+  expect marks(Discussion.new([opening("Ann", plan), carla])) == ["{when} → Carla: Yes."]
 }
