@@ -2,6 +2,7 @@
 // how each reply was made, and not from the code that reads it.
 import ./discussion { Discussion }
 import ./document { Layout }
+import ./mail { Message }
 import ./page { Row }
 import ./samples { opening, reply }
 
@@ -272,4 +273,40 @@ fn shown_as_altered(whole: Discussion) -> Text {
   }
 
   words.join(" ")
+}
+
+// How a reply to Bob takes in the whole of his message.
+type Agreement = quoted_below | quoted_above | copied_below
+
+fn agreeing(sender: Str, agreement: Agreement, bob: Str) -> Message {
+  quoted = bob.lines().map(line => "> {line}").join("\n")
+  text = match agreement {
+    :quoted_below => "I agree.\n\n{quoted}"
+    :quoted_above => "{quoted}\n\nI agree."
+    :copied_below => "I agree.\n\n{header.replace("Ann", "Bob")}{bob}"
+  }
+
+  Message { ..reply(sender, "Bob", text), references: ["Ann", "Bob"] }
+}
+
+test "agreeing with Bob is never an answer to Ann, whether or not his message is there" (
+  sentences: Sentences,
+  style: Style,
+  has_top: Bool,
+  agreement: Agreement,
+  has_bob: Bool,
+  is_quoted_sooner: Bool,
+) {
+  // An echo alone would pass for an altered quotation of Ann.
+  has_answer = sentences.any(sentence => sentence.answer is some(answer) and answer is not :echo)
+  var draft = Draft(style, has_top or not has_answer)
+  for number, sentence in sentences {
+    draft.add_sentence(sentence, number, words_of(sentence, number).join(" "))
+  }
+
+  var messages: List<Message> = [opening("Ann", written(sentences))]
+  if has_bob { messages.push(reply("Bob", "Ann", draft.text)) }
+  if is_quoted_sooner { messages.push(agreeing("Di", :quoted_below, draft.text)) }
+  messages.push(agreeing("Cy", agreement, draft.text))
+  expect not marks(Discussion.new(messages)).any(answers => answers.has("I agree."))
 }
