@@ -1,17 +1,23 @@
 // Works out which earlier remarks a post answers, from where its own words stand among its
 // quotations.
-import ./body { Body, Span }
+import ./body { Body, Paragraph, Span }
 import ./concordance { Passage }
 import ./mark_rules {
   Mark, are_marks_of, has_mark, has_no_remark_between, is_answer_listed, is_answered_right, is_made,
-  is_own, is_real, is_remark_in, makes,
+  is_own, is_real, is_remark_in, leads_to, makes,
 }
 import ./quotes { Citation }
 
 pub data Exchange { remark: Passage, answer: Passage }
 
-// Returns the remarks that a post answers, in its order.
-pub fn exchanges(bodies: [Body], post: Size, citations: [Citation?]) -> List<Exchange> {
+// Returns the remarks that a post answers, in its order. `is_orphan` says that its parent is
+// missing.
+pub fn exchanges(
+  bodies: [Body],
+  post: Size,
+  citations: [Citation?],
+  is_orphan: Bool,
+) -> List<Exchange> {
   proved require post < bodies.size and citations.size == bodies[post].paragraphs.size
   proved require every at, paragraph in bodies[post].paragraphs {
     citations[at] is none or paragraph.is_quoted()
@@ -25,48 +31,142 @@ pub fn exchanges(bodies: [Body], post: Size, citations: [Citation?]) -> List<Exc
   is_on_top =
     not source.paragraphs.any(above => above.is_quoted() and above.words.start < gist.start)
   last_quoted = source.paragraphs.find_last_where(paragraph => paragraph.is_quoted()) else 0
-  var found = List<Exchange>(), quoted = List<Citation>()
+  var found = List<Exchange>(), unanswered = Span { start: 0, end: 0 }
   for index, paragraph in source.paragraphs {
     invariant every exchange in found { is_real(bodies, post, citations, exchange) }
     invariant every at in 0..index { is_answer_listed(bodies, source, citations, at, found) }
-    invariant are_unanswered(quoted, source, citations, index)
-    invariant if citations.get(index - 1) is some(some(above)) { quoted.last() == above }
+    invariant unanswered.end == index and has_no_remark_between(source, unanswered.start - 1, index)
+    invariant unanswered.start == 0 or source.paragraphs[unanswered.start - 1].is_own_remark()
 
-    if citations[index] is some(citation) {
-      quoted.push(citation)
-    } else if paragraph.is_own_remark() and not quoted.is_empty() {
-      // Words below a header start another message, and aren't in the middle of a quotation.
-      is_inside = index < last_quoted and source.paragraphs[index - 1].role is not :header
-      remarks = answered(bodies, quoted, is_inside, may_be_sign_off: is_on_top and found.is_empty())
-      answer = Passage { post, words: own_words_from(source, index) }
-      made = remarks.map(remark => Exchange { remark, answer })
-      prove is_answer_listed(bodies, source, citations, index, made)
-      proof stay_listed(bodies, source, citations, found, made)
-      found += made
-      quoted.clear()
+    if not paragraph.is_own_remark() {
+      unanswered.end = index + 1
+      continue
     }
+
+    quoted = quoted_in(bodies, post, citations, unanswered, is_orphan)
+
+    // Words below a header start another message, and aren't in the middle of a quotation.
+    is_inside = 0 < index < last_quoted and source.paragraphs[index - 1].role is not :header
+    nearest: Citation? = if is_inside { citations[index - 1] else quoted.last() } else { none }
+    may_be_sign_off = is_on_top and found.is_empty() and not is_inside
+    remarks = answered(bodies, quoted, nearest, may_be_sign_off)
+    made = answered_by(bodies, post, index, remarks)
+    prove every remark in remarks {
+      any at in unanswered.start..index {
+        citations.get(at) is some(some(citation)) and is_remark_in(bodies, remark, citation.origin)
+      }
+    }
+
+    proof are_real(bodies, post, citations, unanswered.start, index, made)
+    prove if 0 < index < last_quoted and citations[index - 1] is some(above) { nearest == above }
+    prove if nearest is some(Citation { origin, .. })
+        and bodies.get(origin.post) is some(original) {
+      every word in origin.words.start..origin.words.end {
+        if original.is_own_word(word) {
+          any exchange in made { leads_to(exchange, origin.post, word, paragraph.words) }
+        }
+      }
+    }
+
+    prove is_answer_listed(bodies, source, citations, index, made)
+    proof stay_listed(bodies, source, citations, found, made)
+    found += made
+    unanswered = Span { start: index + 1, end: index + 1 }
   }
 
-  if not found.is_empty() or not is_on_top { return found }
+  // Words in a copy that answer nothing are from a missing message, and the reply is to that.
+  has_lost_copy = source.paragraphs.any(each => each.is_own_remark() and each.is_below_header)
+  if not found.is_empty() or not is_on_top or has_lost_copy { return found }
 
   // A reply on top answers the quotation below it, if the sender picked that out.
-  remarks = quotes.addressed_remarks(bodies, quoted)
+  remarks =
+    quotes.addressed_remarks(bodies, quoted_in(bodies, post, citations, unanswered, is_orphan))
   if is_whole_message(bodies, remarks) { return [] }
   remarks.map(remark => Exchange { remark, answer: Passage { post, words: gist } })
 }
 
-// Whether these are all quoted above paragraph `next`, with none of the sender's words since.
-spec fn are_unanswered(
-  quoted: [Citation],
-  source: Body,
+// Pairs each remark with the sender's words from this paragraph on.
+fn answered_by(bodies: [Body], post: Size, paragraph: Size, remarks: [Passage]) -> List<Exchange> {
+  proved require bodies.get(post)?.paragraphs.get(paragraph) is some(typed)
+    and typed.is_own_remark()
+  claim every remark in remarks {
+    any exchange in result { exchange.remark == remark }
+  }
+
+  claim every exchange in result { remarks.has(exchange.remark) }
+  claim every exchange in result { starts_at(bodies, post, paragraph, exchange.answer) }
+
+  if remarks.is_empty() { return [] }
+  answer = Passage { post, words: own_words_from(bodies[post], paragraph) }
+  remarks.map(remark => Exchange { remark, answer })
+}
+
+spec fn starts_at(bodies: [Body], post: Size, paragraph: Size, answer: Passage) -> Bool {
+  answer.post == post
+    and is_own(bodies, answer)
+    and bodies.get(post)?.paragraphs.get(paragraph)?.words.start == answer.words.start
+}
+
+proof fn are_real(
+  bodies: [Body],
+  post: Size,
   citations: [Citation?],
-  next: Int,
-) -> Bool {
-  every citation in quoted {
-    any at, found in citations {
-      at < next and found == citation and has_no_remark_between(source, at, next)
+  first: Size,
+  index: Size,
+  made: [Exchange],
+) {
+  require bodies.get(post) is some(source) and has_no_remark_between(source, first - 1, index)
+  require every exchange in made { starts_at(bodies, post, index, exchange.answer) }
+  require every exchange in made {
+    any at in first..index {
+      citations.get(at) is some(some(citation))
+        and is_remark_in(bodies, exchange.remark, citation.origin)
     }
   }
+
+  claim every exchange in made { is_real(bodies, post, citations, exchange) }
+}
+
+// Returns what these paragraphs quote. If some are from a missing message, it leaves out the older
+// quotations that came along with that.
+fn quoted_in(
+  bodies: [Body],
+  post: Size,
+  citations: [Citation?],
+  paragraphs: Span,
+  is_orphan: Bool,
+) -> List<Citation> {
+  claim every citation in result {
+    any at in paragraphs.start..paragraphs.end { citations.get(at) == some(some(citation)) }
+  }
+
+  source = bodies[post]
+  var max_depth = Int.max_value()
+  for at in paragraphs.start..paragraphs.end {
+    if is_lost(bodies, source, source.paragraphs[at], citations[at]) {
+      // A missing parent may have copied the older message, which is then quoted no deeper.
+      max_depth = min(max_depth, source.paragraphs[at].depth - if is_orphan { 1 } else { 0 })
+    }
+  }
+
+  var quoted = List<Citation>()
+  for at in paragraphs.start..paragraphs.end {
+    if citations[at] is some(citation) and source.paragraphs[at].depth <= max_depth {
+      quoted.push(citation)
+    }
+  }
+
+  quoted
+}
+
+// Whether a paragraph quotes a remark that nobody here typed.
+fn is_lost(bodies: [Body], source: Body, paragraph: Paragraph, citation: Citation?) -> Bool {
+  if not paragraph.is_quoted() or paragraph.role is :aside { return false }
+  if source.is_attribution(paragraph) { return false }
+
+  origin = citation?.origin else return true
+  original = bodies[origin.post]
+  original.is_quoted_at(origin.words.start) and original.own_remarks_in(origin.words).is_empty()
 }
 
 proof fn stay_listed(
@@ -84,20 +184,20 @@ proof fn stay_listed(
   }
 }
 
-// Returns the remarks that are answered by the words below these quotations.
+// Returns the remarks that are answered by the words below these quotations. If those words are in
+// the middle of a quotation, `nearest` is what's right above them.
 fn answered(
   bodies: [Body],
   above: [Citation],
-  is_inside: Bool,
+  nearest: Citation?,
   may_be_sign_off: Bool,
 ) -> List<Passage> {
   claim every remark in result {
-    any citation in above { is_remark_in(bodies, remark, citation.origin) }
+    (any citation in above { is_remark_in(bodies, remark, citation.origin) })
+      or (nearest is some(citation) and is_remark_in(bodies, remark, citation.origin))
   }
 
-  claim if is_inside
-      and above.last() is some(Citation { origin, .. })
-      and bodies.get(origin.post) is some(original) {
+  claim if nearest is some(Citation { origin, .. }) and bodies.get(origin.post) is some(original) {
     every word in origin.words.start..origin.words.end {
       if original.is_own_word(word) {
         any remark in result { remark.post == origin.post and remark.words.has(word) }
@@ -106,11 +206,11 @@ fn answered(
   }
 
   var remarks = quotes.addressed_remarks(bodies, above)
-  if is_inside {
+  if nearest is some(citation) {
     // The sender chose this place, so what's right above is answered even if it's older.
-    nearest = quotes.addressed_remarks(bodies, above.last_items(1))
-    for at, remark in nearest {
-      invariant every done in nearest[..at] { remarks.has(done) }
+    chosen = quotes.addressed_remarks(bodies, [citation])
+    for at, remark in chosen {
+      invariant every done in chosen[..at] { remarks.has(done) }
 
       remarks.push_unique(remark)
     }

@@ -227,6 +227,8 @@ pub fn Body.paragraph_at(self, word: Size) -> Size {
   @paragraphs.partition_point(paragraph => paragraph.words.end <= word)
 }
 
+pub fn Body.is_quoted_at(self, word: Size) -> Bool { @paragraphs[@paragraph_at(word)].is_quoted() }
+
 // Returns the index of the sentence that has this word.
 pub fn Body.sentence_at(self, word: Size) -> Size {
   claim if word < @words.size { result < @sentences.size and @sentences[result].has(word) }
@@ -303,4 +305,10 @@ pub fn Body.gist(self) -> Span? {
 
 pub fn Body.is_greeting(self, words: Span) -> Bool {
   words.size() <= max_greeting_words and @text_of(words).ends_with(",")
+}
+
+// Whether a paragraph only says whose the quotation below it is.
+pub fn Body.is_attribution(self, paragraph: Paragraph) -> Bool {
+  lines = @lines[paragraph.lines.start..paragraph.lines.end]
+  conventions.attribution_lines(lines.last_items(2).map(line => @text_of(line.words))) == lines.size
 }

@@ -55,7 +55,7 @@ pub fn Discussion.new(messages: [Message]) -> Discussion {
   found = authorship.settle(whole.posts, edit bodies, index)
   exchanges = List.filled_by(bodies.size, post => {
     citations = alterations.citations(found.repeats[post], found.alterations[post])
-    answers.exchanges(bodies, post, citations)
+    answers.exchanges(bodies, post, citations, whole.posts[post].is_orphan)
   })
 
   marks = answers.mark_sentences(bodies, exchanges)

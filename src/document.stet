@@ -312,8 +312,7 @@ fn Section.closed_fold(self, paragraphs: Span) -> Row {
 
 // Whether a passage's post only quoted it, from a message that's missing or that said otherwise.
 fn Section.is_secondhand(self, passage: Passage) -> Bool {
-  source = @whole.bodies[passage.post]
-  source.paragraphs[source.paragraph_at(passage.words.start)].is_quoted()
+  @whole.bodies[passage.post].is_quoted_at(passage.words.start)
 }
 
 fn Section.add_open_fold(edit self, paragraphs: Span) {
