@@ -41,6 +41,12 @@ test "an altered quotation of a quotation leads to who first said it" {
     .starts_with("Ann: We ship")
 }
 
+test "but not if it runs on into the parent's answer" {
+  bob = reply("Bob", "Ann", "> We ship on Friday.\nThat is far too soon for us.")
+  cy = reply("Cy", "Bob", "> We ship on Friday. That is too soon for us.\nI agree.")
+  expect described([ann, bob, cy]) == "Bob: We ship on Friday. That is far too soon for us. -far"
+}
+
 type Word = a | b | c | stop
 
 fn written(words: [Word]) -> Text {
