@@ -47,6 +47,32 @@ test "but not if it runs on into the parent's answer" {
   expect described([ann, bob, cy]) == "Bob: We ship on Friday. That is far too soon for us. -far"
 }
 
+type Length = Size where 4 <= it <= 12
+
+fn sentence(sender: Str, length: Length) -> Text {
+  "{List.filled_by(length, at => "{sender}{at}").join(" ")}."
+}
+
+test "an answer to an altered quotation marks the latest words in it" (
+  lengths: (Length, Length),
+  is_on_top: Bool,
+  has_answer: Bool,
+  place: u8,
+) {
+  (said, answer) = (sentence("ann", lengths.0), sentence("bob", lengths.1))
+  bob = if is_on_top { "{answer}\n> {said}" } else { "> {said}\n{answer}" }
+
+  // Cy quotes Ann's sentence on one line, with or without Bob's, and a stray mark in it.
+  quoted = if has_answer { bob.replace("> ", "") } else { said }
+  var words = quoted.words().map(word => Text(word))
+  words.insert(1 + Int(place) % (words.size - 1), ">")
+  cy = reply("Cy", "Bob", "> {words.join(" ")}\nI agree.")
+
+  whole = Discussion.new([opening("Ann", said), reply("Bob", "Ann", bob), cy])
+  expect whole.exchanges[2].map(exchange => whole.words_of(exchange.remark, 999))
+    == [if has_answer { answer } else { said }]
+}
+
 type Word = a | b | c | stop
 
 fn written(words: [Word]) -> Text {
