@@ -24,7 +24,7 @@
 - A message that's copied below "Original Message", without `>`, is a quotation. Only its position tells an answer from the copy there. So a paragraph is folded only if it matches where the copy had got to, or has eight words or more and matches a little further on. An answer that's exactly that text can't be told from it.
 - A quoted paragraph is folded whole or not at all. A blank line, a change of depth and a "[snip]" each end a paragraph. So do the start and the end of an answer that's typed into a copy, there and where it's quoted later on lines of its own.
 - A quotation of under four words is only folded if it's whole sentences of the parent, or goes on from the quotation before it.
-- A quotation that stays visible is linked to the parent if more than half of its words are there, in order.
+- A quotation that stays visible is linked to the parent if more than half of its words are there, in order. It leads on to who the parent was quoting, unless it takes in some of the parent's own words.
 - A paragraph of a copy that's altered is shown as one with `>` is, even if it's a signature or an older header. One that's exact, but too short to fold there, stays visible and is linked to its original.
 - An answer marks all the sentences that are quoted since the sender's last words, apart from signatures and the older quotations among them. That goes for the older quotations in a message that's missing, too.
 - The sender's words between two parts of a quotation are an answer, however much is quoted above them, and they mark the paragraph right above even if that's an older quotation. Words after the last quotation are a sign-off, and mark nothing, if there's a reply on top, no answer in between, and they follow several sentences that are over three quarters of the message.

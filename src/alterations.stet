@@ -200,8 +200,10 @@ fn without_strays(pairs: [Pair]) -> List<Pair> {
   copy rest
 }
 
-// If the parent was itself quoting, returns what it quoted.
+// If the parent was itself only quoting there, returns what it quoted.
 fn origin_of(source: Body, copied: Passage, repeats: [Citation?]) -> Passage {
+  if not source.own_remarks_in(copied.words).is_empty() { return copied }
+
   index = source.paragraph_at(copied.words.start)
   origin = repeats[index]?.origin else return copied
   start = origin.words.start + copied.words.start - source.paragraphs[index].words.start
