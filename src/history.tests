@@ -35,6 +35,12 @@ test "answers that are typed into the copy stay, even if an earlier message has 
   expect visible_in_reply(text) == ["See below.", "Yes. That's all.", "Yes.", first]
 }
 
+test "so does one that repeats what the copy hasn't got to yet" {
+  typed = "There is only one thing that I care about:"
+  text = "{header}Hi all,\n\n{typed}\n\n{second}\n\n{first}\n\n{second}\n\nYes. That's all."
+  expect visible_in_reply(text) == [typed, second]
+}
+
 test "an altered paragraph stays, and the rest is still folded" {
   altered = first.replace("date", "place")
   expect visible_in_reply("{header}{ann.text.replace(first, altered)}") == [altered]
