@@ -73,3 +73,32 @@ test "the parent's own quote marks don't count as those" {
   bob = reply("Bob", "Ann", "> {first}\nMay.")
   expect visible([ann, bob, reply("Cy", "Bob", "{header}{bob.text}")]).is_empty()
 }
+
+type Length = Size where 8 <= it <= 14
+type Lengths = List<Length> where 2 <= it.size <= 6
+
+fn numbered(prefix: Str, length: Length) -> Text {
+  "{List.filled_by(length, at => "{prefix}w{at}").join(" ")}."
+}
+
+test "in a copy that's complete, just what was typed stays, whichever paragraph it repeats" (
+  lengths: Lengths,
+  typed_length: Length,
+  place: u8,
+  choice: u8,
+) {
+  said = List.filled_by(lengths.size, at => numbered("p{at}", lengths[at]))
+  above = Int(place) % said.size
+  repeated = Int(choice) % said.size
+
+  // An answer that's exactly the next paragraph can't be told from it.
+  if repeated == above { return }
+  typed = [numbered("typed", typed_length), said[repeated]]
+  text = (said[..above] + typed[..] + said[above..]).join("\n\n")
+  whole = Discussion.new([opening("Ann", said.join("\n\n")), reply("Bob", "Ann", header + text)])
+  bob = whole.bodies[1]
+  expect bob.paragraphs
+      .filter(each => each.is_own_remark())
+      .map(each => Text(bob.text_of(each.words)))
+    == typed
+}
