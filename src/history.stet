@@ -2,7 +2,7 @@
 //
 // Answers typed there look just like the copied text, so matching some earlier message isn't
 // enough. A paragraph has to match about where the copy had got to.
-import ./body { Body, Paragraph }
+import ./body { Body, Paragraph, Span }
 import ./concordance { Concordance, Passage, Position, is_word_for_word, match_at }
 import ./fold_rules { is_long, is_near }
 
@@ -82,6 +82,7 @@ pub fn find_source(
   if quote.words.size() < min_words_to_resume { return none }
   index.search(bodies, quote, Position { post: 0, word: 0 }, quote.post - 1, found => {
     may_skip_to(bodies[found.post], 0, found, progress.unmatched)
+      and not is_out_of_turn(bodies, quote, 0, found)
   })
 }
 
@@ -108,10 +109,28 @@ fn find_near(
   if not can_resume { return none }
   index.search(bodies, quote, expected, expected.post, found => {
     may_skip_to(source, expected.word, found, unmatched)
+      and not is_out_of_turn(bodies, quote, expected.word, found)
   })
 }
 
 // Text that matched nothing may be an altered copy of what's skipped, even of somewhat more.
 fn may_skip_to(source: Body, from: Size, found: Passage, unmatched: Int) -> Bool {
   source.is_between_sentences(found.words.start) and found.words.start - from <= 2 * unmatched
+}
+
+// Whether the text that would be skipped comes further down in the same copy. Then the sender
+// repeated `found` as an answer, ahead of its place.
+fn is_out_of_turn(bodies: [Body], quote: Passage, from: Size, found: Passage) -> Bool {
+  if found.words.start == from { return false }
+
+  copying = bodies[quote.post]
+  for paragraph in copying.paragraphs[copying.paragraph_at(quote.words.start) + 1..] {
+    opening = Span { ..paragraph.words, end: paragraph.words.start + min_words_to_resume }
+    if paragraph.role is :header or opening.end > copying.words.size { break }
+
+    skipped = Position { post: found.post, word: from }
+    if match_at(bodies, Passage { ..quote, words: opening }, skipped) is not none { return true }
+  }
+
+  false
 }
