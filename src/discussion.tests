@@ -279,3 +279,23 @@ test "but an answer to just that older quotation is" {
   carla = Message { ..reply("Carla", "Bob", text), references: ["Ann", "Bob"] }
   expect marks(Discussion.new([opening("Ann", plan), carla])) == ["{when} → Carla: Yes."]
 }
+
+// Reads Bob's reply to Ann from a file.
+fn received(text: Str, content_type: Str = "text/plain") -> Discussion {
+  file = "From: Bob\nIn-Reply-To: <Ann>\nContent-Type: {content_type}; charset=utf-8\n\n{text}"
+  Discussion.new([opening("Ann", plan)] + mail.parse_file(file))
+}
+
+test "characters that can't be seen don't alter a quotation, or make it the sender's" {
+  quotation = each("> \u{feff}{when}", "\u{a0}> {when}", ">\u{a0}> {when}")
+  expect shown(received("{quotation}\nNo.")).last_items(2) == ["▸ Ann {when}", "No."]
+}
+
+test "nor do they hide an attribution or a header" {
+  text = each(
+    "Le 4 janv. 2027, Ann a écrit\u{a0}:\n{quoted(plan)}",
+    "De\u{a0}: Ann\nEnvoyé\u{a0}: lundi\n\n{plan}",
+  )
+  whole = received("{text}\n\nNon.")
+  expect whole.gist(1).map(gist => whole.preview(gist, 80)) == "Non."
+}
