@@ -139,3 +139,17 @@ test "an mbox file gives every message once, with all of its lines" (
     expect messages[number].text == lines.map(line => line.text).join("\n").trim_end()
   }
 }
+
+test "a text reads the same with no-break spaces and byte order marks anywhere" (
+  unbroken: List<Bool>,
+  marked: List<Bool>,
+) {
+  text = "Ann a écrit :\n > > a b\n-- \nc"
+  var stored = ""
+  for at, char in text.char_list() {
+    if marked.get(at) == true { stored.add("\u{feff}") }
+    stored.push_char(if char == ' ' and unbroken.get(at) == true { '\u{a0}' } else { char })
+  }
+
+  expect only_message("From: a\nContent-Type: text/plain; charset=utf-8\n\n{stored}").text == text
+}
