@@ -17,7 +17,7 @@
 - Messages are copies, and appear once, if their id, references, sender, date, subject, text and attachments' names are all the same. Different messages that share an id all appear.
 - A message whose parent is missing goes under its nearest ancestor that's there, or else at the top level. Subjects play no part. References that go round in a circle are cut, and the message at the cut counts as having lost its parent.
 - "Earlier" goes by date, except that a message always comes before its replies. One with no date stays after the one before it in the input. Times are shown in UTC, and a date with no zone is taken to be in UTC.
-- Case and punctuation are part of a word. Spaces, line breaks and the `>` marks at the start of a line aren't. Each Chinese or Japanese character is a word.
+- Case and punctuation are part of a word. Spaces, line breaks and the `>` marks at the start of a line aren't. A no-break space is a space, and a byte order mark is dropped. Each Chinese or Japanese character is a word.
 - `>` is the only quote mark. One that rewrapping has moved into the middle of a line counts as an added word, and stays visible.
 - A quotation is traced back through the replies that quoted it, to the person who typed it there. It isn't credited to a stranger to that branch who happened to type it sooner.
 - A trimmed quotation isn't an altered one. Words cut from its start or end still leave a word-for-word match, so it's folded, with … where it cuts into a sentence. Words cut from its middle are an alteration.

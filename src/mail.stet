@@ -57,8 +57,11 @@ fn parse_message(bytes: [u8], received_at: Moment?) -> Message {
 // two copies of it are equal.
 fn text(root: mime.Part) -> Text {
   parts = root.body_parts("text/plain").map(part => part_text(part))
-  parts.join("\n").replace("\r\n", "\n").trim_end()
+  as_it_looks(parts.join("\n")).replace("\r\n", "\n").trim_end()
 }
+
+// Mail programs add no-break spaces and byte order marks as they quote, and nobody can see those.
+fn as_it_looks(written: Str) -> Text { written.replace("\u{a0}", " ").replace("\u{feff}", "") }
 
 fn part_text(part: mime.Part) -> Text {
   decoded = part.text_lossy()
