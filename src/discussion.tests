@@ -299,3 +299,9 @@ test "nor do they hide an attribution or a header" {
   whole = received("{text}\n\nNon.")
   expect whole.gist(1).map(gist => whole.preview(gist, 80)) == "Non."
 }
+
+test "an answer that leads into the next quotation isn't an attribution" {
+  typed = "No, the 18th is a holiday. Further down you said:"
+  expect marks(replied("> {when}\n{typed}\n> {who}\nI will."))
+    == ["{when} → Bob: {typed}", "{who} → Bob: I will."]
+}
