@@ -37,6 +37,51 @@ test "an answer that leads into a quotation is still a remark" {
   expect paragraphs("That is not what Ann wrote:\n> a")[0].starts_with("0 remark")
 }
 
+// Returns the sender's own words in some lines that are right above a quotation.
+fn own_words_above(lines: Str) -> Text {
+  body = Body.new("{lines}\n> a")
+  body.paragraphs
+    .filter(each => each.is_own_remark())
+    .map(each => spaced(body, each.words))
+    .join(" ")
+}
+
+const attributions: List<Text> = [
+  "Ann wrote:",
+  "On 4 Jan, Ann B. Lee wrote:",
+  "On Jan 4, 2027, at 9:00 a.m. Ann <ann@x> wrote:",
+  "On Mon, Jan 4, 2027 at 9:00 AM The Team <ann@x>\nwrote:",
+  "On Mon, 4 Jan 2027, ann at example.com (Ann Lee) wrote:",
+  "In message <1@x>, Dr. Ann Lee writes:",
+  "Am Mo., 4. Jan. 2027 um 09:00 Uhr schrieb Ann Lee <ann@x>:",
+  "Le lun. 4 janv. 2027 à 09:00, Ann Lee a écrit :",
+  "El lun, 4 ene 2027 a las 9:00, Ann (<ann@x>) escribió:",
+]
+
+const short_answers: List<Text> = [
+  "No.",
+  "Closer to 3 weeks.",
+  "On the 18th we are closed.",
+  "On 18 January 2027 at 9:00?",
+  "Ask carla@x first!",
+]
+
+test "an attribution is an aside, and an answer above it isn't" {
+  answer = each(short_answers)
+  expect own_words_above("{answer}\n{each(attributions)}") == answer
+}
+
+test "nor is one that ends as an attribution does" {
+  answer = each(short_answers)
+  text = each(
+    "{answer} Ann wrote:",
+    "{answer} Further down you said:",
+    "{answer.trim_chars(ascii_set(".?!"))}, but that is not what Ann wrote:",
+    "Nein, wie in Punkt 3 beschrieben:",
+  )
+  expect own_words_above(text) == text
+}
+
 test "sentences end at their punctuation, and at each item of a list" {
   expect sentences("Ask Dr. J. Lee (e.g. today).\nWhy? \"Because!\" Then:\n1. eat\n2. sleep\n- run")
     == [
