@@ -16,7 +16,13 @@ const sender_fields = ["From:", "*From:*", "Von:", "De :", "De:"]
 const date_fields = ["Sent:", "*Sent:*", "Date:", "*Date:*", "Gesendet:", "Envoyé", "Enviado"]
 
 const attribution_verbs = [
-  "wrote:", "writes:", "said:", "a écrit :", "schrieb", "escribió:", "scritto:",
+  "wrote:", "writes:", "said:", "a écrit :", " schrieb", "escribió:", "scritto:",
+]
+
+// Words that no name or date has.
+const prose_words = [
+  "No,", "Yes,", "I", "we", "it", "the", "this", "that", "what", "is", "are", "was", "not", "but",
+  "as", "so", "because",
 ]
 
 // Whether a line starts with a >, after at most three spaces.
@@ -77,15 +83,34 @@ pub fn starts_copy_header(line: Str, below: Str) -> Bool {
 // Returns how many of the last lines before a quotation only say whose it is.
 pub fn attribution_lines(lines: [Str]) -> Size {
   last = lines.last() else return 0
-  if not last.ends_with(":") { return 0 }
 
   // A long attribution is often wrapped.
   if lines is [.., before, _] and before.starts_with("On ") and has_date_or_address(before) {
-    if not last.starts_with("On ") and last.ends_with("wrote:") { return 2 }
+    is_rest = not last.starts_with("On ") and last.ends_with("wrote:")
+    if is_rest and is_attribution("{before} {last}") { return 2 }
   }
 
-  has_verb = attribution_verbs.any(verb => last.contains(verb))
-  if has_verb and (has_date_or_address(last) or last.words().count() <= 4) { 1 } else { 0 }
+  if is_attribution(last) { 1 } else { 0 }
+}
+
+fn is_attribution(line: Str) -> Bool {
+  if not line.ends_with(":") or says_more(line) { return false }
+
+  has_verb = attribution_verbs.any(verb => line.contains(verb))
+  has_verb and (has_date_or_address(line) or line.words().count() <= 4)
+}
+
+// Whether a line has a sentence of the sender's, and not just a name and a date.
+fn says_more(line: Str) -> Bool {
+  words = line.words().list()
+  for at in 1..words.size {
+    // These are for dates such as "4. Januar" and "9:00 a.m. EST".
+    word = words[at - 1]
+    is_in_date = is_bullet(word) or word.trim_suffix(".").has('.')
+    if ends_sentence(word) and not is_in_date and words[at][0] is 'A'..='Z' { return true }
+  }
+
+  words.any(word => prose_words.has(word))
 }
 
 fn has_date_or_address(line: Str) -> Bool { line.has('@') or line.find_in(digits) is not none }
