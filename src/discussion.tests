@@ -305,3 +305,10 @@ test "an answer that leads into the next quotation isn't an attribution" {
   expect marks(replied("> {when}\n{typed}\n> {who}\nI will."))
     == ["{when} → Bob: {typed}", "{who} → Bob: I will."]
 }
+
+test "an opening line isn't a reply on top, so the answer at the bottom is no sign-off" {
+  first = each("Ann Lee wrote on 2027-01-04 09:00:", "Hi Ann!")
+  whole = replied("{first}\n{quoted(plan)}\n\nAgreed.")
+  expect whole.gist(1).map(gist => whole.preview(gist, 80)) == "Agreed."
+  expect marks(whole) == ["Thanks, Ann → Bob: Agreed."]
+}
