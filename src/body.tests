@@ -56,6 +56,13 @@ const attributions: List<Text> = [
   "Am Mo., 4. Jan. 2027 um 09:00 Uhr schrieb Ann Lee <ann@x>:",
   "Le lun. 4 janv. 2027 à 09:00, Ann Lee a écrit :",
   "El lun, 4 ene 2027 a las 9:00, Ann (<ann@x>) escribió:",
+  "Ann Lee wrote on 2027-01-04 09:00:",
+  "Quoting Ann Lee <ann@x>:",
+  "* Ann Lee <ann@x> [2027-01-04 09:00]:",
+  "2027-01-04 9:00 GMT+01:00 Ann Lee <ann@x>:",
+  "Op ma 4 jan. 2027 om 09:00 schreef Ann Lee <ann@x>:",
+  "пн, 4 янв. 2027 г. в 09:00, Ann Lee <ann@x>:",
+  "Ann Lee <ann@x> 于2027年1月4日周一 09:00写道：",
 ]
 
 const short_answers: List<Text> = [
@@ -78,8 +85,26 @@ test "nor is one that ends as an attribution does" {
     "{answer} Further down you said:",
     "{answer.trim_chars(ascii_set(".?!"))}, but that is not what Ann wrote:",
     "Nein, wie in Punkt 3 beschrieben:",
+    "Ask carla@x about:",
+    "Closed at 17:00:",
   )
   expect own_words_above(text) == text
+}
+
+fn gist_of(text: Str) -> Text? {
+  body = Body.new(text)
+  body.gist().map(words => spaced(body, words))
+}
+
+test "a message is summed up by what follows its greeting" {
+  hello = each("Hi", "Hello", "hey", "Dear")
+  name = each("", " Ann", " all", ", everyone", " Dr. Ann Lee")
+  expect gist_of("{hello}{name}{each("", ",", ".", "!", ":")}\n\nAgreed.") == "Agreed."
+}
+
+test "but a few words that say something aren't a greeting" {
+  first = each("Hi, yes.", "Hi, I agree.", "Hi Ann,\nNo.", "Hi. No.", "High time.", "Yes!")
+  expect gist_of("{first}\n\nBob") == first.replace("\n", " ")
 }
 
 test "sentences end at their punctuation, and at each item of a list" {
