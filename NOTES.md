@@ -29,6 +29,7 @@
 - An answer marks all the sentences that are quoted since the sender's last words, apart from signatures and the older quotations among them. That goes for the older quotations in a message that's missing, too.
 - The sender's words between two parts of a quotation are an answer, however much is quoted above them, and they mark the paragraph right above even if that's an older quotation. Words after the last quotation are a sign-off, and mark nothing, if there's a reply on top, no answer in between, and they follow several sentences that are over three quarters of the message.
 - A reply on top, which is above all of its message's quotations, marks what it quotes, unless that's several sentences and over three quarters of the message. Then no sentence in particular drew it, and it's listed as a reply to the message.
+- A greeting, such as "Ann," or "Hi all!", isn't a reply on top, and the outline shows what follows it.
 - Signatures, "Ann wrote:" lines and the headers of copies are dimmed, and count neither as answers nor as remarks. A line that says more than who wrote and when, such as "No. Further down you said:", is a remark.
 - Going back returns to the row that the jump was made from. If a resize or a fold has replaced that row, it returns to the first with any of its words. A notice that's been rewrapped gives way to its message's first notice.
 - The conversation reflows prose, but not lists, code or tables. The full text keeps every line break.

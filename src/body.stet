@@ -304,7 +304,8 @@ pub fn Body.gist(self) -> Span? {
 }
 
 pub fn Body.is_greeting(self, words: Span) -> Bool {
-  words.size() <= max_greeting_words and @text_of(words).ends_with(",")
+  (words.size() <= max_greeting_words and @text_of(words).ends_with(","))
+    or (words.size() <= 1 + max_greeting_words and conventions.is_hello(@text_of(words)))
 }
 
 // Whether a paragraph only says whose the quotation below it is.

@@ -7,6 +7,7 @@ const blanks = ascii_set(" ")
 const digits = ascii_set("0123456789")
 const closers = ascii_set(`"')]*_`)
 const openers = ascii_set(`"'([`)
+const stops = ascii_set(",.!:")
 const snip_brackets = ascii_set("[]()<> \t")
 
 const abbreviations = ["e.g.", "i.e.", "cf.", "vs.", "Mr.", "Mrs.", "Ms.", "Dr.", "Prof.", "St."]
@@ -16,8 +17,12 @@ const sender_fields = ["From:", "*From:*", "Von:", "De :", "De:"]
 const date_fields = ["Sent:", "*Sent:*", "Date:", "*Date:*", "Gesendet:", "Envoyé", "Enviado"]
 
 const attribution_verbs = [
-  "wrote:", "writes:", "said:", "a écrit :", " schrieb", "escribió:", "scritto:",
+  "wrote:", "writes:", "said:", "a écrit :", " schrieb", "escribió:", "scritto:", " wrote on ",
+  "Quoting ",
 ]
+
+const hellos = ["hi", "hello", "hey", "dear"]
+const groups = ["all", "everyone", "everybody", "folks", "team", "there"]
 
 // Words that no name or date has.
 const prose_words = [
@@ -94,7 +99,10 @@ pub fn attribution_lines(lines: [Str]) -> Size {
 }
 
 fn is_attribution(line: Str) -> Bool {
-  if not line.ends_with(":") or says_more(line) { return false }
+  if not (line.ends_with(":") or line.ends_with("：")) or says_more(line) { return false }
+
+  // In any language, it's enough to give the address and the time of day.
+  if line.has('@') and has_time(line) { return true }
 
   has_verb = attribution_verbs.any(verb => line.contains(verb))
   has_verb and (has_date_or_address(line) or line.words().count() <= 4)
@@ -114,6 +122,28 @@ fn says_more(line: Str) -> Bool {
 }
 
 fn has_date_or_address(line: Str) -> Bool { line.has('@') or line.find_in(digits) is not none }
+
+fn has_time(line: Str) -> Bool {
+  for at in 2..line.size {
+    if line[at - 2].is_digit() and line[at - 1] == ':' and line[at].is_digit() { return true }
+  }
+
+  false
+}
+
+// Whether a few words are one line such as "Hi Ann!" or "Hello, all".
+pub fn is_hello(text: Str) -> Bool {
+  words = text.words().list()
+  if text.has('\n') or not hellos.has(words[0].trim_chars(stops).lower_ascii()) { return false }
+
+  for at in 1..words.size {
+    is_name = words[at][0] is 'A'..='Z' or groups.has(words[at].trim_chars(stops))
+    starts_remark = ends_sentence(words[at - 1]) or (at > 1 and words[at - 1].ends_with(","))
+    if not is_name or starts_remark or prose_words.has(words[at]) { return false }
+  }
+
+  true
+}
 
 // Whether a word that begins a line begins an item of a list.
 pub fn is_bullet(word: Str) -> Bool {

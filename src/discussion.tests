@@ -310,5 +310,5 @@ test "an opening line isn't a reply on top, so the answer at the bottom is no si
   first = each("Ann Lee wrote on 2027-01-04 09:00:", "Hi Ann!")
   whole = replied("{first}\n{quoted(plan)}\n\nAgreed.")
   expect whole.gist(1).map(gist => whole.preview(gist, 80)) == "Agreed."
-  expect marks(whole) == ["Thanks, Ann → Bob: Agreed."]
+  expect marks(whole) == ["Thanks,\nAnn → Bob: Agreed."]
 }
