@@ -312,3 +312,15 @@ test "an opening line isn't a reply on top, so the answer at the bottom is no si
   expect whole.gist(1).map(gist => whole.preview(gist, 80)) == "Agreed."
   expect marks(whole) == ["Thanks,\nAnn → Bob: Agreed."]
 }
+
+test "a line that's drawn across a message doesn't make the rest a signature" {
+  ann = opening("Ann", "Agenda\n{"_".repeat(30)}\n\n{when}")
+  whole = Discussion.new([ann, reply("Bob", "Ann", "> {when}\nNo.")])
+  expect marks(whole) == ["{when} → Bob: No."]
+}
+
+test "nor does a signature that's only copied" {
+  signed = "{when}\n\n-- \nAnn Lee"
+  whole = Discussion.new([opening("Ann", signed), reply("Bob", "Ann", "{copied(signed)}\n\nNo.")])
+  expect marks(whole) == ["{when} → Bob: No."]
+}
