@@ -310,3 +310,38 @@ test "agreeing with Bob is never an answer to Ann, whether or not his message is
   messages.push(agreeing("Cy", agreement, draft.text))
   expect not marks(Discussion.new(messages)).any(answers => answers.has("I agree."))
 }
+
+// What's set off from the sentences of a message.
+table Extra      | text: Str {
+  signature      | "-- \nAnn Lee"
+  long_signature | "-- \nAnn Lee\n\nHead of Queues"
+  footer         | "______________________________\nqueue mailing list\nqueue@example.org"
+  rule           | "______________________________"
+}
+
+test "a signature or a footer takes in no remark and no answer, and isn't one" (
+  sentences: Sentences,
+  style: Style,
+  ending: Extra,
+  has_rule: Bool,
+  answer: Answer?,
+  is_signed: Bool,
+) {
+  title = if has_rule { "Agenda.\n{Extra.rule.text}\n" } else { "" }
+  ann = "{title}{written(sentences)}\n\n{ending.text}"
+  var draft = Draft(style, has_top: false)
+  for line in ann.lines() { draft.quote("{line}\n") }
+  if answer is some(typed) { draft.answer(text_of(typed, 9), 0, is_tight: false) }
+  if is_signed { draft.text.add("\n-- \nBob Roy\n\nSupport") }
+
+  whole = Discussion.new([opening("Ann", ann), reply("Bob", "Ann", draft.text)])
+  expect shown_as_own(whole) == draft.own
+
+  source = whole.bodies[0]
+  marked = List
+    .filled_by(source.sentences.size, at => at)
+    .filter(at => not whole.answers_to(0, at).is_empty())
+    .flat_map(at => split(source.text_of(source.sentences[at])))
+  remarks = split("{title.replace("_", "")}{written(sentences)}")
+  expect marked == if answer is none { [] } else { remarks }
+}
