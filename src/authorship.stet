@@ -120,6 +120,8 @@ fn mark_copies(edit copying: Body, reading: Reading) {
 
     if citation is not none and copying.paragraphs[at].depth == 0 { copying.mark_as_copied(at) }
   }
+
+  copying.end_copied_signatures()
 }
 
 // What one post's paragraphs quote, as they're split so far.

@@ -50,7 +50,9 @@ pub data Line {
   depth: Size,
   // What the lines above make it, whatever its paragraph turns out to be.
   role: Role,
-  is_snip: Bool,
+  // Whether it's a "[snip]" or a drawn line, which is a paragraph by itself.
+  is_divider: Bool,
+  starts_signature: Bool,
   follows_blank: Bool,
 }
 
@@ -88,7 +90,7 @@ pub spec fn has_real_headers(lines: [Line], text: [u8]) -> Bool {
 
 pub type Role =
   | remark  // anything that the sender has to say, or quotes
-  | aside   // a signature, a "[snip]", or a line that introduces a quotation
+  | aside   // a signature, a divider, or a line that introduces a quotation
   | header  // the sender, date and so on, above a message that's copied without quote marks
   | copied  // text without quote marks that has turned out to be from an earlier message
 
@@ -197,6 +199,27 @@ pub fn Body.mark_as_copied(edit self, paragraph: Size) {
   }
 
   @paragraphs[paragraph].role = :copied
+}
+
+// A signature that was only copied doesn't take in what the sender typed below it.
+pub fn Body.end_copied_signatures(edit self) {
+  claim has_same_paragraphs(self, old self)
+  claim every at, each in @paragraphs {
+    (each.role is :copied) == ((old @paragraphs)[at].role is :copied)
+  }
+
+  var is_below_copy = false
+  for at in 0..@paragraphs.size {
+    paragraph = copy @paragraphs[at]
+    line = copy @lines[paragraph.lines.start]
+    if paragraph.role is :copied {
+      is_below_copy = true
+    } else if line.role is not :aside or line.starts_signature {
+      is_below_copy = false
+    } else if is_below_copy and not line.is_divider and not @is_attribution(paragraph) {
+      @paragraphs[at].role = :remark
+    }
+  }
 }
 
 pub fn Body.word(self, index: Size) -> Str { @text[@words[index].start..@words[index].end] }

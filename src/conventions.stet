@@ -3,6 +3,9 @@
 // A > that's indented further than this is part of some code.
 const max_mark_indent = 3
 
+// A footer gives its list's address within this many lines.
+const max_lines_to_address = 3
+
 const blanks = ascii_set(" ")
 const digits = ascii_set("0123456789")
 const closers = ascii_set(`"')]*_`)
@@ -60,9 +63,24 @@ pub fn is_snip(line: Str) -> Bool {
   inside == "..." or inside == "…" or inside.equals_no_case_ascii("snip")
 }
 
-// A row of underscores starts a mailing list's footer.
-pub fn starts_signature(line: Str) -> Bool {
-  line.trim_end() == "--" or line.starts_with("____________________")
+pub fn is_rule(line: Str) -> Bool { line.starts_with("____________________") }
+
+pub fn is_signature_mark(line: Str) -> Bool { line.trim_end() == "--" }
+
+// A row of underscores starts a mailing list's footer if the list's address or page comes right
+// below it. `below` is the text from the next line on.
+pub fn starts_signature(line: Str, below: Str) -> Bool {
+  if not is_rule(line) { return is_signature_mark(line) }
+
+  var rest = below
+  for _ in 0..max_lines_to_address {
+    (next, after) = rest.cut('\n')
+    if next.has('@') or next.contains("://") { return true }
+    if next.is_blank() { break }
+    rest = after else break
+  }
+
+  false
 }
 
 // Whether a line starts the header above a message that's copied without quote marks: it's a title

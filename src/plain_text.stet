@@ -22,7 +22,7 @@ pub fn from_flowed(text: Str) -> Text {
       plain.add(line[..line.size - content.size])
     }
 
-    is_open = content.ends_with(" ") and not conventions.starts_signature(content)
+    is_open = content.ends_with(" ") and not conventions.is_signature_mark(content)
     plain.add(if is_open { content.trim_suffix(" ") } else { "{content}\n" })
     open_depth = if is_open { marks } else { none }
   }

@@ -32,13 +32,16 @@ pub fn find_lines(text: Str) -> (List<Span>, List<Line>) {
     }
 
     role = next_role(role, line, below else "", depth, follows_blank)
+    starts_signature = conventions.starts_signature(line, below else "")
     lines.push(Line {
       bytes,
       start,
       words: Span { start: first_word, end: words.size },
       depth,
       role,
-      is_snip: conventions.is_snip(content),
+      is_divider: conventions.is_snip(content)
+        or (conventions.is_rule(line) and not starts_signature),
+      starts_signature,
       follows_blank,
     })
 
@@ -52,7 +55,7 @@ pub fn find_lines(text: Str) -> (List<Span>, List<Line>) {
 fn next_role(role: Role, line: Str, below: Str, depth: Size, follows_blank: Bool) -> Role {
   if depth > 0 { return :remark }
   if conventions.starts_copy_header(line, below) { return :header }
-  if conventions.starts_signature(line) { return :aside }
+  if conventions.starts_signature(line, below) { return :aside }
   if role is :header and follows_blank { :remark } else { role }
 }
 
@@ -117,9 +120,12 @@ pub fn Scan.find_paragraphs(self) -> List<Paragraph> {
     if line.role is :header { is_below_header = true }
     if line.depth > 0 { @separate_attribution(edit paragraphs) }
 
-    role = if line.is_snip { Role.aside } else { line.role }
+    role = if line.is_divider { Role.aside } else { line.role }
     if edit paragraphs.last() is some(last) {
-      may_join = not (line.follows_blank or line.is_snip or @lines[index - 1].is_snip)
+      may_join = not (line.follows_blank
+        or line.starts_signature
+        or line.is_divider
+        or @lines[index - 1].is_divider)
       if may_join and last.depth == line.depth and last.role == role {
         last.lines.end = index + 1
         last.words.end = line.words.end
