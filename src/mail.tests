@@ -89,6 +89,18 @@ test "HTML and flowed text become plain" {
     == "Hi"
 }
 
+fn alternatives(plain: Str, html: Str) -> Message {
+  only_message(
+    "From: a\nContent-Type: multipart/alternative; boundary=b\n\n"
+      + "--b\nContent-Type: text/plain; charset=utf-8\n\n{plain}\n"
+      + "--b\nContent-Type: text/html; charset=utf-8\n\n{html}\n--b--"
+  )
+}
+
+test "HTML is read if the plain version is empty" {
+  expect alternatives("", "<p>Hello.</p>").text == "Hello."
+}
+
 test "a damaged message says so" {
   message = only_message("From: a\nContent-Type: multipart/mixed; boundary=b\n\n--b\n\nCut sh")
   expect message.text == "Cut sh" and message.notes[0].starts_with("Damaged")
