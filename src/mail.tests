@@ -101,6 +101,24 @@ test "HTML is read if the plain version is empty" {
   expect alternatives("", "<p>Hello.</p>").text == "Hello."
 }
 
+table Blank | text: Str {
+  space     | " "
+  line      | "\r\n"
+  unbroken  | "\u{a0}"
+  mark      | "\u{feff}"
+}
+
+test "a message has words if either version does, and the plain ones come first" (
+  blanks: List<Blank>,
+  has_plain: Bool,
+  has_html: Bool,
+) {
+  padding = blanks.map(blank => blank.text).join("")
+  (plain, html) = (if has_plain { "Plain." } else { "" }, if has_html { "Rich." } else { "" })
+  expect alternatives(plain + padding, "<p>{html}{padding}</p>").text
+    == if has_plain { plain } else { html }
+}
+
 test "a damaged message says so" {
   message = only_message("From: a\nContent-Type: multipart/mixed; boundary=b\n\n--b\n\nCut sh")
   expect message.text == "Cut sh" and message.notes[0].starts_with("Damaged")
