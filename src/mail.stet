@@ -53,10 +53,15 @@ fn parse_message(bytes: [u8], received_at: Moment?) -> Message {
   }
 }
 
+fn text(root: mime.Part) -> Text {
+  plain = version(root, "text/plain")
+  if plain.is_empty() { version(root, "text/html") } else { plain }
+}
+
 // How a message was stored changes its line endings and the blank lines after it. Without those,
 // two copies of it are equal.
-fn text(root: mime.Part) -> Text {
-  parts = root.body_parts("text/plain").map(part => part_text(part))
+fn version(root: mime.Part, preferred_type: Str) -> Text {
+  parts = root.body_parts(preferred_type).map(part => part_text(part))
   as_it_looks(parts.join("\n")).replace("\r\n", "\n").trim_end()
 }
 
