@@ -324,3 +324,8 @@ test "nor does a signature that's only copied" {
   whole = Discussion.new([opening("Ann", signed), reply("Bob", "Ann", "{copied(signed)}\n\nNo.")])
   expect marks(whole) == ["{when} → Bob: No."]
 }
+
+test "a copy in HTML is told from its header" {
+  html = "<div>From: Ann<br>Sent: Monday<div>&nbsp;</div></div><div>Hi all,</div><div>Hello.</div>"
+  expect marks(received(html, "text/html")) == ["Hi all, → Bob: Hello."]
+}

@@ -14,6 +14,11 @@ test "HTML keeps its words, paragraphs and quotations" {
     == "Fish & chips\ntoday?\n\n> Lunch?\n\n>> Old\n\n- One\n- Two\n\na\n  b\n\n1 2"
 }
 
+test "words in different blocks aren't run together" {
+  expect from_html("<section>We can</section><section>not wait.</section>").trim_end()
+    == "We can\nnot wait."
+}
+
 test "any text can be converted" (text: Text) {
   _ = from_html(text)
   _ = from_flowed(text)
