@@ -19,6 +19,57 @@ test "words in different blocks aren't run together" {
     == "We can\nnot wait."
 }
 
+// The ways in which mail programs write a line that's empty.
+table Empty | html: Str {
+  broken    | "<br>"
+  unbroken  | "&nbsp;"
+  padded    | "\n <span>&nbsp;</span>\n"
+}
+
+test "lines in HTML are read as they're shown, empty or not" (lines: List<Empty?>) {
+  html = lines.map(line => "<div>{line?.html else "word"}</div>\n").join("")
+  expect from_html("{html}end").lines().map(line => line.contains("word") or line == "end")
+    == lines.map(line => line is none) + [true]
+}
+
+test "every element that a browser shows as a block separates words" {
+  tag = each(
+    "address",
+    "article",
+    "aside",
+    "blockquote",
+    "caption",
+    "center",
+    "dd",
+    "details",
+    "div",
+    "dl",
+    "dt",
+    "fieldset",
+    "figcaption",
+    "figure",
+    "footer",
+    "form",
+    "h1",
+    "h6",
+    "header",
+    "legend",
+    "main",
+    "nav",
+    "ol",
+    "p",
+    "pre",
+    "section",
+    "summary",
+    "table",
+    "td",
+    "th",
+    "tr",
+    "ul",
+  )
+  expect from_html("a<{tag}>b</{tag}>c").replace(">", "").words().list() == ["a", "b", "c"]
+}
+
 test "any text can be converted" (text: Text) {
   _ = from_html(text)
   _ = from_flowed(text)
