@@ -2,7 +2,11 @@
 import html
 import ./conventions
 
-const line_tags = ["div", "li", "tr", "dt", "dd"]
+const line_tags = [
+  "div", "li", "tr", "dl", "dt", "dd", "address", "article", "aside", "caption", "center",
+  "details", "fieldset", "figcaption", "figure", "footer", "form", "header", "legend", "main",
+  "nav", "section", "summary",
+]
 
 const paragraph_tags = [
   "p", "pre", "blockquote", "ul", "ol", "table", "hr", "h1", "h2", "h3", "h4", "h5", "h6",
@@ -80,7 +84,8 @@ fn Writer.add(edit self, text: Str, is_preformatted: Bool) {
   for char in text.chars {
     if is_preformatted {
       if char == '\n' { @end_line() } else { @line.push_char(char) }
-    } else if not char.is_space() {
+    } else if not char.is_space() or char == '\u{a0}' {
+      // HTML keeps no-break spaces, so a line of those is an empty line.
       @line.push_char(char)
     } else if not @line.is_empty() and not @line.ends_with(" ") {
       @line.push(' ')
