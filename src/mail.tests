@@ -57,6 +57,14 @@ test "In-Reply-To names the parent when References stops short" {
   expect only_message("From: a\nReferences: <1>\nIn-Reply-To: <ann@x> <1>\n\n").references == ["1"]
 }
 
+test "an address or a phrase in In-Reply-To isn't the parent" {
+  fields = each(
+    `In-Reply-To: Message from Ann <ann@x> of "Mon, 4 Jan" <1>`,
+    "References: <1>\nIn-Reply-To: Your message of Monday",
+  )
+  expect only_message("From: a\n{fields}\n\n").references == ["1"]
+}
+
 test "encoded text is decoded, and attachments are named" {
   message = only_message("""
     From: =?utf-8?q?Zo=C3=AB?= <zoe@example.com>
