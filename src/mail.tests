@@ -65,6 +65,23 @@ test "an address or a phrase in In-Reply-To isn't the parent" {
   expect only_message("From: a\n{fields}\n\n").references == ["1"]
 }
 
+test "the parent is the last reference, however the two fields name it" {
+  (in_reply_to, has_id) = each(
+    ("<2>", true),
+    ("2", true),
+    ("<2> (Ann Lee's message of Monday)", true),
+    ("<2>; from ann@x on Monday", true),
+    ("<2> from Ann <ann@x>", true),
+    ("Your message of Monday <2>", true),
+    ("Message from Ann <ann@x> of Monday <2>", true),
+    ("Your message of Monday", false),
+    ("Ann's message of\n Monday", false),
+  )
+  references = if has_id { each("", "<1>", "<1> <2>") } else { "<1> <2>" }
+  message = only_message("From: a\nReferences: {references}\nIn-Reply-To: {in_reply_to}\n\n")
+  expect message.references == if references.is_empty() { ["2"] } else { ["1", "2"] }
+}
+
 test "encoded text is decoded, and attachments are named" {
   message = only_message("""
     From: =?utf-8?q?Zo=C3=AB?= <zoe@example.com>
