@@ -98,11 +98,16 @@ fn ids(headers: mime.Headers, field: Str) -> List<Text> {
 fn references(headers: mime.Headers) -> List<Text> {
   ancestors = ids(headers, "references")
   replied_to = ids(headers, "in-reply-to")
-  parent = replied_to.first() else return ancestors
 
   // Some old programs put an address or a phrase in In-Reply-To, beside the id or in its place.
-  is_confirmed = ancestors.last() is some(last) and replied_to.has(last)
-  if is_confirmed { ancestors } else { ancestors + [parent] }
+  written = headers.get("in-reply-to") else return ancestors
+  is_phrase = not written.has('<') and replied_to.size > 1
+  if ancestors.last() is some(last) and (is_phrase or replied_to.has(last)) { return ancestors }
+
+  // In "Message from Ann <address> of Monday <id>", the id comes last.
+  is_id_last = written.has('<') and not written.trim_start().starts_with("<")
+  parent = (if is_id_last { replied_to.last() } else { replied_to.first() }) else return ancestors
+  ancestors + [parent]
 }
 
 fn sender(headers: mime.Headers) -> Text {
