@@ -51,6 +51,8 @@ pub fn exchanges(
     may_be_sign_off = is_on_top and found.is_empty() and not is_inside
     remarks = answered(bodies, quoted, nearest, may_be_sign_off)
     made = answered_by(bodies, post, index, remarks)
+
+    // These answers are real, and include the one that has to be listed.
     prove every remark in remarks {
       any at in unanswered.start..index {
         citations.get(at) is some(some(citation)) and is_remark_in(bodies, remark, citation.origin)
@@ -70,11 +72,12 @@ pub fn exchanges(
 
     prove is_answer_listed(bodies, source, citations, index, made)
     proof stay_listed(bodies, source, citations, found, made)
+
     found += made
     unanswered = Span { start: index + 1, end: index + 1 }
   }
 
-  // Words in a copy that answer nothing are from a missing message, and the reply is to that.
+  // Words in a copy that answer nothing may be from a missing message, which the reply is to.
   has_lost_copy = source.paragraphs.any(each => each.is_own_remark() and each.is_below_header)
   if not found.is_empty() or not is_on_top or has_lost_copy { return found }
 

@@ -207,11 +207,6 @@ fn Section.add_paragraph(edit self, paragraph: Paragraph) {
   prove source.sentences[last].end == paragraph.words.end
   for sentence in source.sentence_at(start)..last + 1 {
     invariant @reached == start and paragraph.words.start <= start
-    invariant if sentence <= last {
-      start < source.sentences[sentence].end
-    } else {
-      start == paragraph.words.end
-    }
 
     invariant every at in 0..sentence {
       source.sentences[at].end <= start

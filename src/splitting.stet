@@ -185,14 +185,7 @@ pub fn Scan.split_paragraphs(self, paragraphs: [Paragraph], starts: Set<Size>) -
   claim if has_no_copies(paragraphs) { has_no_copies(result) }
 
   var pieces = List<Paragraph>()
-  for index, paragraph in paragraphs {
-    invariant if has_no_copies(paragraphs) { has_no_copies(pieces) }
-    invariant are_paragraphs(
-      pieces,
-      @lines,
-      if index == 0 { 0 } else { paragraphs[index - 1].lines.end },
-    )
-
+  for paragraph in paragraphs {
     var start = paragraph.lines.start
     for line in start + 1..paragraph.lines.end {
       invariant paragraph.lines.start <= start < line and are_paragraphs(pieces, @lines, start)
