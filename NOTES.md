@@ -1,7 +1,14 @@
 # Notes
 
 ## Open questions
-- Rule 3 says that the sentence above an answer leads to it. What if nobody here typed that sentence, since it's from a missing message or is someone else's altered quotation? Today the answer stays visible and marks nothing. It could mark the quotation, or the original of the altered one.
+- Rule 3 says that the sentence above an answer leads to it. What if nobody here typed that sentence, since it's from a missing message or is someone else's altered quotation? Today the answer stays visible, and that sentence gets no mark. It could mark the quotation, or the original of the altered one.
+- The spec says that an answer is never hidden. In a copy without `>`, one that's exactly the next copied text is, as when Bob answers "Ship it? / Yes / No" by cutting the "No". Should short paragraphs at the end of a trimmed copy stay visible? That would show many a "Thanks," too.
+- When a message is missing, a copy of it without `>` counts as the copier's words, and later quotations are credited to the copier. It could all be shown as quoted, but then the answers typed into it would mark nothing.
+- Words that can't be placed in a copy or a wrapped quotation count as the sender's, as README.md lists. So a rewritten link on its own line is listed as an answer, and an answer on the same line as copied text isn't. Should the reader know about rewritten links and tags such as "[Bob]"?
+- With words both above and below a short quotation, the lower ones are the answer, even if they're "Sent from my phone". Below most of a longer message, the upper ones are the reply, even if they're "Thanks for this." The reader could list both.
+- Is a quotation that's broken inside a word ("well-" and "known"), or has a `>` moved into a line, only rewrapped? Today it's shown as altered. And text that's only indented below "Ann wrote:" isn't a quotation at all.
+- A "PS" below "--" counts as part of the signature, so its answers don't mark it. It could end the signature.
+- A message that came both directly and through a list, which added a footer, appears twice. One id could mean one message, but a changed text would then be hidden.
 
 ## Rules that must always hold
 1. Every message appears exactly once, even when its parent is missing.

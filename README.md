@@ -5,7 +5,7 @@ Reads a long email thread as one document in the terminal. Quotations that only 
     stet build
     tmp/main demo/queue.mbox
 
-Give it any number of mbox files, files of one message (`.eml`), folders of those, or Maildirs. It only reads them. A message can be written by hand, with `From:`, `Date:`, `Message-ID:` and `In-Reply-To:` lines, a blank line and the text.
+Give it any number of mbox files, files of one message (`.eml`), folders of those, or Maildirs. It only reads them, and refuses a link that leads out of its folder. A message can be written by hand, with `From:`, `Date:`, `Message-ID:` and `In-Reply-To:` lines, a blank line and the text.
 
 It opens on the outline. Press Enter to read:
 
@@ -41,6 +41,7 @@ Without `>`, the text can't always settle that. These are the rules, and where t
   - An answer that has that much in common with text that was cut or altered right there is shown as a quotation, and marks nothing.
   - Under four words could match by chance. So few only count if they're most of the paragraph, and are the very next text or a whole paragraph of the original.
   - If nothing below the header is folded, the copy is only compared with the reply's parent.
+  - A copy of a message that's missing counts as the sender's.
 - **Answers in a copy.** Whole lines between the sentences of a copy are answers, with or without blank lines around them, if their paragraph is otherwise word for word. Words on the same line as copied ones, or in the middle of a sentence, alter the paragraph instead, and so does a line that replaces part of it where the copy goes on afterward. Whatever is typed into an altered paragraph stays visible, but marks nothing. An answer that's exactly the next copied text can't be told from it.
 
 ## What's proved
@@ -57,11 +58,11 @@ The proofs run from the messages that were read in to the rows that the reader h
 - **There and back.** Following a link lands on a row that has some of its target's words, or on the target's heading if no row does. Each jump is remembered, and no other key or resize disturbs that, apart from going back. Going back returns to the same zoom and message, and to the same row if it's still in the document. That assumes that the jump wasn't made from a blank row.
 
 ## What's only tested
-- Reading mail, choosing parents, ordering messages by date, and finding the words in a line. Also which titles and fields start a header, what's a signature or an attribution, and where paragraphs and sentences end.
-- That a copy without `>` or a quotation of under four words is recognized, that a repeat is drawn folded and `o` opens it, and that a cut can't hide between two folds.
+- Reading mail, choosing parents, ordering messages by date, and finding the words in a line. Also which titles and fields start a header, what's a signature, a greeting or an attribution, and where paragraphs and sentences end.
+- That a copy without `>` or a quotation of under four words is recognized, that a repeat is drawn folded and `o` opens it, that a cut can't hide between two folds, and that a copy doesn't skip text that's still to come.
 - Who gets the credit if several people typed the same words. Generated chains of replies that alter their quotations or run them together check that it's the one in the same branch.
 - Tracing altered quotations, wrapped pieces and answers in a copy, and the labels on them. Generated replies that are wrapped, altered and answered anywhere check that only what the sender typed is shown as theirs, and that the right sentences lead to each answer.
-- Which of several quoted paragraphs an answer marks, apart from the nearest, and whether words above or below all the quotations mark any.
+- Which of several quoted paragraphs an answer marks, apart from the nearest, and whether words above or below all the quotations mark any. Generated replies check the last answer of several, and that an answer to a missing message isn't put on an older one.
 - The order and the text of the rows, the list of answers below a remark, and everything on the screen. Generated messages check that every character is drawn.
 - That the cursor is never on a blank row, and that going back restores the scroll position and finds the same words after a resize. Generated runs of jumps, zooms, folds and resizes are retraced.
 
