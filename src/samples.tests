@@ -1,5 +1,8 @@
-// Makes messages for tests.
+// Makes messages for tests, and reads back what the page shows of them.
+import ./discussion { Discussion }
+import ./document { Layout }
 import ./mail { Message }
+import ./page { Row, Zoom }
 
 // The sender's name is also the message's id. Without dates, messages count as written in order.
 pub fn opening(sender: Str, text: Str) -> Message {
@@ -8,4 +11,45 @@ pub fn opening(sender: Str, text: Str) -> Message {
 
 pub fn reply(sender: Str, parent: Str, text: Str) -> Message {
   Message { id: sender, references: [parent], sender, subject: "Re: Plans", text }
+}
+
+pub const move = "We should move the queue to Postgres next month."
+pub const downtime = "We do not need any downtime for it."
+pub const question = "Who will tell the customers about the change?"
+pub const plan = "{move} {downtime}\n\n{question}"
+
+const header = "-----Original Message-----\nFrom: Ann\nSent: Monday\nSubject: Plans"
+
+pub fn quoted(text: Str) -> Text { text.lines().map(line => "> {line}").join("\n") }
+
+pub fn copied(text: Str) -> Text { "\n\n{header}\n\n{text}" }
+
+pub fn rows_of(whole: Discussion, post: Size, zoom: Zoom = :conversation) -> List<Row> {
+  document.rows(whole, post, Layout { zoom, columns: 100 })
+}
+
+// Returns a post's rows, apart from its heading, notices, blank rows and the lines of a header.
+pub fn shown(whole: Discussion, post: Size) -> List<Text> {
+  rows_of(whole, post)
+    .filter(row => row.kind is not :heading | :notice | :blank and not header.lines().has(row.text))
+    .map(row => "{row.lead}{row.name}{if row.name.is_empty() { "" } else { " " }}{row.text}")
+}
+
+// Returns the words that the page shows as the sender's own.
+pub fn own_words(whole: Discussion, post: Size) -> Text {
+  rows_of(whole, post).filter(row => row.kind is :said | :remark).map(row => row.text).join(" ")
+}
+
+// Lists each answer, after the sentence that leads to it and the sender of that sentence's post.
+pub fn marks(whole: Discussion) -> List<Text> {
+  var found = List<Text>()
+  for post, source in whole.bodies {
+    for sentence, words in source.sentences {
+      for answer in whole.answers_to(post, sentence) {
+        found.push("{whole.sender(post)}: {source.text_of(words)} → {whole.preview(answer, 200)}")
+      }
+    }
+  }
+
+  found
 }
