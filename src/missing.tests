@@ -21,3 +21,65 @@ test "an answer that's typed into that first copy marks nothing" {
   whole = without_ann(["See below.{copied("{plan}\n\nI will.")}"])
   expect own_words(whole, 0) == "See below." and marks(whole) == []
 }
+
+// How a reply takes in the whole of its parent.
+type Style = copied_below | quoted_below | quoted_above
+
+type Length = Size where 2 <= it <= 12
+type Lengths = List<Length> where 1 <= it.size <= 3
+
+// One message of a generated thread. Each of its paragraphs is a sentence that no other has.
+data Letter {
+  parent: u8,
+  style: Style,
+  lengths: Lengths,
+  // Whether it starts and ends as other messages do.
+  is_polite: Bool,
+  is_missing: Bool,
+}
+
+type Letters = List<Letter> where it.size <= 6
+
+fn sentence(name: Str, length: Length) -> Text {
+  "{List.filled_by(length, at => "{name}w{at}").join(" ")}."
+}
+
+fn typed_in(letter: Letter, number: Size) -> List<Text> {
+  said = List.filled_by(letter.lengths.size, at => sentence("m{number}p{at}", letter.lengths[at]))
+  if letter.is_polite { ["Hi all,"] + said + ["Thanks a lot, the team"] } else { said }
+}
+
+// Returns all of the messages, including the missing ones.
+fn written(letters: [Letter]) -> List<Message> {
+  var messages = List<Message>()
+  for number, letter in letters {
+    typed = typed_in(letter, number).join("\n\n")
+    if number == 0 {
+      messages.push(opening("0", typed))
+      continue
+    }
+
+    parent = copy messages[Int(letter.parent) % number]
+    text = match letter.style {
+      :copied_below => typed + copied(parent.text)
+      :quoted_below => "{typed}\n\n{quoted(parent.text)}"
+      :quoted_above => "{quoted(parent.text)}\n\n{typed}"
+    }
+
+    references = parent.references + [parent.sender]
+    messages.push(Message { ..opening("{number}", text), references })
+  }
+
+  messages
+}
+
+test "whichever messages are missing, just what each sender typed is shown as theirs" (
+  letters: Letters,
+) {
+  messages = written(letters)
+  present = List.filled_by(letters.size, at => Size(at)).filter(at => not letters[at].is_missing)
+  whole = Discussion.new(present.map(number => messages[number]))
+  for post, number in present {
+    expect own_words(whole, post) == typed_in(letters[number], number).join(" ")
+  }
+}
