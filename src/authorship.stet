@@ -7,6 +7,7 @@ import ./body { Body, has_no_copies, has_same_lines, has_same_paragraphs }
 import ./concordance { Concordance }
 import ./copies { Follower }
 import ./fold_rules { is_folded_right }
+import ./missing { Finder }
 import ./quotes { Citation }
 import ./thread { Post }
 import ./wraps
@@ -15,13 +16,17 @@ import ./wraps
 pub data Findings { repeats: List<List<Citation?>>, alterations: List<List<Alteration?>> }
 
 // Whether no paragraph that was traced to an earlier message counts as the sender's, and no other
-// is taken for a copy.
+// is taken for a copy unless it's below a header.
 pub spec fn is_marked(copying: Body, repeats: [Citation?], altered: [Alteration?]) -> Bool {
   opaque
   repeats.size == altered.size == copying.paragraphs.size
     and every at, paragraph in copying.paragraphs {
       is_traced = repeats[at] is not none or altered[at] is not none
-      (paragraph.role is :copied) == (is_traced and paragraph.depth == 0)
+      if paragraph.role is :copied {
+        paragraph.depth == 0 and (is_traced or paragraph.is_below_header)
+      } else {
+        paragraph.depth > 0 or not is_traced
+      }
     }
 }
 
@@ -115,10 +120,15 @@ fn mark_copies(edit copying: Body, reading: Reading) {
   for at, citation in citations {
     invariant every index, paragraph in copying.paragraphs {
       (paragraph.role is :copied)
-        == (index < at and citations[index] is not none and paragraph.depth == 0)
+        == (index < at
+          and paragraph.depth == 0
+          and (citations[index] is not none
+            or (paragraph.is_below_header and reading.lost.has(index))))
     }
 
-    if citation is not none and copying.paragraphs[at].depth == 0 { copying.mark_as_copied(at) }
+    paragraph = copy copying.paragraphs[at]
+    is_lost = paragraph.is_below_header and reading.lost.has(at)
+    if paragraph.depth == 0 and (citation is not none or is_lost) { copying.mark_as_copied(at) }
   }
 
   copying.end_copied_signatures()
@@ -130,6 +140,8 @@ data Reading {
   altered: List<Alteration?>,
   // The lines inside paragraphs at which the sender's words start or stop.
   turns: List<Size>,
+  // The paragraphs that are copied from a missing message.
+  lost: Set<Size>,
 }
 
 fn read_post(
@@ -147,9 +159,20 @@ fn read_post(
   repeats = quotes.find_repeats(bodies, index, posts, post, earlier_repeats)
   quoted = alterations.find_all(bodies, index, post, parent, repeats, earlier_repeats)
   copied = Follower { bodies, index, earlier_repeats, post, parent }.follow(repeats)
-  altered = List.filled_by(repeats.size, at => quoted[at] else copied.altered[at])
+  var altered = List.filled_by(repeats.size, at => quoted[at] else copied.altered[at])
   turns = copied.turns + wraps.answer_lines(bodies, post, alterations.citations(repeats, altered))
-  Reading { repeats, altered, turns }
+
+  var lost = Set<Size>()
+  for section in (Finder { bodies, posts, post, repeats, altered }).find_copies() {
+    for at in section.start..section.end {
+      lost.add(at)
+
+      // If it was taken for a copy of some other text, that was a mistake.
+      altered[at] = quoted[at]
+    }
+  }
+
+  Reading { repeats, altered, turns, lost }
 }
 
 // Returns the lines inside repeats at which an earlier sender's words start or stop, so that each

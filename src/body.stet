@@ -92,7 +92,7 @@ pub type Role =
   | remark  // anything that the sender has to say, or quotes
   | aside   // a signature, a divider, or a line that introduces a quotation
   | header  // the sender, date and so on, above a message that's copied without quote marks
-  | copied  // text without quote marks that has turned out to be from an earlier message
+  | copied  // text without quote marks that has turned out to be from another message
 
 // Lines that are quoted to the same depth, with no blank line between them.
 pub data Paragraph {
@@ -249,6 +249,8 @@ pub fn Body.paragraph_at(self, word: Size) -> Size {
   proof tiles_are_in_order(@paragraphs.map(paragraph => paragraph.words), @words.size)
   @paragraphs.partition_point(paragraph => paragraph.words.end <= word)
 }
+
+pub fn Body.depth_at(self, word: Size) -> Size { @paragraphs[@paragraph_at(word)].depth }
 
 pub fn Body.is_quoted_at(self, word: Size) -> Bool { @paragraphs[@paragraph_at(word)].is_quoted() }
 

@@ -197,7 +197,11 @@ fn Section.add_paragraph(edit self, paragraph: Paragraph) {
   claim @reached == paragraph.words.end
 
   if not paragraph.is_own_remark() {
-    return @add_text(paragraph, paragraph.words, if paragraph.depth > 0 { :quoted } else { :aside })
+    return @add_text(
+      paragraph,
+      paragraph.words,
+      if paragraph.is_quoted() { :quoted } else { :aside },
+    )
   }
 
   source = @whole.bodies[@post]

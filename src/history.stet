@@ -7,7 +7,7 @@ import ./concordance { Concordance, Passage, Position, is_word_for_word, match_a
 import ./fold_rules { is_long, is_near }
 
 // It takes a paragraph of this many words to find the place again after a difference.
-const min_words_to_resume = 8
+pub const min_words_to_resume = 8
 
 // How far the copying has got.
 pub data Progress {
@@ -29,8 +29,7 @@ pub fn Progress.after_repeat(
   paragraph: Paragraph,
   source: Passage,
 ) -> Progress {
-  copied = bodies[source.post]
-  has_new_mark = paragraph.depth > copied.paragraphs[copied.paragraph_at(source.words.start)].depth
+  has_new_mark = paragraph.depth > bodies[source.post].depth_at(source.words.start)
   Progress {
     resume: source.end(),
     adds_marks: @adds_marks or (paragraph.is_below_header and has_new_mark),

@@ -83,3 +83,23 @@ test "whichever messages are missing, just what each sender typed is shown as th
     expect own_words(whole, post) == typed_in(letters[number], number).join(" ")
   }
 }
+
+test "a greeting or an echo of an older message doesn't make the rest the copier's" {
+  bob = each("Hi all,\n\nThat is far too soon.", "I will tell the customers.\n\nBut not yet.")
+  carla = Message { ..reply("Carla", "Bob", "I agree.{copied(bob)}"), references: ["Ann", "Bob"] }
+  whole = Discussion.new([opening("Ann", "Hi all,\n\n{plan}"), carla])
+  expect own_words(whole, 1) == "I agree."
+  expect not rows_of(whole, 1).any(row => row.kind is :warning)
+}
+
+test "nor does an earlier quotation of part of the missing one" {
+  part = each(question, "{samples.move} {samples.downtime}")
+  whole = without_ann(["> {part}\nYes.", "Fine by me.{copied(plan)}"])
+  expect own_words(whole, 1) == "Fine by me."
+}
+
+test "answers stay the sender's in a copy of the parent that has quote marks" {
+  text = "See below.{copied("{quoted(question)}\nI will.\n> {samples.move}")}"
+  whole = Discussion.new([opening("Ann", plan), reply("Bob", "Ann", text)])
+  expect marks(whole) == ["Ann: {question} → I will."]
+}

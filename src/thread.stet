@@ -9,6 +9,11 @@ pub data Post {
   is_orphan: Bool,
 }
 
+// Returns the post that this one replies to, and never an ancestor that has taken its place.
+pub fn Post.direct_parent(self) -> Size? {
+  if @is_orphan { none } else { @parent }
+}
+
 pub type Thread {
   // In the order of writing, so a lower index means an earlier message.
   pub readonly posts: List<Post>,
