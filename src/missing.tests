@@ -1,7 +1,9 @@
 // Replies to messages that aren't there.
 import ./discussion { Discussion }
 import ./mail { Message }
-import ./samples { copied, marks, opening, own_words, plan, question, quoted, reply, rows_of }
+import ./samples {
+  copied, downtime, marks, move, opening, own_words, plan, question, quoted, reply, rows_of, shown,
+}
 
 // Bob, Carla and Dan reply to Ann, in that order, and her message is missing.
 fn without_ann(texts: [Text]) -> Discussion {
@@ -93,13 +95,47 @@ test "a greeting or an echo of an older message doesn't make the rest the copier
 }
 
 test "nor does an earlier quotation of part of the missing one" {
-  part = each(question, "{samples.move} {samples.downtime}")
+  part = each(question, "{move} {downtime}")
   whole = without_ann(["> {part}\nYes.", "Fine by me.{copied(plan)}"])
   expect own_words(whole, 1) == "Fine by me."
 }
 
 test "answers stay the sender's in a copy of the parent that has quote marks" {
-  text = "See below.{copied("{quoted(question)}\nI will.\n> {samples.move}")}"
+  text = "See below.{copied("{quoted(question)}\nI will.\n> {move}")}"
   whole = Discussion.new([opening("Ann", plan), reply("Bob", "Ann", text)])
   expect marks(whole) == ["Ann: {question} → I will."]
+}
+
+test "later copies of a missing message fold against the first" {
+  text = each(plan, "Hi all,\n\n{plan}\n\nThanks,\nAnn", "Can we start on the 18th?")
+  whole = without_ann(["Fine by me.{copied(text)}", "Too soon.{copied(text)}"])
+  expect shown(whole, 1).size == 2
+  expect shown(whole, 1)[1].starts_with("▸ Bob (quoting) ")
+}
+
+test "and against quotations of it" {
+  bob = each(
+    "Fine by me.\n\n{quoted(plan)}",
+    "> {move} {downtime}\nFine by me.\n> {question}\nI will.",
+  )
+  whole = without_ann([bob, "Too soon.{copied(plan)}"])
+  expect shown(whole, 1)[1..].all(row => row.starts_with("▸ Bob (quoting) "))
+}
+
+test "an answer in a later copy is its sender's, even if the quoter gave the same one" {
+  bob = each("Fine by me.{copied(plan)}", "{quoted(plan)}\nI will.")
+  whole = without_ann([bob, copied("{plan}{each("\n", "\n\n")}I will.")])
+  expect own_words(whole, 1) == "I will."
+}
+
+test "a later copy's closing isn't taken for the one that it quotes" {
+  ann = "Hi all,\n\n{question}\n\nThanks a lot, the team\n\n> Ship it?\n>\n> Thanks a lot, the team"
+  whole = without_ann(["Fine by me.{copied(ann)}", "Too soon.{copied(ann)}"])
+  expect own_words(whole, 1) == "Too soon."
+}
+
+test "a few words that are whole sentences of the missing parent are folded too" {
+  whole =
+    without_ann(["Fine by me.{copied("{move}\n\nAny objections?")}", "> Any objections?\nNo."])
+  expect shown(whole, 1) == ["▸ Bob (quoting) Any objections?", "No."]
 }
