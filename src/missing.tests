@@ -139,3 +139,40 @@ test "a few words that are whole sentences of the missing parent are folded too"
     without_ann(["Fine by me.{copied("{move}\n\nAny objections?")}", "> Any objections?\nNo."])
   expect shown(whole, 1) == ["▸ Bob (quoting) Any objections?", "No."]
 }
+
+// How a reply takes in Ann's message, and what it says below each of her paragraphs.
+data Response { is_copy: Bool, answers: List<Length?> }
+
+fn responding(sender: Str, said: [Text], response: Response) -> (Text, List<Text>) {
+  var text = "", typed = List<Text>()
+  for at, paragraph in said {
+    text.add("{if response.is_copy { paragraph } else { quoted(paragraph) }}\n\n")
+    if response.answers.get(at) is some(some(length)) {
+      typed.push(sentence("{sender}{at}", length))
+      text.add("{typed[typed.size - 1]}\n\n")
+    }
+  }
+
+  (if response.is_copy { copied(text) } else { text }, typed)
+}
+
+// Ann's paragraphs are long enough to be recognized wherever they stand.
+type LongLength = Size where 8 <= it <= 12
+type LongLengths = List<LongLength> where 1 <= it.size <= 4
+
+test "a missing message is on the page once, however its replies take it in" (
+  lengths: LongLengths,
+  first: Response,
+  second: Response,
+) {
+  said = List.filled_by(lengths.size, at => sentence("ann{at}", lengths[at]))
+
+  // An answer that's typed into the first copy can't be told from it.
+  (bob, _) =
+    responding("bob", said, if first.is_copy { Response { ..first, answers: [] } } else { first })
+  (carla, typed) = responding("carla", said, second)
+  whole = without_ann(["Hello there.\n\n{bob}", carla])
+  expect own_words(whole, 1) == typed.join(" ")
+  expect not rows_of(whole, 1).any(row => row.kind is :quoted)
+  expect rows_of(whole, 1).all(row => row.kind is not :fold or row.text.starts_with("(quoting) "))
+}
