@@ -7,7 +7,7 @@ import ./body { Body, has_no_copies, has_same_lines, has_same_paragraphs }
 import ./concordance { Concordance }
 import ./copies { Follower }
 import ./fold_rules { is_folded_right }
-import ./missing { Finder }
+import ./missing { Finder, Missing, Quoters }
 import ./quotes { Citation }
 import ./thread { Post }
 import ./wraps
@@ -45,7 +45,7 @@ pub fn settle(posts: [Post], edit bodies: [Body], index: Concordance) -> Finding
     is_folded_right(bodies, post, posts[post].parent, repeats)
   }
 
-  var found = Findings { repeats: [], alterations: [] }
+  var found = Findings { repeats: [], alterations: [] }, quoters = Quoters.new()
   for post in 0..bodies.size {
     invariant bodies.size == (old bodies).size and found.repeats.size == post
     invariant found.alterations.size == post
@@ -57,7 +57,9 @@ pub fn settle(posts: [Post], edit bodies: [Body], index: Concordance) -> Finding
     }
 
     spec before = bodies
-    reading = settle_post(edit bodies, index, posts, post, found.repeats)
+    quoter = quoters.for_parent_of(posts[post])
+    reading = settle_post(edit bodies, index, posts, post, quoter, found.repeats)
+    quoters.add(bodies, posts, post)
     prove every at, repeats in found.repeats {
       is_folded_right(bodies, at, posts[at].parent, repeats)
     } by {
@@ -71,11 +73,13 @@ pub fn settle(posts: [Post], edit bodies: [Body], index: Concordance) -> Finding
   found
 }
 
+// `quoter` is the earlier post that stands in for this one's parent, if that's missing.
 fn settle_post(
   edit bodies: [Body],
   index: Concordance,
   posts: [Post],
   post: Size,
+  quoter: Size?,
   earlier_repeats: [List<Citation?>],
 ) -> Reading {
   proved require post < bodies.size == posts.size and has_no_copies(bodies[post].paragraphs)
@@ -85,17 +89,17 @@ fn settle_post(
   claim is_folded_right(bodies, post, posts[post].parent, result.repeats)
   claim is_marked(bodies[post], result.repeats, result.altered)
 
-  var reading = read_post(bodies, index, posts, post, earlier_repeats)
+  var reading = read_post(bodies, index, posts, post, quoter, earlier_repeats)
   if not reading.turns.is_empty() {
     bodies[post].start_paragraphs_at(reading.turns)
-    reading = read_post(bodies, index, posts, post, earlier_repeats)
+    reading = read_post(bodies, index, posts, post, quoter, earlier_repeats)
   }
 
   // This comes second, since the parts of a paragraph that was just split may be repeats.
   inherited = repeated_turns(bodies, post, reading.repeats)
   if not inherited.is_empty() {
     bodies[post].start_paragraphs_at(inherited)
-    reading = read_post(bodies, index, posts, post, earlier_repeats)
+    reading = read_post(bodies, index, posts, post, quoter, earlier_repeats)
   }
 
   spec unmarked = bodies
@@ -123,15 +127,16 @@ fn mark_copies(edit copying: Body, reading: Reading) {
         == (index < at
           and paragraph.depth == 0
           and (citations[index] is not none
-            or (paragraph.is_below_header and reading.lost.has(index))))
+            or (paragraph.is_below_header and reading.missing.copied.has(index))))
     }
 
     paragraph = copy copying.paragraphs[at]
-    is_lost = paragraph.is_below_header and reading.lost.has(at)
+    is_lost = paragraph.is_below_header and reading.missing.copied.has(at)
     if paragraph.depth == 0 and (citation is not none or is_lost) { copying.mark_as_copied(at) }
   }
 
   copying.end_copied_signatures()
+  copying.set_stand_ins(reading.missing.stand_ins)
 }
 
 // What one post's paragraphs quote, as they're split so far.
@@ -140,8 +145,7 @@ data Reading {
   altered: List<Alteration?>,
   // The lines inside paragraphs at which the sender's words start or stop.
   turns: List<Size>,
-  // The paragraphs that are copied from a missing message.
-  lost: Set<Size>,
+  missing: Missing,
 }
 
 fn read_post(
@@ -149,6 +153,7 @@ fn read_post(
   index: Concordance,
   posts: [Post],
   post: Size,
+  quoter: Size?,
   earlier_repeats: [List<Citation?>],
 ) -> Reading {
   proved require post < posts.size and index.covers(bodies)
@@ -156,23 +161,18 @@ fn read_post(
   claim result.altered.size == result.repeats.size == bodies[post].paragraphs.size
 
   parent = posts[post].parent
-  repeats = quotes.find_repeats(bodies, index, posts, post, earlier_repeats)
+  repeats = quotes.find_repeats(bodies, index, posts, post, quoter, earlier_repeats)
   quoted = alterations.find_all(bodies, index, post, parent, repeats, earlier_repeats)
-  copied = Follower { bodies, index, earlier_repeats, post, parent }.follow(repeats)
+  copied = Follower { bodies, index, earlier_repeats, post, parent, quoter }.follow(repeats)
   var altered = List.filled_by(repeats.size, at => quoted[at] else copied.altered[at])
   turns = copied.turns + wraps.answer_lines(bodies, post, alterations.citations(repeats, altered))
 
-  var lost = Set<Size>()
-  for section in (Finder { bodies, posts, post, repeats, altered }).find_copies() {
-    for at in section.start..section.end {
-      lost.add(at)
+  lost = Finder { bodies, posts, post, quoter, repeats, altered }.find()
 
-      // If it was taken for a copy of some other text, that was a mistake.
-      altered[at] = quoted[at]
-    }
-  }
+  // If part of a missing message was taken for a copy of some other text, that was a mistake.
+  for at in lost.copied { altered[at] = quoted[at] }
 
-  Reading { repeats, altered, turns, lost }
+  Reading { repeats, altered, turns, missing: lost }
 }
 
 // Returns the lines inside repeats at which an earlier sender's words start or stop, so that each

@@ -130,6 +130,9 @@ pub spec fn has_no_copies(paragraphs: [Paragraph]) -> Bool {
   every paragraph in paragraphs { paragraph.role is not :copied }
 }
 
+// An unbroken quotation or copy of a message that's missing, which takes the original's place.
+pub data StandIn { words: Span, is_copy: Bool }
+
 pub type Body {
   pub readonly text: Text,
   // Each word's bytes in `text`. Quote marks aren't words.
@@ -138,6 +141,8 @@ pub type Body {
   pub readonly paragraphs: List<Paragraph>,
   // Each sentence's words.
   pub readonly sentences: List<Span>,
+  // In the order of their words.
+  pub readonly stand_ins: List<StandIn> = [],
 }
   // Every word is in one line, one paragraph and one sentence.
   claim tiles(@lines.map(line => line.words), @words.size)
@@ -201,6 +206,8 @@ pub fn Body.mark_as_copied(edit self, paragraph: Size) {
   @paragraphs[paragraph].role = :copied
 }
 
+pub fn Body.set_stand_ins(edit self, take found: List<StandIn>) { @stand_ins = found }
+
 // A signature that was only copied doesn't take in what the sender typed below it.
 pub fn Body.end_copied_signatures(edit self) {
   claim has_same_paragraphs(self, old self)
@@ -233,6 +240,13 @@ pub fn Body.words_on(self, lines: Span) -> Span {
   Span { start: @lines[lines.start].words.start, end: @lines[lines.end - 1].words.end }
 }
 
+pub fn Body.words_in(self, paragraphs: Span) -> Span {
+  Span {
+    start: @paragraphs[paragraphs.start].words.start,
+    end: @paragraphs[paragraphs.end - 1].words.end,
+  }
+}
+
 // Returns the index of the line that has this word.
 pub fn Body.line_at(self, word: Size) -> Size {
   @lines.partition_point(line => line.words.end <= word)
@@ -253,6 +267,13 @@ pub fn Body.paragraph_at(self, word: Size) -> Size {
 pub fn Body.depth_at(self, word: Size) -> Size { @paragraphs[@paragraph_at(word)].depth }
 
 pub fn Body.is_quoted_at(self, word: Size) -> Bool { @paragraphs[@paragraph_at(word)].is_quoted() }
+
+pub fn Body.stand_in_at(self, word: Size) -> StandIn? {
+  claim if result is some(found) { @stand_ins.has(found) }
+
+  found = try @stand_ins.get(@stand_ins.partition_point(each => each.words.end <= word))
+  if found.words.start <= word { found } else { none }
+}
 
 // Returns the index of the sentence that has this word.
 pub fn Body.sentence_at(self, word: Size) -> Size {

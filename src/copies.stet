@@ -22,6 +22,8 @@ pub data Follower {
   earlier_repeats: [List<Citation?>],
   post: Size,
   parent: Size?,
+  // The earlier post that stands in for the parent, if that's missing.
+  quoter: Size?,
 }
 
 pub data Copies {
@@ -76,7 +78,7 @@ fn Follower.find_gaps(self, sources: [Passage?]) -> List<Gap> {
   var gaps = List<Gap>(), progress = Progress {}
   for at, paragraph in paragraphs {
     if sources[at] is some(source) {
-      progress = progress.after_repeat(@bodies, paragraph, source)
+      progress = progress.after_repeat(@bodies, paragraph, source, @parent)
       continue
     }
 
@@ -104,15 +106,28 @@ fn Follower.find_gaps(self, sources: [Passage?]) -> List<Gap> {
 
 // Returns the text from where the copy had got to, up to where it goes on or its message ends.
 fn Follower.text_between(self, progress: Progress, next: Position?) -> Passage? {
-  from = if progress.follows_header {
-    Position { post: try (next?.post else @parent), word: 0 }
+  (from, excerpt_end) = if progress.follows_header {
+    start = try @message_start(next)
+    (start, history.excerpt_end(@bodies, start, @parent))
   } else {
-    try progress.resume
+    (try progress.resume, progress.excerpt_end)
   }
 
-  var end = @bodies[from.post].words.size
-  if next is some(to) and to.post == from.post and to.word >= from.word { end = to.word }
+  var end = excerpt_end else @bodies[from.post].words.size
+  if next is some(to) and to.post == from.post and from.word <= to.word < end { end = to.word }
   Passage { post: from.post, words: Span { start: from.word, end } }
+}
+
+// Returns the start of the message that's copied below a header, which `next` is further on in.
+fn Follower.message_start(self, next: Position?) -> Position? {
+  if next is some(place) {
+    stand_in = history.stand_in_at(@bodies, place, @parent)
+    Position { ..place, word: stand_in?.words.start else 0 }
+  } else if @quoter is some(post) {
+    Position { post, word: @bodies[post].stand_ins[0].words.start }
+  } else {
+    Position { post: try @parent, word: 0 }
+  }
 }
 
 // Finds the sentences in a gap that are copied exactly, in order.

@@ -82,7 +82,8 @@ pub spec fn starts_in_quotation(bodies: [Body], passage: Passage) -> Bool {
 }
 
 // Whether `source` is what a copy would have in the next paragraph: it goes on from the last fold,
-// or there's been a header since then and it starts a message.
+// or there's been a header since then and it starts a message. What stands in for a missing message
+// may be only part of it, so a long paragraph may start that without a header.
 pub spec fn is_in_place(
   bodies: [Body],
   post: Size,
@@ -102,10 +103,20 @@ pub spec fn is_in_place(
       and is_near(bodies, source, place.post, place.word, unfolded)
   }
 
-  starts_message = has_header_in(copying, unfolded_from, paragraph.words.start)
+  follows_header = has_header_in(copying, unfolded_from, paragraph.words.start)
+  starts_message = follows_header
     and (source.post == parent or is_long(source))
     and is_near(bodies, source, source.post, 0, unfolded)
-  goes_on or starts_message
+  goes_on
+    or starts_message
+    or ((follows_header or is_long(source)) and starts_stand_in(bodies, source, unfolded))
+}
+
+pub spec fn starts_stand_in(bodies: [Body], source: Passage, unfolded: Int) -> Bool {
+  original = bodies.get(source.post) else return false
+  any stand_in in original.stand_ins {
+    is_near(bodies, source, source.post, stand_in.words.start, unfolded)
+  }
 }
 
 // The index of the last repeat, or -1.
@@ -219,6 +230,7 @@ proof fn still_in_place(
   require is_in_place(before, post, parent, above, source), after.size == before.size
   require every at, each in after { has_same_lines(each, before[at]) }
   require post < after.size, has_same_paragraphs(after[post], before[post])
+  require after.get(source.post) == before.get(source.post)
   claim is_in_place(after, post, parent, above, source)
 
   prove every place: Position {

@@ -2,9 +2,9 @@
 //
 // Answers typed there look just like the copied text, so matching some earlier message isn't
 // enough. A paragraph has to match about where the copy had got to.
-import ./body { Body, Paragraph, Span }
+import ./body { Body, Paragraph, Span, StandIn }
 import ./concordance { Concordance, Passage, Position, is_word_for_word, match_at }
-import ./fold_rules { is_long, is_near }
+import ./fold_rules { is_long, is_near, starts_stand_in }
 
 // It takes a paragraph of this many words to find the place again after a difference.
 pub const min_words_to_resume = 8
@@ -13,6 +13,8 @@ pub const min_words_to_resume = 8
 pub data Progress {
   // The end of what the last repeat copied.
   resume: Position? = none,
+  // Where that text ends, if it's only an excerpt of a missing message.
+  excerpt_end: Size? = none,
   // How many words have matched nothing since then, or since the last header.
   unmatched: Int = 0,
   // Whether a header has come since then, so that a copy of any message may start.
@@ -28,10 +30,16 @@ pub fn Progress.after_repeat(
   bodies: [Body],
   paragraph: Paragraph,
   source: Passage,
+  parent: Size?,
 ) -> Progress {
   has_new_mark = paragraph.depth > bodies[source.post].depth_at(source.words.start)
   Progress {
     resume: source.end(),
+    excerpt_end: if paragraph.depth == 0 {
+      excerpt_end(bodies, source.start(), parent)
+    } else {
+      none
+    },
     adds_marks: @adds_marks or (paragraph.is_below_header and has_new_mark),
   }
 }
@@ -49,11 +57,28 @@ pub fn Progress.after_mismatch(self, paragraph: Paragraph) -> Progress {
   }
 }
 
+// Returns the quotation or copy of a missing message that this word is in. A copy of the parent
+// takes that in with the rest, so there it's no message of its own.
+pub fn stand_in_at(bodies: [Body], place: Position, parent: Size?) -> StandIn? {
+  if place.post == parent { none } else { bodies[place.post].stand_in_at(place.word) }
+}
+
+// Returns where the quotation with marks ends that this word is in, if it's of a missing message.
+// The quoter's own words come next, and a copy of the missing one doesn't go on into those.
+pub fn excerpt_end(bodies: [Body], place: Position, parent: Size?) -> Size? {
+  stand_in = try stand_in_at(bodies, place, parent)
+  if stand_in.is_copy { none } else { stand_in.words.end }
+}
+
+fn ends_by(found: Passage, end: Size?) -> Bool { end is not some(word) or found.words.end <= word }
+
+// `quoter` is the earlier post that stands in for the parent, if that's missing.
 pub fn find_source(
   bodies: [Body],
   index: Concordance,
   quote: Passage,
   parent: Size?,
+  quoter: Size?,
   progress: Progress,
 ) -> Passage? {
   proved require progress.unmatched >= 0 and progress.header_words >= 0
@@ -64,25 +89,55 @@ pub fn find_source(
       or (progress.follows_header
         and (found.post == parent or is_long(found))
         and is_near(bodies, found, found.post, 0, unfolded))
+      or ((progress.follows_header or is_long(found)) and starts_stand_in(bodies, found, unfolded))
   }
 
   if progress.adds_marks { return none }
   if progress.resume is some(resume) {
     unmatched = progress.header_words + progress.unmatched
-    if find_near(bodies, index, quote, resume, unmatched) is some(found) { return found }
+    if find_near(bodies, index, quote, resume, unmatched) is some(found) {
+      if ends_by(found, progress.excerpt_end) { return found }
+    }
   }
 
-  if not progress.follows_header { return none }
-  if parent is some(post) {
+  if progress.follows_header and quoter is some(post) {
+    for stand_in in bodies[post].stand_ins {
+      start = Position { post, word: stand_in.words.start }
+      found = find_near(bodies, index, quote, start, progress.unmatched) else continue
+      if ends_by(found, stand_in.words.end) { return found }
+    }
+  }
+
+  if progress.follows_header and parent is some(post) {
     start = Position { post, word: 0 }
     if find_near(bodies, index, quote, start, progress.unmatched) is some(found) { return found }
   }
 
   if quote.words.size() < min_words_to_resume { return none }
+  if not progress.follows_header and progress.excerpt_end is none { return none }
   index.search(bodies, quote, Position { post: 0, word: 0 }, quote.post - 1, found => {
-    may_skip_to(bodies[found.post], 0, found, progress.unmatched)
-      and not is_out_of_turn(bodies, quote, 0, found)
+    starts_message(bodies, quote, found, progress)
   })
+}
+
+// Whether `found` is near the start of a message, or of what stands in for one. Below an excerpt of
+// a missing message, the copy may go on with another.
+fn starts_message(bodies: [Body], quote: Passage, found: Passage, progress: Progress) -> Bool {
+  original = bodies[found.post]
+  var from = 0
+  if original.stand_in_at(found.words.start) is some(stand_in) {
+    is_behind = progress.resume is some(resume)
+      and resume.post == found.post
+      and found.words.start < resume.word
+    if is_behind and not progress.follows_header { return false }
+    if not ends_by(found, stand_in.words.end) { return false }
+    from = stand_in.words.start
+  } else if not progress.follows_header {
+    return false
+  }
+
+  may_skip_to(original, from, found, progress.unmatched)
+    and not is_out_of_turn(bodies, quote, from, found)
 }
 
 fn find_near(

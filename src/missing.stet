@@ -1,22 +1,86 @@
 // Finds the text that quotes messages which aren't in the thread.
 import ./alterations { Alteration }
-import ./body { Body, Span }
+import ./body { Body, Span, StandIn }
 import ./concordance { Passage }
 import ./history { min_words_to_resume }
 import ./quotes { Citation }
 import ./thread { Post }
+
+// For the id of each missing message, the reply that has the most of it so far.
+pub type Quoters { by_id: Map<Text, Size> = Map() }
+
+pub fn Quoters.new() -> Quoters { Quoters {} }
+
+// Returns the earlier post that stands in for this one's parent.
+pub fn Quoters.for_parent_of(self, post: Post) -> Size? { try @by_id.get(try missing_id(post)) }
+
+pub fn Quoters.add(edit self, bodies: [Body], posts: [Post], post: Size) {
+  id = missing_id(posts[post]) else return
+  most = @by_id.get(id).map(quoter => stand_in_size(bodies[quoter])) else 0
+  if stand_in_size(bodies[post]) > most { @by_id[id] = post }
+}
+
+fn missing_id(post: Post) -> Text? {
+  if post.is_orphan { post.message.references.last() } else { none }
+}
+
+fn stand_in_size(quoting: Body) -> Int { quoting.stand_ins.sum(each => each.words.size()) }
+
+// What one post has of missing messages.
+pub data Missing {
+  stand_ins: List<StandIn> = [],
+  // The paragraphs that are in the copies among those.
+  copied: Set<Size> = Set(),
+}
 
 // Looks through one post, given what each of its paragraphs has been traced to.
 pub data Finder {
   bodies: [Body],
   posts: [Post],
   post: Size,
+  // The earlier post that stands in for this one's parent.
+  quoter: Size?,
   repeats: [Citation?],
   altered: [Alteration?],
 }
 
+pub fn Finder.find(self) -> Missing {
+  quoting = @bodies[@post]
+  var found = Missing {}
+  for section in @find_copies() {
+    found.stand_ins.push(StandIn { words: quoting.words_in(section), is_copy: true })
+    for at in section.start..section.end { found.copied.add(at) }
+  }
+
+  for excerpt in @find_excerpts() {
+    if found.copied.has(excerpt.start) { continue }
+    found.stand_ins.push(StandIn { words: quoting.words_in(excerpt), is_copy: false })
+  }
+
+  found.stand_ins.sort_by(each => each.words.start)
+  found
+}
+
+// Returns each run of paragraphs that are quoted to one depth, and have words that nobody here
+// said.
+fn Finder.find_excerpts(self) -> List<Span> {
+  paragraphs = @bodies[@post].paragraphs
+  var excerpts = List<Span>(), start = 0, has_untraced = false
+  for at, paragraph in paragraphs {
+    if paragraph.depth > 0 and paragraph.role is :remark and @source(at) is none {
+      has_untraced = true
+    }
+
+    if paragraphs.get(at + 1)?.depth == paragraph.depth { continue }
+    if has_untraced { excerpts.push(Span { start, end: at + 1 }) }
+    (start, has_untraced) = (at + 1, false)
+  }
+
+  excerpts
+}
+
 // Returns the paragraphs of each copy of a missing message, which runs from one header to the next.
-pub fn Finder.find_copies(self) -> List<Span> {
+fn Finder.find_copies(self) -> List<Span> {
   paragraphs = @bodies[@post].paragraphs
   var copies = List<Span>(), start = 0
   for end in 0..=paragraphs.size {
@@ -63,8 +127,13 @@ fn Finder.may_be_from_missing(self, at: Size) -> Bool {
   source = @source(at) else return true
   if source.post == @posts[@post].direct_parent() { return false }
 
-  shared = @altered[at]?.kept_count() else source.words.size()
-  shared < min_words_to_resume or @bodies[source.post].depth_at(source.words.start) > 0
+  original = @bodies[source.post]
+  if original.depth_at(source.words.start) > 0 { return true }
+  if source.post == @quoter and original.stand_in_at(source.words.start) is not none {
+    return false
+  }
+
+  (@altered[at]?.kept_count() else source.words.size()) < min_words_to_resume
 }
 
 // Whether the words around the `traced` paragraphs are the sender's all the same. They are if they

@@ -25,17 +25,18 @@ pub data Citation {
 }
 
 // Returns what each of a post's paragraphs repeats. `earlier_repeats` has that for the posts
-// before.
+// before, and `quoter` is the one that stands in for its parent, if that's missing.
 pub fn find_repeats(
   bodies: [Body],
   index: Concordance,
   posts: [Post],
   post: Size,
+  quoter: Size?,
   earlier_repeats: [List<Citation?>],
 ) -> List<Citation?> {
   proved require index.covers(bodies)
 
-  Tracer { bodies, index, posts, earlier_repeats, post, parent: posts[post].parent }.trace()
+  Tracer { bodies, index, posts, earlier_repeats, post, parent: posts[post].parent, quoter }.trace()
 }
 
 // Returns the remarks that a quotation is about. Those leave out signatures and the like, and the
@@ -90,6 +91,7 @@ type Tracer {
   earlier_repeats: [List<Citation?>],
   post: Size,
   parent: Size?,
+  quoter: Size?,
 }
   claim @index.covers(@bodies)
 
@@ -112,14 +114,14 @@ fn Tracer.trace(self) -> List<Citation?> {
     found = if paragraph.depth > 0 {
       @find_source(quote, progress.resume, follows_fold: repeats.last() is some(some(_)))
     } else if paragraph.is_below_header {
-      history.find_source(@bodies, @index, quote, @parent, progress)
+      history.find_source(@bodies, @index, quote, @parent, @quoter, progress)
     } else {
       none
     }
 
     if found is some(source) {
       repeats.push(Citation { source, origin: @find_origin(quote, source) })
-      progress = progress.after_repeat(@bodies, paragraph, source)
+      progress = progress.after_repeat(@bodies, paragraph, source, @parent)
     } else {
       progress = progress.after_mismatch(paragraph)
       if repeats.last() is some(some(above)) {
@@ -156,6 +158,13 @@ fn Tracer.find_source(self, quote: Passage, resume: Position?, follows_fold: Boo
   claim if can_find(@bodies, quote, follows_fold) { result is not none }
 
   if resume is some(next) and match_at(@bodies, quote, next) is some(found) { return found }
+
+  if @quoter is some(post) {
+    found = @search(quote, Position { post, word: 0 }, post, follows_fold)
+    if found is some(source) and @bodies[post].stand_in_at(source.words.start) is not none {
+      return source
+    }
+  }
 
   if @parent is some(parent) {
     if resume is some(next) and next.post == parent {
