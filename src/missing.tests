@@ -1,6 +1,7 @@
 // Replies to messages that aren't there.
 import ./discussion { Discussion }
 import ./mail { Message }
+import ./reader { Reader }
 import ./samples {
   copied, downtime, marks, move, opening, own_words, plan, question, quoted, reply, rows_of, shown,
 }
@@ -175,4 +176,73 @@ test "a missing message is on the page once, however its replies take it in" (
   expect own_words(whole, 1) == typed.join(" ")
   expect not rows_of(whole, 1).any(row => row.kind is :quoted)
   expect rows_of(whole, 1).all(row => row.kind is not :fold or row.text.starts_with("(quoting) "))
+}
+
+test "an answer to a missing message marks the first copy of it" {
+  whole =
+    without_ann(["Fine by me.{copied(plan)}", "Too soon.{copied(plan)}", "> {question}\nI will."])
+  expect marks(whole) == ["Bob: {question} → I will."]
+  expect shown(whole, 0) == ["Fine by me.", "{move} {downtime}", "┃ {question}", "┗→ Dan I will."]
+  expect shown(whole, 1) == ["Too soon.", "▸ Bob (quoting) {move} {downtime}"]
+  expect shown(whole, 2) == ["▸ Bob (quoting) {question}", "I will."]
+  expect rows_of(whole, each(1, 2)).all(row => row.kind is not :fold or row.link?.post == 0)
+}
+
+test "the first quotation leads to the quoter's own answers, and then to later ones" {
+  whole = without_ann([
+    "> {move}\nFine by me.\n> {question}\nI will.",
+    "> {move}\nToo soon.\n> {question}\nSupport will.",
+  ])
+  expect shown(whole, 0) == [
+    "┃ > {move}",
+    "┣→ Bob Fine by me.",
+    "┗→ Carla Too soon.",
+    "Fine by me.",
+    "┃ > {question}",
+    "┣→ Bob I will.",
+    "┗→ Carla Support will.",
+    "I will.",
+  ]
+  expect own_words(whole, 0) == "Fine by me. I will."
+
+  var current = Reader.new(whole)
+  current.set_zoom(:conversation)
+  current.move_by(current.rows.find_last_where(row => row.text == "Too soon.") else panic("hidden"))
+  current.go_up()
+  expect current.row().post == 0 and current.row().text == move
+  current.follow()
+  current.next_answer()
+  expect current.row().post == 1 and current.row().text == "Too soon."
+}
+
+test "a reply on top marks an excerpt of a missing message, but not all that's there of it" {
+  first = "Fine by me.{each(copied(plan), "\n\n{quoted(plan)}")}"
+  expect marks(without_ann([first, "Too soon.\n\n{quoted(plan)}\n\nSent from my phone"])) == []
+  expect marks(without_ann([first, "Too soon.\n\n> {move} {downtime}"]))
+    == ["Bob: {move} → Too soon.", "Bob: {downtime} → Too soon."]
+  expect marks(without_ann(["Too soon.\n\n> {move} {downtime}"])) == []
+  expect marks(without_ann(["Too soon.\n\n> {move}"])) == ["Bob: {move} → Too soon."]
+}
+
+test "all that's there of it includes what somebody else had quoted sooner" {
+  texts: List<Text> = ["> {question}", "Fine.{copied(plan)}", "Too soon.\n\n> {move} {downtime}"]
+  expect marks(without_ann(texts)) == ["Carla: {move} → Too soon.", "Carla: {downtime} → Too soon."]
+}
+
+test "a missing message's signature and its older quotations aren't marked" {
+  ann = each(
+    "{question}\n-- \nAnn\n\nHead of Queues",
+    "Zoe wrote:\n> {move}\n\n{question}",
+    question + copied(move),
+  )
+  texts: List<Text> = each(["{quoted(ann)}\n\nI will."], [copied(ann), "{quoted(ann)}\n\nI will."])
+  expect marks(without_ann(texts)) == ["Bob: {question} → I will."]
+}
+
+test "agreeing with the quoter doesn't answer the missing message" {
+  bob = each("> {move}\nFine by me.", "Fine by me.{copied(move)}")
+  carla = each("{quoted(bob)}\n\nMe too.", "Me too.{copied(bob)}")
+  whole = Discussion.new([reply("Bob", "Ann", bob), reply("Carla", "Bob", carla)])
+  expect marks(whole).sorted() == ["Bob: Fine by me. → Me too.", "Bob: {move} → Fine by me."]
+  expect shown(whole, 1).has("▸ Bob Fine by me.")
 }
