@@ -246,3 +246,24 @@ test "agreeing with the quoter doesn't answer the missing message" {
   expect marks(whole).sorted() == ["Bob: Fine by me. → Me too.", "Bob: {move} → Fine by me."]
   expect shown(whole, 1).has("▸ Bob Fine by me.")
 }
+
+test "every answer leads from the paragraphs above it, in the first reply that has them" (
+  lengths: LongLengths,
+  first: Response,
+  second: Response,
+) {
+  said = List.filled_by(lengths.size, at => sentence("ann{at}", lengths[at]))
+  responses = [if first.is_copy { Response { ..first, answers: [] } } else { first }, second]
+  var texts = List<Text>(), drawn = List.filled(said.size, List<Text>())
+  for number, response in responses {
+    texts.push(responding("r{number}", said, response).0)
+    var unanswered = 0
+    for at, answer in response.answers.first_items(said.size) {
+      typed = sentence("r{number}{at}", answer else continue)
+      for above in unanswered..=at { drawn[above].push("Bob: {said[above]} → {typed}") }
+      unanswered = at + 1
+    }
+  }
+
+  expect marks(without_ann(texts)) == drawn.flat_map(each => each)
+}
