@@ -13,11 +13,11 @@
 ## Rules that must always hold
 1. Every message appears exactly once, even when its parent is missing.
 2. Only text that matches an earlier message word for word is folded, so an altered quotation stays visible.
-3. An answer typed between quoted or copied lines is never hidden, and the sentence above it leads to it.
+3. An answer typed between quoted or copied lines is never hidden, and the sentence above it leads to it, even when that sentence's message is missing.
 4. A quotation is recognized however it was rewrapped, and leads to the message that first said it.
 5. No word is lost: whatever isn't on the page is in a fold that I can open.
 6. A remark leads to its answers, and I can always get back to where I was.
-7. Words that a sender only quoted or copied aren't shown as that sender's answer, within the limits that README.md gives.
+7. Words that a sender only quoted or copied are never shown as theirs, within the limits that README.md gives.
 
 ## Other rules
 - The reader takes ordinary mail: mbox files, files of one message each, and folders of those.
@@ -32,6 +32,7 @@
 - If none of the text without `>` between a header and the next is traced to a message here, it's a quotation of a missing one, and stays visible. The exception is a copy that starts with `>` and quotes the parent, where the lines without marks are the sender's answers.
 - Being traced to anyone but the parent doesn't count for that if it's under eight words, or is only to a quotation with `>`, which may be an excerpt. It does count if the other words interrupt the traced text, or if the copy starts with that and its sender says nothing above it.
 - The earliest quotation or copy of a missing message's words stands in for the original, and is only credited as quoting them. Later ones fold against it as against any earlier message, and a copy may go on from one such excerpt to another. For the replies to a missing message, the earlier reply that has the most of it takes the parent's place, except that a quotation with `>` that differs from it gets no ≠.
+- A stand-in's sentences get the marks, the quoter's own answers included, and it still looks like a quotation. Any quotation that's traced to no message is one, even if it's from a manual. For the three-quarters rules, what its message quotes of the missing one counts as all of it.
 - A quoted paragraph is folded whole or not at all. A blank line, a change of depth and a "[snip]" each end a paragraph. So do the start and the end of an answer that's typed into a copy, there and where it's quoted later on lines of its own.
 - A quotation of under four words is only folded if it's whole sentences of the parent, or goes on from the quotation before it.
 - A quotation that stays visible is linked to the parent if more than half of its words are there, in order. It leads on to who the parent was quoting, unless it takes in some of the parent's own words.

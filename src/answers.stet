@@ -4,28 +4,30 @@ import ./body { Body, Paragraph, Span }
 import ./concordance { Passage }
 import ./mark_rules {
   Mark, are_marks_of, has_mark, has_no_remark_between, is_answer_listed, is_answered_right, is_made,
-  is_own, is_real, is_remark_in, leads_to, makes,
+  is_own, is_real, is_remark, is_remark_in, leads_to, makes,
 }
 import ./quotes { Citation }
 
 pub data Exchange { remark: Passage, answer: Passage }
 
-// Returns the remarks that a post answers, in its order. `is_orphan` says that its parent is
-// missing.
+// Returns the remarks that a post answers, in its order. `targets` has what an answer to each
+// paragraph of each post goes to, and `is_orphan` says that this one's parent is missing.
 pub fn exchanges(
   bodies: [Body],
   post: Size,
-  citations: [Citation?],
+  targets: [List<Citation?>],
   is_orphan: Bool,
 ) -> List<Exchange> {
-  proved require post < bodies.size and citations.size == bodies[post].paragraphs.size
+  proved require post < bodies.size == targets.size
+  proved require targets[post].size == bodies[post].paragraphs.size
   proved require every at, paragraph in bodies[post].paragraphs {
-    citations[at] is none or paragraph.is_quoted()
+    targets[post][at] is none or paragraph.is_quoted()
   }
 
-  claim is_answered_right(bodies, post, citations, result)
+  claim is_answered_right(bodies, post, targets[post], result)
 
   source = bodies[post]
+  citations = targets[post]
   gist = source.gist() else return []
 
   is_on_top =
@@ -49,7 +51,7 @@ pub fn exchanges(
     is_inside = 0 < index < last_quoted and source.paragraphs[index - 1].role is not :header
     nearest: Citation? = if is_inside { citations[index - 1] else quoted.last() } else { none }
     may_be_sign_off = is_on_top and found.is_empty() and not is_inside
-    remarks = answered(bodies, quoted, nearest, may_be_sign_off)
+    remarks = answered(bodies, targets, quoted, nearest, may_be_sign_off)
     made = answered_by(bodies, post, index, remarks)
 
     // These answers are real, and include the one that has to be listed.
@@ -64,7 +66,7 @@ pub fn exchanges(
     prove if nearest is some(Citation { origin, .. })
         and bodies.get(origin.post) is some(original) {
       every word in origin.words.start..origin.words.end {
-        if original.is_own_word(word) {
+        if original.is_addressed(origin.words, word) {
           any exchange in made { leads_to(exchange, origin.post, word, paragraph.words) }
         }
       }
@@ -84,7 +86,7 @@ pub fn exchanges(
   // A reply on top answers the quotation below it, if the sender picked that out.
   remarks =
     quotes.addressed_remarks(bodies, quoted_in(bodies, post, citations, unanswered, is_orphan))
-  if is_whole_message(bodies, remarks) { return [] }
+  if is_whole_message(bodies, targets, remarks) { return [] }
   remarks.map(remark => Exchange { remark, answer: Passage { post, words: gist } })
 }
 
@@ -152,14 +154,42 @@ fn quoted_in(
     }
   }
 
+  has_lost = max_depth < Int.max_value()
+  (depth, end) = if has_lost {
+    newest_part(bodies, source, citations, paragraphs)
+  } else {
+    (0, paragraphs.end)
+  }
+
   var quoted = List<Citation>()
-  for at in paragraphs.start..paragraphs.end {
-    if citations[at] is some(citation) and source.paragraphs[at].depth <= max_depth {
-      quoted.push(citation)
-    }
+  for at in paragraphs.start..min(end, paragraphs.end) {
+    citation = citations[at] else continue
+    paragraph = source.paragraphs[at]
+    is_missing = has_lost and is_lost(bodies, source, paragraph, citation)
+    if paragraph.depth <= if is_missing { depth } else { max_depth } { quoted.push(citation) }
   }
 
   quoted
+}
+
+// Returns how deeply the latest message is quoted in these paragraphs, and the index at which the
+// older ones start that were copied below it.
+fn newest_part(
+  bodies: [Body],
+  source: Body,
+  citations: [Citation?],
+  paragraphs: Span,
+) -> (Int, Size) {
+  var depth = Int.max_value(), end = paragraphs.end
+  for at in paragraphs.start..paragraphs.end {
+    paragraph = source.paragraphs[at]
+    has_remark = citations[at] is some(Citation { origin, .. })
+      and not bodies[origin.post].remarks_in(origin.words).is_empty()
+    if has_remark and paragraph.depth < depth { (depth, end) = (paragraph.depth, paragraphs.end) }
+    if paragraph.depth == depth and source.has_header(paragraph) { end = min(end, at + 1) }
+  }
+
+  (depth, end)
 }
 
 // Whether a paragraph quotes a remark that nobody here typed.
@@ -191,6 +221,7 @@ proof fn stay_listed(
 // the middle of a quotation, `nearest` is what's right above them.
 fn answered(
   bodies: [Body],
+  targets: [List<Citation?>],
   above: [Citation],
   nearest: Citation?,
   may_be_sign_off: Bool,
@@ -202,7 +233,7 @@ fn answered(
 
   claim if nearest is some(Citation { origin, .. }) and bodies.get(origin.post) is some(original) {
     every word in origin.words.start..origin.words.end {
-      if original.is_own_word(word) {
+      if original.is_addressed(origin.words, word) {
         any remark in result { remark.post == origin.post and remark.words.has(word) }
       }
     }
@@ -217,7 +248,7 @@ fn answered(
 
       remarks.push_unique(remark)
     }
-  } else if may_be_sign_off and is_whole_message(bodies, remarks) {
+  } else if may_be_sign_off and is_whole_message(bodies, targets, remarks) {
     // What follows a whole message, when the reply has been made above it, is only a sign-off.
     return []
   }
@@ -242,16 +273,48 @@ fn own_words_from(source: Body, first: Size) -> Span {
 
 // Whether these are several sentences, and nearly all that their sender said. Mail programs change
 // enough of what they quote that it's seldom exactly all.
-fn is_whole_message(bodies: [Body], remarks: [Passage]) -> Bool {
-  post = remarks.map(remark => remark.post).max() else return false
-  source = bodies[post]
-  quoted = remarks.filter(remark => remark.post == post).map(remark => remark.words)
-  said = source.paragraphs
-    .filter(paragraph => paragraph.is_own_remark())
-    .sum(paragraph => paragraph.words.size())
-  first_sentence = source.sentence_at(quoted[0].start)
-  quoted.any(words => source.sentence_at(words.end - 1) != first_sentence)
-    and quoted.sum(words => words.size()) * 4 > said * 3
+fn is_whole_message(bodies: [Body], targets: [List<Citation?>], remarks: [Passage]) -> Bool {
+  typed = remarks.filter(remark => not quotes.is_stand_in(bodies, remark))
+  if typed.map(remark => remark.post).max() is some(post) {
+    said = bodies[post].paragraphs
+      .filter(paragraph => paragraph.is_own_remark())
+      .sum(paragraph => paragraph.words.size())
+    return is_most_of(bodies, typed.filter(remark => remark.post == post), said)
+  }
+
+  by_post = remarks.group_by(remark => remark.post)
+  known = by_post.map((_, each) => known_size(bodies, targets, each[0])).max() else return false
+  is_most_of(bodies, remarks, known)
+}
+
+fn is_most_of(bodies: [Body], remarks: [Passage], word_count: Int) -> Bool {
+  first = remarks[0]
+  sentence = bodies[first.post].sentence_at(first.words.start)
+  has_several = remarks.any(remark => {
+    remark.post != first.post or bodies[first.post].sentence_at(remark.words.end - 1) != sentence
+  })
+
+  has_several and remarks.sum(remark => remark.words.size()) * 4 > word_count * 3
+}
+
+// Returns how many words a post has of the missing message that this remark of it stands in for.
+// Other missing messages are at another depth, or beyond a header.
+fn known_size(bodies: [Body], targets: [List<Citation?>], remark: Passage) -> Int {
+  quoting = bodies[remark.post]
+  depth = quoting.depth_at(remark.words.start)
+  var size = 0
+  for at, paragraph in quoting.paragraphs {
+    if paragraph.depth != depth { continue }
+    if quoting.has_header(paragraph) {
+      if paragraph.words.start > remark.words.start { break }
+      size = 0
+    }
+
+    origin = targets[remark.post][at]?.origin else continue
+    size += bodies[origin.post].stand_in_remarks_in(origin.words).sum(words => words.size())
+  }
+
+  size
 }
 
 // The answers that each of a post's sentences drew, oldest first.
@@ -260,7 +323,7 @@ pub type Marks = Map<Size, List<Passage>>
 // Returns each post's marks. `by_post` has each post's exchanges.
 pub fn mark_sentences(bodies: [Body], by_post: [List<Exchange>]) -> List<Marks> {
   proved require every made in by_post {
-    every exchange in made { is_own(bodies, exchange.remark) }
+    every exchange in made { is_remark(bodies, exchange.remark) }
   }
 
   claim result.size == bodies.size and are_marks_of(result, bodies, by_post)
@@ -284,7 +347,7 @@ pub fn mark_sentences(bodies: [Body], by_post: [List<Exchange>]) -> List<Marks> 
 }
 
 fn add_marks(edit marks: [Marks], bodies: [Body], exchange: Exchange) {
-  proved require marks.size == bodies.size and is_own(bodies, exchange.remark)
+  proved require marks.size == bodies.size and is_remark(bodies, exchange.remark)
   claim every mark: Mark {
     has_mark(marks, mark) == (has_mark(old marks, mark) or makes(exchange, bodies, mark))
   }

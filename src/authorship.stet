@@ -3,7 +3,7 @@
 // Text without quote marks counts as the sender's own until it's found in an earlier message, and
 // that may show one paragraph to be several. So the posts are settled in turn, oldest first.
 import ./alterations { Alteration }
-import ./body { Body, has_no_copies, has_same_lines, has_same_paragraphs }
+import ./body { Body, Paragraph, has_no_copies, has_same_lines, has_same_paragraphs }
 import ./concordance { Concordance }
 import ./copies { Follower }
 import ./fold_rules { is_folded_right }
@@ -15,19 +15,22 @@ import ./wraps
 // Each list has an item for each paragraph of each post.
 pub data Findings { repeats: List<List<Citation?>>, alterations: List<List<Alteration?>> }
 
-// Whether no paragraph that was traced to an earlier message counts as the sender's, and no other
-// is taken for a copy unless it's below a header.
+// Whether no paragraph that was traced to an earlier message counts as the sender's or as a missing
+// message's, and no other is taken for a quotation unless it has quote marks or is below a header.
 pub spec fn is_marked(copying: Body, repeats: [Citation?], altered: [Alteration?]) -> Bool {
   opaque
   repeats.size == altered.size == copying.paragraphs.size
     and every at, paragraph in copying.paragraphs {
-      is_traced = repeats[at] is not none or altered[at] is not none
-      if paragraph.role is :copied {
-        paragraph.depth == 0 and (is_traced or paragraph.is_below_header)
-      } else {
-        paragraph.depth > 0 or not is_traced
-      }
+      has_right_role(paragraph, is_traced: repeats[at] is not none or altered[at] is not none)
     }
+}
+
+spec fn has_right_role(paragraph: Paragraph, is_traced: Bool) -> Bool {
+  if is_traced {
+    paragraph.is_quoted() and paragraph.role is not :stand_in
+  } else {
+    not paragraph.is_quoted() or paragraph.depth > 0 or paragraph.is_below_header
+  }
 }
 
 // Splits each body's paragraphs where their author changes, and marks those that were copied.
@@ -123,16 +126,20 @@ fn mark_copies(edit copying: Body, reading: Reading) {
   citations = alterations.citations(reading.repeats, reading.altered)
   for at, citation in citations {
     invariant every index, paragraph in copying.paragraphs {
-      (paragraph.role is :copied)
-        == (index < at
-          and paragraph.depth == 0
-          and (citations[index] is not none
-            or (paragraph.is_below_header and reading.missing.copied.has(index))))
+      if index < at {
+        has_right_role(paragraph, is_traced: citations[index] is not none)
+      } else {
+        paragraph.role is not :copied | :stand_in
+      }
     }
 
     paragraph = copy copying.paragraphs[at]
     is_lost = paragraph.is_below_header and reading.missing.copied.has(at)
-    if paragraph.depth == 0 and (citation is not none or is_lost) { copying.mark_as_copied(at) }
+    if citation is none and (paragraph.depth > 0 or is_lost) and reading.missing.remarks.has(at) {
+      copying.mark_as_quoted(at, :stand_in)
+    } else if paragraph.depth == 0 and (citation is not none or is_lost) {
+      copying.mark_as_quoted(at, :copied)
+    }
   }
 
   copying.end_copied_signatures()
@@ -143,7 +150,7 @@ fn mark_copies(edit copying: Body, reading: Reading) {
 data Reading {
   repeats: List<Citation?>,
   altered: List<Alteration?>,
-  // The lines inside paragraphs at which the sender's words start or stop.
+  // The lines inside paragraphs at which the sender's words, or a missing message's, start or stop.
   turns: List<Size>,
   missing: Missing,
 }
@@ -172,7 +179,7 @@ fn read_post(
   // If part of a missing message was taken for a copy of some other text, that was a mistake.
   for at in lost.copied { altered[at] = quoted[at] }
 
-  Reading { repeats, altered, turns, missing: lost }
+  Reading { repeats, altered, turns: turns + lost.turns, missing: lost }
 }
 
 // Returns the lines inside repeats at which an earlier sender's words start or stop, so that each
@@ -185,7 +192,7 @@ fn repeated_turns(bodies: [Body], post: Size, repeats: [Citation?]) -> List<Size
     last = copied.paragraph_at(source.words.end - 1)
     for index in copied.paragraph_at(source.words.start)..last {
       (above, below) = (copied.paragraphs[index], copied.paragraphs[index + 1])
-      if below.follows_blank or (above.role is :copied) == (below.role is :copied) { continue }
+      if below.follows_blank or is_copied(above) == is_copied(below) { continue }
 
       word = bodies[post].paragraphs[at].words.start + below.words.start - source.words.start
       if bodies[post].ends_line(word) { turns.push(bodies[post].line_at(word)) }
@@ -194,3 +201,5 @@ fn repeated_turns(bodies: [Body], post: Size, repeats: [Citation?]) -> List<Size
 
   turns
 }
+
+fn is_copied(paragraph: Paragraph) -> Bool { paragraph.depth == 0 and paragraph.is_quoted() }

@@ -9,6 +9,11 @@ pub data Span { start: Size, end: Size } where start <= end
 
 pub fn Span.size(self) -> Size { @end - @start }
 
+// Returns the items that are also in `other`, which has to meet this span.
+pub fn Span.cut_to(self, other: Span) -> Span {
+  Span { start: max(@start, other.start), end: min(@end, other.end) }
+}
+
 pub spec fn Span.has(self, item: Int) -> Bool { @start <= item < @end }
 
 pub spec fn Span.is_within(self, outer: Span) -> Bool {
@@ -89,10 +94,11 @@ pub spec fn has_real_headers(lines: [Line], text: [u8]) -> Bool {
 }
 
 pub type Role =
-  | remark  // anything that the sender has to say, or quotes
-  | aside   // a signature, a divider, or a line that introduces a quotation
-  | header  // the sender, date and so on, above a message that's copied without quote marks
-  | copied  // text without quote marks that has turned out to be from another message
+  | remark    // anything that the sender has to say, or quotes
+  | aside     // a signature, a divider, or a line that introduces a quotation
+  | header    // the sender, date and so on, above a message that's copied without quote marks
+  | copied    // text without quote marks that has turned out to be from another message
+  | stand_in  // a remark that's quoted or copied from a missing message, and takes its marks
 
 // Lines that are quoted to the same depth, with no blank line between them.
 pub data Paragraph {
@@ -107,7 +113,10 @@ pub data Paragraph {
 
 pub fn Paragraph.is_own_remark(self) -> Bool { @depth == 0 and @role is :remark }
 
-pub fn Paragraph.is_quoted(self) -> Bool { @depth > 0 or @role is :copied }
+// Whether answers can mark the paragraph.
+pub fn Paragraph.is_remark(self) -> Bool { @is_own_remark() or @role is :stand_in }
+
+pub fn Paragraph.is_quoted(self) -> Bool { @depth > 0 or @role is :copied | :stand_in }
 
 // Whether the paragraph has just the words on its lines, and is only quoted, a header or below one
 // if they are.
@@ -127,7 +136,7 @@ pub spec fn has_header_by(lines: [Line], last: Int) -> Bool {
 }
 
 pub spec fn has_no_copies(paragraphs: [Paragraph]) -> Bool {
-  every paragraph in paragraphs { paragraph.role is not :copied }
+  every paragraph in paragraphs { paragraph.role is not :copied | :stand_in }
 }
 
 // An unbroken quotation or copy of a message that's missing, which takes the original's place.
@@ -197,13 +206,14 @@ pub fn Body.start_paragraphs_at(edit self, lines: [Size]) {
   @paragraphs = pieces
 }
 
-pub fn Body.mark_as_copied(edit self, paragraph: Size) {
+pub fn Body.mark_as_quoted(edit self, paragraph: Size, role: Role) {
+  proved require role is :copied | :stand_in
   claim has_same_paragraphs(self, old self)
   claim every at, each in @paragraphs {
-    each.role == if at == paragraph { :copied } else { (old @paragraphs)[at].role }
+    each.role == if at == paragraph { role } else { (old @paragraphs)[at].role }
   }
 
-  @paragraphs[paragraph].role = :copied
+  @paragraphs[paragraph].role = role
 }
 
 pub fn Body.set_stand_ins(edit self, take found: List<StandIn>) { @stand_ins = found }
@@ -212,14 +222,15 @@ pub fn Body.set_stand_ins(edit self, take found: List<StandIn>) { @stand_ins = f
 pub fn Body.end_copied_signatures(edit self) {
   claim has_same_paragraphs(self, old self)
   claim every at, each in @paragraphs {
-    (each.role is :copied) == ((old @paragraphs)[at].role is :copied)
+    was = (old @paragraphs)[at].role
+    each.role == was or (each.role is :remark and was is not :copied | :stand_in)
   }
 
   var is_below_copy = false
   for at in 0..@paragraphs.size {
     paragraph = copy @paragraphs[at]
     line = copy @lines[paragraph.lines.start]
-    if paragraph.role is :copied {
+    if paragraph.role is :copied | :stand_in {
       is_below_copy = true
     } else if line.role is not :aside or line.starts_signature {
       is_below_copy = false
@@ -332,10 +343,57 @@ pub fn Body.own_remarks_in(self, words: Span) -> List<Span> {
   proof tiles_are_in_order(@paragraphs.map(paragraph => paragraph.words), @words.size)
   @paragraphs[@paragraph_at(words.start)..@paragraph_at(words.end - 1) + 1]
     .filter(paragraph => paragraph.is_own_remark())
-    .map(paragraph => Span {
-      start: max(paragraph.words.start, words.start),
-      end: min(paragraph.words.end, words.end),
-    })
+    .map(paragraph => paragraph.words.cut_to(words))
+}
+
+pub spec fn Body.is_stand_in_word(self, word: Int) -> Bool {
+  any paragraph in @paragraphs { paragraph.words.has(word) and paragraph.role is :stand_in }
+}
+
+// Whether each of these words is the sender's own remark, or stands in for a missing one.
+pub spec fn Body.has_only_remarks(self, words: Span) -> Bool {
+  opaque
+  words.start < words.end <= @words.size
+    and every word in words.start..words.end { @is_own_word(word) or @is_stand_in_word(word) }
+}
+
+// Whether an answer to these words is an answer to that one of them. A missing message's words are
+// an older quotation if they've been run together with the sender's.
+pub spec fn Body.is_addressed(self, words: Span, word: Int) -> Bool {
+  @is_own_word(word)
+    or (@is_stand_in_word(word)
+      and every other in words.start..words.end { not @is_own_word(other) })
+}
+
+// Returns the parts of these words that an answer to them would mark.
+pub fn Body.remarks_in(self, words: Span) -> List<Span> {
+  require words.start < words.end <= @words.size
+  claim every part in result { @has_only_remarks(part) and part.is_within(words) }
+
+  claim every word in words.start..words.end {
+    if @is_addressed(words, word) {
+      any part in result { part.has(word) }
+    }
+  }
+
+  own = @own_remarks_in(words)
+  if own.is_empty() { @stand_in_remarks_in(words) } else { own }
+}
+
+pub fn Body.stand_in_remarks_in(self, words: Span) -> List<Span> {
+  require words.start < words.end <= @words.size
+  claim every part in result { @has_only_remarks(part) and part.is_within(words) }
+
+  claim every word in words.start..words.end {
+    if @is_stand_in_word(word) {
+      any part in result { part.has(word) }
+    }
+  }
+
+  proof tiles_are_in_order(@paragraphs.map(paragraph => paragraph.words), @words.size)
+  @paragraphs[@paragraph_at(words.start)..@paragraph_at(words.end - 1) + 1]
+    .filter(paragraph => paragraph.role is :stand_in)
+    .map(paragraph => paragraph.words.cut_to(words))
 }
 
 // Returns the paragraph that best stands for the message: the first that says more than hello.
@@ -358,4 +416,28 @@ pub fn Body.is_greeting(self, words: Span) -> Bool {
 pub fn Body.is_attribution(self, paragraph: Paragraph) -> Bool {
   lines = @lines[paragraph.lines.start..paragraph.lines.end]
   conventions.attribution_lines(lines.last_items(2).map(line => @text_of(line.words))) == lines.size
+}
+
+// Returns what follows a line's quote marks.
+fn Body.content(self, line: Line) -> Str { @text[line.start..line.bytes.end] }
+
+// Returns some lines that are quoted to one depth, as the message that they're from had them.
+pub fn Body.unquoted(self, lines: Span) -> Body {
+  var text = ""
+  for line in @lines[lines.start..lines.end] {
+    text.add("{if line.follows_blank { "\n" } else { "" }}{@content(line)}\n")
+  }
+
+  Body.new(text)
+}
+
+// Whether the header of a copy starts in this paragraph, even if it's behind quote marks.
+pub fn Body.has_header(self, paragraph: Paragraph) -> Bool {
+  var below = ""[..]
+  for line in reverse @lines[paragraph.lines.start..paragraph.lines.end] {
+    if conventions.starts_copy_header(@content(line), below) { return true }
+    below = @content(line)
+  }
+
+  false
 }

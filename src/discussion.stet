@@ -1,13 +1,14 @@
 // Everything that's known about the messages, whatever the screen shows of it.
-import ./alterations { Alteration, cited }
+import ./alterations { Alteration }
 import ./answers { Exchange, Marks }
 import ./authorship { is_marked }
 import ./body { Body, Span }
 import ./concordance { Concordance, Passage }
 import ./fold_rules { is_folded_right }
 import ./mail { Message }
-import ./mark_rules { Mark, are_marks_of, is_answered_right, is_made }
+import ./mark_rules { Mark, are_marks_of, are_targets, is_answered_right, is_made }
 import ./quotes { Citation }
+import ./targets
 import ./thread { Thread }
 import ./typeset
 
@@ -20,6 +21,8 @@ pub type Discussion {
   pub readonly repeats: List<List<Citation?>>,
   // What each of its other quoted paragraphs is most like.
   pub readonly alterations: List<List<Alteration?>>,
+  // What an answer to each of its paragraphs is an answer to.
+  targets: ProofOnly<List<List<Citation?>>>,
   // The remarks that a post answers.
   pub readonly exchanges: List<List<Exchange>>,
   marks: List<Marks>,
@@ -28,6 +31,7 @@ pub type Discussion {
     == @bodies.size
     == @repeats.size
     == @alterations.size
+    == @targets.size
     == @exchanges.size
     == @marks.size
   claim every index, post in @thread.posts { @bodies[index].text == post.message.text }
@@ -35,9 +39,11 @@ pub type Discussion {
     is_folded_right(@bodies, index, post.parent, @repeats[index])
   }
   claim every post, each in @bodies { is_marked(each, @repeats[post], @alterations[post]) }
-  claim every post, made in @exchanges {
-    is_answered_right(@bodies, post, cited(@repeats[post], @alterations[post]), made)
+  claim every post, each in @targets {
+    are_targets(@bodies, post, @repeats[post], @alterations[post], each)
   }
+
+  claim every post, made in @exchanges { is_answered_right(@bodies, post, @targets[post], made) }
 
   claim are_marks_of(@marks, @bodies, @exchanges)
 
@@ -53,9 +59,9 @@ pub fn Discussion.new(messages: [Message]) -> Discussion {
   var bodies = whole.posts.map(post => Body.new(post.message.text))
   index = Concordance.new(bodies)
   found = authorship.settle(whole.posts, edit bodies, index)
+  addressed = targets.find_all(bodies, found)
   exchanges = List.filled_by(bodies.size, post => {
-    citations = alterations.citations(found.repeats[post], found.alterations[post])
-    answers.exchanges(bodies, post, citations, whole.posts[post].is_orphan)
+    answers.exchanges(bodies, post, addressed, whole.posts[post].is_orphan)
   })
 
   marks = answers.mark_sentences(bodies, exchanges)
@@ -65,6 +71,7 @@ pub fn Discussion.new(messages: [Message]) -> Discussion {
     bodies,
     repeats: take found.repeats,
     alterations: take found.alterations,
+    targets: proof_only(addressed),
     exchanges,
     marks,
   }

@@ -161,14 +161,18 @@ fn Section.add_text(
   proved require @whole.bodies[@post].paragraphs.has(paragraph) and words.is_within(paragraph.words)
   proved require words.start == @reached
   proved require if paragraph.is_own_remark() {
-    kind is :said | :remark and leads_to_answers(Row { kind, post: @post, words, link }, @whole)
+    kind is :said | :remark
   } else {
-    kind is :aside | :quoted
+    kind is :aside | :quoted | :quoted_remark
+  }
+
+  proved require if paragraph.is_remark() {
+    leads_to_answers(Row { kind, post: @post, words, link }, @whole)
   }
 
   claim @reached == words.end
 
-  lead = if kind is :remark { "┃ " } else { quote_marks(paragraph.depth) }
+  lead = "{if kind is :remark | :quoted_remark { "┃ " } else { "" }}{quote_marks(paragraph.depth)}"
   columns = max(@columns - tui.display_width(lead), 1)
   lines = typeset.set(@whole.bodies[@post], paragraph, words, columns, @breaks)
   for at, line in lines {
@@ -196,7 +200,7 @@ fn Section.add_paragraph(edit self, paragraph: Paragraph) {
     and paragraph.words.start == @reached
   claim @reached == paragraph.words.end
 
-  if not paragraph.is_own_remark() {
+  if not paragraph.is_remark() {
     return @add_text(
       paragraph,
       paragraph.words,
@@ -222,10 +226,22 @@ fn Section.add_paragraph(edit self, paragraph: Paragraph) {
     next_has_same = answers == @whole.answers_to(@post, sentence + 1)
     if next_has_same and words.end < paragraph.words.end { continue }
 
-    @add_text(paragraph, words, if answers.is_empty() { :said } else { :remark }, answers.first())
+    @add_text(
+      paragraph,
+      words,
+      remark_kind(paragraph.is_quoted(), not answers.is_empty()),
+      answers.first(),
+    )
     if not next_has_same { @add_answers(words, answers) }
     start = words.end
   }
+}
+
+table remark_kind(is_quoted: Bool, has_answers: Bool) -> RowKind {
+  false | false => :said
+  false | true  => :remark
+  true  | false => :quoted
+  true  | true  => :quoted_remark
 }
 
 fn Section.add_answers(edit self, remark: Span, answers: [Passage]) {
@@ -358,7 +374,7 @@ fn Section.add_credit(edit self, paragraph: Paragraph, origin: Passage, lead: St
 fn Section.add_altered(edit self, paragraph: Paragraph, alteration: Alteration) {
   proved require @whole.bodies[@post].paragraphs.has(paragraph)
     and paragraph.words.start == @reached
-  proved require paragraph.is_quoted()
+  proved require paragraph.is_quoted() and not paragraph.is_remark()
   claim @reached == paragraph.words.end
 
   origin = alteration.citation.origin

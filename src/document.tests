@@ -11,7 +11,7 @@ fn lines(messages: [Message], post: Size, zoom: Zoom = :conversation) -> List<Te
 
 test "a message keeps its paragraphs, and shows how deeply each is quoted" {
   messages = [opening("Ann", "> > a\n>>>>>>> b\n\n\nc")]
-  expect lines(messages, 0) == ["Subject: Plans", ">> a", "7> b", "", "c"]
+  expect lines(messages, 0) == ["Subject: Plans", "┃ >> a", "┗→ Ann c", "7> b", "", "c"]
 }
 
 test "a missing parent, a new subject and an attachment are pointed out" {

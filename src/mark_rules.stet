@@ -1,10 +1,34 @@
 // Says which sentences lead to which answers. Only claims use this module.
+import ./alterations { Alteration, cited }
 import ./answers { Exchange, Marks }
 import ./body { Body, Span }
 import ./concordance { Passage }
 import ./quotes { Citation }
 
-// Whether a post answers what it should. `citations` has what each of its paragraphs quotes.
+// Whether an answer to each of a post's paragraphs goes to what that was traced to, or to the
+// paragraph itself if it stands in for a missing message.
+pub spec fn are_targets(
+  bodies: [Body],
+  post: Size,
+  repeats: [Citation?],
+  altered: [Alteration?],
+  targets: [Citation?],
+) -> Bool {
+  paragraphs = bodies.get(post)?.paragraphs else return false
+  targets.size == paragraphs.size == repeats.size and every at, target in targets {
+    if cited(repeats, altered)[at] is some(citation) {
+      target == citation
+    } else if paragraphs[at].role is :stand_in {
+      target is some(Citation { origin, .. })
+        and origin.post == post
+        and origin.words == paragraphs[at].words
+    } else {
+      target is none
+    }
+  }
+}
+
+// Whether a post answers what it should. `citations` has the target of each of its paragraphs.
 pub spec fn is_answered_right(
   bodies: [Body],
   post: Size,
@@ -19,9 +43,10 @@ pub spec fn is_answered_right(
     }
 }
 
-// The answer is the sender's own words, and the remark is an earlier sender's own words that this
-// post quotes. The answer is the first that the sender says below that quotation. If there's
-// nothing below, it's on top of all the quotations.
+// The answer is the sender's own words, and the remark is one that this post quotes: an earlier
+// sender's own words, or those that stand in for a missing message. The answer is the first that
+// the sender says below that quotation. If there's nothing below, it's on top of all the
+// quotations.
 pub spec fn is_real(
   bodies: [Body],
   post: Size,
@@ -45,8 +70,13 @@ pub spec fn is_own(bodies: [Body], passage: Passage) -> Bool {
   source.has_only_own(passage.words)
 }
 
+pub spec fn is_remark(bodies: [Body], passage: Passage) -> Bool {
+  source = bodies.get(passage.post) else return false
+  source.has_only_remarks(passage.words)
+}
+
 pub spec fn is_remark_in(bodies: [Body], remark: Passage, origin: Passage) -> Bool {
-  is_own(bodies, remark) and remark.post == origin.post and remark.words.is_within(origin.words)
+  is_remark(bodies, remark) and remark.post == origin.post and remark.words.is_within(origin.words)
 }
 
 // Whether the sender's first remark below a paragraph starts at this word.
@@ -84,7 +114,7 @@ pub spec fn is_answer_listed(
     and any below, other in replying.paragraphs { below > at and other.is_quoted() }
 
   not is_between or every word in origin.words.start..origin.words.end {
-    if original.is_own_word(word) {
+    if original.is_addressed(origin.words, word) {
       any exchange in exchanges { leads_to(exchange, origin.post, word, paragraph.words) }
     }
   }

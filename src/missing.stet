@@ -31,6 +31,10 @@ pub data Missing {
   stand_ins: List<StandIn> = [],
   // The paragraphs that are in the copies among those.
   copied: Set<Size> = Set(),
+  // The paragraphs that nobody here said, apart from signatures, headers and the like.
+  remarks: Set<Size> = Set(),
+  // The lines inside quoted paragraphs at which a signature or a header starts.
+  turns: List<Size> = [],
 }
 
 // Looks through one post, given what each of its paragraphs has been traced to.
@@ -49,34 +53,54 @@ pub fn Finder.find(self) -> Missing {
   var found = Missing {}
   for section in @find_copies() {
     found.stand_ins.push(StandIn { words: quoting.words_in(section), is_copy: true })
-    for at in section.start..section.end { found.copied.add(at) }
+    for at in section.start..section.end {
+      found.copied.add(at)
+      if quoting.paragraphs[at].is_own_remark() { found.remarks.add(at) }
+    }
   }
 
-  for excerpt in @find_excerpts() {
-    if found.copied.has(excerpt.start) { continue }
-    found.stand_ins.push(StandIn { words: quoting.words_in(excerpt), is_copy: false })
+  var start = 0
+  for at, paragraph in quoting.paragraphs {
+    if quoting.paragraphs.get(at + 1)?.depth == paragraph.depth { continue }
+    if paragraph.depth > 0 { @add_excerpt(edit found, Span { start, end: at + 1 }) }
+    start = at + 1
   }
 
   found.stand_ins.sort_by(each => each.words.start)
   found
 }
 
-// Returns each run of paragraphs that are quoted to one depth, and have words that nobody here
-// said.
-fn Finder.find_excerpts(self) -> List<Span> {
-  paragraphs = @bodies[@post].paragraphs
-  var excerpts = List<Span>(), start = 0, has_untraced = false
-  for at, paragraph in paragraphs {
-    if paragraph.depth > 0 and paragraph.role is :remark and @source(at) is none {
-      has_untraced = true
+// Looks at a run of paragraphs that are quoted to one depth.
+fn Finder.add_excerpt(self, edit found: Missing, run: Span) {
+  quoting = @bodies[@post]
+  untraced =
+    List.filled_by(run.size(), offset => Size(run.start + offset)).filter(at => @source(at) is none)
+  if untraced.is_empty() { return }
+
+  // Quote marks hide signatures and headers.
+  first_line = quoting.paragraphs[run.start].lines.start
+  original = quoting.unquoted(Span { ..quoting.paragraphs[run.end - 1].lines, start: first_line })
+
+  var has_remark = false
+  for at in untraced {
+    paragraph = quoting.paragraphs[at]
+    lines = original.lines[paragraph.lines.start - first_line..paragraph.lines.end - first_line]
+    for offset in 1..lines.size {
+      if lines[offset].role != lines[offset - 1].role {
+        found.turns.push(paragraph.lines.start + offset)
+      }
     }
 
-    if paragraphs.get(at + 1)?.depth == paragraph.depth { continue }
-    if has_untraced { excerpts.push(Span { start, end: at + 1 }) }
-    (start, has_untraced) = (at + 1, false)
+    is_remark = paragraph.role is :remark and lines[0].role is :remark and not lines[0].is_divider
+    if is_remark and not quoting.is_attribution(paragraph) {
+      found.remarks.add(at)
+      has_remark = true
+    }
   }
 
-  excerpts
+  if has_remark and not found.copied.has(run.start) {
+    found.stand_ins.push(StandIn { words: quoting.words_in(run), is_copy: false })
+  }
 }
 
 // Returns the paragraphs of each copy of a missing message, which runs from one header to the next.

@@ -18,9 +18,10 @@ pub type RowKind =
   | answer  // leads to one of those, or to a reply to the whole message
   | aside
   | quoted
-  | fold     // stands for quoted text that isn't shown
-  | credit   // says who first said the quoted text below it
-  | warning  // says how the quoted text below it was altered
+  | quoted_remark  // a sentence of a missing message that drew answers
+  | fold           // stands for quoted text that isn't shown
+  | credit         // says who first said the quoted text below it
+  | warning        // says how the quoted text below it was altered
   | blank
 
 pub data Row {
@@ -42,6 +43,8 @@ pub data Row {
 pub fn heading_of(post: Size) -> Passage { Passage { post, words: Span { start: 0, end: 0 } } }
 
 pub fn Row.starts_message(self) -> Bool { @kind is :heading | :entry }
+
+pub fn Row.is_marked(self) -> Bool { @kind is :remark | :quoted_remark }
 
 pub fn Row.passage(self) -> Passage { Passage { post: @post, words: @words } }
 

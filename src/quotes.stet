@@ -49,13 +49,14 @@ pub fn addressed_remarks(bodies: [Body], citations: [Citation]) -> List<Passage>
   // Nothing is left out of a single quotation.
   claim if citations is [Citation { origin, .. }] and bodies.get(origin.post) is some(original) {
     every word in origin.words.start..origin.words.end {
-      if original.is_own_word(word) {
+      if original.is_addressed(origin.words, word) {
         any remark in result { remark.words.has(word) }
       }
     }
   }
 
-  var remarks = List<(Passage, Bool)>()
+  // Each remark is paired with the post that the sender took it from.
+  var remarks = List<(Passage, Size)>()
   for at, citation in citations {
     invariant every (remark, _) in remarks {
       any earlier in citations { is_remark_in(bodies, remark, earlier.origin) }
@@ -65,22 +66,35 @@ pub fn addressed_remarks(bodies: [Body], citations: [Citation]) -> List<Passage>
         and citations is [Citation { origin, .. }]
         and bodies.get(origin.post) is some(original) {
       every word in origin.words.start..origin.words.end {
-        if original.is_own_word(word) {
+        if original.is_addressed(origin.words, word) {
           any pair in remarks { pair.0.words.has(word) }
         }
       }
     }
 
-    Citation { source, origin } = citation
-    remarks += bodies[origin.post].own_remarks_in(origin.words)
-      .map(words => (Passage { post: origin.post, words }, origin.post == source.post))
+    origin = citation.origin
+    remarks += bodies[origin.post].remarks_in(origin.words)
+      .map(words => (Passage { post: origin.post, words }, citation.source.post))
   }
 
-  latest = remarks.map(((remark, _)) => remark.post).max()
+  latest = remarks
+    .filter(((remark, _)) => not is_stand_in(bodies, remark))
+    .map(((remark, _)) => remark.post)
+    .max()
 
   remarks
-    .filter(((remark, is_firsthand)) => is_firsthand or remark.post == latest)
+    .filter(((remark, source)) => if is_stand_in(bodies, remark) {
+      // A missing message is older than any post that it's been taken from.
+      latest is not some(post) or post < source
+    } else {
+      remark.post == source or remark.post == latest
+    })
     .map(((remark, _)) => remark)
+}
+
+// Whether a remark is from a missing message.
+pub fn is_stand_in(bodies: [Body], remark: Passage) -> Bool {
+  bodies[remark.post].is_quoted_at(remark.words.start)
 }
 
 // Traces the quotations of one post.

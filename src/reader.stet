@@ -263,7 +263,7 @@ pub fn Reader.go_up(edit self) {
 // and all of them.
 pub fn Reader.answer_in_view(self) -> (Size, [Passage])? {
   from = (try @trail.last()).row
-  if from.kind is not :remark | :answer or from.words.size() == 0 { return none }
+  if not (from.is_marked() or from.kind is :answer) or from.words.size() == 0 { return none }
 
   answers =
     @discussion.answers_to(from.post, @discussion.bodies[from.post].sentence_at(from.words.start))

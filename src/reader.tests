@@ -87,7 +87,7 @@ fn discussion_of(made: [Draft]) -> Discussion {
 fn words_of(draft: Draft) -> List<Text> { draft.lines.flat_map(line => line.words) }
 
 fn words_on(row: Row) -> List<Text> {
-  if row.kind is :said | :remark | :aside | :quoted {
+  if row.kind is :said | :remark | :aside | :quoted | :quoted_remark {
     row.text.words().map(word => Text(word))
   } else {
     []

@@ -26,14 +26,16 @@ pub spec fn has_word(rows: [Row], post: Int, word: Int) -> Bool {
   }
 }
 
-pub spec fn shows_text(row: Row) -> Bool { row.kind is :said | :remark | :aside | :quoted }
+pub spec fn shows_text(row: Row) -> Bool {
+  row.kind is :said | :remark | :aside | :quoted | :quoted_remark
+}
 
 // Whether the row is true to the discussion. The layout only says which folds are open.
 pub spec fn is_true(row: Row, whole: Discussion, layout: Layout) -> Bool {
   match row.kind {
     :fold => hides_only_repeats(row, whole) and is_closed(row, layout)
-    :said | :remark => is_whose(row, whole, is_own: true) and leads_to_answers(row, whole)
-    :aside | :quoted => is_whose(row, whole, is_own: false)
+    :said | :remark => is_whose(row, whole, is_own: true)
+    :aside | :quoted | :quoted_remark => is_whose(row, whole, is_own: false)
     :blank | :heading | :entry => row.words.size() == 0
     :notice | :answer | :credit | :warning => true
   }
@@ -66,22 +68,25 @@ pub spec fn hides_only_repeats(row: Row, whole: Discussion) -> Bool {
 }
 
 // Whether the row's words are all from one of the sender's own remarks, or all from a paragraph
-// that isn't one.
+// that isn't one. If answers can mark that paragraph, the row leads to them.
 pub spec fn is_whose(row: Row, whole: Discussion, is_own: Bool) -> Bool {
   source = whole.bodies.get(row.post) else return false
   any paragraph in source.paragraphs {
-    row.words.is_within(paragraph.words) and paragraph.is_own_remark() == is_own
+    row.words.is_within(paragraph.words)
+      and paragraph.is_own_remark() == is_own
+      and (not paragraph.is_remark() or leads_to_answers(row, whole))
   }
 }
 
 // Whether the row is marked if its sentences drew answers, and then leads to their first.
 pub spec fn leads_to_answers(row: Row, whole: Discussion) -> Bool {
   source = whole.bodies.get(row.post) else return false
-  (row.kind is :remark) == (row.link is not none) and every at, sentence in source.sentences {
-    if sentence.start < row.words.end and row.words.start < sentence.end {
-      row.link == whole.drawn_by(row.post, at).first()
+  (row.kind is :remark | :quoted_remark) == (row.link is not none)
+    and every at, sentence in source.sentences {
+      if sentence.start < row.words.end and row.words.start < sentence.end {
+        row.link == whole.drawn_by(row.post, at).first()
+      }
     }
-  }
 }
 
 // The rows stay right when one message's are replaced by `section`, after a fold in it is opened or

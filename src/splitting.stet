@@ -10,7 +10,7 @@ pub fn find_lines(text: Str) -> (List<Span>, List<Line>) {
   claim tiles(result.1.map(line => line.words), result.0.size)
   claim every line in result.1 { is_line_of(line, text.bytes, result.0) }
   claim has_real_headers(result.1, text.bytes)
-  claim every line in result.1 { line.role is not :copied }
+  claim every line in result.1 { line.role is not :copied | :stand_in }
 
   var words = List<Span>(), lines = List<Line>()
   var offset = 0, follows_blank = false, role = Role.remark
@@ -109,7 +109,7 @@ pub proof fn paragraphs_tile_words(paragraphs: [Paragraph], lines: [Line], word_
 }
 
 pub fn Scan.find_paragraphs(self) -> List<Paragraph> {
-  proved require every line in @lines { line.role is not :copied }
+  proved require every line in @lines { line.role is not :copied | :stand_in }
   claim are_paragraphs(result, @lines, @lines.size) and has_no_copies(result)
 
   var paragraphs = List<Paragraph>(), is_below_header = false

@@ -97,10 +97,10 @@ fn hints(current: Reader) -> List<Text> {
 }
 
 table destination(kind: RowKind) -> Str {
-  :entry             => "read"
-  :heading           => "parent"
-  :remark or :answer => "answer"
-  else               => "original"
+  :entry                               => "read"
+  :heading                             => "parent"
+  :remark or :quoted_remark or :answer => "answer"
+  else                                 => "original"
 }
 
 fn draw_document(edit frame: Frame, current: Reader) {
@@ -123,7 +123,12 @@ fn draw_row(edit frame: Frame, line: Size, row: Row, is_current: Bool) {
     end -= trailer_width + 2
   }
 
-  frame.put(column, line, row.lead, if row.kind is :remark | :answer { accent } else { faint })
+  frame.put(
+    column,
+    line,
+    row.lead,
+    if row.is_marked() or row.kind is :answer { accent } else { faint },
+  )
   column += tui.display_width(row.lead)
 
   if not row.name.is_empty() {
@@ -151,5 +156,5 @@ table text_style(kind: RowKind) -> Style {
   :heading or :answer or :aside or :fold or :credit => faint
   :warning                             => Style { color: :red }
   :notice                              => Style { italic: true }
-  :quoted                              => Style { color: :cyan }
+  :quoted or :quoted_remark            => Style { color: :cyan }
 }

@@ -178,5 +178,8 @@ test "every character of a message reaches the screen" (pieces: List<Piece>, wid
   text = pieces.first_items(30).map(piece => piece.text).join("")
   var screen = Screen.new([Message { sender: "Ann", text }], width, 100)
   lines = screen.press(each("+", "++"))
-  expect ink(lines[2..lines.size - 1].join("\n")) == ink(text)
+
+  // A line below a quotation answers it, and so is listed there too.
+  drawn = lines[2..lines.size - 1].filter(line => not line.starts_with("┗→"))
+  expect ink(drawn.map(line => line.trim_prefix("┃")).join("\n")) == ink(text)
 }
