@@ -97,3 +97,28 @@ fn kept(whole: Discussion, passage: Passage, runs: [Passage]) -> List<Text> {
     .filter(word => not runs.any(run => run.words.start <= word < run.words.end))
     .map(word => Text(whole.bodies[passage.post].word(word)))
 }
+
+test "an answer to someone else's altered quotation marks the original" {
+  altered = "{samples.move} We do need downtime for it."
+  whole = Discussion.new([
+    opening("Ann", samples.plan),
+    reply("Bob", "Ann", "> {altered}\nFine by me."),
+    reply("Carla", "Bob", ">> {altered}\nHow long?\n> Fine by me.\nMe too."),
+  ])
+  expect samples.marks(whole) == [
+    "Ann: {samples.move} → Fine by me.",
+    "Ann: {samples.move} → How long?",
+    "Ann: {samples.downtime} → Fine by me.",
+    "Ann: {samples.downtime} → How long?",
+    "Bob: Fine by me. → Me too.",
+  ]
+  expect samples.shown(whole, 1)[0] == "≠ Ann is quoted without “not” “any”"
+}
+
+test "a label doesn't credit a missing message's words to who quoted them" {
+  bob = reply("Bob", "Ann", "> We ship on Friday.\nGood.")
+  whole = Discussion.new([bob, reply("Cy", "Bob", "> > We never ship on Friday.\nWhy?")])
+  expect samples.shown(whole, 1)[0] == "≠ Bob (quoting) is quoted with “never”"
+  expect samples.marks(whole)
+    == ["Bob: We ship on Friday. → Good.", "Bob: We ship on Friday. → Why?"]
+}
