@@ -122,3 +122,31 @@ test "a label doesn't credit a missing message's words to who quoted them" {
   expect samples.marks(whole)
     == ["Bob: We ship on Friday. → Good.", "Bob: We ship on Friday. → Why?"]
 }
+
+type Lengths = List<Length> where 1 <= it.size <= 3
+type Places = List<u8> where 1 <= it.size <= 3
+
+test "however many replies have altered a quotation, an answer to any of it marks Ann's words" (
+  lengths: Lengths,
+  places: Places,
+  choice: u8?,
+) {
+  said = List.filled_by(lengths.size, at => sentence("ann{at}w", lengths[at]))
+  var messages: List<Message> = [opening("P0", said.join(" "))], versions = copy said
+  for parent, place in places {
+    edit version = versions[Int(place) % said.size]
+    version = version.replace("w1 ", "w1 sic{parent} ")
+    text = "{">".repeat(parent + 1)} {versions.join(" ")}"
+    messages.push(reply("P{parent + 1}", "P{parent}", text))
+  }
+
+  // Zed quotes one of the sentences as the last reply has it, or all of them.
+  (start, end) = if choice is some(n) {
+    (Int(n) % said.size, Int(n) % said.size + 1)
+  } else {
+    (0, said.size)
+  }
+
+  messages.push(reply("Zed", "P{places.size}", "> {versions[start..end].join(" ")}\nNo."))
+  expect samples.marks(Discussion.new(messages)) == said[start..end].map(each => "P0: {each} → No.")
+}
