@@ -37,6 +37,7 @@
 - A quotation of under four words is only folded if it's whole sentences of the parent, or goes on from the quotation before it.
 - A quotation that stays visible is linked to the parent if more than half of its words are there, in order. It leads on to who the parent was quoting, unless it takes in some of the parent's own words.
 - A paragraph of a copy that's altered is shown as one with `>` is, even if it's a signature or an older header. One that's exact, but too short to fold there, stays visible and is linked to its original.
+- An answer to an altered quotation marks the original, whoever altered it. An answer to part of one marks the sentences that are most like that part, or all of them if none is.
 - An answer marks all the sentences that are quoted since the sender's last words, apart from signatures and the older quotations among them. That goes for the older quotations in a message that's missing, too.
 - The sender's words between two parts of a quotation are an answer, however much is quoted above them, and they mark the paragraph right above even if that's an older quotation. Words after the last quotation are a sign-off, and mark nothing, if there's a reply on top, no answer in between, and they follow several sentences that are over three quarters of the message.
 - A reply on top, which is above all of its message's quotations, marks what it quotes, unless that's several sentences and over three quarters of the message. Then no sentence in particular drew it, and it's listed as a reply to the message.

@@ -59,7 +59,7 @@ pub fn Discussion.new(messages: [Message]) -> Discussion {
   var bodies = whole.posts.map(post => Body.new(post.message.text))
   index = Concordance.new(bodies)
   found = authorship.settle(whole.posts, edit bodies, index)
-  addressed = targets.find_all(bodies, found)
+  addressed = targets.find_all(bodies, index, found)
   exchanges = List.filled_by(bodies.size, post => {
     answers.exchanges(bodies, post, addressed, whole.posts[post].is_orphan)
   })

@@ -252,9 +252,12 @@ test "a line that replaces one of the copy's isn't an answer" {
 
 test "an answer to words that nobody here typed stays visible, and doesn't mark those below it" {
   bob = "> Can we start on the 19th?"
-  whole = replied(bob, "{each("> {bob}", "> From a message that's lost.")}\nNo.\n> > {who}")
+  is_lost = each(false, true)
+  above = if is_lost { "> From a message that's lost." } else { "> {bob}" }
+  whole = replied(bob, "{above}\nNo.\n> > {who}")
   expect unfolded(whole, 2).last() == "No."
-  expect marks(whole) == [] and marks(whole, 1) == []
+  expect marks(whole) == if is_lost { [] } else { ["{when} → Carla: No."] }
+  expect marks(whole, 1) == []
 }
 
 test "an answer to a missing message isn't put on the older one that it quoted" {

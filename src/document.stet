@@ -320,7 +320,7 @@ fn Section.closed_fold(self, paragraphs: Span) -> Row {
     link: gist,
     lead: "▸ ",
     name: @whole.sender(gist.post),
-    text: "{if @is_secondhand(gist) { "(quoting) " } else { "" }}{@whole.preview(gist, @columns)}",
+    text: "{@secondhand_label(gist)}{@whole.preview(gist, @columns)}",
     trailer: (last.lines.end - first.lines.start).with_noun("line", "lines"),
   }
 }
@@ -328,6 +328,10 @@ fn Section.closed_fold(self, paragraphs: Span) -> Row {
 // Whether a passage's post only quoted it, from a message that's missing or that said otherwise.
 fn Section.is_secondhand(self, passage: Passage) -> Bool {
   @whole.bodies[passage.post].is_quoted_at(passage.words.start)
+}
+
+fn Section.secondhand_label(self, passage: Passage) -> Str {
+  if @is_secondhand(passage) { "(quoting) " } else { "" }
 }
 
 fn Section.add_open_fold(edit self, paragraphs: Span) {
@@ -392,7 +396,7 @@ fn Section.add_altered(edit self, paragraph: Paragraph, alteration: Alteration) 
       link: origin,
       lead: "≠ ",
       name: @whole.sender(origin.post),
-      text: "is quoted {changes.join(" and ")}",
+      text: "{@secondhand_label(origin)}is quoted {changes.join(" and ")}",
     })
   }
 

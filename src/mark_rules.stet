@@ -17,7 +17,7 @@ pub spec fn are_targets(
   paragraphs = bodies.get(post)?.paragraphs else return false
   targets.size == paragraphs.size == repeats.size and every at, target in targets {
     if cited(repeats, altered)[at] is some(citation) {
-      target == citation
+      target is some(Citation { origin, .. }) and leads_on(bodies, citation.origin, origin)
     } else if paragraphs[at].role is :stand_in {
       target is some(Citation { origin, .. })
         and origin.post == post
@@ -25,6 +25,15 @@ pub spec fn are_targets(
     } else {
       target is none
     }
+  }
+}
+
+// A target only differs from what was traced if there's nothing to mark there, as in a quotation
+// that somebody else altered.
+pub spec fn leads_on(bodies: [Body], traced: Passage, target: Passage) -> Bool {
+  quoting = bodies.get(traced.post) else return false
+  target == traced or every word in traced.words.start..traced.words.end {
+    not quoting.is_addressed(traced.words, word)
   }
 }
 

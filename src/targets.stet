@@ -1,13 +1,13 @@
 // Says what an answer to each quoted paragraph is an answer to.
 import ./alterations
 import ./authorship { Findings }
-import ./body { Body }
-import ./concordance { Passage }
-import ./mark_rules { are_targets }
+import ./body { Body, Span }
+import ./concordance { Concordance, Passage }
+import ./mark_rules { are_targets, leads_on }
 import ./quotes { Citation }
 
 // Returns an item for each paragraph of each post.
-pub fn find_all(bodies: [Body], found: Findings) -> List<List<Citation?>> {
+pub fn find_all(bodies: [Body], index: Concordance, found: Findings) -> List<List<Citation?>> {
   proved require found.repeats.size == found.alterations.size == bodies.size
   proved require every post, each in bodies { found.repeats[post].size == each.paragraphs.size }
   claim result.size == bodies.size
@@ -15,15 +15,64 @@ pub fn find_all(bodies: [Body], found: Findings) -> List<List<Citation?>> {
     are_targets(bodies, post, found.repeats[post], found.alterations[post], targets)
   }
 
-  List.filled_by(bodies.size, post => {
-    cited = alterations.citations(found.repeats[post], found.alterations[post])
-    List.filled_by(cited.size, at => cited[at] else stand_in(bodies, post, at))
+  var all = List<List<Citation?>>()
+  for post in 0..bodies.size {
+    invariant all.size == post
+    invariant every at, targets in all {
+      are_targets(bodies, at, found.repeats[at], found.alterations[at], targets)
+    }
+
+    all.push(Resolver { bodies, index, found, earlier: all }.targets_of(post))
+  }
+
+  all
+}
+
+// `earlier` has the targets of the posts that are done.
+data Resolver {
+  bodies: [Body],
+  index: read Concordance,
+  found: read Findings,
+  earlier: [List<Citation?>],
+}
+
+fn Resolver.targets_of(self, post: Size) -> List<Citation?> {
+  proved require post < @bodies.size
+    and @bodies.size == @found.repeats.size == @found.alterations.size
+  proved require @found.repeats[post].size == @bodies[post].paragraphs.size
+  claim are_targets(@bodies, post, @found.repeats[post], @found.alterations[post], result)
+
+  cited = alterations.citations(@found.repeats[post], @found.alterations[post])
+  List.filled_by(cited.size, at => {
+    paragraph = @bodies[post].paragraphs[at]
+    itself = Passage { post, words: paragraph.words }
+    if cited[at] is some(citation) {
+      Citation { ..citation, origin: @original_of(citation.origin) }
+    } else if paragraph.role is :stand_in {
+      Citation { source: itself, origin: itself }
+    } else {
+      none
+    }
   })
 }
 
-// What stands in for a missing message is its own original.
-fn stand_in(bodies: [Body], post: Size, at: Size) -> Citation? {
-  paragraph = bodies[post].paragraphs[at]
-  itself = Passage { post, words: paragraph.words }
-  if paragraph.role is :stand_in { Citation { source: itself, origin: itself } } else { none }
+// Follows some words back through the quotations that altered them.
+fn Resolver.original_of(self, passage: Passage) -> Passage {
+  claim leads_on(@bodies, passage, result)
+
+  quoting = @bodies[passage.post]
+  if not quoting.remarks_in(passage.words).is_empty() { return passage }
+
+  at = quoting.paragraph_at(passage.words.start)
+  target = @earlier[passage.post][at] else return passage
+  words = quoting.paragraphs[at].words
+  if passage.words == words { return target.origin }
+
+  // They're only some of that paragraph, or they run on into the next.
+  original = target.origin
+  beyond = max(passage.words.end - words.end, 0)
+  end = min(original.words.end + beyond, @bodies[original.post].words.size)
+  text = Passage { ..original, words: Span { ..original.words, end } }
+  part = alterations.compare(@bodies, @index, passage, text, @found.repeats[text.post])
+  part?.citation.origin else original
 }
