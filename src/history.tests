@@ -1,6 +1,6 @@
 import ./discussion { Discussion }
 import ./mail { Message }
-import ./samples { opening, reply }
+import ./samples { copied, marks, opening, own_words, reply, shown }
 
 const header = "-----Original Message-----\nFrom: Ann\nSent: Monday\n\n"
 const first = "The first thing that we need is a date for the launch."
@@ -11,14 +11,14 @@ const ann = opening("Ann", "Hi all,\n\n{first}\n\n{second}\n\nYes. That's all.")
 fn visible(messages: [Message]) -> List<Text> {
   whole = Discussion.new(messages)
   post = messages.size - 1
-  var shown = List<Text>()
+  var found = List<Text>()
   for index, paragraph in whole.bodies[post].paragraphs {
     if whole.repeats[post][index] is none and paragraph.role is not :header {
-      shown.push(whole.bodies[post].text_of(paragraph.words))
+      found.push(whole.bodies[post].text_of(paragraph.words))
     }
   }
 
-  shown
+  found
 }
 
 fn visible_in_reply(text: Str) -> List<Text> { visible([ann, reply("Bob", "Ann", text)]) }
@@ -101,4 +101,35 @@ test "in a copy that's complete, just what was typed stays, whichever paragraph 
       .filter(each => each.is_own_remark())
       .map(each => Text(bob.text_of(each.words)))
     == typed
+}
+
+const poll = "Shall we ship the new queue on Friday?"
+
+// Bob replies to the first text with a copy of the second.
+fn voted(asked: Str, kept: Str) -> Discussion {
+  Discussion.new([opening("Ann", asked), reply("Bob", "Ann", "My vote is below.{copied(kept)}")])
+}
+
+test "a vote that's made by cutting the copy stays visible, and marks nothing" {
+  whole = voted("{poll}\n\nYes\n\nNo", "{poll}\n\nYes")
+  expect shown(whole, 1) == ["My vote is below.", "▸ Ann {poll}", "  Ann said:", "Yes"]
+  expect marks(whole) == []
+}
+
+test "a copy that leaves nothing out is all folded" {
+  all = "{poll}\n\nYes\n\nNo"
+  expect shown(voted(all, all), 1) == ["My vote is below.", "▸ Ann {poll}"]
+}
+
+test "only a last line of under eight words keeps a paragraph visible" {
+  expect shown(voted("{poll}\nYes\nNo", "{poll}\nYes"), 1).last_items(2) == [poll, "Yes"]
+  expect shown(voted("{poll}\n\nYes", poll), 1).last() == "▸ Ann {poll}"
+  shorter = poll.replace("new ", "")
+  expect shown(voted("{shorter}\n\nYes", shorter), 1).last() == shorter
+}
+
+test "a second vote isn't taken for the choice that was cut from the first" {
+  whole = voted("{poll}\n\nYes\n\nNo\n\n{second}\n\nYes\n\nNo", "{poll}\n\nYes\n\n{second}\n\nNo")
+  expect shown(whole, 1).filter(row => row is "Yes" | "No") == ["Yes", "No"]
+  expect own_words(whole, 1) == "My vote is below."
 }
