@@ -133,3 +133,30 @@ test "a second vote isn't taken for the choice that was cut from the first" {
   expect shown(whole, 1).filter(row => row is "Yes" | "No") == ["Yes", "No"]
   expect own_words(whole, 1) == "My vote is below."
 }
+
+table Vote | text: Str {
+  yes      | "Yes"
+  no       | "No"
+  later    | "Ask me again later"
+}
+
+type QuestionLength = Size where 2 <= it <= 12
+type Ballot = List<(QuestionLength, Vote)> where 1 <= it.size <= 4
+
+test "whichever choices a copy keeps of a poll's, each is on the page, and as a quotation" (
+  ballot: Ballot,
+  has_closing: Bool,
+) {
+  var asked = List<Text>(), kept = List<Text>()
+  for at, (length, vote) in ballot {
+    question = "{List.filled_by(length, word => "q{at}w{word}").join(" ")}?"
+    asked += [question] + Vote.all.map(each => Text(each.text))
+    kept += [question, Text(vote.text)]
+  }
+
+  ending = if has_closing { "\n\nThanks,\nAnn" } else { "" }
+  whole = voted(asked.join("\n\n") + ending, kept.join("\n\n") + ending)
+  expect shown(whole, 1).filter(row => Vote.all.any(each => each.text == row))
+    == ballot.map(((_, vote)) => Text(vote.text))
+  expect own_words(whole, 1) == "My vote is below."
+}
