@@ -170,7 +170,8 @@ fn read_post(
   parent = posts[post].parent
   repeats = quotes.find_repeats(bodies, index, posts, post, quoter, earlier_repeats)
   quoted = alterations.find_all(bodies, index, post, parent, repeats, earlier_repeats)
-  copied = Follower { bodies, index, earlier_repeats, post, parent, quoter }.follow(repeats)
+  follower = Follower { bodies, index, earlier_repeats, post, parent, quoter }
+  copied = follower.follow(repeats)
   var altered = List.filled_by(repeats.size, at => quoted[at] else copied.altered[at])
   turns = copied.turns + wraps.answer_lines(bodies, post, alterations.citations(repeats, altered))
 
@@ -178,6 +179,10 @@ fn read_post(
 
   // If part of a missing message was taken for a copy of some other text, that was a mistake.
   for at in lost.copied { altered[at] = quoted[at] }
+
+  for at in follower.find_votes(repeats, altered) {
+    altered[at] = repeats[at].map(citation => Alteration { citation })
+  }
 
   Reading { repeats, altered, turns: turns + lost.turns, missing: lost }
 }

@@ -6,7 +6,7 @@
 import ./alterations { Alteration }
 import ./body { Body, Span }
 import ./concordance { Concordance, Passage, Position, match_at }
-import ./history { Progress }
+import ./history { Progress, min_words_to_resume }
 import ./quotes { Citation, min_telling_words }
 
 // Paragraphs in a row that aren't folded, and the text that the folds around them leave out.
@@ -54,6 +54,34 @@ pub fn Follower.follow(self, repeats: [Citation?]) -> Copies {
   }
 
   found
+}
+
+// Returns the repeats that have to stay visible, since the copy leaves out what comes next. A short
+// line there may be a vote, as when "No" is cut from "Yes / No".
+pub fn Follower.find_votes(self, repeats: [Citation?], altered: [Alteration?]) -> List<Size> {
+  copying = @bodies[@post]
+  var votes = List<Size>(), copied_below = Set<Position>()
+  for at, paragraph in reverse copying.paragraphs {
+    source = (repeats[at] else altered[at]?.citation else continue).source
+    is_short = copying.lines[paragraph.lines.end - 1].words.size() < min_words_to_resume
+    if paragraph.depth == 0 and repeats[at] is not none and is_short {
+      if not copied_below.has(source.end()) and @has_more(at, source) { votes.push(at) }
+    }
+
+    copied_below.add(source.start())
+  }
+
+  votes
+}
+
+// Whether the message that a paragraph copies goes on after `source`. A header doesn't count if the
+// copy has one too, however unlike they are.
+fn Follower.has_more(self, at: Size, source: Passage) -> Bool {
+  (copying, original) = (@bodies[@post], @bodies[source.post])
+  end = history.excerpt_end(@bodies, source.start(), @parent) else original.words.size
+  source.words.end < end
+    and not (copying.paragraphs.get(at + 1)?.role == :header
+      and original.lines[original.line_at(source.words.end)].role is :header)
 }
 
 // Returns what a paragraph repeats, unless its last line needs a closer look. That may be an answer
@@ -154,15 +182,21 @@ fn Follower.next_run(self, gap: Gap, lines: Span, edit runs: List<Run>) -> Run? 
   reached = reached_after(gap, runs)
   if @run_at(gap, lines, reached) is some(run) { return run }
 
-  if runs.last() is some(last) {
-    if @run_at(gap, lines, reached_after(gap, runs[..runs.size - 1])) is some(run) {
-      if run.source.start < last.source.start or run.source.end > last.source.end {
-        _ = runs.pop()
-        return run
-      }
-    }
+  further_on = @run_after(gap, lines, reached)
+  last = copy (runs.last() else return further_on)
+  run = @run_at(gap, lines, reached_after(gap, runs[..runs.size - 1])) else return further_on
+  if run.source.start >= last.source.start and run.source.end <= last.source.end {
+    return further_on
   }
 
+  // A few words that recur, as a poll's choices do, don't outweigh the run above them.
+  if further_on is not none and run.source.size() < min_words_to_resume { return further_on }
+  _ = runs.pop()
+  run
+}
+
+// Returns the first run that these lines start with, and that shows the copy to have skipped ahead.
+fn Follower.run_after(self, gap: Gap, lines: Span, reached: Size) -> Run? {
   if reached == gap.missing.words.end { return none }
   line = Passage { post: @post, words: @bodies[@post].lines[lines.start].words }
   from = Position { post: gap.missing.post, word: reached }

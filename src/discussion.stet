@@ -19,7 +19,7 @@ pub type Discussion {
   pub readonly bodies: List<Body>,
   // What each of a post's paragraphs repeats.
   pub readonly repeats: List<List<Citation?>>,
-  // What each of its other quoted paragraphs is most like.
+  // What each of its quoted paragraphs that stay visible is most like. That's exact for a repeat.
   pub readonly alterations: List<List<Alteration?>>,
   // What an answer to each of its paragraphs is an answer to.
   targets: ProofOnly<List<List<Citation?>>>,
@@ -81,6 +81,16 @@ pub fn Discussion.sender(self, post: Size) -> Str { @thread.posts[post].message.
 
 pub fn Discussion.gist(self, post: Size) -> Passage? {
   Passage { post, words: try @bodies[post].gist() }
+}
+
+// Returns what each of a post's paragraphs repeats, if it's to be folded.
+pub fn Discussion.folded(self, post: Size) -> List<Citation?> {
+  claim result.size == @repeats[post].size
+  claim every at, each in result { each is none or each == @repeats[post][at] }
+
+  List.filled_by(@repeats[post].size, at => {
+    if @alterations[post][at] is none { @repeats[post][at] } else { none }
+  })
 }
 
 // Returns the passage that best stands for some quoted paragraphs, which all have to be repeats.

@@ -63,7 +63,7 @@ pub fn rows(whole: Discussion, post: Size, layout: Layout) -> List<Row> {
   section.add_opening_notices()
 
   paragraphs = whole.bodies[post].paragraphs
-  blocks = folds.blocks(whole.repeats[post])
+  blocks = folds.blocks(whole.folded(post))
   for at, block in blocks {
     invariant section.reached
       == if at == 0 { 0 } else { paragraphs[blocks[at - 1].paragraphs.end - 1].words.end }

@@ -157,13 +157,46 @@ fn find_near(
   can_resume = quote.words.size() >= min_words_to_resume
   if match_at(bodies, quote, expected) is some(found) {
     // An answer such as "Yes." may happen to be how the next copied line starts.
-    if can_resume or source.ends_line(found.words.end) { return found }
+    if can_resume { return found }
+    if source.ends_line(found.words.end)
+        and not may_have_skipped(bodies, index, quote, expected, unmatched) {
+      return found
+    }
   }
 
   if not can_resume { return none }
   index.search(bodies, quote, expected, expected.post, found => {
     may_skip_to(source, expected.word, found, unmatched)
       and not is_out_of_turn(bodies, quote, expected.word, found)
+  })
+}
+
+// Whether one of the unmatched paragraphs above `quote` is from further on, and has `quote` below
+// it there too. So the choice under a poll's second question isn't taken for one of the first's.
+fn may_have_skipped(
+  bodies: [Body],
+  index: Concordance,
+  quote: Passage,
+  expected: Position,
+  unmatched: Int,
+) -> Bool {
+  copying = bodies[quote.post]
+  first = copying.paragraph_at(quote.words.start - unmatched)
+  for paragraph in reverse copying.paragraphs[first..copying.paragraph_at(quote.words.start)] {
+    above = Passage { ..quote, words: paragraph.words }
+    further_on = find_lines(bodies, index, above, expected) else continue
+    if is_out_of_turn(bodies, above, expected.word, further_on) { continue }
+    if find_lines(bodies, index, quote, further_on.end()) is not none { return true }
+  }
+
+  false
+}
+
+// Returns the next whole lines of one post that `quote` repeats.
+fn find_lines(bodies: [Body], index: Concordance, quote: Passage, from: Position) -> Passage? {
+  source = bodies[from.post]
+  index.search(bodies, quote, from, from.post, found => {
+    source.ends_line(found.words.start) and source.ends_line(found.words.end)
   })
 }
 

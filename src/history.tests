@@ -13,7 +13,7 @@ fn visible(messages: [Message]) -> List<Text> {
   post = messages.size - 1
   var found = List<Text>()
   for index, paragraph in whole.bodies[post].paragraphs {
-    if whole.repeats[post][index] is none and paragraph.role is not :header {
+    if whole.folded(post)[index] is none and paragraph.role is not :header {
       found.push(whole.bodies[post].text_of(paragraph.words))
     }
   }
