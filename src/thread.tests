@@ -1,3 +1,6 @@
+import ./discussion { Discussion }
+import ./samples
+
 fn message(id: Str, references: Str, minute: Int?) -> Message {
   Message {
     id,
@@ -84,4 +87,46 @@ test "any references make a tree of all the messages" (drawn: List<(Name, List<N
   expect thread.reading_order == walk(thread.posts, none)
   expect thread.reading_order.map(index => thread.posts[index].message.text).sorted()
     == messages.map(each => each.text).sorted()
+}
+
+const direct = Message { ..message("a", "", 1), sender: "Ann", subject: "Plan", text: samples.plan }
+const footer = "\n______________________________\nDev mailing list\ndev@example.org"
+const listed = Message { ..direct, subject: "[dev] Plan", text: samples.plan + footer }
+
+fn kept(messages: [Message]) -> List<Message> {
+  Thread.new(messages).posts.map(post => post.message)
+}
+
+test "a message that came both directly and through a list appears once, with the footer" {
+  bob = Message { ..message("b", "a", 2), text: "> {samples.question}\nI will." }
+  messages: List<Message> = each([direct, listed, bob], [bob, listed, direct])
+  expect kept(messages) == [listed, bob]
+  expect samples.marks(Discussion.new(messages)) == ["Ann: {samples.question} → I will."]
+}
+
+test "of two with the same text, the first is shown" {
+  tagged = Message { ..direct, subject: each("[dev] Plan", "[dev]Plan") }
+  expect kept([direct, tagged]) == [direct] and kept([tagged, direct]) == [tagged]
+}
+
+test "any other difference shows both" {
+  other = each(
+    Message { ..listed, text: listed.text.replace("not need any", "need") },
+    Message { ..direct, text: "{direct.text}!" },
+    Message { ..direct, text: "Hi. {direct.text}" },
+    Message { ..listed, subject: "Plan [dev]" },
+    Message { ..listed, subject: "[dev] plan" },
+    Message { ..listed, subject: "[dev Plan" },
+    Message { ..listed, id: "b" },
+    Message { ..listed, references: ["z"] },
+    Message { ..listed, sender: "Bob" },
+    Message { ..listed, date: none },
+    Message { ..listed, notes: ["Attachment: menu"] },
+  )
+  expect kept([direct, other]) == [direct, other]
+}
+
+test "what two lists added is all shown" {
+  other = Message { ..direct, subject: "[ops] Plan", text: "{direct.text}\n-- \nOps" }
+  expect kept([direct, listed, other]) == [listed, other]
 }
