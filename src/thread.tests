@@ -130,3 +130,29 @@ test "what two lists added is all shown" {
   other = Message { ..direct, subject: "[ops] Plan", text: "{direct.text}\n-- \nOps" }
   expect kept([direct, listed, other]) == [listed, other]
 }
+
+// One way in which a message arrived: what its text says, how many footers it has, and its tag.
+data Delivery { is_changed: Bool, footers: Name, list: Name? }
+
+fn delivered(delivery: Delivery) -> Message {
+  Message {
+    ..direct,
+    subject: if delivery.list is some(name) { "[list{name}] Plan" } else { "Plan" },
+    text: (if delivery.is_changed { "We need 10" } else { "We need 1" })
+      + footer.repeat(delivery.footers),
+  }
+}
+
+test "however often a text arrives, just the first of its longest copies is shown" (
+  deliveries: List<Delivery>,
+) {
+  longest = [false, true].filter_map(is_changed => {
+    copies = deliveries.filter(each => each.is_changed == is_changed)
+    most = try copies.map(each => each.footers).max()
+    delivered(try copies.first_where(each => each.footers == most))
+  })
+
+  expect kept(deliveries.map(each => delivered(each)))
+      .sorted_by(each => each.text.starts_with("We need 10"))
+    == longest
+}
