@@ -11,7 +11,7 @@
 - A message that came both directly and through a list, which added a footer, appears twice. One id could mean one message, but a changed text would then be hidden.
 
 ## Rules that must always hold
-1. Every message appears exactly once, even when its parent is missing.
+1. Every message appears exactly once, even when its parent is missing, and no word of any copy of it is lost, apart from a subject's tag.
 2. Only text that matches an earlier message word for word is folded, so an altered quotation stays visible.
 3. An answer typed between quoted or copied lines is never hidden, and the sentence above it leads to it, even when that sentence's message is missing.
 4. A quotation is recognized however it was rewrapped, and leads to the message that first said it.
@@ -21,7 +21,7 @@
 
 ## Other rules
 - The reader takes ordinary mail: mbox files, files of one message each, and folders of those.
-- Messages are copies, and appear once, if their id, references, sender, date, subject, text and attachments' names are all the same. Different messages that share an id all appear.
+- Messages are copies, and appear once, if their id, references, sender, date, subject, text and attachments' names are all the same. So are two that only differ by a leading "[tag]" in the subject, by words that are added at the very end of one text, or both. The longer text is shown, or the first in the input if they're equal. Different messages that share an id all appear.
 - A message whose parent is missing goes under its nearest ancestor that's there, or else at the top level. Subjects play no part. References that go round in a circle are cut, and the message at the cut counts as having lost its parent.
 - "Earlier" goes by date, except that a message always comes before its replies. One with no date stays after the one before it in the input. Times are shown in UTC, and a date with no zone is taken to be in UTC.
 - Case and punctuation are part of a word. Spaces, line breaks and the `>` marks at the start of a line aren't. A no-break space is a space, and a byte order mark is dropped. Each Chinese or Japanese character is a word.

@@ -4,6 +4,7 @@ import ./answers { Exchange, Marks }
 import ./authorship { is_marked }
 import ./body { Body, Span }
 import ./concordance { Concordance, Passage }
+import ./doubles { are_shown_once }
 import ./fold_rules { is_folded_right }
 import ./mail { Message }
 import ./mark_rules { Mark, are_marks_of, are_targets, is_answered_right, is_made }
@@ -48,12 +49,7 @@ pub type Discussion {
   claim are_marks_of(@marks, @bodies, @exchanges)
 
 pub fn Discussion.new(messages: [Message]) -> Discussion {
-  // Every message is there exactly once, and nothing else is.
-  claim every message in messages {
-    result.thread.posts.map(post => post.message).count_of(message) == 1
-  }
-
-  claim every post in result.thread.posts { messages.has(post.message) }
+  claim are_shown_once(messages, result.thread.posts.map(post => post.message))
 
   whole = Thread.new(messages)
   var bodies = whole.posts.map(post => Body.new(post.message.text))

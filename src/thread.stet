@@ -1,4 +1,5 @@
 // Works out which message replies to which, and the order in which they were written and are read.
+import ./doubles { are_shown_once, without_copies }
 import ./mail { Message }
 
 pub data Post {
@@ -30,12 +31,7 @@ pub type Thread {
   claim every index in 0..@posts.size { @reading_order.count_of(index) == 1 }
 
 pub fn Thread.new(messages: [Message]) -> Thread {
-  // Every message is there exactly once, and nothing else is.
-  claim every message in messages {
-    result.posts.map(post => post.message).count_of(message) == 1
-  }
-
-  claim every post in result.posts { messages.has(post.message) }
+  claim are_shown_once(messages, result.posts.map(post => post.message))
 
   posts = link(in_writing_order(without_copies(messages)))
   Thread { reading_order: reading_order(posts), posts }
@@ -49,14 +45,6 @@ pub fn Thread.replies(self) -> List<List<Size>> {
   }
 
   replies
-}
-
-// Overlapping archives hold some messages twice. Those that only share an id are all kept.
-fn without_copies(messages: [Message]) -> List<Message> {
-  claim every message in messages { result.count_of(message) == 1 }
-  claim every message in result { messages.has(message) }
-
-  Set.of(messages).keys()
 }
 
 // Returns the index of the first message that has each id.
