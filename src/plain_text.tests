@@ -74,3 +74,16 @@ test "any text can be converted" (text: Text) {
   _ = from_html(text)
   _ = from_flowed(text)
 }
+
+test "words that are struck out say so" {
+  source = "<p>The launch is on <s>Monday</s> Friday. We will <del>not</del> need downtime.</p>"
+  expect from_html(source).trim_end()
+    == "The launch is on [struck: Monday] Friday. We will [struck: not] need downtime."
+}
+
+test "on each of their lines, once, and without the spaces around them" {
+  expect from_html("a<STRIKE> b <s>c</s>&nbsp;</STRIKE>d<s> </s></del>e")
+    == "a [struck: b c]\u{a0}d e\n"
+  expect from_html("<del>a<blockquote>b<br>c</blockquote></del>d")
+    == "[struck: a]\n\n> [struck: b]\n> [struck: c]\n\nd\n"
+}
