@@ -87,3 +87,44 @@ test "on each of their lines, once, and without the spaces around them" {
   expect from_html("<del>a<blockquote>b<br>c</blockquote></del>d")
     == "[struck: a]\n\n> [struck: b]\n> [struck: c]\n\nd\n"
 }
+
+table Strike | tag: Str {
+  s          | "s"
+  strike     | "strike"
+  del        | "del"
+}
+
+type Markup = word | open(Strike) | close | line | paragraph | bold
+
+test "just the words that a browser strikes out are in brackets" (steps: List<Markup>) {
+  var source = "", open = List<Strike>(), expected = List<Bool>()
+  for step in steps {
+    match step {
+      :word => {
+        source.add(" word ")
+        expected.push(not open.is_empty())
+      }
+      :open(kind) => {
+        source.add("<{kind.tag}>")
+        open.push(kind)
+      }
+      :close => if open.pop() is some(kind) { source.add("</{kind.tag}>") }
+      :line => source.add("<br>")
+      :paragraph => source.add("<p></p>")
+      :bold => source.add("<b></b>")
+    }
+  }
+
+  var found = List<Bool>()
+  for line in from_html(source).lines() {
+    var is_struck = false
+    for word in line.words() {
+      if word == "[struck:" { is_struck = true } else { found.push(is_struck) }
+      if word == "word]" { is_struck = false }
+    }
+
+    expect not is_struck
+  }
+
+  expect found == expected
+}
