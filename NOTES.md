@@ -47,5 +47,5 @@
 - A signature starts at "--", or at a row of underscores with an address or a link right below it, and lasts until a quotation or a header. One that's only copied ends where the copy does.
 - Going back returns to the row that the jump was made from. If a resize or a fold has replaced that row, it returns to the first with any of its words. A notice that's been rewrapped gives way to its message's first notice.
 - The conversation reflows prose, but not lists, code or tables. The full text keeps every line break.
-- HTML is read only when a message has no plain text, or that's blank. Attachments are only named.
+- HTML is read only when a message has no plain text, or that's blank. The text of its `s`, `strike` and `del` is shown as "[struck: …]", line by line. Attachments are only named.
 - A file that isn't mail stops the program with exit code 1. In a folder, hidden files and subfolders are passed over, apart from a Maildir's cur and new.

@@ -13,6 +13,7 @@ const paragraph_tags = [
 ]
 
 const unseen_tags = ["script", "style", "title"]
+const strike_tags = ["s", "strike", "del"]
 
 // Joins the lines of format=flowed text that were broken with DelSp=yes (RFC 3676). Those may be
 // broken in the middle of a word. The ordinary kind needs nothing, since it breaks only at spaces.
@@ -41,6 +42,7 @@ pub fn from_html(source: Str) -> Text {
       :start(tag) => {
         writer.separate(tag.name)
         is_unseen = unseen_tags.has(tag.name)
+        if strike_tags.has(tag.name) { writer.strikes += 1 }
         match tag.name {
           "br" => writer.end_line()
           "li" => writer.line.add("- ")
@@ -54,6 +56,8 @@ pub fn from_html(source: Str) -> Text {
         is_unseen = false
         if name == "pre" { is_preformatted = false }
         if name == "blockquote" and writer.depth > 0 { writer.depth -= 1 }
+        if strike_tags.has(name) and writer.strikes > 0 { writer.strikes -= 1 }
+        if writer.strikes == 0 { writer.close_bracket() }
       }
       :text(text) => if not is_unseen { writer.add(text, is_preformatted) }
       :comment(_) => {}
@@ -64,9 +68,23 @@ pub fn from_html(source: Str) -> Text {
   take writer.text
 }
 
-type Writer { text: Text = "", line: Text = "", depth: Int = 0 }
+type Writer {
+  text: Text = "",
+  line: Text = "",
+  depth: Int = 0,
+  // How many of the open elements strike their text out.
+  strikes: Int = 0,
+  // If the line has an open "[struck:", the offset of the end of its last word.
+  struck_end: Size? = none,
+}
+
+// Each line has its own brackets, so that it says the same when it's quoted by itself.
+fn Writer.close_bracket(edit self) {
+  if @struck_end.take() is some(end) { @line.insert(end, "]") }
+}
 
 fn Writer.end_line(edit self) {
+  @close_bracket()
   if @depth > 0 { @text.add("{">".repeat(@depth)} ") }
   @text.add("{@line.trim_end()}\n")
   @line.clear()
@@ -83,12 +101,19 @@ fn Writer.separate(edit self, tag: Str) {
 fn Writer.add(edit self, text: Str, is_preformatted: Bool) {
   for char in text.chars {
     if is_preformatted {
-      if char == '\n' { @end_line() } else { @line.push_char(char) }
+      if char == '\n' { @end_line() } else { @push(char) }
     } else if not char.is_space() or char == '\u{a0}' {
       // HTML keeps no-break spaces, so a line of those is an empty line.
-      @line.push_char(char)
+      @push(char)
     } else if not @line.is_empty() and not @line.ends_with(" ") {
       @line.push(' ')
     }
   }
+}
+
+fn Writer.push(edit self, char: Char) {
+  is_struck = @strikes > 0 and not char.is_space()
+  if is_struck and @struck_end is none { @line.add("[struck: ") }
+  @line.push_char(char)
+  if is_struck { @struck_end = @line.size }
 }
