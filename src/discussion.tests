@@ -332,3 +332,26 @@ test "a copy in HTML is told from its header" {
   html = "<div>From: Ann<br>Sent: Monday<div>&nbsp;</div></div><div>Hi all,</div><div>Hello.</div>"
   expect marks(received(html, "text/html")) == ["Hi all, → Bob: Hello."]
 }
+
+const flowed = "text/plain; format=flowed"
+
+test "in flowed mail, a line that starts with a space and then > is the sender's own" {
+  text = "It only matters with\n > {when}"
+  expect shown(received(text, each(flowed, "{flowed}; DelSp=yes"))).map(row => Text(row.trim()))
+    == ["It only matters with", "> {when}"]
+  expect samples.own_words(received(text, flowed), 1).ends_with("> {when}")
+  expect shown(received(text)).last() == "▸ Ann {when}"
+}
+
+test "a copy that has such a line doesn't give the rest to the copier" {
+  bob = received("It matters with\n > 5 workers on one host.\nWe have six.", flowed)
+  carla = reply(
+    "Carla",
+    "Bob",
+    "Yes.\n\n{copied("It matters with\n> 5 workers on one host.\nWe have six.")}",
+  )
+  whole = Discussion.new(
+    bob.thread.posts.map(post => Message { ..post.message, id: post.message.sender }) + [carla]
+  )
+  expect samples.own_words(whole, 2) == "Yes."
+}
