@@ -1,4 +1,5 @@
 import time
+import ./body { Body }
 
 fn only_message(file: Str) -> Message {
   [message] = parse_file(file) else panic("expected one message")
@@ -207,4 +208,24 @@ test "a text reads the same with no-break spaces and byte order marks anywhere" 
   }
 
   expect only_message("From: a\nContent-Type: text/plain; charset=utf-8\n\n{stored}").text == text
+}
+
+type Few = Size where it <= 4
+
+// A line of flowed text: its quote marks, or else the spaces before a > that was typed.
+type FlowedLine = quoted(Few) | stuffed(Few)
+
+test "a flowed line is a quotation only if its very first character is >" (
+  lines: List<FlowedLine>,
+  has_del_sp: Bool,
+) {
+  stored = lines.map(line => match line {
+    :quoted(depth) => "{">".repeat(depth)} word"
+    :stuffed(spaces) => " {" ".repeat(spaces)}> word"
+  })
+
+  kind = "text/plain; Format=Flowed{if has_del_sp { "; delsp=yes" } else { "" }}"
+  message = only_message("From: a\nContent-Type: {kind}\n\n{stored.join("\r\n")}")
+  expect Body.new(message.text).lines.map(line => (Int(line.depth), Int(line.words.size())))
+    == lines.map(line => if line is :quoted(depth) { (Int(depth), 1) } else { (0, 2) })
 }
