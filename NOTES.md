@@ -25,7 +25,7 @@
 - A message whose parent is missing goes under its nearest ancestor that's there, or else at the top level. Subjects play no part. References that go round in a circle are cut, and the message at the cut counts as having lost its parent.
 - "Earlier" goes by date, except that a message always comes before its replies. One with no date stays after the one before it in the input. Times are shown in UTC, and a date with no zone is taken to be in UTC.
 - Case and punctuation are part of a word. Spaces, line breaks and the `>` marks at the start of a line aren't. A no-break space is a space, and a byte order mark is dropped. Each Chinese or Japanese character is a word.
-- `>` is the only quote mark. One that rewrapping has moved into the middle of a line counts as an added word, and stays visible.
+- `>` is the only quote mark. One that rewrapping has moved into the middle of a line counts as an added word, and stays visible. In format=flowed mail, a line that starts with spaces and then `>` is the sender's own, and is shown indented.
 - A quotation is traced back through the replies that quoted it, to the person who typed it there. It isn't credited to a stranger to that branch who happened to type it sooner.
 - A trimmed quotation isn't an altered one. Words cut from its start or end still leave a word-for-word match, so it's folded, with … where it cuts into a sentence. Words cut from its middle are an alteration.
 - A message that's copied below "Original Message", without `>`, is a quotation. Only its position tells an answer from the copy there. So a paragraph is folded only if it matches where the copy had got to, or has eight words or more and matches a little further on, and the text in between doesn't come later. An answer that's exactly that text can't be told from it.

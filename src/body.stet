@@ -318,6 +318,12 @@ pub fn Body.ends_line(self, word: Size) -> Bool {
   @lines.get(@lines.partition_point(line => line.words.end < word))?.words.end == word
 }
 
+// Whether this word is a > that was typed at the start of a line. Wherever the line is quoted or
+// copied, that looks like a quote mark.
+pub fn Body.is_typed_mark(self, word: Int) -> Bool {
+  0 <= word < @words.size and @word(word) == ">" and @lines[@line_at(word)].words.start == word
+}
+
 // Whether a word is in one of the sender's own remarks.
 pub spec fn Body.is_own_word(self, word: Int) -> Bool {
   any paragraph in @paragraphs { paragraph.words.has(word) and paragraph.is_own_remark() }

@@ -1,7 +1,7 @@
 // The habits of mail programs and of prose: quote marks, signatures, lists and ends of sentences.
 
 // A > that's indented further than this is part of some code.
-const max_mark_indent = 3
+pub const max_mark_indent = 3
 
 // A footer gives its list's address within this many lines.
 const max_lines_to_address = 3

@@ -32,7 +32,9 @@ pub fn Progress.after_repeat(
   source: Passage,
   parent: Size?,
 ) -> Progress {
-  has_new_mark = paragraph.depth > bodies[source.post].depth_at(source.words.start)
+  copied = bodies[source.post]
+  has_new_mark = paragraph.depth > copied.depth_at(source.words.start)
+    and not copied.is_typed_mark(source.words.start - 1)
   Progress {
     resume: source.end(),
     excerpt_end: if paragraph.depth == 0 {

@@ -72,9 +72,10 @@ fn part_text(part: mime.Part) -> Text {
   decoded = part.text_lossy()
   if part.headers.content_type() == "text/html" { return plain_text.from_html(decoded) }
 
-  is_flowed =
-    has_parameter(part.headers, "format", "flowed") and has_parameter(part.headers, "delsp", "yes")
-  if is_flowed { plain_text.from_flowed(decoded) } else { decoded }
+  if not has_parameter(part.headers, "format", "flowed") { return decoded }
+
+  has_del_sp = has_parameter(part.headers, "delsp", "yes")
+  plain_text.indent_typed_marks(if has_del_sp { plain_text.from_flowed(decoded) } else { decoded })
 }
 
 fn has_parameter(headers: mime.Headers, name: Str, value: Str) -> Bool {

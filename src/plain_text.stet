@@ -16,7 +16,8 @@ const unseen_tags = ["script", "style", "title"]
 const strike_tags = ["s", "strike", "del"]
 
 // Joins the lines of format=flowed text that were broken with DelSp=yes (RFC 3676). Those may be
-// broken in the middle of a word. The ordinary kind needs nothing, since it breaks only at spaces.
+// broken in the middle of a word. The ordinary kind needs no joining, since it breaks only at
+// spaces.
 pub fn from_flowed(text: Str) -> Text {
   var plain = "", open_depth: Size? = none
   for line in text.lines() {
@@ -33,6 +34,18 @@ pub fn from_flowed(text: Str) -> Text {
   }
 
   plain
+}
+
+// In flowed text, a > that has a space before it was typed, and isn't a quote mark. This indents it
+// too far to be taken for one.
+pub fn indent_typed_marks(text: Str) -> Text {
+  text.split('\n')
+    .map(line => if line.starts_with(" ") and conventions.split_quote_marks(line).0 > 0 {
+      " ".repeat(conventions.max_mark_indent) + line
+    } else {
+      Text(line)
+    })
+    .join("\n")
 }
 
 pub fn from_html(source: Str) -> Text {

@@ -171,7 +171,10 @@ fn Tracer.find_source(self, quote: Passage, resume: Position?, follows_fold: Boo
   claim if result is some(found) { is_word_for_word(@bodies, quote, found) }
   claim if can_find(@bodies, quote, follows_fold) { result is not none }
 
-  if resume is some(next) and match_at(@bodies, quote, next) is some(found) { return found }
+  if resume is some(next) {
+    word = if @bodies[next.post].is_typed_mark(next.word) { next.word + 1 } else { next.word }
+    if match_at(@bodies, quote, Position { ..next, word }) is some(found) { return found }
+  }
 
   if @quoter is some(post) {
     found = @search(quote, Position { post, word: 0 }, post, follows_fold)
