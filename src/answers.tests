@@ -58,3 +58,20 @@ test "a signature neither answers nor is answered" {
   expect marked_by("> We ship on Friday.\n-- \nBob").is_empty()
   expect marked_by("> -- \n> Ann\nHello.").is_empty()
 }
+
+test "a postscript below a signature is a remark, and is marked" {
+  postscript = "PS {samples.question}"
+  bob = """
+    From: Bob
+    In-Reply-To: <Ann>
+    Content-Type: text/plain; format=flowed
+
+    It only matters with
+     > 5 workers on one host.
+    """
+  messages = [opening("Ann", "We run 5 workers on one host.\n-- \nAnn\n\n{postscript}")]
+    + mail.parse_file(bob)
+    + [reply("Carla", "Ann", "> {postscript}\nI will.")]
+  expect marked(messages) == ["{postscript} / I will."]
+  expect samples.own_words(Discussion.new(messages), 1).ends_with("> 5 workers on one host.")
+}
