@@ -267,3 +267,23 @@ test "every answer leads from the paragraphs above it, in the first reply that h
 
   expect marks(without_ann(texts)) == drawn.flat_map(each => each)
 }
+
+test "just a postscript ends a signature, whether its message is there, quoted or copied" {
+  (start, is_postscript) = each(
+    ("\nPS", true),
+    ("\nPS:", true),
+    ("\nP.S.", true),
+    ("\n  P.S.:", true),
+    ("\nPSA", false),
+    ("\nPS5:", false),
+    ("\nOur PS", false),
+    ("PS", false),
+  )
+  signature = each("-- \nAnn", "-- \nAnn\n\nHead of Queues", "{"_".repeat(30)}\ndev@example.org")
+  ann = "{move}\n{signature}\n{start} {question}\n\n{downtime}"
+  first =
+    each(opening("Ann", ann), reply("Bob", "Ann", quoted(ann)), reply("Bob", "Ann", copied(ann)))
+  carla = reply("Carla", "Ann", "> {question}\nI will.\n\n> {downtime}\nGood.")
+  answers = marks(Discussion.new([first, carla])).map(mark => Text(mark.cut_text("→ ").1 else ""))
+  expect answers == if is_postscript { ["I will.", "Good."] } else { [] }
+}
