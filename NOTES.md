@@ -44,7 +44,7 @@
 - A reply on top, which is above all of its message's quotations, marks what it quotes, unless that's several sentences and over three quarters of the message. Then no sentence in particular drew it, and it's listed as a reply to the message.
 - A greeting, such as "Ann," or "Hi all!", isn't a reply on top, and the outline shows what follows it.
 - Signatures, "Ann wrote:" lines and the headers of copies are dimmed, and count neither as answers nor as remarks. A line that says more than who wrote and when, such as "No. Further down you said:", is a remark.
-- A signature starts at "--", or at a row of underscores with an address or a link right below it, and lasts until a quotation or a header. One that's only copied ends where the copy does.
+- A signature starts at "--", or at a row of underscores with an address or a link right below it, and lasts until a quotation, a header or a postscript. That's a paragraph that starts with the word "PS" or "P.S.", with or without a colon, and it's a remark. A signature that's only copied ends where the copy does.
 - Going back returns to the row that the jump was made from. If a resize or a fold has replaced that row, it returns to the first with any of its words. A notice that's been rewrapped gives way to its message's first notice.
 - The conversation reflows prose, but not lists, code or tables. The full text keeps every line break.
 - HTML is read only when a message has no plain text, or that's blank. The text of its `s`, `strike` and `del` is shown as "[struck: …]", line by line. Attachments are only named.

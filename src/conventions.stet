@@ -67,6 +67,9 @@ pub fn is_rule(line: Str) -> Bool { line.starts_with("____________________") }
 
 pub fn is_signature_mark(line: Str) -> Bool { line.trim_end() == "--" }
 
+// Whether a line starts with the word "PS" or "P.S.", with or without a colon.
+pub fn is_postscript(line: Str) -> Bool { line.words().first()?.cut(':').0 is some("PS" | "P.S.") }
+
 // A row of underscores starts a mailing list's footer if the list's address or page comes right
 // below it. `below` is the text from the next line on.
 pub fn starts_signature(line: Str, below: Str) -> Bool {

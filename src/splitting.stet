@@ -51,12 +51,16 @@ pub fn find_lines(text: Str) -> (List<Span>, List<Line>) {
   (words, lines)
 }
 
-// A header lasts until a blank line, and a signature until a quotation or a header.
+// A header lasts until a blank line, and a signature until a quotation, a header or a postscript.
 fn next_role(role: Role, line: Str, below: Str, depth: Size, follows_blank: Bool) -> Role {
   if depth > 0 { return :remark }
   if conventions.starts_copy_header(line, below) { return :header }
   if conventions.starts_signature(line, below) { return :aside }
-  if role is :header and follows_blank { :remark } else { role }
+  if follows_blank and (role is :header or conventions.is_postscript(line)) {
+    :remark
+  } else {
+    role
+  }
 }
 
 // Chinese and Japanese can be wrapped between any two characters, so each counts as a word.
