@@ -48,9 +48,41 @@ fn check(name: Str, thread: Str, text: Str) {
   if not exec.wait_for_end(child) is :exited(0) { panic("{name}: it didn't end cleanly") }
 }
 
+table Change | line: Str {
+  new_word   | "worker retry passed on queue main"
+  // This has no rare word to look for.
+  reordered  | "worker failed retry on queue main"
+}
+
+// How Bob takes in Ann's log.
+type Style = copied | quoted | copied_after_intro | copied_while_missing
+
+fn thread(style: Style, log: Str, bobs: Str) -> Text {
+  first = match style {
+    :copied | :quoted => message("Ann", "", log)
+    :copied_after_intro => message("Ann", "", "Here it is.\n\n{log}")
+    :copied_while_missing => message("Cy", "Ann", "Odd.{header}{log}")
+  }
+
+  below = if style is :quoted { "\n\n> {bobs.replace("\n", "\n> ")}" } else { header + bobs }
+  first + message("Bob", "Ann", "Fixed.{below}")
+}
+
 fn main() {
   log = "{line}\n".repeat(19_999)
-  changed = line.replace("failed", "passed")
-  thread = message("Ann", "", log + line) + message("Bob", "Ann", "Fixed.{header}{log}{changed}")
-  check("a copy with its end changed", thread, changed)
+  changed = Change.new_word.line
+  check("a copy with its end changed", thread(:copied, log + line, log + changed), changed)
+
+  // At this size, time that grew with its square would be far over the limit.
+  for style in Style.all {
+    for change in Change.all {
+      for stop in ["", "."] {
+        half = "{line}{stop}\n".repeat(25_000)
+        for (place, above) in [("after half", half), ("after all", half + half)] {
+          name = "{style.name}, {change.name}{stop} {place}"
+          check(name, thread(style, half + half, "{above}{change.line}{stop}"), change.line)
+        }
+      }
+    }
+  }
 }
