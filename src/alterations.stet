@@ -3,12 +3,9 @@
 // This only ever adds a label and a link. Nothing is folded on the strength of a guess.
 import diff
 import ./body { Body, Span }
-import ./concordance { Concordance, Passage, match_at }
+import ./concordance { Concordance, Passage, match_at, max_telling_count }
 import ./quotes { Citation }
 import ./wraps
-
-// A word that's in the parent more often than this says little about where a quotation is from.
-const max_telling_count = 20
 
 // A lone matching word that's further than this from the rest is a coincidence.
 const max_stray_distance = 3
@@ -146,18 +143,22 @@ pub fn compare(
   }
 }
 
-// Each word votes for where the quotation would start, if it were one of that word's places.
+// Each word votes for where the quotation would start, if it were one of that word's places. If
+// they're all too common to say, as in a log, it's compared from the start of the text.
 fn likeliest_start(bodies: [Body], index: Concordance, quote: Passage, text: Passage) -> Int? {
-  var votes = Map<Int, Int>()
+  var votes = Map<Int, Int>(), fallback: Int? = none
   for offset in 0..quote.words.size() {
     word = bodies[quote.post].word(quote.words.start + offset)
     onward = index.between(word, text.start(), text.post)
     places = onward[..onward.partition_point(place => place.word < text.words.end)]
-    if places.size > max_telling_count { continue }
-    for place in places { votes.increment(place.word - offset) }
+    if places.size > max_telling_count {
+      fallback = text.words.start
+    } else {
+      for place in places { votes.increment(place.word - offset) }
+    }
   }
 
-  votes.entry_list().max_by(entry => (entry.value, -entry.key))?.key
+  votes.entry_list().max_by(entry => (entry.value, -entry.key))?.key else fallback
 }
 
 fn pair_up(source: Body, window: Span, quoting: Body, quote: Span) -> List<Pair> {

@@ -1,6 +1,9 @@
 // Finds where a run of words stands in earlier posts, however its lines were broken.
 import ./body { Body, Span }
 
+// A word that's in a post more often than this says little about where a quotation is from.
+pub const max_telling_count = 20
+
 // Some consecutive words of a post.
 pub data Passage { post: Size, words: Span }
 
@@ -64,6 +67,15 @@ pub fn match_at(bodies: [Body], quote: Passage, start: Position) -> Passage? {
   }
 
   Passage { post: start.post, words: Span { start: start.word, end: start.word + count } }
+}
+
+// Whether two passages of one size have different words at this offset, if it's inside them.
+fn differs_at(bodies: [Body], quote: Passage, other: Passage, offset: Int) -> Bool {
+  claim if result { not is_word_for_word(bodies, quote, other) }
+
+  0 <= offset < quote.words.size()
+    and bodies[quote.post].word(quote.words.start + offset)
+      != bodies[other.post].word(other.words.start + offset)
 }
 
 // Every place where each word stands, in order.
@@ -197,6 +209,9 @@ pub fn Concordance.search(
     }
   }
 
+  // In a log of like lines, place after place matches for a long way. So the words at which the
+  // last one differed, in the quotation and in its own post, are compared first.
+  var odd_offset = 0, odd_word = 0
   for index, at in places {
     invariant every earlier: Passage {
       if is_repeated(bodies, quote, earlier) and is_acceptable(earlier) {
@@ -207,8 +222,16 @@ pub fn Concordance.search(
     }
 
     if at.word < rarest { continue }
-    found = match_at(bodies, quote, Position { ..at, word: at.word - rarest }) else continue
-    if is_acceptable(found) { return found }
+    start = at.word - rarest
+    found = Passage { post: at.post, words: Span { start, end: start + quote.words.size() } }
+    if at.post >= quote.post or found.words.end > bodies[at.post].words.size { continue }
+    if differs_at(bodies, quote, found, odd_offset) { continue }
+    if differs_at(bodies, quote, found, odd_word - start) or not is_acceptable(found) { continue }
+    if match_at(bodies, quote, found.start()) is not none { return found }
+
+    odd_offset = 0
+    while not differs_at(bodies, quote, found, odd_offset) { odd_offset += 1 }
+    odd_word = start + odd_offset
   }
 
   none

@@ -15,6 +15,15 @@ data Gap { paragraphs: Span, missing: Passage }
 // Some lines of one paragraph that repeat `source` word for word, up to the end of a sentence.
 data Run { lines: Span, source: Span }
 
+// A search for the run that some lines of a gap start with.
+data Attempt {
+  gap: Gap,
+  lines: Span,
+  // Where to look next if there's none. Lines that matched part of a sentence are passed over, or
+  // a log with no full stop would be compared again from each of its lines.
+  next_line: Size,
+}
+
 // Follows the copies in one post.
 pub data Follower {
   bodies: [Body],
@@ -164,11 +173,12 @@ fn Follower.find_runs(self, gap: Gap) -> List<Run> {
   for paragraph in @bodies[@post].paragraphs[gap.paragraphs.start..gap.paragraphs.end] {
     var lines = paragraph.lines
     while lines.size() > 0 {
-      if @next_run(gap, lines, edit runs) is some(run) {
+      var attempt = Attempt { gap, lines, next_line: lines.start + 1 }
+      if @next_run(edit attempt, edit runs) is some(run) {
         lines.start = run.lines.end
         runs.push(run)
       } else {
-        lines.start += 1
+        lines.start = attempt.next_line
       }
     }
   }
@@ -176,15 +186,16 @@ fn Follower.find_runs(self, gap: Gap) -> List<Run> {
   runs
 }
 
-// Returns the run that these lines start with. If that shows the last of `runs` to be an answer,
-// which only happened to match, this removes it.
-fn Follower.next_run(self, gap: Gap, lines: Span, edit runs: List<Run>) -> Run? {
-  reached = reached_after(gap, runs)
-  if @run_at(gap, lines, reached) is some(run) { return run }
+// Returns the run that the attempt finds. If that shows the last of `runs` to be an answer, which
+// only happened to match, this removes it.
+fn Follower.next_run(self, edit attempt: Attempt, edit runs: List<Run>) -> Run? {
+  reached = reached_after(attempt.gap, runs)
+  if @run_at(edit attempt, reached) is some(run) { return run }
 
-  further_on = @run_after(gap, lines, reached)
+  further_on = @run_after(edit attempt, reached)
   last = copy (runs.last() else return further_on)
-  run = @run_at(gap, lines, reached_after(gap, runs[..runs.size - 1])) else return further_on
+  run = @run_at(edit attempt, reached_after(attempt.gap, runs[..runs.size - 1]))
+    else return further_on
   if run.source.start >= last.source.start and run.source.end <= last.source.end {
     return further_on
   }
@@ -195,31 +206,39 @@ fn Follower.next_run(self, gap: Gap, lines: Span, edit runs: List<Run>) -> Run? 
   run
 }
 
-// Returns the first run that these lines start with, and that shows the copy to have skipped ahead.
-fn Follower.run_after(self, gap: Gap, lines: Span, reached: Size) -> Run? {
-  if reached == gap.missing.words.end { return none }
-  line = Passage { post: @post, words: @bodies[@post].lines[lines.start].words }
-  from = Position { post: gap.missing.post, word: reached }
-  source = @bodies[from.post]
-  further_on = try @index.search(@bodies, line, from, from.post, found => {
-    source.is_between_sentences(found.words.start)
-      and @run_at(gap, lines, found.words.start) is some(run)
-      and is_telling(source, run.source)
-  })
+// Returns the first run from `reached` on that shows the copy to have skipped ahead.
+fn Follower.run_after(self, edit attempt: Attempt, reached: Size) -> Run? {
+  Passage { post, words } = copy attempt.gap.missing
+  source = @bodies[post]
+  line = Passage { post: @post, words: @bodies[@post].lines[attempt.lines.start].words }
+  var from = reached
+  while from < words.end {
+    start =
+      (try @index.search(@bodies, line, Position { post, word: from }, post, _ => true)).words.start
+    sentence = source.sentences[source.sentence_at(start)]
+    if sentence.start == start and @run_at(edit attempt, start) is some(run) {
+      if is_telling(source, run.source) { return run }
+    }
 
-  @run_at(gap, lines, further_on.words.start)
+    from = sentence.end
+  }
+
+  none
 }
 
 fn reached_after(gap: Gap, runs: [Run]) -> Size {
   runs.last()?.source.end else gap.missing.words.start
 }
 
-// Returns the shortest run that these lines start with, and that starts at this missing word.
-fn Follower.run_at(self, gap: Gap, lines: Span, start: Size) -> Run? {
-  var next = Position { post: gap.missing.post, word: start }
+// Returns the shortest run that the attempt's lines start with, and that starts at this missing
+// word.
+fn Follower.run_at(self, edit attempt: Attempt, start: Size) -> Run? {
+  (missing, lines) = (copy attempt.gap.missing, copy attempt.lines)
+  var next = Position { post: missing.post, word: start }
   for line in lines.start..lines.end {
+    attempt.next_line = max(attempt.next_line, line)
     words = @bodies[@post].lines[line].words
-    if next.word + words.size() > gap.missing.words.end { return none }
+    if next.word + words.size() > missing.words.end { return none }
 
     next = (try match_at(@bodies, Passage { post: @post, words }, next)).end()
     if @bodies[next.post].is_between_sentences(next.word) {
@@ -227,6 +246,7 @@ fn Follower.run_at(self, gap: Gap, lines: Span, start: Size) -> Run? {
     }
   }
 
+  attempt.next_line = lines.end
   none
 }
 

@@ -3,7 +3,9 @@
 // Answers typed there look just like the copied text, so matching some earlier message isn't
 // enough. A paragraph has to match about where the copy had got to.
 import ./body { Body, Paragraph, Span, StandIn }
-import ./concordance { Concordance, Passage, Position, is_word_for_word, match_at }
+import ./concordance {
+  Concordance, Passage, Position, is_word_for_word, match_at, max_telling_count,
+}
 import ./fold_rules { is_long, is_near, starts_stand_in }
 
 // It takes a paragraph of this many words to find the place again after a difference.
@@ -186,9 +188,21 @@ fn may_have_skipped(
   first = copying.paragraph_at(quote.words.start - unmatched)
   for paragraph in reverse copying.paragraphs[first..copying.paragraph_at(quote.words.start)] {
     above = Passage { ..quote, words: paragraph.words }
+    if not has_telling_word(bodies, index, above, expected) { continue }
+
     further_on = find_lines(bodies, index, above, expected) else continue
     if is_out_of_turn(bodies, above, expected.word, further_on) { continue }
     if find_lines(bodies, index, quote, further_on.end()) is not none { return true }
+  }
+
+  false
+}
+
+// A line of a log has none, and looking for it would mean trying every other line.
+fn has_telling_word(bodies: [Body], index: Concordance, quote: Passage, from: Position) -> Bool {
+  for word in quote.words.start..quote.words.end {
+    places = index.between(bodies[quote.post].word(word), from, from.post)
+    if places.size <= max_telling_count { return true }
   }
 
   false
