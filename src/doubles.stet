@@ -6,29 +6,36 @@ import ./mail { Message }
 // Whether each of the messages is one of those that are shown or a copy of one, and nothing else is
 // shown, or shown twice.
 pub spec fn are_shown_once(messages: [Message], shown: [Message]) -> Bool {
-  (every message in messages {
-    any each in shown { is_copy_of(message, each) }
-  })
+  (every message in messages { has_copy_of(shown, message) })
     and (every each in shown { messages.has(each) and shown.count_of(each) == 1 })
-    and every a in shown {
-      every b in shown { a == b or not is_copy_of(a, b) }
-    }
+    and has_no_copies(shown)
+}
+
+spec fn has_copy_of(shown: [Message], message: Message) -> Bool {
+  any each in shown { is_copy_of(message, each) }
+}
+
+spec fn has_no_copies(shown: [Message]) -> Bool {
+  every a in shown {
+    every b in shown { a == b or not is_copy_of(a, b) }
+  }
 }
 
 // Whether `message` only differs from `shown` by a leading tag in the subject, or by lacking words
 // at the very end.
 pub fn is_copy_of(message: Message, shown: Message) -> Bool {
-  // No word is lost by leaving out a copy.
+  // Nothing but its subject can be lost by leaving out a copy.
+  claim if result { shown.text.starts_with(message.text) }
   claim if result {
-    shown.text.starts_with(message.text) and envelope(message) == envelope(shown)
+    shown == Message { ..message, subject: shown.subject, text: shown.text }
   }
 
   claim if message == shown { result }
 
   envelope(message) == envelope(shown)
     and is_same_subject(message.subject, shown.subject)
-    and shown.text.starts_with(message.text)
-    and is_between_words(shown.text, message.text.size)
+    and shown.text.strip_prefix(message.text) is some(added)
+    and starts_new_word(message.text, added)
 }
 
 // Returns all that two copies have to agree on exactly.
@@ -43,10 +50,11 @@ fn untagged(subject: Str) -> Str {
   if subject.starts_with("[") { subject.cut(']').1?.trim_start() else subject } else { subject }
 }
 
-fn is_between_words(text: Str, at: Size) -> Bool {
-  (some(before), some(after)) =
-    (text[..at].last_bytes(4).chars.last(), text[at..].chars.first()) else return true
-  after.is_space() or conventions.is_unspaced(after) or conventions.is_unspaced(before)
+// Whether adding this to a text leaves its last word as it is.
+fn starts_new_word(text: Str, added: Str) -> Bool {
+  next = added.chars.first() else return true
+  last = text.last_bytes(4).chars.last() else return true
+  next.is_space() or conventions.is_unspaced(next) or conventions.is_unspaced(last)
 }
 
 // Keeps the longest of each message's copies, or the first of those, in the order that they came.
@@ -54,11 +62,40 @@ pub fn without_copies(messages: [Message]) -> List<Message> {
   claim are_shown_once(messages, result)
 
   distinct = Set.of(messages).keys()
+  longest_first = distinct.sorted_by(each => -each.text.size)
   var kept = Map<Message, List<Message>>()
-  for message in distinct.sorted_by(each => -each.text.size) {
+  for at, message in longest_first {
+    invariant every key, alike in kept {
+      every each in alike { envelope(each) == key and longest_first[..at].has(each) }
+    }
+
+    invariant every _, alike in kept { has_no_copies(alike) }
+    invariant every done in longest_first[..at] {
+      kept.get(envelope(done)) is some(alike) and has_copy_of(alike, done)
+    }
+
     edit alike = kept.get_or_insert(envelope(message), [])
     if not alike.any(shown => is_copy_of(message, shown)) { alike.push(message) }
   }
 
-  distinct.filter(message => (kept.get(envelope(message)) else []).has(message))
+  found = distinct.filter(message => (kept.get(envelope(message)) else []).has(message))
+  prove every each in found { messages.has(each) and found.count_of(each) == 1 }
+  prove every each in found { kept.get(envelope(each)) is some(alike) and alike.has(each) }
+  prove has_no_copies(found)
+  prove every each in longest_first { distinct.has(each) }
+  prove every _, alike in kept {
+    every each in alike { distinct.has(each) }
+  }
+
+  prove every _, alike in kept {
+    every each in alike { (kept.get(envelope(each)) else []).has(each) }
+  }
+
+  prove every _, alike in kept {
+    every each in alike { found.has(each) }
+  }
+
+  prove every message in messages { longest_first.has(message) }
+  prove every message in messages { has_copy_of(found, message) }
+  found
 }

@@ -77,6 +77,9 @@ pub fn addressed_remarks(bodies: [Body], citations: [Citation]) -> List<Passage>
       .map(words => (Passage { post: origin.post, words }, citation.source.post))
   }
 
+  // One quotation has only its sender's remarks, or only a missing message's.
+  if citations.size == 1 { return remarks.map(((remark, _)) => remark) }
+
   latest = remarks
     .filter(((remark, _)) => not is_stand_in(bodies, remark))
     .map(((remark, _)) => remark.post)

@@ -121,6 +121,9 @@ fn sorted_by_keys(messages: [Message], keys: [Int]) -> List<Message> {
 
 fn link(messages: [Message]) -> List<Post> {
   claim identical(result.map(post => post.message), messages)
+  claim every index, post in result {
+    if post.parent is some(parent) { parent < index }
+  }
 
   indexes = index_by_id(messages)
   var posts = List<Post>()
