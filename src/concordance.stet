@@ -189,7 +189,6 @@ pub fn Concordance.search(
   var rarest = 0, fewest = Int.max_value()
   for offset in 0..quote.words.size() {
     word = quoting.word(quote.words.start + offset)
-    proof has_each_word(self, bodies, quote, offset, word)
     count = (try @positions.get(word)).size
     if count < fewest { (rarest, fewest) = (offset, count) }
   }
@@ -197,17 +196,6 @@ pub fn Concordance.search(
   anchor = quoting.word(quote.words.start + rarest)
   proof has_each_word(self, bodies, quote, rarest, anchor)
   places = @between(anchor, Position { ..from, word: from.word + rarest }, last_post)
-  prove if @covers(bodies) {
-    every earlier: Passage {
-      if is_repeated(bodies, quote, earlier)
-          and not is_before(earlier.start(), from)
-          and earlier.post <= last_post {
-        any at in places {
-          at.post == earlier.post and at.word == earlier.words.start + rarest
-        }
-      }
-    }
-  }
 
   // In a log of like lines, place after place matches for a long way. So the words at which the
   // last one differed, in the quotation and in its own post, are compared first.

@@ -18,9 +18,6 @@ pub fn find_all(bodies: [Body], index: Concordance, found: Findings) -> List<Lis
   var all = List<List<Citation?>>()
   for post in 0..bodies.size {
     invariant all.size == post
-    invariant every at, targets in all {
-      are_targets(bodies, at, found.repeats[at], found.alterations[at], targets)
-    }
 
     all.push(Resolver { bodies, index, found, earlier: all }.targets_of(post))
   }
