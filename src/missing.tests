@@ -87,6 +87,25 @@ test "whichever messages are missing, just what each sender typed is shown as th
   }
 }
 
+test "and an answer below a whole message marks what that said, and no older one's sentences" (
+  letters: Letters,
+) {
+  messages = written(letters)
+  present = List.filled_by(letters.size, at => Size(at)).filter(at => not letters[at].is_missing)
+  whole = Discussion.new(present.map(number => messages[number]))
+  for post, number in present {
+    if number == 0 { continue }
+
+    parent = Int(letters[number].parent) % number
+    marked = whole.exchanges[post]
+      .map(exchange => whole.words_of(exchange.remark, 999))
+      .filter(remark => remark.starts_with("m"))
+    said = typed_in(letters[parent], parent).filter(remark => remark.starts_with("m"))
+    expect marked.all(remark => said.has(remark))
+    if letters[number].style is :quoted_above { expect marked == said }
+  }
+}
+
 test "a greeting or an echo of an older message doesn't make the rest the copier's" {
   bob = each("Hi all,\n\nThat is far too soon.", "I will tell the customers.\n\nBut not yet.")
   carla = Message { ..reply("Carla", "Bob", "I agree.{copied(bob)}"), references: ["Ann", "Bob"] }
