@@ -38,6 +38,7 @@ data Letter {
   lengths: Lengths,
   // Whether it starts and ends as other messages do.
   is_polite: Bool,
+  is_signed: Bool,
   is_missing: Bool,
 }
 
@@ -47,9 +48,12 @@ fn sentence(name: Str, length: Length) -> Text {
   "{List.filled_by(length, at => "{name}w{at}").join(" ")}."
 }
 
+const letterhead = "The Platform Team, Example Corp, 1 Main Street, Springfield"
+
 fn typed_in(letter: Letter, number: Size) -> List<Text> {
   said = List.filled_by(letter.lengths.size, at => sentence("m{number}p{at}", letter.lengths[at]))
-  if letter.is_polite { ["Hi all,"] + said + ["Thanks a lot, the team"] } else { said }
+  text = if letter.is_polite { ["Hi all,"] + said + ["Thanks a lot, the team"] } else { said }
+  if letter.is_signed { text + [letterhead] } else { text }
 }
 
 // Returns all of the messages, including the missing ones.
@@ -112,6 +116,13 @@ test "a greeting or an echo of an older message doesn't make the rest the copier
   whole = Discussion.new([opening("Ann", "Hi all,\n\n{plan}"), carla])
   expect own_words(whole, 1) == "I agree."
   expect not rows_of(whole, 1).any(row => row.kind is :warning)
+}
+
+test "nor does a long closing that another message has too" {
+  bob = "Fine by me.{copied("{plan}\n\n{letterhead}")}"
+  whole =
+    Discussion.new([opening("Ann", "Lunch is at noon.\n\n{letterhead}"), reply("Bob", "lost", bob)])
+  expect own_words(whole, 1) == "Fine by me."
 }
 
 test "nor does an earlier quotation of part of the missing one" {
