@@ -30,7 +30,7 @@
 - A trimmed quotation isn't an altered one. Words cut from its start or end still leave a word-for-word match, so it's folded, with … where it cuts into a sentence. Words cut from its middle are an alteration.
 - A message that's copied below "Original Message", without `>`, is a quotation. Only its position tells an answer from the copy there. So a paragraph is folded only if it matches where the copy had got to, or has eight words or more and matches a little further on, and the text in between doesn't come later. An answer that's exactly that text can't be told from it.
 - If none of the text without `>` between a header and the next is traced to a message here, it's a quotation of a missing one, and stays visible. The exception is a copy that starts with `>` and quotes the parent, where the lines without marks are the sender's answers.
-- Being traced to anyone but the parent doesn't count for that if it's under eight words, or is only to a quotation with `>`, which may be an excerpt. It does count if the other words interrupt the traced text, or if the copy starts with that and its sender says nothing above it.
+- Being traced to anyone but the parent doesn't count for that if it's under eight words, if it's only to a quotation with `>`, which may be an excerpt, or if the two messages have different words above it, as with a shared signature. It does count if the other words interrupt the traced text, or if the copy starts with that and its sender says nothing above it.
 - In a copy without `>`, the last paragraph before text that was left out stays visible if its last line has under eight words, since it may be a vote. It's shown as a quotation, and marks nothing. Text that's only altered, or comes after an answer, isn't left out.
 - The earliest quotation or copy of a missing message's words stands in for the original, and is only credited as quoting them. Later ones fold against it as against any earlier message, and a copy may go on from one such excerpt to another. For the replies to a missing message, the earlier reply that has the most of it takes the parent's place, except that a quotation with `>` that differs from it gets no ≠.
 - A stand-in's sentences get the marks, the quoter's own answers included, and it still looks like a quotation. Any quotation that's traced to no message is one, even if it's from a manual. For the three-quarters rules, what its message quotes of the missing one counts as all of it.

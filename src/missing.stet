@@ -128,7 +128,27 @@ fn Finder.is_lost(self, section: Span) -> Bool {
     if not is_marked and @source(at) is not none { traced.push(at) }
   }
 
-  traced.all(at => @may_be_from_missing(at)) and not @has_answers(section, traced)
+  if traced.first_where(at => not @may_be_from_missing(at)) is some(first) {
+    if not @starts_otherwise(section, first) { return false }
+  }
+
+  not @has_answers(section, traced)
+}
+
+// Whether the copy and the message that this paragraph is traced to have different words above it.
+// Then they're two messages that share a closing, unless that one is the parent.
+fn Finder.starts_otherwise(self, section: Span, traced: Size) -> Bool {
+  source = @source(traced) else return false
+  if source.post == @posts[@post].direct_parent() { return false }
+
+  start = @bodies[source.post].stand_in_at(source.words.start)?.words.start else 0
+  for at in section.start..traced {
+    if @bodies[@post].paragraphs[at].is_own_remark() and @source(at) is none {
+      return source.words.start > start
+    }
+  }
+
+  false
 }
 
 // Whether the copy is the parent with quote marks added, so that the other lines are answers.
