@@ -26,6 +26,8 @@ pub spec fn is_marked(copying: Body, repeats: [Citation?], altered: [Alteration?
 }
 
 spec fn has_right_role(paragraph: Paragraph, is_traced: Bool) -> Bool {
+  if paragraph.role is :copied and paragraph.depth > 0 { return false }
+
   if is_traced {
     paragraph.is_quoted() and paragraph.role is not :stand_in
   } else {
