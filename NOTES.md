@@ -1,15 +1,5 @@
 # Notes
 
-## Open questions
-- Rule 3 says that the sentence above an answer leads to it. What if nobody here typed that sentence, since it's from a missing message or is someone else's altered quotation? Today the answer stays visible, and that sentence gets no mark. It could mark the quotation, or the original of the altered one.
-- The spec says that an answer is never hidden. In a copy without `>`, one that's exactly the next copied text is, as when Bob answers "Ship it? / Yes / No" by cutting the "No". Should short paragraphs at the end of a trimmed copy stay visible? That would show many a "Thanks," too.
-- When a message is missing, a copy of it without `>` counts as the copier's words, and later quotations are credited to the copier. It could all be shown as quoted, but then the answers typed into it would mark nothing.
-- Words that can't be placed in a copy or a wrapped quotation count as the sender's, as README.md lists. So a rewritten link on its own line is listed as an answer, and an answer on the same line as copied text isn't. Should the reader know about rewritten links and tags such as "[Bob]"?
-- With words both above and below a short quotation, the lower ones are the answer, even if they're "Sent from my phone". Below most of a longer message, the upper ones are the reply, even if they're "Thanks for this." The reader could list both.
-- Is a quotation that's broken inside a word ("well-" and "known"), or has a `>` moved into a line, only rewrapped? Today it's shown as altered. And text that's only indented below "Ann wrote:" isn't a quotation at all.
-- A "PS" below "--" counts as part of the signature, so its answers don't mark it. It could end the signature.
-- A message that came both directly and through a list, which added a footer, appears twice. One id could mean one message, but a changed text would then be hidden.
-
 ## Rules that must always hold
 1. Every message appears exactly once, even when its parent is missing, and no word of any copy of it is lost, apart from a subject's tag.
 2. Only text that matches an earlier message word for word is folded, so an altered quotation stays visible.
@@ -28,7 +18,7 @@
 - `>` is the only quote mark. One that rewrapping has moved into the middle of a line counts as an added word, and stays visible. In format=flowed mail, a line that starts with spaces and then `>` is the sender's own, and is shown indented.
 - A quotation is traced back through the replies that quoted it, to the person who typed it there. It isn't credited to a stranger to that branch who happened to type it sooner.
 - A trimmed quotation isn't an altered one. Words cut from its start or end still leave a word-for-word match, so it's folded, with … where it cuts into a sentence. Words cut from its middle are an alteration.
-- A message that's copied below "Original Message", without `>`, is a quotation. Only its position tells an answer from the copy there. So a paragraph is folded only if it matches where the copy had got to, or has eight words or more and matches a little further on, and the text in between doesn't come later. An answer that's exactly that text can't be told from it.
+- A message that's copied below "Original Message", without `>`, is a quotation. Only its position tells an answer from the copy there. So a paragraph is folded only if it matches where the copy had got to, or has eight words or more and matches a little further on, and the text in between doesn't come later. An answer that's exactly that text can't be told from it, and is folded too, unless it's kept as a vote.
 - If none of the text without `>` between a header and the next is traced to a message here, it's a quotation of a missing one, and stays visible. The exception is a copy that starts with `>` and quotes the parent, where the lines without marks are the sender's answers.
 - Being traced to anyone but the parent doesn't count for that if it's under eight words, if it's only to a quotation with `>`, which may be an excerpt, or if the two messages have different words above it, as with a shared signature. It does count if the other words interrupt the traced text, or if the copy starts with that and its sender says nothing above it.
 - In a copy without `>`, the last paragraph before text that was left out stays visible if its last line has under eight words, since it may be a vote. It's shown as a quotation, and marks nothing. Text that's only altered, or comes after an answer, isn't left out.

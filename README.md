@@ -20,6 +20,8 @@ It opens on the outline. Press Enter to read:
 
 `┃` marks a sentence that drew answers, `→` leads to one, `▸` is a folded quotation, and `≠` is an altered one.
 
+If a message is missing, the earliest quotation or copy of its words stands in for it. That takes the marks, and later ones are folded and lead to it, under its quoter's name and "(quoting)".
+
 | Keys | |
 |-|-|
 | `+` `-` | Zoom between the outline, the folded conversation and the full text |
@@ -35,33 +37,51 @@ It opens on the outline. Press Enter to read:
 
 ## Whose words are they?
 Without `>`, the text can't always settle that. These are the rules, and where they go wrong.
-- **A wrapped piece.** A line without marks is part of a quotation if it's directly under a quoted line that stops in the middle of a sentence, and is exactly the next words of the original. So is a further such line below it. It stays visible, since it might have been typed, but if it was, it isn't listed as an answer. A piece that was altered too counts as the sender's.
+- **A wrapped piece.** A line without marks is part of a quotation if it's directly under a quoted line that stops in the middle of a sentence, and is exactly the next words of the original. So is a further such line below it. It stays visible, since it might have been typed, but if it was, it isn't listed as an answer. A piece that was altered too counts as the sender's, and so does one in the first quotation of a missing message.
 - **An altered copy.** Below "Original Message", a paragraph is an altered quotation if it stands where text is missing from the copy, and more than half of the words of one are in the other, in order. The limits:
   - A copy that's altered more than that, such as a rewritten link on its own, counts as the sender's.
   - An answer that has that much in common with text that was cut or altered right there is shown as a quotation, and marks nothing.
   - Under four words could match by chance. So few only count if they're most of the paragraph, and are the very next text or a whole paragraph of the original.
-  - If nothing below the header is folded, the copy is only compared with the reply's parent.
-  - A copy of a message that's missing counts as the sender's.
+  - If nothing below the header is folded, the copy is only compared with the reply's parent, or with what stands in for that.
 - **Answers in a copy.** Whole lines between the sentences of a copy are answers, with or without blank lines around them, if their paragraph is otherwise word for word. Words on the same line as copied ones, or in the middle of a sentence, alter the paragraph instead, and so does a line that replaces part of it where the copy goes on afterward. Whatever is typed into an altered paragraph stays visible, but marks nothing. An answer that's exactly the next copied text can't be told from it.
+- **A vote.** In a copy, the last paragraph before text that was left out stays visible if its last line has under eight words, as when "No" is cut from "Yes / No". It's shown as a quotation and marks nothing, and it's often just a "Thanks,". A vote with a longer last line is folded.
+- **A copy of a missing message.** If none of the text without `>` between a header and the next is traced to a message here, it's a quotation of a missing one. The limits:
+  - An answer that's typed into that first copy, or below it, can't be told from it. It's shown as part of the quotation, and marks nothing.
+  - That goes for the lines between `>` quotations there too, unless the copy starts with `>` and quotes a parent that's here.
+  - It's still the first copy if others have only quoted the message with `>`. But then the words that they didn't quote count as the copier's, if they come in the middle of a quoted stretch, or if the copy starts with one and nothing is said above it.
+  - What a later copy has and the first one lacks counts as the later sender's. So does a missing message that starts with the same eight words or more as another, or has a paragraph of the reply's parent.
+  - A paragraph is folded whole or not at all. So one that quotes more of a missing message than anyone has yet stays visible, and takes its own marks. So does one with `>` that differs from another branch's, and it gets no `≠`.
+
+## Other limits
+- The reader knows nothing of rewritten links, or of tags such as "[Bob]". A rewritten link on its own line is listed as an answer, and an answer on the same line as copied text isn't.
+- With words both above and below a short quotation, the lower ones are the answer, even if they're "Sent from my phone". Below most of a longer message, the upper ones are the reply, even if they're "Thanks for this." Of a missing message, what its stand-in's message quotes counts as all of it.
+- A word that's broken at a hyphen, or a `>` that's moved into a line, is an alteration. Text that's only indented isn't a quotation.
+- In an mbox, ">From" is always unescaped, so a quotation that's spelled that way loses its mark. A typed line that starts with `>` is only known as the sender's in format=flowed mail, where a space comes before it.
+- HTML's link targets and styles are dropped. The text of `s`, `strike` and `del` is shown as "[struck: …]", but text that a style strikes out reads as if it stood.
+- A message that came twice is shown once if the two only differ by a leading "[tag]" in the subject, or by words at the very end of one. Any other difference shows both, even a rewrapped line or a tag after "Re:".
+- Only a paragraph that starts with "PS" or "P.S." ends a signature, so one with no blank line above it is still part of the signature.
 
 ## What's proved
 The proofs run from the messages that were read in to the rows that the reader holds, after any keys. They take the words as they were found, and stop at which words a row stands for. They don't say that the program never panics.
-- **Messages.** Each is in the thread exactly once, whatever its dates and references, and has exactly one heading at every zoom. Identical copies count as one message.
+- **Messages.** Each is in the thread exactly once, whatever its dates and references, and has exactly one heading at every zoom. Copies count as one message, and no two of them are both shown. One that's left out only differs from the one that's shown in its subject, and in lacking the end of the text.
 - **No word is lost.** Each word is in exactly one line, one paragraph and one sentence, also after paragraphs are split. In the conversation it's on a row or in a closed fold, and in the full text it's on a row.
 - **Only repeats are folded.** A paragraph is only folded if its words are, in order and byte for byte, a run of words in a message that's earlier in the order of writing. A closed fold leads to some of those words.
 - **A typed line is never hidden** if it has no `>` and there's no header such as "Original Message" at or above it.
-- **Below a header,** a paragraph without `>` is only folded where the copy had got to. That's the end of the last fold or of a piece that was wrapped off it, or the start of the parent if there's been a header since. Under eight words have to start exactly there, and end where a line of the original does. Eight or more may skip two words for each that's unfolded since the last fold, and after a header they may start any earlier message. An answer that fits this rule can be hidden.
+- **Below a header,** a paragraph without `>` is only folded where the copy had got to. That's the end of the last fold or of a piece that was wrapped off it, or, if there's been a header since, the start of the parent or of a stand-in for a missing message. Under eight words have to start exactly there, and end where a line of the original does. Eight or more may skip two words for each that's unfolded since the last fold, may start a stand-in anywhere, and after a header may start any earlier message. An answer that fits this rule can be hidden.
 - **Repeats are found.** A paragraph with `>` and four words or more is recognized as a repeat if any earlier message has those words, however they're wrapped. Right below another repeat, they also have to start a sentence there.
 - **They're traced back.** A repeat of four words or more is only traced to another quotation if no message before that one has the words.
 - **Whose words.** A paragraph that's been traced to an earlier message, altered or not, is never shown or listed as the sender's own.
-- **Marks.** An answer is its sender's own words. It only marks sentences of remarks that its message's quotations were traced to, and it's either the first thing said below that quotation, or on top of them all. A remark that's typed directly below a quoted paragraph, with another further down, always marks the remarks that the upper one was traced to. A marked sentence's row leads to its first answer.
+- **Marks.** An answer is its sender's own words. It only marks remarks that its message's quotations lead to, and it's either the first thing said below that quotation, or on top of them all. A remark that's typed directly below a quoted paragraph, with another further down, always marks the remarks that the upper one leads to. A quotation leads to what it was traced to, if that has any remark, and a stand-in leads to itself. A stand-in's sentences count as remarks, unless they're quoted in one paragraph with the quoter's own. A marked sentence's row leads to its first answer.
 - **There and back.** Following a link lands on a row that has some of its target's words, or on the target's heading if no row does. Each jump is remembered, and no other key or resize disturbs that, apart from going back. Going back returns to the same zoom and message, and to the same row if it's still in the document. That assumes that the jump wasn't made from a blank row.
 
 ## What's only tested
 - Reading mail, choosing parents, ordering messages by date, and finding the words in a line. Also which titles and fields start a header, what's a signature, a greeting or an attribution, and where paragraphs and sentences end.
-- That a copy without `>` or a quotation of under four words is recognized, that a repeat is drawn folded and `o` opens it, that a cut can't hide between two folds, and that a copy doesn't skip text that's still to come.
+- Which differences of subject and text make two messages copies, which of them is shown, and where.
+- Finding what stands in for a missing message, and crediting it only as quoted. Generated threads with any of their messages missing check that just what each sender typed is shown as theirs, and that answers mark the right message.
+- That a vote stays visible. Generated polls check each choice.
+- That a copy without `>` or a quotation of under four words is recognized, that any other repeat is drawn folded and `o` opens it, that a cut can't hide between two folds, and that a copy doesn't skip text that's still to come.
 - Who gets the credit if several people typed the same words. Generated chains of replies that alter their quotations or run them together check that it's the one in the same branch.
-- Tracing altered quotations, wrapped pieces and answers in a copy, and the labels on them. Generated replies that are wrapped, altered and answered anywhere check that only what the sender typed is shown as theirs, and that the right sentences lead to each answer.
+- Tracing altered quotations, wrapped pieces and answers in a copy, and the labels on them. Also following an answer through someone else's altered quotation to the original. Generated replies that are wrapped, altered and answered anywhere check that only what the sender typed is shown as theirs, and that the right sentences lead to each answer.
 - Which of several quoted paragraphs an answer marks, apart from the nearest, and whether words above or below all the quotations mark any. Generated replies check the last answer of several, and that an answer to a missing message isn't put on an older one.
 - The order and the text of the rows, the list of answers below a remark, and everything on the screen. Generated messages check that every character is drawn.
 - That the cursor is never on a blank row, and that going back restores the scroll position and finds the same words after a resize. Generated runs of jumps, zooms, folds and resizes are retraced.
@@ -70,3 +90,5 @@ Indexes and ranges that aren't proved to be in bounds are checked as the program
 
 ## Size
 Four hundred messages that each quote all the earlier ones (200 MB) open in about 3 seconds and take 1.3 GB. Twenty thousand shorter ones (27 MB) open in about 2 seconds. Four hundred copies of copies with every link and header altered (22 MB) open in about 6.
+
+A copy of a log of 20,000 identical lines with its end changed opens in a tenth of a second, and one of 160,000 in under a second. The time still grows faster than the size if a log is quoted as thousands of paragraphs that are each changed, and have no rare word: 2,000 of those among 20,000 take about 2 seconds.
