@@ -8,10 +8,13 @@
 5. No word is lost: whatever isn't on the page is in a fold that I can open.
 6. A remark leads to its answers, and I can always get back to where I was.
 7. Words that a sender only quoted or copied are never shown as theirs, within the limits that README.md gives.
+8. A search never misses. If any message has the phrase, folded or not and however it's wrapped, a result leads to those words.
+9. A result never credits anyone with words that they only quoted.
+10. I can always get back to where I searched from.
 
 ## Other rules
 - The reader takes ordinary mail: mbox files, files of one message each, and folders of those.
-- Messages are copies, and appear once, if their id, references, sender, date, subject, text and attachments' names are all the same. So are two that only differ by a leading "[tag]" in the subject, by words that are added at the very end of one text, or both. The longer text is shown, or the first in the input if they're equal. Different messages that share an id all appear.
+- Messages are copies, and appear once, if their id, references, sender, date, subject, text and attachments' names are all the same. So are two that only differ by a leading "[tag]" in the subject, by words that are added at the very end of one text, or both. A tag is still leading if it follows one or more "Re:", in any case. The longer text is shown, or the first in the input if they're equal. Different messages that share an id all appear.
 - A message whose parent is missing goes under its nearest ancestor that's there, or else at the top level. Subjects play no part. References that go round in a circle are cut, and the message at the cut counts as having lost its parent.
 - "Earlier" goes by date, except that a message always comes before its replies. One with no date stays after the one before it in the input. Times are shown in UTC, and a date with no zone is taken to be in UTC.
 - Case and punctuation are part of a word. Spaces, line breaks and the `>` marks at the start of a line aren't. A no-break space is a space, and a byte order mark is dropped. Each Chinese or Japanese character is a word.
@@ -35,7 +38,16 @@
 - A greeting, such as "Ann," or "Hi all!", isn't a reply on top, and the outline shows what follows it.
 - Signatures, "Ann wrote:" lines and the headers of copies are dimmed, and count neither as answers nor as remarks. A line that says more than who wrote and when, such as "No. Further down you said:", is a remark.
 - A signature starts at "--", or at a row of underscores with an address or a link right below it, and lasts until a quotation, a header or a postscript. That's a paragraph that starts with the word "PS" or "P.S.", with or without a colon, and it's a remark. A signature that's only copied ends where the copy does.
-- Going back returns to the row that the jump was made from. If a resize or a fold has replaced that row, it returns to the first with any of its words. A notice that's been rewrapped gives way to its message's first notice.
+- Going back returns to the row that the jump was made from. If a resize or a fold has replaced that row, it returns to the first with any of its words. A notice that's been rewrapped gives way to its own first row.
 - The conversation reflows prose, but not lists, code or tables. The full text keeps every line break.
 - HTML is read only when a message has no plain text, or that's blank. The text of its `s`, `strike` and `del` is shown as "[struck: …]", line by line. Attachments are only named.
 - A file that isn't mail stops the program with exit code 1. In a folder, hidden files and subfolders are passed over, apart from a Maildir's cur and new.
+- A query is one literal phrase, which may start or end inside a word. Case is ignored, and curly quotes match straight ones. Accents count, whether they're written as one character or two. "ß" matches "ss", and Turkish "İ" and "ı" match "i".
+- In a search, a run of spaces, line breaks and leading `>` marks is one space. It's nothing if there's a Chinese or Japanese character on either side, since a line can be wrapped there.
+- A space at either end of a query stands for the start or the end of a word. So do `>` marks and a space at its start. A query of nothing but spaces is empty, and the last query is the last that was entered, even if it found nothing.
+- A match that starts in quoted, copied or dimmed text is left out if the sentences that it touches are, together, word for word in an earlier message.
+- `from:NAME` may be typed in any case, and a word of a name also starts after punctuation, so `from:luc` finds Jean-Luc. All of a match has to be the sender's own words. It finds no subjects, since a reply's is seldom its sender's.
+- A result shows the first listed match in its sentence, subject or attachment's name, with no more around it than the sentences that it touches. It says "(quoting)" if any of the match is quoted.
+- A result counts as dimmed if it starts in text that the conversation dims, so a quoted signature is listed as a quotation. The count above the list includes the dimmed results, and `a` goes round those too.
+- In a narrow window, a result gives up its time, then its date and then its count of answers, to keep the match in sight.
+- Esc returns to where the latest search was made, from its list, from a result or from anywhere that links led from there. A fold that a result opened stays open.
