@@ -58,7 +58,7 @@ Without `>`, the text can't always settle that. These are the rules, and where t
 - A word that's broken at a hyphen, or a `>` that's moved into a line, is an alteration. Text that's only indented isn't a quotation.
 - In an mbox, ">From" is always unescaped, so a quotation that's spelled that way loses its mark. A typed line that starts with `>` is only known as the sender's in format=flowed mail, where a space comes before it.
 - HTML's link targets and styles are dropped. The text of `s`, `strike` and `del` is shown as "[struck: …]", but text that a style strikes out reads as if it stood.
-- A message that came twice is shown once if the two only differ by a leading "[tag]" in the subject, or by words at the very end of one. Any other difference shows both, even a rewrapped line or a tag after "Re:".
+- A message that came twice is shown once if the two only differ by a "[tag]" at the start of the subject or after its "Re:", or by words at the very end of one. Any other difference shows both, even a rewrapped line.
 - Only a paragraph that starts with "PS" or "P.S." ends a signature, so one with no blank line above it is still part of the signature.
 
 ## What's proved

@@ -46,8 +46,15 @@ fn is_same_subject(a: Str, b: Str) -> Bool {
   a == b or untagged(a) == b or a == untagged(b) or untagged(a) == untagged(b)
 }
 
-fn untagged(subject: Str) -> Str {
-  if subject.starts_with("[") { subject.cut(']').1?.trim_start() else subject } else { subject }
+// A list leaves its tag after the "Re:" of a reply, as in "Re: [dev] Plan".
+fn untagged(subject: Str) -> Text {
+  var rest = subject
+  while rest.cut(':') is (word, some(after)) and word.equals_no_case_ascii("re") {
+    rest = after.trim_start()
+  }
+
+  topic = rest.strip_prefix("[")?.cut(']').1 else return subject
+  "{subject.trim_suffix(rest)}{topic.trim_start()}"
 }
 
 // Whether adding this to a text leaves its last word as it is.

@@ -109,6 +109,26 @@ test "of two with the same text, the first is shown" {
   expect kept([direct, tagged]) == [direct] and kept([tagged, direct]) == [tagged]
 }
 
+test "a tag is still leading after Re:" {
+  (plain, tagged) = each(
+    ("Re: Plan", "Re: [dev] Plan"),
+    ("RE: Re: Plan", "RE: Re: [dev] Plan"),
+    ("[dev] Re: Plan", "Re: [dev] Plan"),
+    ("Re: [ops] Plan", "Re: [dev] Plan"),
+    ("Re: [PATCH] Plan", "Re: [dev] [PATCH] Plan"),
+  )
+  (short, long) = (Message { ..direct, subject: plain }, Message { ..listed, subject: tagged })
+  expect kept([short, long]) == [long] and kept([long, short]) == [long]
+}
+
+test "only the tag may differ after Re:" {
+  short = Message { ..direct, subject: "Re: Plan" }
+  subject =
+    each("[dev] Plan", "Re: Plan [dev]", "Re: [dev] Lunch", "Re: [dev Plan", "Fw: [dev] Plan")
+  long = Message { ..listed, subject }
+  expect kept([short, long]) == [short, long]
+}
+
 test "any other difference shows both" {
   other = each(
     Message { ..listed, text: listed.text.replace("not need any", "need") },
