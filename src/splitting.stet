@@ -63,6 +63,13 @@ fn next_role(role: Role, line: Str, below: Str, depth: Size, follows_blank: Bool
   }
 }
 
+// Returns the bytes of each word from `start` on, in a text that has no quote marks.
+pub fn find_words(text: Str, start: Size) -> List<Span> {
+  var words = List<Span>()
+  add_words(edit words, text[start..], start)
+  words
+}
+
 // Chinese and Japanese can be wrapped between any two characters, so each counts as a word.
 fn add_words(edit words: List<Span>, line: Str, offset: Size) {
   claim (old words).is_prefix_of(words)
