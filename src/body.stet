@@ -275,6 +275,11 @@ pub fn Body.paragraph_at(self, word: Size) -> Size {
   @paragraphs.partition_point(paragraph => paragraph.words.end <= word)
 }
 
+// Returns the paragraphs that have some of these words.
+pub fn Body.paragraphs_with(self, words: Span) -> [Paragraph] {
+  @paragraphs[@paragraph_at(words.start)..@paragraph_at(words.end - 1) + 1]
+}
+
 pub fn Body.depth_at(self, word: Size) -> Size { @paragraphs[@paragraph_at(word)].depth }
 
 pub fn Body.is_quoted_at(self, word: Size) -> Bool { @paragraphs[@paragraph_at(word)].is_quoted() }

@@ -18,6 +18,7 @@ pub type Discussion {
   pub readonly thread: Thread,
   pub readonly replies: List<List<Size>>,
   pub readonly bodies: List<Body>,
+  pub readonly index: Concordance,
   // What each of a post's paragraphs repeats.
   pub readonly repeats: List<List<Citation?>>,
   // What each of its quoted paragraphs that stay visible is most like. That's exact for a repeat.
@@ -65,6 +66,7 @@ pub fn Discussion.new(messages: [Message]) -> Discussion {
     replies: whole.replies(),
     thread: whole,
     bodies,
+    index,
     repeats: take found.repeats,
     alterations: take found.alterations,
     targets: proof_only(addressed),

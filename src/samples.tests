@@ -24,6 +24,25 @@ pub fn quoted(text: Str) -> Text { text.lines().map(line => "> {line}").join("\n
 
 pub fn copied(text: Str) -> Text { "\n\n{header}\n\n{text}" }
 
+// Returns four messages about the plan: Ann's, Bob's with a copy of it, Carla's with an altered
+// quotation, and Dan's answer to Carla.
+pub fn plan_thread() -> List<Message> {
+  ann = plan.replace("queue ", "queue\n")
+  altered = ann.lines()[..2].join("\n").replace("not need any", "need")
+  asked = "How much downtime can support accept?"
+  [
+    Message { ..dated("Ann Lee", [], 0, ann), subject: "Plan", notes: ["Attachment: plan.pdf"] },
+    dated("Bob Okafor", ["Ann Lee"], 1, "Fine by me.{copied(ann).replace("Plans", "Plan")}"),
+    dated("Carla Ruiz", ["Ann Lee"], 2, "{quoted(altered)}\n\n{asked}\n\n> {question}\n\nI will."),
+    dated("Dan Wu", ["Ann Lee", "Carla Ruiz"], 3, "> {asked}\n\nTen minutes of downtime at most."),
+  ]
+}
+
+fn dated(sender: Str, references: [Text], hour: Int, text: Str) -> Message {
+  date = Moment.epoch() + 1h * hour
+  Message { id: sender, references, sender, date, subject: "Re: Plan", text }
+}
+
 pub fn rows_of(whole: Discussion, post: Size, zoom: Zoom = :conversation) -> List<Row> {
   document.rows(whole, post, Layout { zoom, columns: 100 })
 }
