@@ -5,6 +5,7 @@ import ./body { Paragraph, Span }
 import ./concordance { Passage }
 import ./discussion { Discussion }
 import ./folds
+import ./notices
 import ./page { Row, RowKind, Zoom }
 import ./row_rules {
   are_rows_of, has_word, hides_only_repeats, is_true, leads_to_answers, start_count,
@@ -125,16 +126,7 @@ fn Section.add_opening_notices(edit self) {
   posts = @whole.thread.posts
   post = posts[@post]
   if post.is_orphan { @add_notice("Replies to a message that isn't here") }
-
-  subject = post.message.subject
-  is_inherited =
-    post.parent is some(parent) and topic(posts[parent].message.subject) == topic(subject)
-  if not is_inherited and not subject.is_blank() { @add_notice("Subject: {subject}") }
-}
-
-// Returns a subject's words, without those that mail programs add.
-fn topic(subject: Str) -> List<Text> {
-  subject.lower_ascii().words().filter(word => word is not "re:" | "aw:").map(word => Text(word))
+  if notices.shows_subject(posts, @post) { @add_notice(notices.text_of(post, :subject)) }
 }
 
 fn Section.add_notice(edit self, text: Str) {

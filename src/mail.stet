@@ -4,6 +4,8 @@ import extra/mbox
 import extra/mime
 import ./plain_text
 
+pub const attachment_label = "Attachment: "
+
 const address_brackets = ascii_set("<> \t")
 
 pub data Message {
@@ -83,7 +85,7 @@ fn has_parameter(headers: mime.Headers, name: Str, value: Str) -> Bool {
 }
 
 fn attachment_note(headers: mime.Headers) -> Text {
-  "Attachment: {headers.file_name() else headers.content_type()}"
+  "{attachment_label}{headers.file_name() else headers.content_type()}"
 }
 
 // Messages that were written by hand often have no angle brackets around their ids.

@@ -4,6 +4,7 @@
 // same words however they're wrapped and quoted.
 import unicode
 import ./body { Span }
+import ./conventions
 import ./splitting
 
 const quote_marks = ascii_set("> ")
@@ -27,6 +28,20 @@ pub fn Phrase.parse(typed: Str) -> Phrase? {
     ends_word: (try words.last()).end < typed.size,
     keys: words.map(word => fold(typed[word.start..word.end])),
   }
+}
+
+// Whether a word of a sender's name starts with `typed`. Punctuation ends a word here, as it does
+// in "Jean-Luc" or an address.
+pub fn starts_word_in(name: Str, typed: Str) -> Bool {
+  (folded, key) = (fold(name), fold(typed))
+  var starts_word = true
+  for (at, char) in unicode.char_indices(folded) {
+    if starts_word and folded[at..].starts_with(key) { return true }
+    starts_word =
+      char.is_space() or unicode.is_punctuation_or_symbol(char) or conventions.is_unspaced(char)
+  }
+
+  false
 }
 
 // Returns a word without the differences that a search ignores.
