@@ -1,3 +1,4 @@
+import ./drafts { Pick, Step }
 import ./mail { Message }
 import ./samples { copied, downtime, move, opening, plan, plan_thread, question, quoted, reply }
 
@@ -149,4 +150,89 @@ test "a reply that also came through a list is found once" {
     messages + [Message { ..bob, subject: "Re: [dev] Plan", text: "{bob.text}\nDev mailing list" }]
   expect Discussion.new(doubled).bodies.size == 4
   expect listed(doubled, "fine by me") == ["Bob Okafor: [Fine by me]."]
+}
+
+// The rest is a slow model, which looks for the query in each message's text as one string.
+fn plainly(text: Str) -> Text {
+  unicode.lower(text).replace("’", "'").replace(" 好", "好").replace("好 ", "好")
+}
+
+fn joined(source: Body, start: Size, end: Size) -> Text {
+  List.filled_by(end - start, at => source.word(start + at)).join(" ")
+}
+
+// Returns the words of each match, which are the fewest that have the query.
+fn every_match(source: Body, typed: Str) -> List<Span> {
+  var found = List<Span>()
+  for start in 0..source.words.size {
+    for end in start + 1..min(start + 4, source.words.size) + 1 {
+      if not plainly(joined(source, start, end)).contains(plainly(typed)) { continue }
+      if plainly(joined(source, start + 1, end)).contains(plainly(typed)) { continue }
+      if plainly(joined(source, start, end - 1)).contains(plainly(typed)) { continue }
+      found.push(Span { start, end })
+    }
+  }
+
+  found
+}
+
+// Returns the post and the sentence of each result.
+fn modeled(whole: Discussion, typed: Str, sender: Str?) -> List<(Size, Size)> {
+  var bright = List<(Size, Size)>(), dimmed = List<(Size, Size)>()
+  for post in whole.thread.reading_order {
+    source = whole.bodies[post]
+    rows = samples.rows_of(whole, post, :full_text)
+    for words in every_match(source, typed) {
+      kinds = rows
+        .filter(row => row.kind is not :answer | :credit | :warning)
+        .filter(row => row.passage().overlaps(Passage { post, words }))
+        .map(row => row.kind)
+      Span { start, end } = source.whole_sentences(words)
+      is_repeat = kinds[0] is not :said | :remark and whole.bodies[..post].any(earlier => {
+        " {joined(earlier, 0, earlier.words.size)} ".contains(" {joined(source, start, end)} ")
+      })
+
+      is_theirs = sender is not some(name)
+        or (whole.sender(post).starts_with(name) and kinds.all(kind => kind is :said | :remark))
+      if is_repeat or not is_theirs { continue }
+
+      edit list = if kinds[0] is :aside { dimmed } else { bright }
+      list.push_unique((post, source.sentence_at(words.start)))
+    }
+  }
+
+  bright + dimmed
+}
+
+// Returns the post and the words of each result that's in a message's text.
+fn found_in_text(whole: Discussion, typed: Str) -> List<Passage> {
+  find_all(whole, Query.parse(typed) else panic("it has words")).filter_map(result => {
+    :text(words) = result.place else return none
+    Passage { post: result.post, words }
+  })
+}
+
+test "the results are those of the slow model" (steps: List<Step>, pick: Pick, has_sender: Bool) {
+  messages = drafts.thread_of(steps)
+  (whole, typed) = (Discussion.new(messages), drafts.query_for(messages, pick))
+  name = messages[Int(pick.message) % messages.size].sender
+  found = found_in_text(whole, if has_sender { "from:{name} {typed}" } else { typed })
+  expect found.map(each => (each.post, whole.bodies[each.post].sentence_at(each.words.start)))
+    == modeled(whole, typed, if has_sender { name } else { none })
+}
+
+test "whatever any message has is found" (steps: List<Step>, pick: Pick) {
+  messages = drafts.thread_of(steps)
+  (whole, typed) = (Discussion.new(messages), drafts.query_for(messages, pick))
+  found = found_in_text(whole, typed)
+  for source in whole.bodies {
+    for words in every_match(source, typed) {
+      expect found.any(each => {
+        there = whole.bodies[each.post]
+        Span { start, end } = there.sentences[there.sentence_at(each.words.start)]
+        joined(there, start, min(end + 3, there.words.size))
+          .contains(joined(source, words.start, words.end))
+      })
+    }
+  }
 }
