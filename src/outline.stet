@@ -45,6 +45,12 @@ fn bullet(post: Post) -> Str {
   if post.parent is none { "◆ " } else { "• " }
 }
 
+// Returns what a message's row says after its sender's name.
+pub fn wording(whole: Discussion, post: Size, columns: Size) -> Text {
+  gist = whole.gist(post).map(words => whole.preview(words, columns)) else ""
+  if whole.thread.posts[post].is_orphan { "(parent missing) {gist}" } else { gist }
+}
+
 pub fn rows(whole: Discussion, columns: Size) -> List<Row> {
   claim every row in result {
     row.kind is :entry and row.post < whole.bodies.size and row.words.size() == 0
@@ -73,13 +79,12 @@ pub fn rows(whole: Discussion, columns: Size) -> List<Row> {
       }
     }
 
-    gist = whole.gist(index).map(words => whole.preview(words, columns)) else ""
     entries.push(Row {
       kind: :entry,
       post: index,
       lead: "{rails[index].draw(starts_branch)}{bullet(post)}",
       name: post.message.sender,
-      text: if post.is_orphan { "(parent missing) {gist}" } else { gist },
+      text: wording(whole, index, columns),
       trailer: page.date_label(post.message.date),
     })
   }

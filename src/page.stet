@@ -3,6 +3,8 @@ import zone
 import ./body { Span }
 import ./concordance { Passage }
 
+pub const max_name_columns = 24
+
 pub table Zoom | title: Str {
   outline      | "Outline"
   conversation | "Conversation"
@@ -50,4 +52,8 @@ pub fn Row.passage(self) -> Passage { Passage { post: @post, words: @words } }
 
 pub fn date_label(date: Moment?) -> Text {
   if date is some(known) { zone.format("%Y-%m-%d %H:%M", known) } else { "no date" }
+}
+
+pub fn day_label(date: Moment?) -> Text {
+  if date is some(known) { zone.format("%Y-%m-%d", known) } else { "no date" }
 }

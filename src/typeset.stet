@@ -1,4 +1,5 @@
 // Wraps a message's words to the width of the screen.
+import unicode
 import extra/tui
 import ./body { Body, Line, Paragraph, Span }
 import ./conventions
@@ -157,4 +158,18 @@ pub fn preview(source: Body, words: Span, columns: Size) -> Text {
   }
 
   text
+}
+
+// Returns the end of a text in at most `columns`, which starts with … if that isn't all of it.
+pub fn last_columns(text: Str, columns: Size) -> Text {
+  if tui.display_width(text) <= columns { return text }
+
+  var start = text.size
+  loop {
+    earlier = unicode.grapheme_start(text, start - 1)
+    if tui.display_width(text[earlier..]) >= columns { break }
+    start = earlier
+  }
+
+  tui.truncate("…{text[start..]}", columns)
 }

@@ -4,7 +4,7 @@ import unicode
 import extra/term_ui as ui
 import extra/tui { Color, Frame, Style }
 import ./keys { App, Command }
-import ./page { Row, RowKind, Zoom }
+import ./page { Row, RowKind, Zoom, max_name_columns }
 import ./reader { Reader }
 
 // The columns on the left for the cursor, and the one that's left free on the right.
@@ -13,7 +13,6 @@ const margins = left_margin + 1
 
 // A row's date or size is left out unless there's this much room for the rest.
 const min_text_columns = 32
-const max_name_columns = 24
 
 const faint = Style { dim: true }
 const accent = Style { color: :yellow }
