@@ -1,31 +1,35 @@
 // What each key does.
+import unicode
 import extra/tui { Event, Key }
+import ./conventions
 import ./page { Zoom }
 import ./reader { Reader }
 
-pub table Command  | keys: Str    | description: Str {
-  follow           | "Enter l →"  | "Open a message, or follow a link"
-  back             | "Bksp h ←"   | "Go back to where you jumped from"
-  next_link        | "Tab"        | "Next link"
-  previous_link    | "Shift-Tab"  | "Previous link"
-  next_answer      | "a"          | "On to the next answer to the same remark"
-  answered         | "u"          | "Up to the remark or message that this answers"
-  zoom_in          | "+"          | "Zoom in, toward the full text"
-  zoom_out         | "-"          | "Zoom out, toward the outline"
-  toggle_fold      | "o"          | "Open or close a folded quotation"
-  next_message     | "n"          | "Next message"
-  previous_message | "p"          | "Previous message"
-  down             | "j ↓"        | "Down a line"
-  up               | "k ↑"        | "Up a line"
-  page_down        | "Space PgDn" | "Down a screen"
-  page_up          | "b PgUp"     | "Up a screen"
-  start            | "g Home"     | "To the start"
-  end              | "G End"      | "To the end"
-  help             | "?"          | "These keys"
-  quit             | "q"          | "Quit"
+pub table Command  | keys: Str    | works_in_list: Bool | description: Str {
+  follow           | "Enter l →"  | false               | "Open a message, or follow a link"
+  back             | "Bksp h ←"   | true                | "Go back to where you jumped from"
+  search           | "/"          | true                | "Search for a phrase, or from:NAME and a phrase"
+  leave_search     | "Esc"        | true                | "Go back to where you searched from"
+  next_link        | "Tab"        | false               | "Next link"
+  previous_link    | "Shift-Tab"  | false               | "Previous link"
+  next_answer      | "a"          | false               | "On to the next answer to the same remark"
+  answered         | "u"          | false               | "Up to the remark or message that this answers"
+  zoom_in          | "+"          | false               | "Zoom in, toward the full text"
+  zoom_out         | "-"          | false               | "Zoom out, toward the outline"
+  toggle_fold      | "o"          | false               | "Open or close a folded quotation"
+  next_message     | "n"          | false               | "Next message"
+  previous_message | "p"          | false               | "Previous message"
+  down             | "j ↓"        | true                | "Down a line"
+  up               | "k ↑"        | true                | "Up a line"
+  page_down        | "Space PgDn" | true                | "Down a screen"
+  page_up          | "b PgUp"     | true                | "Up a screen"
+  start            | "g Home"     | true                | "To the start"
+  end              | "G End"      | true                | "To the end"
+  help             | "?"          | true                | "These keys"
+  quit             | "q"          | true                | "Quit"
 }
 
-pub fn command_for(event: Event) -> Command? {
+fn command_for(event: Event) -> Command? {
   match event {
     :key(:tab, :shift) => :previous_link
     :key(key, :plain) => command_for_key(key)
@@ -36,6 +40,8 @@ pub fn command_for(event: Event) -> Command? {
 table command_for_key(key: Key) -> Command? {
   :enter or :char('l') or :right    => :follow
   :backspace or :char('h') or :left => :back
+  :char('/')                        => :search
+  :escape                           => :leave_search
   :tab                              => :next_link
   :char('u')                        => :answered
   :char('a')                        => :next_answer
@@ -55,21 +61,72 @@ table command_for_key(key: Key) -> Command? {
   else                              => none
 }
 
-pub type App { pub reader: Reader, pub shows_help: Bool = false, pub has_quit: Bool = false }
+pub type App {
+  pub reader: Reader,
+  // The query that's being typed, if any.
+  pub prompt: Text? = none,
+  pub last_query: Text = "",
+  // Whether the last key made a search that found nothing.
+  pub has_found_nothing: Bool = false,
+  pub shows_help: Bool = false,
+  pub has_quit: Bool = false,
+}
+
+// Returns false if the event means nothing here, so that Ctrl-C and the like work as usual.
+pub fn App.handle(edit self, event: Event) -> Bool {
+  @has_found_nothing = false
+  if edit @prompt is some(typed) {
+    match event {
+      :key(:char(char), :plain) => typed.push_char(char)
+      :paste(text) => typed.add(unwrapped(text))
+      :key(:backspace, :plain) => _ = typed.pop()
+      :key(:enter, :plain) => @submit()
+      :key(:escape, :plain) => @prompt = none
+      else => return false
+    }
+  } else {
+    @run(command_for(event) else return false)
+  }
+
+  true
+}
+
+// Returns pasted text as one line, without the quote marks that followed its line breaks.
+fn unwrapped(pasted: Str) -> Text {
+  lines = pasted.replace("\r\n", "\n").replace("\r", "\n").lines().map(line => Text(line))
+  List
+    .filled_by(lines.size, at => if at == 0 {
+      lines[0]
+    } else {
+      Text(conventions.split_quote_marks(lines[at]).1)
+    })
+    .join(" ")
+}
+
+fn App.submit(edit self) {
+  typed = @prompt.take() else return
+  if not unicode.trim(typed).is_empty() { @last_query = typed }
+  if not @last_query.is_empty() { @has_found_nothing = not @reader.search(@last_query) }
+}
 
 pub fn App.run(edit self, command: Command) {
   // Only a jump or going back changes the way back.
   claim match command {
-    :back => (old @reader.trail).last() is not some(from) or @reader.is_at(from)
+    :back => (old @reader.trail).last() is not some(from) or @reader.is_back_at(from)
+    :leave_search => true
     :follow | :answered => @reader.has_jumped_from(old @reader) or identical(@reader, old @reader)
     else => @reader.trail == old @reader.trail
   }
+
+  if @reader.list is not none and not command.works_in_list { return }
 
   // A line of the last screen stays in sight, to read on from.
   screenful = max(@reader.height - 1, 1)
   match command {
     :follow => @reader.follow()
     :back => @reader.go_back()
+    :search => @prompt = ""
+    :leave_search => @reader.leave_search()
     :next_link => @reader.next_link(:forward)
     :previous_link => @reader.next_link(:backward)
     :next_answer => @reader.next_answer()
@@ -87,8 +144,8 @@ pub fn App.run(edit self, command: Command) {
     :up => @reader.move_by(-1)
     :page_down => @reader.scroll_by(screenful)
     :page_up => @reader.scroll_by(-screenful)
-    :start => @reader.move_by(-@reader.rows.size)
-    :end => @reader.move_by(@reader.rows.size)
+    :start => @reader.move_by(-@reader.length())
+    :end => @reader.move_by(@reader.length())
     :help => @shows_help = true
     :quit => @has_quit = true
   }

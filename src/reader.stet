@@ -2,9 +2,11 @@
 import ./concordance { Passage }
 import ./discussion { Discussion }
 import ./document { Layout }
+import ./listing { Listing }
 import ./outline
 import ./page { Row, Zoom }
 import ./row_rules { are_rows_of }
+import ./search { Query }
 
 pub type Reader {
   pub readonly discussion: Discussion,
@@ -16,11 +18,16 @@ pub type Reader {
   pub readonly height: Size = 24,
   // What the last jump led to.
   pub readonly highlight: Passage? = none,
-  // Where each jump was made from, with the latest last.
-  pub readonly trail: List<Bookmark> = [],
+  // The results that are shown in place of the document, if any.
+  pub readonly list: Listing? = none,
+  // Where each jump or search was made from, with the latest last.
+  pub readonly trail: List<Stop> = [],
 }
   claim are_rows_of(@rows, @discussion, @layout)
   claim every method { identical(@discussion, old @discussion) }
+
+// A place to go back to. A list is always right above the place that its search was made from.
+pub type Stop = document(Bookmark) | list(Listing)
 
 // Where the cursor is, in terms that outlast a change of layout.
 pub data Bookmark { zoom: Zoom, row: Row, index: Size, screen_line: Int, highlight: Passage? }
@@ -30,9 +37,20 @@ pub spec fn Reader.has_jumped_from(self, before: Reader) -> Bool {
   @trail.size == before.trail.size + 1
     and before.trail.is_prefix_of(@trail)
     and @trail.last() is some(from)
-    and from.zoom == before.layout.zoom
-    and from.index == before.cursor
-    and before.rows.get(before.cursor) == from.row
+    and match from {
+      :list(shown) => before.list == shown
+      :document(bookmark) => before.list is none
+        and bookmark.zoom == before.layout.zoom
+        and bookmark.index == before.cursor
+        and before.rows.get(before.cursor) == bookmark.row
+    }
+}
+
+pub spec fn Reader.is_back_at(self, stop: Stop) -> Bool {
+  match stop {
+    :list(shown) => @list == shown
+    :document(bookmark) => @list is none and @is_at(bookmark)
+  }
 }
 
 // Whether the cursor is in the bookmark's message at its zoom, and on its very row if that's still
@@ -206,9 +224,16 @@ fn Reader.place(edit self, cursor: Int, top: Int) {
   if @layout.zoom is :outline { @top = min(@top, max(@rows.size - @height, 0)) }
 }
 
-pub fn Reader.move_by(edit self, rows: Int) { @place(@cursor + rows, @top) }
+// Returns how many rows or results there are to move through.
+pub fn Reader.length(self) -> Size { @list?.results.size else @rows.size }
+
+pub fn Reader.move_by(edit self, rows: Int) {
+  if edit @list is some(shown) { return shown.move_by(rows, 0, @height) }
+  @place(@cursor + rows, @top)
+}
 
 pub fn Reader.scroll_by(edit self, rows: Int) {
+  if edit @list is some(shown) { return shown.move_by(rows, rows, @height) }
   @place(@cursor + rows, min(@top + rows, max(@rows.size - @height, @top)))
 }
 
@@ -244,7 +269,7 @@ pub fn Reader.follow(edit self) {
   }
 
   if @layout.zoom is :outline {
-    @trail.push(@bookmark())
+    @leave()
     @set_zoom(:conversation)
   } else {
     @jump(@row().link else return)
@@ -262,7 +287,7 @@ pub fn Reader.go_up(edit self) {
 // If the last jump was from a remark to an answer, returns which of the remark's answers that is,
 // and all of them.
 pub fn Reader.answer_in_view(self) -> (Size, [Passage])? {
-  from = (try @trail.last()).row
+  :document(Bookmark { row: from, .. }) = try @trail.last() else return none
   if not (from.is_marked() or from.kind is :answer) or from.words.size() == 0 { return none }
 
   answers =
@@ -276,8 +301,13 @@ pub fn Reader.next_answer(edit self) {
   @show(copy answers[(index + 1) % answers.size])
 }
 
+// Adds what's shown to the trail.
+fn Reader.leave(edit self) {
+  @trail.push(if @list.take() is some(shown) { :list(shown) } else { :document(@bookmark()) })
+}
+
 fn Reader.jump(edit self, target: Passage) {
-  @trail.push(@bookmark())
+  @leave()
   @show(target)
 }
 
@@ -293,14 +323,45 @@ fn Reader.show(edit self, target: Passage) {
   @place(found, if is_in_sight { @top } else { found - lines_above })
 }
 
-pub fn Reader.can_go_back(self) -> Bool { not @trail.is_empty() }
-
-pub fn Reader.go_back(edit self) {
-  claim if (old @trail).last() is some(from) {
-    @is_at(from) and @trail + [from] == old @trail
+// Lists what matches a query. If nothing does, it returns false.
+pub fn Reader.search(edit self, typed: Str) -> Bool {
+  claim if result {
+    @has_jumped_from(old self) and @list is not none
   } else {
     identical(self, old self)
   }
 
-  @go_to(@trail.pop() else return)
+  results = search.find_all(@discussion, Query.parse(typed) else return false)
+  zoom = @list?.zoom else if @layout.zoom is :full_text { :full_text } else { :conversation }
+  found = Listing.new(typed, results, zoom) else return false
+  @leave()
+  @list = found
+  true
+}
+
+pub fn Reader.can_go_back(self) -> Bool { not @trail.is_empty() }
+
+pub fn Reader.go_back(edit self) {
+  claim if (old @trail).last() is some(from) {
+    @is_back_at(from) and @trail + [from] == old @trail
+  } else {
+    identical(self, old self)
+  }
+
+  match take (@trail.pop() else return) {
+    :list(shown) => @list = shown
+    :document(bookmark) => {
+      @list = none
+      @go_to(bookmark)
+    }
+  }
+}
+
+// Goes back to where the latest search was made from.
+pub fn Reader.leave_search(edit self) {
+  if @list is none {
+    @trail.truncate(@trail.find_last_where(stop => stop is :list(_)) else return)
+  }
+
+  @go_back()
 }

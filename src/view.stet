@@ -3,9 +3,13 @@ import fnv
 import unicode
 import extra/term_ui as ui
 import extra/tui { Color, Frame, Style }
+import ./discussion { Discussion }
 import ./keys { App, Command }
+import ./listing { Listing }
 import ./page { Row, RowKind, Zoom, max_name_columns }
 import ./reader { Reader }
+import ./summary { Summary }
+import ./typeset
 
 // The columns on the left for the cursor, and the one that's left free on the right.
 const left_margin = 2
@@ -16,6 +20,7 @@ const min_text_columns = 32
 
 const faint = Style { dim: true }
 const accent = Style { color: :yellow }
+const match_style = Style { color: :yellow, reverse: true }
 const name_colors: [Color] = [:cyan, :green, :magenta, :blue]
 
 // This runs again after every key, so it may change the state only for an event or a new size.
@@ -23,17 +28,17 @@ pub fn show(edit app: App) {
   ui.canvas(height: :fixed(1), (edit frame) => draw_title(edit frame, app.reader))
   ui.with_size((columns, rows) => {
     app.reader.resize(max(columns - margins, 1), rows)
-    ui.canvas((edit frame) => draw_document(edit frame, app.reader))
+    ui.canvas((edit frame) => if app.reader.list is some(shown) {
+      draw_list(edit frame, app.reader.discussion, shown)
+    } else {
+      draw_document(edit frame, app.reader)
+    })
   })
 
-  ui.canvas(height: :fixed(1), (edit frame) => draw_status(edit frame, app.reader))
+  ui.canvas(height: :fixed(1), (edit frame) => draw_bottom_line(edit frame, app))
 
   if app.shows_help { show_help(edit app) }
-  ui.intercept_keys(event => {
-    if app.shows_help { return false }
-    app.run(keys.command_for(event) else return false)
-    true
-  })
+  ui.intercept_keys(event => not app.shows_help and app.handle(event))
 
   if app.has_quit { ui.quit() }
 }
@@ -59,6 +64,14 @@ fn draw_bar(edit frame: Frame, left: Str, right: Str) {
 }
 
 fn draw_title(edit frame: Frame, current: Reader) {
+  if current.list is some(shown) {
+    return draw_bar(
+      edit frame,
+      "Search: {shown.query}",
+      shown.results.size.with_noun("result", "results"),
+    )
+  }
+
   posts = current.discussion.thread.posts
   post = posts[current.row().post]
   levels = Zoom.all.map(zoom => if zoom == current.layout.zoom {
@@ -68,6 +81,20 @@ fn draw_title(edit frame: Frame, current: Reader) {
   })
 
   draw_bar(edit frame, post.message.subject, levels.join(""))
+}
+
+fn draw_bottom_line(edit frame: Frame, app: App) {
+  if app.prompt is some(typed) {
+    // A column is left for the slash, and one for the cursor.
+    frame.put(0, 0, "/{typeset.last_columns(typed, max(frame.columns - 2, 0))}", Style {})
+    frame.cursor = frame.write_position()
+  } else if app.has_found_nothing {
+    draw_bar(edit frame, "Nothing matches “{app.last_query}”", "")
+  } else if app.reader.list is some(shown) {
+    draw_bar(edit frame, "{shown.cursor + 1}/{shown.results.size}", "← back  / search  ? keys")
+  } else {
+    draw_status(edit frame, app.reader)
+  }
 }
 
 fn draw_status(edit frame: Frame, current: Reader) {
@@ -102,10 +129,50 @@ table destination(kind: RowKind) -> Str {
   else                                 => "original"
 }
 
+fn draw_list(edit frame: Frame, whole: Discussion, shown: Listing) {
+  columns = max(frame.columns - margins, 1)
+  for line, content in shown.lines(frame.rows) {
+    match content {
+      :dimmed_heading(count) => frame.put(
+        left_margin,
+        line,
+        unicode.pad_end("── In dimmed text: {count} ", columns, '─'),
+        faint,
+      )
+      :result(index) => {
+        result = shown.results[index]
+        kind: RowKind = if result.is_dimmed {
+          :aside
+        } else if result.is_quoted {
+          :quoted
+        } else {
+          :said
+        }
+
+        row = Summary(whole, result, columns)
+        is_current = index == shown.cursor
+        style = Style { ..text_style(kind), bold: is_current }
+        if is_current { draw_cursor(edit frame, line) }
+        frame.put(left_margin, line, row.name, Style {
+          ..name_style(whole.sender(result.post)),
+          reverse: is_current,
+        })
+
+        frame.append(" {row.label}{row.excerpt.before}", style)
+        frame.append(row.excerpt.matched, match_style)
+        frame.append(row.excerpt.after, style)
+        frame.put(frame.columns - 1 - tui.display_width(row.trailer), line, row.trailer, faint)
+      }
+    }
+  }
+}
+
+fn draw_cursor(edit frame: Frame, line: Size) { frame.put(0, line, "❯", Style { bold: true }) }
+
 fn draw_document(edit frame: Frame, current: Reader) {
   for line, row in current.rows[current.top..].first_items(frame.rows) {
     is_current = current.top + line == current.cursor
-    if is_current { frame.put(0, line, "❯", Style { bold: true }) }
+    if is_current { draw_cursor(edit frame, line) }
     if current.highlight is some(passage) and row.passage().overlaps(passage) {
       frame.put(1, line, "▏", accent)
     }

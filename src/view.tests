@@ -1,7 +1,7 @@
 // A Session runs the view with no terminal.
 import ./discussion { Discussion }
 import ./mail { Message }
-import ./samples { opening, reply }
+import ./samples { opening, plan_thread, reply }
 
 type Screen { app: App, session: ui.Session }
 
@@ -17,9 +17,19 @@ fn Screen.new(messages: [Message], columns: Int = 60, rows: Int = 12) -> Screen 
 
 // Returns the lines on the screen after these keys, without the spaces that line them up.
 fn Screen.press(edit self, keys: Str) -> List<Text> {
+  @frame_after(keys).text().lines().map(line => line.words().list().join(" "))
+}
+
+fn Screen.frame_after(edit self, keys: Str) -> Frame {
   @session.send_keys(keys)
-  frame = @session.render((edit provider) => with ui.View = edit provider { show(edit @app) })
-  frame.text().lines().map(line => line.words().list().join(" "))
+  @session.render((edit provider) => with ui.View = edit provider { show(edit @app) })
+}
+
+// Returns the text that's highlighted as a match after these keys, row by row.
+fn Screen.matches_after(edit self, keys: Str) -> List<Text> {
+  @frame_after(keys)
+    .runs()
+    .flat_map(runs => runs.filter(run => run.style == match_style).map(run => run.text))
 }
 
 // Returns the line that the cursor is on after these keys.
@@ -68,6 +78,8 @@ test "q closes the help, and then quits" {
 test "a screen of any size can be drawn" (columns: u8, rows: u8) {
   var screen = Screen.new(chain(3), Int(columns), Int(rows))
   _ = screen.press("G+")
+  _ = screen.press("/from:p")
+  _ = screen.press("\r")
   _ = screen.press("?")
 }
 
@@ -182,4 +194,86 @@ test "every character of a message reaches the screen" (pieces: List<Piece>, wid
   // A line below a quotation answers it, and so is listed there too.
   drawn = lines[2..lines.size - 1].filter(line => not line.starts_with("┗→"))
   expect ink(drawn.map(line => line.trim_prefix("┃")).join("\n")) == ink(text)
+}
+
+test "the results replace the document, with those in dimmed text under a heading" {
+  var screen = Screen.new(plan_thread(), columns: 80, rows: 6)
+  expect screen.press("/plan\r") == [
+    "Search: plan 3 results",
+    "❯ Ann Lee: Subject: Plan 1970-01-01 00:00",
+    "Ann Lee: Attachment: plan.pdf 1970-01-01 00:00",
+    "── In dimmed text: 1 {"─".repeat(56)}",
+    "Bob Okafor: …sage----- From: Ann Sent: Monday Subject: Plan 1970-01-01 01:00",
+    "1/3 ← back / search ? keys",
+  ]
+  expect screen.matches_after("") == ["Plan", "plan", "Plan"]
+  expect screen.cursor_after("jj").starts_with("Bob")
+}
+
+test "every character joins the query, Backspace deletes one, and Esc cancels" {
+  var screen = Screen.new(plan_thread())
+  before = screen.press(each("j", "j+", "j++", "/downtime\r"))
+  typing = screen.press("/q?/é迁\x7f")
+  expect typing == before[..before.size - 1] + ["/q?/é"] and not screen.session.has_quit()
+  expect screen.frame_after("").cursor == (5, 11)
+  expect screen.press("\x1b") == before
+}
+
+test "the end of a long query is in sight" {
+  var screen = Screen.new(plan_thread(), columns: 12)
+  expect screen.press("/tell the customers").last() == "/…customers"
+}
+
+test "a pasted quotation is one phrase" {
+  var screen = Screen.new(plan_thread(), columns: 80)
+  _ = screen.press("/")
+  screen.session.send_event(:paste("> the queue\r> to Postgres\r"))
+  expect screen.matches_after("\r") == ["the queue to Postgres"]
+}
+
+test "if nothing matches, the bottom line says so until the next key, and nothing moves" {
+  var screen = Screen.new(plan_thread())
+  before = screen.press(each("j", "j+j", "/downtime\rj"))
+  typed = each("from:bob queue", "from:uiz")
+  expect screen.press("/{typed}\r") == before[..before.size - 1] + ["Nothing matches “{typed}”"]
+  expect screen.press("jk") == before
+}
+
+test "an empty query repeats the last one, if any" {
+  var screen = Screen.new(plan_thread())
+  outline = screen.press("")
+  expect screen.press("/\r") == outline
+  results = screen.press("/downtime\r")
+  _ = screen.press("h/plan\x1b")
+  expect screen.press(each("/\r", "/ \r")) == results
+}
+
+test "the list is moved through by lines and screens, and other keys leave it as it is" {
+  var screen = Screen.new(chain(40))
+  expect screen.cursor_after("/from:p\rkjjk").starts_with("P1:")
+  expect screen.cursor_after("  ").starts_with("P19:")
+    and screen.cursor_after("b").starts_with("P10:")
+  expect screen.cursor_after("Gj ").starts_with("P39:")
+    and screen.cursor_after("g").starts_with("P0:")
+  list = screen.press("j")
+  expect screen.press("+-onpua\t") == list
+  expect screen.press("?") != list and screen.press("\x1b") == list
+  _ = screen.press("q")
+  expect screen.session.has_quit()
+}
+
+test "going back from a list returns to where each search was made" {
+  var screen = Screen.new(plan_thread())
+  start = screen.press(each("j", "jj+jj", "G++"))
+  first = screen.press("/downtime\rjj")
+  _ = screen.press("/plan\rj")
+  back = each("h", "\x1b")
+  expect screen.press(back) == first and screen.press(back) == start
+}
+
+test "the list of keys describes searching, and fits a standard terminal" {
+  var screen = Screen.new(chain(2), columns: 80, rows: 24)
+  lines = screen.press("?")
+  expect Command.all.all(command => lines.any(line => line.contains(command.description)))
+  expect lines.any(line => line.contains("from:NAME"))
 }
