@@ -5,7 +5,7 @@ import ./body { Paragraph, Span }
 import ./concordance { Passage }
 import ./discussion { Discussion }
 import ./folds
-import ./notices
+import ./notices { Notice }
 import ./page { Row, RowKind, Zoom }
 import ./row_rules {
   are_rows_of, has_word, hides_only_repeats, is_true, leads_to_answers, start_count,
@@ -82,7 +82,10 @@ pub fn rows(whole: Discussion, post: Size, layout: Layout) -> List<Row> {
     }
   }
 
-  for note in whole.thread.posts[post].message.notes { section.add_notice(note) }
+  for index, note in whole.thread.posts[post].message.notes {
+    section.add_notice(note, :note(index))
+  }
+
   section.add_general_replies()
   section.add_blank()
   take section.rows
@@ -125,17 +128,16 @@ fn heading(whole: Discussion, index: Size) -> Row {
 fn Section.add_opening_notices(edit self) {
   posts = @whole.thread.posts
   post = posts[@post]
-  if post.is_orphan { @add_notice("Replies to a message that isn't here") }
-  if notices.shows_subject(posts, @post) { @add_notice(notices.text_of(post, :subject)) }
+  if post.is_orphan { @add_notice("Replies to a message that isn't here", none) }
+  if notices.shows_subject(posts, @post) { @add_notice(notices.text_of(post, :subject), :subject) }
 }
 
-fn Section.add_notice(edit self, text: Str) {
+fn Section.add_notice(edit self, text: Str, notice: Notice?) {
+  var skipped = 0
   for runs in tui.wrap([tui.Run { text }], @columns) {
-    @rows.push(Row {
-      kind: :notice,
-      post: @post,
-      text: runs.map(run => run.text).join("").trim_end(),
-    })
+    line = runs.map(run => run.text).join("")
+    @rows.push(Row { kind: :notice, post: @post, notice, skipped, text: line.trim_end() })
+    skipped += line.size
   }
 }
 
@@ -176,6 +178,7 @@ fn Section.add_text(
       kind,
       post: @post,
       words: line.words,
+      skipped: line.skipped,
       fold: @fold,
       link,
       lead,

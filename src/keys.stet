@@ -6,13 +6,13 @@ import ./page { Zoom }
 import ./reader { Reader }
 
 pub table Command  | keys: Str    | works_in_list: Bool | description: Str {
-  follow           | "Enter l →"  | false               | "Open a message, or follow a link"
+  follow           | "Enter l →"  | true                | "Open a message or a result, or follow a link"
   back             | "Bksp h ←"   | true                | "Go back to where you jumped from"
   search           | "/"          | true                | "Search for a phrase, or from:NAME and a phrase"
   leave_search     | "Esc"        | true                | "Go back to where you searched from"
   next_link        | "Tab"        | false               | "Next link"
   previous_link    | "Shift-Tab"  | false               | "Previous link"
-  next_answer      | "a"          | false               | "On to the next answer to the same remark"
+  next_answer      | "a"          | false               | "On to the next result, or answer to a remark"
   answered         | "u"          | false               | "Up to the remark or message that this answers"
   zoom_in          | "+"          | false               | "Zoom in, toward the full text"
   zoom_out         | "-"          | false               | "Zoom out, toward the outline"

@@ -58,3 +58,8 @@ pub fn Listing.move_by(edit self, rows: Int, scrolled: Int, height: Size) {
   @cursor = (@cursor + rows).clamp(0, @results.size - 1)
   @top = @top_near(top, height)
 }
+
+// Moves to the next result, or from the last to the first.
+pub fn Listing.go_round(edit self, height: Size) {
+  @move_by((@cursor + 1) % @results.size - @cursor, 0, height)
+}

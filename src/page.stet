@@ -2,6 +2,7 @@
 import zone
 import ./body { Span }
 import ./concordance { Passage }
+import ./notices { Notice }
 
 pub const max_name_columns = 24
 
@@ -31,6 +32,10 @@ pub data Row {
   post: Size,
   // The post's words that the row shows or is about, if any.
   words: Span = Span { start: 0, end: 0 },
+  // The subject or the note that it shows some of, if any.
+  notice: Notice? = none,
+  // How many bytes of that, or of its first word, are on the rows above.
+  skipped: Size = 0,
   // The first paragraph of the fold that the row is part of, whether it's open or closed.
   fold: Size? = none,
   // Where the row leads. A passage with no words stands for its post's heading.
@@ -47,6 +52,9 @@ pub fn heading_of(post: Size) -> Passage { Passage { post, words: Span { start: 
 pub fn Row.starts_message(self) -> Bool { @kind is :heading | :entry }
 
 pub fn Row.is_marked(self) -> Bool { @kind is :remark | :quoted_remark }
+
+// Whether the row's text is its words.
+pub fn Row.has_text(self) -> Bool { @kind is :said | :remark | :aside | :quoted | :quoted_remark }
 
 pub fn Row.passage(self) -> Passage { Passage { post: @post, words: @words } }
 

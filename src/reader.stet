@@ -2,11 +2,12 @@
 import ./concordance { Passage }
 import ./discussion { Discussion }
 import ./document { Layout }
+import ./highlights
 import ./listing { Listing }
 import ./outline
 import ./page { Row, Zoom }
 import ./row_rules { are_rows_of }
-import ./search { Query }
+import ./search { Query, Result }
 
 pub type Reader {
   pub readonly discussion: Discussion,
@@ -183,12 +184,11 @@ fn Reader.find_like(self, wanted: Row) -> Size {
   claim @rows[result] == wanted or not @rows.has(wanted)
   claim wanted.kind is :blank or @rows[result].kind is not :blank
 
-  // Only their text tells one notice from another.
   if @rows.find(wanted) is some(unchanged) { return unchanged }
 
   same = @rows.find_where(row => {
-    (row.post, row.kind, row.words, row.link)
-      == (wanted.post, wanted.kind, wanted.words, wanted.link)
+    (row.post, row.kind, row.words, row.notice, row.link)
+      == (wanted.post, wanted.kind, wanted.words, wanted.notice, wanted.link)
   })
 
   same else @find(wanted.passage())
@@ -258,9 +258,12 @@ pub fn Reader.next_link(edit self, direction: Direction) {
   )
 }
 
-// Follows the current row's link. In the outline, that opens the message.
+// Follows the current row's link. In the outline, that opens the message, and in a list, the
+// result.
 pub fn Reader.follow(edit self) {
-  claim if old @layout.zoom is :outline {
+  claim if old @list is some(shown) {
+    @has_jumped_from(old self) and @list is none and @layout.zoom == shown.zoom
+  } else if old @layout.zoom is :outline {
     @has_jumped_from(old self) and @layout.zoom is :conversation
   } else if (old @rows).get(old @cursor)?.link is some(target) {
     @has_jumped_from(old self) and @is_showing(target)
@@ -268,7 +271,11 @@ pub fn Reader.follow(edit self) {
     identical(self, old self)
   }
 
-  if @layout.zoom is :outline {
+  if @list is some(shown) {
+    (result, zoom) = (shown.current(), copy shown.zoom)
+    @leave()
+    @show_result(result, zoom)
+  } else if @layout.zoom is :outline {
     @leave()
     @set_zoom(:conversation)
   } else {
@@ -295,8 +302,21 @@ pub fn Reader.answer_in_view(self) -> (Size, [Passage])? {
   (try answers.find(try @highlight), answers)
 }
 
-// Goes round a remark's answers. Going back from any of them returns to the remark.
+// If the last jump was from a list to one of its results, returns that list.
+pub fn Reader.list_behind(self) -> read Listing? {
+  if @list is none and @trail.last() is some(:list(behind)) { behind } else { none }
+}
+
+// Goes round a remark's answers or a list's results. Going back from any of them returns to the
+// remark, or to that result in the list.
 pub fn Reader.next_answer(edit self) {
+  if edit @trail.last() is some(:list(behind)) {
+    behind.go_round(@height)
+    (result, zoom) =
+      (behind.current(), if @layout.zoom is :outline { behind.zoom } else { @layout.zoom })
+    return @show_result(result, zoom)
+  }
+
   (index, answers) = @answer_in_view() else return
   @show(copy answers[(index + 1) % answers.size])
 }
@@ -315,9 +335,39 @@ fn Reader.show(edit self, target: Passage) {
   claim @is_showing(target)
 
   @highlight = target
-  found = @find(target)
+  @bring_into_sight(@find(target))
+}
 
-  // The screen stays still if it can. Otherwise it shows what leads up to the target.
+// Goes to the row where a match starts, and opens any fold that hides some of it.
+fn Reader.show_result(edit self, result: Result, zoom: Zoom) {
+  if zoom != @layout.zoom {
+    @lay_out(zoom, @layout.columns)
+    @place(0, 0)
+  }
+
+  if result.place is :text(words) { @open_folds_over(Passage { post: result.post, words }) }
+
+  @highlight = none
+  @bring_into_sight(
+    if result.place is :whole_message {
+      @find(page.heading_of(result.post))
+    } else {
+      @rows.find_where(row => highlights.match_on(row, @discussion, result) is not none)
+        else panic("a match is on a row once its folds are open")
+    }
+  )
+}
+
+fn Reader.open_folds_over(edit self, passage: Passage) {
+  while @rows.find_where(row => row.kind is :fold and row.passage().overlaps(passage))
+      is some(fold) {
+    @place(fold, @top)
+    @toggle_fold()
+  }
+}
+
+// The screen stays still if it can. Otherwise it shows what leads up to the row.
+fn Reader.bring_into_sight(edit self, found: Size) {
   is_in_sight = @top <= found < @top + @height - @height / 4
   lines_above = if @rows[found].kind is :heading { 0 } else { @height / 3 }
   @place(found, if is_in_sight { @top } else { found - lines_above })

@@ -13,7 +13,8 @@ const code_ends = ascii_set(";\{}|")
 
 pub type LineBreaks = as_written | reflowed
 
-pub data SetLine { words: Span, text: Text }
+// `skipped` is how many bytes of the first word are on the lines above.
+pub data SetLine { words: Span, skipped: Size = 0, text: Text }
 
 // Whether the lines have each of the words from `start` up to `end`, and no others.
 pub spec fn are_set(lines: [SetLine], start: Int, end: Int) -> Bool {
@@ -89,8 +90,9 @@ fn is_prose(source: Body, line: Line) -> Bool {
 type Setter {
   columns: Size,
   lines: List<SetLine> = [],
-  // These three describe the line that's being filled.
+  // These four describe the line that's being filled.
   words: Span,
+  skipped: Size = 0,
   text: Text = "",
   width: Int = 0,
 }
@@ -107,8 +109,9 @@ spec fn Setter.has_set(self, first_word: Int) -> Bool {
 
 fn Setter.end_line(edit self) {
   if @words.size() == 0 { return }
-  @lines.push(SetLine { words: @words, text: replace(edit @text, "") })
+  @lines.push(SetLine { words: @words, skipped: @skipped, text: replace(edit @text, "") })
   @words.start = @words.end
+  @skipped = 0
   @width = 0
 }
 
@@ -140,7 +143,8 @@ fn Setter.add_long_word(edit self, word: Str) {
 
   for index, runs in tui.wrap([tui.Run { text: word }], @columns) {
     if index > 0 {
-      @lines.push(SetLine { words: @words, text: replace(edit @text, "") })
+      skipped = replace(edit @skipped, @skipped + @text.size)
+      @lines.push(SetLine { words: @words, skipped, text: replace(edit @text, "") })
     }
 
     for run in runs { @text.add(run.text) }

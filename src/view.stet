@@ -3,7 +3,9 @@ import fnv
 import unicode
 import extra/term_ui as ui
 import extra/tui { Color, Frame, Style }
+import ./body { Span }
 import ./discussion { Discussion }
+import ./highlights
 import ./keys { App, Command }
 import ./listing { Listing }
 import ./page { Row, RowKind, Zoom, max_name_columns }
@@ -91,7 +93,11 @@ fn draw_bottom_line(edit frame: Frame, app: App) {
   } else if app.has_found_nothing {
     draw_bar(edit frame, "Nothing matches “{app.last_query}”", "")
   } else if app.reader.list is some(shown) {
-    draw_bar(edit frame, "{shown.cursor + 1}/{shown.results.size}", "← back  / search  ? keys")
+    draw_bar(
+      edit frame,
+      "{shown.cursor + 1}/{shown.results.size}",
+      "Enter open  ← back  / search  ? keys",
+    )
   } else {
     draw_status(edit frame, app.reader)
   }
@@ -102,7 +108,14 @@ fn draw_status(edit frame: Frame, current: Reader) {
   order = current.discussion.thread.reading_order
   position = order.find(post) else panic("every post is in the reading order")
   whereabouts = "{position + 1}/{order.size} {current.discussion.sender(post)}"
-  draw_bar(edit frame, whereabouts, hints(current).join("  "))
+  keys = hints(current).join("  ")
+  if current.list_behind() is some(behind) {
+    // If there's no room for all of this, it's the other keys that are cut off.
+    which = "a next result ({behind.cursor + 1}/{behind.results.size})  {keys}"
+    draw_bar(edit frame, whereabouts, tui.truncate(which, max(frame.columns - 1, 0)))
+  } else {
+    draw_bar(edit frame, whereabouts, keys)
+  }
 }
 
 // Names the keys that do something on the current row.
@@ -177,11 +190,17 @@ fn draw_document(edit frame: Frame, current: Reader) {
       frame.put(1, line, "▏", accent)
     }
 
-    draw_row(edit frame, line, row, is_current)
+    matched = if current.list_behind() is some(behind) {
+      highlights.match_on(row, current.discussion, behind.current())
+    } else {
+      none
+    }
+
+    draw_row(edit frame, line, row, is_current, matched)
   }
 }
 
-fn draw_row(edit frame: Frame, line: Size, row: Row, is_current: Bool) {
+fn draw_row(edit frame: Frame, line: Size, row: Row, is_current: Bool, matched: Span?) {
   var column = left_margin, end = frame.columns - 1
   trailer_width = tui.display_width(row.trailer)
   if trailer_width > 0 and end - trailer_width >= min_text_columns {
@@ -206,6 +225,10 @@ fn draw_row(edit frame: Frame, line: Size, row: Row, is_current: Bool) {
 
   text = tui.truncate(row.text, max(end - column, 0))
   frame.put(column, line, text, Style { ..text_style(row.kind), bold: is_current })
+  if matched is some(Span { start, end: stop }) {
+    indent = tui.display_width(row.text[..start])
+    frame.put(column + indent, line, row.text[start..stop], match_style)
+  }
 
   if row.kind is :heading {
     if not text.is_empty() { column += tui.display_width(text) + 1 }

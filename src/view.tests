@@ -204,7 +204,7 @@ test "the results replace the document, with those in dimmed text under a headin
     "Ann Lee: Attachment: plan.pdf 1970-01-01 00:00",
     "── In dimmed text: 1 {"─".repeat(56)}",
     "Bob Okafor: …sage----- From: Ann Sent: Monday Subject: Plan 1970-01-01 01:00",
-    "1/3 ← back / search ? keys",
+    "1/3 Enter open ← back / search ? keys",
   ]
   expect screen.matches_after("") == ["Plan", "plan", "Plan"]
   expect screen.cursor_after("jj").starts_with("Bob")
@@ -276,4 +276,88 @@ test "the list of keys describes searching, and fits a standard terminal" {
   lines = screen.press("?")
   expect Command.all.all(command => lines.any(line => line.contains(command.description)))
   expect lines.any(line => line.contains("from:NAME"))
+}
+
+test "a result opens on its match, a goes round the others, and going back retraces it all" {
+  var screen = Screen.new(plan_thread(), columns: 80, rows: 24)
+  expect screen.cursor_after("j").contains("Bob Okafor")
+  expect screen.cursor_after("/downtime\r\r").contains("We do not need any downtime")
+  expect screen.app.reader.layout.zoom is :conversation and screen.app.reader.highlight is none
+  expect screen.matches_after("") == ["downtime"]
+  expect screen.cursor_after("aaa") == "Ten minutes of downtime at most."
+  expect screen.press("")[23].contains("a next result (4/4)")
+  expect screen.cursor_after("u") == "┃ How much downtime can support accept?"
+  expect screen.matches_after("") == []
+
+  screen.session.resize((60, 10))
+  expect screen.cursor_after("h") == "Ten minutes of downtime at most."
+  expect screen.matches_after("") == ["downtime"] and screen.press("")[9].contains("(4/4)")
+  expect screen.cursor_after("h").starts_with("Dan Wu:") and screen.press("")[4].starts_with("❯")
+  expect screen.cursor_after("h").contains("Bob Okafor: Fine by me.")
+  expect screen.app.reader.layout.zoom is :outline and not screen.app.reader.can_go_back()
+}
+
+test "a goes round the answers after a link from a result, and round the results after going back" {
+  var screen = Screen.new(plan_thread(), columns: 40)
+  expect screen.press("/downtime\rG\ra")[11].contains("(1/4)")
+  answer = screen.cursor_after("\r")
+  expect answer.contains("How much") and screen.cursor_after("a") == answer
+  expect screen.press("ha")[11].contains("(2/4)")
+}
+
+test "a result opens in the full text only if the search was made from there" {
+  var screen = Screen.new(plan_thread())
+  (keys, zoom) = each(("", Zoom.conversation), ("+", Zoom.conversation), ("++", Zoom.full_text))
+  _ = screen.press("{keys}/downtime\r\r")
+  expect screen.app.reader.layout.zoom == zoom
+
+  // Zooming on a result changes neither the list nor a search that's made from it.
+  _ = screen.press("{each("+", "-", "--")}h{each("", "/queue\r")}\r")
+  expect screen.app.reader.layout.zoom == zoom
+}
+
+test "a fold that hides any of a match opens" {
+  var screen = Screen.new(
+    [
+      opening("Ann", "We ship on Friday.\n\nLunch is late.\n\nThe tests are green."),
+      reply("Bob", "Ann", "Look.\n> The tests are green.\n>\n> We ship on Friday.\nGood."),
+    ],
+    rows: 24,
+  )
+  (typed, line, matches) = each(
+    ("ok. the tests are green. we", "Look.", "ok.|The tests are green.|We"),
+    ("day. good", "> We ship on Friday.", "day.|Good"),
+  )
+  expect screen.cursor_after("/{typed}\r\r") == line
+    and screen.matches_after("").join("|") == matches
+}
+
+test "a subject, an attachment and a whole message open too" {
+  var screen = Screen.new(plan_thread())
+  expect screen.cursor_after("/plan\r\r") == "Subject: Plan"
+    and screen.matches_after("") == ["Plan"]
+  expect screen.cursor_after("a") == "Attachment: plan.pdf" and screen.matches_after("") == ["plan"]
+  expect screen.cursor_after("a") == "Subject: Plan" and screen.app.reader.row().post == 1
+  expect screen.cursor_after("/from:ruiz\r\r").starts_with("── Carla Ruiz")
+}
+
+test "a match in a word or a name that fills several rows opens on the right one" {
+  // A row has 26 columns, and the name starts on the one that has its label.
+  long = "{"a".repeat(50)}Zebra{"a".repeat(50)}"
+  message = each(opening("Ann", long), Message {
+    ..opening("Ann", ""),
+    notes: ["Attachment: {"a".repeat(14)}{long}"],
+  })
+
+  var screen = Screen.new([message], columns: 29, rows: 24)
+  expect screen.cursor_after("/zebra\r\r").ends_with("aZe")
+  expect screen.matches_after("") == ["Ze", "bra"]
+}
+
+test "Esc returns to where I searched from, wherever the results led" {
+  var screen = Screen.new(plan_thread())
+  start = screen.press("j\rj")
+  _ = screen.press("/downtime\r\r{each("", "aa", "\r", "\ru-")}")
+  expect screen.press("\x1b") == start
+  expect screen.press("\x1b") == start
 }
