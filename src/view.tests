@@ -1,6 +1,8 @@
 // A Session runs the view with no terminal.
 import ./discussion { Discussion }
+import ./drafts { Pick, Step }
 import ./mail { Message }
+import ./phrase
 import ./samples { opening, plan_thread, reply }
 
 type Screen { app: App, session: ui.Session }
@@ -360,4 +362,91 @@ test "Esc returns to where I searched from, wherever the results led" {
   _ = screen.press("/downtime\r\r{each("", "aa", "\r", "\ru-")}")
   expect screen.press("\x1b") == start
   expect screen.press("\x1b") == start
+}
+
+fn folded_ink(text: Str) -> Text { phrase.fold(ink(text)) }
+
+test "each result of a generated search opens with just the phrase highlighted" (
+  steps: List<Step>,
+  pick: Pick,
+  width: Width,
+) {
+  messages = drafts.thread_of(steps)
+  typed = drafts.query_for(messages, pick)
+  var screen = Screen.new(messages, width, 200)
+  _ = screen.press("{each("", "++")}/{typed}\r\r")
+  behind = copy (screen.app.reader.list_behind() else return)
+  for result in behind.results.first_items(6) {
+    expect screen.app.reader.row().post == result.post
+    matches = screen.matches_after("")
+    expect folded_ink(matches.join("")) == folded_ink(typed)
+    expect screen.app.reader.row().text.contains(matches[0])
+    _ = screen.press("a")
+  }
+}
+
+type Errand = search(Pick) | command(Command) | resize(Width, u8) | open_and_go_round
+
+// What the user sees as the place where they are.
+data Spot { zoom: Zoom, row: Row, result: (Text, Size)? }
+
+fn Screen.spot(self) -> Spot {
+  result = @app.reader.list.map(shown => (copy shown.query, shown.cursor))
+  Spot { zoom: @app.reader.layout.zoom, row: @app.reader.row(), result }
+}
+
+fn Screen.expect_back_at(self, wanted: Spot) {
+  Spot { zoom, row, result } = @spot()
+  expect result == wanted.result
+  if result is not none { return }
+
+  expect zoom == wanted.zoom and row.post == wanted.row.post and row.notice == wanted.row.notice
+  expect row.passage().overlaps(wanted.row.passage())
+    or (row.words == wanted.row.words and row.kind == wanted.row.kind)
+}
+
+test "whatever I do in between, I can get back to where each search was made" (
+  steps: List<Step>,
+  errands: List<Errand>,
+  uses_escape: Bool,
+) {
+  messages = drafts.thread_of(steps)
+  var screen = Screen.new(messages)
+
+  // Each search that hasn't been left, with the size of the trail before it.
+  var searches = List<(Spot, Size)>()
+  for errand in errands.first_items(25) {
+    (here, depth) = (screen.spot(), screen.app.reader.trail.size)
+    match errand {
+      :search(pick) => {
+        _ = screen.press("/{drafts.query_for(messages, pick)}\r")
+        if not screen.app.has_found_nothing { searches.push((here, depth)) }
+      }
+      :command(:help | :quit | :search) => {}
+      :command(command) => screen.app.run(command)
+      :resize(columns, rows) => screen.session.resize((columns, 3 + Int(rows) % 16))
+      :open_and_go_round => _ = screen.press("\ra")
+    }
+
+    _ = screen.cursor_after("")
+    if searches.last() is some((spot, size)) and screen.app.reader.trail.size <= size {
+      screen.expect_back_at(spot)
+      _ = searches.pop()
+    }
+  }
+
+  for (spot, size) in reverse searches {
+    if uses_escape { _ = screen.press("\x1b") }
+    while not uses_escape and screen.app.reader.trail.size > size { _ = screen.press("h") }
+    screen.expect_back_at(spot)
+  }
+}
+
+test "going back finds the attachment that I searched from, after it's been rewrapped" {
+  notes: List<Text> = ["Attachment: the plan for moving the queue to Postgres.pdf"]
+  var screen = Screen.new([Message { ..opening("Ann", "Hello."), notes }])
+  expect screen.cursor_after("+G").starts_with("Attachment:")
+  _ = screen.press("/hello\r")
+  screen.session.resize((30, 12))
+  expect screen.cursor_after("h").starts_with("Attachment:")
 }
