@@ -37,7 +37,7 @@ fn bracketed(text: Str, start: Size, bytes: Span) -> Text {
 
 test "a sentence is listed once, however often it's quoted and copied" {
   var messages = plan_thread(), last = copy messages[1]
-  for number in 0..each(0, 20) {
+  for number in 0..each(0, 400) {
     last = reply("P{number}", last.sender, "Agreed.\n\n{quoted(last.text)}")
     messages.push(last)
   }

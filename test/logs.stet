@@ -1,5 +1,6 @@
 // Opens threads with a long log of identical lines in the built program, PROGRAM, on a terminal of
-// its own. Each has to open in a few seconds, and show the line that was changed.
+// its own. Each has to open in a few seconds, show the line that was changed, and be searched as
+// quickly.
 import exec
 import io
 import net
@@ -41,6 +42,8 @@ fn check(name: Str, thread: Str, text: Str) {
   wait_for(terminal, edit screen, name, "1/2")
   terminal.add("+G".bytes)
   wait_for(terminal, edit screen, name, text)
+  terminal.add("/R RETRY\r".bytes)
+  wait_for(terminal, edit screen, name, "Search: R RETRY")
   terminal.add("q".bytes)
 
   // Read to the end, since it can't end while the terminal's buffer is full.

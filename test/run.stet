@@ -8,6 +8,7 @@ import tasks
 import extra/tui
 
 const message_count = 400
+const time_to_search = 1s
 
 fn remark(number: Int) -> Text {
   "This is remark {number}, which goes on for long enough\nto take a second line in message {number}."
@@ -37,6 +38,14 @@ fn press(terminal: net.Conn, edit screen: tui.Pane, keys: Str, text: Str) {
   }
 }
 
+// Searches, and goes back from the results if there are any.
+fn search(terminal: net.Conn, edit screen: tui.Pane, query: Str, text: Str) {
+  started = Clock.monotonic()
+  press(terminal, edit screen, "/{query}\r", text)
+  if Clock.monotonic() - started > time_to_search { panic("it was slow to find {query}") }
+  press(terminal, edit screen, "h", "+ - zoom")
+}
+
 fn main() {
   program = settings.program("PROGRAM") else panic("PROGRAM isn't set")
   options = exec.Start {
@@ -52,11 +61,16 @@ fn main() {
   terminal = Exec.stream(child, :input) else panic("it has no terminal")
   var screen = tui.Pane.new(80, 24, 0)
   press(terminal, edit screen, "", "1/400 Person0")
+  search(terminal, edit screen, "ENOUGH to take a second line in message 7.", " 1 result")
+  search(terminal, edit screen, "e", " 799 results")
+  search(terminal, edit screen, "from:person39 remark", " 11 results")
+  search(terminal, edit screen, "line in message 400", "Nothing matches")
   press(terminal, edit screen, "G", "400/400 Person399")
   press(terminal, edit screen, "\r", "▸ Person398: This is remark 398")
   press(terminal, edit screen, "\t\r", "399/400 Person398")
   press(terminal, edit screen, "h+G", "399> to take a second line in message 0.")
   press(terminal, edit screen, "\r", " 1/400 Person0")
+  press(terminal, edit screen, "/remark 25\r\ra", "(2/11)")
   terminal.add("q".bytes)
 
   // Read to the end, since it can't end while the terminal's buffer is full.
