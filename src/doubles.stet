@@ -103,6 +103,10 @@ pub fn without_copies(messages: [Message]) -> List<Message> {
   }
 
   prove every message in messages { longest_first.has(message) }
+  prove every message in messages {
+    kept.get(envelope(message)) is some(alike) and has_copy_of(alike, message)
+  }
+
   prove every message in messages { has_copy_of(found, message) }
   found
 }

@@ -74,6 +74,14 @@ pub type App {
 
 // Returns false if the event means nothing here, so that Ctrl-C and the like work as usual.
 pub fn App.handle(edit self, event: Event) -> Bool {
+  // Nothing that's typed into a query is taken for a command.
+  claim if old @prompt is not none {
+    @has_quit == old @has_quit
+      and @shows_help == old @shows_help
+      and (identical(@reader, old @reader)
+        or (event is :key(:enter, _) and @reader.has_jumped_from(old @reader)))
+  }
+
   @has_found_nothing = false
   if edit @prompt is some(typed) {
     match event {
@@ -93,14 +101,12 @@ pub fn App.handle(edit self, event: Event) -> Bool {
 
 // Returns pasted text as one line, without the quote marks that followed its line breaks.
 fn unwrapped(pasted: Str) -> Text {
-  lines = pasted.replace("\r\n", "\n").replace("\r", "\n").lines().map(line => Text(line))
-  List
-    .filled_by(lines.size, at => if at == 0 {
-      lines[0]
-    } else {
-      Text(conventions.split_quote_marks(lines[at]).1)
-    })
-    .join(" ")
+  var joined = ""
+  for at, line in pasted.replace("\r\n", "\n").replace("\r", "\n").lines() {
+    joined.add(if at == 0 { line } else { " {conventions.split_quote_marks(line).1}" })
+  }
+
+  joined
 }
 
 fn App.submit(edit self) {
@@ -113,7 +119,8 @@ pub fn App.run(edit self, command: Command) {
   // Only a jump or going back changes the way back.
   claim match command {
     :back => (old @reader.trail).last() is not some(from) or @reader.is_back_at(from)
-    :leave_search => true
+    :leave_search => @reader.has_left_search(old @reader)
+    :next_answer => @reader.has_same_way_back(old @reader)
     :follow | :answered => @reader.has_jumped_from(old @reader) or identical(@reader, old @reader)
     else => @reader.trail == old @reader.trail
   }

@@ -25,6 +25,9 @@ pub type Reader {
   pub readonly trail: List<Stop> = [],
 }
   claim are_rows_of(@rows, @discussion, @layout)
+  // A list always has a place to go back to.
+  claim @list is none or not @trail.is_empty()
+  claim @trail.first() is not some(:list(_))
   claim every method { identical(@discussion, old @discussion) }
 
 // A place to go back to. A list is always right above the place that its search was made from.
@@ -45,6 +48,29 @@ pub spec fn Reader.has_jumped_from(self, before: Reader) -> Bool {
         and bookmark.index == before.cursor
         and before.rows.get(before.cursor) == bookmark.row
     }
+}
+
+// Whether the trail is as it was, apart from which result is current in a list at its end.
+pub spec fn Reader.has_same_way_back(self, before: Reader) -> Bool {
+  @trail == before.trail
+    or (@trail.size == before.trail.size
+      and @trail.last() is some(:list(now))
+      and before.trail.last() is some(:list(was))
+      and (now.query, now.results, now.zoom) == (was.query, was.results, was.zoom)
+      and every at in 0..@trail.size - 1 { @trail[at] == before.trail[at] })
+}
+
+// Whether it's back at the stop below the latest list, or has stayed put if there's no list.
+pub spec fn Reader.has_left_search(self, before: Reader) -> Bool {
+  listed: Int? = if before.list is none {
+    before.trail.find_last_where(stop => stop is :list(_))
+  } else {
+    before.trail.size
+  }
+
+  latest = listed else return identical(self, before)
+  from = before.trail.get(latest - 1) else return false
+  @is_back_at(from) and @trail == before.trail[..latest - 1]
 }
 
 pub spec fn Reader.is_back_at(self, stop: Stop) -> Bool {
@@ -310,6 +336,8 @@ pub fn Reader.list_behind(self) -> read Listing? {
 // Goes round a remark's answers or a list's results. Going back from any of them returns to the
 // remark, or to that result in the list.
 pub fn Reader.next_answer(edit self) {
+  claim @has_same_way_back(old self)
+
   if edit @trail.last() is some(:list(behind)) {
     behind.go_round(@height)
     (result, zoom) =
@@ -409,6 +437,8 @@ pub fn Reader.go_back(edit self) {
 
 // Goes back to where the latest search was made from.
 pub fn Reader.leave_search(edit self) {
+  claim @has_left_search(old self)
+
   if @list is none {
     @trail.truncate(@trail.find_last_where(stop => stop is :list(_)) else return)
   }
