@@ -277,6 +277,21 @@ pub fn Body.paragraph_at(self, word: Size) -> Size {
 
 // Returns the paragraphs that have some of these words.
 pub fn Body.paragraphs_with(self, words: Span) -> [Paragraph] {
+  require words.start < words.end <= @words.size
+  claim result.size > 0 and result[0].words.has(words.start)
+  claim every paragraph in result {
+    @paragraphs.has(paragraph)
+      and words.has(max(paragraph.words.start, words.start))
+      and paragraph.words.has(max(paragraph.words.start, words.start))
+  }
+
+  claim every paragraph in @paragraphs {
+    if words.start < paragraph.words.end and paragraph.words.start < words.end {
+      result.has(paragraph)
+    }
+  }
+
+  proof tiles_are_in_order(@paragraphs.map(paragraph => paragraph.words), @words.size)
   @paragraphs[@paragraph_at(words.start)..@paragraph_at(words.end - 1) + 1]
 }
 

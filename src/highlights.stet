@@ -7,12 +7,15 @@ import ./search { Result }
 const blanks = ascii_set(" ")
 
 // Returns the bytes of the row's text that are in the match, if any.
-pub fn match_on(row: Row, whole: Discussion, result: Result) -> Span? {
-  if row.post != result.post { return none }
+pub fn match_on(row: Row, whole: Discussion, found: Result) -> Span? {
+  claim result is none or (row.post == found.post and row.kind is not :blank)
 
-  match result.place {
-    :text(_) if row.has_text() => match_among_words(row, whole.bodies[row.post], result.bytes)
-    :notice(notice) if row.notice == notice => overlap(result.bytes, row.skipped, 0, row.text.size)
+  if row.post != found.post { return none }
+
+  match found.place {
+    :text(_) if row.has_text() => match_among_words(row, whole.bodies[row.post], found.bytes)
+    :notice(notice) if row.kind is :notice and row.notice == notice =>
+      overlap(found.bytes, row.skipped, 0, row.text.size)
     else => none
   }
 }

@@ -82,6 +82,12 @@ pub fn Phrase.fits(self, offset: Size, word: Str) -> Bool {
 
 // Whether the phrase starts in the word at `first`. `words` has each word's bytes in `text`.
 pub fn Phrase.is_at(self, text: Str, words: [Span], first: Size) -> Bool {
+  claim result
+    == (first + @keys.size <= words.size and every offset in 0..@keys.size {
+      text.bytes.slice(words[first + offset].start, words[first + offset].end)?.utf8() is some(word)
+        and @fits(offset, word)
+    })
+
   if first + @keys.size > words.size { return false }
 
   for offset in 0..@keys.size {

@@ -1,8 +1,12 @@
 // What the other claims add up to, for someone who only sees the messages and the page.
-import ./body { Line, has_header_by, has_real_headers, is_line_of, starts_header }
+import ./body { Body, Line, has_header_by, has_real_headers, is_line_of, starts_header }
+import ./concordance { Passage, Position, is_word_for_word, spelling }
 import ./conventions { has_quote_mark }
+import ./phrase { Phrase }
 import ./reader { Reader }
 import ./row_rules { has_word, shows_text }
+import ./search { Result }
+import ./search_rules { has_phrase, is_covered, is_listed, is_repeat }
 
 // Whether a word is shown as text, and not just in a fold.
 pub spec fn is_shown(current: Reader, post: Int, word: Int) -> Bool {
@@ -60,4 +64,76 @@ proof fn no_header_without_a_start(text: [u8], lines: [Line], last: Int) {
   decreases last + 1
 
   if last >= 0 { no_header_without_a_start(text, lines, last - 1) }
+}
+
+// Whether the same `size` words stand at both places.
+pub spec fn is_alike(bodies: [Body], here: Position, there: Position, size: Int) -> Bool {
+  every offset in 0..size {
+    spelling(bodies, here.post, here.word + offset)
+      == spelling(bodies, there.post, there.word + offset)
+  }
+}
+
+// Whether there's a result for a sentence in which the same words start as at `place`.
+pub spec fn is_led_to(results: [Result], bodies: [Body], place: Position, size: Int) -> Bool {
+  any listed: Position {
+    is_listed(results, bodies, listed.post, listed.word) and is_alike(bodies, place, listed, size)
+  }
+}
+
+spec fn is_copied(
+  bodies: [Body],
+  place: Position,
+  size: Int,
+  quote: Passage,
+  earlier: Passage,
+) -> Bool {
+  quote.post == place.post
+    and quote.words.start <= place.word
+    and place.word + size <= quote.words.end
+    and is_word_for_word(bodies, quote, earlier)
+}
+
+// Wherever a post's text has the phrase, a search lists a sentence in which those very words start.
+// The second `require` is what `search.find_all` claims of its results.
+pub proof fn a_search_never_misses(
+  bodies: [Body],
+  wanted: Phrase,
+  results: [Result],
+  place: Position,
+) {
+  require has_phrase(bodies, wanted, place.post, place.word)
+  require every post, source in bodies {
+    every first in 0..source.words.size { is_covered(results, bodies, wanted, false, post, first) }
+  }
+
+  claim is_led_to(results, bodies, place, wanted.keys.size)
+  decreases place.post
+
+  size = wanted.keys.size
+  prove spelling(bodies, place.post, place.word + 0) is not none
+  if not is_listed(results, bodies, place.post, place.word) {
+    prove is_repeat(bodies, place.post, place.word, size)
+    prove any quote: Passage {
+      any earlier: Passage { is_copied(bodies, place, size, quote, earlier) }
+    }
+
+    prove every quote: Passage {
+      every earlier: Passage {
+        if is_copied(bodies, place, size, quote, earlier) {
+          is_led_to(results, bodies, place, size)
+        }
+      }
+    } by {
+      there = Position {
+        post: earlier.post,
+        word: earlier.words.start + place.word - quote.words.start,
+      }
+
+      prove is_alike(bodies, place, there, size)
+      a_search_never_misses(bodies, wanted, results, there)
+    }
+  } else {
+    prove is_alike(bodies, place, place, size)
+  }
 }

@@ -109,6 +109,14 @@ spec fn has_some_of(row: Row, target: Passage) -> Bool {
     and max(row.words.start, target.words.start) < min(row.words.end, target.words.end)
 }
 
+// Whether the cursor is in a result's message, and no closed fold has any of its match.
+pub spec fn Reader.is_on(self, found: Result) -> Bool {
+  @rows.get(@cursor)?.post == found.post
+    and (found.place is not :text(words) or every row in @rows {
+      not (row.kind is :fold and has_some_of(row, Passage { post: found.post, words }))
+    })
+}
+
 pub fn Reader.new(take whole: Discussion) -> Reader {
   require not whole.thread.posts.is_empty()
   claim identical(result.discussion, whole)
@@ -288,7 +296,10 @@ pub fn Reader.next_link(edit self, direction: Direction) {
 // result.
 pub fn Reader.follow(edit self) {
   claim if old @list is some(shown) {
-    @has_jumped_from(old self) and @list is none and @layout.zoom == shown.zoom
+    @has_jumped_from(old self)
+      and @list is none
+      and @layout.zoom == shown.zoom
+      and @is_on(shown.current())
   } else if old @layout.zoom is :outline {
     @has_jumped_from(old self) and @layout.zoom is :conversation
   } else if (old @rows).get(old @cursor)?.link is some(target) {
@@ -367,26 +378,31 @@ fn Reader.show(edit self, target: Passage) {
 }
 
 // Goes to the row where a match starts, and opens any fold that hides some of it.
-fn Reader.show_result(edit self, result: Result, zoom: Zoom) {
+fn Reader.show_result(edit self, found: Result, zoom: Zoom) {
+  claim @is_on(found) and @layout.zoom == zoom
+
   if zoom != @layout.zoom {
     @lay_out(zoom, @layout.columns)
     @place(0, 0)
   }
 
-  if result.place is :text(words) { @open_folds_over(Passage { post: result.post, words }) }
+  if found.place is :text(words) { @open_folds_over(Passage { post: found.post, words }) }
 
   @highlight = none
   @bring_into_sight(
-    if result.place is :whole_message {
-      @find(page.heading_of(result.post))
+    if found.place is :whole_message {
+      @find(page.heading_of(found.post))
     } else {
-      @rows.find_where(row => highlights.match_on(row, @discussion, result) is not none)
+      @rows.find_where(row => highlights.match_on(row, @discussion, found) is not none)
         else panic("a match is on a row once its folds are open")
     }
   )
 }
 
 fn Reader.open_folds_over(edit self, passage: Passage) {
+  claim every row in @rows { not (row.kind is :fold and has_some_of(row, passage)) }
+  claim @layout.zoom == old @layout.zoom
+
   while @rows.find_where(row => row.kind is :fold and row.passage().overlaps(passage))
       is some(fold) {
     @place(fold, @top)
@@ -407,6 +423,10 @@ pub fn Reader.search(edit self, typed: Str) -> Bool {
     @has_jumped_from(old self) and @list is not none
   } else {
     identical(self, old self)
+  }
+
+  claim if Query.parse(typed) is some(query) {
+    search.find_all(@discussion, query) == if result { @list?.results else [] } else { [] }
   }
 
   results = search.find_all(@discussion, Query.parse(typed) else return false)
