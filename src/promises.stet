@@ -111,13 +111,8 @@ pub proof fn a_search_never_misses(
   decreases place.post
 
   size = wanted.keys.size
-  prove spelling(bodies, place.post, place.word + 0) is not none
   if not is_listed(results, bodies, place.post, place.word) {
-    prove is_repeat(bodies, place.post, place.word, size)
-    prove any quote: Passage {
-      any earlier: Passage { is_copied(bodies, place, size, quote, earlier) }
-    }
-
+    // Then it's a repeat, and the same holds for the earlier place that has its words.
     prove every quote: Passage {
       every earlier: Passage {
         if is_copied(bodies, place, size, quote, earlier) {
@@ -130,10 +125,7 @@ pub proof fn a_search_never_misses(
         word: earlier.words.start + place.word - quote.words.start,
       }
 
-      prove is_alike(bodies, place, there, size)
       a_search_never_misses(bodies, wanted, results, there)
     }
-  } else {
-    prove is_alike(bodies, place, place, size)
   }
 }

@@ -107,20 +107,11 @@ pub proof fn a_fold_has_only_repeats(whole: Discussion, post: Size, paragraphs: 
   source = whole.bodies[post]
   all = source.paragraphs
   body.tiles_are_in_order(all.map(each => each.words), source.words.size)
-  prove is_folded_right(whole.bodies, post, whole.thread.posts[post].parent, whole.repeats[post])
-  prove every at, each in whole.repeats[post] {
-    each is not some(repeat)
-      or is_word_for_word(whole.bodies, Passage { post, words: all[at].words }, repeat.source)
-  }
-
   a_fold_is_word_for_word(whole.bodies, post, whole.repeats[post], paragraphs)
   words = Span { start: all[paragraphs.start].words.start, end: all[paragraphs.end - 1].words.end }
-  prove is_sentence_edge(source, words.start) by { cases paragraphs.start == 0 }
-  prove is_sentence_edge(source, words.end)
+  prove is_sentence_edge(source, words.start)
   prove are_old_sentences(whole.bodies, Passage { post, words })
-  prove is_marked(source, whole.repeats[post], whole.alterations[post])
   prove every at in paragraphs.start..paragraphs.end { all[at].is_quoted() }
-  prove every word in words.start..words.end { not source.is_own_word(word) }
 }
 
 proof fn a_fold_is_word_for_word(
