@@ -450,3 +450,10 @@ test "going back finds the attachment that I searched from, after it's been rewr
   screen.session.resize((30, 12))
   expect screen.cursor_after("h").starts_with("Attachment:")
 }
+
+test "the highlight leaves the text as it was, even after a tab" {
+  var screen = Screen.new([Message { ..opening("Ann", ""), subject: "Our\tplan for May" }])
+  plain = Text(screen.frame_after("+j").text().lines()[2])
+  expect screen.frame_after("/plan\r\r").text().lines()[2] == plain
+  expect screen.matches_after("") == ["plan"]
+}
