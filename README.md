@@ -25,15 +25,30 @@ If a message is missing, the earliest quotation or copy of its words stands in f
 | Keys | |
 |-|-|
 | `+` `-` | Zoom between the outline, the folded conversation and the full text |
-| Enter, `l`, → | Open a message, or jump from a remark to its answer, or from a quotation to its original |
+| Enter, `l`, → | Open a message or a result, or jump from a remark to its answer, or from a quotation to its original |
 | Backspace, `h`, ← | Go back to where you jumped from |
-| `a` | After a jump to an answer, on to the next answer to the same remark |
+| `/` | Search |
+| Esc | Go back to where you searched from |
+| `a` | After a jump to an answer or a result, on to the remark's next answer or the next result |
 | `u` | Up to the remark or message that this answers |
 | Tab, Shift-Tab | Next or previous link |
 | `o` | Open or close a folded quotation |
 | `n` `p` | Next or previous message |
 | `j` `k`, ↓ ↑, Space `b`, `g` `G` | Move by a line, by a screen, or to either end |
 | `?` `q` | List the keys, or quit |
+
+## Searching
+Press `/`, type a phrase and press Enter. Esc cancels, and an empty query repeats the last one. Each sentence is listed where it was first said, and not where it's only repeated:
+
+     Search: downtime                                                     3 results
+    ❯ Ann Lee: We do not need any downtime for it.       1 answer  2027-01-04 09:00
+      Carla Ruiz: (quoting) ≠ We do need downtime for it.          2027-01-04 12:02
+      Ann Lee: I said that we do *not* need downtime.              2027-01-04 12:10
+
+- The phrase is literal, and may start or end inside a word. Case, curly quotes and wrapping make no difference, but accents do. Subjects that the conversation shows and attachments' names are searched too.
+- Quoted words are only listed if their sentence is in no earlier message, because it was altered or its message is missing. They say "(quoting)". Signatures, "Ann wrote:" lines and the headers of copies come last.
+- `from:carla downtime` keeps to the own words and attachments of senders with a word in their name that starts with "carla". It leaves out subjects. `from:carla` alone lists their messages.
+- Enter opens a result, and `a` goes round the others from there. Going back returns to the list, and then to where you pressed `/`. Esc goes straight there.
 
 ## Whose words are they?
 Without `>`, the text can't always settle that. These are the rules, and where they go wrong.
@@ -59,6 +74,7 @@ Without `>`, the text can't always settle that. These are the rules, and where t
 - In an mbox, ">From" is always unescaped, so a quotation that's spelled that way loses its mark. A typed line that starts with `>` is only known as the sender's in format=flowed mail, where a space comes before it.
 - HTML's link targets and styles are dropped. The text of `s`, `strike` and `del` is shown as "[struck: …]", but text that a style strikes out reads as if it stood.
 - A message that came twice is shown once if the two only differ by a "[tag]" at the start of the subject or after its "Re:", or by words at the very end of one. Any other difference shows both, even a rewrapped line.
+- A search takes a word that's broken at a hyphen for two words. It takes a kana with a separate voicing mark, as in some file names, for two characters.
 - Only a paragraph that starts with "PS" or "P.S." ends a signature, so one with no blank line above it is still part of the signature.
 
 ## What's proved
@@ -72,7 +88,10 @@ The proofs run from the messages that were read in to the rows that the reader h
 - **They're traced back.** A repeat of four words or more is only traced to another quotation if no message before that one has the words.
 - **Whose words.** A paragraph that's been traced to an earlier message, altered or not, is never shown or listed as the sender's own.
 - **Marks.** An answer is its sender's own words. It only marks remarks that its message's quotations lead to, and it's either the first thing said below that quotation, or on top of them all. A remark that's typed directly below a quoted paragraph, with another further down, always marks the remarks that the upper one leads to. A quotation leads to what it was traced to, if that has any remark, and a stand-in leads to itself. A stand-in's sentences count as remarks, unless they're quoted in one paragraph with the quoter's own. A marked sentence's row leads to its first answer.
-- **There and back.** Following a link lands on a row that has some of its target's words, or on the target's heading if no row does. Each jump is remembered, and no other key or resize disturbs that, apart from going back. Going back returns to the same zoom and message, and to the same row if it's still in the document. That assumes that the jump wasn't made from a blank row.
+- **There and back.** Following a link lands on a row that has some of its target's words, or on the target's heading if no row does. Each jump and each search that finds something is remembered, and no other key or resize disturbs that, apart from going back, Esc, and `a` changing which result a list is on. Going back returns to the same list, or to the same zoom and message, and to the same row if it's still in the document. That assumes that the jump wasn't made from a blank row. Esc returns in that way to the place below the latest list.
+- **A search misses nothing in the messages' text.** Wherever words in a row match the phrase, a sentence in which those very words start is listed. A match is only left out if it starts outside the sender's own remarks, and is inside whole sentences that are word for word in an earlier message. With `from:`, every match that's all in the own remarks of a chosen sender is listed.
+- **Whose result.** A result in a message's text has the phrase, and is flagged as quoted just if some of the match is in a quoted or copied paragraph. With `from:`, all of the match is the sender's own remarks.
+- **Asking and opening.** Nothing that's typed into a query quits, lists the keys or moves the cursor, and a search that finds nothing leaves the reader as it was. Enter on a result goes to its message, and leaves none of the match in a closed fold.
 
 ## What's only tested
 - Reading mail, choosing parents, ordering messages by date, and finding the words in a line. Also which titles and fields start a header, what's a signature, a greeting or an attribution, and where paragraphs and sentences end.
@@ -83,6 +102,8 @@ The proofs run from the messages that were read in to the rows that the reader h
 - Who gets the credit if several people typed the same words. Generated chains of replies that alter their quotations or run them together check that it's the one in the same branch.
 - Tracing altered quotations, wrapped pieces and answers in a copy, and the labels on them. Also following an answer through someone else's altered quotation to the original. Generated replies that are wrapped, altered and answered anywhere check that only what the sender typed is shown as theirs, and that the right sentences lead to each answer.
 - Which of several quoted paragraphs an answer marks, apart from the nearest, and whether words above or below all the quotations mark any. Generated replies check the last answer of several, and that an answer to a missing message isn't put on an older one.
+- Reading a query, whether one word matches another, which senders `from:` chooses, and searching subjects and attachments. Also that repeats are left out, and the results' order. Searches of generated threads are compared with a slow model.
+- The rows of the list and their "(quoting)" and `≠`, which row a result opens on, and the highlight. Generated runs of searches, keys and resizes check the way back to each search.
 - The order and the text of the rows, the list of answers below a remark, and everything on the screen. Generated messages check that every character is drawn.
 - That the cursor is never on a blank row, and that going back restores the scroll position and finds the same words after a resize. Generated runs of jumps, zooms, folds and resizes are retraced.
 
@@ -92,3 +113,5 @@ Indexes and ranges that aren't proved to be in bounds are checked as the program
 Four hundred messages that each quote all the earlier ones (200 MB) open in about 3 seconds and take 1.3 GB. Twenty thousand shorter ones (27 MB) open in about 2 seconds. Four hundred copies of copies with every link and header altered (22 MB) open in about 6.
 
 A copy of a log of 20,000 identical lines with its end changed opens in a tenth of a second, and one of 160,000 in under a second. The time still grows faster than the size if a log is quoted as thousands of paragraphs that are each changed, and have no rare word: 2,000 of those among 20,000 take about 2 seconds.
+
+A search of four hundred messages that each quote all the earlier ones (250 MB) takes a few hundredths of a second, since it passes over what's folded. If every copy is altered (34 MB), it takes up to 0.7 seconds. It can take longer if the altered sentences are all different and have no rare word: 75,000 of those, from a vocabulary of 200, take under 2 seconds.
