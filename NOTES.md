@@ -51,3 +51,5 @@
 - A result counts as dimmed if it starts in text that the conversation dims, so a quoted signature is listed as a quotation. The count above the list includes the dimmed results, and `a` goes round those too.
 - In a narrow window, a result gives up its time, then its date and then its count of answers, to keep the match in sight.
 - Esc returns to where the latest search was made, from its list, from a result or from anywhere that links led from there. A fold that a result opened stays open.
+- `a` keeps the zoom that I've chosen on a result, unless that's the outline. A search from a list opens its results at that list's zoom. Keys for zooming, folds, links and messages do nothing in a list.
+- Text that's pasted into a query joins it as one line.
