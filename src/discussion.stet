@@ -61,6 +61,9 @@ pub fn Discussion.new(messages: [Message]) -> Discussion {
     answers.exchanges(bodies, post, addressed, whole.posts[post].is_orphan)
   })
 
+  // Without this step, the proof takes a minute longer.
+  prove every post, made in exchanges { is_answered_right(bodies, post, addressed[post], made) }
+
   marks = answers.mark_sentences(bodies, exchanges)
   Discussion {
     replies: whole.replies(),
