@@ -1,5 +1,8 @@
 # Notes
 
+## Open question
+Should a reply that's the same as an earlier one stay visible? A sign-off takes as many closing paragraphs as match. So if Ann twice writes just "Approved." above her name and notice, the second "Approved." is folded with them, isn't in the outline and marks nothing. That goes for a last answer below a quotation too, but never for one between two. Keeping the first paragraph visible would mend it, but would show her name again whenever she adds nothing to it.
+
 ## Rules that must always hold
 1. Every message appears exactly once, even when its parent is missing, and no word of any copy of it is lost, apart from a subject's tag.
 2. Only text that matches an earlier message word for word is folded, so an altered quotation stays visible.
@@ -11,6 +14,8 @@
 8. A search never misses. If any message has the phrase, folded or not and however it's wrapped, a result leads to those words.
 9. A result never credits anyone with words that they only quoted.
 10. I can always get back to where I searched from.
+11. A sign-off that's changed by even one word shows me the paragraph that changed.
+12. A folded sign-off never leads to another sender.
 
 ## Other rules
 - The reader takes ordinary mail: mbox files, files of one message each, and folders of those.
@@ -33,11 +38,15 @@
 - A paragraph of a copy that's altered is shown as one with `>` is, even if it's a signature or an older header. One that's exact, but too short to fold there, stays visible and is linked to its original.
 - An answer to an altered quotation marks the original, whoever altered it. An answer to part of one marks the sentences that are most like that part, or all of them if none is.
 - An answer marks all the sentences that are quoted since the sender's last words, apart from signatures and the older quotations among them. That goes for the older quotations in a message that's missing, too.
-- The sender's words between two parts of a quotation are an answer, however much is quoted above them, and they mark the paragraph right above even if that's an older quotation. Words after the last quotation are a sign-off, and mark nothing, if there's a reply on top, no answer in between, and they follow several sentences that are over three quarters of the message.
+- The sender's words between two parts of a quotation are an answer, however much is quoted above them, and they mark the paragraph right above even if that's an older quotation. Words after the last quotation mark nothing if there's a reply on top, no answer in between, and they follow several sentences that are over three quarters of the message.
 - A reply on top, which is above all of its message's quotations, marks what it quotes, unless that's several sentences and over three quarters of the message. Then no sentence in particular drew it, and it's listed as a reply to the message.
 - A greeting, such as "Ann," or "Hi all!", isn't a reply on top, and the outline shows what follows it.
-- Signatures, "Ann wrote:" lines and the headers of copies are dimmed, and count neither as answers nor as remarks. A line that says more than who wrote and when, such as "No. Further down you said:", is a remark.
+- Signatures, repeated sign-offs, "Ann wrote:" lines and the headers of copies are dimmed, and count neither as answers nor as remarks. A line that says more than who wrote and when, such as "No. Further down you said:", is a remark.
 - A signature starts at "--", or at a row of underscores with an address or a link right below it, and lasts until a quotation, a header or a postscript. That's a paragraph that starts with the word "PS" or "P.S.", with or without a colon, and it's a remark. A signature that's only copied ends where the copy does.
+- A sign-off is whole paragraphs of the sender's, at the very end of a message or right above its first quotation or copy. It's a repeat, and is folded, if an earlier message from the same name closes with the same paragraphs, in either place. As many are taken as match, and they need eight words in all, of which "--" is one.
+- A message may have a sign-off in both places, and each is a fold of its own. One that's only quoted or copied is nobody's sign-off. A message that names no sender has none.
+- A "wrote:" line or a "[snip]" above the first quotation belongs to that, and not to the sign-off, even right below a signature. So does a row of underscores above a header, unless a blank line and a title such as "Original Message" follow it.
+- A sign-off's count of lines leaves out blank ones. Once it's open, and in the full text, it has no label, and each of its rows leads where the folded one does.
 - Going back returns to the row that the jump was made from. If a resize or a fold has replaced that row, it returns to the first with any of its words. A notice that's been rewrapped gives way to its own first row.
 - The conversation reflows prose, but not lists, code or tables. The full text keeps every line break.
 - HTML is read only when a message has no plain text, or that's blank. The text of its `s`, `strike` and `del` is shown as "[struck: …]", line by line. Attachments are only named.
