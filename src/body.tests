@@ -33,6 +33,11 @@ test "attributions, snips and signatures are asides" {
     ]
 }
 
+test "an attribution is no part of the signature right above it" {
+  expect paragraphs("-- \nBob\nAnn wrote:\n> a")
+    == ["0 aside: -- Bob", "0 aside: Ann wrote:", "1 remark: a"]
+}
+
 test "an answer that leads into a quotation is still a remark" {
   expect paragraphs("That is not what Ann wrote:\n> a")[0].starts_with("0 remark")
 }

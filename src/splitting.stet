@@ -164,7 +164,7 @@ fn Scan.separate_attribution(self, edit paragraphs: List<Paragraph>) {
   claim if has_no_copies(old paragraphs) { has_no_copies(paragraphs) }
 
   last = copy (paragraphs.last() else return)
-  if not last.is_own_remark() { return }
+  if last.is_quoted() or last.role is :header { return }
 
   ending = @lines[last.lines.start..last.lines.end].last_items(2)
   count = conventions.attribution_lines(ending.map(line => @text_of(line)))
