@@ -247,6 +247,17 @@ pub fn Body.text_of(self, words: Span) -> Str {
   @text[@words[words.start].start..@words[words.end - 1].end]
 }
 
+// Returns these words with a space after each, so that it's the same however they're wrapped.
+pub fn Body.spelled_out(self, words: Span) -> Text {
+  var text = ""
+  for at in words.start..words.end {
+    text.add(@word(at))
+    text.push(' ')
+  }
+
+  text
+}
+
 pub fn Body.words_on(self, lines: Span) -> Span {
   Span { start: @lines[lines.start].words.start, end: @lines[lines.end - 1].words.end }
 }

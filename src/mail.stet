@@ -6,6 +6,7 @@ import ./plain_text
 
 pub const attachment_label = "Attachment: "
 
+const unknown_sender = "(unknown sender)"
 const address_brackets = ascii_set("<> \t")
 
 pub data Message {
@@ -19,6 +20,8 @@ pub data Message {
   // What the reader should know is missing from `text`, such as attachments.
   notes: List<Text> = [],
 }
+
+pub fn Message.has_sender(self) -> Bool { not @sender.is_empty() and @sender != unknown_sender }
 
 pub data NotMail {}
 
@@ -114,7 +117,7 @@ fn references(headers: mime.Headers) -> List<Text> {
 }
 
 fn sender(headers: mime.Headers) -> Text {
-  value = headers.get("from") else return "(unknown sender)"
+  value = headers.get("from") else return unknown_sender
   if mime.parse_mailboxes_lossy(value).first() is some(mailbox) {
     if not mailbox.name.is_blank() { return mailbox.name }
   }

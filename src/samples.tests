@@ -43,6 +43,33 @@ fn dated(sender: Str, references: [Text], hour: Int, text: Str) -> Message {
   Message { id: sender, references, sender, date, subject: "Re: Plan", text }
 }
 
+pub const card = "Ann Lee\nPlatform team, Example Corp\n+1 555 0100"
+pub const notice = "This email is confidential. If you received it in error, please delete it."
+pub const signed = "\n\n{card}\n\n{notice}"
+pub const discount = "Can we ask Globex for a discount?"
+
+// Returns messages with these senders and texts, each a reply to the one before.
+pub fn in_turn(said: [(Text, Text)]) -> List<Message> {
+  List.filled_by(said.size, at => Message {
+    id: "{at}",
+    references: if at == 0 { [] } else { ["{at - 1}"] },
+    sender: said[at].0,
+    text: said[at].1,
+  })
+}
+
+// Returns Ann's message about a vendor, Bob's question and her reply. Hers end in these ways.
+pub fn vendor_thread(
+  first: Str = signed,
+  second: Str = "{signed}{copied(discount)}",
+) -> List<Message> {
+  in_turn([
+    ("Ann Lee", "We need to choose a vendor by Friday.{first}"),
+    ("Bob Okafor", discount),
+    ("Ann Lee", "I will call them today.{second}"),
+  ])
+}
+
 pub fn rows_of(whole: Discussion, post: Size, zoom: Zoom = :conversation) -> List<Row> {
   document.rows(whole, post, Layout { zoom, columns: 100 })
 }

@@ -249,7 +249,7 @@ fn Searcher.is_said_earlier(edit self, quote: Passage) -> Bool {
   }
 
   bodies = @whole.bodies
-  first = @firsts.get_or_insert_by(spelled_out(bodies[quote.post], quote.words), () => {
+  first = @firsts.get_or_insert_by(bodies[quote.post].spelled_out(quote.words), () => {
     start = Position { post: 0, word: 0 }
     (@whole.index.search(bodies, quote, start, quote.post - 1, _ => true) else quote).start()
   })
@@ -268,14 +268,4 @@ fn is_all_own(source: Body, words: Span) -> Bool {
 
 fn is_dimmed(paragraph: Paragraph) -> Bool {
   not paragraph.is_own_remark() and not paragraph.is_quoted()
-}
-
-fn spelled_out(source: Body, words: Span) -> Text {
-  var text = ""
-  for at in words.start..words.end {
-    text.add(source.word(at))
-    text.push(' ')
-  }
-
-  text
 }

@@ -1,0 +1,95 @@
+import ./discussion { Discussion }
+import ./mail { Message }
+import ./samples { card, copied, discount, in_turn, notice, quoted, signed, vendor_thread }
+
+// Lists each repeated sign-off, after its post and the one that it leads to.
+fn repeats(messages: [Message]) -> List<Text> {
+  whole = Discussion.new(messages)
+  var found = List<Text>()
+  for post, sign_offs in find_all(whole.thread.posts, whole.bodies) {
+    source = whole.bodies[post]
+    for each in sign_offs {
+      found.push("{post} → {each.origin.post}: {source.text_of(source.words_in(each.paragraphs))}")
+    }
+  }
+
+  found
+}
+
+const both = "{card}\n\n{notice}"
+const rule = "________________________________"
+
+test "a sign-off is at the very end, or above the first quotation with what introduces that" {
+  below = each(
+    "",
+    copied(discount),
+    copied("The words of a message that isn't here."),
+    "\n{quoted(discount)}",
+    "\nBob wrote:\n{quoted(discount)}\n\nMaybe.",
+    "\n\nOn 4 Jan, Bob <\nbob@x> wrote:\n\n{quoted(discount)}",
+    "\n\nBob wrote:\n[snip]\n{quoted(discount)}",
+    "\n{rule}\nFrom: Bob <bob@x>\nSent: Monday\n\n{discount}",
+    "\n\n{rule}\n\nFrom: Bob\nSent: Monday\n\n{discount}",
+  )
+  expect repeats(vendor_thread(second: signed + below)) == ["2 → 0: {both}"]
+  expect repeats(vendor_thread(signed + below, signed)) == ["2 → 0: {both}"]
+}
+
+test "it may be below the last quotation, and a message may have one in both places" {
+  below = each("\n\n{quoted(discount)}", copied(discount))
+  expect repeats(vendor_thread(second: below + signed)) == ["2 → 0: {both}"]
+  expect repeats(vendor_thread(second: signed + below + signed))
+    == ["2 → 0: {both}", "2 → 0: {both}"]
+}
+
+test "a message doesn't repeat itself" {
+  expect repeats(vendor_thread("", "{signed}{copied(discount)}{signed}")) == []
+}
+
+test "the same paragraphs anywhere else close nothing" {
+  elsewhere = each(
+    "{signed}\n\nPS: Or Monday.",
+    "\n\n> Why?{signed}\n\n> When?",
+    "\n\n{quoted(both)}",
+    copied("Words from a message that isn't here.{signed}"),
+  )
+  expect repeats(vendor_thread(second: elsewhere)) == []
+  expect repeats(vendor_thread(elsewhere, signed)) == []
+}
+
+test "wrapping makes no difference, but where a paragraph starts does" {
+  rewrapped = both.replace("in error", "in\nerror")
+  expect repeats(vendor_thread(second: "\n\n{rewrapped}")) == ["2 → 0: {rewrapped}"]
+  expect repeats(vendor_thread(second: "\n\nThanks,\n{both}")) == ["2 → 0: {notice}"]
+}
+
+test "a changed paragraph ends the match, and is a sign-off of its own from then on" {
+  changed = signed.replace("0100", "0199")
+  messages = vendor_thread(second: changed + copied(discount))
+    + [Message { sender: "Ann Lee", text: "They offered ten percent.{changed}" }]
+  expect repeats(messages) == ["2 → 0: {notice}", "3 → 2: {changed.trim()}"]
+  expect repeats(vendor_thread(second: signed.replace("delete", "keep"))) == []
+}
+
+test "it takes eight words in all" {
+  (ending, count) = each(("Thanks,\n\nAnn", 0), ("1 2 3\n\n4 5 6 7", 0), ("1 2 3 4\n\n5 6 7 8", 1))
+  expect repeats(vendor_thread("\n\n{ending}", "\n\n{ending}")).size == count
+}
+
+test "a signature is one too, and so are the lines that are drawn around a notice" {
+  ending = each("-- \n{card}", "{rule}\n{notice}\n{rule}")
+  below = each("", copied(discount), "\nBob wrote:\n{quoted(discount)}")
+  expect repeats(vendor_thread("\n{ending}", "\n{ending}{below}")) == ["2 → 0: {ending}"]
+}
+
+test "only the same sender's earliest message counts" {
+  messages =
+    in_turn(["Bob", "Ann", "Ann Lee", "Ann", "Ann"].map(name => (Text(name), Text(notice))))
+  expect repeats(messages) == ["3 → 1: {notice}", "4 → 1: {notice}"]
+}
+
+test "messages that name no sender may be from different people" {
+  from = each("", "From: \n")
+  expect repeats(["1", "2"].flat_map(id => mail.parse_file("{from}Message-ID: {id}\n\n{notice}")))
+    == []
+}
