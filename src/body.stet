@@ -95,7 +95,7 @@ pub spec fn has_real_headers(lines: [Line], text: [u8]) -> Bool {
 
 pub type Role =
   | remark    // anything that the sender has to say, or quotes
-  | aside     // a signature, a divider, or a line that introduces a quotation
+  | aside     // a signature, a repeated sign-off, a divider, or what introduces a quotation
   | header    // the sender, date and so on, above a message that's copied without quote marks
   | copied    // text without quote marks that has turned out to be from another message
   | stand_in  // a remark that's quoted or copied from a missing message, and takes its marks
@@ -214,6 +214,10 @@ pub fn Body.mark_as_quoted(edit self, paragraph: Size, role: Role) {
   }
 
   @paragraphs[paragraph].role = role
+}
+
+pub fn Body.mark_as_signature(edit self, paragraphs: Span) {
+  for at in paragraphs.start..paragraphs.end { @paragraphs[at].role = :aside }
 }
 
 pub fn Body.set_stand_ins(edit self, take found: List<StandIn>) { @stand_ins = found }

@@ -9,6 +9,7 @@ import ./fold_rules { is_folded_right }
 import ./mail { Message }
 import ./mark_rules { Mark, are_marks_of, are_targets, is_answered_right, is_made }
 import ./quotes { Citation }
+import ./sign_offs { SignOff }
 import ./targets
 import ./thread { Thread }
 import ./typeset
@@ -23,6 +24,8 @@ pub type Discussion {
   pub readonly repeats: List<List<Citation?>>,
   // What each of its quoted paragraphs that stay visible is most like. That's exact for a repeat.
   pub readonly alterations: List<List<Alteration?>>,
+  // Its sign-offs that are repeats, in order.
+  pub readonly sign_offs: List<List<SignOff>>,
   // What an answer to each of its paragraphs is an answer to.
   targets: ProofOnly<List<List<Citation?>>>,
   // The remarks that a post answers.
@@ -33,6 +36,7 @@ pub type Discussion {
     == @bodies.size
     == @repeats.size
     == @alterations.size
+    == @sign_offs.size
     == @targets.size
     == @exchanges.size
     == @marks.size
@@ -56,6 +60,7 @@ pub fn Discussion.new(messages: [Message]) -> Discussion {
   var bodies = whole.posts.map(post => Body.new(post.message.text))
   index = Concordance.new(bodies)
   found = authorship.settle(whole.posts, edit bodies, index)
+  signed = sign_offs.settle(whole.posts, edit bodies)
   addressed = targets.find_all(bodies, index, found)
   exchanges = List.filled_by(bodies.size, post => {
     answers.exchanges(bodies, post, addressed, whole.posts[post].is_orphan)
@@ -72,6 +77,7 @@ pub fn Discussion.new(messages: [Message]) -> Discussion {
     index,
     repeats: take found.repeats,
     alterations: take found.alterations,
+    sign_offs: signed,
     targets: proof_only(addressed),
     exchanges,
     marks,

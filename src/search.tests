@@ -1,6 +1,8 @@
 import ./drafts { Pick, Step }
 import ./mail { Message }
-import ./samples { copied, downtime, move, opening, plan, plan_thread, question, quoted, reply }
+import ./samples {
+  copied, downtime, move, opening, plan, plan_thread, question, quoted, reply, vendor_thread,
+}
 
 // Lists each result's sender and sentences, with the match in brackets.
 fn listed(messages: [Message], typed: Str) -> List<Text> {
@@ -86,6 +88,21 @@ test "dimmed text comes last, and only the first time" {
     Message { ..reply("Ann", "Bob", signed), id: "again" },
   ]
   expect listed(messages, "support") == ["Bob: Ask [support].", "Ann (dimmed): --  Ann, [support]"]
+}
+
+test "a repeated sign-off is only found where it was first used" {
+  expect listed(vendor_thread(), "confidential") == ["Ann Lee: This email is [confidential]."]
+  expect listed(vendor_thread(), "from:ann 555")
+    == ["Ann Lee: Ann Lee Platform team, Example Corp +1 [555] 0100"]
+  found = found_in_text(Discussion.new(vendor_thread()), each("confidential", "from:ann 555"))
+  expect found.map(each => each.post) == [0]
+}
+
+test "a match that runs into a repeated sign-off or out of it is new, and isn't a remark" {
+  expect listed(vendor_thread(), "today. ann").size == 1
+  expect listed(vendor_thread(), "from:ann today. ann") == []
+  found = listed(vendor_thread(), "it. -----orig")
+  expect found.size == 1 and found[0].starts_with("Ann Lee (dimmed): If you received")
 }
 
 test "the first to quote a missing message is listed, even if a later one is read sooner" {

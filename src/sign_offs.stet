@@ -15,8 +15,18 @@ pub data SignOff { paragraphs: Span, origin: Passage }
 // paragraph's words and by the entry for the one below it, and has where that first stood.
 type Closings = Map<(Text, Position?), Position>
 
-// Returns each post's repeated sign-offs, in order. The bodies' copies have to be marked.
-pub fn find_all(posts: [Post], bodies: [Body]) -> List<List<SignOff>> {
+// Makes each repeated sign-off count as a signature, and returns each post's in order. The bodies'
+// copies have to be marked already.
+pub fn settle(posts: [Post], edit bodies: [Body]) -> List<List<SignOff>> {
+  found = find_all(posts, bodies)
+  for post, repeats in found {
+    for repeat in repeats { bodies[post].mark_as_signature(repeat.paragraphs) }
+  }
+
+  found
+}
+
+fn find_all(posts: [Post], bodies: [Body]) -> List<List<SignOff>> {
   var by_sender = Map<Text, Closings>(), all = List<List<SignOff>>()
   for post, source in bodies {
     message = posts[post].message

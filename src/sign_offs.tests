@@ -6,7 +6,7 @@ import ./samples { card, copied, discount, in_turn, notice, quoted, signed, vend
 fn repeats(messages: [Message]) -> List<Text> {
   whole = Discussion.new(messages)
   var found = List<Text>()
-  for post, sign_offs in find_all(whole.thread.posts, whole.bodies) {
+  for post, sign_offs in whole.sign_offs {
     source = whole.bodies[post]
     for each in sign_offs {
       found.push("{post} → {each.origin.post}: {source.text_of(source.words_in(each.paragraphs))}")
@@ -92,4 +92,28 @@ test "messages that name no sender may be from different people" {
   from = each("", "From: \n")
   expect repeats(["1", "2"].flat_map(id => mail.parse_file("{from}Message-ID: {id}\n\n{notice}")))
     == []
+}
+
+test "a repeat is no part of an answer, and no answer by itself" {
+  text = each(
+    "Yes.{signed}{copied(discount)}",
+    "{quoted(discount)}\n\nYes.{signed}",
+    "Yes.{copied(discount)}{signed}",
+    "Yes.\n\n{quoted(discount)}{signed}",
+  )
+  whole = Discussion.new(in_turn([("Ann", "Hello.{signed}"), ("Bob", discount), ("Ann", text)]))
+  expect samples.own_words(whole, 2) == "Yes."
+  expect samples.marks(whole) == ["Bob: {discount} → Yes."]
+}
+
+test "an answer to a whole message doesn't mark its repeated sign-off" {
+  messages = vendor_thread(second: signed)
+  bob = samples.reply("Bob", "2", "{quoted(messages[2].text)}\n\nGood.")
+  expect samples.marks(Discussion.new(messages + [bob]))
+    == ["Ann Lee: I will call them today. → Good."]
+}
+
+test "the first use is still the sender's remark, as is someone else's" {
+  whole = Discussion.new(in_turn([("Ann", "Hello.\n\n{notice}"), ("Bob", "Hi.\n\n{notice}")]))
+  expect samples.own_words(whole, each(0, 1)).ends_with(notice)
 }
