@@ -10,6 +10,7 @@ import ./page { Row, RowKind, Zoom }
 import ./row_rules {
   are_rows_of, has_word, hides_only_repeats, is_true, leads_to_answers, start_count,
 }
+import ./sign_offs { SignOff }
 import ./typeset { LineBreaks }
 
 // Longer lines are hard to read.
@@ -51,36 +52,25 @@ pub fn rows(whole: Discussion, post: Size, layout: Layout) -> List<Row> {
   claim start_count(result, post) == 1
   claim every word in 0..whole.bodies[post].words.size { has_word(result, post, word) }
 
-  is_full = layout.zoom is :full_text
   var section = Section {
     whole,
     post,
     layout,
     columns: min(layout.columns, max_text_columns),
-    breaks: if is_full { :as_written } else { :reflowed },
+    breaks: if layout.zoom is :full_text { :as_written } else { :reflowed },
     rows: [heading(whole, post)],
   }
 
   section.add_opening_notices()
 
-  paragraphs = whole.bodies[post].paragraphs
-  blocks = folds.blocks(whole.folded(post))
-  for at, block in blocks {
-    invariant section.reached
-      == if at == 0 { 0 } else { paragraphs[blocks[at - 1].paragraphs.end - 1].words.end }
-
-    first = paragraphs[block.paragraphs.start]
-    if first.follows_blank { section.add_blank() }
-    if whole.alterations[post][block.paragraphs.start] is some(alteration) and not block.is_fold {
-      section.add_altered(first, alteration)
-    } else if not block.is_fold {
-      section.add_paragraph(first)
-    } else if is_full or layout.opened.has((post, block.paragraphs.start)) {
-      section.add_open_fold(block.paragraphs)
-    } else {
-      section.add_closed_fold(block.paragraphs)
-    }
+  var next = 0
+  for sign_off in whole.sign_offs[post] {
+    section.add_blocks(Span { start: next, end: sign_off.paragraphs.start })
+    section.add_sign_off(sign_off)
+    next = sign_off.paragraphs.end
   }
+
+  section.add_blocks(Span { start: next, end: whole.bodies[post].paragraphs.size })
 
   for index, note in whole.thread.posts[post].message.notes {
     section.add_notice(note, :note(index))
@@ -143,6 +133,66 @@ fn Section.add_notice(edit self, text: Str, notice: Notice?) {
 
 fn Section.add_blank(edit self) {
   if @rows.last()?.kind != :blank { @rows.push(Row { kind: :blank, post: @post, fold: @fold }) }
+}
+
+fn Section.is_open(self, fold: Size) -> Bool {
+  @layout.zoom is :full_text or @layout.opened.has((@post, fold))
+}
+
+// Adds some paragraphs that have no repeated sign-off among them.
+fn Section.add_blocks(edit self, among: Span) {
+  blocks = folds.blocks(@whole.folded(@post)[among.start..among.end])
+  for block in blocks {
+    paragraphs = Span {
+      start: among.start + block.paragraphs.start,
+      end: among.start + block.paragraphs.end,
+    }
+
+    first = @whole.bodies[@post].paragraphs[paragraphs.start]
+    if first.follows_blank { @add_blank() }
+    if @whole.alterations[@post][paragraphs.start] is some(alteration) and not block.is_fold {
+      @add_altered(first, alteration)
+    } else if not block.is_fold {
+      @add_paragraph(first)
+    } else if @is_open(paragraphs.start) {
+      @add_open_fold(paragraphs)
+    } else {
+      @add_closed_fold(paragraphs)
+    }
+  }
+}
+
+fn Section.add_sign_off(edit self, sign_off: SignOff) {
+  Span { start, end } = sign_off.paragraphs
+  source = @whole.bodies[@post]
+  if source.paragraphs[start].follows_blank { @add_blank() }
+
+  if @is_open(start) {
+    @fold = start
+    for index in start..end {
+      paragraph = source.paragraphs[index]
+      if paragraph.follows_blank and index > start { @add_blank() }
+      @add_text(paragraph, paragraph.words, :aside, sign_off.origin)
+    }
+
+    @fold = none
+  } else {
+    @rows.push(Row {
+      kind: :fold,
+      post: @post,
+      words: source.words_in(sign_off.paragraphs),
+      fold: start,
+      link: sign_off.origin,
+      lead: "▸ ",
+      name: @whole.sender(@post),
+      text: "(sign-off)",
+      trailer: line_count(source.paragraphs[start], source.paragraphs[end - 1]),
+    })
+  }
+}
+
+fn line_count(first: Paragraph, last: Paragraph) -> Text {
+  (last.lines.end - first.lines.start).with_noun("line", "lines")
 }
 
 fn Section.add_text(
@@ -316,7 +366,7 @@ fn Section.closed_fold(self, paragraphs: Span) -> Row {
     lead: "▸ ",
     name: @whole.sender(gist.post),
     text: "{@secondhand_label(gist)}{@whole.preview(gist, @columns)}",
-    trailer: (last.lines.end - first.lines.start).with_noun("line", "lines"),
+    trailer: line_count(first, last),
   }
 }
 

@@ -16,7 +16,7 @@ pub table Command  | keys: Str    | works_in_list: Bool | description: Str {
   answered         | "u"          | false               | "Up to the remark or message that this answers"
   zoom_in          | "+"          | false               | "Zoom in, toward the full text"
   zoom_out         | "-"          | false               | "Zoom out, toward the outline"
-  toggle_fold      | "o"          | false               | "Open or close a folded quotation"
+  toggle_fold      | "o"          | false               | "Open or close a folded quotation or sign-off"
   next_message     | "n"          | false               | "Next message"
   previous_message | "p"          | false               | "Previous message"
   down             | "j ↓"        | true                | "Down a line"

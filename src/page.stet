@@ -22,7 +22,7 @@ pub type RowKind =
   | aside
   | quoted
   | quoted_remark  // a sentence of a missing message that drew answers
-  | fold           // stands for quoted text that isn't shown
+  | fold           // stands for a quotation or a sign-off that isn't shown
   | credit         // says who first said the quoted text below it
   | warning        // says how the quoted text below it was altered
   | blank
