@@ -25,15 +25,16 @@ pub type Step =
   | take_in(Excerpt, Style)
   | blank_line
   | sign
+  | sign_off_as_first_sender
 
 // Returns at least one message.
 pub fn thread_of(steps: [Step]) -> List<Message> {
   var made: List<Message> = [opening("P0", "We ship late? Émile’s ship shipped.\n")]
-  var missing = List<Text>()
+  var missing = List<Text?>()
   for step in steps.first_items(30) {
     added = match step {
       :new_message(parent, is_missing) => {
-        if is_missing { missing.push(made[made.size - 1].sender) }
+        if is_missing { missing.push(made[made.size - 1].id) }
         made.push(reply("P{made.size}", "P{parent % made.size}", ""))
         continue
       }
@@ -42,12 +43,16 @@ pub fn thread_of(steps: [Step]) -> List<Message> {
       :take_in(excerpt, :copied) => copied(text_of(made, excerpt))
       :blank_line => ""
       :sign => "-- \nWe ship"
+      :sign_off_as_first_sender => {
+        made[made.size - 1].sender = "P0"
+        "\nWe ship late?\n\nÉmile’s ship shipped. We ship"
+      }
     }
 
     made[made.size - 1].text.add("{added}\n")
   }
 
-  made.filter(message => not missing.has(message.sender))
+  made.filter(message => not missing.has(message.id))
 }
 
 fn text_of(made: [Message], excerpt: Excerpt) -> Text {

@@ -1,5 +1,6 @@
 import ./discussion { Discussion }
 import ./mail { Message }
+import ./page { Row }
 import ./samples { card, copied, discount, in_turn, notice, quoted, signed, vendor_thread }
 
 // Lists each repeated sign-off, after its post and the one that it leads to.
@@ -117,3 +118,82 @@ test "the first use is still the sender's remark, as is someone else's" {
   whole = Discussion.new(in_turn([("Ann", "Hello.\n\n{notice}"), ("Bob", "Hi.\n\n{notice}")]))
   expect samples.own_words(whole, each(0, 1)).ends_with(notice)
 }
+
+// The rest checks generated threads against a slow model. What each sender typed, and where, is
+// known from how the message was made.
+table Typed | text: Str {
+  thanks    | "Thanks,"
+  card      | "Ann Lee Platform team 555 0100"
+  new_card  | "Ann Lee Platform team 555 0199"
+  notice    | "This email is confidential, so please delete it."
+}
+
+type Sender = ann | bob
+type Width = Size where 1 <= it <= 8
+type Paragraphs = List<Typed> where it.size <= 3
+
+// What comes below the sender's first paragraphs.
+type Rest =
+  | nothing
+  | quotations(has_attribution: Bool, between: Paragraphs, below: Paragraphs)
+  | copy_of_missing(Paragraphs)
+
+data Draft { sender: Sender, top: Paragraphs, rest: Rest, width: Width }
+
+fn Draft.typed(self, paragraphs: [Typed]) -> Text {
+  paragraphs
+    .map(each => each.text.words().list().chunks(@width).map(line => line.join(" ")).join("\n"))
+    .join("\n\n")
+}
+
+fn Draft.text(self, post: Size) -> Text {
+  @typed(@top) + match @rest {
+    :nothing => ""
+    :quotations(has_attribution, between, below) => "\n{if has_attribution { "Cy wrote:" } else { "" }}\n> Why{post}?\n\n{@typed(between)}\n\n> When{post}?\n\n{@typed(below)}"
+    :copy_of_missing(paragraphs) => copied(paragraphs.map(each => "{each.name}{post}").join("\n\n"))
+  }
+}
+
+fn Draft.closings(self) -> List<List<Typed>> {
+  if @rest is :quotations(_, _, below) { [@top, below] } else { [@top] }
+}
+
+// Returns the post that a closing's repeat leads to, and the words of that repeat.
+fn modeled(earlier: [Draft], sender: Sender, closing: [Typed]) -> (Size, Text)? {
+  for start in 0..closing.size {
+    ending = closing[start..]
+    words = ending.map(each => each.text).join(" ")
+    first = earlier.find_where(draft => {
+      draft.sender == sender
+        and draft.closings().any(each => each.last_items(ending.size) == ending)
+    })
+
+    if first is some(post) and words.words().count() >= 8 { return (post, words) }
+  }
+
+  none
+}
+
+test "just the repeats of the slow model are folded, and lead where it says" (all: List<Draft>) {
+  drafts = all.first_items(12)
+  whole = Discussion.new(in_turn(List.filled_by(drafts.size, post => {
+    (Text(drafts[post].sender.name), drafts[post].text(post))
+  })))
+
+  for post, draft in drafts {
+    folds = samples.rows_of(whole, post).filter(row => row.kind is :fold)
+    expect folds.map(row => (target_of(row).post, whole.words_of(row.passage(), 999)))
+      == draft.closings().filter_map(closing => modeled(drafts[..post], draft.sender, closing))
+
+    // The words that it leads to are the same, and the row that they start on isn't folded.
+    for row in folds {
+      target = target_of(row)
+      expect whole.words_of(target, 999) == whole.words_of(row.passage(), 999)
+      landing =
+        samples.rows_of(whole, target.post).first_where(each => each.passage().overlaps(target))
+      expect landing?.has_text() == true and landing?.words.start == target.words.start
+    }
+  }
+}
+
+fn target_of(row: Row) -> Passage { row.link else panic("a fold leads somewhere") }
