@@ -12,8 +12,12 @@ const min_words = 8
 pub data SignOff { paragraphs: Span, origin: Passage }
 
 // One sender's closings, as a tree that's read from the last paragraph up. It's keyed by a
-// paragraph's words and by the entry for the one below it, and has where that first stood.
-type Closings = Map<(Text, Position?), Position>
+// paragraph's words, and by the start of the entry for the one below it.
+type Closings = Map<(Text, Position?), Entry>
+
+// Where a paragraph first stood. Most closings are never repeated, so the paragraphs that were
+// `above` it there stay out of the tree until another closing gets this far.
+data Entry { start: Position, above: Span }
 
 // Makes each repeated sign-off count as a signature, and returns each post's in order. The bodies'
 // copies have to be marked already.
@@ -49,10 +53,18 @@ fn add_closing(edit seen: Closings, bodies: [Body], post: Size, closing: Span) -
   source = bodies[post]
   var below: Position? = none, repeat: (Size, Position)? = none
   for at in reverse closing.start..closing.end {
-    here = Passage { post, words: source.paragraphs[at].words }
-    first = copy seen.get_or_insert((source.spelled_out(here.words), below), here.start())
+    here = entry_for(bodies, post, Span { ..closing, end: at + 1 })
+    edit entry = seen.get_or_insert(key_for(bodies, here, below), here)
+    first = copy entry.start
+    if first == here.start { break }
     if first.post < post { repeat = (at, first) }
+
+    above = replace(edit entry.above, Span { start: 0, end: 0 })
     below = first
+    if above.size() > 0 {
+      next = entry_for(bodies, first.post, above)
+      seen[key_for(bodies, next, below)] = next
+    }
   }
 
   (start, first) = try repeat
@@ -62,6 +74,20 @@ fn add_closing(edit seen: Closings, bodies: [Body], post: Size, closing: Span) -
 
   origin = match_at(bodies, repeated, first) else panic("the tree is keyed by these words")
   SignOff { paragraphs, origin }
+}
+
+// Returns the entry for the last of these paragraphs.
+fn entry_for(bodies: [Body], post: Size, paragraphs: Span) -> Entry {
+  last = paragraphs.end - 1
+  Entry {
+    start: Position { post, word: bodies[post].paragraphs[last].words.start },
+    above: Span { ..paragraphs, end: last },
+  }
+}
+
+fn key_for(bodies: [Body], entry: Entry, below: Position?) -> (Text, Position?) {
+  source = bodies[entry.start.post]
+  (source.spelled_out(source.paragraphs[entry.above.end].words), below)
 }
 
 // Returns the sender's paragraphs above the first quotation or copy, and those below the last.

@@ -76,6 +76,11 @@ fn main() {
   changed = Change.new_word.line
   check("a copy with its end changed", thread(:copied, log + line, log + changed), changed)
 
+  // Each line is a paragraph, and all but the first are a repeated sign-off.
+  spaced = "{line}\n\n".repeat(50_000)
+  twice = message("Ann", "", spaced) + message("Ann", "Ann", "Again.\n\n{spaced}")
+  check("a log that's sent twice", twice, "(sign-off)")
+
   // At this size, time that grew with its square would be far over the limit.
   for style in Style.all {
     for change in Change.all {
