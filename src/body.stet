@@ -194,6 +194,16 @@ pub spec fn has_same_paragraphs(a: Body, b: Body) -> Bool {
     }
 }
 
+// Whether they only differ in the roles of paragraphs that aren't quoted in either.
+pub spec fn has_same_quotations(a: Body, b: Body) -> Bool {
+  has_same_paragraphs(a, b)
+    and a.sentences == b.sentences
+    and a.stand_ins == b.stand_ins
+    and every at, paragraph in a.paragraphs {
+      paragraph == b.paragraphs[at] or not (paragraph.is_quoted() or b.paragraphs[at].is_quoted())
+    }
+}
+
 // Splits paragraphs as a blank line above each of these lines would.
 pub fn Body.start_paragraphs_at(edit self, lines: [Size]) {
   claim has_same_lines(self, old self)
@@ -217,6 +227,12 @@ pub fn Body.mark_as_quoted(edit self, paragraph: Size, role: Role) {
 }
 
 pub fn Body.mark_as_signature(edit self, paragraphs: Span) {
+  claim has_same_paragraphs(self, old self)
+  claim @sentences == old @sentences and @stand_ins == old @stand_ins
+  claim every at, each in @paragraphs {
+    each.role == if paragraphs.has(at) { :aside } else { (old @paragraphs)[at].role }
+  }
+
   for at in paragraphs.start..paragraphs.end { @paragraphs[at].role = :aside }
 }
 

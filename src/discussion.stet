@@ -9,6 +9,7 @@ import ./fold_rules { is_folded_right }
 import ./mail { Message }
 import ./mark_rules { Mark, are_marks_of, are_targets, is_answered_right, is_made }
 import ./quotes { Citation }
+import ./sign_off_rules { are_asides, are_sign_offs }
 import ./sign_offs { SignOff }
 import ./targets
 import ./thread { Thread }
@@ -45,6 +46,9 @@ pub type Discussion {
     is_folded_right(@bodies, index, post.parent, @repeats[index])
   }
   claim every post, each in @bodies { is_marked(each, @repeats[post], @alterations[post]) }
+  claim every post, each in @sign_offs {
+    are_sign_offs(@thread.posts, @bodies, post, each) and are_asides(@bodies[post], each)
+  }
   claim every post, each in @targets {
     are_targets(@bodies, post, @repeats[post], @alterations[post], each)
   }
@@ -60,8 +64,33 @@ pub fn Discussion.new(messages: [Message]) -> Discussion {
   var bodies = whole.posts.map(post => Body.new(post.message.text))
   index = Concordance.new(bodies)
   found = authorship.settle(whole.posts, edit bodies, index)
+  spec unsigned = bodies
   signed = sign_offs.settle(whole.posts, edit bodies)
+  prove every post, repeats in found.repeats {
+    is_folded_right(bodies, post, whole.posts[post].parent, repeats)
+  } by {
+    fold_rules.is_still_folded_right(unsigned, bodies, post, whole.posts[post].parent, repeats)
+  }
+
+  prove every post, each in bodies {
+    is_marked(each, found.repeats[post], found.alterations[post])
+  } by {
+    authorship.is_still_marked(unsigned[post], each, found.repeats[post], found.alterations[post])
+  }
+
   addressed = targets.find_all(bodies, index, found)
+  prove every post, each in addressed {
+    every at, paragraph in bodies[post].paragraphs { each[at] is none or paragraph.is_quoted() }
+  } by {
+    mark_rules.only_quotations_have_targets(
+      bodies,
+      post,
+      found.repeats[post],
+      found.alterations[post],
+      each,
+    )
+  }
+
   exchanges = List.filled_by(bodies.size, post => {
     answers.exchanges(bodies, post, addressed, whole.posts[post].is_orphan)
   })

@@ -8,7 +8,7 @@ import ./folds
 import ./notices { Notice }
 import ./page { Row, RowKind, Zoom }
 import ./row_rules {
-  are_rows_of, has_word, hides_only_repeats, is_true, leads_to_answers, start_count,
+  are_rows_of, has_word, hides_only_repeats, hides_sign_off, is_true, leads_to_answers, start_count,
 }
 import ./sign_offs { SignOff }
 import ./typeset { LineBreaks }
@@ -64,7 +64,10 @@ pub fn rows(whole: Discussion, post: Size, layout: Layout) -> List<Row> {
   section.add_opening_notices()
 
   var next = 0
-  for sign_off in whole.sign_offs[post] {
+  for at, sign_off in whole.sign_offs[post] {
+    invariant next == if at == 0 { 0 } else { whole.sign_offs[post][at - 1].paragraphs.end }
+    invariant section.has_reached(next)
+
     section.add_blocks(Span { start: next, end: sign_off.paragraphs.start })
     section.add_sign_off(sign_off)
     next = sign_off.paragraphs.end
@@ -135,14 +138,25 @@ fn Section.add_blank(edit self) {
   if @rows.last()?.kind != :blank { @rows.push(Row { kind: :blank, post: @post, fold: @fold }) }
 }
 
+// Whether the rows have the words of just the first `count` paragraphs.
+spec fn Section.has_reached(self, count: Int) -> Bool {
+  all = @whole.bodies[@post].paragraphs
+  0 <= count <= all.size and @reached == if count == 0 { 0 } else { all[count - 1].words.end }
+}
+
 fn Section.is_open(self, fold: Size) -> Bool {
   @layout.zoom is :full_text or @layout.opened.has((@post, fold))
 }
 
 // Adds some paragraphs that have no repeated sign-off among them.
 fn Section.add_blocks(edit self, among: Span) {
+  proved require @has_reached(among.start)
+  claim @has_reached(among.end)
+
   blocks = folds.blocks(@whole.folded(@post)[among.start..among.end])
-  for block in blocks {
+  for at, block in blocks {
+    invariant @has_reached(among.start + if at == 0 { 0 } else { blocks[at - 1].paragraphs.end })
+
     paragraphs = Span {
       start: among.start + block.paragraphs.start,
       end: among.start + block.paragraphs.end,
@@ -163,6 +177,9 @@ fn Section.add_blocks(edit self, among: Span) {
 }
 
 fn Section.add_sign_off(edit self, sign_off: SignOff) {
+  proved require @whole.sign_offs[@post].has(sign_off) and @has_reached(sign_off.paragraphs.start)
+  claim @has_reached(sign_off.paragraphs.end)
+
   Span { start, end } = sign_off.paragraphs
   source = @whole.bodies[@post]
   if source.paragraphs[start].follows_blank { @add_blank() }
@@ -170,6 +187,8 @@ fn Section.add_sign_off(edit self, sign_off: SignOff) {
   if @is_open(start) {
     @fold = start
     for index in start..end {
+      invariant @has_reached(index)
+
       paragraph = source.paragraphs[index]
       if paragraph.follows_blank and index > start { @add_blank() }
       @add_text(paragraph, paragraph.words, :aside, sign_off.origin)
@@ -177,10 +196,11 @@ fn Section.add_sign_off(edit self, sign_off: SignOff) {
 
     @fold = none
   } else {
+    words = source.words_in(sign_off.paragraphs)
     @rows.push(Row {
       kind: :fold,
       post: @post,
-      words: source.words_in(sign_off.paragraphs),
+      words,
       fold: start,
       link: sign_off.origin,
       lead: "▸ ",
@@ -188,6 +208,8 @@ fn Section.add_sign_off(edit self, sign_off: SignOff) {
       text: "(sign-off)",
       trailer: line_count(source.paragraphs[start], source.paragraphs[end - 1]),
     })
+
+    @reached = proof_only(words.end)
   }
 }
 

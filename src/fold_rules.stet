@@ -1,5 +1,5 @@
 // Says what may be folded, what has to be, and where a fold leads. Only claims use this module.
-import ./body { Body, has_same_lines, has_same_paragraphs }
+import ./body { Body, has_same_lines, has_same_paragraphs, has_same_quotations }
 import ./concordance { Passage, Position, has_same_words, is_word_for_word }
 import ./quotes { Citation }
 
@@ -180,7 +180,8 @@ pub spec fn is_near(bodies: [Body], source: Passage, post: Int, word: Int, unfol
     }
 }
 
-// The rules don't depend on the post's own roles, or on how later posts are split.
+// The rules don't depend on the post's own roles, on which of an earlier sender's words are
+// remarks, or on how later posts are split.
 pub proof fn is_still_folded_right(
   before: [Body],
   after: [Body],
@@ -191,7 +192,7 @@ pub proof fn is_still_folded_right(
   require is_folded_right(before, post, parent, repeats), after.size == before.size
   require every at, each in after { has_same_lines(each, before[at]) }
   require post < after.size, has_same_paragraphs(after[post], before[post])
-  require every at in 0..post { after[at] == before[at] }
+  require every at in 0..post { has_same_quotations(after[at], before[at]) }
   claim is_folded_right(after, post, parent, repeats)
 
   prove every quote: Passage {
@@ -230,7 +231,7 @@ proof fn still_in_place(
   require is_in_place(before, post, parent, above, source), after.size == before.size
   require every at, each in after { has_same_lines(each, before[at]) }
   require post < after.size, has_same_paragraphs(after[post], before[post])
-  require after.get(source.post) == before.get(source.post)
+  require source.post < after.size, after[source.post].stand_ins == before[source.post].stand_ins
   claim is_in_place(after, post, parent, above, source)
 
   prove every place: Position {

@@ -1,6 +1,7 @@
 // Says which sentences lead to which answers. Only claims use this module.
 import ./alterations { Alteration, cited }
 import ./answers { Exchange, Marks }
+import ./authorship { is_marked }
 import ./body { Body, Span }
 import ./concordance { Passage }
 import ./quotes { Citation }
@@ -25,6 +26,20 @@ pub spec fn are_targets(
     } else {
       target is none
     }
+  }
+}
+
+pub proof fn only_quotations_have_targets(
+  bodies: [Body],
+  post: Size,
+  repeats: [Citation?],
+  altered: [Alteration?],
+  targets: [Citation?],
+) {
+  require are_targets(bodies, post, repeats, altered, targets)
+  require post < bodies.size, is_marked(bodies[post], repeats, altered)
+  claim every at, paragraph in bodies[post].paragraphs {
+    targets[at] is none or paragraph.is_quoted()
   }
 }
 

@@ -4,9 +4,11 @@ import ./concordance { Passage, Position, is_word_for_word, spelling }
 import ./conventions { has_quote_mark }
 import ./phrase { Phrase }
 import ./reader { Reader }
-import ./row_rules { has_word, shows_text }
+import ./page { Row }
+import ./row_rules { has_word, hides_only_repeats, hides_sign_off, shows_text }
 import ./search { Result }
-import ./search_rules { has_phrase, is_covered, is_listed, is_repeat }
+import ./search_rules { has_phrase, is_covered, is_listed, is_quoted_word, is_repeat }
+import ./sign_off_rules { is_said_again }
 
 // Whether a word is shown as text, and not just in a fold.
 pub spec fn is_shown(current: Reader, post: Int, word: Int) -> Bool {
@@ -29,13 +31,23 @@ pub spec fn is_typed(text: [u8], lines: [Line], number: Int) -> Bool {
     and every above in 0..number + 1 { not starts_header(lines[above], text) }
 }
 
-// Such a line is never hidden, whatever it says and whatever is quoted around it.
+// Whether a word is in a closed fold that has just a repeated sign-off.
+pub spec fn is_signed_off(current: Reader, post: Int, word: Int) -> Bool {
+  any row in current.rows {
+    row.post == post
+      and row.kind is :fold
+      and row.words.has(word)
+      and hides_sign_off(row, current.discussion)
+  }
+}
+
+// Such a line is only hidden in a sign-off, whatever it says and whatever is quoted around it.
 pub proof fn typed_lines_are_shown(current: Reader, post: Size, number: Size, word: Size) {
   require current.layout.zoom is not :outline
   require current.discussion.bodies.get(post) is some(source)
     and is_typed(source.text.bytes, source.lines, number)
     and source.lines[number].words.has(word)
-  claim is_shown(current, post, word)
+  claim is_shown(current, post, word) or is_signed_off(current, post, word)
 
   source = current.discussion.bodies[post]
   body.tiles_are_in_order(source.lines.map(line => line.words), source.words.size)
@@ -55,6 +67,39 @@ pub proof fn typed_lines_are_shown(current: Reader, post: Size, number: Size, wo
   }
 
   prove has_word(current.rows, post, word)
+}
+
+// An answer that's typed between two quotations is never in a sign-off.
+pub proof fn answers_are_no_sign_offs(
+  current: Reader,
+  post: Size,
+  above: Int,
+  word: Int,
+  below: Int,
+) {
+  require current.discussion.bodies.get(post) is some(source)
+    and is_quoted_word(source, above)
+    and is_quoted_word(source, below)
+  require above <= word <= below
+  claim not is_signed_off(current, post, word)
+
+  source = current.discussion.bodies[post]
+  body.tiles_are_in_order(source.paragraphs.map(each => each.words), source.words.size)
+}
+
+// A closed fold that hides any word that isn't quoted has eight words or more. It leads to just the
+// same words, in an earlier message of the same sender's.
+pub proof fn a_sign_off_is_its_senders_repeat(current: Reader, row: Row, word: Int) {
+  require current.rows.has(row), row.kind is :fold, row.words.has(word)
+  require current.discussion.bodies.get(row.post) is some(source)
+    and not is_quoted_word(source, word)
+  claim row.link is some(origin)
+    and is_said_again(
+      current.discussion.thread.posts, current.discussion.bodies, row.post, row.words.start,
+      row.words.end, origin,
+    )
+
+  prove not hides_only_repeats(row, current.discussion)
 }
 
 proof fn no_header_without_a_start(text: [u8], lines: [Line], last: Int) {

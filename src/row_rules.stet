@@ -33,7 +33,8 @@ pub spec fn shows_text(row: Row) -> Bool {
 // Whether the row is true to the discussion. The layout only says which folds are open.
 pub spec fn is_true(row: Row, whole: Discussion, layout: Layout) -> Bool {
   match row.kind {
-    :fold => hides_only_repeats(row, whole) and is_closed(row, layout)
+    :fold =>
+      (hides_only_repeats(row, whole) or hides_sign_off(row, whole)) and is_closed(row, layout)
     :said | :remark => is_whose(row, whole, is_own: true)
     :aside | :quoted | :quoted_remark => is_whose(row, whole, is_own: false)
     :blank | :heading | :entry => row.words.size() == 0
@@ -65,6 +66,18 @@ pub spec fn hides_only_repeats(row: Row, whole: Discussion) -> Bool {
         and link.post == repeat.origin.post
         and link.words.is_within(repeat.origin.words)
     }
+}
+
+// Whether the row has just the words of a repeated sign-off, and leads to its first use.
+pub spec fn hides_sign_off(row: Row, whole: Discussion) -> Bool {
+  opaque
+  paragraphs = whole.bodies.get(row.post)?.paragraphs else return false
+  sign_offs = whole.sign_offs.get(row.post) else return false
+  any each in sign_offs {
+    row.link == each.origin
+      and paragraphs.get(each.paragraphs.start)?.words.start == row.words.start
+      and paragraphs.get(each.paragraphs.end - 1)?.words.end == row.words.end
+  }
 }
 
 // Whether the row's words are all from one of the sender's own remarks, or all from a paragraph

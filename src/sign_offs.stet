@@ -3,6 +3,9 @@ import ./body { Body, Paragraph, Span }
 import ./concordance { Passage, Position, match_at }
 import ./conventions
 import ./mail
+import ./sign_off_rules {
+  are_asides, are_sign_offs, is_outside_quotations, is_sign_off, only_signs_off,
+}
 import ./thread { Post }
 
 // Anything shorter, such as "Thanks, Ann", isn't worth folding.
@@ -22,24 +25,60 @@ data Entry { start: Position, above: Span }
 // Makes each repeated sign-off count as a signature, and returns each post's in order. The bodies'
 // copies have to be marked already.
 pub fn settle(posts: [Post], edit bodies: [Body]) -> List<List<SignOff>> {
+  proved require posts.size == bodies.size
+  claim result.size == bodies.size == (old bodies).size
+  claim every post, each in result { are_sign_offs(posts, bodies, post, each) }
+  claim every post, each in bodies {
+    are_asides(each, result[post]) and only_signs_off(each, (old bodies)[post], result[post])
+  }
+
   found = find_all(posts, bodies)
   for post, repeats in found {
-    for repeat in repeats { bodies[post].mark_as_signature(repeat.paragraphs) }
+    invariant bodies.size == (old bodies).size
+    invariant every at, each in bodies {
+      if at < post {
+        are_asides(each, found[at]) and only_signs_off(each, (old bodies)[at], found[at])
+      } else {
+        each == (old bodies)[at]
+      }
+    }
+
+    mark_all(edit bodies[post], repeats)
   }
 
   found
 }
 
+fn mark_all(edit source: Body, repeats: [SignOff]) {
+  proved require every each in repeats { is_outside_quotations(source.paragraphs, each.paragraphs) }
+  claim are_asides(source, repeats) and only_signs_off(source, old source, repeats)
+
+  for at, repeat in repeats {
+    invariant are_asides(source, repeats[..at])
+      and only_signs_off(source, old source, repeats[..at])
+
+    source.mark_as_signature(repeat.paragraphs)
+  }
+}
+
 fn find_all(posts: [Post], bodies: [Body]) -> List<List<SignOff>> {
+  proved require posts.size == bodies.size
+  claim result.size == bodies.size
+  claim every post, each in result { are_sign_offs(posts, bodies, post, each) }
+
   var by_sender = Map<Text, Closings>(), all = List<List<SignOff>>()
   for post, source in bodies {
+    invariant all.size == post
+    invariant every done, each in all { are_sign_offs(posts, bodies, done, each) }
+    invariant every sender, seen in by_sender { are_all_from(posts, sender, seen) }
+
     message = posts[post].message
     var found = List<SignOff>()
     if message.has_sender() {
       edit seen = by_sender.get_or_insert(message.sender, Closings())
-      for closing in closings_of(source) {
-        if add_closing(edit seen, bodies, post, closing) is some(repeat) { found.push(repeat) }
-      }
+      (top, bottom) = closings_of(source)
+      if add_closing(edit seen, posts, bodies, post, top) is some(repeat) { found.push(repeat) }
+      if add_closing(edit seen, posts, bodies, post, bottom) is some(repeat) { found.push(repeat) }
     }
 
     all.push(found)
@@ -48,11 +87,34 @@ fn find_all(posts: [Post], bodies: [Body]) -> List<List<SignOff>> {
   all
 }
 
+spec fn are_all_from(posts: [Post], sender: Str, seen: Closings) -> Bool {
+  every _, entry in seen { posts.get(entry.start.post)?.message.sender == sender }
+}
+
 // Adds some paragraphs to their sender's closings, and returns the last of them that are a repeat.
-fn add_closing(edit seen: Closings, bodies: [Body], post: Size, closing: Span) -> SignOff? {
+fn add_closing(
+  edit seen: Closings,
+  posts: [Post],
+  bodies: [Body],
+  post: Size,
+  closing: Span,
+) -> SignOff? {
+  proved require post < posts.size == bodies.size
+  proved require are_all_from(posts, posts[post].message.sender, seen)
+  proved require is_outside_quotations(bodies[post].paragraphs, closing)
+  claim are_all_from(posts, posts[post].message.sender, seen)
+  claim if result is some(found) {
+    is_sign_off(posts, bodies, post, found) and found.paragraphs.is_within(closing)
+  }
+
   source = bodies[post]
   var below: Position? = none, repeat: (Size, Position)? = none
   for at in reverse closing.start..closing.end {
+    invariant are_all_from(posts, posts[post].message.sender, seen)
+    invariant repeat is not some((index, place))
+      or (closing.has(index)
+        and posts.get(place.post)?.message.sender == posts[post].message.sender)
+
     here = entry_for(bodies, post, Span { ..closing, end: at + 1 })
     edit entry = seen.get_or_insert(key_for(bodies, here, below), here)
     first = copy entry.start
@@ -90,15 +152,18 @@ fn key_for(bodies: [Body], entry: Entry, below: Position?) -> (Text, Position?) 
   (source.spelled_out(source.paragraphs[entry.above.end].words), below)
 }
 
-// Returns the sender's paragraphs above the first quotation or copy, and those below the last.
-fn closings_of(source: Body) -> List<Span> {
-  all = source.paragraphs
-  first = all.find_where(each => not is_typed(each)) else return [Span { start: 0, end: all.size }]
-  last = all.find_last_where(each => not is_typed(each)) else first
+// Returns the sender's paragraphs above the first quotation or copy, and those at the very end.
+fn closings_of(source: Body) -> (Span, Span) {
+  claim is_outside_quotations(source.paragraphs, result.0)
+  claim is_outside_quotations(source.paragraphs, result.1)
+  claim result.0.end <= result.1.start
 
-  var end = first
-  while end > 0 and introduces_quotation(source, end - 1) { end -= 1 }
-  [Span { start: 0, end }, Span { start: last + 1, end: all.size }]
+  all = source.paragraphs
+  var top_end = all.find_where(each => not is_typed(each)) else 0
+  while top_end > 0 and introduces_quotation(source, top_end - 1) { top_end -= 1 }
+
+  last_quoted = all.find_last_where(each => not is_typed(each)) else -1
+  (Span { start: 0, end: top_end }, Span { start: last_quoted + 1, end: all.size })
 }
 
 fn is_typed(paragraph: Paragraph) -> Bool {
