@@ -3,9 +3,7 @@
 // Text without quote marks counts as the sender's own until it's found in an earlier message, and
 // that may show one paragraph to be several. So the posts are settled in turn, oldest first.
 import ./alterations { Alteration }
-import ./body {
-  Body, Paragraph, has_no_copies, has_same_lines, has_same_paragraphs, has_same_quotations,
-}
+import ./body { Body, Paragraph, has_no_copies, has_same_lines, has_same_paragraphs }
 import ./concordance { Concordance }
 import ./copies { Follower }
 import ./fold_rules { is_folded_right }
@@ -35,16 +33,6 @@ spec fn has_right_role(paragraph: Paragraph, is_traced: Bool) -> Bool {
   } else {
     not paragraph.is_quoted() or paragraph.depth > 0 or paragraph.is_below_header
   }
-}
-
-pub proof fn is_still_marked(
-  before: Body,
-  after: Body,
-  repeats: [Citation?],
-  altered: [Alteration?],
-) {
-  require is_marked(before, repeats, altered), has_same_quotations(after, before)
-  claim is_marked(after, repeats, altered)
 }
 
 // Splits each body's paragraphs where their author changes, and marks those that were copied.

@@ -74,8 +74,6 @@ pub fn Discussion.new(messages: [Message]) -> Discussion {
 
   prove every post, each in bodies {
     is_marked(each, found.repeats[post], found.alterations[post])
-  } by {
-    authorship.is_still_marked(unsigned[post], each, found.repeats[post], found.alterations[post])
   }
 
   addressed = targets.find_all(bodies, index, found)

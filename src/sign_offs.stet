@@ -34,7 +34,6 @@ pub fn settle(posts: [Post], edit bodies: [Body]) -> List<List<SignOff>> {
 
   found = find_all(posts, bodies)
   for post, repeats in found {
-    invariant bodies.size == (old bodies).size
     invariant every at, each in bodies {
       if at < post {
         are_asides(each, found[at]) and only_signs_off(each, (old bodies)[at], found[at])
@@ -53,12 +52,7 @@ fn mark_all(edit source: Body, repeats: [SignOff]) {
   proved require every each in repeats { is_outside_quotations(source.paragraphs, each.paragraphs) }
   claim are_asides(source, repeats) and only_signs_off(source, old source, repeats)
 
-  for at, repeat in repeats {
-    invariant are_asides(source, repeats[..at])
-      and only_signs_off(source, old source, repeats[..at])
-
-    source.mark_as_signature(repeat.paragraphs)
-  }
+  for repeat in repeats { source.mark_as_signature(repeat.paragraphs) }
 }
 
 fn find_all(posts: [Post], bodies: [Body]) -> List<List<SignOff>> {
@@ -69,7 +63,6 @@ fn find_all(posts: [Post], bodies: [Body]) -> List<List<SignOff>> {
   var by_sender = Map<Text, Closings>(), all = List<List<SignOff>>()
   for post, source in bodies {
     invariant all.size == post
-    invariant every done, each in all { are_sign_offs(posts, bodies, done, each) }
     invariant every sender, seen in by_sender { are_all_from(posts, sender, seen) }
 
     message = posts[post].message
