@@ -18,24 +18,40 @@ It opens on the outline. Press Enter to read:
     ≠ Ann Lee is quoted without “not” “any”
     > The migration should take about a week. We do need downtime for it.
 
-`┃` marks a sentence that drew answers, `→` leads to one, `▸` is a folded quotation, and `≠` is an altered one.
+`┃` marks a sentence that drew answers, `→` leads to one, `▸` is a folded quotation or sign-off, and `≠` is an altered one.
 
 If a message is missing, the earliest quotation or copy of its words stands in for it. That takes the marks, and later ones are folded and lead to it, under its quoter's name and "(quoting)".
 
 | Keys | |
 |-|-|
 | `+` `-` | Zoom between the outline, the folded conversation and the full text |
-| Enter, `l`, → | Open a message or a result, or jump from a remark to its answer, or from a quotation to its original |
+| Enter, `l`, → | Open a message or a result, or jump from a remark to its answer, or from a quotation or a sign-off to its original |
 | Backspace, `h`, ← | Go back to where you jumped from |
 | `/` | Search |
 | Esc | Go back to where you searched from |
 | `a` | After a jump to an answer or a result, on to the remark's next answer or the next result |
 | `u` | Up to the remark or message that this answers |
 | Tab, Shift-Tab | Next or previous link |
-| `o` | Open or close a folded quotation |
+| `o` | Open or close a folded quotation or sign-off |
 | `n` `p` | Next or previous message |
 | `j` `k`, ↓ ↑, Space `b`, `g` `G` | Move by a line, by a screen, or to either end |
 | `?` `q` | List the keys, or quit |
+
+## Sign-offs
+A name, a title and a legal notice are shown the first time that someone closes a message with them. After that they're one row, with or without "--" above them:
+
+    I will call them today.
+
+    ▸ Ann Lee: (sign-off)                                                 4 lines
+
+`o` opens it, and Enter leads to the earliest message of that sender's that closes with all of it. The full text shows it whole. It's dimmed, and counts as a signature does: it's no part of an answer, takes no marks, and a search only lists its first use.
+
+A sign-off is whole paragraphs at the very end of a message, or right above its first quotation or copy and that one's header or "wrote:" line. It's folded as far up as its paragraphs are word for word those that close an earlier message from the same name, if that makes eight words or more. The limits:
+- A changed paragraph is shown, and so is all that's above it. So a notice that ends with a new date or reference each time, or a new postscript, keeps the whole sign-off in sight. A name with no blank line above it is part of the reply's last paragraph.
+- Nothing but repetition tells a sign-off from a remark. If Ann twice writes "Approved." above the same sign-off, the second is folded with it, isn't in the outline and marks nothing. That goes for an answer below the last quotation too, but never for one between two.
+- Senders are known by their names, exactly as written. "Lee, Ann" isn't "Ann Lee", and two people of one name count as one. A message that names no sender has no sign-off.
+- The first use has to be in a message that's here, and not just in a quotation or a copy of it. Below a copy of a missing message, a sign-off is taken for part of that copy.
+- Without "--", the first use is still a remark. So it can be marked, be part of an answer and be found with `from:`.
 
 ## Searching
 Press `/`, type a phrase and press Enter. Esc cancels, and an empty query repeats the last one. Each sentence is listed where it was first said, and not where it's only repeated:
@@ -46,7 +62,7 @@ Press `/`, type a phrase and press Enter. Esc cancels, and an empty query repeat
       Ann Lee: I said that we do *not* need downtime.              2027-01-04 12:10
 
 - The phrase is literal, and may start or end inside a word. Case, curly quotes and wrapping make no difference, but accents do. Subjects that the conversation shows and attachments' names are searched too.
-- Quoted words are only listed if their sentence is in no earlier message, because it was altered or its message is missing. They say "(quoting)". Signatures, "Ann wrote:" lines and the headers of copies come last.
+- Quoted words are only listed if their sentence is in no earlier message, because it was altered or its message is missing. They say "(quoting)". Signatures, repeated sign-offs, "Ann wrote:" lines and the headers of copies come last, and are left out too if an earlier message has their sentence.
 - `from:carla downtime` keeps to the own words and attachments of senders with a word in their name that starts with "carla". It leaves out subjects. `from:carla` alone lists their messages.
 - Enter opens a result, and `a` goes round the others from there. Going back returns to the list, and then to where you pressed `/`. Esc goes straight there.
 
@@ -81,9 +97,10 @@ Without `>`, the text can't always settle that. These are the rules, and where t
 The proofs run from the messages that were read in to the rows that the reader holds, after any keys. They take the words as they were found, and stop at which words a row stands for. They don't say that the program never panics.
 - **Messages.** Each is in the thread exactly once, whatever its dates and references, and has exactly one heading at every zoom. Copies count as one message, and no two of them are both shown. One that's left out only differs from the one that's shown in its subject, and in lacking the end of the text.
 - **No word is lost.** Each word is in exactly one line, one paragraph and one sentence, also after paragraphs are split. In the conversation it's on a row or in a closed fold, and in the full text it's on a row.
-- **Only repeats are folded.** A paragraph is only folded if its words are, in order and byte for byte, a run of words in a message that's earlier in the order of writing. A closed fold leads to some of those words.
-- **A typed line is never hidden** if it has no `>` and there's no header such as "Original Message" at or above it.
-- **Below a header,** a paragraph without `>` is only folded where the copy had got to. That's the end of the last fold or of a piece that was wrapped off it, or, if there's been a header since, the start of the parent or of a stand-in for a missing message. Under eight words have to start exactly there, and end where a line of the original does. Eight or more may skip two words for each that's unfolded since the last fold, may start a stand-in anywhere, and after a header may start any earlier message. An answer that fits this rule can be hidden.
+- **Only repeats are folded.** A quoted or copied paragraph is only folded if its words are, in order and byte for byte, a run of words in a message that's earlier in the order of writing. A closed fold leads to some of those words.
+- **A typed line is never hidden,** other than in a repeated sign-off, if it has no `>` and there's no header such as "Original Message" at or above it.
+- **Sign-offs.** A folded sign-off is whole paragraphs with eight words or more, none of them quoted or copied, and it's never between two quotations or copies. It leads to an earlier message with the same sender's name, and none of it counts as a remark. That it leads to just the same words, so that no changed word is hidden, is checked each time that one is found.
+- **Below a header,** a paragraph without `>` is only folded as a copy where the copy had got to. That's the end of the last fold or of a piece that was wrapped off it, or, if there's been a header since, the start of the parent or of a stand-in for a missing message. Under eight words have to start exactly there, and end where a line of the original does. Eight or more may skip two words for each that's unfolded since the last fold, may start a stand-in anywhere, and after a header may start any earlier message. An answer that fits this rule can be hidden.
 - **Repeats are found.** A paragraph with `>` and four words or more is recognized as a repeat if any earlier message has those words, however they're wrapped. Right below another repeat, they also have to start a sentence there.
 - **They're traced back.** A repeat of four words or more is only traced to another quotation if no message before that one has the words.
 - **Whose words.** A paragraph that's been traced to an earlier message, altered or not, is never shown or listed as the sender's own.
@@ -97,6 +114,7 @@ The proofs run from the messages that were read in to the rows that the reader h
 - Reading mail, choosing parents, ordering messages by date, and finding the words in a line. Also which titles and fields start a header, what's a signature, a greeting or an attribution, and where paragraphs and sentences end.
 - Which differences of subject and text make two messages copies, which of them is shown, and where.
 - Finding what stands in for a missing message, and crediting it only as quoted. Generated threads with any of their messages missing check that just what each sender typed is shown as theirs, and that answers mark the right message.
+- Finding repeated sign-offs: that they close both messages, where they start and stop, and that the earliest use is the one that they lead to. Generated threads are compared with a slow model.
 - That a vote stays visible. Generated polls check each choice.
 - That a copy without `>` or a quotation of under four words is recognized, that any other repeat is drawn folded and `o` opens it, that a cut can't hide between two folds, and that a copy doesn't skip text that's still to come.
 - Who gets the credit if several people typed the same words. Generated chains of replies that alter their quotations or run them together check that it's the one in the same branch.
