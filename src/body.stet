@@ -270,6 +270,7 @@ pub fn Body.text_of(self, words: Span) -> Str {
 // Returns these words with a space after each, so that it's the same however they're wrapped.
 pub fn Body.spelled_out(self, words: Span) -> Text {
   var text = ""
+  text.reserve(@text_of(words).size + 1)
   for at in words.start..words.end {
     text.add(@word(at))
     text.push(' ')

@@ -116,7 +116,18 @@ fn sorted_by_keys(messages: [Message], keys: [Int]) -> List<Message> {
   spec unsorted = keyed
   keyed.sort_by(pair => pair.0)
   prove identical(unsorted.map(pair => pair.1), messages)
-  keyed.map(pair => pair.1)
+
+  // Moving the messages out saves a copy of all their text.
+  var sorted = List<Message>()
+  spec ordered = keyed.map(pair => pair.1)
+  prove is_permutation(ordered, messages)
+  for at, (_, message) in take keyed {
+    invariant identical(sorted, ordered[..at])
+
+    sorted.push(message)
+  }
+
+  sorted
 }
 
 fn link(messages: [Message]) -> List<Post> {
