@@ -35,6 +35,7 @@ pub fn exchanges(
   last_quoted = source.paragraphs.find_last_where(paragraph => paragraph.is_quoted()) else 0
   var found = List<Exchange>(), unanswered = Span { start: 0, end: 0 }
   for index, paragraph in source.paragraphs {
+    // Each answer so far is real, and none that has to be listed is left out.
     invariant every exchange in found { is_real(bodies, post, citations, exchange) }
     invariant every at in 0..index { is_answer_listed(bodies, source, citations, at, found) }
     invariant unanswered.end == index and has_no_remark_between(source, unanswered.start - 1, index)

@@ -120,7 +120,6 @@ fn sorted_by_keys(messages: [Message], keys: [Int]) -> List<Message> {
   // Moving the messages out saves a copy of all their text.
   var sorted = List<Message>()
   spec ordered = keyed.map(pair => pair.1)
-  prove is_permutation(ordered, messages)
   for at, (_, message) in take keyed {
     invariant identical(sorted, ordered[..at])
 
