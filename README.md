@@ -94,21 +94,30 @@ Without `>`, the text can't always settle that. These are the rules, and where t
 - Only a paragraph that starts with "PS" or "P.S." ends a signature, so one with no blank line above it is still part of the signature.
 
 ## What's proved
-The proofs run from the messages that were read in to the rows that the reader holds, after any keys. They take the words as they were found, and stop at which words a row stands for. They don't say that the program never panics.
-- **Messages.** Each is in the thread exactly once, whatever its dates and references, and has exactly one heading at every zoom. Copies count as one message, and no two of them are both shown. One that's left out only differs from the one that's shown in its subject, and in lacking the end of the text.
-- **No word is lost.** Each word is in exactly one line, one paragraph and one sentence, also after paragraphs are split. In the conversation it's on a row or in a closed fold, and in the full text it's on a row.
-- **Only repeats are folded.** A quoted or copied paragraph is only folded if its words are, in order and byte for byte, a run of words in a message that's earlier in the order of writing. A closed fold leads to some of those words.
-- **A typed line is never hidden,** other than in a repeated sign-off, if it has no `>` and there's no header such as "Original Message" at or above it.
-- **Sign-offs.** A folded sign-off is whole paragraphs with eight words or more, none of them quoted or copied, and it's never between two quotations or copies. It leads to an earlier message with the same sender's name, and none of it counts as a remark. That it leads to just the same words, so that no changed word is hidden, is checked each time that one is found.
-- **Below a header,** a paragraph without `>` is only folded as a copy where the copy had got to. That's the end of the last fold or of a piece that was wrapped off it, or, if there's been a header since, the start of the parent or of a stand-in for a missing message. Under eight words have to start exactly there, and end where a line of the original does. Eight or more may skip two words for each that's unfolded since the last fold, may start a stand-in anywhere, and after a header may start any earlier message. An answer that fits this rule can be hidden.
+The proofs run from the messages that were read in to the rows that the reader holds, after any keys. They say which words a row stands for, but not how it's drawn, and not that the program never panics.
+
+They also take on trust how the text was sorted into quotations, signatures and remarks, beyond what's said here. A *remark* is text that the reader takes for the sender's own, other than a signature, a repeated sign-off, a header or a "wrote:" line. So a copy whose header isn't recognized counts as the copier's remark, and a reply that's folded with a sign-off doesn't count as a remark at all.
+- **Messages.** Each is in the thread exactly once, whatever its dates and references, and has exactly one heading at every zoom. A message that came twice is shown once. The one that's left out only differs from it in its subject, or in lacking the end of the text.
+- **No word is lost.** In the conversation, each word of a message's text is on a row or in a closed fold. In the full text it's on a row. Turning HTML and other mail into that text is only tested.
+- **Only repeats are folded.** A quoted or copied paragraph is only folded if an earlier message has exactly its words, in order and with none in between. A closed fold leads to some of those words.
+- **A typed line is never hidden,** other than in a repeated sign-off. That's a line with no `>`, and no header such as "Original Message" at or above it.
+- **Sign-offs.** A row that says "(sign-off)" hides whole paragraphs of eight words or more in all, with no quotation or copy among them, and is never between two of those. It leads to an earlier message with the same sender's name. That it leads to just the same words, so that no changed word is hidden, is checked each time that one is found. None of this covers a sign-off that's taken for part of a copy, which can lead to someone else.
+- **Below a header,** a paragraph without `>` is only folded as a copy if it's about where the copy had got to. An answer or a sign-off that happens to match there can be hidden too.
+  - The copy has got to the end of the last fold, or of a piece that was wrapped off it. After a header, it may also start the parent, or a stand-in for a missing message.
+  - A paragraph of under eight words has to start exactly there, and end where a line of the original does.
+  - A longer one may skip two words for each word that's been left visible since the last fold. It may also start a stand-in, or, after a header, any earlier message.
 - **Repeats are found.** A paragraph with `>` and four words or more is recognized as a repeat if any earlier message has those words, however they're wrapped. Right below another repeat, they also have to start a sentence there.
 - **They're traced back.** A repeat of four words or more is only traced to another quotation if no message before that one has the words.
 - **Whose words.** A paragraph that's been traced to an earlier message, altered or not, is never shown or listed as the sender's own.
-- **Marks.** An answer is its sender's own words. It only marks remarks that its message's quotations lead to, and it's either the first thing said below that quotation, or on top of them all. A remark that's typed directly below a quoted paragraph, with another further down, always marks the remarks that the upper one leads to. A quotation leads to what it was traced to, if that has any remark, and a stand-in leads to itself. A stand-in's sentences count as remarks, unless they're quoted in one paragraph with the quoter's own. A marked sentence's row leads to its first answer.
-- **There and back.** Following a link lands on a row that has some of its target's words, or on the target's heading if no row does. Each jump and each search that finds something is remembered, and no other key or resize disturbs that, apart from going back, Esc, and `a` changing which result a list is on. Going back returns to the same list, or to the same zoom and message, and to the same row if it's still in the document. That assumes that the jump wasn't made from a blank row. Esc returns in that way to the place below the latest list.
-- **A search misses nothing in the messages' text.** Wherever words in a row match the phrase, a sentence in which those very words start is listed. A match is only left out if it starts outside the sender's own remarks, and is inside whole sentences that are word for word in an earlier message. With `from:`, every match that's all in the own remarks of a chosen sender is listed.
-- **Whose result.** A result in a message's text has the phrase, and is flagged as quoted just if some of the match is in a quoted or copied paragraph. With `from:`, all of the match is the sender's own remarks.
-- **Asking and opening.** Nothing that's typed into a query quits, lists the keys or moves the cursor, and a search that finds nothing leaves the reader as it was. Enter on a result goes to its message, and leaves none of the match in a closed fold.
+- **Marks.** An answer is made of its sender's remarks, and only marks remarks that its message's quotations lead to. It's either the first remark below that quotation, or on top of them all.
+  - A remark that's directly below one quotation, and has another further down, always marks the remarks that the upper one leads to. A marked sentence's row leads to its first answer.
+  - A quotation leads to what it was traced to, if that has any remark. A stand-in leads to itself, and its sentences are marked as remarks are, unless they're quoted in one paragraph with the quoter's own.
+- **There and back.** Following a link lands on a row that has some of its target's words, or on the target's heading if no row does.
+  - Each jump, and each search that finds something, is remembered until you go back or press Esc. Other keys and resizing leave that alone, except that `a` changes which result a list is on.
+  - Going back returns to the same list, or to the same zoom and message, and to the same row if that's still in the document. That assumes that the jump wasn't made from a blank row. Esc returns in that way to where the latest search was made.
+- **A search misses nothing in the messages' text.** Wherever the text has the phrase, the list has a sentence in which those very words start, though it may be an earlier message's. A match that starts in a remark is always listed. Any other is only left out if its sentences are word for word in an earlier message. With `from:`, a chosen sender's match is listed if all of it is in their remarks.
+- **Whose result.** A result in a message's text has the phrase, and is flagged as quoted just if some of the match is in a quotation or a copy. With `from:`, all of the match is in the sender's remarks.
+- **Asking and opening.** No text that's typed into a query quits, lists the keys or moves the cursor, and a search that finds nothing leaves the reader as it was. Enter on a result goes to its message, and leaves none of the match in a closed fold.
 
 ## What's only tested
 - Reading mail, choosing parents, ordering messages by date, and finding the words in a line. Also which titles and fields start a header, what's a signature, a greeting or an attribution, and where paragraphs and sentences end.
