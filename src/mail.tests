@@ -1,5 +1,7 @@
 import time
 import ./body { Body }
+import ./discussion { Discussion }
+import ./samples
 
 fn only_message(file: Str) -> Message {
   [message] = parse_file(file) else panic("expected one message")
@@ -143,6 +145,24 @@ test "a message has words if either version does, and the plain ones come first"
   (plain, html) = (if has_plain { "Plain." } else { "" }, if has_html { "Rich." } else { "" })
   expect alternatives(plain + padding, "<p>{html}{padding}</p>").text
     == if has_plain { plain } else { html }
+}
+
+fn multipart(kind: Str, boundary: Str, parts: [Text]) -> Text {
+  inside = parts.map(part => "--{boundary}\n{part}\n").join("")
+  "Content-Type: multipart/{kind}; boundary={boundary}\n\n{inside}--{boundary}--"
+}
+
+fn leaf(kind: Str, text: Str) -> Text { "Content-Type: text/{kind}; charset=utf-8\n\n{text}" }
+
+test "a list's footer doesn't take the place of text that's only in HTML" {
+  footer = "{"_".repeat(30)}\ndev mailing list\ndev@example.com"
+  versions = [leaf("plain", ""), leaf("html", "<p>Do not sign the contract.</p>")]
+  parts = [multipart("alternative", "a", versions), leaf("plain", footer)]
+  whole = Discussion.new([only_message("From: Ann\n{multipart("mixed", "m", parts)}")])
+  expect samples.shown(whole, 0)
+    == ["Do not sign the contract."] + footer.lines().map(line => Text(line))
+  expect samples.outlined(whole, 0) == "Do not sign the contract."
+  expect samples.posts_found(whole, "sign") == [0]
 }
 
 test "a damaged message says so" {

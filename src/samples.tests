@@ -2,7 +2,9 @@
 import ./discussion { Discussion }
 import ./document { Layout }
 import ./mail { Message }
+import ./outline
 import ./page { Row, Zoom }
+import ./search { Query }
 
 // The sender's name is also the message's id. Without dates, messages count as written in order.
 pub fn opening(sender: Str, text: Str) -> Message {
@@ -98,4 +100,12 @@ pub fn marks(whole: Discussion) -> List<Text> {
   }
 
   found
+}
+
+// Returns what a post's row in the outline says after its sender's name.
+pub fn outlined(whole: Discussion, post: Size) -> Text { outline.wording(whole, post, 200) }
+
+// Returns the post of each result of a search.
+pub fn posts_found(whole: Discussion, typed: Str) -> List<Size> {
+  search.find_all(whole, Query.parse(typed) else panic("it has words")).map(result => result.post)
 }
