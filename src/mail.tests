@@ -165,6 +165,51 @@ test "a list's footer doesn't take the place of text that's only in HTML" {
   expect samples.posts_found(whole, "sign") == [0]
 }
 
+// One part of a message. If it comes in two versions, either may be blank.
+type Piece =
+  | plain(has_words: Bool)
+  | html(has_words: Bool)
+  | both(has_plain: Bool, has_html: Bool, is_html_first: Bool, is_html_related: Bool)
+  | picture
+
+type Pieces = List<Piece> where 1 <= it.size <= 4
+type Groups = List<Pieces> where 1 <= it.size <= 3
+
+// Returns the part as it's sent, and the word that should be read from it.
+fn Piece.written(self, name: Str, padding: Str) -> (Text, Text?) {
+  plain = (leaf("plain", "plain{name}{padding}"), leaf("plain", padding))
+  html = (leaf("html", "<p>rich{name}</p>"), leaf("html", "<p>{padding}</p>"))
+  picture = "Content-Type: image/png\n\nPNG"
+  match self {
+    :plain(has_words) => if has_words { (plain.0, "plain{name}") } else { (plain.1, none) }
+    :html(has_words) => if has_words { (html.0, "rich{name}") } else { (html.1, none) }
+    :picture => (picture, none)
+    :both(has_plain, has_html, is_html_first, is_html_related) => {
+      (first, plain_word) = Piece.plain(has_plain).written(name, padding)
+      (second, rich_word) = Piece.html(has_html).written(name, padding)
+      rich = if is_html_related { multipart("related", "r", [second, picture]) } else { second }
+      versions: List<Text> = if is_html_first { [rich, first] } else { [first, rich] }
+      (multipart("alternative", "a", versions), plain_word else rich_word)
+    }
+  }
+}
+
+test "each part's words are read once and in order, whatever the other parts hold" (
+  groups: Groups,
+  blanks: List<Blank>,
+) {
+  padding = blanks.map(blank => blank.text).join("")
+  var sent = List<Text>(), words = List<Text>()
+  for number, pieces in groups {
+    parts = List.filled_by(pieces.size, at => pieces[at].written("{number}.{at}", padding))
+    sent.push(multipart("mixed", "inner", parts.map(part => part.0)))
+    words += parts.filter_map(part => part.1)
+  }
+
+  message = only_message("From: a\n{multipart("mixed", "outer", sent)}")
+  expect message.text.words().map(word => Text(word)) == words
+}
+
 test "a damaged message says so" {
   message = only_message("From: a\nContent-Type: multipart/mixed; boundary=b\n\n--b\n\nCut sh")
   expect message.text == "Cut sh" and message.notes[0].starts_with("Damaged")
