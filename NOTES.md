@@ -16,6 +16,7 @@ Should a reply that's the same as an earlier one stay visible? A sign-off takes 
 10. I can always get back to where I searched from.
 11. A sign-off that's changed by even one word shows me the paragraph that changed.
 12. A folded sign-off never leads to another sender.
+13. No part of a message's text vanishes because of what another part holds.
 
 ## Other rules
 - The reader takes ordinary mail: mbox files, files of one message each, and folders of those.
@@ -49,7 +50,7 @@ Should a reply that's the same as an earlier one stay visible? A sign-off takes 
 - A sign-off's count of lines leaves out blank ones. Once it's open, and in the full text, it has no label, and each of its rows leads where the folded one does.
 - Going back returns to the row that the jump was made from. If a resize or a fold has replaced that row, it returns to the first with any of its words. A notice that's been rewrapped gives way to its own first row.
 - The conversation reflows prose, but not lists, code or tables. The full text keeps every line break.
-- HTML is read only when a message has no plain text, or that's blank. The text of its `s`, `strike` and `del` is shown as "[struck: …]", line by line. Attachments are only named.
+- Where a part of a message comes as both plain text and HTML, the HTML is only read if that part's plain text has nothing to see. The text of HTML's `s`, `strike` and `del` is shown as "[struck: …]", line by line. Attachments are only named.
 - A file that isn't mail stops the program with exit code 1. In a folder, hidden files and subfolders are passed over, apart from a Maildir's cur and new.
 - A query is one literal phrase, which may start or end inside a word. Case is ignored, and curly quotes match straight ones. Accents count, whether they're written as one character or two. "ß" matches "ss", and Turkish "İ" and "ı" match "i".
 - In a search, a run of spaces, line breaks and leading `>` marks is one space. It's nothing if there's a Chinese or Japanese character on either side, since a line can be wrapped there.

@@ -120,6 +120,7 @@ They also take on trust how the text was sorted into quotations, signatures and 
 - **Asking and opening.** No text that's typed into a query quits, lists the keys or moves the cursor, and a search that finds nothing leaves the reader as it was. Enter on a result goes to its message, and leaves none of the match in a closed fold.
 
 ## What's only tested
+- That each part of a message is read, whatever the others hold. Generated messages mix plain text, HTML, blank versions and pictures.
 - Reading mail, choosing parents, ordering messages by date, and finding the words in a line. Also which titles and fields start a header, what's a signature, a greeting or an attribution, and where paragraphs and sentences end.
 - Which differences of subject and text make two messages copies, which of them is shown, and where.
 - Finding what stands in for a missing message, and crediting it only as quoted. Generated threads with any of their messages missing check that just what each sender typed is shown as theirs, and that answers mark the right message.

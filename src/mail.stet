@@ -1,4 +1,5 @@
 // Reads email messages from the bytes of a file.
+import unicode
 import zone
 import extra/mbox
 import extra/mime
@@ -58,16 +59,30 @@ fn parse_message(bytes: [u8], received_at: Moment?) -> Message {
   }
 }
 
-fn text(root: mime.Part) -> Text {
-  plain = version(root, "text/plain")
-  if plain.is_empty() { version(root, "text/html") } else { plain }
-}
-
 // How a message was stored changes its line endings and the blank lines after it. Without those,
 // two copies of it are equal.
-fn version(root: mime.Part, preferred_type: Str) -> Text {
-  parts = root.body_parts(preferred_type).map(part => part_text(part))
-  as_it_looks(parts.join("\n")).replace("\r\n", "\n").trim_end()
+fn text(root: mime.Part) -> Text {
+  var pieces = text_pieces(root)
+  if pieces.any(piece => is_blank(piece)) { pieces = text_pieces(without_blank_versions(root)) }
+  as_it_looks(pieces.join("\n")).replace("\r\n", "\n").trim_end()
+}
+
+// Where a part comes in several versions, this reads the plain one.
+fn text_pieces(part: mime.Part) -> List<Text> {
+  part.body_parts("text/plain").map(piece => part_text(piece))
+}
+
+// Leaves out each version of a part that's blank, if that part has another that isn't.
+fn without_blank_versions(part: mime.Part) -> mime.Part {
+  parts = part.parts.map(inner => without_blank_versions(inner))
+  if part.headers.content_type() != "multipart/alternative" { return mime.Part { ..part, parts } }
+
+  filled = parts.filter(version => not text_pieces(version).all(piece => is_blank(piece)))
+  mime.Part { ..part, parts: if filled.is_empty() { parts } else { filled } }
+}
+
+fn is_blank(written: Str) -> Bool {
+  written.chars.all(char => char.is_space() or unicode.is_default_ignorable(char))
 }
 
 // Mail programs add no-break spaces and byte order marks as they quote, and nobody can see those.
