@@ -65,3 +65,112 @@ test "a sign-off is folded right above any \"wrote:\" line, which is dimmed" {
 test "a \"wrote:\" line with no quotation below it isn't the reply either" {
   expect outlined(replied(request, "{each(attributions)}\n\n{answer}"), 1) == answer
 }
+
+// The rest puts openings together from their parts.
+table Hello | text: Str      | needs_comma: Bool {
+  hi        | "Hi"           | false
+  dear      | "Dear"         | false
+  morning   | "Good morning" | false
+  evening   | "good evening" | false
+  german    | "Sehr geehrte" | true
+  french    | "Bonjour"      | true
+}
+
+table Name | text: Str {
+  short    | "Ann"
+  titled   | "Dr. Carla Ruiz"
+  accented | "Émile"
+  group    | "everyone"
+}
+
+type Names = List<Name> where it.size <= 4
+
+table Stop | text: Str {
+  comma    | ","
+  nothing  | ""
+  period   | "."
+  cry      | "!"
+  colon    | ":"
+}
+
+table Short | text: Str {
+  yes       | "Yes."
+  praise    | "Good idea!"
+  morning   | "Good morning for it."
+  agreed    | "Sounds good to me,"
+  choice    | "Go ahead with Globex,"
+  refusal   | "No, not yet,"
+  thanks    | "Approved, Ann."
+}
+
+test "whoever a greeting names, it isn't the reply, unless that's on the same line" (
+  hello: Hello,
+  names: Names,
+  stop: Stop,
+  short: Short,
+) {
+  ending = if hello.needs_comma or names.size > 2 { "," } else { stop.text }
+  var greeting = Text(hello.text)
+  for at, name in names {
+    greeting.add(if at == 0 { " " } else if at == names.size - 1 { " and " } else { ", " })
+    greeting.add(name.text)
+  }
+
+  expect_answer_below("{greeting}{ending}\n\n")
+  for reply in [Text(short.text), "{greeting}, {short.text}"] {
+    expect outlined(replied(request, "{reply}\n\nBob"), 1) == reply
+  }
+}
+
+table Program | text: Str {
+  english     | "On Mon, Jan 4, 2027 at 9:02 AM WHO wrote:"
+  undated     | "On Monday at noon, WHO wrote:"
+  nameless    | "Yesterday, WHO wrote:"
+  german      | "Am Mo., 4. Jan. 2027 um 09:02 Uhr schrieb WHO:"
+  french      | "Le lun. 4 janv. 2027 à 09:02, WHO a écrit :"
+  lundi       | "Le lundi, WHO a écrit :"
+  spanish     | "El lun, 4 ene 2027 a las 9:02, WHO escribió:"
+}
+
+table Writer | text: Str {
+  name       | "Ann Lee"
+  long_name  | "Ann Marie Featherstonehaugh Lee"
+  address    | "Ann Lee <|ann@example.com|>"
+  list       | "Ann Lee <|development-announcements@lists.example.com|>"
+}
+
+type Width = Size where 50 <= it <= 80
+
+// Breaks a line at spaces, and at the bars that are just inside an address's brackets.
+fn wrapped(line: Str, width: Width) -> Text {
+  var lines: List<Text> = [""]
+  for word in line.words() {
+    for at, piece in word.split('|').list() {
+      edit last = lines[lines.size - 1]
+      if last.size + piece.size >= width {
+        lines.push(piece)
+      } else {
+        last.add("{if at == 0 and not last.is_empty() { " " } else { "" }}{piece}")
+      }
+    }
+  }
+
+  lines.join("\n")
+}
+
+test "however a \"wrote:\" line is wrapped, just that is dimmed, and a quotation of it isn't altered" (
+  program: Program,
+  writer: Writer,
+  width: Width,
+  short: Short,
+  is_tight: Bool,
+) {
+  line = wrapped(program.text.replace("WHO", writer.text), width)
+  gap = if is_tight { "\n" } else { "\n\n" }
+  expect_answer_below(line + gap)
+
+  bob = "{short.text}{gap}{line}{gap}> {request}"
+  whole = Discussion.new(in_turn([("Ann", Text(request)), ("Bob", bob), ("Cy", quoted(bob))]))
+  expect own_words(whole, 1) == short.text
+  expect rows_of(whole, 2).all(row => row.kind is :heading | :blank | :fold)
+}
