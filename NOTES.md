@@ -24,7 +24,7 @@ Should a reply that's the same as an earlier one stay visible? A sign-off takes 
 - A message whose parent is missing goes under its nearest ancestor that's there, or else at the top level. Subjects play no part. References that go round in a circle are cut, and the message at the cut counts as having lost its parent.
 - "Earlier" goes by date, except that a message always comes before its replies. One with no date stays after the one before it in the input. Times are shown in UTC, and a date with no zone is taken to be in UTC.
 - Case and punctuation are part of a word. Spaces, line breaks and the `>` marks at the start of a line aren't. A no-break space is a space, and a byte order mark is dropped. Each Chinese or Japanese character is a word.
-- `>` is the only quote mark. One that rewrapping has moved into the middle of a line counts as an added word, and stays visible. In format=flowed mail, a line that starts with spaces and then `>` is the sender's own, and is shown indented.
+- `>` is the only quote mark. One that rewrapping has moved into the middle of a line counts as an added word, and stays visible. One that closes the address in a wrapped "wrote:" line is a word of that line. In format=flowed mail, a line that starts with spaces and then `>` is the sender's own, and is shown indented.
 - A quotation is traced back through the replies that quoted it, to the person who typed it there. It isn't credited to a stranger to that branch who happened to type it sooner.
 - A trimmed quotation isn't an altered one. Words cut from its start or end still leave a word-for-word match, so it's folded, with … where it cuts into a sentence. Words cut from its middle are an alteration.
 - A message that's copied below "Original Message", without `>`, is a quotation. Only its position tells an answer from the copy there. So a paragraph is folded only if it matches where the copy had got to, or has eight words or more and matches a little further on, and the text in between doesn't come later. An answer that's exactly that text can't be told from it, and is folded too, unless it's kept as a vote.
@@ -41,7 +41,7 @@ Should a reply that's the same as an earlier one stay visible? A sign-off takes 
 - An answer marks all the sentences that are quoted since the sender's last words, apart from signatures and the older quotations among them. That goes for the older quotations in a message that's missing, too.
 - The sender's words between two parts of a quotation are an answer, however much is quoted above them, and they mark the paragraph right above even if that's an older quotation. Words after the last quotation mark nothing if there's a reply on top, no answer in between, and they follow several sentences that are over three quarters of the message.
 - A reply on top, which is above all of its message's quotations, marks what it quotes, unless that's several sentences and over three quarters of the message. Then no sentence in particular drew it, and it's listed as a reply to the message.
-- A greeting, such as "Ann," or "Hi all!", isn't a reply on top, and the outline shows what follows it.
+- A greeting or a "wrote:" line isn't a reply on top, and the outline shows what follows it. A "wrote:" line with no quotation or copy right below it isn't dimmed.
 - Signatures, repeated sign-offs, "Ann wrote:" lines and the headers of copies are dimmed, and count neither as answers nor as remarks. A line that says more than who wrote and when, such as "No. Further down you said:", is a remark.
 - A signature starts at "--", or at a row of underscores with an address or a link right below it, and lasts until a quotation, a header or a postscript. That's a paragraph that starts with the word "PS" or "P.S.", with or without a colon, and it's a remark. A signature that's only copied ends where the copy does.
 - A sign-off is whole paragraphs of the sender's, at the very end of a message or right above its first quotation or copy. It's a repeat, and is folded, if an earlier message from the same name closes with the same paragraphs, in either place. As many are taken as match, and they need eight words in all, of which "--" is one.

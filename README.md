@@ -66,6 +66,15 @@ Press `/`, type a phrase and press Enter. Esc cancels, and an empty query repeat
 - `from:carla downtime` keeps to the own words and attachments of senders with a word in their name that starts with "carla". It leaves out subjects. `from:carla` alone lists their messages.
 - Enter opens a result, and `a` goes round the others from there. Going back returns to the list, and then to where you pressed `/`. Esc goes straight there.
 
+## Opening lines
+A greeting or a "wrote:" line isn't a reply. The outline shows what follows it, and the answer below it marks what it would without it.
+- **A greeting** is a paragraph of one line that only says hello and to whom. That's "Hi", "Hello", "Hey", "Dear" or "Good morning" (afternoon, evening) and any names, or else three words at most that end in a comma, where the names at the end count as one. A name is any word with a capital, or one such as "all" or "and". The limits:
+  - "Guten Morgen!", "李さん" and "Hi Ann, Bob and Carla!" count as replies. Other languages, and names with commas between them, need a comma at the end.
+  - "Agreed," and "Go with Globex," count as greetings. An everyday word such as "I", "not" or "Yes," makes a line a reply.
+- **A "wrote:" line** ends in a colon, has no second sentence and no such everyday word, and may be wrapped onto three lines. It gives an address and a time of day, or else has a verb such as "wrote", "schrieb" or "a écrit". The verb needs a digit, an address or the form "On … wrote:", unless there are only three other words, where capitalized words in a row count as one. The limits:
+  - A short lead-in such as "Fully agree, Ann Lee wrote:" counts as one, and a long one with no digit in another language doesn't.
+  - If its last line would do by itself, the one above only belongs to it if that has the date, or if the break is at the address or right before the verb. So "On Monday, maybe" with no full stop is taken for the start of "Ann wrote:" right below it.
+
 ## Whose words are they?
 Without `>`, the text can't always settle that. These are the rules, and where they go wrong.
 - **A wrapped piece.** A line without marks is part of a quotation if it's directly under a quoted line that stops in the middle of a sentence, and is exactly the next words of the original. So is a further such line below it. It stays visible, since it might have been typed, but if it was, it isn't listed as an answer. A piece that was altered too counts as the sender's, and so does one in the first quotation of a missing message.

@@ -1,8 +1,6 @@
 // A message's text, split into words, lines, paragraphs and sentences.
-import ./conventions { has_quote_mark, is_copy_header }
+import ./conventions { ends_with_colon, has_quote_mark, is_copy_header, max_attribution_lines }
 import ./splitting { Scan }
-
-const max_greeting_words = 3
 
 // The items from `start` up to `end`, which isn't included.
 pub data Span { start: Size, end: Size } where start <= end
@@ -61,8 +59,8 @@ pub data Line {
   follows_blank: Bool,
 }
 
-// Whether this is one whole line of the text that has its words on it, and has a depth if and only
-// if it starts with a quote mark.
+// Whether this is one whole line of the text that has its words on it, and has a depth just if it
+// starts with a quote mark. The end of a wrapped "wrote:" line may only seem to start with one.
 pub spec fn is_line_of(line: Line, text: [u8], words: [Span]) -> Bool {
   opaque
   Span { start, end } = line.bytes
@@ -70,7 +68,8 @@ pub spec fn is_line_of(line: Line, text: [u8], words: [Span]) -> Bool {
     and (start == 0 or text[start - 1] == '\n')
     and (end == text.size or text[end] == '\n')
     and not text[start..end].has('\n')
-    and (line.depth > 0) == has_quote_mark(text[start..end])
+    and ((line.depth > 0) == has_quote_mark(text[start..end])
+      or (line.depth == 0 and ends_with_colon(text[start..end])))
     and every index in line.words.start..line.words.end {
       index < words.size and start <= words[index].start and words[index].end <= end
     }
@@ -460,20 +459,28 @@ pub fn Body.gist(self) -> Span? {
   claim if result is some(words) { @has_only_own(words) }
 
   proof tiles_are_in_order(@paragraphs.map(paragraph => paragraph.words), @words.size)
-  said =
-    @paragraphs.filter(paragraph => paragraph.is_own_remark()).map(paragraph => paragraph.words)
-  said.first_where(words => not @is_greeting(words)) else said.first()
+  said = @paragraphs.first_where(paragraph => @says_something(paragraph))
+    else @paragraphs.first_where(paragraph => paragraph.is_own_remark())
+  said?.words
+}
+
+// Whether a paragraph is a remark of the sender's, other than a greeting or a "wrote:" line.
+pub fn Body.says_something(self, paragraph: Paragraph) -> Bool {
+  claim if result { paragraph.is_own_remark() }
+
+  paragraph.is_own_remark() and not @is_greeting(paragraph.words) and not @is_attribution(paragraph)
 }
 
 pub fn Body.is_greeting(self, words: Span) -> Bool {
-  (words.size() <= max_greeting_words and @text_of(words).ends_with(","))
-    or (words.size() <= 1 + max_greeting_words and conventions.is_hello(@text_of(words)))
+  not @text_of(words).has('\n')
+    and conventions.is_greeting(List.filled_by(words.size(), offset => @word(words.start + offset)))
 }
 
 // Whether a paragraph only says whose the quotation below it is.
 pub fn Body.is_attribution(self, paragraph: Paragraph) -> Bool {
   lines = @lines[paragraph.lines.start..paragraph.lines.end]
-  conventions.attribution_lines(lines.last_items(2).map(line => @text_of(line.words))) == lines.size
+  lines.size <= max_attribution_lines
+    and conventions.attribution_lines(lines.map(line => @text_of(line.words))) == lines.size
 }
 
 // Returns what follows a line's quote marks.

@@ -1,4 +1,5 @@
 // The habits of mail programs and of prose: quote marks, signatures, lists and ends of sentences.
+import unicode
 
 // A > that's indented further than this is part of some code.
 pub const max_mark_indent = 3
@@ -6,8 +7,17 @@ pub const max_mark_indent = 3
 // A footer gives its list's address within this many lines.
 const max_lines_to_address = 3
 
+pub const max_attribution_lines = 3
+
+// A greeting that's only known by its comma has no more words, with all of its names as one.
+const max_greeting_words = 3
+
+// A "wrote:" line with no date or address has no more words beside its verb, with a name as one.
+const max_undated_words = 3
+
 const blanks = ascii_set(" ")
 const digits = ascii_set("0123456789")
+const non_digits = ascii_set_where(byte => not byte.is_digit())
 const closers = ascii_set(`"')]*_`)
 const openers = ascii_set(`"'([`)
 const stops = ascii_set(",.!:")
@@ -25,7 +35,9 @@ const attribution_verbs = [
 ]
 
 const hellos = ["hi", "hello", "hey", "dear"]
+const times_of_day = ["morning", "afternoon", "evening"]
 const groups = ["all", "everyone", "everybody", "folks", "team", "there"]
+const joiners = ["and", "&", "und", "et", "y"]
 
 // Words that no name or date has.
 const prose_words = [
@@ -106,32 +118,76 @@ pub fn starts_copy_header(line: Str, below: Str) -> Bool {
     and date_fields.any(field => below.starts_with(field))
 }
 
-// Returns how many of the last lines before a quotation only say whose it is.
+// Returns how many of these lines, from the last one up, only say who wrote what's below them.
 pub fn attribution_lines(lines: [Str]) -> Size {
-  last = lines.last() else return 0
+  claim result <= lines.size
 
-  // A long attribution is often wrapped.
-  if lines is [.., before, _] and before.starts_with("On ") and has_date_or_address(before) {
-    is_rest = not last.starts_with("On ") and last.ends_with("wrote:")
-    if is_rest and is_attribution("{before} {last}") { return 2 }
+  if not ends_with_colon(lines.last() else "") { return 0 }
+
+  var count = 0, rest = ""
+  for taken in 1..=min(lines.size, max_attribution_lines) {
+    line = lines[lines.size - taken]
+    if count > 0 and not is_wrapped_off(rest, line) { break }
+
+    rest = if taken == 1 { line } else { "{line} {rest}" }
+    if is_attribution(rest) { count = taken }
   }
 
-  if is_attribution(last) { 1 } else { 0 }
+  count
+}
+
+// Whether some text that would do as a "wrote:" line is only the end of one that starts `above`.
+fn is_wrapped_off(rest: Str, above: Str) -> Bool {
+  attribution_verbs.has(rest)
+    or rest.cut(' ').0.has('>')
+    or (gives_date(above) and not gives_date(rest))
+}
+
+fn gives_date(line: Str) -> Bool {
+  has_timestamp(line) or (line.starts_with("On ") and (has_date_or_address(line) or line.has(',')))
+}
+
+// Whether a line's last quote mark is really the bracket that closes the address `above` it, as
+// when a line is wrapped inside "<ann@example.com> wrote:".
+pub fn closes_address(above: Str, line: Str) -> Bool {
+  claim if result { ends_with_colon(line) }
+
+  ends_with_colon(line)
+    and above.cut_last('<').1 is some(address)
+    and address.has('@')
+    and not address.has('>')
+    and address.words().count() == 1
+}
+
+pub fn ends_with_colon(line: [u8]) -> Bool {
+  line.trim_end().ends_with(":") or line.trim_end().ends_with("：")
 }
 
 fn is_attribution(line: Str) -> Bool {
-  if not (line.ends_with(":") or line.ends_with("：")) or says_more(line) { return false }
+  words = line.words().list()
+  if has_sentence_break(words) or has_prose(words) { return false }
 
   // In any language, it's enough to give the address and the time of day.
   if line.has('@') and has_time(line) { return true }
 
-  has_verb = attribution_verbs.any(verb => line.contains(verb))
-  has_verb and (has_date_or_address(line) or line.words().count() <= 4)
+  verb = attribution_verbs.first_where(verb => line.contains(verb)) else return false
+  has_date_or_address(line)
+    or (line.starts_with("On ") and line.ends_with("wrote:"))
+    or count_with_names_as_one(words) - verb.words().count() <= max_undated_words
 }
 
-// Whether a line has a sentence of the sender's, and not just a name and a date.
-fn says_more(line: Str) -> Bool {
-  words = line.words().list()
+fn count_with_names_as_one(words: [Str]) -> Int {
+  var count = words.size
+  for at in 1..words.size {
+    if is_capitalized(words[at - 1]) and is_capitalized(words[at]) { count -= 1 }
+  }
+
+  count
+}
+
+fn is_capitalized(word: Str) -> Bool { word.chars.first() is some(char) and unicode.is_upper(char) }
+
+fn has_sentence_break(words: [Str]) -> Bool {
   for at in 1..words.size {
     // These are for dates such as "4. Januar" and "9:00 a.m. EST".
     word = words[at - 1]
@@ -139,8 +195,10 @@ fn says_more(line: Str) -> Bool {
     if ends_sentence(word) and not is_in_date and words[at][0] is 'A'..='Z' { return true }
   }
 
-  words.any(word => prose_words.has(word))
+  false
 }
+
+fn has_prose(words: [Str]) -> Bool { words.any(word => prose_words.has(word)) }
 
 fn has_date_or_address(line: Str) -> Bool { line.has('@') or line.find_in(digits) is not none }
 
@@ -152,18 +210,43 @@ fn has_time(line: Str) -> Bool {
   false
 }
 
-// Whether a few words are one line such as "Hi Ann!" or "Hello, all".
-pub fn is_hello(text: Str) -> Bool {
-  words = text.words().list()
-  if text.has('\n') or not hellos.has(words[0].trim_chars(stops).lower_ascii()) { return false }
+// Whether a line has a year and a time of day.
+fn has_timestamp(line: Str) -> Bool {
+  has_time(line) and line.split_in(non_digits).any(number => number.size == 4)
+}
 
-  for at in 1..words.size {
-    is_name = words[at][0] is 'A'..='Z' or groups.has(words[at].trim_chars(stops))
-    starts_remark = ends_sentence(words[at - 1]) or (at > 1 and words[at - 1].ends_with(","))
-    if not is_name or starts_remark or prose_words.has(words[at]) { return false }
+// Whether the words of a line only say hello, and to whom.
+pub fn is_greeting(words: [Str]) -> Bool {
+  has_comma = words.last()?.ends_with(",") == true
+  hello_size = count_hello_words(words)
+  if not has_comma and hello_size == 0 { return false }
+  if has_prose(words) { return false }
+  if has_comma and words.size <= max_greeting_words { return true }
+  if has_sentence_break(words) { return false }
+
+  first_name = (words.find_last_where(word => not is_addressee(word)) else 0) + 1
+  if has_comma { return first_name < max_greeting_words }
+
+  // After a comma, what looks like another name may be the reply, as in "Hi Ann, Approved."
+  first_name <= hello_size and not words[hello_size..].any(word => word.ends_with(","))
+}
+
+// Returns how many of the first words are a hello, such as "Hi" or "Good morning".
+fn count_hello_words(words: [Str]) -> Size {
+  match words.first_items(2).map(word => word.trim_chars(stops).lower_ascii()) {
+    ["good", time] if times_of_day.has(time) => 2
+    [first, ..] if hellos.has(first) => 1
+    else => 0
   }
+}
 
-  true
+// Whether a word could be in a list of people, such as "Ann, dear Bob and team".
+fn is_addressee(word: Str) -> Bool {
+  bare = word.trim_chars(stops)
+  (is_capitalized(bare) and bare is not "Yes" | "No")
+    or groups.has(bare)
+    or joiners.has(bare)
+    or hellos.has(bare)
 }
 
 // Whether a word that begins a line begins an item of a list.

@@ -3,7 +3,7 @@ import ./body {
   Line, Paragraph, Role, Span, has_header_by, has_no_copies, has_real_headers, is_line_of,
   is_made_of, tiles,
 }
-import ./conventions
+import ./conventions { ends_with_colon, has_quote_mark }
 
 // Returns each word's bytes, and the lines that have any words.
 pub fn find_lines(text: Str) -> (List<Span>, List<Line>) {
@@ -20,7 +20,7 @@ pub fn find_lines(text: Str) -> (List<Span>, List<Line>) {
 
     (line, below) = text[offset..].cut('\n')
     bytes = Span { start: offset, end: offset + line.size }
-    (depth, content) = conventions.split_quote_marks(line)
+    (depth, content) = split_marks(text, line, if follows_blank { none } else { lines.last() })
     start = bytes.end - content.size
     offset = bytes.end + 1
 
@@ -49,6 +49,22 @@ pub fn find_lines(text: Str) -> (List<Span>, List<Line>) {
   }
 
   (words, lines)
+}
+
+// Returns how deeply a line is quoted, and the rest of it. `above` is the line right above it.
+fn split_marks(text: Str, line: Str, above: read Line?) -> (Size, Str) {
+  claim (result.0 > 0) == has_quote_mark(line.bytes) or (result.0 == 0 and ends_with_colon(line))
+  claim result.1.size <= line.size
+
+  (depth, content) = conventions.split_quote_marks(line)
+  if above is some(last)
+      and last.depth + 1 == depth
+      and conventions.closes_address(text[last.start..last.bytes.end], line) {
+    bracket = line[..line.size - content.size].find_last('>') else panic("it has a depth")
+    return (last.depth, line[bracket..])
+  }
+
+  (depth, content)
 }
 
 // A header lasts until a blank line, and a signature until a quotation, a header or a postscript.
@@ -166,7 +182,7 @@ fn Scan.separate_attribution(self, edit paragraphs: List<Paragraph>) {
   last = copy (paragraphs.last() else return)
   if last.is_quoted() or last.role is :header { return }
 
-  ending = @lines[last.lines.start..last.lines.end].last_items(2)
+  ending = @lines[last.lines.start..last.lines.end].last_items(conventions.max_attribution_lines)
   count = conventions.attribution_lines(ending.map(line => @text_of(line)))
   if count == 0 { return }
 
