@@ -119,6 +119,60 @@ test "the first use is still the sender's remark, as is someone else's" {
   expect samples.own_words(whole, each(0, 1)).ends_with(notice)
 }
 
+const laptop = "May I buy a laptop?"
+const contract = "May I sign the Globex contract?"
+const folded = "▸ Ann Lee (sign-off)"
+
+// Bob and then Carla ask something. Ann's replies have their names for WHO and their questions for
+// WHAT.
+fn asked_twice(first: Str, second: Str) -> Discussion {
+  Discussion.new(in_turn([
+    ("Bob", laptop),
+    ("Ann Lee", first.replace("WHO", "Bob").replace("WHAT", laptop)),
+    ("Carla", contract),
+    ("Ann Lee", second.replace("WHO", "Carla").replace("WHAT", contract)),
+  ]))
+}
+
+test "a reply that's been given before is shown, marked and found" {
+  text =
+    each("Hi WHO,\n\n> WHAT\n\nApproved.{signed}", "Hi WHO,\n\nApproved.{signed}{copied("WHAT")}")
+  whole = asked_twice(text, text)
+  expect samples.own_words(whole, 3) == "Hi Carla, Approved."
+  expect samples.outlined(whole, 3) == "Approved."
+  expect samples.marks(whole).last() == "Carla: {contract} → Approved."
+  expect samples.rows_of(whole, 3).filter(row => row.text == "(sign-off)").map(row => row.trailer)
+    == ["4 lines"]
+  expect samples.posts_found(whole, "from:ann approved") == [1, 3]
+}
+
+test "so is a long one with nothing below it" {
+  answer = "No, not until legal has read the whole contract."
+  whole = asked_twice("> WHAT\n\n{answer}", "> WHAT\n\n{answer}")
+  expect samples.marks(whole) == ["Bob: {laptop} → {answer}", "Carla: {contract} → {answer}"]
+  expect samples.shown(whole, 3) == ["▸ Carla {contract}", answer]
+}
+
+test "below a reply on top, all that follows the quotation may be a sign-off" {
+  rest = "\n\n{card}\n\n> WHAT\n\n{notice}"
+  whole = asked_twice("Approved.{rest}", "Not yet.{rest}")
+  expect samples.shown(whole, 3) == ["Not yet.", folded, "▸ Carla {contract}", folded]
+  expect samples.marks(whole).last() == "Carla: {contract} → Not yet."
+}
+
+test "a signature is folded even if there's nothing else" {
+  text = "> WHAT\n\n-- \n{card}"
+  expect samples.shown(asked_twice(text, text), 3) == ["▸ Carla {contract}", folded]
+}
+
+test "a greeting or a \"wrote:\" line is never folded with one" {
+  line = each("Hi all,", "Good morning!", "On Monday, Dan Wu wrote:")
+  text = "{line}\n\n{each("-- \n{card}", "Approved.{signed}")}"
+  rows = samples.shown(asked_twice(text, text), 3)
+  expect rows
+    == if text.contains("Approved") { [line, "Approved.", folded] } else { [line, folded] }
+}
+
 // The rest checks generated threads against a slow model. What each sender typed, and where, is
 // known from how the message was made.
 table Typed | text: Str {
