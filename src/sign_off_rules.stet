@@ -67,3 +67,46 @@ pub spec fn only_signs_off(after: Body, before: Body, found: [SignOff]) -> Bool 
     is_in_sign_off(found, at) or paragraph == before.paragraphs[at]
   }
 }
+
+// Whether none of these sign-offs takes in the start of a reply.
+pub spec fn spare_replies(source: Body, found: [SignOff]) -> Bool {
+  every each in found { spares_replies(source, each.paragraphs) }
+}
+
+pub spec fn spares_replies(source: Body, paragraphs: Span) -> Bool {
+  every at in paragraphs.start..paragraphs.end { not opens_reply(source, at) }
+}
+
+// Whether a paragraph is the first in which the sender says something, or is a greeting above that.
+// They're counted from the top, and again from the last quotation if there's an answer above that.
+pub spec fn opens_reply(source: Body, at: Int) -> Bool {
+  paragraph = source.paragraphs.get(at) else return false
+  paragraph.is_own_remark()
+    and (says_nothing_between(source, -1, at) or any last in 0..at {
+      is_last_quotation(source, last)
+        and has_answer_above(source, last)
+        and says_nothing_between(source, last, at)
+    })
+}
+
+pub spec fn says_nothing_between(source: Body, above: Int, below: Int) -> Bool {
+  every at, each in source.paragraphs { not (above < at < below and source.says_something(each)) }
+}
+
+// A copy may have nothing but its header.
+spec fn is_quotation(paragraph: Paragraph) -> Bool {
+  paragraph.is_quoted() or paragraph.role is :header
+}
+
+spec fn is_last_quotation(source: Body, last: Int) -> Bool {
+  every at, each in source.paragraphs { at < last or is_quotation(each) == (at == last) }
+}
+
+// Whether the sender has a remark between some quotation and the paragraph `below`.
+spec fn has_answer_above(source: Body, below: Int) -> Bool {
+  any at, answer in source.paragraphs {
+    at < below
+      and answer.is_own_remark()
+      and any above, each in source.paragraphs { above < at and is_quotation(each) }
+  }
+}

@@ -4,7 +4,7 @@ import ./concordance { Passage, Position, match_at }
 import ./conventions
 import ./mail
 import ./sign_off_rules {
-  are_asides, are_sign_offs, is_outside_quotations, is_sign_off, only_signs_off,
+  are_asides, are_sign_offs, is_outside_quotations, is_sign_off, only_signs_off, spare_replies,
 }
 import ./thread { Post }
 
@@ -28,6 +28,7 @@ pub fn settle(posts: [Post], edit bodies: [Body]) -> List<List<SignOff>> {
   proved require posts.size == bodies.size
   claim result.size == bodies.size == (old bodies).size
   claim every post, each in result { are_sign_offs(posts, bodies, post, each) }
+  claim every post, each in result { spare_replies((old bodies)[post], each) }
   claim every post, each in bodies {
     are_asides(each, result[post]) and only_signs_off(each, (old bodies)[post], result[post])
   }
@@ -59,6 +60,7 @@ fn find_all(posts: [Post], bodies: [Body]) -> List<List<SignOff>> {
   proved require posts.size == bodies.size
   claim result.size == bodies.size
   claim every post, each in result { are_sign_offs(posts, bodies, post, each) }
+  claim every post, each in result { spare_replies(bodies[post], each) }
 
   var by_sender = Map<Text, Closings>(), all = List<List<SignOff>>()
   for post, source in bodies {

@@ -184,7 +184,7 @@ table Typed | text: Str {
 
 type Sender = ann | bob
 type Width = Size where 1 <= it <= 8
-type Paragraphs = List<Typed> where it.size <= 3
+type Paragraphs = List<Typed> where it.size <= 4
 
 // What comes below the sender's first paragraphs.
 type Rest =
@@ -212,6 +212,19 @@ fn Draft.closings(self) -> List<List<Typed>> {
   if @rest is :quotations(_, _, below) { [@top, below] } else { [@top] }
 }
 
+// Returns the paragraphs of each closing that may be folded.
+fn Draft.foldable(self) -> List<List<Typed>> {
+  :quotations(_, between, below) = @rest else return [after_reply(@top)]
+  is_all_on_top = between.is_empty() and @top.any(each => each is not :thanks)
+  [after_reply(@top), if is_all_on_top { below } else { after_reply(below) }]
+}
+
+// "Thanks," can't be told from a greeting.
+fn after_reply(paragraphs: [Typed]) -> List<Typed> {
+  reply = paragraphs.find_where(each => each is not :thanks) else return []
+  copy paragraphs[reply + 1..]
+}
+
 // Returns the post that a closing's repeat leads to, and the words of that repeat.
 fn modeled(earlier: [Draft], sender: Sender, closing: [Typed]) -> (Size, Text)? {
   for start in 0..closing.size {
@@ -237,7 +250,7 @@ test "just the repeats of the slow model are folded, and lead where it says" (al
   for post, draft in drafts {
     folds = samples.rows_of(whole, post).filter(row => row.kind is :fold)
     expect folds.map(row => (target_of(row).post, whole.words_of(row.passage(), 999)))
-      == draft.closings().filter_map(closing => modeled(drafts[..post], draft.sender, closing))
+      == draft.foldable().filter_map(closing => modeled(drafts[..post], draft.sender, closing))
 
     // The words that it leads to are the same, and the row that they start on isn't folded.
     for row in folds {
