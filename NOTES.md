@@ -1,8 +1,5 @@
 # Notes
 
-## Open question
-Should a reply that's the same as an earlier one stay visible? A sign-off takes as many closing paragraphs as match. So if Ann twice writes just "Approved." above her name and notice, the second "Approved." is folded with them, isn't in the outline and marks nothing. That goes for a last answer below a quotation too, but never for one between two. Keeping the first paragraph visible would mend it, but would show her name again whenever she adds nothing to it.
-
 ## Rules that must always hold
 1. Every message appears exactly once, even when its parent is missing, and no word of any copy of it is lost, apart from a subject's tag.
 2. Only text that matches an earlier message word for word is folded, so an altered quotation stays visible.
@@ -17,6 +14,7 @@ Should a reply that's the same as an earlier one stay visible? A sign-off takes 
 11. A sign-off that's changed by even one word shows me the paragraph that changed.
 12. A folded sign-off never leads to another sender.
 13. No part of a message's text vanishes because of what another part holds.
+14. The first paragraph of a reply is never hidden as a sign-off, however often its sender has said it before.
 
 ## Other rules
 - The reader takes ordinary mail: mbox files, files of one message each, and folders of those.
@@ -45,6 +43,7 @@ Should a reply that's the same as an earlier one stay visible? A sign-off takes 
 - Signatures, repeated sign-offs, "Ann wrote:" lines and the headers of copies are dimmed, and count neither as answers nor as remarks. A line that says more than who wrote and when, such as "No. Further down you said:", is a remark.
 - A signature starts at "--", or at a row of underscores with an address or a link right below it, and lasts until a quotation, a header or a postscript. That's a paragraph that starts with the word "PS" or "P.S.", with or without a colon, and it's a remark. A signature that's only copied ends where the copy does.
 - A sign-off is whole paragraphs of the sender's, at the very end of a message or right above its first quotation or copy. It's a repeat, and is folded, if an earlier message from the same name closes with the same paragraphs, in either place. As many are taken as match, and they need eight words in all, of which "--" is one.
+- A sender's first paragraph, not counting a greeting, is never part of a sign-off. Nor is their first below the last quotation or copy, unless all else that they wrote is a reply on top. Nor is a greeting above one of those, or any "wrote:" line. A signature, or a list's footer, doesn't count as that first paragraph, but its postscript does. A paragraph that's kept in sight can still be the first use of a later sign-off.
 - A message may have a sign-off in both places, and each is a fold of its own. One that's only quoted or copied is nobody's sign-off. A message that names no sender has none.
 - A "wrote:" line or a "[snip]" above the first quotation belongs to that, and not to the sign-off, even right below a signature. So does a row of underscores above a header, unless a blank line and a title such as "Original Message" follow it.
 - A sign-off's count of lines leaves out blank ones. Once it's open, and in the full text, it has no label, and each of its rows leads where the folded one does.

@@ -46,9 +46,12 @@ A name, a title and a legal notice are shown the first time that someone closes 
 
 `o` opens it, and Enter leads to the earliest message of that sender's that closes with all of it. The full text shows it whole. It's dimmed, and counts as a signature does: it's no part of an answer, takes no marks, and a search only lists its first use.
 
-A sign-off is whole paragraphs at the very end of a message, or right above its first quotation or copy and that one's header or "wrote:" line. It's folded as far up as its paragraphs are word for word those that close an earlier message from the same name, if that makes eight words or more. The limits:
+A sign-off is whole paragraphs at the very end of a message, or right above its first quotation or copy and that one's header or "wrote:" line. It's folded as far up as its paragraphs are word for word those that close an earlier message from the same name, if that makes eight words or more.
+
+The sender's first paragraph, not counting a greeting, is never part of it, so a second "Approved." is shown, marked and found. Nor is their first below the last quotation or copy, unless all else that they wrote is a reply on top. A signature that starts at "--" is folded even if there's nothing else. The limits:
 - A changed paragraph is shown, and so is all that's above it. So a notice that ends with a new date or reference each time, or a new postscript, keeps the whole sign-off in sight. A name with no blank line above it is part of the reply's last paragraph.
-- Nothing but repetition tells a sign-off from a remark. If Ann twice writes "Approved." above the same sign-off, the second is folded with it, isn't in the outline and marks nothing. That goes for an answer below the last quotation too, but never for one between two.
+- Further down, nothing but repetition tells a sign-off from a remark. A second paragraph that's the same as before is folded with the sign-off below it, and marks nothing. So is the only answer below a quotation, if there's a reply on top, even "See below."
+- A name is shown again when nothing is written above it.
 - Senders are known by their names, exactly as written. "Lee, Ann" isn't "Ann Lee", and two people of one name count as one. A message that names no sender has no sign-off.
 - The first use has to be in a message that's here, and not just in a quotation or a copy of it. Below a copy of a missing message, a sign-off is taken for part of that copy.
 - Without "--", the first use is still a remark. So it can be marked, be part of an answer and be found with `from:`.

@@ -5,6 +5,7 @@ import ./conventions
 import ./mail
 import ./sign_off_rules {
   are_asides, are_sign_offs, is_outside_quotations, is_sign_off, only_signs_off, spare_replies,
+  spares_replies,
 }
 import ./thread { Post }
 
@@ -13,6 +14,10 @@ const min_words = 8
 
 // Some closing paragraphs that are a repeat, and where their sender first closed with them all.
 pub data SignOff { paragraphs: Span, origin: Passage }
+
+// The sender's paragraphs above the first quotation, or at the very end. A later sign-off may
+// repeat any of them, but only the last few may be one themselves.
+data Closing { paragraphs: Span, foldable: Span }
 
 // One sender's closings, as a tree that's read from the last paragraph up. It's keyed by a
 // paragraph's words, and by the start of the entry for the one below it.
@@ -92,29 +97,29 @@ fn add_closing(
   posts: [Post],
   bodies: [Body],
   post: Size,
-  closing: Span,
+  closing: Closing,
 ) -> SignOff? {
   proved require post < posts.size == bodies.size
   proved require are_all_from(posts, posts[post].message.sender, seen)
-  proved require is_outside_quotations(bodies[post].paragraphs, closing)
+  proved require is_closing(bodies[post], closing)
   claim are_all_from(posts, posts[post].message.sender, seen)
   claim if result is some(found) {
-    is_sign_off(posts, bodies, post, found) and found.paragraphs.is_within(closing)
+    is_sign_off(posts, bodies, post, found) and found.paragraphs.is_within(closing.foldable)
   }
 
   source = bodies[post]
   var below: Position? = none, repeat: (Size, Position)? = none
-  for at in reverse closing.start..closing.end {
+  for at in reverse closing.paragraphs.start..closing.paragraphs.end {
     invariant are_all_from(posts, posts[post].message.sender, seen)
     invariant repeat is not some((index, place))
-      or (closing.has(index)
+      or (closing.foldable.has(index)
         and posts.get(place.post)?.message.sender == posts[post].message.sender)
 
-    here = entry_for(bodies, post, Span { ..closing, end: at + 1 })
+    here = entry_for(bodies, post, Span { ..closing.paragraphs, end: at + 1 })
     edit entry = seen.get_or_insert(key_for(bodies, here, below), here)
     first = copy entry.start
     if first == here.start { break }
-    if first.post < post { repeat = (at, first) }
+    if first.post < post and at >= closing.foldable.start { repeat = (at, first) }
 
     above = replace(edit entry.above, Span { start: 0, end: 0 })
     below = first
@@ -125,7 +130,7 @@ fn add_closing(
   }
 
   (start, first) = try repeat
-  paragraphs = Span { ..closing, start }
+  paragraphs = Span { ..closing.foldable, start }
   repeated = Passage { post, words: source.words_in(paragraphs) }
   if repeated.words.size() < min_words { return none }
 
@@ -147,18 +152,50 @@ fn key_for(bodies: [Body], entry: Entry, below: Position?) -> (Text, Position?) 
   (source.spelled_out(source.paragraphs[entry.above.end].words), below)
 }
 
-// Returns the sender's paragraphs above the first quotation or copy, and those at the very end.
-fn closings_of(source: Body) -> (Span, Span) {
-  claim is_outside_quotations(source.paragraphs, result.0)
-  claim is_outside_quotations(source.paragraphs, result.1)
-  claim result.0.end <= result.1.start
+spec fn is_closing(source: Body, closing: Closing) -> Bool {
+  Closing { paragraphs, foldable } = closing
+  is_outside_quotations(source.paragraphs, paragraphs)
+    and paragraphs.start <= foldable.start
+    and paragraphs.end == foldable.end
+}
+
+// Returns the closing above the first quotation or copy, and the one at the very end.
+fn closings_of(source: Body) -> (Closing, Closing) {
+  claim is_closing(source, result.0) and spares_replies(source, result.0.foldable)
+  claim is_closing(source, result.1) and spares_replies(source, result.1.foldable)
+  claim result.0.paragraphs.end <= result.1.paragraphs.start
 
   all = source.paragraphs
-  var top_end = all.find_where(each => not is_typed(each)) else 0
+  first_quoted = all.find_where(each => not is_typed(each)) else 0
+  var top_end = first_quoted
   while top_end > 0 and introduces_quotation(source, top_end - 1) { top_end -= 1 }
 
-  last_quoted = all.find_last_where(each => not is_typed(each)) else -1
-  (Span { start: 0, end: top_end }, Span { start: last_quoted + 1, end: all.size })
+  end_of_quoted = (all.find_last_where(each => not is_typed(each)) else -1) + 1
+  (top, bottom) = (Span { start: 0, end: top_end }, Span { start: end_of_quoted, end: all.size })
+  is_all_on_top = all[..first_quoted].any(each => source.says_something(each))
+    and not all[first_quoted..end_of_quoted].any(each => each.is_own_remark())
+  (
+    closing_in(source, top, below_reply(source, top)),
+    closing_in(source, bottom, if is_all_on_top { bottom } else { below_reply(source, bottom) }),
+  )
+}
+
+// Returns those of these paragraphs that are below the first that says something. If none does, it
+// returns those below any greeting, such as a signature's.
+fn below_reply(source: Body, paragraphs: Span) -> Span {
+  among = source.paragraphs[paragraphs.start..paragraphs.end]
+  last_kept = among.find_where(each => source.says_something(each))
+    else among.find_last_where(each => each.is_own_remark())
+    else -1
+  Span { ..paragraphs, start: paragraphs.start + last_kept + 1 }
+}
+
+// A "wrote:" line is never folded, even if no quotation follows it.
+fn closing_in(source: Body, paragraphs: Span, rest: Span) -> Closing {
+  last_kept = source.paragraphs[rest.start..rest.end].find_last_where(
+    each => each.is_own_remark() and source.is_attribution(each)
+  ) else -1
+  Closing { paragraphs, foldable: Span { ..rest, start: rest.start + last_kept + 1 } }
 }
 
 fn is_typed(paragraph: Paragraph) -> Bool {

@@ -85,14 +85,15 @@ test "a signature is one too, and so are the lines that are drawn around a notic
 
 test "only the same sender's earliest message counts" {
   messages =
-    in_turn(["Bob", "Ann", "Ann Lee", "Ann", "Ann"].map(name => (Text(name), Text(notice))))
+    in_turn(["Bob", "Ann", "Ann Lee", "Ann", "Ann"].map(name => (Text(name), "Yes.\n\n{notice}")))
   expect repeats(messages) == ["3 → 1: {notice}", "4 → 1: {notice}"]
 }
 
 test "messages that name no sender may be from different people" {
   from = each("", "From: \n")
-  expect repeats(["1", "2"].flat_map(id => mail.parse_file("{from}Message-ID: {id}\n\n{notice}")))
-    == []
+  expect repeats(
+    ["1", "2"].flat_map(id => mail.parse_file("{from}Message-ID: {id}\n\nYes.\n\n{notice}"))
+  ) == []
 }
 
 test "a repeat is no part of an answer, and no answer by itself" {
@@ -171,6 +172,11 @@ test "a greeting or a \"wrote:\" line is never folded with one" {
   rows = samples.shown(asked_twice(text, text), 3)
   expect rows
     == if text.contains("Approved") { [line, "Approved.", folded] } else { [line, folded] }
+}
+
+test "nor is a \"wrote:\" line further down" {
+  text = "Look.\n\nDan wrote:\n\n{notice}"
+  expect samples.shown(asked_twice(text, text), 3) == ["Look.", "Dan wrote:", folded]
 }
 
 // The rest checks generated threads against a slow model. What each sender typed, and where, is
