@@ -9,7 +9,7 @@ import ./fold_rules { is_folded_right }
 import ./mail { Message }
 import ./mark_rules { Mark, are_marks_of, are_targets, is_answered_right, is_made }
 import ./quotes { Citation }
-import ./sign_off_rules { are_asides, are_sign_offs }
+import ./sign_off_rules { are_asides, are_sign_offs, only_signs_off, spare_replies }
 import ./sign_offs { SignOff }
 import ./targets
 import ./thread { Thread }
@@ -27,6 +27,8 @@ pub type Discussion {
   pub readonly alterations: List<List<Alteration?>>,
   // Its sign-offs that are repeats, in order.
   pub readonly sign_offs: List<List<SignOff>>,
+  // Its body as it was before those were found, when they still counted as remarks.
+  pub readonly unsigned: ProofOnly<List<Body>>,
   // What an answer to each of its paragraphs is an answer to.
   targets: ProofOnly<List<List<Citation?>>>,
   // The remarks that a post answers.
@@ -38,6 +40,7 @@ pub type Discussion {
     == @repeats.size
     == @alterations.size
     == @sign_offs.size
+    == @unsigned.size
     == @targets.size
     == @exchanges.size
     == @marks.size
@@ -48,6 +51,9 @@ pub type Discussion {
   claim every post, each in @bodies { is_marked(each, @repeats[post], @alterations[post]) }
   claim every post, each in @sign_offs {
     are_sign_offs(@thread.posts, @bodies, post, each) and are_asides(@bodies[post], each)
+  }
+  claim every post, each in @sign_offs {
+    only_signs_off(@bodies[post], @unsigned[post], each) and spare_replies(@unsigned[post], each)
   }
   claim every post, each in @targets {
     are_targets(@bodies, post, @repeats[post], @alterations[post], each)
@@ -105,6 +111,7 @@ pub fn Discussion.new(messages: [Message]) -> Discussion {
     repeats: take found.repeats,
     alterations: take found.alterations,
     sign_offs: signed,
+    unsigned: proof_only(unsigned),
     targets: proof_only(addressed),
     exchanges,
     marks,

@@ -8,7 +8,7 @@ import ./page { Row }
 import ./row_rules { has_word, hides_only_repeats, hides_sign_off, shows_text }
 import ./search { Result }
 import ./search_rules { has_phrase, is_covered, is_listed, is_quoted_word, is_repeat }
-import ./sign_off_rules { is_said_again }
+import ./sign_off_rules { is_said_again, opens_reply }
 
 // Whether a word is shown as text, and not just in a fold.
 pub spec fn is_shown(current: Reader, post: Int, word: Int) -> Bool {
@@ -85,6 +85,22 @@ pub proof fn answers_are_no_sign_offs(
 
   source = current.discussion.bodies[post]
   body.tiles_are_in_order(source.paragraphs.map(each => each.words), source.words.size)
+}
+
+// The first paragraph of a reply, and a greeting above it, stay the sender's remarks and are shown,
+// however often they've been said before.
+pub proof fn replies_are_no_sign_offs(current: Reader, post: Size, at: Size, word: Size) {
+  require current.layout.zoom is not :outline
+  require current.discussion.unsigned.get(post) is some(unsigned)
+    and opens_reply(unsigned, at)
+    and unsigned.paragraphs[at].words.has(word)
+  claim current.discussion.bodies[post].is_own_word(word) and is_shown(current, post, word)
+
+  source = current.discussion.bodies[post]
+  body.tiles_are_in_order(source.paragraphs.map(each => each.words), source.words.size)
+  prove source.paragraphs[at].is_own_remark() and source.paragraphs[at].words.has(word)
+  prove current.discussion.repeats[post].get(at) is not some(some(_))
+  prove has_word(current.rows, post, word)
 }
 
 // A closed fold that hides any word that isn't quoted has eight words or more. It leads to just the
