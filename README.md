@@ -108,12 +108,13 @@ Without `>`, the text can't always settle that. These are the rules, and where t
 ## What's proved
 The proofs run from the messages that were read in to the rows that the reader holds, after any keys. They say which words a row stands for, but not how it's drawn, and not that the program never panics.
 
-They also take on trust how the text was sorted into quotations, signatures and remarks, beyond what's said here. A *remark* is text that the reader takes for the sender's own, other than a signature, a repeated sign-off, a header or a "wrote:" line. So a copy whose header isn't recognized counts as the copier's remark, and a reply that's folded with a sign-off doesn't count as a remark at all.
+They also take on trust how the text was sorted into quotations, signatures and remarks, beyond what's said here. A *remark* is text that the reader takes for the sender's own, other than a signature, a repeated sign-off, a header or a "wrote:" line. So a copy whose header isn't recognized counts as the copier's remark, and a later paragraph of a reply that's folded with a sign-off doesn't count as a remark at all.
 - **Messages.** Each is in the thread exactly once, whatever its dates and references, and has exactly one heading at every zoom. A message that came twice is shown once. The one that's left out only differs from it in its subject, or in lacking the end of the text.
 - **No word is lost.** In the conversation, each word of a message's text is on a row or in a closed fold. In the full text it's on a row. Turning HTML and other mail into that text is only tested.
 - **Only repeats are folded.** A quoted or copied paragraph is only folded if an earlier message has exactly its words, in order and with none in between. A closed fold leads to some of those words.
 - **A typed line is never hidden,** other than in a repeated sign-off. That's a line with no `>`, and no header such as "Original Message" at or above it.
 - **Sign-offs.** A row that says "(sign-off)" hides whole paragraphs of eight words or more in all, with no quotation or copy among them, and is never between two of those. It leads to an earlier message with the same sender's name. That it leads to just the same words, so that no changed word is hidden, is checked each time that one is found. None of this covers a sign-off that's taken for part of a copy, which can lead to someone else.
+- **Replies.** A sender's first remark that isn't a greeting or a "wrote:" line is never in a sign-off. It stays a remark and is shown, and so does any of those above it. That also holds for their first below the last quotation or copy, if they have a remark between two of those.
 - **Below a header,** a paragraph without `>` is only folded as a copy if it's about where the copy had got to. An answer or a sign-off that happens to match there can be hidden too.
   - The copy has got to the end of the last fold, or of a piece that was wrapped off it. After a header, it may also start the parent, or a stand-in for a missing message.
   - A paragraph of under eight words has to start exactly there, and end where a line of the original does.
@@ -122,7 +123,7 @@ They also take on trust how the text was sorted into quotations, signatures and 
 - **They're traced back.** A repeat of four words or more is only traced to another quotation if no message before that one has the words.
 - **Whose words.** A paragraph that's been traced to an earlier message, altered or not, is never shown or listed as the sender's own.
 - **Marks.** An answer is made of its sender's remarks, and only marks remarks that its message's quotations lead to. It's either the first remark below that quotation, or on top of them all.
-  - A remark that's directly below one quotation, and has another further down, always marks the remarks that the upper one leads to. A marked sentence's row leads to its first answer.
+  - A remark that's directly below one quotation, and has another further down, always marks the remarks that the upper one leads to. So does the sender's first reply, if it's directly below the only paragraph that they've quoted so far. A marked sentence's row leads to its first answer.
   - A quotation leads to what it was traced to, if that has any remark. A stand-in leads to itself, and its sentences are marked as remarks are, unless they're quoted in one paragraph with the quoter's own.
 - **There and back.** Following a link lands on a row that has some of its target's words, or on the target's heading if no row does.
   - Each jump, and each search that finds something, is remembered until you go back or press Esc. Other keys and resizing leave that alone, except that `a` changes which result a list is on.
@@ -141,7 +142,7 @@ They also take on trust how the text was sorted into quotations, signatures and 
 - That a copy without `>` or a quotation of under four words is recognized, that any other repeat is drawn folded and `o` opens it, that a cut can't hide between two folds, and that a copy doesn't skip text that's still to come.
 - Who gets the credit if several people typed the same words. Generated chains of replies that alter their quotations or run them together check that it's the one in the same branch.
 - Tracing altered quotations, wrapped pieces and answers in a copy, and the labels on them. Also following an answer through someone else's altered quotation to the original. Generated replies that are wrapped, altered and answered anywhere check that only what the sender typed is shown as theirs, and that the right sentences lead to each answer.
-- Which of several quoted paragraphs an answer marks, apart from the nearest, and whether words above or below all the quotations mark any. Generated replies check the last answer of several, and that an answer to a missing message isn't put on an older one.
+- Which of several quoted paragraphs an answer marks, apart from the nearest, and whether any other words above or below all the quotations mark any. Generated replies check the last answer of several, and that an answer to a missing message isn't put on an older one.
 - Reading a query, whether one word matches another, which senders `from:` chooses, and searching subjects and attachments. Also that repeats are left out, and the results' order. Searches of generated threads are compared with a slow model.
 - The rows of the list and their "(quoting)" and `≠`, which row a result opens on, and the highlight. Generated runs of searches, keys and resizes check the way back to each search.
 - The order and the text of the rows, the list of answers below a remark, and everything on the screen. Generated messages check that every character is drawn.

@@ -4,7 +4,7 @@ import ./body { Body, Paragraph, Span }
 import ./concordance { Passage }
 import ./mark_rules {
   Mark, are_marks_of, has_mark, has_no_remark_between, is_answer_listed, is_answered_right, is_made,
-  is_own, is_real, is_remark, is_remark_in, leads_to, makes,
+  is_own, is_real, is_remark, is_remark_in, leads_to, makes, quotes_only, replies_to_lone_quotation,
 }
 import ./quotes { Citation }
 
@@ -64,7 +64,12 @@ pub fn exchanges(
 
     proof are_real(bodies, post, citations, unanswered.start, index, made)
     prove if 0 < index < last_quoted and citations[index - 1] is some(above) { nearest == above }
-    prove if nearest is some(Citation { origin, .. })
+    prove if replies_to_lone_quotation(source, index) and citations[index - 1] is some(above) {
+      quoted == [above] and not is_on_top
+    }
+
+    prove if (nearest is not none or replies_to_lone_quotation(source, index))
+        and citations[index - 1] is some(Citation { origin, .. })
         and bodies.get(origin.post) is some(original) {
       every word in origin.words.start..origin.words.end {
         if original.is_addressed(origin.words, word) {
@@ -146,9 +151,20 @@ fn quoted_in(
     any at in paragraphs.start..paragraphs.end { citations.get(at) == some(some(citation)) }
   }
 
+  // A lone quotation at the end is never left out.
+  claim if ends_with_lone(bodies, post, citations, paragraphs)
+      and citations.get(paragraphs.end - 1) is some(some(citation)) {
+    result == [citation]
+  }
+
   source = bodies[post]
+  spec is_lone = ends_with_lone(bodies, post, citations, paragraphs)
   var max_depth = Int.max_value()
   for at in paragraphs.start..paragraphs.end {
+    invariant if is_lone and max_depth < Int.max_value() {
+      at == paragraphs.end and is_lost(bodies, source, source.paragraphs[at - 1], citations[at - 1])
+    }
+
     if is_lost(bodies, source, source.paragraphs[at], citations[at]) {
       // A missing parent may have copied the older message, which is then quoted no deeper.
       max_depth = min(max_depth, source.paragraphs[at].depth - if is_orphan { 1 } else { 0 })
@@ -164,6 +180,10 @@ fn quoted_in(
 
   var quoted = List<Citation>()
   for at in paragraphs.start..min(end, paragraphs.end) {
+    invariant if is_lone and citations[paragraphs.end - 1] is some(last) {
+      quoted == if at < paragraphs.end { [] } else { [last] }
+    }
+
     citation = citations[at] else continue
     paragraph = source.paragraphs[at]
     is_missing = has_lost and is_lost(bodies, source, paragraph, citation)
@@ -171,6 +191,18 @@ fn quoted_in(
   }
 
   quoted
+}
+
+spec fn ends_with_lone(
+  bodies: [Body],
+  post: Size,
+  citations: [Citation?],
+  paragraphs: Span,
+) -> Bool {
+  source = bodies.get(post) else return false
+  paragraphs.start < paragraphs.end <= source.paragraphs.size == citations.size
+    and quotes_only(source, paragraphs.start, paragraphs.end, paragraphs.end - 1)
+    and every at in paragraphs.start..paragraphs.end - 1 { citations[at] is none }
 }
 
 // Returns how deeply the latest message is quoted in these paragraphs, and the index at which the
@@ -181,6 +213,13 @@ fn newest_part(
   citations: [Citation?],
   paragraphs: Span,
 ) -> (Int, Size) {
+  claim if paragraphs.size() > 0
+      and (every at in paragraphs.start..paragraphs.end - 1 { citations.get(at) is some(none) }) {
+    result.1 == paragraphs.end
+      and source.paragraphs.get(paragraphs.end - 1) is some(last)
+      and last.depth <= result.0
+  }
+
   var depth = Int.max_value(), end = paragraphs.end
   for at in paragraphs.start..paragraphs.end {
     paragraph = source.paragraphs[at]
@@ -195,6 +234,8 @@ fn newest_part(
 
 // Whether a paragraph quotes a remark that nobody here typed.
 fn is_lost(bodies: [Body], source: Body, paragraph: Paragraph, citation: Citation?) -> Bool {
+  claim if result { paragraph.is_quoted() }
+
   if not paragraph.is_quoted() or paragraph.role is :aside { return false }
   if source.is_attribution(paragraph) { return false }
 
@@ -233,6 +274,16 @@ fn answered(
   }
 
   claim if nearest is some(Citation { origin, .. }) and bodies.get(origin.post) is some(original) {
+    every word in origin.words.start..origin.words.end {
+      if original.is_addressed(origin.words, word) {
+        any remark in result { remark.post == origin.post and remark.words.has(word) }
+      }
+    }
+  }
+
+  claim if above is [Citation { origin, .. }]
+      and not may_be_sign_off
+      and bodies.get(origin.post) is some(original) {
     every word in origin.words.start..origin.words.end {
       if original.is_addressed(origin.words, word) {
         any remark in result { remark.post == origin.post and remark.words.has(word) }

@@ -457,11 +457,16 @@ pub fn Body.stand_in_remarks_in(self, words: Span) -> List<Span> {
 pub fn Body.gist(self) -> Span? {
   claim (result is none) == not @paragraphs.any(paragraph => paragraph.is_own_remark())
   claim if result is some(words) { @has_only_own(words) }
+  claim every at, each in @paragraphs { not @is_first_to_say_something(at) or result == each.words }
 
   proof tiles_are_in_order(@paragraphs.map(paragraph => paragraph.words), @words.size)
   said = @paragraphs.first_where(paragraph => @says_something(paragraph))
     else @paragraphs.first_where(paragraph => paragraph.is_own_remark())
   said?.words
+}
+
+pub spec fn Body.is_first_to_say_something(self, first: Int) -> Bool {
+  every at, each in @paragraphs { at > first or @says_something(each) == (at == first) }
 }
 
 // Whether a paragraph is a remark of the sender's, other than a greeting or a "wrote:" line.

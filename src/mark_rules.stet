@@ -122,8 +122,8 @@ pub spec fn has_no_remark_between(replying: Body, above: Int, below: Int) -> Boo
   }
 }
 
-// If this paragraph is typed between two parts of a quotation, every word of a remark that's quoted
-// right above it leads to it.
+// If this paragraph is typed between two parts of a quotation, or is the first reply and follows a
+// lone one, every word of a remark that's quoted right above it leads to it.
 pub spec fn is_answer_listed(
   bodies: [Body],
   replying: Body,
@@ -137,10 +137,25 @@ pub spec fn is_answer_listed(
   is_between = paragraph.is_own_remark()
     and any below, other in replying.paragraphs { below > at and other.is_quoted() }
 
-  not is_between or every word in origin.words.start..origin.words.end {
-    if original.is_addressed(origin.words, word) {
-      any exchange in exchanges { leads_to(exchange, origin.post, word, paragraph.words) }
+  not (is_between or replies_to_lone_quotation(replying, at))
+    or every word in origin.words.start..origin.words.end {
+      if original.is_addressed(origin.words, word) {
+        any exchange in exchanges { leads_to(exchange, origin.post, word, paragraph.words) }
+      }
     }
+}
+
+// Whether this is the first paragraph in which the sender says something, and the one right above
+// it is all that they've quoted so far.
+pub spec fn replies_to_lone_quotation(replying: Body, at: Int) -> Bool {
+  0 < at < replying.paragraphs.size
+    and replying.is_first_to_say_something(at)
+    and quotes_only(replying, 0, at, at - 1)
+}
+
+pub spec fn quotes_only(replying: Body, start: Int, end: Int, lone: Int) -> Bool {
+  every at, each in replying.paragraphs {
+    not (start <= at < end) or each.is_quoted() == (at == lone)
   }
 }
 
