@@ -78,3 +78,77 @@ test "and those of a missing parent" {
   whole = Discussion.new([messages[0], messages[2], samples.reply("Dan", "1", signing)])
   expect shown(whole, 2)[0] == "▸ Carla (quoting) {approval}"
 }
+
+// The rest compares generated threads with a slow model. Each of these is a paragraph of Bob's that
+// has the same words, perhaps with others of its own before or after them.
+data Place { is_quoted: Bool, has_start: Bool, has_end: Bool }
+
+type Places = List<Place> where 1 <= it.size <= 5
+type Choice = Size where it < 5
+
+// Carla may first quote what Bob has above one of the places, and may go on to the end of one.
+data Quoting { before: Choice?, after: Choice?, is_single: Bool, is_short: Bool }
+
+fn heading(at: Size) -> Text { "Here is point number{at}." }
+
+fn ending(at: Size) -> Text { "in week{at} at the latest." }
+
+fn Place.sentence(self, at: Size, words: Str) -> Text {
+  "{if @has_start { "Maybe{at} " } else { "" }}{words}{if @has_end { " {ending(at)}" } else { "" }}"
+}
+
+fn modeled(places: [Place], quoting: Quoting) -> Size {
+  from = quoting.before else 0
+  var left = List.filled_by(places.size, offset => Size((from + offset) % places.size))
+  for rule in 0..4 {
+    kept = left.filter(at => {
+      place = places[at]
+      match rule {
+        0 => quoting.before == at and not place.has_start
+        1 => quoting.after == at and place.has_end
+        2 => quoting.is_single and not place.is_quoted
+        else => not place.has_start and not place.has_end
+      }
+    })
+
+    if not kept.is_empty() { left = kept }
+  }
+
+  // A few words that are only part of a sentence stay visible, and are looked for from the top.
+  is_part = places[left[0]].has_start or places[left[0]].has_end
+  if quoting.is_short and is_part { left.sorted()[0] } else { left[0] }
+}
+
+test "a quotation is traced to the place that the slow model chooses" (
+  places: Places,
+  drawn: Quoting,
+) {
+  quoting = Quoting {
+    ..drawn,
+    before: drawn.before.map(at => at % places.size),
+    after: drawn.after.map(at => at % places.size),
+  }
+
+  words = if quoting.is_short { "we move" } else { "we move the queue" }
+  var ann = List<Text>(), bob = List<Text>(), carla = List<Text>()
+  for at, place in places {
+    sentence = place.sentence(at, words)
+    if place.is_quoted { ann.push(sentence) }
+    bob += [heading(at), if place.is_quoted { "> {sentence}" } else { sentence }]
+  }
+
+  if quoting.before is some(at) { carla += ["> {heading(at)}", "I see."] }
+  carla += ["{if quoting.is_single { ">" } else { ">>" }} {words}", "Why?"]
+  if quoting.after is some(at) { carla += ["> {ending(at)}", "Too soon."] }
+
+  whole = Discussion.new(in_turn([
+    ("Ann", ann.join("\n\n")),
+    ("Bob", bob.join("\n\n")),
+    ("Carla", carla.join("\n\n")),
+  ]))
+  at = if quoting.before is none { 0 } else { 2 }
+  source = (whole.repeats[2][at] else whole.alterations[2][at]?.citation)?.source
+    else panic("it wasn't traced")
+  expect source.post == 1
+  expect whole.bodies[1].paragraph_at(source.words.start) == 2 * modeled(places, quoting) + 1
+}
