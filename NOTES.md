@@ -24,6 +24,8 @@
 - Case and punctuation are part of a word. Spaces, line breaks and the `>` marks at the start of a line aren't. A no-break space is a space, and a byte order mark is dropped. Each Chinese or Japanese character is a word.
 - `>` is the only quote mark. One that rewrapping has moved into the middle of a line counts as an added word, and stays visible. One that closes the address in a wrapped "wrote:" line is a word of that line. In format=flowed mail, a line that starts with spaces and then `>` is the sender's own, and is shown indented.
 - A quotation is traced back through the replies that quoted it, to the person who typed it there. It isn't credited to a stranger to that branch who happened to type it sooner.
+- If the parent has a quotation's words more than once, the place is chosen by these, in order. It goes on from the quotation before it. The next quotation finishes its sentence, or the line right below goes on with it. For a single `>`, the parent's sender typed it. It's whole sentences. A tie goes to the next place after the last fold, or else to the first.
+- That choice is also made for a few words that stay visible, and in what stands in for a missing parent. Right below a fold, a place that starts a sentence comes before all of those but the first. In a copy without added marks, the parent's own quotation stays that.
 - A trimmed quotation isn't an altered one. Words cut from its start or end still leave a word-for-word match, so it's folded, with … where it cuts into a sentence. Words cut from its middle are an alteration.
 - A message that's copied below "Original Message", without `>`, is a quotation. Only its position tells an answer from the copy there. So a paragraph is folded only if it matches where the copy had got to, or has eight words or more and matches a little further on, and the text in between doesn't come later. An answer that's exactly that text can't be told from it, and is folded too, unless it's kept as a vote.
 - If none of the text without `>` between a header and the next is traced to a message here, it's a quotation of a missing one, and stays visible. The exception is a copy that starts with `>` and quotes the parent, where the lines without marks are the sender's answers.

@@ -96,6 +96,7 @@ Without `>`, the text can't always settle that. These are the rules, and where t
   - A paragraph is folded whole or not at all. So one that quotes more of a missing message than anyone has yet stays visible, and takes its own marks. So does one with `>` that differs from another branch's, and it gets no `≠`.
 
 ## Other limits
+- If the parent has a quotation's words more than once, the reader prefers the place that the quotations around it fit. Then it prefers what the parent's sender typed, for a single `>`, and then whole sentences. An altered quotation is compared with the first of several like places. Words of a missing parent are credited to any earlier message that has them too.
 - The reader knows nothing of rewritten links, or of tags such as "[Bob]". A rewritten link on its own line is listed as an answer, and an answer on the same line as copied text isn't.
 - With words both above and below a short quotation, the lower ones are the answer, even if they're "Sent from my phone". Below most of a longer message, the upper ones are the reply, even if they're "Thanks for this." Of a missing message, what its stand-in's message quotes counts as all of it.
 - A word that's broken at a hyphen, or a `>` that's moved into a line, is an alteration. Text that's only indented isn't a quotation.
@@ -140,6 +141,7 @@ They also take on trust how the text was sorted into quotations, signatures and 
 - Finding repeated sign-offs: that they close both messages, where they start and stop, and that the earliest use is the one that they lead to. Generated threads are compared with a slow model.
 - That a vote stays visible. Generated polls check each choice.
 - That a copy without `>` or a quotation of under four words is recognized, that any other repeat is drawn folded and `o` opens it, that a cut can't hide between two folds, and that a copy doesn't skip text that's still to come.
+- Which place a quotation is from, if the parent has its words more than once. Generated threads are compared with a slow model.
 - Who gets the credit if several people typed the same words. Generated chains of replies that alter their quotations or run them together check that it's the one in the same branch.
 - Tracing altered quotations, wrapped pieces and answers in a copy, and the labels on them. Also following an answer through someone else's altered quotation to the original. Generated replies that are wrapped, altered and answered anywhere check that only what the sender typed is shown as theirs, and that the right sentences lead to each answer.
 - Which of several quoted paragraphs an answer marks, apart from the nearest, and whether any other words above or below all the quotations mark any. Generated replies check the last answer of several, and that an answer to a missing message isn't put on an older one.

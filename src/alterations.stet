@@ -3,8 +3,9 @@
 // This only ever adds a label and a link. Nothing is folded on the strength of a guess.
 import diff
 import ./body { Body, Span }
-import ./concordance { Concordance, Passage, match_at, max_telling_count }
-import ./quotes { Citation }
+import ./concordance { Concordance, Passage, Position, match_at, max_telling_count }
+import ./places { Chooser, Request }
+import ./quotes { Citation, min_telling_words }
 import ./wraps
 
 // A lone matching word that's further than this from the rest is a coincidence.
@@ -37,7 +38,7 @@ pub fn find_all(
   repeats: [Citation?],
   earlier_repeats: [List<Citation?>],
 ) -> List<Alteration?> {
-  var found = List<Alteration?>(), above: Citation? = none
+  var found = List<Alteration?>(), above: Citation? = none, chooser = Chooser()
   for at, paragraph in bodies[post].paragraphs {
     quote = Passage { post, words: paragraph.words }
     alteration: Alteration? = if paragraph.role is :aside or repeats[at] is not none {
@@ -51,7 +52,14 @@ pub fn find_all(
         and find_after_piece(bodies, quote, piece, earlier_repeats) is some(rest) {
       rest
     } else if parent is some(source) {
-      find(bodies, index, quote, source, earlier_repeats[source])
+      likest = find(bodies, index, quote, source, earlier_repeats[source])
+      if find_excerpt(bodies, index, quote, source, likest) is some(first) {
+        best = chooser.choose(bodies, index, Request { quote, repeats, first })
+        origin = origin_of(bodies[source], best, earlier_repeats[source])
+        Alteration { citation: Citation { source: best, origin } }
+      } else {
+        likest
+      }
     } else {
       none
     }
@@ -99,6 +107,20 @@ fn find(
   all = Passage { post: parent, words: Span { start: 0, end: bodies[parent].words.size } }
   found = try compare(bodies, index, quote, all, parent_repeats)
   if found.kept_count() * 2 > quote.words.size() { found } else { none }
+}
+
+// Returns the parent's first place that has just the words of a quotation that stays visible.
+// `likest` is how the two compare, which may miss a few common words.
+fn find_excerpt(
+  bodies: [Body],
+  index: Concordance,
+  quote: Passage,
+  parent: Size,
+  likest: Alteration?,
+) -> Passage? {
+  is_all_kept = likest?.kept_count() == quote.words.size()
+  if not is_all_kept and quote.words.size() >= min_telling_words { return none }
+  index.search(bodies, quote, Position { post: parent, word: 0 }, parent, _ => true)
 }
 
 // Compares a quotation with the part of `text` that's most like it, however little that is.

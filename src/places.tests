@@ -73,10 +73,16 @@ test "so are words that are traced through an altered quotation" {
 }
 
 test "and those of a missing parent" {
-  ann = each(refusal, approval)
-  messages = three(ann, "{quoted("> {ann}\n\n{approval}")}\n\nGood.")
-  whole = Discussion.new([messages[0], messages[2], samples.reply("Dan", "1", signing)])
-  expect shown(whole, 2)[0] == "▸ Carla (quoting) {approval}"
+  carla = samples.reply("Carla", "Bob", "{quoted("> {refusal}\n\n{approval}")}\n\nGood.")
+  whole = Discussion.new([carla, samples.reply("Dan", "Bob", signing)])
+  expect shown(whole, 1)[0] == "▸ Carla (quoting) {approval}"
+}
+
+test "in a copy, the parent's own quotation isn't taken for what its sender typed" {
+  whole = Discussion.new(three(approval, "Good.{samples.copied("> {approval}\n\n{approval}")}"))
+  expect whole.repeats[2].filter_map(repeat => repeat?.origin.post) == [0, 1]
+  expect samples.own_words(whole, 2) == "Good."
+  expect shown(Discussion.new(three(approval, samples.copied(signing))), 2)[0] == "▸ Bob {approval}"
 }
 
 // The rest compares generated threads with a slow model. Each of these is a paragraph of Bob's that

@@ -10,6 +10,7 @@ import ./fold_rules {
 }
 import ./history { Progress }
 import ./mark_rules { is_remark_in }
+import ./places { Chooser, Request }
 import ./thread { Post }
 import ./wraps
 
@@ -115,7 +116,7 @@ type Tracer {
 fn Tracer.trace(self) -> List<Citation?> {
   claim is_folded_right(@bodies, @post, @parent, result)
 
-  var repeats = List<Citation?>(), progress = Progress {}
+  var repeats = List<Citation?>(), progress = Progress {}, chooser = Chooser()
   for at, paragraph in @bodies[@post].paragraphs {
     invariant repeats.size == at and is_progress(progress, @bodies, @post, repeats)
     invariant every index, found in repeats {
@@ -129,7 +130,7 @@ fn Tracer.trace(self) -> List<Citation?> {
 
     quote = Passage { post: @post, words: paragraph.words }
     found = if paragraph.depth > 0 {
-      @find_source(quote, progress.resume, follows_fold: repeats.last() is some(some(_)))
+      @find_source(edit chooser, quote, progress.resume, repeats)
     } else if paragraph.is_below_header {
       history.find_source(@bodies, @index, quote, @parent, @quoter, progress)
     } else {
@@ -137,7 +138,7 @@ fn Tracer.trace(self) -> List<Citation?> {
     }
 
     if found is some(source) {
-      repeats.push(Citation { source, origin: @find_origin(quote, source) })
+      repeats.push(Citation { source, origin: @find_origin(edit chooser, quote, source) })
       progress = progress.after_repeat(@bodies, paragraph, source, @parent)
     } else {
       progress = progress.after_mismatch(paragraph)
@@ -168,35 +169,60 @@ spec fn is_progress(progress: Progress, bodies: [Body], post: Size, repeats: [Ci
 }
 
 // `resume` is the end of what the post's last quotation copied. The next most likely goes on from
-// there, or else is further on in the parent.
-fn Tracer.find_source(self, quote: Passage, resume: Position?, follows_fold: Bool) -> Passage? {
+// there, or else is further on in the parent. `above` is what the paragraphs above it repeat.
+fn Tracer.find_source(
+  self,
+  edit chooser: Chooser,
+  quote: Passage,
+  resume: Position?,
+  above: [Citation?],
+) -> Passage? {
   proved require quote.post == @post
   claim if result is some(found) { is_word_for_word(@bodies, quote, found) }
-  claim if can_find(@bodies, quote, follows_fold) { result is not none }
+  claim if can_find(@bodies, quote, above.last() is some(some(_))) { result is not none }
 
   if resume is some(next) {
     word = if @bodies[next.post].is_typed_mark(next.word) { next.word + 1 } else { next.word }
     if match_at(@bodies, quote, Position { ..next, word }) is some(found) { return found }
   }
 
-  if @quoter is some(post) {
-    found = @search(quote, Position { post, word: 0 }, post, follows_fold)
-    if found is some(source) and @bodies[post].stand_in_at(source.words.start) is not none {
-      return source
-    }
+  follows_fold = above.last() is some(some(_))
+  must_start_sentence = follows_fold and quote.words.size() >= min_telling_words
+  if @quoter is some(post)
+      and @search(quote, Position { post, word: 0 }, post, follows_fold) is some(first) {
+    request = Request { quote, repeats: above, first, is_stand_in: true, must_start_sentence }
+    best = chooser.choose(@bodies, @index, request)
+    source = if is_too_short(@bodies, best) { first } else { best }
+    if @bodies[post].stand_in_at(source.words.start) is not none { return source }
   }
 
-  if @parent is some(parent) {
-    if resume is some(next) and next.post == parent {
-      if @search(quote, next, parent, follows_fold) is some(found) { return found }
-    }
-
-    start = Position { post: parent, word: 0 }
-    if @search(quote, start, parent, follows_fold) is some(found) { return found }
+  if @search_parent(quote, resume, follows_fold) is some(first) {
+    best =
+      chooser.choose(@bodies, @index, Request { quote, repeats: above, first, must_start_sentence })
+    return if is_too_short(@bodies, best) { none } else { best }
   }
 
   if quote.words.size() < min_telling_words { return none }
   @search(quote, Position { post: 0, word: 0 }, @post - 1, follows_fold)
+}
+
+fn Tracer.search_parent(self, quote: Passage, resume: Position?, follows_fold: Bool) -> Passage? {
+  claim if result is some(found) { is_word_for_word(@bodies, quote, found) }
+
+  parent = try @parent
+  if resume is some(next) and next.post == parent {
+    if @search(quote, next, parent, follows_fold) is some(found) { return found }
+  }
+
+  @search(quote, Position { post: parent, word: 0 }, parent, follows_fold)
+}
+
+// A few words are only folded if they're whole sentences.
+fn is_too_short(bodies: [Body], found: Passage) -> Bool {
+  source = bodies[found.post]
+  found.words.size() < min_telling_words
+    and not (source.is_between_sentences(found.words.start)
+      and source.is_between_sentences(found.words.end))
 }
 
 fn Tracer.search(
@@ -217,30 +243,25 @@ fn Tracer.search(
   }
 
   @index.search(@bodies, quote, from, last_post, found => {
-    source = @bodies[found.post]
-    starts_sentence = source.is_between_sentences(found.words.start)
-    if found.words.size() < min_telling_words {
-      starts_sentence and source.is_between_sentences(found.words.end)
-    } else {
-      // Two folds that met in the middle of a sentence would hide that words were cut from it.
-      starts_sentence or not follows_fold
-    }
+    // Two folds that met in the middle of a sentence would hide that words were cut from it.
+    not is_too_short(@bodies, found)
+      and (not follows_fold or @bodies[found.post].is_between_sentences(found.words.start))
   })
 }
 
 // Follows some quoted words back, for as long as they lead to another quotation.
-fn Tracer.find_origin(self, quote: Passage, source: Passage) -> Passage {
+fn Tracer.find_origin(self, edit chooser: Chooser, quote: Passage, source: Passage) -> Passage {
   proved require quote.post == @post and is_word_for_word(@bodies, quote, source)
   claim is_word_for_word(@bodies, quote, result) and is_first_said(@bodies, @post, result)
 
   var origin = source
-  while @quoted_from(quote, origin) is some(earlier) { origin = earlier }
+  while @quoted_from(edit chooser, quote, origin) is some(earlier) { origin = earlier }
 
   origin
 }
 
 // Returns where `passage` got its words, if it only quoted them. They're the same as `quote`'s.
-fn Tracer.quoted_from(self, quote: Passage, passage: Passage) -> Passage? {
+fn Tracer.quoted_from(self, edit chooser: Chooser, quote: Passage, passage: Passage) -> Passage? {
   proved require is_word_for_word(@bodies, quote, passage)
   claim if result is some(found) { is_word_for_word(@bodies, quote, found) }
   claim if starts_in_quotation(@bodies, passage) and can_find(@bodies, passage, false) {
@@ -261,7 +282,10 @@ fn Tracer.quoted_from(self, quote: Passage, passage: Passage) -> Passage? {
   // That's a quotation that couldn't be traced as a whole, but this part of it may be.
   if @posts[passage.post].parent is some(parent) {
     start = Position { post: parent, word: 0 }
-    if @search(quote, start, parent, false) is some(found) { return found }
+    if @search(quote, start, parent, false) is some(first) {
+      request = Request { quote: passage, repeats: @earlier_repeats[passage.post], first }
+      return chooser.choose(@bodies, @index, request)
+    }
   }
 
   @search(quote, Position { post: 0, word: 0 }, passage.post - 1, false)
