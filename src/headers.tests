@@ -1,0 +1,100 @@
+// The ways in which mail programs start a copy that has no quote marks.
+import ./discussion { Discussion }
+import ./mail { Message }
+import ./samples { card, in_turn, marks, outlined, own_words, posts_found, rows_of, shown, signed }
+
+const cheaper = "Globex is cheaper than Acme."
+
+const wrapped_field = """
+  From: dev-bounces@example.com [mailto:dev-bounces@example.com]
+  On Behalf Of Ann Lee
+  Sent: Monday, January 4, 2027 9:00 AM
+  Subject: Vendor
+  """
+
+const wrote = "On Monday, January 4, 2027, 09:00:00 AM UTC, Ann Lee <ann@example.com> wrote:"
+
+const forwarded = """
+  Begin forwarded message:
+
+  From: Ann Lee <ann@example.com>
+  Subject: Vendor
+  Date: 4 January 2027 at 09:00:00 UTC
+  """
+
+const dutch = """
+  -----Oorspronkelijk bericht-----
+  Van: Ann Lee
+  Verzonden: maandag 4 januari 2027 9:00
+  """
+
+fn three(bob: Str, ann: Str = cheaper) -> List<Message> {
+  in_turn([("Ann", Text(ann)), ("Bob", Text(bob)), ("Carla", "> {cheaper}\n\nNot so.")])
+}
+
+fn spaced(text: Str) -> Text { text.words().list().join(" ") }
+
+fn dimmed(whole: Discussion, post: Size) -> Text {
+  spaced(rows_of(whole, post).filter(row => row.kind is :aside).map(row => row.text).join(" "))
+}
+
+fn folds(whole: Discussion, post: Size) -> List<Text> {
+  shown(whole, post).filter(row => row.starts_with("▸"))
+}
+
+fn expect_copy_below(header: Str, above: Str = "\n\n", below: Str = "\n\n") {
+  whole = Discussion.new(three("I disagree.{above}{header}{below}{cheaper}"))
+  expect folds(whole, 1) == ["▸ Ann {cheaper}"] and folds(whole, 2) == ["▸ Ann {cheaper}"]
+  expect own_words(whole, 1) == "I disagree." and dimmed(whole, 1) == spaced(header)
+  expect marks(whole) == ["Ann: {cheaper} → I disagree.", "Ann: {cheaper} → Not so."]
+  expect posts_found(whole, "from:bob cheaper") == []
+}
+
+test "a copy below each of these is folded under its author's name, and the header is dimmed" {
+  expect_copy_below(each(wrapped_field, wrote, forwarded, dutch), above: each("\n", "\n\n"))
+}
+
+test "a \"wrote:\" line needs no blank line below it" { expect_copy_below(wrote, below: "\n") }
+
+test "what follows a \"wrote:\" line stays the sender's if it wouldn't be folded" {
+  (typed, ann) = each(
+    ("I disagree.", cheaper),
+    ("Globex is dearer than Acme.", cheaper),
+    ("I disagree.\n\n{cheaper}", cheaper),
+    ("Hi all,\n\nI disagree.", "Hi all,\n\n{cheaper}"),
+  )
+  whole = Discussion.new(three("{wrote}\n\n{typed}", ann))
+  expect own_words(whole, 1).ends_with(spaced(typed)) and folds(whole, 1) == []
+  expect posts_found(whole, "from:bob dis").size == typed.count("dis")
+}
+
+test "fields start a copy of a missing message too" {
+  bob = three("I disagree.\n\n{each(wrapped_field, forwarded, dutch)}\n\n{cheaper}")
+  whole = Discussion.new(bob[1..])
+  expect own_words(whole, 0) == "I disagree." and folds(whole, 1) == ["▸ Bob (quoting) {cheaper}"]
+}
+
+test "a sign-off or a signature above any of them ends there" {
+  ending = each(signed, "\n\n-- \n{card}")
+  header = each(wrapped_field, wrote, forwarded, dutch)
+  whole = Discussion.new(in_turn([
+    ("Bob", "What do they cost?{ending}"),
+    ("Ann", "{cheaper}\n\nShall we sign?"),
+    ("Bob", "See below.{ending}\n\n{header}\n\n{cheaper}\n\nIt is not.\n\nShall we sign?"),
+  ]))
+  expect folds(whole, 2) == ["▸ Bob (sign-off)", "▸ Ann {cheaper}", "▸ Ann Shall we sign?"]
+  expect own_words(whole, 2) == "See below. It is not."
+  expect marks(whole) == ["Ann: {cheaper} → It is not."]
+}
+
+test "lines that only look a little like a header stay the sender's" {
+  text = each(
+    "-----Agenda-----\nWhen: 4 January 2027 9:00\nWhere: room 4",
+    "-----Offer-----\nVendor: Globex\nPrice: 2000",
+    "Author: Ann Lee <ann@example.com>\nDate: Mon Jan 4 09:00:00 2027",
+    "Begin forwarded message:",
+    "To: be clear\nSubject: to approval",
+  )
+  whole = Discussion.new(three("{text}\n\nI disagree."))
+  expect own_words(whole, 1) == spaced("{text} I disagree.")
+}
