@@ -98,3 +98,68 @@ test "lines that only look a little like a header stay the sender's" {
   whole = Discussion.new(three("{text}\n\nI disagree."))
   expect own_words(whole, 1) == spaced("{text} I disagree.")
 }
+
+// The rest puts headers together from their parts.
+table Field | english: Str | dutch: Str  | value: Str {
+  sender    | "From"       | "Van"       | "Ann Lee <ann@example.com>"
+  date      | "Date"       | "Verzonden" | "4 Jan 2027 9:00"
+  to        | "To"         | "Aan"       | "Bob Okafor; Carla Ruiz; Dan Wu"
+  copy_to   | "Cc"         | "Kopie aan" | "dev@example.com"
+  subject   | "Subject"    | "Onderwerp" | "Re: Which vendor is cheaper?"
+}
+
+table Title | text: Str {
+  untitled  | ""
+  forwarded | "Begin forwarded message:\n\n"
+  dutch     | "-----Oorspronkelijk bericht-----\n"
+  spaced    | "-------- Doorgestuurd bericht --------\n\n"
+}
+
+type WordsPerLine = Size where 1 <= it <= 6
+
+// The fields come in the order of their first mention, and the sender and the date are always
+// there.
+type Header = fields(Title, List<Field>, WordsPerLine) | wrote(is_wrapped: Bool)
+
+fn Header.text(self) -> Text {
+  :fields(title, mentioned, width) = self else {
+    return if self == :wrote(true) { wrote.replace("> ", "\n> ") } else { wrote }
+  }
+
+  var order = List<Field>()
+  for field in mentioned + [Field.sender, Field.date] { order.push_unique(field) }
+
+  lines = order.map(field => {
+    value = field.value.words().list().chunks(width).map(words => words.join(" ")).join("\n")
+    "{if title is :dutch | :spaced { field.dutch } else { field.english }}: {value}"
+  })
+
+  title.text + lines.join("\n")
+}
+
+test "however a header is ordered and wrapped, it's dimmed and starts a copy" (
+  header: Header,
+  is_tight: Bool,
+) {
+  expect_copy_below(header.text(), above: if is_tight { "\n" } else { "\n\n" })
+}
+
+type Chain = List<Header> where it.size <= 5
+
+fn typed_by(post: Int) -> Text { "This is from P{post}, truly." }
+
+test "in copies of copies, each sentence is only shown as its author's, and leads to them" (
+  chain: Chain,
+) {
+  var said: List<(Text, Text)> = [("P0", typed_by(0))]
+  for parent, header in chain {
+    said.push(("P{parent + 1}", "{typed_by(parent + 1)}\n\n{header.text()}\n\n{said[parent].1}"))
+  }
+
+  for author in 0..said.size {
+    whole = Discussion.new(in_turn(said + [("Zed", "> {typed_by(author)}")]))
+    expect own_words(whole, author) == typed_by(author)
+      and folds(whole, author).size == min(author, 1)
+    expect folds(whole, said.size) == ["▸ P{author} {typed_by(author)}"]
+  }
+}
