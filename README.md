@@ -80,6 +80,9 @@ A greeting or a "wrote:" line isn't a reply. The outline shows what follows it, 
 
 ## Whose words are they?
 Without `>`, the text can't always settle that. These are the rules, and where they go wrong.
+- **A header** starts a copy, and lasts until a blank line. It's a title such as "-----Original Message-----", or fields that give a sender and a date, in any order and however they're wrapped. "Begin forwarded message:" above those is part of it. Such fields are known in English, German, French and Spanish. In any language, a header is a title between dashes with fields right below it, of which one has a year and a time such as 9:00, and one a name or an address. The limits:
+  - Without such a title, a copy in another language counts as the copier's.
+  - A sender's own lines can pass for a header, as "From: London" and "Date: 5 January" do in one paragraph, or a meeting's "Host:" and "When:" below a title. What follows is then taken for a copy.
 - **A wrapped piece.** A line without marks is part of a quotation if it's directly under a quoted line that stops in the middle of a sentence, and is exactly the next words of the original. So is a further such line below it. It stays visible, since it might have been typed, but if it was, it isn't listed as an answer. A piece that was altered too counts as the sender's, and so does one in the first quotation of a missing message.
 - **An altered copy.** Below "Original Message", a paragraph is an altered quotation if it stands where text is missing from the copy, and more than half of the words of one are in the other, in order. The limits:
   - A copy that's altered more than that, such as a rewritten link on its own, counts as the sender's.

@@ -503,11 +503,9 @@ pub fn Body.unquoted(self, lines: Span) -> Body {
 
 // Whether the header of a copy starts in this paragraph, even if it's behind quote marks.
 pub fn Body.has_header(self, paragraph: Paragraph) -> Bool {
-  var below = ""[..]
-  for line in reverse @lines[paragraph.lines.start..paragraph.lines.end] {
-    if conventions.starts_copy_header(@content(line), below) { return true }
-    below = @content(line)
-  }
-
-  false
+  text = @text[..@lines[paragraph.lines.end - 1].bytes.end]
+  @lines[paragraph.lines.start..paragraph.lines.end].any(line => {
+    below = text[min(line.bytes.end + 1, text.size)..]
+    conventions.starts_copy_header(@content(line), below, paragraph.depth)
+  })
 }

@@ -178,7 +178,7 @@ test "splitting paragraphs starts one at each of the lines, and nowhere else" (
 }
 
 // The claims about headers share their lists of titles and fields with the code.
-test "only a title, or a sender above a date, starts a header" {
+test "only a title, or fields with a sender and a date, start a header" {
   (lines, is_header) = each(
     ("-----Original Message-----", true),
     ("-- FORWARDED MESSAGE", true),
@@ -188,7 +188,12 @@ test "only a title, or a sender above a date, starts a header" {
     ("-- that's all", false),
     ("From: here on\nwe wait.", false),
     ("From: Ann\n\nSent: Monday", false),
-    ("Date: Monday\nFrom: Ann", false),
+    ("Date: Monday\nFrom: Ann", true),
+    ("From: Ann\nTo: Bob", false),
+    ("From: Ann\n> Sent: Monday", false),
+    ("-----邮件原件-----\n发件人：李安\n发送时间：2027年1月4日 9:00", true),
+    ("-----\nVan: Ann\nVerzonden: 4 januari 2027 9:00", false),
+    ("-----Bericht-----\nZie\nVan: Ann\nVerzonden: 4 januari 2027 9:00", false),
     ("> -----Original Message-----", false),
   )
   paragraphs = Body.new("Above.\n{lines}\n\nBelow.").paragraphs

@@ -112,7 +112,7 @@ table Title | text: Str {
   untitled  | ""
   forwarded | "Begin forwarded message:\n\n"
   dutch     | "-----Oorspronkelijk bericht-----\n"
-  spaced    | "-------- Doorgestuurd bericht --------\n\n"
+  spaced    | "-------- Doorgestuurd bericht --------\n"
 }
 
 type WordsPerLine = Size where 1 <= it <= 6
