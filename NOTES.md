@@ -27,7 +27,8 @@
 - If the parent has a quotation's words more than once, the place is chosen by these, in order. It goes on from the quotation before it. The next quotation finishes its sentence, or the line right below goes on with it. For a single `>`, the parent's sender typed it. It's whole sentences. A tie goes to the next place after the last fold, or else to the first.
 - That choice is also made for a few words that stay visible, and in what stands in for a missing parent. Right below a fold, a place that starts a sentence comes before all of those but the first. In a copy without added marks, the parent's own quotation stays that.
 - A trimmed quotation isn't an altered one. Words cut from its start or end still leave a word-for-word match, so it's folded, with … where it cuts into a sentence. Words cut from its middle are an alteration.
-- A message that's copied below "Original Message", without `>`, is a quotation. Only its position tells an answer from the copy there. So a paragraph is folded only if it matches where the copy had got to, or has eight words or more and matches a little further on, and the text in between doesn't come later. An answer that's exactly that text can't be told from it, and is folded too, unless it's kept as a vote.
+- A message that's copied below a header, such as "Original Message", without `>`, is a quotation. Only its position tells an answer from the copy there. So a paragraph is folded only if it matches where the copy had got to, or has eight words or more and matches a little further on, and the text in between doesn't come later. An answer that's exactly that text can't be told from it, and is folded too, unless it's kept as a vote.
+- A "wrote:" line with no `>` below it is a header only if the next paragraph would then be folded, and not just kept as a vote. Otherwise what follows stays the sender's.
 - If none of the text without `>` between a header and the next is traced to a message here, it's a quotation of a missing one, and stays visible. The exception is a copy that starts with `>` and quotes the parent, where the lines without marks are the sender's answers.
 - Being traced to anyone but the parent doesn't count for that if it's under eight words, if it's only to a quotation with `>`, which may be an excerpt, or if the two messages have different words above it, as with a shared signature. It does count if the other words interrupt the traced text, or if the copy starts with that and its sender says nothing above it.
 - In a copy without `>`, the last paragraph before text that was left out stays visible if its last line has under eight words, since it may be a vote. It's shown as a quotation, and marks nothing. Text that's only altered, or comes after an answer, isn't left out.

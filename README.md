@@ -83,6 +83,7 @@ Without `>`, the text can't always settle that. These are the rules, and where t
 - **A header** starts a copy, and lasts until a blank line. It's a title such as "-----Original Message-----", or fields that give a sender and a date, in any order and however they're wrapped. "Begin forwarded message:" above those is part of it. Such fields are known in English, German, French and Spanish. In any language, a header is a title between dashes with fields right below it, of which one has a year and a time such as 9:00, and one a name or an address. The limits:
   - Without such a title, a copy in another language counts as the copier's.
   - A sender's own lines can pass for a header, as "From: London" and "Date: 5 January" do in one paragraph, or a meeting's "Host:" and "When:" below a title. What follows is then taken for a copy.
+- **A "wrote:" line with no `>` below it** is a header only if the next paragraph is then folded. So the copy counts as the copier's if that paragraph is altered, is from the middle of its message, is a short one that's kept in sight as a vote, or is in no message here.
 - **A wrapped piece.** A line without marks is part of a quotation if it's directly under a quoted line that stops in the middle of a sentence, and is exactly the next words of the original. So is a further such line below it. It stays visible, since it might have been typed, but if it was, it isn't listed as an answer. A piece that was altered too counts as the sender's, and so does one in the first quotation of a missing message.
 - **An altered copy.** Below "Original Message", a paragraph is an altered quotation if it stands where text is missing from the copy, and more than half of the words of one are in the other, in order. The limits:
   - A copy that's altered more than that, such as a rewritten link on its own, counts as the sender's.
@@ -116,7 +117,7 @@ They also take on trust how the text was sorted into quotations, signatures and 
 - **Messages.** Each is in the thread exactly once, whatever its dates and references, and has exactly one heading at every zoom. A message that came twice is shown once. The one that's left out only differs from it in its subject, or in lacking the end of the text.
 - **No word is lost.** In the conversation, each word of a message's text is on a row or in a closed fold. In the full text it's on a row. Turning HTML and other mail into that text is only tested.
 - **Only repeats are folded.** A quoted or copied paragraph is only folded if an earlier message has exactly its words, in order and with none in between. A closed fold leads to some of those words.
-- **A typed line is never hidden,** other than in a repeated sign-off. That's a line with no `>`, and no header such as "Original Message" at or above it.
+- **A typed line is never hidden,** other than in a repeated sign-off. That's a line with no `>`, and nothing that could start a header at or above it: a title between dashes, "Begin forwarded message:", fields with a sender and a date, or a "wrote:" line that's been taken for one. Of that last, it's only proved that it leads up to a colon with no `>` below.
 - **Sign-offs.** A row that says "(sign-off)" hides whole paragraphs of eight words or more in all, with no quotation or copy among them, and is never between two of those. It leads to an earlier message with the same sender's name. That it leads to just the same words, so that no changed word is hidden, is checked each time that one is found. None of this covers a sign-off that's taken for part of a copy, which can lead to someone else.
 - **Replies.** A sender's first remark that isn't a greeting or a "wrote:" line is never in a sign-off. It stays a remark and is shown, and so does any of those above it. That also holds for their first below the last quotation or copy, if they have a remark between two of those.
 - **Below a header,** a paragraph without `>` is only folded as a copy if it's about where the copy had got to. An answer or a sign-off that happens to match there can be hidden too.
@@ -138,7 +139,7 @@ They also take on trust how the text was sorted into quotations, signatures and 
 
 ## What's only tested
 - That each part of a message is read, whatever the others hold. Generated messages mix plain text, HTML, blank versions and pictures.
-- Reading mail, choosing parents, ordering messages by date, and finding the words in a line. Also which titles and fields start a header, what's a signature, a greeting or an attribution, and where paragraphs and sentences end.
+- Reading mail, choosing parents, ordering messages by date, and finding the words in a line. Also which titles, fields and "wrote:" lines start a header, what's a signature, a greeting or an attribution, which `>` only closes an address, and where paragraphs and sentences end. Generated headers, greetings and "wrote:" lines are put in any order or wrapping.
 - Which differences of subject and text make two messages copies, which of them is shown, and where.
 - Finding what stands in for a missing message, and crediting it only as quoted. Generated threads with any of their messages missing check that just what each sender typed is shown as theirs, and that answers mark the right message.
 - Finding repeated sign-offs: that they close both messages, where they start and stop, and that the earliest use is the one that they lead to. Generated threads are compared with a slow model.

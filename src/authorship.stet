@@ -3,8 +3,8 @@
 // Text without quote marks counts as the sender's own until it's found in an earlier message, and
 // that may show one paragraph to be several. So the posts are settled in turn, oldest first.
 import ./alterations { Alteration }
-import ./body { Body, Paragraph, has_no_copies, has_same_lines, has_same_paragraphs }
-import ./concordance { Concordance }
+import ./body { Body, Paragraph, Span, has_no_copies, has_same_paragraphs, has_same_text }
+import ./concordance { Concordance, Passage, Position }
 import ./copies { Follower }
 import ./fold_rules { is_folded_right }
 import ./missing { Finder, Missing, Quoters }
@@ -40,7 +40,7 @@ pub fn settle(posts: [Post], edit bodies: [Body], index: Concordance) -> Finding
   proved require posts.size == bodies.size and index.covers(bodies)
   proved require every each in bodies { has_no_copies(each.paragraphs) }
   claim bodies.size == (old bodies).size
-  claim every post, each in bodies { has_same_lines(each, (old bodies)[post]) }
+  claim every post, each in bodies { has_same_text(each, (old bodies)[post]) }
   claim result.repeats.size == result.alterations.size == bodies.size
   claim every post, each in bodies {
     is_marked(each, result.repeats[post], result.alterations[post])
@@ -89,10 +89,104 @@ fn settle_post(
 ) -> Reading {
   proved require post < bodies.size == posts.size and has_no_copies(bodies[post].paragraphs)
   proved require index.covers(bodies)
-  claim bodies.size == (old bodies).size and has_same_lines(bodies[post], (old bodies)[post])
+  claim bodies.size == (old bodies).size and has_same_text(bodies[post], (old bodies)[post])
   claim every at, each in bodies { at == post or each == (old bodies)[at] }
   claim is_folded_right(bodies, post, posts[post].parent, result.repeats)
   claim is_marked(bodies[post], result.repeats, result.altered)
+
+  reading = read_with_bare_copies(edit bodies, index, posts, post, quoter, earlier_repeats)
+  spec unmarked = bodies
+  mark_copies(edit bodies[post], reading)
+  proof fold_rules.is_still_folded_right(
+    unmarked,
+    bodies,
+    post,
+    posts[post].parent,
+    reading.repeats,
+  )
+  reading
+}
+
+// Whether `reading` is of this post as it's now split, and no other post has changed.
+spec fn is_read(
+  bodies: [Body],
+  before: [Body],
+  posts: [Post],
+  post: Size,
+  reading: Reading,
+) -> Bool {
+  post < bodies.size
+    and bodies.size == before.size == posts.size
+    and (every at, each in bodies { at == post or each == before[at] })
+    and has_same_text(bodies[post], before[post])
+    and has_no_copies(bodies[post].paragraphs)
+    and is_folded_right(bodies, post, posts[post].parent, reading.repeats)
+    and reading.altered.size == reading.repeats.size == bodies[post].paragraphs.size
+}
+
+// A "wrote:" line with no quote marks below it starts a copy if the next paragraph is then folded.
+// All such lines are tried at once, since a copy of a copy has one for each message.
+fn read_with_bare_copies(
+  edit bodies: [Body],
+  index: Concordance,
+  posts: [Post],
+  post: Size,
+  quoter: Size?,
+  earlier_repeats: [List<Citation?>],
+) -> Reading {
+  proved require post < bodies.size == posts.size and has_no_copies(bodies[post].paragraphs)
+  proved require index.covers(bodies)
+  claim is_read(bodies, old bodies, posts, post, result)
+
+  reading = split_and_read(edit bodies, index, posts, post, quoter, earlier_repeats)
+  var headers = bodies[post].bare_attributions()
+  headers.retain(lines => may_start_copy(bodies, index, post, lines, reading))
+  spec unheaded = bodies
+  while not headers.is_empty() {
+    invariant bodies == unheaded and every lines in headers { bodies[post].could_be_header(lines) }
+
+    before = copy bodies[post]
+    bodies[post].start_copies_at(headers)
+    trial = split_and_read(edit bodies, index, posts, post, quoter, earlier_repeats)
+    kept = headers.filter(lines => is_folded(bodies[post], trial, lines.end))
+    if kept.size == headers.size { return trial }
+
+    bodies[post] = before
+    headers = kept
+  }
+
+  reading
+}
+
+// Whether a "wrote:" line is worth a try: it isn't copied itself, and the next line isn't new.
+fn may_start_copy(
+  bodies: [Body],
+  index: Concordance,
+  post: Size,
+  lines: Span,
+  reading: Reading,
+) -> Bool {
+  next = Passage { post, words: bodies[post].lines[lines.end].words }
+  not is_folded(bodies[post], reading, lines.start)
+    and index.search(bodies, next, Position { post: 0, word: 0 }, post - 1, _ => true) is not none
+}
+
+fn is_folded(copying: Body, reading: Reading, line: Size) -> Bool {
+  at = copying.paragraph_at(copying.lines[line].words.start)
+  reading.repeats[at] is not none and reading.altered[at] is none
+}
+
+fn split_and_read(
+  edit bodies: [Body],
+  index: Concordance,
+  posts: [Post],
+  post: Size,
+  quoter: Size?,
+  earlier_repeats: [List<Citation?>],
+) -> Reading {
+  proved require post < bodies.size == posts.size and has_no_copies(bodies[post].paragraphs)
+  proved require index.covers(bodies)
+  claim is_read(bodies, old bodies, posts, post, result)
 
   var reading = read_post(bodies, index, posts, post, quoter, earlier_repeats)
   if not reading.turns.is_empty() {
@@ -107,15 +201,6 @@ fn settle_post(
     reading = read_post(bodies, index, posts, post, quoter, earlier_repeats)
   }
 
-  spec unmarked = bodies
-  mark_copies(edit bodies[post], reading)
-  proof fold_rules.is_still_folded_right(
-    unmarked,
-    bodies,
-    post,
-    posts[post].parent,
-    reading.repeats,
-  )
   reading
 }
 

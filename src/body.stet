@@ -81,13 +81,25 @@ pub spec fn starts_header(line: Line, text: [u8]) -> Bool {
   end <= text.size and is_copy_header(text[start..end], text[min(end + 1, text.size)..])
 }
 
-// Whether each line of a header is unquoted, and either starts it or is directly below another.
+// Whether a line could be part of a "wrote:" line that has no quote mark below it.
+pub spec fn leads_into_text(lines: [Line], text: [u8], index: Int) -> Bool {
+  any last in index..index + max_attribution_lines { ends_above_text(lines, text, last) }
+}
+
+pub spec fn ends_above_text(lines: [Line], text: [u8], index: Int) -> Bool {
+  Span { start, end } = lines.get(index)?.bytes else return false
+  end <= text.size and ends_with_colon(text[start..end]) and lines.get(index + 1)?.depth == 0
+}
+
+// Whether each line of a header is unquoted, and either starts it, is directly below another, or is
+// in a "wrote:" line.
 pub spec fn has_real_headers(lines: [Line], text: [u8]) -> Bool {
   every index, line in lines {
     if line.role is :header {
       line.depth == 0
         and (starts_header(line, text)
-          or (index > 0 and lines[index - 1].role is :header and not line.follows_blank))
+          or (index > 0 and lines[index - 1].role is :header and not line.follows_blank)
+          or leads_into_text(lines, text, index))
     }
   }
 }
@@ -160,6 +172,7 @@ pub type Body {
   // Quote marks and headers are only seen where the text has them.
   claim every line in @lines { is_line_of(line, @text.bytes, @words) }
   claim has_real_headers(@lines, @text.bytes)
+  claim every line in @lines { line.role is not :copied | :stand_in }
 
   // A paragraph is whole lines, and no sentence leaves it.
   claim tiles(@paragraphs.map(paragraph => paragraph.lines), @lines.size)
@@ -177,6 +190,15 @@ pub fn Body.new(text: Str) -> Body {
   proof splitting.paragraphs_tile_words(paragraphs, lines, words.size)
   sentences = scan.find_sentences(paragraphs)
   Body { text, words, lines, paragraphs, sentences }
+}
+
+// Whether two bodies have the same words on the same lines, whichever of those are headers.
+pub spec fn has_same_text(a: Body, b: Body) -> Bool {
+  a.text == b.text and a.words == b.words and are_same_but_for_roles(a.lines, b.lines)
+}
+
+spec fn are_same_but_for_roles(a: [Line], b: [Line]) -> Bool {
+  a.size == b.size and every at, line in a { b[at] == Line { ..line, role: b[at].role } }
 }
 
 // Whether two bodies only differ in how their lines are grouped, and in whose they are.
@@ -213,6 +235,50 @@ pub fn Body.start_paragraphs_at(edit self, lines: [Size]) {
   proof splitting.paragraphs_tile_words(pieces, @lines, @words.size)
   @sentences = scan.find_sentences(pieces)
   @paragraphs = pieces
+}
+
+pub spec fn Body.could_be_header(self, lines: Span) -> Bool {
+  lines.size() <= max_attribution_lines
+    and ends_above_text(@lines, @text.bytes, lines.end - 1)
+    and every at in lines.start..lines.end { @lines.get(at)?.depth == 0 }
+}
+
+// Returns the lines of each "wrote:" line that's followed by text without quote marks.
+pub fn Body.bare_attributions(self) -> List<Span> {
+  claim every lines in result { @could_be_header(lines) }
+
+  var found = List<Span>()
+  for paragraph in @paragraphs {
+    if paragraph.depth > 0 or paragraph.role is :header { continue }
+
+    for at in paragraph.lines.start..paragraph.lines.end {
+      (line, next) = (@lines[at], @lines.get(at + 1) else break)
+      if not ends_with_colon(@text.bytes[line.bytes.start..line.bytes.end]) { continue }
+      if next.depth > 0 or next.role is :header { continue }
+
+      ending = @lines[paragraph.lines.start..at + 1].last_items(max_attribution_lines)
+      count = conventions.attribution_lines(ending.map(each => @text_of(each.words)))
+      if count > 0 { found.push(Span { start: at + 1 - count, end: at + 1 }) }
+    }
+  }
+
+  found
+}
+
+// Makes a header of each of these "wrote:" lines, and finds the paragraphs afresh.
+pub fn Body.start_copies_at(edit self, headers: [Span]) {
+  proved require every lines in headers { @could_be_header(lines) }
+  claim has_same_text(self, old self) and has_no_copies(@paragraphs)
+
+  for lines in headers {
+    for at in lines.start..lines.end { @lines[at].role = :header }
+  }
+
+  scan = Scan { text: @text, words: @words, lines: @lines }
+  paragraphs = scan.find_paragraphs()
+  proof splitting.paragraphs_tile_words(paragraphs, @lines, @words.size)
+  @sentences = scan.find_sentences(paragraphs)
+  @paragraphs = paragraphs
 }
 
 pub fn Body.mark_as_quoted(edit self, paragraph: Size, role: Role) {

@@ -1,5 +1,5 @@
 // Says what may be folded, what has to be, and where a fold leads. Only claims use this module.
-import ./body { Body, has_same_lines, has_same_paragraphs, has_same_quotations }
+import ./body { Body, has_same_paragraphs, has_same_quotations, has_same_text }
 import ./concordance { Passage, Position, has_same_words, is_word_for_word }
 import ./quotes { Citation }
 
@@ -190,7 +190,7 @@ pub proof fn is_still_folded_right(
   repeats: [Citation?],
 ) {
   require is_folded_right(before, post, parent, repeats), after.size == before.size
-  require every at, each in after { has_same_lines(each, before[at]) }
+  require every at, each in after { has_same_text(each, before[at]) }
   require post < after.size, has_same_paragraphs(after[post], before[post])
   require every at in 0..post { has_same_quotations(after[at], before[at]) }
   claim is_folded_right(after, post, parent, repeats)
@@ -229,7 +229,7 @@ proof fn still_in_place(
   source: Passage,
 ) {
   require is_in_place(before, post, parent, above, source), after.size == before.size
-  require every at, each in after { has_same_lines(each, before[at]) }
+  require every at, each in after { has_same_text(each, before[at]) }
   require post < after.size, has_same_paragraphs(after[post], before[post])
   require source.post < after.size, after[source.post].stand_ins == before[source.post].stand_ins
   claim is_in_place(after, post, parent, above, source)

@@ -1,5 +1,7 @@
 // What the other claims add up to, for someone who only sees the messages and the page.
-import ./body { Body, Line, has_header_by, has_real_headers, is_line_of, starts_header }
+import ./body {
+  Body, Line, has_header_by, has_real_headers, is_line_of, leads_into_text, starts_header,
+}
 import ./concordance { Passage, Position, is_word_for_word, spelling }
 import ./conventions { has_quote_mark }
 import ./phrase { Phrase }
@@ -23,12 +25,18 @@ pub proof fn full_text_hides_nothing(current: Reader) {
   }
 }
 
+// Whether a header starts at this line, or it's a "wrote:" line that has been taken for one.
+pub spec fn starts_copy(lines: [Line], text: [u8], index: Int) -> Bool {
+  line = lines.get(index) else return false
+  starts_header(line, text) or (line.role is :header and leads_into_text(lines, text, index))
+}
+
 // Whether a line of the text has no quote mark, and no header starts there or above it.
 pub spec fn is_typed(text: [u8], lines: [Line], number: Int) -> Bool {
   bytes = lines.get(number)?.bytes else return false
   bytes.end <= text.size
     and not has_quote_mark(text[bytes.start..bytes.end])
-    and every above in 0..number + 1 { not starts_header(lines[above], text) }
+    and every above in 0..number + 1 { not starts_copy(lines, text, above) }
 }
 
 // Whether a word is in a closed fold that has just a repeated sign-off.
@@ -120,7 +128,7 @@ pub proof fn a_sign_off_is_its_senders_repeat(current: Reader, row: Row, word: I
 
 proof fn no_header_without_a_start(text: [u8], lines: [Line], last: Int) {
   require has_real_headers(lines, text), last < lines.size
-  require every above in 0..last + 1 { not starts_header(lines[above], text) }
+  require every above in 0..last + 1 { not starts_copy(lines, text, above) }
   claim not has_header_by(lines, last)
   decreases last + 1
 
