@@ -1,6 +1,8 @@
 // Chooses the place that a quotation was taken from, where a post has its words more than once.
 import ./body { Body, Paragraph, Span }
-import ./concordance { Concordance, Passage, Position, is_word_for_word, match_at }
+import ./concordance {
+  Concordance, Passage, Position, is_word_for_word, match_at, max_telling_count,
+}
 import ./conventions
 import ./quotes { Citation, min_telling_words }
 
@@ -36,24 +38,65 @@ pub fn Chooser.choose(edit self, bodies: [Body], index: Concordance, request: Re
 
   Request { quote, first, .. } = request
   if is_copied_with_marks(bodies, quote, first) { return first }
+  if starts_if_rare(bodies, index, quote, first.post, 1) is not none { return first }
 
-  top = Position { post: first.post, word: 0 }
-  for word in quote.words.start..quote.words.end {
-    if index.between(bodies[quote.post].word(word), top, top.post).size == 1 { return first }
+  // A neighbor with a rare word points to a few places. Only the others are tried at every place.
+  all = neighbors_of(bodies[quote.post], request)
+  var common = List<Neighbor>(), starts = List<Int>()
+  for neighbor in all {
+    if starts_if_rare(bodies, index, neighbor.words, first.post, max_telling_count) is some(found) {
+      starts += found.map(start => start - neighbor.offset)
+    } else {
+      common.push(neighbor)
+    }
   }
 
-  clues = Clues(bodies, request)
-  edit best_rank = @best_ranks.get_or_insert(clues.key(), top_rank)
+  ranking = Ranking { bodies, request, neighbors: all }
+  var best = @search(index, Ranking { ..ranking, neighbors: common })
+  for start in starts {
+    word = Size.of(start) else continue
+    place = match_at(bodies, quote, Position { post: first.post, word }) else continue
+    if ranking.order(place) > ranking.order(best) { best = place }
+  }
+
+  best
+}
+
+fn Chooser.search(edit self, index: Concordance, ranking: Ranking) -> Passage {
+  claim result == ranking.request.first
+    or is_word_for_word(ranking.bodies, ranking.request.quote, result)
+
+  Request { quote, first, .. } = ranking.request
+  top = Position { post: first.post, word: 0 }
+  edit best_rank = @best_ranks.get_or_insert(ranking.key(), top_rank)
   var best = first
-  while clues.rank(best) < best_rank {
-    rank = clues.rank(best)
-    best = index.search(bodies, quote, best.start(), top.post, place => clues.rank(place) > rank)
-      else index.search(bodies, quote, top, top.post, place => clues.rank(place) > rank)
+  while ranking.rank(best) < best_rank {
+    (bodies, rank) = (ranking.bodies, ranking.rank(best))
+    best = index.search(bodies, quote, best.start(), top.post, place => ranking.rank(place) > rank)
+      else index.search(bodies, quote, top, top.post, place => ranking.rank(place) > rank)
       else break
   }
 
-  best_rank = clues.rank(best)
+  best_rank = ranking.rank(best)
   best
+}
+
+// If a passage has a word that's in a post at most `max_count` times, returns each word of that
+// post at which it could start.
+fn starts_if_rare(
+  bodies: [Body],
+  index: Concordance,
+  passage: Passage,
+  post: Size,
+  max_count: Int,
+) -> List<Int>? {
+  for offset in 0..passage.words.size() {
+    word = bodies[passage.post].word(passage.words.start + offset)
+    found = index.between(word, Position { post, word: 0 }, post)
+    if found.size <= max_count { return found.map(place => place.word - offset) }
+  }
+
+  none
 }
 
 // Whether a quotation is part of a copy that goes on below it, so that its marks are the parent's.
@@ -66,34 +109,29 @@ fn is_copied_with_marks(bodies: [Body], quote: Passage, place: Passage) -> Bool 
     and match_at(bodies, Passage { ..quote, words: next.words }, place.end()) is not none
 }
 
-// What a quotation's own post says about where it's from.
-data Clues {
-  bodies: [Body],
-  request: read Request,
-  has_one_mark: Bool,
-  // The last few words of the quotation before it, if that isn't a repeat. One that is has a place.
-  lead_in: Passage?,
-  // The first sentence of the next quotation.
-  ending: Passage?,
-  // The line right below it, which may have been wrapped off it.
-  next_line: Passage?,
-}
+// Some words beside a quotation, which may be beside it in the original too. There they'd start
+// `offset` words after it does.
+data Neighbor { side: Side, words: Passage, offset: Int }
 
-fn Clues.new(bodies: [Body], request: Request) -> Clues {
+type Side =
+  | lead_in    // the last few words of the quotation before, if that has no place as a repeat
+  | ending     // the first sentence of the next quotation
+  | next_line  // the line right below, which may have been wrapped off
+
+fn neighbors_of(quoting: Body, request: Request) -> List<Neighbor> {
   quote = request.quote
-  quoting = bodies[quote.post]
   is_unfinished = not conventions.ends_sentence(quoting.word(quote.words.end - 1))
-  ending = if is_unfinished { next_sentence(quoting, quote.words.end) } else { none }
-  next_line = if is_unfinished { line_below(quoting, quote.words.end) } else { none }
-  Clues {
-    bodies,
-    request,
-    has_one_mark: quoting.depth_at(quote.words.start) <= 1,
-    lead_in: lead_in(quoting, request.repeats, quote.words.start)
-      .map(words => Passage { ..quote, words }),
-    ending: ending.map(words => Passage { ..quote, words }),
-    next_line: next_line.map(words => Passage { ..quote, words }),
-  }
+  Side.all.filter_map(side => {
+    if side is not :lead_in and not is_unfinished { return none }
+    words = try match side {
+      :lead_in => lead_in(quoting, request.repeats, quote.words.start)
+      :ending => next_sentence(quoting, quote.words.end)
+      :next_line => line_below(quoting, quote.words.end)
+    }
+
+    offset = if side is :lead_in { -words.size() } else { quote.words.size() }
+    Neighbor { side, words: Passage { ..quote, words }, offset }
+  })
 }
 
 fn is_quotation(paragraph: Paragraph) -> Bool {
@@ -122,18 +160,26 @@ fn line_below(quoting: Body, from: Size) -> Span? {
   if line.words.start == from and not line.follows_blank { line.words } else { none }
 }
 
-// Returns a text that's only the same for clues that rank every place alike.
-fn Clues.key(self) -> Text {
+data Ranking { bodies: [Body], request: read Request, neighbors: [Neighbor] }
+
+// Returns a text that's only the same for rankings that treat every place alike.
+fn Ranking.key(self) -> Text {
   Request { quote, first, is_stand_in, must_start_sentence, .. } = @request
-  var key = "{first.post} {is_stand_in} {must_start_sentence} {@has_one_mark}"
-  for passage in [some(quote), @lead_in, @ending, @next_line] {
-    key.add("\n{passage.map(each => @bodies[each.post].spelled_out(each.words)) else ""}")
+  quoting = @bodies[quote.post]
+  var key = "{first.post} {is_stand_in} {must_start_sentence} {@has_one_mark()}"
+  for each in @neighbors {
+    key.add("\n{each.side.name} {quoting.spelled_out(each.words.words)}")
   }
 
-  key
+  "{key}\n{quoting.spelled_out(quote.words)}"
 }
 
-fn Clues.rank(self, place: Passage) -> Int {
+// The best place has the greatest of these.
+fn Ranking.order(self, place: Passage) -> (Int, Bool, Int) {
+  (@rank(place), place.words.start >= @request.first.words.start, -place.words.start)
+}
+
+fn Ranking.rank(self, place: Passage) -> Int {
   source = @bodies[place.post]
   starts_sentence = source.is_between_sentences(place.words.start)
   if @request.must_start_sentence and not starts_sentence { return 0 }
@@ -141,32 +187,35 @@ fn Clues.rank(self, place: Passage) -> Int {
   // A stand-in's own words are no part of the missing message.
   if @request.is_stand_in and not source.is_quoted_at(place.words.start) { return 0 }
 
-  ends_sentence = source.is_between_sentences(place.words.end)
-  joins_neighbor = @follows_lead_in(place) or (not ends_sentence and @is_finished(place))
-  is_typed = @has_one_mark
+  is_typed = @has_one_mark()
     and @is_typed(place.post, place.words.start)
     and @is_typed(place.post, place.words.end - 1)
-  rank_of(joins_neighbor, is_typed, starts_sentence and ends_sentence)
+  rank_of(
+    @neighbors.any(neighbor => @joins(place, neighbor)),
+    is_typed,
+    starts_sentence and source.is_between_sentences(place.words.end),
+  )
 }
 
-fn Clues.follows_lead_in(self, place: Passage) -> Bool {
-  @lead_in is some(words)
-    and Size.of(place.words.start - words.words.size()) is some(word)
-    and match_at(@bodies, words, Position { post: place.post, word }) is not none
+fn Ranking.has_one_mark(self) -> Bool {
+  @bodies[@request.quote.post].depth_at(@request.quote.words.start) <= 1
 }
 
-// Whether the quoter has the rest of the sentence that this place ends in.
-fn Clues.is_finished(self, place: Passage) -> Bool {
+fn Ranking.joins(self, place: Passage, neighbor: Neighbor) -> Bool {
   source = @bodies[place.post]
-  rest = source.sentences[source.sentence_at(place.words.end)].end - place.words.end
-  (@ending is some(ending)
-      and ending.words.size() == rest
-      and match_at(@bodies, ending, place.end()) is not none)
-    or (@next_line is some(line) and match_at(@bodies, line, place.end()) is not none)
+  word = Size.of(place.words.start + neighbor.offset) else return false
+  rest_of_sentence = source.whole_sentences(place.words).end - place.words.end
+  has_room = match neighbor.side {
+    :lead_in => true
+    :ending => rest_of_sentence == neighbor.words.words.size()
+    :next_line => rest_of_sentence > 0
+  }
+
+  has_room and match_at(@bodies, neighbor.words, Position { post: place.post, word }) is not none
 }
 
 // Whether the parent's sender typed a word, and didn't quote or copy it.
-fn Clues.is_typed(self, post: Size, word: Size) -> Bool {
+fn Ranking.is_typed(self, post: Size, word: Size) -> Bool {
   paragraph = @bodies[post].paragraphs[@bodies[post].paragraph_at(word)]
   if @request.is_stand_in {
     paragraph.role is :stand_in and paragraph.depth <= 1

@@ -81,6 +81,13 @@ fn main() {
   twice = message("Ann", "", spaced) + message("Ann", "Ann", "Again.\n\n{spaced}")
   check("a log that's sent twice", twice, "(sign-off)")
 
+  // The same words are quoted again and again, and only what comes next says from where.
+  numbers = List.filled_by(20_000, at => at * 7 % 20_000)
+  ended = List.filled_by(numbers.size, at => "{line} at step{at}.").join("\n")
+  halves = numbers.map(at => "> {line}\n\nWhy?\n\n> at step{at}.\n\nOdd.").join("\n\n")
+  in_halves = message("Ann", "", ended) + message("Bob", "Ann", "{halves}\n\nThat is all.")
+  check("a log that's quoted in halves of lines", in_halves, "That is all.")
+
   // At this size, time that grew with its square would be far over the limit.
   for style in Style.all {
     for change in Change.all {
