@@ -543,14 +543,16 @@ pub fn Body.says_something(self, paragraph: Paragraph) -> Bool {
 }
 
 pub fn Body.is_greeting(self, words: Span) -> Bool {
-  not @text_of(words).has('\n')
-    and conventions.is_greeting(List.filled_by(words.size(), offset => @word(words.start + offset)))
+  text = @text_of(words)
+  conventions.may_be_greeting(text)
+    and conventions.is_greeting(text, List.filled_by(words.size(), at => @word(words.start + at)))
 }
 
 // Whether a paragraph only says whose the quotation below it is.
 pub fn Body.is_attribution(self, paragraph: Paragraph) -> Bool {
   lines = @lines[paragraph.lines.start..paragraph.lines.end]
   lines.size <= max_attribution_lines
+    and ends_with_colon(@text_of(paragraph.words))
     and conventions.attribution_lines(lines.map(line => @text_of(line.words))) == lines.size
 }
 

@@ -191,6 +191,9 @@ pub fn Concordance.search(
     word = quoting.word(quote.words.start + offset)
     count = (try @positions.get(word)).size
     if count < fewest { (rarest, fewest) = (offset, count) }
+
+    // The quotation has each word itself, so a word with a match is no rarer than this.
+    if fewest <= 2 { break }
   }
 
   anchor = quoting.word(quote.words.start + rarest)

@@ -339,11 +339,14 @@ fn has_timestamp(line: Str) -> Bool {
     and line.bytes.split_where(byte => not byte.is_digit()).any(number => number.size == 4)
 }
 
-// Whether the words of a line only say hello, and to whom.
-pub fn is_greeting(words: [Str]) -> Bool {
-  has_comma = words.last()?.ends_with(",") == true
-  hello_size = count_hello_words(words)
-  if not has_comma and hello_size == 0 { return false }
+// Whether a text is one line that starts or ends as a greeting does. Most don't, and this is quick.
+pub fn may_be_greeting(text: Str) -> Bool {
+  (text.ends_with(",") or count_hello_words(text) > 0) and not text.has('\n')
+}
+
+// Whether the words of such a line only say hello, and to whom.
+pub fn is_greeting(line: Str, words: [Str]) -> Bool {
+  has_comma = line.ends_with(",")
   if has_prose(words) { return false }
   if has_comma and words.size <= max_greeting_words { return true }
   if has_sentence_break(words) { return false }
@@ -352,16 +355,21 @@ pub fn is_greeting(words: [Str]) -> Bool {
   if has_comma { return first_name < max_greeting_words }
 
   // After a comma, what looks like another name may be the reply, as in "Hi Ann, Approved."
+  hello_size = count_hello_words(line)
   first_name <= hello_size and not words[hello_size..].any(word => word.ends_with(","))
 }
 
 // Returns how many of the first words are a hello, such as "Hi" or "Good morning".
-fn count_hello_words(words: [Str]) -> Size {
-  match words.first_items(2).map(word => word.trim_chars(stops).lower_ascii()) {
-    ["good", time] if times_of_day.has(time) => 2
-    [first, ..] if hellos.has(first) => 1
-    else => 0
-  }
+fn count_hello_words(text: Str) -> Size {
+  first = text.words().first() else return 0
+  if is_one_of(first, hellos) { return 1 }
+  is_good = first.equals_no_case_ascii("good")
+  if is_good and is_one_of(text.words().get(1) else "", times_of_day) { 2 } else { 0 }
+}
+
+fn is_one_of(word: Str, known: [Str]) -> Bool {
+  bare = word.trim_chars(stops)
+  known.any(each => bare.equals_no_case_ascii(each))
 }
 
 // Whether a word could be in a list of people, such as "Ann, dear Bob and team".
@@ -381,6 +389,8 @@ pub fn is_bullet(word: Str) -> Bool {
 }
 
 pub fn ends_sentence(word: Str) -> Bool {
+  if word.bytes.last() is some(last) and (last.is_letter() or last.is_digit()) { return false }
+
   bare = word.trim_chars(closers).trim_suffix("”").trim_suffix("’")
   if not bare.ends_with(".") {
     return bare.ends_with("?") or bare.ends_with("!") or bare is "。" | "？" | "！"
