@@ -178,11 +178,14 @@ fn next_field_line(text: Str, depth: Size) -> (Str, Str)? {
 fn starts_fields(line: Str, below: Str, depth: Size) -> Bool {
   claim if result { is_first_field(line.bytes, below.bytes) }
 
-  colon = line.find(':') else return false
+  if not line.has(':') { return false }
+  first = sender_fields.first_where(field => line.starts_with(field))
+    else date_fields.first_where(field => line.starts_with(field))
+    else other_fields.first_where(field => line.starts_with(field))
+    else return false
+
   var has_sender = starts_with_any(line, sender_fields)
   var has_date = starts_with_any(line, date_fields)
-  if not (has_sender or has_date or starts_with_any(line, other_fields)) { return false }
-
   var rest = below
   while not (has_sender and has_date) {
     invariant below.bytes.ends_with(rest.bytes)
@@ -192,7 +195,7 @@ fn starts_fields(line: Str, below: Str, depth: Size) -> Bool {
     (next, after) = next_field_line(rest, depth) else return false
 
     // A header has each field once. Stopping here keeps a log from being read again for each line.
-    if next.starts_with(line[..colon + 1]) { return false }
+    if next.starts_with(first) { return false }
     spec at = below.size - rest.size + rest.cut('\n').0.size - next.size
     proof finds_field(below.bytes, at, next.bytes, sender_fields)
     proof finds_field(below.bytes, at, next.bytes, date_fields)

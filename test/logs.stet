@@ -88,6 +88,10 @@ fn main() {
   in_halves = message("Ann", "", ended) + message("Bob", "Ann", "{halves}\n\nThat is all.")
   check("a log that's quoted in halves of lines", in_halves, "That is all.")
 
+  // Each line starts as a header's date does.
+  dated = List.filled_by(50_000, at => "Enviado {at}: {line}").join("\n")
+  check("a log of fields", message("Ann", "", dated) + message("Bob", "Ann", "Fixed."), "Fixed.")
+
   // At this size, time that grew with its square would be far over the limit.
   for style in Style.all {
     for change in Change.all {
