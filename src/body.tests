@@ -53,6 +53,7 @@ fn own_words_above(lines: Str) -> Text {
 
 const attributions: List<Text> = [
   "Ann wrote:",
+  "ann wrote:",
   "On 4 Jan, Ann B. Lee wrote:",
   "On Jan 4, 2027, at 9:00 a.m. Ann <ann@x> wrote:",
   "On Mon, Jan 4, 2027 at 9:00 AM The Team <ann@x>\nwrote:",
@@ -74,6 +75,7 @@ const short_answers: List<Text> = [
   "No.",
   "Closer to 3 weeks.",
   "On the 18th we are closed.",
+  "On Friday, maybe.",
   "On 18 January 2027 at 9:00?",
   "Ask carla@x first!",
 ]

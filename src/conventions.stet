@@ -266,7 +266,9 @@ pub fn attribution_lines(lines: [Str]) -> Size {
 fn is_wrapped_off(rest: Str, above: Str) -> Bool {
   attribution_verbs.has(rest)
     or rest.cut(' ').0.has('>')
-    or (gives_date(above) and not gives_date(rest))
+    or (gives_date(above)
+      and not gives_date(rest)
+      and not closes_sentence(above.words().last() else ""))
 }
 
 fn gives_date(line: Str) -> Bool {
@@ -315,13 +317,15 @@ fn is_capitalized(word: Str) -> Bool { word.chars.first() is some(char) and unic
 
 fn has_sentence_break(words: [Str]) -> Bool {
   for at in 1..words.size {
-    // These are for dates such as "4. Januar" and "9:00 a.m. EST".
-    word = words[at - 1]
-    is_in_date = is_bullet(word) or word.trim_suffix(".").has('.')
-    if ends_sentence(word) and not is_in_date and words[at][0] is 'A'..='Z' { return true }
+    if closes_sentence(words[at - 1]) and words[at][0] is 'A'..='Z' { return true }
   }
 
   false
+}
+
+// Whether a word ends a sentence, and isn't in a date such as "4. Januar" or "9:00 a.m. EST".
+fn closes_sentence(word: Str) -> Bool {
+  ends_sentence(word) and not is_bullet(word) and not word.trim_suffix(".").has('.')
 }
 
 fn has_prose(words: [Str]) -> Bool { words.any(word => prose_words.has(word)) }
