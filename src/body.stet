@@ -525,7 +525,6 @@ pub fn Body.gist(self) -> Span? {
   claim if result is some(words) { @has_only_own(words) }
   claim every at, each in @paragraphs { not @is_first_to_say_something(at) or result == each.words }
 
-  proof tiles_are_in_order(@paragraphs.map(paragraph => paragraph.words), @words.size)
   said = @paragraphs.first_where(paragraph => @says_something(paragraph))
     else @paragraphs.first_where(paragraph => paragraph.is_own_remark())
   said?.words

@@ -64,10 +64,7 @@ pub fn rows(whole: Discussion, post: Size, layout: Layout) -> List<Row> {
   section.add_opening_notices()
 
   var next = 0
-  for at, sign_off in whole.sign_offs[post] {
-    invariant next == if at == 0 { 0 } else { whole.sign_offs[post][at - 1].paragraphs.end }
-    invariant section.has_reached(next)
-
+  for sign_off in whole.sign_offs[post] {
     section.add_blocks(Span { start: next, end: sign_off.paragraphs.start })
     section.add_sign_off(sign_off)
     next = sign_off.paragraphs.end

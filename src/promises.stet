@@ -108,7 +108,14 @@ pub proof fn replies_are_no_sign_offs(current: Reader, post: Size, at: Size, wor
   body.tiles_are_in_order(source.paragraphs.map(each => each.words), source.words.size)
   prove source.paragraphs[at].is_own_remark() and source.paragraphs[at].words.has(word)
   prove current.discussion.repeats[post].get(at) is not some(some(_))
+
+  // The word is on some row, and that's neither kind of fold.
   prove has_word(current.rows, post, word)
+  prove every row in current.rows {
+    not (row.post == post and row.words.has(word) and hides_only_repeats(row, current.discussion))
+  }
+
+  prove not is_signed_off(current, post, word)
 }
 
 // A closed fold that hides any word that isn't quoted has eight words or more. It leads to just the
