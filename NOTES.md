@@ -25,7 +25,7 @@
 - `>` is the only quote mark. One that rewrapping has moved into the middle of a line counts as an added word, and stays visible. One that closes the address in a wrapped "wrote:" line is a word of that line. In format=flowed mail, a line that starts with spaces and then `>` is the sender's own, and is shown indented.
 - A quotation is traced back through the replies that quoted it, to the person who typed it there. It isn't credited to a stranger to that branch who happened to type it sooner.
 - If the parent has a quotation's words more than once, the place is chosen by these, in order. It goes on from the quotation before it. The next quotation finishes its sentence, or the line right below goes on with it. For a single `>`, the parent's sender typed it. It's whole sentences. A tie goes to the next place after the last fold, or else to the first.
-- That choice is also made for a few words that stay visible, and in what stands in for a missing parent. Right below a fold, a place that starts a sentence comes before all of those but the first. In a copy without added marks, the parent's own quotation stays that.
+- That choice is also made for a few words that stay visible, and in what stands in for a missing parent. Right below a fold, a quotation that doesn't go on from it keeps to places that start a sentence, if there are any, so that no cut is hidden. In a copy that adds no marks, a line with `>` is the parent's own quotation.
 - A trimmed quotation isn't an altered one. Words cut from its start or end still leave a word-for-word match, so it's folded, with … where it cuts into a sentence. Words cut from its middle are an alteration.
 - A message that's copied below a header, such as "Original Message", without `>`, is a quotation. Only its position tells an answer from the copy there. So a paragraph is folded only if it matches where the copy had got to, or has eight words or more and matches a little further on, and the text in between doesn't come later. An answer that's exactly that text can't be told from it, and is folded too, unless it's kept as a vote.
 - A "wrote:" line with no `>` below it is a header only if the next paragraph would then be folded, and not just kept as a vote. Otherwise what follows stays the sender's.

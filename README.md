@@ -113,13 +113,13 @@ Without `>`, the text can't always settle that. These are the rules, and where t
 ## What's proved
 The proofs run from the messages that were read in to the rows that the reader holds, after any keys. They say which words a row stands for, but not how it's drawn, and not that the program never panics.
 
-They also take on trust how the text was sorted into quotations, signatures and remarks, beyond what's said here. A *remark* is text that the reader takes for the sender's own, other than a signature, a repeated sign-off, a header or a "wrote:" line. So a copy whose header isn't recognized counts as the copier's remark, and a later paragraph of a reply that's folded with a sign-off doesn't count as a remark at all.
+They also take on trust how the text was sorted into quotations, signatures and remarks, beyond what's said here. A *remark* is text that the reader takes for the sender's own, other than a signature, a repeated sign-off, a header or the "wrote:" line above a quotation. So a copy whose header isn't recognized counts as the copier's remark, and a later paragraph of a reply that's folded with a sign-off doesn't count as a remark at all.
 - **Messages.** Each is in the thread exactly once, whatever its dates and references, and has exactly one heading at every zoom. A message that came twice is shown once. The one that's left out only differs from it in its subject, or in lacking the end of the text.
 - **No word is lost.** In the conversation, each word of a message's text is on a row or in a closed fold. In the full text it's on a row. Turning HTML and other mail into that text is only tested.
 - **Only repeats are folded.** A quoted or copied paragraph is only folded if an earlier message has exactly its words, in order and with none in between. A closed fold leads to some of those words.
 - **A typed line is never hidden,** other than in a repeated sign-off. That's a line with no `>`, and nothing that could start a header at or above it: a title between dashes, "Begin forwarded message:", fields with a sender and a date, or a "wrote:" line that's been taken for one. Of that last, it's only proved that it leads up to a colon with no `>` below.
 - **Sign-offs.** A row that says "(sign-off)" hides whole paragraphs of eight words or more in all, with no quotation or copy among them, and is never between two of those. It leads to an earlier message with the same sender's name. That it leads to just the same words, so that no changed word is hidden, is checked each time that one is found. None of this covers a sign-off that's taken for part of a copy, which can lead to someone else.
-- **Replies.** A sender's first remark that isn't a greeting or a "wrote:" line is never in a sign-off. It stays a remark and is shown, and so does any of those above it. That also holds for their first below the last quotation or copy, if they have a remark between two of those.
+- **Replies.** A sender's first remark that isn't a greeting or a "wrote:" line is never in a sign-off. It stays a remark and is shown, and so does a greeting above it. That also holds for their first below the last quotation or copy, if they have a remark between two of those.
 - **Below a header,** a paragraph without `>` is only folded as a copy if it's about where the copy had got to. An answer or a sign-off that happens to match there can be hidden too.
   - The copy has got to the end of the last fold, or of a piece that was wrapped off it. After a header, it may also start the parent, or a stand-in for a missing message.
   - A paragraph of under eight words has to start exactly there, and end where a line of the original does.
@@ -139,7 +139,7 @@ They also take on trust how the text was sorted into quotations, signatures and 
 
 ## What's only tested
 - That each part of a message is read, whatever the others hold. Generated messages mix plain text, HTML, blank versions and pictures.
-- Reading mail, choosing parents, ordering messages by date, and finding the words in a line. Also which titles, fields and "wrote:" lines start a header, what's a signature, a greeting or an attribution, which `>` only closes an address, and where paragraphs and sentences end. Generated headers, greetings and "wrote:" lines are put in any order or wrapping.
+- Reading mail, choosing parents, ordering messages by date, and finding the words in a line. Also which titles, fields and "wrote:" lines start a header, what's a signature, a greeting or an attribution, which `>` only closes an address, and where paragraphs and sentences end. Generated headers, greetings and "wrote:" lines vary their fields, names and wrapping.
 - Which differences of subject and text make two messages copies, which of them is shown, and where.
 - Finding what stands in for a missing message, and crediting it only as quoted. Generated threads with any of their messages missing check that just what each sender typed is shown as theirs, and that answers mark the right message.
 - Finding repeated sign-offs: that they close both messages, where they start and stop, and that the earliest use is the one that they lead to. Generated threads are compared with a slow model.
