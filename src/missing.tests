@@ -317,3 +317,11 @@ test "just a postscript ends a signature, whether its message is there, quoted o
   answers = marks(Discussion.new([first, carla])).map(mark => Text(mark.cut_text("→ ").1 else ""))
   expect answers == if is_postscript { ["I will.", "Good."] } else { [] }
 }
+
+test "a copy may run from a quotation of a missing message on into the quoter's own words" {
+  ann = opening("Ann", "{move}\n> {question}\nI will.")
+  bob = opening("Bob", "> {move}{copied("{question}\nI will.{copied("Why not?")}")}")
+  whole = Discussion.new([ann, bob])
+  expect own_words(whole, 1) == ""
+  expect shown(whole, 1) == ["▸ Ann {move}", "▸ Ann I will.", "Why not?"]
+}
