@@ -34,6 +34,9 @@ pub fn Progress.after_repeat(
   source: Passage,
   parent: Size?,
 ) -> Progress {
+  // The copy is never past the end of what's left for it to go on with.
+  claim if result.excerpt_end is some(end) { result.resume is some(resume) and resume.word <= end }
+
   copied = bodies[source.post]
   has_new_mark = paragraph.depth > copied.depth_at(source.words.start)
     and not copied.is_typed_mark(source.words.start - 1)
