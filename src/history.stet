@@ -40,13 +40,11 @@ pub fn Progress.after_repeat(
   copied = bodies[source.post]
   has_new_mark = paragraph.depth > copied.depth_at(source.words.start)
     and not copied.is_typed_mark(source.words.start - 1)
+  end = if paragraph.depth == 0 { excerpt_end(bodies, source.start(), parent) } else { none }
   Progress {
     resume: source.end(),
-    excerpt_end: if paragraph.depth == 0 {
-      excerpt_end(bodies, source.start(), parent)
-    } else {
-      none
-    },
+    // A copy that has run on into the quoter's own words is of the quoter's message.
+    excerpt_end: if ends_by(source, end) { end } else { none },
     adds_marks: @adds_marks or (paragraph.is_below_header and has_new_mark),
   }
 }
