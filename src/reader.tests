@@ -63,11 +63,20 @@ fn excerpt(made: [Draft], message: Choice, first_line: Choice, lines: Choice) ->
 fn may_be_quoted(draft: Draft) -> List<Bool> {
   var found = List<Bool>(), has_header = false
   for at, line in draft.lines {
-    if draft.lines[at..].first_items(2) == header_lines[..] { has_header = true }
+    if starts_header(draft.lines[at..]) { has_header = true }
     found.grow_by(line.words.size, line.depth > 0 or has_header)
   }
 
   found
+}
+
+// Its two fields may come in either order, and the first may be wrapped.
+fn starts_header(lines: [Line]) -> Bool {
+  next = lines[1..].first_where(line => {
+    header_lines.has(line) or line.depth > 0 or line.words.is_empty()
+  }) else return false
+
+  header_lines.has(lines[0]) and header_lines.has(next) and next != lines[0]
 }
 
 fn spelled(words: [Word]) -> List<Text> { words.first_items(9).map(word => Text(word.text)) }
