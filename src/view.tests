@@ -192,7 +192,7 @@ fn ink(text: Str) -> Text {
 // The claims stop at which words a row stands for. This looks at what's drawn.
 test "every character of a message reaches the screen" (pieces: List<Piece>, width: Width) {
   text = pieces.first_items(30).map(piece => piece.text).join("")
-  var screen = Screen.new([Message { sender: "Ann", text }], width, 100)
+  var screen = Screen.new([Message { sender: "Ann", text }], width, 250)
   lines = screen.press(each("+", "++"))
 
   // A line below a quotation answers it, and so is listed there too.
