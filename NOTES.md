@@ -1,20 +1,17 @@
 # Notes
 
 ## Rules that must always hold
-1. Every message appears exactly once, even when its parent is missing, and no word of any copy of it is lost, apart from a subject's tag.
-2. Only text that matches an earlier message word for word is folded, so an altered quotation stays visible.
-3. An answer typed between quoted or copied lines is never hidden, and the sentence above it leads to it, even when that sentence's message is missing.
-4. A quotation is recognized however it was rewrapped, and leads to the message that first said it.
-5. No word is lost: whatever isn't on the page is in a fold that I can open.
-6. A remark leads to its answers, and I can always get back to where I was.
-7. Words that a sender only quoted or copied are never shown as theirs, within the limits that README.md gives.
-8. A search never misses. If any message has the phrase, folded or not and however it's wrapped, a result leads to those words.
-9. A result never credits anyone with words that they only quoted.
-10. I can always get back to where I searched from.
-11. A sign-off that's changed by even one word shows me the paragraph that changed.
-12. A folded sign-off never leads to another sender.
-13. No part of a message's text vanishes because of what another part holds.
-14. The first paragraph of a reply is never hidden as a sign-off, however often its sender has said it before.
+These hold within the limits that README.md gives. It also lists the known faults that break some of them.
+1. Every message appears exactly once, even when its parent is missing.
+2. No word is lost: whatever isn't on the page is in a fold that I can open. That goes for every copy of a message that came twice, apart from a subject's tag, and for each part of a message, whatever another part holds. *Known fault: HTML loses a list's numbers, raised digits and a table's empty cells.*
+3. Only text that matches an earlier message word for word is folded. So an altered quotation stays visible, and so does the paragraph of a sign-off that's changed by even one word.
+4. An answer typed between quoted or copied lines is never hidden, and the sentence above it leads to it, even when that sentence's message is missing.
+5. The first paragraph of a reply is never hidden as a sign-off, however often its sender has said it before.
+6. A quotation is recognized however it was rewrapped, and leads to the message that first said it.
+7. Words that a sender only quoted or copied are never shown as theirs, on the page or in a search's results.
+8. A folded sign-off never leads to another sender. *Known fault: one below a trimmed copy can.*
+9. A remark leads to its answers, and I can always get back to where I jumped or searched from.
+10. A search never misses. If any message has the phrase, folded or not and however it's wrapped, a result leads to those words. *Known fault: it misses a word with a soft hyphen or a zero-width space in it.*
 
 ## Other rules
 - The reader takes ordinary mail: mbox files, files of one message each, and folders of those.

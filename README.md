@@ -110,6 +110,15 @@ Without `>`, the text can't always settle that. These are the rules, and where t
 - A search takes a word that's broken at a hyphen for two words. It takes a kana with a separate voicing mark, as in some file names, for two characters.
 - Only a paragraph that starts with "PS" or "P.S." ends a signature, so one with no blank line above it is still part of the signature.
 
+## Known faults
+- HTML loses a list's numbers, raised digits ("$500¹" reads as "$5001") and a table's empty cells.
+- A sign-off below a trimmed copy can be folded under the other sender's name.
+- A fold of several paragraphs has no … where it cuts a sentence short.
+- `≠` can name the wrong words.
+- The conversation joins lines of code, lettered lists and tables below a long line.
+- A search misses a word with a soft hyphen or a zero-width space in it.
+- An In-Reply-To with an address and no id can say that the parent is missing.
+
 ## What's proved
 The proofs run from the messages that were read in to the rows that the reader holds, after any keys. They say which words a row stands for, but not how it's drawn, and not that the program never panics.
 
