@@ -22,6 +22,18 @@ test "a missing parent, a new subject and an attachment are pointed out" {
   expect lines(messages, 3) == ["Replies to a message that isn't here", "Subject: Re: Plans", "d"]
 }
 
+test "a subject is only shown and found where it differs by more than case, Re: and AW:" {
+  messages = [
+    Message { ..opening("Ann", "Fine."), subject: "Plan" },
+    Message { ..reply("Bob", "Ann", "Fine."), subject: "AW: RE: plan" },
+    Message { ..reply("Carla", "Bob", "Fine."), subject: "Fwd: Plan" },
+  ]
+  expect lines(messages, 0) == ["Subject: Plan", "Fine."]
+  expect lines(messages, 1) == ["Fine."]
+  expect lines(messages, 2) == ["Subject: Fwd: Plan", "Fine."]
+  expect samples.posts_found(Discussion.new(messages), "plan") == [0, 2]
+}
+
 const ann = opening("Ann", "Hi all,\n\nWe should ship on Friday.\n\nThe tests are green.")
 
 const bob = reply(

@@ -54,6 +54,15 @@ test "a copy below each of these is folded under its author's name, and the head
   expect_copy_below(each(wrapped_field, wrote, forwarded, dutch), above: each("\n", "\n\n"))
 }
 
+test "so is one below fields in bold, or in Spanish" {
+  expect_copy_below(
+    each(
+      "*From:* Ann Lee <ann@example.com>\n*Sent:* Monday, January 4, 2027 9:00 AM",
+      "De: Ann Lee\nEnviado el: lunes, 4 de enero de 2027 9:00",
+    )
+  )
+}
+
 test "a \"wrote:\" line needs no blank line below it" { expect_copy_below(wrote, below: "\n") }
 
 test "what follows a \"wrote:\" line stays the sender's if it wouldn't be folded" {
@@ -97,6 +106,14 @@ test "lines that only look a little like a header stay the sender's" {
   )
   whole = Discussion.new(three("{text}\n\nI disagree."))
   expect own_words(whole, 1) == spaced("{text} I disagree.")
+}
+
+test "a title with no fields, or fields in two paragraphs, start no copy" {
+  lines = each("--- Summary ---", "From: Ann Lee\n\nDate: Monday")
+  whole = Discussion.new(in_turn([("Ann", cheaper), ("Bob", "{lines}\n\n{cheaper}")]))
+  expect folds(whole, 1) == [] and marks(whole) == []
+  expect own_words(whole, 1) == spaced("{lines} {cheaper}")
+  expect posts_found(whole, "from:bob cheaper") == [1]
 }
 
 // The rest puts headers together from their parts.

@@ -1,4 +1,5 @@
 // These tests run the real main on a fake terminal. Time is simulated, so waiting takes no time.
+import file_details
 import sockets { FakeSignals }
 import system { FakeDisk, FakeEnv, FakeLog, FakeStdin, FakeStdout }
 import unix { FakeTerminal }
@@ -22,7 +23,7 @@ fn disk() -> FakeDisk {
 }
 
 with Env = FakeEnv { vars: Map(), arguments: ["ann.eml"] },
-  Fs, Disk, FileInfo = disk(),
+  Fs, Disk, FileInfo, FileControl = disk(),
   Log = FakeLog.new(),
   Signals = FakeSignals.new(),
   Stdin = FakeStdin { input: [], stays_open: true },
@@ -46,6 +47,14 @@ test "input that can't be shown is refused" {
   )
   Env.arguments = [file]
   expect main() == 1 and Log.lines.any(line => line.contains(complaint))
+}
+
+test "a link that leads out of its folder is refused, and named" {
+  run_as_written()
+  file_details.make_symlink("../ann.eml", "mail/link.eml")
+  Env.arguments = ["mail"]
+  expect main() == 1
+    and Log.lines.any(line => line.contains("link.eml") and line.contains("denied"))
 }
 
 test "Ctrl-C isn't a success" {

@@ -42,6 +42,19 @@ test "nor that of a reply on top" {
   expect outlined(whole, 1) == answer and marks(whole) == ["Ann: {request} → {answer}"]
 }
 
+test "a greeting in another language is only known by its comma" {
+  (greeting, reply) = each(("Guten Morgen,", answer), ("Guten Morgen!", "Guten Morgen!"))
+  whole = replied(request, "{greeting}\n\n{answer}\n\n> {request}")
+  expect outlined(whole, 1) == reply and marks(whole) == ["Ann: {request} → {reply}"]
+}
+
+test "a quoted line that ends in a colon keeps its mark below an address that's closed" {
+  offers = "We have two offers on the table:"
+  whole = replied(offers, "Write to <sales@example.com>\n> {offers}\n\nWhich two?")
+  expect shown(whole, 1) == ["Write to <sales@example.com>", "▸ Ann {offers}", "Which two?"]
+  expect marks(whole) == ["Ann: {offers} → Which two?"]
+}
+
 test "a short reply is still a reply" {
   short = each("Good idea!", "Yes.", "No. Further down you said:")
   whole = replied(request, "{short}\n\n> {request}")

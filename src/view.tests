@@ -70,6 +70,36 @@ test "the cursor moves by lines and screens, and stops at the ends" {
   expect screen.cursor_after("g").contains("P0:")
 }
 
+test "each of a command's keys does the same" {
+  (key, other) = each(
+    ("+", "="),
+    ("j", "\x1b[B"),
+    ("k", "\x1b[A"),
+    ("g", "\x1b[H"),
+    ("G", "\x1b[F"),
+    (" ", "\x1b[6~"),
+    ("b", "\x1b[5~"),
+    ("\r", "\x1b[C"),
+    ("\r", "l"),
+    ("\x7f", "\x1b[D"),
+  )
+  var first = Screen.new(chain(40)), second = Screen.new(chain(40))
+
+  // This ends in the middle of the outline, with a jump to go back from.
+  start = "j\r-  "
+  before = first.press(start)
+  expect second.press(start) == before and before[0].contains("[Outline]")
+  after = first.press(key)
+  expect after != before and second.press(other) == after
+}
+
+test "a wide window still wraps the text at a hundred columns" {
+  text = List.filled(50, "word").join(" ")
+  var screen = Screen.new([opening("Ann", text)], columns: 160)
+  expect screen.press("+").map(line => line.count("word")).filter(count => count > 0)
+    == [20, 20, 10]
+}
+
 test "q closes the help, and then quits" {
   var screen = Screen.new(chain(2), rows: 24)
   expect screen.press("?").any(line => line.contains("Down a line"))
