@@ -106,11 +106,11 @@ test "an answer to someone else's altered quotation marks the original" {
     reply("Carla", "Bob", ">> {altered}\nHow long?\n> Fine by me.\nMe too."),
   ])
   expect samples.marks(whole) == [
-    "Ann: {samples.move} → Fine by me.",
-    "Ann: {samples.move} → How long?",
-    "Ann: {samples.downtime} → Fine by me.",
-    "Ann: {samples.downtime} → How long?",
-    "Bob: Fine by me. → Me too.",
+    "Ann: {samples.move} → Bob: Fine by me.",
+    "Ann: {samples.move} → Carla: How long?",
+    "Ann: {samples.downtime} → Bob: Fine by me.",
+    "Ann: {samples.downtime} → Carla: How long?",
+    "Bob: Fine by me. → Carla: Me too.",
   ]
   expect samples.shown(whole, 1)[0] == "≠ Ann is quoted without “not” “any”"
 }
@@ -120,7 +120,7 @@ test "a label doesn't credit a missing message's words to who quoted them" {
   whole = Discussion.new([bob, reply("Cy", "Bob", "> > We never ship on Friday.\nWhy?")])
   expect samples.shown(whole, 1)[0] == "≠ Bob (quoting) is quoted with “never”"
   expect samples.marks(whole)
-    == ["Bob: We ship on Friday. → Good.", "Bob: We ship on Friday. → Why?"]
+    == ["Bob: We ship on Friday. → Bob: Good.", "Bob: We ship on Friday. → Cy: Why?"]
 }
 
 type Lengths = List<Length> where 1 <= it.size <= 3
@@ -148,5 +148,6 @@ test "however many replies have altered a quotation, an answer to any of it mark
   }
 
   messages.push(reply("Zed", "P{places.size}", "> {versions[start..end].join(" ")}\nNo."))
-  expect samples.marks(Discussion.new(messages)) == said[start..end].map(each => "P0: {each} → No.")
+  expect samples.marks(Discussion.new(messages))
+    == said[start..end].map(each => "P0: {each} → Zed: No.")
 }

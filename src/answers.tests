@@ -1,21 +1,8 @@
 import ./discussion { Discussion }
 import ./mail { Message }
-import ./samples { opening, reply }
+import ./samples { marks, opening, reply }
 
-// Lists each sentence that drew an answer, with that answer.
-fn marked(messages: [Message]) -> List<Text> {
-  whole = Discussion.new(messages)
-  var found = List<Text>()
-  for post, source in whole.bodies {
-    for sentence, words in source.sentences {
-      for answer in whole.answers_to(post, sentence) {
-        found.push("{source.text_of(words)} / {whole.preview(answer, 80)}")
-      }
-    }
-  }
-
-  found
-}
+fn marked(messages: [Message]) -> List<Text> { marks(Discussion.new(messages)) }
 
 const ann = opening("Ann", "We ship on Friday. The tests are green. Cake is at noon.\n-- \nAnn")
 
@@ -26,29 +13,29 @@ test "each answer marks the sentences that are quoted above it" {
     "> We ship on Friday.\nMonday.\n\nPlease.\n> The tests are green. Cake\nHm.\n> is at noon."
   )
     == [
-      "We ship on Friday. / Monday. Please.",
-      "The tests are green. / Hm.",
-      "Cake is at noon. / Hm.",
+      "Ann: We ship on Friday. → Bob: Monday. Please.",
+      "Ann: The tests are green. → Bob: Hm.",
+      "Ann: Cake is at noon. → Bob: Hm.",
     ]
 }
 
 test "a sentence collects answers from several replies, in order" {
   replies = ["Bob", "Cy"].map(name => reply(name, "Ann", "> Cake is at noon.\n{name} is in."))
   expect marked([ann] + replies)
-    == ["Cake is at noon. / Bob is in.", "Cake is at noon. / Cy is in."]
+    == ["Ann: Cake is at noon. → Bob: Bob is in.", "Ann: Cake is at noon. → Cy: Cy is in."]
 }
 
 test "an older quotation is only answered if it's quoted by itself" {
   bob = reply("Bob", "Ann", "Ann wrote:\n> We ship on Friday.\nMonday.")
   expect marked([ann, bob, reply("Cy", "Bob", "> > We ship on Friday.\n> Monday.\nYes.")])
-    == ["We ship on Friday. / Monday.", "Monday. / Yes."]
+    == ["Ann: We ship on Friday. → Bob: Monday.", "Bob: Monday. → Cy: Yes."]
   expect marked([ann, bob, reply("Cy", "Bob", "> Ann wrote:\n> > We ship on Friday.\nYes.")])
-    == ["We ship on Friday. / Monday.", "We ship on Friday. / Yes."]
+    == ["Ann: We ship on Friday. → Bob: Monday.", "Ann: We ship on Friday. → Cy: Yes."]
 }
 
 test "a reply on top marks an excerpt, but not a whole message" {
   everything = "> We ship on Friday. The tests are green. Cake is at noon.\n> -- \n> Ann"
-  expect marked_by("Yum.\n\n> Cake is at noon.") == ["Cake is at noon. / Yum."]
+  expect marked_by("Yum.\n\n> Cake is at noon.") == ["Ann: Cake is at noon. → Bob: Yum."]
   expect marked_by("Yum.\n\n{everything}").is_empty()
   expect marked_by("Yum.\n\n{everything}\n\nSent from my phone").is_empty()
   expect marked_by("Hi Ann,\n\n{everything}\n\nYum.").size == 3
@@ -72,6 +59,6 @@ test "a postscript below a signature is a remark, and is marked" {
   messages = [opening("Ann", "We run 5 workers on one host.\n-- \nAnn\n\n{postscript}")]
     + mail.parse_file(bob)
     + [reply("Carla", "Ann", "> {postscript}\nI will.")]
-  expect marked(messages) == ["{postscript} / I will."]
+  expect marked(messages) == ["Ann: {postscript} → Carla: I will."]
   expect samples.own_words(Discussion.new(messages), 1).ends_with("> 5 workers on one host.")
 }

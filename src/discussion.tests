@@ -1,23 +1,14 @@
 // Ordinary kinds of reply to one message, as the conversation shows them.
-import ./document { Layout }
 import ./mail { Message }
-import ./samples { opening, reply }
+import ./samples { copied, marks, opening, quoted, reply, rows_of, shown }
 
-const proposal = "I propose that we move the job queue to Postgres. The report is at https://example.org/q for all to read."
+const link = "https://example.org/q"
+const move = "I propose that we move the job queue to Postgres."
+const report = "The report is at {link} for all to read."
+const proposal = "{move} {report}"
 const when = "Can we start on the 18th?"
 const who = "Who will tell the customers?"
 const plan = "Hi all,\n\n{proposal}\n\n{when}\n{who}\n\nThanks,\nAnn"
-
-const header = """
-  -----Original Message-----
-  From: Ann Lee
-  Sent: Monday, January 4, 2027 9:00 AM
-  Subject: Plan
-  """
-
-fn quoted(text: Str) -> Text { text.lines().map(line => "> {line}").join("\n") }
-
-fn copied(text: Str) -> Text { "{header}\n\n{text}" }
 
 // Puts `typed` on lines of its own, after the line that ends with `above`.
 fn typed_under(text: Str, above: Str, typed: Str) -> Text {
@@ -29,60 +20,43 @@ fn replied(bob: Str, carla: Str = "") -> Discussion {
   Discussion.new([opening("Ann", plan), reply("Bob", "Ann", bob), reply("Carla", "Bob", carla)])
 }
 
-// Lists each answer to a post, after the last of the sentences in a row that lead to it.
-fn marks(whole: Discussion, post: Size = 0) -> List<Text> {
-  source = whole.bodies[post]
-  var found = List<Text>()
-  for sentence, words in source.sentences {
-    for answer in whole.answers_to(post, sentence) {
-      if whole.answers_to(post, sentence + 1).has(answer) { continue }
-      found.push(
-        "{source.text_of(words)} → {whole.sender(answer.post)}: {whole.preview(answer, 200)}"
-      )
-    }
-  }
-
-  found
-}
-
-// Returns the rows of a reply, apart from its heading, blank rows and the lines of a header.
-fn shown(whole: Discussion, post: Size = 1) -> List<Text> {
-  document.rows(whole, post, Layout { zoom: :conversation, columns: 100 })
-    .filter(row => row.kind is not :heading | :blank and not header.lines().has(row.text))
-    .map(row => "{row.lead}{row.name}{if row.name.is_empty() { "" } else { " " }}{row.text}")
+// Returns the marks that one answer puts on several of Ann's sentences.
+fn leading_to(answer: Str, sentences: [Str]) -> List<Text> {
+  sentences.map(sentence => "Ann: {sentence} → {answer}")
 }
 
 fn unfolded(whole: Discussion, post: Size = 1) -> List<Text> {
   shown(whole, post).filter(line => not line.starts_with("▸"))
 }
 
-const both_answered = ["{when} → Bob: No, that is a holiday.", "{who} → Bob: I will."]
+const both_answered = leading_to("Bob: No, that is a holiday.", ["Hi all,", move, report, when])
+  + ["Ann: {who} → Bob: I will."]
 
 test "answers are marked however much is quoted above them" {
-  below = each(quoted(plan), copied(plan))
+  below = each("\n\n{quoted(plan)}", copied(plan))
   text = typed_under(typed_under(below, when, "\nNo, that is a holiday.\n"), who, "\nI will.\n")
-  whole = replied("Answers below.\n\n{text}")
+  whole = replied("Answers below.{text}")
   expect marks(whole) == both_answered
   expect unfolded(whole) == ["Answers below.", "No, that is a holiday.", "I will."]
 }
 
 test "a sign-off below the whole message marks nothing" {
-  expect marks(replied("Approved.\n\n{each(quoted(plan), copied(plan))}\n\nCheers,\nBob")) == []
+  expect marks(replied("Approved.{each("\n\n{quoted(plan)}", copied(plan))}\n\nCheers,\nBob")) == []
 }
 
 test "the last of several answers is no sign-off, however much is quoted above it" {
   top = each("", "Answers below.\n\n")
   whole = replied("{top}> Hi all,\nHello.\n{quoted("{proposal}\n\n{when}\n{who}")}\nI will.")
-  expect marks(whole) == ["Hi all, → Bob: Hello.", "{who} → Bob: I will."]
+  expect marks(whole)
+    == ["Ann: Hi all, → Bob: Hello."] + leading_to("Bob: I will.", [move, report, when, who])
 }
 
 test "an answer in the middle of an older quotation is marked there" {
   bob = "Approved.\n\n{quoted(plan)}"
   whole = replied(bob, typed_under(quoted(bob), when, "Not in the US."))
-  expect marks(whole) == ["{when} → Carla: Not in the US."]
+  expect marks(whole)
+    == ["Ann: {when} → Carla: Not in the US.", "Bob: Approved. → Carla: Not in the US."]
 }
-
-const link = "https://example.org/q"
 
 // Ann's message, quoted by a program that pushed the link onto a line with no mark.
 fn quoted_and_wrapped() -> Text { quoted(plan).replace(" {link} ", "\n{link}\n> ") }
@@ -96,7 +70,7 @@ test "a wrapped piece of a quotation stays visible, and isn't an answer" {
 test "an answer below a wrapped quotation is still one" {
   above = each("for all to read.", link)
   whole = replied("Approved.\n\n{typed_under(quoted_and_wrapped(), above, "Which report?")}")
-  expect marks(whole) == ["The report is at {link} for all to read. → Bob: Which report?"]
+  expect marks(whole) == leading_to("Bob: Which report?", ["Hi all,", move, report])
   expect unfolded(whole) == ["Approved.", link, "Which report?"]
 }
 
@@ -104,12 +78,13 @@ test "a wrapped piece isn't the sender's remark when it's quoted in turn" {
   bob = quoted_and_wrapped()
   whole = replied(bob, "{quoted(bob)}\n\nAgreed.")
   expect whole.gist(1) is none
-  expect marks(whole, 1) == []
+  expect marks(whole)
+    == leading_to("Carla: Agreed.", ["Hi all,", move, report, when, who, "Thanks,\nAnn"])
 }
 
 test "the few words that end a wrapped quotation are folded too" {
   whole = replied("> Can we start on\nthe\n> 18th?")
-  expect shown(whole) == ["▸ Ann Can we start on…", "the", "▸ Ann …18th?"]
+  expect shown(whole, 1) == ["▸ Ann Can we start on…", "the", "▸ Ann …18th?"]
 }
 
 test "a word between two wrapped pieces is taken from there, and not from its twin" {
@@ -123,19 +98,19 @@ test "any other line below a quotation is an answer" {
     ("> Can we start on\n", "the 18th? No."),
     ("> Can we start on\n", "18th?"),
   )
-  expect marks(replied(quotation + typed)) == ["{when} → Bob: {typed}"]
+  expect marks(replied(quotation + typed)) == ["Ann: {when} → Bob: {typed}"]
 }
 
 // Returns the words that each ≠ label of Bob's leads to.
 fn label_targets(whole: Discussion) -> List<Text> {
-  document.rows(whole, 1, Layout { zoom: :conversation, columns: 100 })
+  rows_of(whole, 1)
     .filter(row => row.kind is :warning)
     .filter_map(row => row.link)
     .map(target => "{whole.sender(target.post)}: {whole.preview(target, 200)}")
 }
 
 test "a copy whose link was rewritten is an altered quotation" {
-  whole = replied("Approved.\n\n{copied(plan).replace(link, "{link}<{link}>")}")
+  whole = replied("Approved.{copied(plan).replace(link, "{link}<{link}>")}")
   expect marks(whole) == []
   expect label_targets(whole) == ["Ann: {proposal}"]
   expect unfolded(whole) == [
@@ -147,7 +122,7 @@ test "a copy whose link was rewritten is an altered quotation" {
 }
 
 test "so is one with a line that's typed into the middle of a sentence" {
-  whole = replied("Approved.\n\n{copied(plan).replace("that we move", "that we\nnever\nmove")}")
+  whole = replied("Approved.{copied(plan).replace("that we move", "that we\nnever\nmove")}")
   expect marks(whole) == []
   expect unfolded(whole) == [
     "Approved.",
@@ -161,7 +136,7 @@ test "so is one with a line that's typed into the middle of a sentence" {
 test "and one with words added to a line, however many" {
   added =
     each("[BO] No.", "[BO] No. Thanks, but that is a holiday, and nobody is at work that day.")
-  whole = replied("Answers below.\n\n{copied(plan).replace(when, "{when} {added}")}")
+  whole = replied("Answers below.{copied(plan).replace(when, "{when} {added}")}")
   expect marks(whole) == []
   expect label_targets(whole) == ["Ann: {when} {who}"]
   expect unfolded(whole).join(" ").contains("{when} {added} {who}")
@@ -169,38 +144,38 @@ test "and one with words added to a line, however many" {
 
 test "an answer below an altered copy marks the original" {
   text = typed_under(copied(plan).replace(link, "[link]"), "to read.", "\nWhich report?")
-  expect marks(replied(text)) == ["The report is at {link} for all to read. → Bob: Which report?"]
+  expect marks(replied(text)) == leading_to("Bob: Which report?", ["Hi all,", move, report])
 }
 
 test "an answer that echoes the copy is still an answer" {
-  (above, typed) = each((when, "I will tell the customers."), (who, "I will tell the customers."))
-  whole = replied(typed_under(copied(plan), above, "\n{typed}\n"))
-  expect marks(whole) == ["{above} → Bob: {typed}"]
+  above = ["Hi all,", move, report, when, who].first_items(each(4, 5))
+  typed = "I will tell the customers."
+  whole = replied(typed_under(copied(plan), above[above.size - 1], "\n{typed}\n"))
+  expect marks(whole) == leading_to("Bob: {typed}", above)
 }
 
 test "an altered copy isn't the sender's remark when it's quoted in turn" {
   bob = copied(plan).replace(link, "[link]")
   whole = replied(bob, "> I propose that we move the job queue to Postgres.\nGood.")
   expect whole.gist(1) is none
-  expect marks(whole) == ["I propose that we move the job queue to Postgres. → Carla: Good."]
+  expect marks(whole) == ["Ann: {move} → Carla: Good."]
 }
 
 test "an altered header in a copy doesn't make what's below it the sender's" {
-  bob = "Approved.\n\n{copied(plan)}"
-  whole = replied(bob, "Agreed.\n\n{copied(bob.replace("Ann Lee", "Ann Lee<mailto:ann>"))}")
-  expect marks(whole) == []
-  expect marks(whole, 1) == ["Approved. → Carla: Agreed."]
+  bob = "Approved.{copied(plan)}"
+  whole = replied(bob, "Agreed.{copied(bob.replace("From: Ann", "From: Ann<mailto:ann>"))}")
+  expect marks(whole) == ["Bob: Approved. → Carla: Agreed."]
 }
 
 test "where text is cut from a copy, a short answer isn't taken for some of it" {
   text = copied("Hi all,\n\nPostgres.\n\nThanks,\nAnn")
-  expect marks(replied(text)) == ["Hi all, → Bob: Postgres."]
+  expect marks(replied(text)) == ["Ann: Hi all, → Bob: Postgres."]
 }
 
 // Bob's copy of Ann's message, with his answers directly under her questions.
 fn answered_in_copy() -> Text {
   text = typed_under(typed_under(plan, when, "No, that is a holiday."), who, "I will.")
-  "Answers below.\n\n{copied(text)}"
+  "Answers below.{copied(text)}"
 }
 
 test "lines that are typed into a copy are answers to the sentences above them" {
@@ -212,18 +187,18 @@ test "lines that are typed into a copy are answers to the sentences above them" 
 test "they still are when another paragraph is altered or cut" {
   expect marks(replied(answered_in_copy().replace(link, "[link]"))) == both_answered
   expect marks(replied(answered_in_copy().replace(proposal, "")))
-    == ["Hi all, → Bob: No, that is a holiday.", both_answered[0], both_answered[1]]
+    == leading_to("Bob: No, that is a holiday.", ["Hi all,", when]) + ["Ann: {who} → Bob: I will."]
 }
 
 test "or when the copy stops there" {
-  expect marks(replied(copied("Hi all,\n\n{proposal}\n\n{when}\nNo."))) == ["{when} → Bob: No."]
+  expect marks(replied(copied("Hi all,\n\n{proposal}\n\n{when}\nNo.")))
+    == leading_to("Bob: No.", ["Hi all,", move, report, when])
 }
 
 test "such an answer can be quoted and answered in turn" {
   whole = replied(answered_in_copy(), "> No, that is a holiday.\n\nOnly in the US.")
   expect shown(whole, 2) == ["▸ Bob No, that is a holiday.", "Only in the US."]
-  expect marks(whole, 1) == ["No, that is a holiday. → Carla: Only in the US."]
-  expect marks(whole) == both_answered
+  expect marks(whole) == both_answered + ["Bob: No, that is a holiday. → Carla: Only in the US."]
 }
 
 test "a quotation of such a copy credits each line to who typed it" {
@@ -239,7 +214,7 @@ test "an answer that's how the next sentence starts isn't hidden" {
   text = "{proposal}\nYes.{each("\n", "\n\n")}Yes. That's all."
   whole = Discussion.new([ann, reply("Bob", "Ann", copied(text))])
   expect unfolded(whole) == ["Yes."]
-  expect marks(whole) == ["The report is at {link} for all to read. → Bob: Yes."]
+  expect marks(whole) == leading_to("Bob: Yes.", [move, report])
 }
 
 test "a line that replaces one of the copy's isn't an answer" {
@@ -252,12 +227,11 @@ test "a line that replaces one of the copy's isn't an answer" {
 
 test "an answer to words that nobody here typed stays visible, and doesn't mark those below it" {
   bob = "> Can we start on the 19th?"
-  is_lost = each(false, true)
-  above = if is_lost { "> From a message that's lost." } else { "> {bob}" }
+  lost = "From a message that's lost."
+  (above, marked) = each(("> {bob}", "Ann: {when}"), ("> {lost}", "Carla: {lost}"))
   whole = replied(bob, "{above}\nNo.\n> > {who}")
   expect unfolded(whole, 2).last() == "No."
-  expect marks(whole) == if is_lost { [] } else { ["{when} → Carla: No."] }
-  expect marks(whole, 1) == []
+  expect marks(whole) == ["{marked} → Carla: No."]
 }
 
 test "an answer to a missing message isn't put on the older one that it quoted" {
@@ -266,11 +240,11 @@ test "an answer to a missing message isn't put on the older one that it quoted" 
     "> > {when}\n> {bob}\nI agree.",
     "> > {when}\n> {bob}\nI agree.\n> > {who}",
     "I agree.\n\n> {bob}\n>\n> Ann wrote:\n> > {when}",
-    "I agree.\n\n{copied("{bob}\n\n{copied("Hi all,")}")}",
-    "{quoted("{bob}\n\n{copied(plan)}")}\n\nI agree.",
+    "I agree.{copied("{bob}{copied("Hi all,")}")}",
+    "{quoted("{bob}{copied(plan)}")}\n\nI agree.",
   )
   carla = Message { ..reply("Carla", "Bob", text), references: ["Ann", "Bob"] }
-  expect marks(Discussion.new([opening("Ann", plan), carla])) == []
+  expect marks(Discussion.new([opening("Ann", plan), carla])) == ["Carla: {bob} → Carla: I agree."]
 }
 
 test "but an answer to just that older quotation is" {
@@ -280,7 +254,14 @@ test "but an answer to just that older quotation is" {
     "> Let us see.\n> > {when}\nYes.\n> No, that is far too soon.",
   )
   carla = Message { ..reply("Carla", "Bob", text), references: ["Ann", "Bob"] }
-  expect marks(Discussion.new([opening("Ann", plan), carla])) == ["{when} → Carla: Yes."]
+  on_stand_in: List<Text> = if text.contains("Let us see.") {
+    ["Carla: Let us see. → Carla: Yes."]
+  } else {
+    []
+  }
+
+  expect marks(Discussion.new([opening("Ann", plan), carla]))
+    == ["Ann: {when} → Carla: Yes."] + on_stand_in
 }
 
 // Reads Bob's reply to Ann from a file.
@@ -291,7 +272,7 @@ fn received(text: Str, content_type: Str = "text/plain") -> Discussion {
 
 test "characters that can't be seen don't alter a quotation, or make it the sender's" {
   quotation = each("> \u{feff}{when}", "\u{a0}> {when}", ">\u{a0}> {when}")
-  expect shown(received("{quotation}\nNo.")).last_items(2) == ["▸ Ann {when}", "No."]
+  expect shown(received("{quotation}\nNo."), 1).last_items(2) == ["▸ Ann {when}", "No."]
 }
 
 test "nor do they hide an attribution or a header" {
@@ -306,50 +287,48 @@ test "nor do they hide an attribution or a header" {
 test "an answer that leads into the next quotation isn't an attribution" {
   typed = "No, the 18th is a holiday. Further down you said:"
   expect marks(replied("> {when}\n{typed}\n> {who}\nI will."))
-    == ["{when} → Bob: {typed}", "{who} → Bob: I will."]
+    == ["Ann: {when} → Bob: {typed}", "Ann: {who} → Bob: I will."]
 }
 
 test "an opening line isn't a reply on top, so the answer at the bottom is no sign-off" {
   first = each("Ann Lee wrote on 2027-01-04 09:00:", "Hi Ann!")
   whole = replied("{first}\n{quoted(plan)}\n\nAgreed.")
   expect whole.gist(1).map(gist => whole.preview(gist, 80)) == "Agreed."
-  expect marks(whole) == ["Thanks,\nAnn → Bob: Agreed."]
+  expect marks(whole)
+    == leading_to("Bob: Agreed.", ["Hi all,", move, report, when, who, "Thanks,\nAnn"])
 }
 
 test "a line that's drawn across a message doesn't make the rest a signature" {
   ann = opening("Ann", "Agenda\n{"_".repeat(30)}\n\n{when}")
   whole = Discussion.new([ann, reply("Bob", "Ann", "> {when}\nNo.")])
-  expect marks(whole) == ["{when} → Bob: No."]
+  expect marks(whole) == ["Ann: {when} → Bob: No."]
 }
 
 test "nor does a signature that's only copied" {
   signed = "{when}\n\n-- \nAnn Lee"
   whole = Discussion.new([opening("Ann", signed), reply("Bob", "Ann", "{copied(signed)}\n\nNo.")])
-  expect marks(whole) == ["{when} → Bob: No."]
+  expect marks(whole) == ["Ann: {when} → Bob: No."]
 }
 
 test "a copy in HTML is told from its header" {
   html = "<div>From: Ann<br>Sent: Monday<div>&nbsp;</div></div><div>Hi all,</div><div>Hello.</div>"
-  expect marks(received(html, "text/html")) == ["Hi all, → Bob: Hello."]
+  expect marks(received(html, "text/html")) == ["Ann: Hi all, → Bob: Hello."]
 }
 
 const flowed = "text/plain; format=flowed"
 
 test "in flowed mail, a line that starts with a space and then > is the sender's own" {
   text = "It only matters with\n > {when}"
-  expect shown(received(text, each(flowed, "{flowed}; DelSp=yes"))).map(row => Text(row.trim()))
+  expect shown(received(text, each(flowed, "{flowed}; DelSp=yes")), 1).map(row => Text(row.trim()))
     == ["It only matters with", "> {when}"]
   expect samples.own_words(received(text, flowed), 1).ends_with("> {when}")
-  expect shown(received(text)).last() == "▸ Ann {when}"
+  expect shown(received(text), 1).last() == "▸ Ann {when}"
 }
 
 test "a copy that has such a line doesn't give the rest to the copier" {
   bob = received("It matters with\n > 5 workers on one host.\nWe have six.", flowed)
-  carla = reply(
-    "Carla",
-    "Bob",
-    "Yes.\n\n{copied("It matters with\n> 5 workers on one host.\nWe have six.")}",
-  )
+  carla =
+    reply("Carla", "Bob", "Yes.{copied("It matters with\n> 5 workers on one host.\nWe have six.")}")
   whole = Discussion.new(
     bob.thread.posts.map(post => Message { ..post.message, id: post.message.sender }) + [carla]
   )

@@ -4,9 +4,7 @@ import ./samples { opening, reply }
 // Returns the rows of one message, between its heading and its last blank row.
 fn lines(messages: [Message], post: Size, zoom: Zoom = :conversation) -> List<Text> {
   all = rows(Discussion.new(messages), post, Layout { zoom, columns: 80 })
-  all[1..all.size - 1].map(
-    row => "{row.lead}{row.name}{if row.name.is_empty() { "" } else { " " }}{row.text}"
-  )
+  all[1..all.size - 1].map(row => samples.wording_of(row))
 }
 
 test "a message keeps its paragraphs, and shows how deeply each is quoted" {

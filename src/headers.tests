@@ -46,7 +46,7 @@ fn expect_copy_below(header: Str, above: Str = "\n\n", below: Str = "\n\n") {
   whole = Discussion.new(three("I disagree.{above}{header}{below}{cheaper}"))
   expect folds(whole, 1) == ["▸ Ann {cheaper}"] and folds(whole, 2) == ["▸ Ann {cheaper}"]
   expect own_words(whole, 1) == "I disagree." and dimmed(whole, 1) == spaced(header)
-  expect marks(whole) == ["Ann: {cheaper} → I disagree.", "Ann: {cheaper} → Not so."]
+  expect marks(whole) == ["Ann: {cheaper} → Bob: I disagree.", "Ann: {cheaper} → Carla: Not so."]
   expect posts_found(whole, "from:bob cheaper") == []
 }
 
@@ -93,7 +93,7 @@ test "a sign-off or a signature above any of them ends there" {
   ]))
   expect folds(whole, 2) == ["▸ Bob (sign-off)", "▸ Ann {cheaper}", "▸ Ann Shall we sign?"]
   expect own_words(whole, 2) == "See below. It is not."
-  expect marks(whole) == ["Ann: {cheaper} → It is not."]
+  expect marks(whole) == ["Ann: {cheaper} → Bob: It is not."]
 }
 
 test "lines that only look a little like a header stay the sender's" {

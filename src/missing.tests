@@ -6,9 +6,10 @@ import ./samples {
   copied, downtime, marks, move, opening, own_words, plan, question, quoted, reply, rows_of, shown,
 }
 
+const senders = ["Bob", "Carla", "Dan"]
+
 // Bob, Carla and Dan reply to Ann, in that order, and her message is missing.
 fn without_ann(texts: [Text]) -> Discussion {
-  senders = ["Bob", "Carla", "Dan"]
   Discussion.new(List.filled_by(texts.size, at => reply(senders[at], "Ann", texts[at])))
 }
 
@@ -134,7 +135,7 @@ test "nor does an earlier quotation of part of the missing one" {
 test "answers stay the sender's in a copy of the parent that has quote marks" {
   text = "See below.{copied("{quoted(question)}\nI will.\n> {move}")}"
   whole = Discussion.new([opening("Ann", plan), reply("Bob", "Ann", text)])
-  expect marks(whole) == ["Ann: {question} → I will."]
+  expect marks(whole) == ["Ann: {question} → Bob: I will."]
 }
 
 test "later copies of a missing message fold against the first" {
@@ -211,7 +212,7 @@ test "a missing message is on the page once, however its replies take it in" (
 test "an answer to a missing message marks the first copy of it" {
   whole =
     without_ann(["Fine by me.{copied(plan)}", "Too soon.{copied(plan)}", "> {question}\nI will."])
-  expect marks(whole) == ["Bob: {question} → I will."]
+  expect marks(whole) == ["Bob: {question} → Dan: I will."]
   expect shown(whole, 0) == ["Fine by me.", "{move} {downtime}", "┃ {question}", "┗→ Dan I will."]
   expect shown(whole, 1) == ["Too soon.", "▸ Bob (quoting) {move} {downtime}"]
   expect shown(whole, 2) == ["▸ Bob (quoting) {question}", "I will."]
@@ -249,14 +250,15 @@ test "a reply on top marks an excerpt of a missing message, but not all that's t
   first = "Fine by me.{each(copied(plan), "\n\n{quoted(plan)}")}"
   expect marks(without_ann([first, "Too soon.\n\n{quoted(plan)}\n\nSent from my phone"])) == []
   expect marks(without_ann([first, "Too soon.\n\n> {move} {downtime}"]))
-    == ["Bob: {move} → Too soon.", "Bob: {downtime} → Too soon."]
+    == ["Bob: {move} → Carla: Too soon.", "Bob: {downtime} → Carla: Too soon."]
   expect marks(without_ann(["Too soon.\n\n> {move} {downtime}"])) == []
-  expect marks(without_ann(["Too soon.\n\n> {move}"])) == ["Bob: {move} → Too soon."]
+  expect marks(without_ann(["Too soon.\n\n> {move}"])) == ["Bob: {move} → Bob: Too soon."]
 }
 
 test "all that's there of it includes what somebody else had quoted sooner" {
   texts: List<Text> = ["> {question}", "Fine.{copied(plan)}", "Too soon.\n\n> {move} {downtime}"]
-  expect marks(without_ann(texts)) == ["Carla: {move} → Too soon.", "Carla: {downtime} → Too soon."]
+  expect marks(without_ann(texts))
+    == ["Carla: {move} → Dan: Too soon.", "Carla: {downtime} → Dan: Too soon."]
 }
 
 test "a missing message's signature and its older quotations aren't marked" {
@@ -266,14 +268,15 @@ test "a missing message's signature and its older quotations aren't marked" {
     question + copied(move),
   )
   texts: List<Text> = each(["{quoted(ann)}\n\nI will."], [copied(ann), "{quoted(ann)}\n\nI will."])
-  expect marks(without_ann(texts)) == ["Bob: {question} → I will."]
+  expect marks(without_ann(texts)) == ["Bob: {question} → {senders[texts.size - 1]}: I will."]
 }
 
 test "agreeing with the quoter doesn't answer the missing message" {
   bob = each("> {move}\nFine by me.", "Fine by me.{copied(move)}")
   carla = each("{quoted(bob)}\n\nMe too.", "Me too.{copied(bob)}")
   whole = Discussion.new([reply("Bob", "Ann", bob), reply("Carla", "Bob", carla)])
-  expect marks(whole).sorted() == ["Bob: Fine by me. → Me too.", "Bob: {move} → Fine by me."]
+  expect marks(whole).sorted()
+    == ["Bob: Fine by me. → Carla: Me too.", "Bob: {move} → Bob: Fine by me."]
   expect shown(whole, 1).has("▸ Bob Fine by me.")
 }
 
@@ -290,7 +293,10 @@ test "every answer leads from the paragraphs above it, in the first reply that h
     var unanswered = 0
     for at, answer in response.answers.first_items(said.size) {
       typed = sentence("r{number}{at}", answer else continue)
-      for above in unanswered..=at { drawn[above].push("Bob: {said[above]} → {typed}") }
+      for above in unanswered..=at {
+        drawn[above].push("Bob: {said[above]} → {senders[number]}: {typed}")
+      }
+
       unanswered = at + 1
     }
   }
@@ -315,7 +321,7 @@ test "just a postscript ends a signature, whether its message is there, quoted o
     each(opening("Ann", ann), reply("Bob", "Ann", quoted(ann)), reply("Bob", "Ann", copied(ann)))
   carla = reply("Carla", "Ann", "> {question}\nI will.\n\n> {downtime}\nGood.")
   answers = marks(Discussion.new([first, carla])).map(mark => Text(mark.cut_text("→ ").1 else ""))
-  expect answers == if is_postscript { ["I will.", "Good."] } else { [] }
+  expect answers == if is_postscript { ["Carla: I will.", "Carla: Good."] } else { [] }
 }
 
 test "a copy may run from a quotation of a missing message on into the quoter's own words" {

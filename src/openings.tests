@@ -28,7 +28,7 @@ fn replied(asked: Str, text: Str) -> Discussion {
 fn expect_answer_below(opening: Str) {
   whole = replied("{deadline} {request}", "{opening}> {deadline} {request}\n\n{answer}")
   expect outlined(whole, 1) == answer
-  expect marks(whole) == ["Ann: {deadline} → {answer}", "Ann: {request} → {answer}"]
+  expect marks(whole) == ["Ann: {deadline} → Bob: {answer}", "Ann: {request} → Bob: {answer}"]
   expect shown(whole, 1).join(" ")
     == "{opening.words().list().join(" ")} ▸ Ann {deadline} {request} {answer}"
 }
@@ -39,26 +39,26 @@ test "an opening line is shown, and doesn't take the place of the answer below t
 
 test "nor that of a reply on top" {
   whole = replied(request, "{each(greetings)}\n\n{answer}\n\n> {request}")
-  expect outlined(whole, 1) == answer and marks(whole) == ["Ann: {request} → {answer}"]
+  expect outlined(whole, 1) == answer and marks(whole) == ["Ann: {request} → Bob: {answer}"]
 }
 
 test "a greeting in another language is only known by its comma" {
   (greeting, reply) = each(("Guten Morgen,", answer), ("Guten Morgen!", "Guten Morgen!"))
   whole = replied(request, "{greeting}\n\n{answer}\n\n> {request}")
-  expect outlined(whole, 1) == reply and marks(whole) == ["Ann: {request} → {reply}"]
+  expect outlined(whole, 1) == reply and marks(whole) == ["Ann: {request} → Bob: {reply}"]
 }
 
 test "a quoted line that ends in a colon keeps its mark below an address that's closed" {
   offers = "We have two offers on the table:"
   whole = replied(offers, "Write to <sales@example.com>\n> {offers}\n\nWhich two?")
   expect shown(whole, 1) == ["Write to <sales@example.com>", "▸ Ann {offers}", "Which two?"]
-  expect marks(whole) == ["Ann: {offers} → Which two?"]
+  expect marks(whole) == ["Ann: {offers} → Bob: Which two?"]
 }
 
 test "a short reply is still a reply" {
   short = each("Good idea!", "Yes.", "No. Further down you said:")
   whole = replied(request, "{short}\n\n> {request}")
-  expect outlined(whole, 1) == short and marks(whole) == ["Ann: {request} → {short}"]
+  expect outlined(whole, 1) == short and marks(whole) == ["Ann: {request} → Bob: {short}"]
 }
 
 test "a sign-off is folded right above any \"wrote:\" line, which is dimmed" {

@@ -17,7 +17,8 @@ test "a quotation leads to what the parent's sender typed, and not to what they 
   ann = each(refusal, approval)
   whole = Discussion.new(three(ann, signing))
   expect shown(whole, 2) == ["▸ Bob {approval}", "Then I will sign."]
-  expect marks(whole) == ["Ann: {ann} → {approval}", "Bob: {approval} → Then I will sign."]
+  expect marks(whole)
+    == ["Ann: {ann} → Bob: {approval}", "Bob: {approval} → Carla: Then I will sign."]
 
   var current = Reader.new(whole)
   current.set_zoom(:conversation)
@@ -36,7 +37,7 @@ fn marked(ann: Str, bob: Str) -> List<Text> {
 
 test "it leads to a whole sentence, and not to part of one" {
   ann = "Nobody should assume that {approval}\n\nI have now read it.\n\n{approval}"
-  expect marked(ann, signing) == ["Ann: {approval} → Then I will sign."]
+  expect marked(ann, signing) == ["Ann: {approval} → Bob: Then I will sign."]
 }
 
 const friday = "We should move the queue on Friday."
@@ -45,20 +46,20 @@ const moves = "We should move the queue to Postgres. {friday}"
 test "it leads to the sentence that the next quotation finishes" {
   start = each("We should move the queue", "the queue")
   expect marked(moves, "> {start}\n\nWhy?\n\n{each("", "> [snip]\n")}> on Friday.\n\nToo soon.")
-    == ["Ann: {friday} → Why?", "Ann: {friday} → Too soon."]
+    == ["Ann: {friday} → Bob: Why?", "Ann: {friday} → Bob: Too soon."]
 }
 
 test "or that a piece was wrapped off" {
   ann = each(moves, "{friday}\n\nWe should move the queue")
   expect marked(ann, "> We should move the queue\non Friday.\n\nToo soon.")
-    == ["Ann: {friday} → Too soon."]
+    == ["Ann: {friday} → Bob: Too soon."]
 }
 
 test "it goes on from a quotation that isn't folded" {
   ann = "{approval}\n\nWhat did she say? She said that {approval}"
   expect marked(ann, "> said that\n\nDid she?\n\n{signing}") == [
-    "Ann: She said that {approval} → Did she?",
-    "Ann: She said that {approval} → Then I will sign.",
+    "Ann: She said that {approval} → Bob: Did she?",
+    "Ann: She said that {approval} → Bob: Then I will sign.",
   ]
 }
 

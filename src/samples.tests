@@ -20,7 +20,7 @@ pub const downtime = "We do not need any downtime for it."
 pub const question = "Who will tell the customers about the change?"
 pub const plan = "{move} {downtime}\n\n{question}"
 
-const header = "-----Original Message-----\nFrom: Ann\nSent: Monday\nSubject: Plans"
+pub const header = "-----Original Message-----\nFrom: Ann\nSent: Monday\nSubject: Plans"
 
 pub fn quoted(text: Str) -> Text { text.lines().map(line => "> {line}").join("\n") }
 
@@ -80,7 +80,11 @@ pub fn rows_of(whole: Discussion, post: Size, zoom: Zoom = :conversation) -> Lis
 pub fn shown(whole: Discussion, post: Size) -> List<Text> {
   rows_of(whole, post)
     .filter(row => row.kind is not :heading | :notice | :blank and not header.lines().has(row.text))
-    .map(row => "{row.lead}{row.name}{if row.name.is_empty() { "" } else { " " }}{row.text}")
+    .map(row => wording_of(row))
+}
+
+pub fn wording_of(row: Row) -> Text {
+  "{row.lead}{row.name}{if row.name.is_empty() { "" } else { " " }}{row.text}"
 }
 
 // Returns the words that the page shows as the sender's own.
@@ -88,13 +92,14 @@ pub fn own_words(whole: Discussion, post: Size) -> Text {
   rows_of(whole, post).filter(row => row.kind is :said | :remark).map(row => row.text).join(" ")
 }
 
-// Lists each answer, after the sentence that leads to it and the sender of that sentence's post.
+// Lists each sentence with each answer that it leads to, and the senders of both their posts.
 pub fn marks(whole: Discussion) -> List<Text> {
   var found = List<Text>()
   for post, source in whole.bodies {
     for sentence, words in source.sentences {
       for answer in whole.answers_to(post, sentence) {
-        found.push("{whole.sender(post)}: {source.text_of(words)} → {whole.preview(answer, 200)}")
+        remark = "{whole.sender(post)}: {source.text_of(words)}"
+        found.push("{remark} → {whole.sender(answer.post)}: {whole.preview(answer, 200)}")
       }
     }
   }

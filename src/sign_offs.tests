@@ -105,14 +105,14 @@ test "a repeat is no part of an answer, and no answer by itself" {
   )
   whole = Discussion.new(in_turn([("Ann", "Hello.{signed}"), ("Bob", discount), ("Ann", text)]))
   expect samples.own_words(whole, 2) == "Yes."
-  expect samples.marks(whole) == ["Bob: {discount} → Yes."]
+  expect samples.marks(whole) == ["Bob: {discount} → Ann: Yes."]
 }
 
 test "an answer to a whole message doesn't mark its repeated sign-off" {
   messages = vendor_thread(second: signed)
   bob = samples.reply("Bob", "2", "{quoted(messages[2].text)}\n\nGood.")
   expect samples.marks(Discussion.new(messages + [bob]))
-    == ["Ann Lee: I will call them today. → Good."]
+    == ["Ann Lee: I will call them today. → Bob: Good."]
 }
 
 test "the first use is still the sender's remark, as is someone else's" {
@@ -141,7 +141,7 @@ test "a reply that's been given before is shown, marked and found" {
   whole = asked_twice(text, text)
   expect samples.own_words(whole, 3) == "Hi Carla, Approved."
   expect samples.outlined(whole, 3) == "Approved."
-  expect samples.marks(whole).last() == "Carla: {contract} → Approved."
+  expect samples.marks(whole).last() == "Carla: {contract} → Ann Lee: Approved."
   expect samples.rows_of(whole, 3).filter(row => row.text == "(sign-off)").map(row => row.trailer)
     == ["4 lines"]
   expect samples.posts_found(whole, "from:ann approved") == [1, 3]
@@ -150,7 +150,8 @@ test "a reply that's been given before is shown, marked and found" {
 test "so is a long one with nothing below it" {
   answer = "No, not until legal has read the whole contract."
   whole = asked_twice("> WHAT\n\n{answer}", "> WHAT\n\n{answer}")
-  expect samples.marks(whole) == ["Bob: {laptop} → {answer}", "Carla: {contract} → {answer}"]
+  expect samples.marks(whole)
+    == ["Bob: {laptop} → Ann Lee: {answer}", "Carla: {contract} → Ann Lee: {answer}"]
   expect samples.shown(whole, 3) == ["▸ Carla {contract}", answer]
 }
 
@@ -158,7 +159,7 @@ test "below a reply on top, all that follows the quotation may be a sign-off" {
   rest = "\n\n{card}\n\n> WHAT\n\n{notice}"
   whole = asked_twice("Approved.{rest}", "Not yet.{rest}")
   expect samples.shown(whole, 3) == ["Not yet.", folded, "▸ Carla {contract}", folded]
-  expect samples.marks(whole).last() == "Carla: {contract} → Not yet."
+  expect samples.marks(whole).last() == "Carla: {contract} → Ann Lee: Not yet."
 }
 
 test "a signature is folded even if there's nothing else" {

@@ -98,10 +98,10 @@ fn kept(messages: [Message]) -> List<Message> {
 }
 
 test "a message that came both directly and through a list appears once, with the footer" {
-  bob = Message { ..message("b", "a", 2), text: "> {samples.question}\nI will." }
+  bob = Message { ..message("b", "a", 2), sender: "Bob", text: "> {samples.question}\nI will." }
   messages: List<Message> = each([direct, listed, bob], [bob, listed, direct])
   expect kept(messages) == [listed, bob]
-  expect samples.marks(Discussion.new(messages)) == ["Ann: {samples.question} → I will."]
+  expect samples.marks(Discussion.new(messages)) == ["Ann: {samples.question} → Bob: I will."]
 }
 
 test "of two with the same text, the first is shown" {
