@@ -1,6 +1,6 @@
 import ./discussion { Discussion }
 import ./mail { Message }
-import ./samples { opening, reply }
+import ./samples { numbered, opening, reply }
 
 // Says what the last message's first paragraph was taken from, and what it drops and adds.
 fn described(messages: [Message]) -> Text {
@@ -49,17 +49,13 @@ test "but not if it runs on into the parent's answer" {
 
 type Length = Size where 4 <= it <= 12
 
-fn sentence(sender: Str, length: Length) -> Text {
-  "{List.filled_by(length, at => "{sender}{at}").join(" ")}."
-}
-
 test "an answer to an altered quotation marks the latest words in it" (
   lengths: (Length, Length),
   is_on_top: Bool,
   has_answer: Bool,
   place: u8,
 ) {
-  (said, answer) = (sentence("ann", lengths.0), sentence("bob", lengths.1))
+  (said, answer) = (numbered("ann", lengths.0), numbered("bob", lengths.1))
   bob = if is_on_top { "{answer}\n> {said}" } else { "> {said}\n{answer}" }
 
   // Cy quotes Ann's sentence on one line, with or without Bob's, and a stray mark in it.
@@ -131,7 +127,7 @@ test "however many replies have altered a quotation, an answer to any of it mark
   places: Places,
   choice: u8?,
 ) {
-  said = List.filled_by(lengths.size, at => sentence("ann{at}w", lengths[at]))
+  said = List.filled_by(lengths.size, at => numbered("ann{at}", lengths[at]))
   var messages: List<Message> = [opening("P0", said.join(" "))], versions = copy said
   for parent, place in places {
     edit version = versions[Int(place) % said.size]

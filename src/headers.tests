@@ -1,7 +1,9 @@
 // The ways in which mail programs start a copy that has no quote marks.
 import ./discussion { Discussion }
 import ./mail { Message }
-import ./samples { card, in_turn, marks, outlined, own_words, posts_found, rows_of, shown, signed }
+import ./samples {
+  card, in_turn, marks, outlined, own_words, posts_found, rows_of, shown, signed, typed_by,
+}
 
 const cheaper = "Globex is cheaper than Acme."
 
@@ -162,8 +164,6 @@ test "however a header is ordered and wrapped, it's dimmed and starts a copy" (
 }
 
 type Chain = List<Header> where it.size <= 5
-
-fn typed_by(post: Int) -> Text { "This is from P{post}, truly." }
 
 test "in copies of copies, each sentence is only shown as its author's, and leads to them" (
   chain: Chain,

@@ -1,8 +1,7 @@
 import ./discussion { Discussion }
 import ./mail { Message }
-import ./samples { copied, marks, opening, own_words, reply, shown }
+import ./samples { copied, header, marks, numbered, opening, own_words, reply, shown }
 
-const header = "-----Original Message-----\nFrom: Ann\nSent: Monday\n\n"
 const first = "The first thing that we need is a date for the launch."
 const second = "The second thing that we need is a person to run it."
 const ann = opening("Ann", "Hi all,\n\n{first}\n\n{second}\n\nYes. That's all.")
@@ -24,62 +23,60 @@ fn visible(messages: [Message]) -> List<Text> {
 fn visible_in_reply(text: Str) -> List<Text> { visible([ann, reply("Bob", "Ann", text)]) }
 
 test "a message that's copied below a header is folded" {
-  heading = each(header, "From: Ann\nDate: Monday\nTo: Bob\n\n", "---- Forwarded message ----\n\n")
+  heading =
+    each("{header}\n\n", "From: Ann\nDate: Monday\nTo: Bob\n\n", "---- Forwarded message ----\n\n")
   expect visible_in_reply("Fine.\n{heading}{ann.text}") == ["Fine."]
 }
 
 test "without a header it isn't" { expect visible_in_reply(ann.text).size == 4 }
 
 test "answers that are typed into the copy stay, even if an earlier message has their words" {
-  text = "See below.\n\n{header}Hi all,\n\n{first}\n\nYes. That's all.\n\n{second}\n\nYes.\n\nYes. That's all.\n\n{first}"
+  text = "See below.\n\n{header}\n\nHi all,\n\n{first}\n\nYes. That's all.\n\n{second}\n\nYes.\n\nYes. That's all.\n\n{first}"
   expect visible_in_reply(text) == ["See below.", "Yes. That's all.", "Yes.", first]
 }
 
 test "so does one that repeats what the copy hasn't got to yet" {
   typed = "There is only one thing that I care about:"
-  text = "{header}Hi all,\n\n{typed}\n\n{second}\n\n{first}\n\n{second}\n\nYes. That's all."
+  text = "{header}\n\nHi all,\n\n{typed}\n\n{second}\n\n{first}\n\n{second}\n\nYes. That's all."
   expect visible_in_reply(text) == [typed, second]
 }
 
 test "an altered paragraph stays, and the rest is still folded" {
   altered = first.replace("date", "place")
-  expect visible_in_reply("{header}{ann.text.replace(first, altered)}") == [altered]
+  expect visible_in_reply("{header}\n\n{ann.text.replace(first, altered)}") == [altered]
 }
 
 test "a copy is found when its message isn't named as the parent" {
-  expect visible([ann, opening("Bob", "{header}{ann.text}")]) == ["Hi all,"]
+  expect visible([ann, opening("Bob", "{header}\n\n{ann.text}")]) == ["Hi all,"]
 }
 
 test "a copy of a copy leads to who first said each part, and isn't taken for the sender's" {
-  bob = reply("Bob", "Ann", "Fine.\n\n{header}{ann.text}")
-  whole = Discussion.new([ann, bob, reply("Cy", "Bob", "{header}{bob.text}")])
+  bob = reply("Bob", "Ann", "Fine.\n\n{header}\n\n{ann.text}")
+  whole = Discussion.new([ann, bob, reply("Cy", "Bob", "{header}\n\n{bob.text}")])
   expect whole.repeats[2].map(repeat => repeat?.origin.post) == [none, 1, 1, 0, 0, 0, 0]
   expect whole.gist(2) is none and whole.exchanges.all(made => made.is_empty())
 }
 
 test "an answer in the copy marks what's above it" {
   whole =
-    Discussion.new([ann, reply("Bob", "Ann", "{header}Hi all,\n\n{first}\n\nMay.\n\n{second}")])
+    Discussion.new([ann, reply("Bob", "Ann", "{header}\n\nHi all,\n\n{first}\n\nMay.\n\n{second}")])
   expect whole.answers_to(0, 1).map(answer => whole.preview(answer, 80)) == ["May."]
   expect whole.answers_to(0, 2).is_empty()
 }
 
 test "if the copy has quote marks, every line without them stays" {
-  expect visible_in_reply("{header}> {first}\n{second}") == [second]
-  expect visible_in_reply("{header}> Something else.\nHi all,") == ["Something else.", "Hi all,"]
+  expect visible_in_reply("{header}\n\n> {first}\n{second}") == [second]
+  expect visible_in_reply("{header}\n\n> Something else.\nHi all,")
+    == ["Something else.", "Hi all,"]
 }
 
 test "the parent's own quote marks don't count as those" {
   bob = reply("Bob", "Ann", "> {first}\nMay.")
-  expect visible([ann, bob, reply("Cy", "Bob", "{header}{bob.text}")]).is_empty()
+  expect visible([ann, bob, reply("Cy", "Bob", "{header}\n\n{bob.text}")]).is_empty()
 }
 
 type Length = Size where 8 <= it <= 14
 type Lengths = List<Length> where 2 <= it.size <= 6
-
-fn numbered(prefix: Str, length: Length) -> Text {
-  "{List.filled_by(length, at => "{prefix}w{at}").join(" ")}."
-}
 
 test "in a copy that's complete, just what was typed stays, whichever paragraph it repeats" (
   lengths: Lengths,
@@ -95,7 +92,7 @@ test "in a copy that's complete, just what was typed stays, whichever paragraph 
   if repeated == above { return }
   typed = [numbered("typed", typed_length), said[repeated]]
   text = (said[..above] + typed[..] + said[above..]).join("\n\n")
-  whole = Discussion.new([opening("Ann", said.join("\n\n")), reply("Bob", "Ann", header + text)])
+  whole = Discussion.new([opening("Ann", said.join("\n\n")), reply("Bob", "Ann", copied(text))])
   bob = whole.bodies[1]
   expect bob.paragraphs
       .filter(each => each.is_own_remark())
@@ -149,7 +146,7 @@ test "whichever choices a copy keeps of a poll's, each is on the page, and as a 
 ) {
   var asked = List<Text>(), kept = List<Text>()
   for at, (length, vote) in ballot {
-    question = "{List.filled_by(length, word => "q{at}w{word}").join(" ")}?"
+    question = numbered("q{at}", length, "?")
     asked += [question] + Vote.all.map(each => Text(each.text))
     kept += [question, Text(vote.text)]
   }

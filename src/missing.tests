@@ -3,7 +3,8 @@ import ./discussion { Discussion }
 import ./mail { Message }
 import ./reader { Reader }
 import ./samples {
-  copied, downtime, marks, move, opening, own_words, plan, question, quoted, reply, rows_of, shown,
+  copied, downtime, marks, move, numbered, opening, own_words, plan, question, quoted, reply,
+  rows_of, shown,
 }
 
 const senders = ["Bob", "Carla", "Dan"]
@@ -45,14 +46,10 @@ data Letter {
 
 type Letters = List<Letter> where it.size <= 6
 
-fn sentence(name: Str, length: Length) -> Text {
-  "{List.filled_by(length, at => "{name}w{at}").join(" ")}."
-}
-
 const letterhead = "The Platform Team, Example Corp, 1 Main Street, Springfield"
 
 fn typed_in(letter: Letter, number: Size) -> List<Text> {
-  said = List.filled_by(letter.lengths.size, at => sentence("m{number}p{at}", letter.lengths[at]))
+  said = List.filled_by(letter.lengths.size, at => numbered("m{number}p{at}", letter.lengths[at]))
   text = if letter.is_polite { ["Hi all,"] + said + ["Thanks a lot, the team"] } else { said }
   if letter.is_signed { text + [letterhead] } else { text }
 }
@@ -180,7 +177,7 @@ fn responding(sender: Str, said: [Text], response: Response) -> (Text, List<Text
   for at, paragraph in said {
     text.add("{if response.is_copy { paragraph } else { quoted(paragraph) }}\n\n")
     if response.answers.get(at) is some(some(length)) {
-      typed.push(sentence("{sender}{at}", length))
+      typed.push(numbered("{sender}{at}", length))
       text.add("{typed[typed.size - 1]}\n\n")
     }
   }
@@ -197,7 +194,7 @@ test "a missing message is on the page once, however its replies take it in" (
   first: Response,
   second: Response,
 ) {
-  said = List.filled_by(lengths.size, at => sentence("ann{at}", lengths[at]))
+  said = List.filled_by(lengths.size, at => numbered("ann{at}", lengths[at]))
 
   // An answer that's typed into the first copy can't be told from it.
   (bob, _) =
@@ -285,14 +282,14 @@ test "every answer leads from the paragraphs above it, in the first reply that h
   first: Response,
   second: Response,
 ) {
-  said = List.filled_by(lengths.size, at => sentence("ann{at}", lengths[at]))
+  said = List.filled_by(lengths.size, at => numbered("ann{at}", lengths[at]))
   responses = [if first.is_copy { Response { ..first, answers: [] } } else { first }, second]
   var texts = List<Text>(), drawn = List.filled(said.size, List<Text>())
   for number, response in responses {
     texts.push(responding("r{number}", said, response).0)
     var unanswered = 0
     for at, answer in response.answers.first_items(said.size) {
-      typed = sentence("r{number}{at}", answer else continue)
+      typed = numbered("r{number}{at}", answer else continue)
       for above in unanswered..=at {
         drawn[above].push("Bob: {said[above]} → {senders[number]}: {typed}")
       }

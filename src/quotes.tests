@@ -1,6 +1,6 @@
 import ./discussion { Discussion }
 import ./mail { Message }
-import ./samples { opening, reply }
+import ./samples { opening, reply, typed_by }
 
 // Says who first said each paragraph of the last message, or "-" if it stays visible.
 fn credits(messages: [Message]) -> Text {
@@ -177,8 +177,6 @@ test "it isn't credited to a stranger to the branch who typed it sooner" {
 data Quoting { is_run_together: Bool, is_altered: Bool, is_on_top: Bool }
 
 type Chain = List<Quoting> where it.size <= 6
-
-fn typed_by(post: Int) -> Text { "This is from P{post}, truly." }
 
 test "a sentence leads to who typed it, however the replies since have quoted it" (
   chain: Chain,

@@ -4,7 +4,7 @@ import ./discussion { Discussion }
 import ./document { Layout }
 import ./mail { Message }
 import ./page { Row }
-import ./samples { opening, reply }
+import ./samples { header, opening, quoted, reply }
 
 table Break | text: Str {
   space     | " "
@@ -31,8 +31,6 @@ data Sentence {
 type Sentences = List<Sentence> where 1 <= it.size <= 6
 
 type Style = quoted | copied
-
-const header = "-----Original Message-----\nFrom: Ann\nSent: Monday\n\n"
 
 // Every message ends with this, so that an answer can have some of the quotation below it.
 const closing = "Thanks, Ann"
@@ -79,7 +77,11 @@ type Draft {
 
 fn Draft.new(style: Style, has_top: Bool) -> Draft {
   top = if has_top { "Answers below.\n\n" } else { "" }
-  Draft { style, text: "{top}{if style is :copied { header } else { "" }}", own: split(top) }
+  Draft {
+    style,
+    text: "{top}{if style is :copied { "{header}\n\n" } else { "" }}",
+    own: split(top),
+  }
 }
 
 fn split(text: Str) -> List<Text> { text.words().map(word => Text(word)) }
@@ -117,7 +119,7 @@ fn Draft.stop(edit self, sentences: [Sentence]) -> Discussion {
   Discussion.new([opening("Ann", written(sentences)), reply("Bob", "Ann", @text)])
 }
 
-fn marks(whole: Discussion) -> List<List<Text>> {
+fn answers_by_sentence(whole: Discussion) -> List<List<Text>> {
   List.filled_by(whole.bodies[0].sentences.size, sentence => {
     whole.answers_to(0, sentence).map(answer => whole.words_of(answer, 999))
   })
@@ -142,7 +144,7 @@ test "each answer is shown, and the sentences above it lead to it" (
 
   whole = draft.finish(sentences)
   expect shown_as_own(whole) == draft.own
-  expect marks(whole) == draft.marks
+  expect answers_by_sentence(whole) == draft.marks
 }
 
 test "so is the last answer, unless it's the only one and there's a reply on top" (
@@ -165,7 +167,7 @@ test "so is the last answer, unless it's the only one and there's a reply on top
 
   whole = draft.stop(sentences)
   expect shown_as_own(whole) == draft.own
-  expect marks(whole) == draft.marks
+  expect answers_by_sentence(whole) == draft.marks
 }
 
 // Returns the folds in a copy of these sentences that has a line break after every few words.
@@ -177,7 +179,7 @@ fn folds_of(sentences: [Sentence], width: Length) -> List<Row> {
   }
 
   whole = draft.finish(sentences)
-  expect marks(whole) == draft.marks
+  expect answers_by_sentence(whole) == draft.marks
   document.rows(whole, 1, Layout { zoom: :conversation, columns: 80 })
     .filter(row => row.kind is :fold)
 }
@@ -220,7 +222,7 @@ test "however a quotation is wrapped, only what Bob typed is his" (
 
   whole = draft.finish(sentences)
   expect shown_as_own(whole) == draft.own
-  expect marks(whole) == draft.marks
+  expect answers_by_sentence(whole) == draft.marks
 }
 
 type Change = rewrite(Place) | insert(Place) | insert_line(Place) | drop(Place) | comment(Answer)
@@ -260,7 +262,7 @@ test "however a copy is altered, only what Bob typed below it is his" (
 
   whole = draft.finish(sentences)
   expect shown_as_own(whole) == draft.own
-  expect marks(whole) == draft.marks
+  expect answers_by_sentence(whole) == draft.marks
   expect versions.all(version => shown_as_altered(whole).contains(version))
 }
 
@@ -279,11 +281,10 @@ fn shown_as_altered(whole: Discussion) -> Text {
 type Agreement = quoted_below | quoted_above | copied_below
 
 fn agreeing(sender: Str, agreement: Agreement, bob: Str) -> Message {
-  quoted = bob.lines().map(line => "> {line}").join("\n")
   text = match agreement {
-    :quoted_below => "I agree.\n\n{quoted}"
-    :quoted_above => "{quoted}\n\nI agree."
-    :copied_below => "I agree.\n\n{header.replace("Ann", "Bob")}{bob}"
+    :quoted_below => "I agree.\n\n{quoted(bob)}"
+    :quoted_above => "{quoted(bob)}\n\nI agree."
+    :copied_below => "I agree.\n\n{header.replace("Ann", "Bob")}\n\n{bob}"
   }
 
   Message { ..reply(sender, "Bob", text), references: ["Ann", "Bob"] }
@@ -308,7 +309,7 @@ test "agreeing with Bob is never an answer to Ann, whether or not his message is
   if has_bob { messages.push(reply("Bob", "Ann", draft.text)) }
   if is_quoted_sooner { messages.push(agreeing("Di", :quoted_below, draft.text)) }
   messages.push(agreeing("Cy", agreement, draft.text))
-  expect not marks(Discussion.new(messages)).any(answers => answers.has("I agree."))
+  expect not answers_by_sentence(Discussion.new(messages)).any(answers => answers.has("I agree."))
 }
 
 // What's set off from the sentences of a message.

@@ -26,6 +26,13 @@ pub fn quoted(text: Str) -> Text { text.lines().map(line => "> {line}").join("\n
 
 pub fn copied(text: Str) -> Text { "\n\n{header}\n\n{text}" }
 
+// Returns a sentence of this many words, none of which is in a sentence of another name.
+pub fn numbered(name: Str, length: Size, stop: Str = ".") -> Text {
+  "{List.filled_by(length, at => "{name}w{at}").join(" ")}{stop}"
+}
+
+pub fn typed_by(post: Int) -> Text { "This is from P{post}, truly." }
+
 // Returns four messages about the plan: Ann's, Bob's with a copy of it, Carla's with an altered
 // quotation, and Dan's answer to Carla.
 pub fn plan_thread() -> List<Message> {
