@@ -20,9 +20,9 @@ const margins = left_margin + 1
 // A row's date or size is left out unless there's this much room for the rest.
 const min_text_columns = 32
 
-const faint = Style { dim: true }
+pub const faint = Style { dim: true }
 const accent = Style { color: :yellow }
-const match_style = Style { color: :yellow, reverse: true }
+pub const match_style = Style { color: :yellow, reverse: true }
 const name_colors: [Color] = [:cyan, :green, :magenta, :blue]
 
 // This runs again after every key, so it may change the state only for an event or a new size.
