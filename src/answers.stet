@@ -162,10 +162,11 @@ fn quoted_in(
   var max_depth = Int.max_value()
   for at in paragraphs.start..paragraphs.end {
     invariant if is_lone and max_depth < Int.max_value() {
-      at == paragraphs.end and is_lost(bodies, source, source.paragraphs[at - 1], citations[at - 1])
+      at == paragraphs.end
+        and quotes_missing_remark(bodies, source, source.paragraphs[at - 1], citations[at - 1])
     }
 
-    if is_lost(bodies, source, source.paragraphs[at], citations[at]) {
+    if quotes_missing_remark(bodies, source, source.paragraphs[at], citations[at]) {
       // A missing parent may have copied the older message, which is then quoted no deeper.
       max_depth = min(max_depth, source.paragraphs[at].depth - if is_orphan { 1 } else { 0 })
     }
@@ -186,7 +187,7 @@ fn quoted_in(
 
     citation = citations[at] else continue
     paragraph = source.paragraphs[at]
-    is_missing = has_lost and is_lost(bodies, source, paragraph, citation)
+    is_missing = has_lost and quotes_missing_remark(bodies, source, paragraph, citation)
     if paragraph.depth <= if is_missing { depth } else { max_depth } { quoted.push(citation) }
   }
 
@@ -233,7 +234,12 @@ fn newest_part(
 }
 
 // Whether a paragraph quotes a remark that nobody here typed.
-fn is_lost(bodies: [Body], source: Body, paragraph: Paragraph, citation: Citation?) -> Bool {
+fn quotes_missing_remark(
+  bodies: [Body],
+  source: Body,
+  paragraph: Paragraph,
+  citation: Citation?,
+) -> Bool {
   claim if result { paragraph.is_quoted() }
 
   if not paragraph.is_quoted() or paragraph.role is :aside { return false }

@@ -3,9 +3,9 @@
 // Text without quote marks counts as the sender's own until it's found in an earlier message, and
 // that may show one paragraph to be several. So the posts are settled in turn, oldest first.
 import ./alterations { Alteration }
-import ./body { Body, Paragraph, Span, has_no_copies, has_same_paragraphs, has_same_text }
+import ./body { Body, Paragraph, Span, are_unsettled, has_same_paragraphs, has_same_text }
 import ./concordance { Concordance, Passage, Position }
-import ./copies { Follower }
+import ./copy_gaps { Follower }
 import ./fold_rules { is_folded_right }
 import ./missing { Finder, Missing, Quoters }
 import ./quotes { Citation }
@@ -38,7 +38,7 @@ spec fn has_right_role(paragraph: Paragraph, is_traced: Bool) -> Bool {
 // Splits each body's paragraphs where their author changes, and marks those that were copied.
 pub fn settle(posts: [Post], edit bodies: [Body], index: Concordance) -> Findings {
   proved require posts.size == bodies.size and index.covers(bodies)
-  proved require every each in bodies { has_no_copies(each.paragraphs) }
+  proved require every each in bodies { are_unsettled(each.paragraphs) }
   claim bodies.size == (old bodies).size
   claim every post, each in bodies { has_same_text(each, (old bodies)[post]) }
   claim result.repeats.size == result.alterations.size == bodies.size
@@ -54,7 +54,7 @@ pub fn settle(posts: [Post], edit bodies: [Body], index: Concordance) -> Finding
   for post in 0..bodies.size {
     invariant bodies.size == (old bodies).size and found.repeats.size == post
     invariant found.alterations.size == post
-    invariant every at in post..bodies.size { has_no_copies(bodies[at].paragraphs) }
+    invariant every at in post..bodies.size { are_unsettled(bodies[at].paragraphs) }
 
     // The posts that are settled stay right, since each turn only changes a later one.
     invariant every at, repeats in found.repeats {
@@ -87,7 +87,7 @@ fn settle_post(
   quoter: Size?,
   earlier_repeats: [List<Citation?>],
 ) -> Reading {
-  proved require post < bodies.size == posts.size and has_no_copies(bodies[post].paragraphs)
+  proved require post < bodies.size == posts.size and are_unsettled(bodies[post].paragraphs)
   proved require index.covers(bodies)
   claim bodies.size == (old bodies).size and has_same_text(bodies[post], (old bodies)[post])
   claim every at, each in bodies { at == post or each == (old bodies)[at] }
@@ -119,7 +119,7 @@ spec fn is_read(
     and bodies.size == before.size == posts.size
     and (every at, each in bodies { at == post or each == before[at] })
     and has_same_text(bodies[post], before[post])
-    and has_no_copies(bodies[post].paragraphs)
+    and are_unsettled(bodies[post].paragraphs)
     and is_folded_right(bodies, post, posts[post].parent, reading.repeats)
     and reading.altered.size == reading.repeats.size == bodies[post].paragraphs.size
 }
@@ -134,7 +134,7 @@ fn read_with_bare_copies(
   quoter: Size?,
   earlier_repeats: [List<Citation?>],
 ) -> Reading {
-  proved require post < bodies.size == posts.size and has_no_copies(bodies[post].paragraphs)
+  proved require post < bodies.size == posts.size and are_unsettled(bodies[post].paragraphs)
   proved require index.covers(bodies)
   claim is_read(bodies, old bodies, posts, post, result)
 
@@ -184,7 +184,7 @@ fn split_and_read(
   quoter: Size?,
   earlier_repeats: [List<Citation?>],
 ) -> Reading {
-  proved require post < bodies.size == posts.size and has_no_copies(bodies[post].paragraphs)
+  proved require post < bodies.size == posts.size and are_unsettled(bodies[post].paragraphs)
   proved require index.covers(bodies)
   claim is_read(bodies, old bodies, posts, post, result)
 
@@ -205,7 +205,7 @@ fn split_and_read(
 }
 
 fn mark_copies(edit copying: Body, reading: Reading) {
-  proved require has_no_copies(copying.paragraphs)
+  proved require are_unsettled(copying.paragraphs)
   proved require reading.repeats.size == reading.altered.size == copying.paragraphs.size
   claim has_same_paragraphs(copying, old copying)
   claim is_marked(copying, reading.repeats, reading.altered)
@@ -221,10 +221,12 @@ fn mark_copies(edit copying: Body, reading: Reading) {
     }
 
     paragraph = copy copying.paragraphs[at]
-    is_lost = paragraph.is_below_header and reading.missing.copied.has(at)
-    if citation is none and (paragraph.depth > 0 or is_lost) and reading.missing.remarks.has(at) {
+    is_in_missing_copy = paragraph.is_below_header and reading.missing.copied.has(at)
+    if citation is none
+        and (paragraph.depth > 0 or is_in_missing_copy)
+        and reading.missing.remarks.has(at) {
       copying.mark_as_quoted(at, :stand_in)
-    } else if paragraph.depth == 0 and (citation is not none or is_lost) {
+    } else if paragraph.depth == 0 and (citation is not none or is_in_missing_copy) {
       copying.mark_as_quoted(at, :copied)
     }
   }

@@ -146,7 +146,8 @@ pub spec fn has_header_by(lines: [Line], last: Int) -> Bool {
   any at, line in lines { at <= last and line.role is :header }
 }
 
-pub spec fn has_no_copies(paragraphs: [Paragraph]) -> Bool {
+// Whether none of these has been marked as a copy or a stand-in yet.
+pub spec fn are_unsettled(paragraphs: [Paragraph]) -> Bool {
   every paragraph in paragraphs { paragraph.role is not :copied | :stand_in }
 }
 
@@ -182,7 +183,7 @@ pub type Body {
   }
 
 pub fn Body.new(text: Str) -> Body {
-  claim result.text == text and has_no_copies(result.paragraphs)
+  claim result.text == text and are_unsettled(result.paragraphs)
 
   (words, lines) = splitting.find_lines(text)
   scan = Scan { text, words, lines }
@@ -228,7 +229,7 @@ pub spec fn has_same_quotations(a: Body, b: Body) -> Bool {
 // Splits paragraphs as a blank line above each of these lines would.
 pub fn Body.start_paragraphs_at(edit self, lines: [Size]) {
   claim has_same_lines(self, old self)
-  claim if has_no_copies(old @paragraphs) { has_no_copies(@paragraphs) }
+  claim if are_unsettled(old @paragraphs) { are_unsettled(@paragraphs) }
 
   scan = Scan { text: @text, words: @words, lines: @lines }
   pieces = scan.split_paragraphs(@paragraphs, Set.of(lines))
@@ -268,7 +269,7 @@ pub fn Body.bare_attributions(self) -> List<Span> {
 // Makes a header of each of these "wrote:" lines, and finds the paragraphs afresh.
 pub fn Body.start_copies_at(edit self, headers: [Span]) {
   proved require every lines in headers { @could_be_header(lines) }
-  claim has_same_text(self, old self) and has_no_copies(@paragraphs)
+  claim has_same_text(self, old self) and are_unsettled(@paragraphs)
 
   for lines in headers {
     for at in lines.start..lines.end { @lines[at].role = :header }
@@ -291,7 +292,7 @@ pub fn Body.mark_as_quoted(edit self, paragraph: Size, role: Role) {
   @paragraphs[paragraph].role = role
 }
 
-pub fn Body.mark_as_signature(edit self, paragraphs: Span) {
+pub fn Body.mark_as_sign_off(edit self, paragraphs: Span) {
   claim has_same_paragraphs(self, old self)
   claim @sentences == old @sentences and @stand_ins == old @stand_ins
   claim every at, each in @paragraphs {

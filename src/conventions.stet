@@ -268,7 +268,7 @@ fn is_wrapped_off(rest: Str, above: Str) -> Bool {
     or rest.cut(' ').0.has('>')
     or (gives_date(above)
       and not gives_date(rest)
-      and not closes_sentence(above.words().last() else ""))
+      and not ends_sentence_outside_date(above.words().last() else ""))
 }
 
 fn gives_date(line: Str) -> Bool {
@@ -317,14 +317,14 @@ fn is_capitalized(word: Str) -> Bool { word.chars.first() is some(char) and unic
 
 fn has_sentence_break(words: [Str]) -> Bool {
   for at in 1..words.size {
-    if closes_sentence(words[at - 1]) and words[at][0] is 'A'..='Z' { return true }
+    if ends_sentence_outside_date(words[at - 1]) and words[at][0] is 'A'..='Z' { return true }
   }
 
   false
 }
 
 // Whether a word ends a sentence, and isn't in a date such as "4. Januar" or "9:00 a.m. EST".
-fn closes_sentence(word: Str) -> Bool {
+fn ends_sentence_outside_date(word: Str) -> Bool {
   ends_sentence(word) and not is_bullet(word) and not word.trim_suffix(".").has('.')
 }
 
@@ -395,6 +395,7 @@ pub fn is_bullet(word: Str) -> Bool {
   1 <= number_size <= 2 and word[number_size..] is "." | ")"
 }
 
+// Whether a word ends with a stop, other than an initial's or a known abbreviation's.
 pub fn ends_sentence(word: Str) -> Bool {
   if word.bytes.last() is some(last) and (last.is_letter() or last.is_digit()) { return false }
 

@@ -8,14 +8,14 @@ import ./mail { Message }
 pub spec fn are_shown_once(messages: [Message], shown: [Message]) -> Bool {
   (every message in messages { has_copy_of(shown, message) })
     and (every each in shown { messages.has(each) and shown.count_of(each) == 1 })
-    and has_no_copies(shown)
+    and has_no_doubles(shown)
 }
 
 spec fn has_copy_of(shown: [Message], message: Message) -> Bool {
   any each in shown { is_copy_of(message, each) }
 }
 
-spec fn has_no_copies(shown: [Message]) -> Bool {
+spec fn has_no_doubles(shown: [Message]) -> Bool {
   every a in shown {
     every b in shown { a == b or not is_copy_of(a, b) }
   }
@@ -76,7 +76,7 @@ pub fn without_copies(messages: [Message]) -> List<Message> {
       every each in alike { envelope(each) == key and longest_first[..at].has(each) }
     }
 
-    invariant every _, alike in kept { has_no_copies(alike) }
+    invariant every _, alike in kept { has_no_doubles(alike) }
     invariant every done in longest_first[..at] {
       kept.get(envelope(done)) is some(alike) and has_copy_of(alike, done)
     }
@@ -88,7 +88,7 @@ pub fn without_copies(messages: [Message]) -> List<Message> {
   found = distinct.filter(message => (kept.get(envelope(message)) else []).has(message))
   prove every each in found { messages.has(each) and found.count_of(each) == 1 }
   prove every each in found { kept.get(envelope(each)) is some(alike) and alike.has(each) }
-  prove has_no_copies(found)
+  prove has_no_doubles(found)
   prove every each in longest_first { distinct.has(each) }
   prove every _, alike in kept {
     every each in alike { distinct.has(each) }

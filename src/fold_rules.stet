@@ -51,7 +51,8 @@ pub spec fn must_fold(bodies: [Body], post: Size, above: [Citation?]) -> Bool {
 }
 
 pub spec fn can_find(bodies: [Body], quote: Passage, follows_fold: Bool) -> Bool {
-  is_telling(quote) and any earlier: Passage { is_findable(bodies, quote, earlier, follows_fold) }
+  is_long_enough_to_find(quote)
+    and any earlier: Passage { is_findable(bodies, quote, earlier, follows_fold) }
 }
 
 pub spec fn is_findable(
@@ -65,7 +66,9 @@ pub spec fn is_findable(
     and (not follows_fold or original.starts_sentence(earlier.words.start))
 }
 
-pub spec fn is_telling(passage: Passage) -> Bool { passage.words.end - passage.words.start >= 4 }
+pub spec fn is_long_enough_to_find(passage: Passage) -> Bool {
+  passage.words.end - passage.words.start >= 4
+}
 
 // A fold of four words or more only leads to another quotation if no message before that has them.
 pub spec fn is_first_said(bodies: [Body], post: Size, origin: Passage) -> Bool {

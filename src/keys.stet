@@ -5,28 +5,28 @@ import ./conventions
 import ./page { Zoom }
 import ./reader { Reader }
 
-pub table Command  | keys: Str    | works_in_list: Bool | description: Str {
-  follow           | "Enter l →"  | true                | "Open a message or a result, or follow a link"
-  back             | "Bksp h ←"   | true                | "Go back to where you jumped from"
-  search           | "/"          | true                | "Search for a phrase, or from:NAME and a phrase"
-  leave_search     | "Esc"        | true                | "Go back to where you searched from"
-  next_link        | "Tab"        | false               | "Next link"
-  previous_link    | "Shift-Tab"  | false               | "Previous link"
-  next_answer      | "a"          | false               | "On to the next result, or answer to a remark"
-  answered         | "u"          | false               | "Up to the remark or message that this answers"
-  zoom_in          | "+"          | false               | "Zoom in, toward the full text"
-  zoom_out         | "-"          | false               | "Zoom out, toward the outline"
-  toggle_fold      | "o"          | false               | "Open or close a folded quotation or sign-off"
-  next_message     | "n"          | false               | "Next message"
-  previous_message | "p"          | false               | "Previous message"
-  down             | "j ↓"        | true                | "Down a line"
-  up               | "k ↑"        | true                | "Up a line"
-  page_down        | "Space PgDn" | true                | "Down a screen"
-  page_up          | "b PgUp"     | true                | "Up a screen"
-  start            | "g Home"     | true                | "To the start"
-  end              | "G End"      | true                | "To the end"
-  help             | "?"          | true                | "These keys"
-  quit             | "q"          | true                | "Quit"
+pub table Command       | keys: Str    | works_in_list: Bool | description: Str {
+  follow                | "Enter l →"  | true                | "Open a message or a result, or follow a link"
+  back                  | "Bksp h ←"   | true                | "Go back to where you jumped from"
+  search                | "/"          | true                | "Search for a phrase, or from:NAME and a phrase"
+  leave_search          | "Esc"        | true                | "Go back to where you searched from"
+  next_link             | "Tab"        | false               | "Next link"
+  previous_link         | "Shift-Tab"  | false               | "Previous link"
+  next_answer_or_result | "a"          | false               | "On to the next result, or answer to a remark"
+  answered              | "u"          | false               | "Up to the remark or message that this answers"
+  zoom_in               | "+"          | false               | "Zoom in, toward the full text"
+  zoom_out              | "-"          | false               | "Zoom out, toward the outline"
+  toggle_fold           | "o"          | false               | "Open or close a folded quotation or sign-off"
+  next_message          | "n"          | false               | "Next message"
+  previous_message      | "p"          | false               | "Previous message"
+  down                  | "j ↓"        | true                | "Down a line"
+  up                    | "k ↑"        | true                | "Up a line"
+  page_down             | "Space PgDn" | true                | "Down a screen"
+  page_up               | "b PgUp"     | true                | "Up a screen"
+  start                 | "g Home"     | true                | "To the start"
+  end                   | "G End"      | true                | "To the end"
+  help                  | "?"          | true                | "These keys"
+  quit                  | "q"          | true                | "Quit"
 }
 
 fn command_for(event: Event) -> Command? {
@@ -44,7 +44,7 @@ table command_for_key(key: Key) -> Command? {
   :escape                           => :leave_search
   :tab                              => :next_link
   :char('u')                        => :answered
-  :char('a')                        => :next_answer
+  :char('a')                        => :next_answer_or_result
   :char('+') or :char('=')          => :zoom_in
   :char('-')                        => :zoom_out
   :char('o')                        => :toggle_fold
@@ -120,7 +120,7 @@ pub fn App.run(edit self, command: Command) {
   claim match command {
     :back => (old @reader.trail).last() is not some(from) or @reader.is_back_at(from)
     :leave_search => @reader.has_left_search(old @reader)
-    :next_answer => @reader.has_same_way_back(old @reader)
+    :next_answer_or_result => @reader.has_same_way_back(old @reader)
     :follow | :answered => @reader.has_jumped_from(old @reader) or identical(@reader, old @reader)
     else => @reader.trail == old @reader.trail
   }
@@ -136,7 +136,7 @@ pub fn App.run(edit self, command: Command) {
     :leave_search => @reader.leave_search()
     :next_link => @reader.next_link(:forward)
     :previous_link => @reader.next_link(:backward)
-    :next_answer => @reader.next_answer()
+    :next_answer_or_result => @reader.next_answer_or_result()
     :answered => @reader.go_up()
     :zoom_in => if Zoom.all.get(Int(@reader.layout.zoom) + 1) is some(zoom) {
       @reader.set_zoom(zoom)

@@ -2,7 +2,7 @@
 import ./alterations { Alteration }
 import ./body { Body, Span, StandIn }
 import ./concordance { Passage }
-import ./history { min_words_to_resume }
+import ./copy_folds { min_words_to_resume }
 import ./quotes { Citation }
 import ./thread { Post }
 
@@ -109,7 +109,10 @@ fn Finder.find_copies(self) -> List<Span> {
   var copies = List<Span>(), start = 0
   for end in 0..=paragraphs.size {
     if end < paragraphs.size and paragraphs[end].role is not :header { continue }
-    if 0 < start < end and @is_lost(Span { start, end }) { copies.push(Span { start, end }) }
+    if 0 < start < end and @is_missing_copy(Span { start, end }) {
+      copies.push(Span { start, end })
+    }
+
     start = end + 1
   }
 
@@ -119,7 +122,7 @@ fn Finder.find_copies(self) -> List<Span> {
 fn Finder.source(self, at: Size) -> Passage? { (@repeats[at] else @altered[at]?.citation)?.source }
 
 // Whether the paragraphs between two headers are a message that isn't here.
-fn Finder.is_lost(self, section: Span) -> Bool {
+fn Finder.is_missing_copy(self, section: Span) -> Bool {
   if @quotes_parent(section) { return false }
 
   var traced = List<Size>()

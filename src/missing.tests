@@ -239,7 +239,7 @@ test "the first quotation leads to the quoter's own answers, and then to later o
   current.go_up()
   expect current.row().post == 0 and current.row().text == move
   current.follow()
-  current.next_answer()
+  current.next_answer_or_result()
   expect current.row().post == 1 and current.row().text == "Too soon."
 }
 

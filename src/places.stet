@@ -7,9 +7,9 @@ import ./conventions
 import ./quotes { Citation, min_telling_words }
 
 // Each of these outweighs those after it.
-fn rank_of(joins_neighbor: Bool, is_typed: Bool, is_whole_sentences: Bool) -> Int {
+fn rank_of(joins_neighbor: Bool, is_parents_own: Bool, is_whole_sentences: Bool) -> Int {
   (if joins_neighbor { 4 } else { 0 })
-    + (if is_typed { 2 } else { 0 })
+    + (if is_parents_own { 2 } else { 0 })
     + (if is_whole_sentences { 1 } else { 0 })
 }
 
@@ -134,14 +134,14 @@ fn neighbors_of(quoting: Body, request: Request) -> List<Neighbor> {
   })
 }
 
-fn is_quotation(paragraph: Paragraph) -> Bool {
+fn has_quoted_text(paragraph: Paragraph) -> Bool {
   paragraph.is_quoted() and paragraph.role is not :aside
 }
 
 fn lead_in(quoting: Body, repeats: [Citation?], before: Size) -> Span? {
   if before == 0 { return none }
   above = quoting.paragraphs[..quoting.paragraph_at(before - 1) + 1]
-  at = try above.find_last_where(each => is_quotation(each))
+  at = try above.find_last_where(each => has_quoted_text(each))
   if repeats[at] is not none { return none }
 
   end = min(above[at].words.end, before)
@@ -150,7 +150,7 @@ fn lead_in(quoting: Body, repeats: [Citation?], before: Size) -> Span? {
 
 fn next_sentence(quoting: Body, from: Size) -> Span? {
   next =
-    try quoting.paragraphs[quoting.paragraph_at(from)..].first_where(each => is_quotation(each))
+    try quoting.paragraphs[quoting.paragraph_at(from)..].first_where(each => has_quoted_text(each))
   start = max(next.words.start, from)
   Span { start, end: quoting.sentences[quoting.sentence_at(start)].end }
 }
@@ -187,12 +187,12 @@ fn Ranking.rank(self, place: Passage) -> Int {
   // A stand-in's own words are no part of the missing message.
   if @request.is_stand_in and not source.is_quoted_at(place.words.start) { return 0 }
 
-  is_typed = @has_one_mark()
-    and @is_typed(place.post, place.words.start)
-    and @is_typed(place.post, place.words.end - 1)
+  is_parents_own = @has_one_mark()
+    and @is_parents_own(place.post, place.words.start)
+    and @is_parents_own(place.post, place.words.end - 1)
   rank_of(
     @neighbors.any(neighbor => @joins(place, neighbor)),
-    is_typed,
+    is_parents_own,
     starts_sentence and source.is_between_sentences(place.words.end),
   )
 }
@@ -215,7 +215,7 @@ fn Ranking.joins(self, place: Passage, neighbor: Neighbor) -> Bool {
 }
 
 // Whether the parent's sender typed a word, and didn't quote or copy it.
-fn Ranking.is_typed(self, post: Size, word: Size) -> Bool {
+fn Ranking.is_parents_own(self, post: Size, word: Size) -> Bool {
   paragraph = @bodies[post].paragraphs[@bodies[post].paragraph_at(word)]
   if @request.is_stand_in {
     paragraph.role is :stand_in and paragraph.depth <= 1

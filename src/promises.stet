@@ -32,7 +32,7 @@ pub spec fn starts_copy(lines: [Line], text: [u8], index: Int) -> Bool {
 }
 
 // Whether a line of the text has no quote mark, and no header starts there or above it.
-pub spec fn is_typed(text: [u8], lines: [Line], number: Int) -> Bool {
+pub spec fn is_typed_line(text: [u8], lines: [Line], number: Int) -> Bool {
   bytes = lines.get(number)?.bytes else return false
   bytes.end <= text.size
     and not has_quote_mark(text[bytes.start..bytes.end])
@@ -53,7 +53,7 @@ pub spec fn is_signed_off(current: Reader, post: Int, word: Int) -> Bool {
 pub proof fn typed_lines_are_shown(current: Reader, post: Size, number: Size, word: Size) {
   require current.layout.zoom is not :outline
   require current.discussion.bodies.get(post) is some(source)
-    and is_typed(source.text.bytes, source.lines, number)
+    and is_typed_line(source.text.bytes, source.lines, number)
     and source.lines[number].words.has(word)
   claim is_shown(current, post, word) or is_signed_off(current, post, word)
 

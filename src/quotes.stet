@@ -5,10 +5,10 @@
 import ./body { Body }
 import ./concordance { Concordance, Passage, Position, is_before, is_word_for_word, match_at }
 import ./fold_rules {
-  can_find, had_got_to, has_header_in, is_findable, is_first_said, is_folded_right, is_telling,
-  last_repeat, may_fold, must_fold, starts_in_quotation,
+  can_find, had_got_to, has_header_in, is_findable, is_first_said, is_folded_right,
+  is_long_enough_to_find, last_repeat, may_fold, must_fold, starts_in_quotation,
 }
-import ./history { Progress }
+import ./copy_folds { Progress }
 import ./mark_rules { is_remark_in }
 import ./places { Chooser, Request }
 import ./thread { Post }
@@ -132,7 +132,7 @@ fn Tracer.trace(self) -> List<Citation?> {
     found = if paragraph.depth > 0 {
       @find_source(edit chooser, quote, progress.resume, repeats)
     } else if paragraph.is_below_header {
-      history.find_source(@bodies, @index, quote, @parent, @quoter, progress)
+      copy_folds.find_source(@bodies, @index, quote, @parent, @quoter, progress)
     } else {
       none
     }
@@ -234,7 +234,7 @@ fn Tracer.search(
 ) -> Passage? {
   claim if result is some(found) { is_word_for_word(@bodies, quote, found) }
   claim every earlier: Passage {
-    if is_telling(quote)
+    if is_long_enough_to_find(quote)
         and is_findable(@bodies, quote, earlier, follows_fold)
         and not is_before(earlier.start(), from)
         and earlier.post <= last_post {

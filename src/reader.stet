@@ -346,7 +346,7 @@ pub fn Reader.list_behind(self) -> read Listing? {
 
 // Goes round a remark's answers or a list's results. Going back from any of them returns to the
 // remark, or to that result in the list.
-pub fn Reader.next_answer(edit self) {
+pub fn Reader.next_answer_or_result(edit self) {
   claim @has_same_way_back(old self)
 
   if edit @trail.last() is some(:list(behind)) {

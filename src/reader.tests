@@ -209,7 +209,15 @@ test "going back finds the same notice after a fold above it is opened" {
   expect reader.row().text == "Two"
 }
 
-type Move = to(u8) | follow | up | next_answer | back | toggle(u8) | zoom(Zoom) | resize(Columns)
+type Move =
+  | to(u8)
+  | follow
+  | up
+  | next_answer_or_result
+  | back
+  | toggle(u8)
+  | zoom(Zoom)
+  | resize(Columns)
 
 // Where a jump was made from.
 data Place { row: Row, zoom: Zoom, columns: Size, opened: Set<FoldId> }
@@ -256,7 +264,7 @@ test "whatever I do in between, going back retraces my jumps" (
         if made[post].parent < post or is_answer { places.push(here) }
         reader.go_up()
       }
-      :next_answer => reader.next_answer()
+      :next_answer_or_result => reader.next_answer_or_result()
       :back => {
         reader.go_back()
         if places.pop() is some(place) { expect_back_at(reader, place) }

@@ -94,12 +94,12 @@ pub spec fn says_nothing_between(source: Body, above: Int, below: Int) -> Bool {
 }
 
 // A copy may have nothing but its header.
-spec fn is_quotation(paragraph: Paragraph) -> Bool {
+spec fn is_quoted_or_header(paragraph: Paragraph) -> Bool {
   paragraph.is_quoted() or paragraph.role is :header
 }
 
 spec fn is_last_quotation(source: Body, last: Int) -> Bool {
-  every at, each in source.paragraphs { at < last or is_quotation(each) == (at == last) }
+  every at, each in source.paragraphs { at < last or is_quoted_or_header(each) == (at == last) }
 }
 
 // Whether the sender has a remark between some quotation and the paragraph `below`.
@@ -107,6 +107,6 @@ spec fn has_answer_above(source: Body, below: Int) -> Bool {
   any at, answer in source.paragraphs {
     at < below
       and answer.is_own_remark()
-      and any above, each in source.paragraphs { above < at and is_quotation(each) }
+      and any above, each in source.paragraphs { above < at and is_quoted_or_header(each) }
   }
 }

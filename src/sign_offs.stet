@@ -58,7 +58,7 @@ fn mark_all(edit source: Body, repeats: [SignOff]) {
   proved require every each in repeats { is_outside_quotations(source.paragraphs, each.paragraphs) }
   claim are_asides(source, repeats) and only_signs_off(source, old source, repeats)
 
-  for repeat in repeats { source.mark_as_signature(repeat.paragraphs) }
+  for repeat in repeats { source.mark_as_sign_off(repeat.paragraphs) }
 }
 
 fn find_all(posts: [Post], bodies: [Body]) -> List<List<SignOff>> {
@@ -166,11 +166,11 @@ fn closings_of(source: Body) -> (Closing, Closing) {
   claim result.0.paragraphs.end <= result.1.paragraphs.start
 
   all = source.paragraphs
-  first_quoted = all.find_where(each => not is_typed(each)) else 0
+  first_quoted = all.find_where(each => not is_from_sender(each)) else 0
   var top_end = first_quoted
   while top_end > 0 and introduces_quotation(source, top_end - 1) { top_end -= 1 }
 
-  end_of_quoted = (all.find_last_where(each => not is_typed(each)) else -1) + 1
+  end_of_quoted = (all.find_last_where(each => not is_from_sender(each)) else -1) + 1
   (top, bottom) = (Span { start: 0, end: top_end }, Span { start: end_of_quoted, end: all.size })
   is_all_on_top = all[..first_quoted].any(each => source.says_something(each))
     and not all[first_quoted..end_of_quoted].any(each => each.is_own_remark())
@@ -198,7 +198,7 @@ fn closing_in(source: Body, paragraphs: Span, rest: Span) -> Closing {
   Closing { paragraphs, foldable: Span { ..rest, start: rest.start + last_kept + 1 } }
 }
 
-fn is_typed(paragraph: Paragraph) -> Bool {
+fn is_from_sender(paragraph: Paragraph) -> Bool {
   not paragraph.is_quoted() and paragraph.role is not :header
 }
 

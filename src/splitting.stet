@@ -1,6 +1,6 @@
 // Splits a message's text into words, lines, paragraphs and sentences, and finds its quote marks.
 import ./body {
-  Line, Paragraph, Role, Span, has_header_by, has_no_copies, has_real_headers, is_line_of,
+  Line, Paragraph, Role, Span, has_header_by, are_unsettled, has_real_headers, is_line_of,
   is_made_of, tiles,
 }
 import ./conventions { ends_with_colon, has_quote_mark }
@@ -137,11 +137,11 @@ pub proof fn paragraphs_tile_words(paragraphs: [Paragraph], lines: [Line], word_
 
 pub fn Scan.find_paragraphs(self) -> List<Paragraph> {
   proved require every line in @lines { line.role is not :copied | :stand_in }
-  claim are_paragraphs(result, @lines, @lines.size) and has_no_copies(result)
+  claim are_paragraphs(result, @lines, @lines.size) and are_unsettled(result)
 
   var paragraphs = List<Paragraph>(), is_below_header = false
   for index, line in @lines {
-    invariant are_paragraphs(paragraphs, @lines, index) and has_no_copies(paragraphs)
+    invariant are_paragraphs(paragraphs, @lines, index) and are_unsettled(paragraphs)
     invariant if is_below_header { has_header_by(@lines, index - 1) }
 
     if line.role is :header { is_below_header = true }
@@ -177,7 +177,7 @@ pub fn Scan.find_paragraphs(self) -> List<Paragraph> {
 fn Scan.separate_attribution(self, edit paragraphs: List<Paragraph>) {
   proved require are_paragraphs(paragraphs, @lines, paragraphs.last()?.lines.end else 0)
   claim are_paragraphs(paragraphs, @lines, (old paragraphs).last()?.lines.end else 0)
-  claim if has_no_copies(old paragraphs) { has_no_copies(paragraphs) }
+  claim if are_unsettled(old paragraphs) { are_unsettled(paragraphs) }
 
   last = copy (paragraphs.last() else return)
   if last.is_quoted() or last.role is :header { return }
@@ -209,7 +209,7 @@ fn Scan.part_of(self, paragraph: Paragraph, lines: Span) -> Paragraph {
 pub fn Scan.split_paragraphs(self, paragraphs: [Paragraph], starts: Set<Size>) -> List<Paragraph> {
   proved require are_paragraphs(paragraphs, @lines, @lines.size)
   claim are_paragraphs(result, @lines, @lines.size)
-  claim if has_no_copies(paragraphs) { has_no_copies(result) }
+  claim if are_unsettled(paragraphs) { are_unsettled(result) }
 
   var pieces = List<Paragraph>()
   for paragraph in paragraphs {

@@ -1,4 +1,5 @@
-// Follows a message that was copied below an "Original Message" header, without quote marks.
+// Finds what to fold in a message that was copied below a header, without quote marks. copy_gaps
+// reads the rest of it.
 //
 // Answers typed there look just like the copied text, so matching some earlier message isn't
 // enough. A paragraph has to match about where the copy had got to.

@@ -1,12 +1,12 @@
-// Reads the paragraphs of a copy without quote marks that aren't folded: the altered ones, those
-// that were too short to fold, and the sender's answers.
+// Reads the paragraphs of a copy that copy_folds has left: the altered ones, those that were too
+// short to fold, and the sender's answers.
 //
 // An answer often echoes the question. So a paragraph is only compared with the text that would
 // otherwise be missing from the copy at that place.
 import ./alterations { Alteration }
 import ./body { Body, Span }
 import ./concordance { Concordance, Passage, Position, match_at }
-import ./history { Progress, min_words_to_resume }
+import ./copy_folds { Progress, min_words_to_resume }
 import ./quotes { Citation, min_telling_words }
 
 // Paragraphs in a row that aren't folded, and the text that the folds around them leave out.
@@ -87,7 +87,7 @@ pub fn Follower.find_votes(self, repeats: [Citation?], altered: [Alteration?]) -
 // copy has one too, however unlike they are.
 fn Follower.has_more(self, at: Size, source: Passage) -> Bool {
   (copying, original) = (@bodies[@post], @bodies[source.post])
-  end = history.excerpt_end(@bodies, source.start(), @parent) else original.words.size
+  end = copy_folds.excerpt_end(@bodies, source.start(), @parent) else original.words.size
   source.words.end < end
     and not (copying.paragraphs.get(at + 1)?.role == :header
       and original.lines[original.line_at(source.words.end)].role is :header)
@@ -145,7 +145,7 @@ fn Follower.find_gaps(self, sources: [Passage?]) -> List<Gap> {
 fn Follower.text_between(self, progress: Progress, next: Position?) -> Passage? {
   (from, excerpt_end) = if progress.follows_header {
     start = try @message_start(next)
-    (start, history.excerpt_end(@bodies, start, @parent))
+    (start, copy_folds.excerpt_end(@bodies, start, @parent))
   } else {
     (try progress.resume, progress.excerpt_end)
   }
@@ -158,7 +158,7 @@ fn Follower.text_between(self, progress: Progress, next: Position?) -> Passage? 
 // Returns the start of the message that's copied below a header, which `next` is further on in.
 fn Follower.message_start(self, next: Position?) -> Position? {
   if next is some(place) {
-    stand_in = history.stand_in_at(@bodies, place, @parent)
+    stand_in = copy_folds.stand_in_at(@bodies, place, @parent)
     Position { ..place, word: stand_in?.words.start else 0 }
   } else if @quoter is some(post) {
     Position { post, word: @bodies[post].stand_ins[0].words.start }
@@ -217,7 +217,7 @@ fn Follower.run_after(self, edit attempt: Attempt, reached: Size) -> Run? {
       (try @index.search(@bodies, line, Position { post, word: from }, post, _ => true)).words.start
     sentence = source.sentences[source.sentence_at(start)]
     if sentence.start == start and @run_at(edit attempt, start) is some(run) {
-      if is_telling(source, run.source) { return run }
+      if is_enough_to_skip_to(source, run.source) { return run }
     }
 
     from = sentence.end
@@ -321,14 +321,14 @@ fn Follower.compare(self, lines: Span, missing: Passage) -> Alteration? {
   quote = Passage { post: @post, words: @bodies[@post].words_on(lines) }
   found = try alterations.compare(@bodies, @index, quote, missing, @earlier_repeats[missing.post])
   (source, copied) = (@bodies[missing.post], found.citation.source.words)
-  if copied.start > missing.words.start and not is_telling(source, copied) { return none }
+  if copied.start > missing.words.start and not is_enough_to_skip_to(source, copied) { return none }
 
   original = source.whole_sentences(copied)
   if is_copy(found.kept_count(), quote.words.size(), original.size()) { found } else { none }
 }
 
 // Whether these words are enough to show that the copy has skipped to them.
-fn is_telling(source: Body, words: Span) -> Bool {
+fn is_enough_to_skip_to(source: Body, words: Span) -> Bool {
   words.size() >= min_telling_words
     or source.paragraphs[source.paragraph_at(words.start)].words == words
 }
