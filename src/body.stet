@@ -1,5 +1,8 @@
 // A message's text, split into words, lines, paragraphs and sentences.
-import ./conventions { ends_with_colon, has_quote_mark, is_copy_header, max_attribution_lines }
+import ./attributions { ends_with_colon, max_attribution_lines }
+import ./conventions { has_quote_mark }
+import ./greetings
+import ./headers { is_copy_header, starts_copy_header }
 import ./splitting { Scan }
 
 // The items from `start` up to `end`, which isn't included.
@@ -258,7 +261,7 @@ pub fn Body.bare_attributions(self) -> List<Span> {
       if next.depth > 0 or next.role is :header { continue }
 
       ending = @lines[paragraph.lines.start..at + 1].last_items(max_attribution_lines)
-      count = conventions.attribution_lines(ending.map(each => @text_of(each.words)))
+      count = attributions.attribution_lines(ending.map(each => @text_of(each.words)))
       if count > 0 { found.push(Span { start: at + 1 - count, end: at + 1 }) }
     }
   }
@@ -267,11 +270,11 @@ pub fn Body.bare_attributions(self) -> List<Span> {
 }
 
 // Makes a header of each of these "wrote:" lines, and finds the paragraphs afresh.
-pub fn Body.start_copies_at(edit self, headers: [Span]) {
-  proved require every lines in headers { @could_be_header(lines) }
+pub fn Body.start_copies_at(edit self, wrote_lines: [Span]) {
+  proved require every lines in wrote_lines { @could_be_header(lines) }
   claim has_same_text(self, old self) and are_unsettled(@paragraphs)
 
-  for lines in headers {
+  for lines in wrote_lines {
     for at in lines.start..lines.end { @lines[at].role = :header }
   }
 
@@ -542,18 +545,14 @@ pub fn Body.says_something(self, paragraph: Paragraph) -> Bool {
   paragraph.is_own_remark() and not @is_greeting(paragraph.words) and not @is_attribution(paragraph)
 }
 
-pub fn Body.is_greeting(self, words: Span) -> Bool {
-  text = @text_of(words)
-  conventions.may_be_greeting(text)
-    and conventions.is_greeting(text, List.filled_by(words.size(), at => @word(words.start + at)))
-}
+pub fn Body.is_greeting(self, words: Span) -> Bool { greetings.is_greeting(@text_of(words)) }
 
 // Whether a paragraph only says whose the quotation below it is.
 pub fn Body.is_attribution(self, paragraph: Paragraph) -> Bool {
   lines = @lines[paragraph.lines.start..paragraph.lines.end]
   lines.size <= max_attribution_lines
     and ends_with_colon(@text_of(paragraph.words))
-    and conventions.attribution_lines(lines.map(line => @text_of(line.words))) == lines.size
+    and attributions.attribution_lines(lines.map(line => @text_of(line.words))) == lines.size
 }
 
 // Returns what follows a line's quote marks.
@@ -574,6 +573,6 @@ pub fn Body.has_header(self, paragraph: Paragraph) -> Bool {
   text = @text[..@lines[paragraph.lines.end - 1].bytes.end]
   @lines[paragraph.lines.start..paragraph.lines.end].any(line => {
     below = text[min(line.bytes.end + 1, text.size)..]
-    conventions.starts_copy_header(@content(line), below, paragraph.depth)
+    starts_copy_header(@content(line), below, paragraph.depth)
   })
 }

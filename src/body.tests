@@ -51,7 +51,7 @@ fn own_words_above(lines: Str) -> Text {
     .join(" ")
 }
 
-const attributions: List<Text> = [
+const wrote_lines: List<Text> = [
   "Ann wrote:",
   "ann wrote:",
   "On 4 Jan, Ann B. Lee wrote:",
@@ -82,7 +82,7 @@ const short_answers: List<Text> = [
 
 test "an attribution is an aside, and an answer above it isn't" {
   answer = each(short_answers)
-  expect own_words_above("{answer}\n{each(attributions)}") == answer
+  expect own_words_above("{answer}\n{each(wrote_lines)}") == answer
 }
 
 test "nor is one that ends as an attribution does" {

@@ -1,9 +1,11 @@
 // Splits a message's text into words, lines, paragraphs and sentences, and finds its quote marks.
+import ./attributions { ends_with_colon, max_attribution_lines }
 import ./body {
   Line, Paragraph, Role, Span, has_header_by, are_unsettled, has_real_headers, is_line_of,
   is_made_of, tiles,
 }
-import ./conventions { ends_with_colon, has_quote_mark }
+import ./conventions { has_quote_mark }
+import ./headers
 
 // Returns each word's bytes, and the lines that have any words.
 pub fn find_lines(text: Str) -> (List<Span>, List<Line>) {
@@ -59,7 +61,7 @@ fn split_marks(text: Str, line: Str, above: read Line?) -> (Size, Str) {
   (depth, content) = conventions.split_quote_marks(line)
   if above is some(last)
       and last.depth + 1 == depth
-      and conventions.closes_address(text[last.start..last.bytes.end], line) {
+      and attributions.closes_address(text[last.start..last.bytes.end], line) {
     bracket = line[..line.size - content.size].find_last('>') else panic("it has a depth")
     return (last.depth, line[bracket..])
   }
@@ -70,7 +72,7 @@ fn split_marks(text: Str, line: Str, above: read Line?) -> (Size, Str) {
 // A header lasts until a blank line, and a signature until a quotation, a header or a postscript.
 fn next_role(role: Role, line: Str, below: Str, depth: Size, follows_blank: Bool) -> Role {
   if depth > 0 { return :remark }
-  if conventions.starts_copy_header(line, below) { return :header }
+  if headers.starts_copy_header(line, below) { return :header }
   if conventions.starts_signature(line, below) { return :aside }
   if follows_blank and (role is :header or conventions.is_postscript(line)) {
     :remark
@@ -182,8 +184,8 @@ fn Scan.separate_attribution(self, edit paragraphs: List<Paragraph>) {
   last = copy (paragraphs.last() else return)
   if last.is_quoted() or last.role is :header { return }
 
-  ending = @lines[last.lines.start..last.lines.end].last_items(conventions.max_attribution_lines)
-  count = conventions.attribution_lines(ending.map(line => @text_of(line)))
+  ending = @lines[last.lines.start..last.lines.end].last_items(max_attribution_lines)
+  count = attributions.attribution_lines(ending.map(line => @text_of(line)))
   if count == 0 { return }
 
   line = last.lines.end - count
