@@ -41,7 +41,7 @@ pub fn find_all(
   var found = List<Alteration?>(), above: Citation? = none, chooser = Chooser()
   for at, paragraph in bodies[post].paragraphs {
     quote = Passage { post, words: paragraph.words }
-    alteration: Alteration? = if paragraph.role is :aside or repeats[at] is not none {
+    alteration: Alteration? = if paragraph.role is :divider or repeats[at] is not none {
       none
     } else if above is some(quoted) and wraps.find_piece(bodies, post, at, quoted) is some(piece) {
       is_whole = piece.origin.words.size() == quote.words.size()

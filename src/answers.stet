@@ -163,10 +163,10 @@ fn quoted_in(
   for at in paragraphs.start..paragraphs.end {
     invariant if is_lone and max_depth < Int.max_value() {
       at == paragraphs.end
-        and quotes_missing_remark(bodies, source, source.paragraphs[at - 1], citations[at - 1])
+        and quotes_missing_remark(bodies, source.paragraphs[at - 1], citations[at - 1])
     }
 
-    if quotes_missing_remark(bodies, source, source.paragraphs[at], citations[at]) {
+    if quotes_missing_remark(bodies, source.paragraphs[at], citations[at]) {
       // A missing parent may have copied the older message, which is then quoted no deeper.
       max_depth = min(max_depth, source.paragraphs[at].depth - if is_orphan { 1 } else { 0 })
     }
@@ -187,7 +187,7 @@ fn quoted_in(
 
     citation = citations[at] else continue
     paragraph = source.paragraphs[at]
-    is_missing = has_lost and quotes_missing_remark(bodies, source, paragraph, citation)
+    is_missing = has_lost and quotes_missing_remark(bodies, paragraph, citation)
     if paragraph.depth <= if is_missing { depth } else { max_depth } { quoted.push(citation) }
   }
 
@@ -234,16 +234,12 @@ fn newest_part(
 }
 
 // Whether a paragraph quotes a remark that nobody here typed.
-fn quotes_missing_remark(
-  bodies: [Body],
-  source: Body,
-  paragraph: Paragraph,
-  citation: Citation?,
-) -> Bool {
+fn quotes_missing_remark(bodies: [Body], paragraph: Paragraph, citation: Citation?) -> Bool {
   claim if result { paragraph.is_quoted() }
 
-  if not paragraph.is_quoted() or paragraph.role is :aside { return false }
-  if source.is_attribution(paragraph) { return false }
+  if not paragraph.is_quoted() or paragraph.role is :divider or paragraph.is_attribution {
+    return false
+  }
 
   origin = citation?.origin else return true
   original = bodies[origin.post]
@@ -314,7 +310,7 @@ fn answered(
   remarks
 }
 
-// Returns the sender's words from this paragraph up to the next quotation or aside.
+// Returns the sender's words from this paragraph up to the next that isn't their remark.
 fn own_words_from(source: Body, first: Size) -> Span {
   proved require first < source.paragraphs.size and source.paragraphs[first].is_own_remark()
   claim result.start == source.paragraphs[first].words.start and source.has_only_own(result)

@@ -108,11 +108,14 @@ pub spec fn has_real_headers(lines: [Line], text: [u8]) -> Bool {
 }
 
 pub type Role =
-  | remark    // anything that the sender has to say, or quotes
-  | aside     // a signature, a repeated sign-off, a divider, or what introduces a quotation
-  | header    // the sender, date and so on, above a message that's copied without quote marks
-  | copied    // text without quote marks that has turned out to be from another message
-  | stand_in  // a remark that's quoted or copied from a missing message, and takes its marks
+  | remark        // anything that the sender has to say, or quotes
+  | signature     // what follows "--", or a list's footer
+  | sign_off      // a closing paragraph that the sender has used before
+  | divider       // a "[snip]" or a drawn line
+  | introduction  // a "wrote:" line that has a quotation right below it
+  | header        // what says whose message is copied below it, without quote marks
+  | copied        // text without quote marks that has turned out to be from another message
+  | stand_in      // a remark that's quoted or copied from a missing message, and takes its marks
 
 // Lines that are quoted to the same depth, with no blank line between them.
 pub data Paragraph {
@@ -123,6 +126,9 @@ pub data Paragraph {
   words: Span,
   follows_blank: Bool,
   is_below_header: Bool,
+  // Whether it's a "wrote:" line and no more. That goes by its words, and its role by its place: it
+  // may introduce a quotation, head a copy, lead into nothing or be quoted itself.
+  is_attribution: Bool = false,
 }
 
 pub fn Paragraph.is_own_remark(self) -> Bool { @depth == 0 and @role is :remark }
@@ -251,6 +257,7 @@ pub spec fn Body.could_be_header(self, lines: Span) -> Bool {
 pub fn Body.bare_attributions(self) -> List<Span> {
   claim every lines in result { @could_be_header(lines) }
 
+  scan = Scan { text: @text, words: @words, lines: @lines }
   var found = List<Span>()
   for paragraph in @paragraphs {
     if paragraph.depth > 0 or paragraph.role is :header { continue }
@@ -260,9 +267,17 @@ pub fn Body.bare_attributions(self) -> List<Span> {
       if not ends_with_colon(@text.bytes[line.bytes.start..line.bytes.end]) { continue }
       if next.depth > 0 or next.role is :header { continue }
 
-      ending = @lines[paragraph.lines.start..at + 1].last_items(max_attribution_lines)
-      count = attributions.attribution_lines(ending.map(each => @text_of(each.words)))
-      if count > 0 { found.push(Span { start: at + 1 - count, end: at + 1 }) }
+      // A paragraph that's known to be one needn't be read again.
+      ending = Span {
+        start: max(paragraph.lines.start, at + 1 - max_attribution_lines),
+        end: at + 1,
+      }
+
+      if paragraph.is_attribution and ending == paragraph.lines {
+        found.push(ending)
+      } else if scan.attribution_ending(ending) is some(lines) {
+        found.push(lines)
+      }
     }
   }
 
@@ -299,10 +314,10 @@ pub fn Body.mark_as_sign_off(edit self, paragraphs: Span) {
   claim has_same_paragraphs(self, old self)
   claim @sentences == old @sentences and @stand_ins == old @stand_ins
   claim every at, each in @paragraphs {
-    each.role == if paragraphs.has(at) { :aside } else { (old @paragraphs)[at].role }
+    each.role == if paragraphs.has(at) { :sign_off } else { (old @paragraphs)[at].role }
   }
 
-  for at in paragraphs.start..paragraphs.end { @paragraphs[at].role = :aside }
+  for at in paragraphs.start..paragraphs.end { @paragraphs[at].role = :sign_off }
 }
 
 pub fn Body.set_stand_ins(edit self, take found: List<StandIn>) { @stand_ins = found }
@@ -321,9 +336,9 @@ pub fn Body.end_copied_signatures(edit self) {
     line = copy @lines[paragraph.lines.start]
     if paragraph.role is :copied | :stand_in {
       is_below_copy = true
-    } else if line.role is not :aside or line.starts_signature {
+    } else if line.role is not :signature or line.starts_signature {
       is_below_copy = false
-    } else if is_below_copy and not line.is_divider and not @is_attribution(paragraph) {
+    } else if is_below_copy and not line.is_divider and not paragraph.is_attribution {
       @paragraphs[at].role = :remark
     }
   }
@@ -542,17 +557,11 @@ pub spec fn Body.is_first_to_say_something(self, first: Int) -> Bool {
 pub fn Body.says_something(self, paragraph: Paragraph) -> Bool {
   claim if result { paragraph.is_own_remark() }
 
-  paragraph.is_own_remark() and not @is_greeting(paragraph.words) and not @is_attribution(paragraph)
+  paragraph.is_own_remark() and not @is_greeting(paragraph.words) and not paragraph.is_attribution
 }
 
-pub fn Body.is_greeting(self, words: Span) -> Bool { greetings.is_greeting(@text_of(words)) }
-
-// Whether a paragraph only says whose the quotation below it is.
-pub fn Body.is_attribution(self, paragraph: Paragraph) -> Bool {
-  lines = @lines[paragraph.lines.start..paragraph.lines.end]
-  lines.size <= max_attribution_lines
-    and ends_with_colon(@text_of(paragraph.words))
-    and attributions.attribution_lines(lines.map(line => @text_of(line.words))) == lines.size
+pub fn Body.is_greeting(self, words: Span) -> Bool {
+  greetings.is_greeting(@text, @words[words.start..words.end])
 }
 
 // Returns what follows a line's quote marks.

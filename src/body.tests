@@ -17,25 +17,33 @@ test "a paragraph ends at a blank line or a change of depth" {
     == ["2 remark: a b", "1 remark: c", "1 remark: d", "0 remark: e f", "0 remark: > g"]
 }
 
-test "attributions, snips and signatures are asides" {
+test "attributions, snips and signatures each have their own role" {
   expect paragraphs(
     "Hi.\nOn 4 Jan, Ann <\nann@x> wrote:\n\n> a\n> [...]\n> b\nYes.\n-- \nBob\n\nCTO"
   )
     == [
       "0 remark: Hi.",
-      "0 aside: On 4 Jan, Ann < ann@x> wrote:",
+      "0 introduction: On 4 Jan, Ann < ann@x> wrote:",
       "1 remark: a",
-      "1 aside: [...]",
+      "1 divider: [...]",
       "1 remark: b",
       "0 remark: Yes.",
-      "0 aside: -- Bob",
-      "0 aside: CTO",
+      "0 signature: -- Bob",
+      "0 signature: CTO",
     ]
 }
 
 test "an attribution is no part of the signature right above it" {
   expect paragraphs("-- \nBob\nAnn wrote:\n> a")
-    == ["0 aside: -- Bob", "0 aside: Ann wrote:", "1 remark: a"]
+    == ["0 signature: -- Bob", "0 introduction: Ann wrote:", "1 remark: a"]
+}
+
+test "a paragraph is known as an attribution wherever it stands, and after it's split off" {
+  mark = each("", "> ")
+  var body = Body.new("{mark}Ann wrote:\n\n{mark}No.\n{mark}Bob wrote:")
+  expect body.paragraphs.map(each => each.is_attribution) == [true, false]
+  body.start_paragraphs_at([2])
+  expect body.paragraphs.map(each => each.is_attribution) == [true, false, true]
 }
 
 test "an answer that leads into a quotation is still a remark" {
@@ -80,12 +88,12 @@ const short_answers: List<Text> = [
   "Ask carla@x first!",
 ]
 
-test "an attribution is an aside, and an answer above it isn't" {
+test "an attribution isn't the sender's own words, and an answer above it is" {
   answer = each(short_answers)
   expect own_words_above("{answer}\n{each(wrote_lines)}") == answer
 }
 
-test "nor is one that ends as an attribution does" {
+test "so is one that ends as an attribution does" {
   answer = each(short_answers)
   text = each(
     "{answer} Ann wrote:",

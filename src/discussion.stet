@@ -9,7 +9,7 @@ import ./fold_rules { is_folded_right }
 import ./mail { Message }
 import ./mark_rules { Mark, are_marks_of, are_targets, is_answered_right, is_made }
 import ./quotes { Citation }
-import ./sign_off_rules { are_asides, are_sign_offs, only_signs_off, spare_replies }
+import ./sign_off_rules { have_their_role, are_sign_offs, only_signs_off, spare_replies }
 import ./sign_offs { SignOff }
 import ./targets
 import ./thread { Thread }
@@ -50,7 +50,7 @@ pub type Discussion {
   }
   claim every post, each in @bodies { is_marked(each, @repeats[post], @alterations[post]) }
   claim every post, each in @sign_offs {
-    are_sign_offs(@thread.posts, @bodies, post, each) and are_asides(@bodies[post], each)
+    are_sign_offs(@thread.posts, @bodies, post, each) and have_their_role(@bodies[post], each)
   }
   claim every post, each in @sign_offs {
     only_signs_off(@bodies[post], @unsigned[post], each) and spare_replies(@unsigned[post], each)

@@ -1,6 +1,6 @@
 // Recognizes a greeting, such as "Hi Ann and Carla,".
+import ./body { Span }
 import ./conventions { has_prose, has_sentence_break, is_capitalized }
-import ./splitting
 
 // A greeting that's only known by its comma has no more words, with all of its names as one.
 const max_greeting_words = 3
@@ -12,12 +12,14 @@ const times_of_day = ["morning", "afternoon", "evening"]
 const groups = ["all", "everyone", "everybody", "folks", "team", "there"]
 const joiners = ["and", "&", "und", "et", "y"]
 
-// Whether a text is one line that only says hello, and to whom.
-pub fn is_greeting(text: Str) -> Bool {
-  // Few texts start or end as a greeting does, so few need their words found.
-  (text.ends_with(",") or count_hello_words(text) > 0)
-    and not text.has('\n')
-    and only_greets(text, splitting.find_words(text, 0).map(word => text[word.start..word.end]))
+// Whether these words of a text are on one line, and only say hello and to whom.
+pub fn is_greeting(text: Str, words: [Span]) -> Bool {
+  line = text[words[0].start..words[words.size - 1].end]
+
+  // Few texts start or end as a greeting does, and that's quick to see.
+  (line.ends_with(",") or count_hello_words(line) > 0)
+    and not line.has('\n')
+    and only_greets(line, words.map(word => text[word.start..word.end]))
 }
 
 fn only_greets(line: Str, words: [Str]) -> Bool {

@@ -92,7 +92,7 @@ fn Finder.add_excerpt(self, edit found: Missing, run: Span) {
     }
 
     is_remark = paragraph.role is :remark and lines[0].role is :remark and not lines[0].is_divider
-    if is_remark and not quoting.is_attribution(paragraph) {
+    if is_remark and not paragraph.is_attribution {
       found.remarks.add(at)
       has_remark = true
     }

@@ -135,7 +135,7 @@ fn neighbors_of(quoting: Body, request: Request) -> List<Neighbor> {
 }
 
 fn has_quoted_text(paragraph: Paragraph) -> Bool {
-  paragraph.is_quoted() and paragraph.role is not :aside
+  paragraph.is_quoted() and paragraph.role is not :divider
 }
 
 fn lead_in(quoting: Body, repeats: [Citation?], before: Size) -> Span? {

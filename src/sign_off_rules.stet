@@ -54,10 +54,10 @@ pub spec fn is_in_sign_off(found: [SignOff], paragraph: Int) -> Bool {
   any each in found { each.paragraphs.has(paragraph) }
 }
 
-// Whether the paragraphs of these sign-offs count as signatures.
-pub spec fn are_asides(source: Body, found: [SignOff]) -> Bool {
+// Whether the paragraphs of these sign-offs have that role, and so are no remarks.
+pub spec fn have_their_role(source: Body, found: [SignOff]) -> Bool {
   every at, paragraph in source.paragraphs {
-    not is_in_sign_off(found, at) or paragraph.role is :aside
+    not is_in_sign_off(found, at) or paragraph.role is :sign_off
   }
 }
 

@@ -4,7 +4,7 @@ import ./concordance { Passage, Position, match_at }
 import ./conventions
 import ./mail
 import ./sign_off_rules {
-  are_asides, are_sign_offs, is_outside_quotations, is_sign_off, only_signs_off, spare_replies,
+  have_their_role, are_sign_offs, is_outside_quotations, is_sign_off, only_signs_off, spare_replies,
   spares_replies,
 }
 import ./thread { Post }
@@ -27,7 +27,7 @@ type Closings = Map<(Text, Position?), Entry>
 // `above` it there stay out of the tree until another closing gets this far.
 data Entry { start: Position, above: Span }
 
-// Makes each repeated sign-off count as a signature, and returns each post's in order. The bodies'
+// Marks the paragraphs of each repeated sign-off, and returns each post's in order. The bodies'
 // copies have to be marked already.
 pub fn settle(posts: [Post], edit bodies: [Body]) -> List<List<SignOff>> {
   proved require posts.size == bodies.size
@@ -35,14 +35,14 @@ pub fn settle(posts: [Post], edit bodies: [Body]) -> List<List<SignOff>> {
   claim every post, each in result { are_sign_offs(posts, bodies, post, each) }
   claim every post, each in result { spare_replies((old bodies)[post], each) }
   claim every post, each in bodies {
-    are_asides(each, result[post]) and only_signs_off(each, (old bodies)[post], result[post])
+    have_their_role(each, result[post]) and only_signs_off(each, (old bodies)[post], result[post])
   }
 
   found = find_all(posts, bodies)
   for post, repeats in found {
     invariant every at, each in bodies {
       if at < post {
-        are_asides(each, found[at]) and only_signs_off(each, (old bodies)[at], found[at])
+        have_their_role(each, found[at]) and only_signs_off(each, (old bodies)[at], found[at])
       } else {
         each == (old bodies)[at]
       }
@@ -56,7 +56,7 @@ pub fn settle(posts: [Post], edit bodies: [Body]) -> List<List<SignOff>> {
 
 fn mark_all(edit source: Body, repeats: [SignOff]) {
   proved require every each in repeats { is_outside_quotations(source.paragraphs, each.paragraphs) }
-  claim are_asides(source, repeats) and only_signs_off(source, old source, repeats)
+  claim have_their_role(source, repeats) and only_signs_off(source, old source, repeats)
 
   for repeat in repeats { source.mark_as_sign_off(repeat.paragraphs) }
 }
@@ -193,7 +193,7 @@ fn below_reply(source: Body, paragraphs: Span) -> Span {
 // A "wrote:" line is never folded, even if no quotation follows it.
 fn closing_in(source: Body, paragraphs: Span, rest: Span) -> Closing {
   last_kept = source.paragraphs[rest.start..rest.end].find_last_where(
-    each => each.is_own_remark() and source.is_attribution(each)
+    each => each.is_own_remark() and each.is_attribution
   ) else -1
   Closing { paragraphs, foldable: Span { ..rest, start: rest.start + last_kept + 1 } }
 }
@@ -212,5 +212,5 @@ fn introduces_quotation(source: Body, at: Size) -> Bool {
     return below.role is :header and not has_title
   }
 
-  conventions.is_snip(text) or source.is_attribution(paragraph)
+  conventions.is_snip(text) or paragraph.is_attribution
 }

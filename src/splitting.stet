@@ -73,7 +73,7 @@ fn split_marks(text: Str, line: Str, above: read Line?) -> (Size, Str) {
 fn next_role(role: Role, line: Str, below: Str, depth: Size, follows_blank: Bool) -> Role {
   if depth > 0 { return :remark }
   if headers.starts_copy_header(line, below) { return :header }
-  if conventions.starts_signature(line, below) { return :aside }
+  if conventions.starts_signature(line, below) { return :signature }
   if follows_blank and (role is :header or conventions.is_postscript(line)) {
     :remark
   } else {
@@ -149,7 +149,7 @@ pub fn Scan.find_paragraphs(self) -> List<Paragraph> {
     if line.role is :header { is_below_header = true }
     if line.depth > 0 { @separate_attribution(edit paragraphs) }
 
-    role = if line.is_divider { Role.aside } else { line.role }
+    role = if line.is_divider { Role.divider } else { line.role }
     if edit paragraphs.last() is some(last) {
       may_join = not (line.follows_blank
         or line.starts_signature
@@ -172,10 +172,14 @@ pub fn Scan.find_paragraphs(self) -> List<Paragraph> {
     })
   }
 
+  for edit paragraph in paragraphs {
+    paragraph.is_attribution = paragraph.role is :introduction or @is_attribution(paragraph.lines)
+  }
+
   paragraphs
 }
 
-// If the last paragraph ends with "On Monday, Ann wrote:", makes that an aside of its own.
+// If the last paragraph ends with "On Monday, Ann wrote:", makes that a paragraph of its own.
 fn Scan.separate_attribution(self, edit paragraphs: List<Paragraph>) {
   proved require are_paragraphs(paragraphs, @lines, paragraphs.last()?.lines.end else 0)
   claim are_paragraphs(paragraphs, @lines, (old paragraphs).last()?.lines.end else 0)
@@ -184,17 +188,30 @@ fn Scan.separate_attribution(self, edit paragraphs: List<Paragraph>) {
   last = copy (paragraphs.last() else return)
   if last.is_quoted() or last.role is :header { return }
 
-  ending = @lines[last.lines.start..last.lines.end].last_items(max_attribution_lines)
-  count = attributions.attribution_lines(ending.map(line => @text_of(line)))
-  if count == 0 { return }
-
-  line = last.lines.end - count
+  lines = @attribution_ending(last.lines) else return
   _ = paragraphs.pop()
-  if line > last.lines.start {
-    paragraphs.push(@part_of(last, Span { ..last.lines, end: line }))
+  if lines != last.lines {
+    paragraphs.push(@part_of(last, Span { ..last.lines, end: lines.start }))
   }
 
-  paragraphs.push(Paragraph { ..@part_of(last, Span { ..last.lines, start: line }), role: :aside })
+  paragraphs.push(Paragraph { ..@part_of(last, lines), role: :introduction })
+}
+
+// Returns the last few of these lines, if they make up a "wrote:" line.
+pub fn Scan.attribution_ending(self, lines: Span) -> Span? {
+  claim if result is some(found) {
+    found.is_within(lines) and found.end == lines.end and 0 < found.size() <= max_attribution_lines
+  }
+
+  if not ends_with_colon(@text_of(@lines[lines.end - 1])) { return none }
+
+  ending = @lines[lines.start..lines.end].last_items(max_attribution_lines)
+  count = attributions.attribution_lines(ending.map(line => @text_of(line)))
+  if count == 0 { none } else { Span { ..lines, start: lines.end - count } }
+}
+
+fn Scan.is_attribution(self, lines: Span) -> Bool {
+  lines.size() <= max_attribution_lines and @attribution_ending(lines) == lines
 }
 
 // Returns some of a paragraph's lines, as a paragraph of their own.
@@ -205,6 +222,12 @@ fn Scan.part_of(self, paragraph: Paragraph, lines: Span) -> Paragraph {
     words: Span { start: @lines[lines.start].words.start, end: @lines[lines.end - 1].words.end },
     follows_blank: paragraph.follows_blank and lines.start == paragraph.lines.start,
   }
+}
+
+// Returns such a part of a paragraph that's already known to be an attribution or not.
+fn Scan.piece_of(self, paragraph: Paragraph, lines: Span) -> Paragraph {
+  if lines == paragraph.lines { return paragraph }
+  Paragraph { ..@part_of(paragraph, lines), is_attribution: @is_attribution(lines) }
 }
 
 // Splits the paragraphs above each of the lines in `starts`.
@@ -220,11 +243,11 @@ pub fn Scan.split_paragraphs(self, paragraphs: [Paragraph], starts: Set<Size>) -
       invariant paragraph.lines.start <= start < line and are_paragraphs(pieces, @lines, start)
 
       if not starts.has(line) { continue }
-      pieces.push(@part_of(paragraph, Span { start, end: line }))
+      pieces.push(@piece_of(paragraph, Span { start, end: line }))
       start = line
     }
 
-    pieces.push(@part_of(paragraph, Span { ..paragraph.lines, start }))
+    pieces.push(@piece_of(paragraph, Span { ..paragraph.lines, start }))
   }
 
   pieces
