@@ -4,6 +4,7 @@
 import diff
 import ./body { Body, Span }
 import ./concordance { Concordance, Passage, Position, match_at, max_telling_count }
+import ./context { Context }
 import ./places { Chooser, Request }
 import ./quotes { Citation, min_telling_words }
 import ./wraps
@@ -28,16 +29,9 @@ pub fn Alteration.kept_count(self) -> Int {
 // The indexes of a word in the parent and of the same word in the quotation.
 data Pair { said: Size, quoted: Size }
 
-// Returns an item for each of a post's paragraphs. `repeats` is what they repeat, and
-// `earlier_repeats` has that for the posts before.
-pub fn find_all(
-  bodies: [Body],
-  index: Concordance,
-  post: Size,
-  parent: Size?,
-  repeats: [Citation?],
-  earlier_repeats: [List<Citation?>],
-) -> List<Alteration?> {
+// Returns an item for each of a post's paragraphs. `repeats` is what they repeat.
+pub fn find_all(bodies: [Body], context: Context, repeats: [Citation?]) -> List<Alteration?> {
+  Context { index, post, earlier, .. } = context
   var found = List<Alteration?>(), above: Citation? = none, chooser = Chooser()
   for at, paragraph in bodies[post].paragraphs {
     quote = Passage { post, words: paragraph.words }
@@ -49,13 +43,13 @@ pub fn find_all(
     } else if paragraph.depth == 0 {
       none
     } else if found.last() is some(some(piece))
-        and find_after_piece(bodies, quote, piece, earlier_repeats) is some(rest) {
+        and find_after_piece(bodies, quote, piece, earlier) is some(rest) {
       rest
-    } else if parent is some(source) {
-      likest = find(bodies, index, quote, source, earlier_repeats[source])
+    } else if context.parent() is some(source) {
+      likest = find(bodies, index, quote, source, earlier[source])
       if find_excerpt(bodies, index, quote, source, likest) is some(first) {
         best = chooser.choose(bodies, index, Request { quote, repeats, first })
-        origin = origin_of(bodies[source], best, earlier_repeats[source])
+        origin = origin_of(bodies[source], best, earlier[source])
         Alteration { citation: Citation { source: best, origin } }
       } else {
         likest

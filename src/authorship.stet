@@ -5,6 +5,7 @@
 import ./alterations { Alteration }
 import ./body { Body, Paragraph, Span, are_unsettled, has_same_paragraphs, has_same_text }
 import ./concordance { Concordance, Passage, Position }
+import ./context { Context }
 import ./copy_gaps { Follower }
 import ./fold_rules { is_folded_right }
 import ./missing { Finder, Missing, Quoters }
@@ -63,7 +64,8 @@ pub fn settle(posts: [Post], edit bodies: [Body], index: Concordance) -> Finding
 
     spec before = bodies
     quoter = quoters.for_parent_of(posts[post])
-    reading = settle_post(edit bodies, index, posts, post, quoter, found.repeats)
+    reading =
+      settle_post(edit bodies, Context { index, posts, post, quoter, earlier: found.repeats })
     quoters.add(bodies, posts, post)
     prove every at, repeats in found.repeats {
       is_folded_right(bodies, at, posts[at].parent, repeats)
@@ -78,43 +80,36 @@ pub fn settle(posts: [Post], edit bodies: [Body], index: Concordance) -> Finding
   found
 }
 
-// `quoter` is the earlier post that stands in for this one's parent, if that's missing.
-fn settle_post(
-  edit bodies: [Body],
-  index: Concordance,
-  posts: [Post],
-  post: Size,
-  quoter: Size?,
-  earlier_repeats: [List<Citation?>],
-) -> Reading {
-  proved require post < bodies.size == posts.size and are_unsettled(bodies[post].paragraphs)
-  proved require index.covers(bodies)
-  claim bodies.size == (old bodies).size and has_same_text(bodies[post], (old bodies)[post])
-  claim every at, each in bodies { at == post or each == (old bodies)[at] }
-  claim is_folded_right(bodies, post, posts[post].parent, result.repeats)
-  claim is_marked(bodies[post], result.repeats, result.altered)
+fn settle_post(edit bodies: [Body], context: Context) -> Reading {
+  proved require can_read(bodies, context)
+  claim bodies.size == (old bodies).size
+    and has_same_text(bodies[context.post], (old bodies)[context.post])
+  claim every at, each in bodies { at == context.post or each == (old bodies)[at] }
+  claim is_folded_right(bodies, context.post, context.parent(), result.repeats)
+  claim is_marked(bodies[context.post], result.repeats, result.altered)
 
-  reading = read_with_bare_copies(edit bodies, index, posts, post, quoter, earlier_repeats)
+  reading = read_with_bare_copies(edit bodies, context)
   spec unmarked = bodies
-  mark_copies(edit bodies[post], reading)
+  mark_copies(edit bodies[context.post], reading)
   proof fold_rules.is_still_folded_right(
     unmarked,
     bodies,
-    post,
-    posts[post].parent,
+    context.post,
+    context.parent(),
     reading.repeats,
   )
   reading
 }
 
+spec fn can_read(bodies: [Body], context: Context) -> Bool {
+  context.post < bodies.size == context.posts.size
+    and are_unsettled(bodies[context.post].paragraphs)
+    and context.index.covers(bodies)
+}
+
 // Whether `reading` is of this post as it's now split, and no other post has changed.
-spec fn is_read(
-  bodies: [Body],
-  before: [Body],
-  posts: [Post],
-  post: Size,
-  reading: Reading,
-) -> Bool {
+spec fn is_read(bodies: [Body], before: [Body], context: Context, reading: Reading) -> Bool {
+  Context { posts, post, .. } = context
   post < bodies.size
     and bodies.size == before.size == posts.size
     and (every at, each in bodies { at == post or each == before[at] })
@@ -126,28 +121,21 @@ spec fn is_read(
 
 // A "wrote:" line with no quote marks below it starts a copy if the next paragraph is then folded.
 // All such lines are tried at once, since a copy of a copy has one for each message.
-fn read_with_bare_copies(
-  edit bodies: [Body],
-  index: Concordance,
-  posts: [Post],
-  post: Size,
-  quoter: Size?,
-  earlier_repeats: [List<Citation?>],
-) -> Reading {
-  proved require post < bodies.size == posts.size and are_unsettled(bodies[post].paragraphs)
-  proved require index.covers(bodies)
-  claim is_read(bodies, old bodies, posts, post, result)
+fn read_with_bare_copies(edit bodies: [Body], context: Context) -> Reading {
+  proved require can_read(bodies, context)
+  claim is_read(bodies, old bodies, context, result)
 
-  reading = split_and_read(edit bodies, index, posts, post, quoter, earlier_repeats)
+  post = context.post
+  reading = split_and_read(edit bodies, context)
   var headers = bodies[post].bare_attributions()
-  headers.retain(lines => may_start_copy(bodies, index, post, lines, reading))
+  headers.retain(lines => may_start_copy(bodies, context, lines, reading))
   spec unheaded = bodies
   while not headers.is_empty() {
     invariant bodies == unheaded and every lines in headers { bodies[post].could_be_header(lines) }
 
     before = copy bodies[post]
     bodies[post].start_copies_at(headers)
-    trial = split_and_read(edit bodies, index, posts, post, quoter, earlier_repeats)
+    trial = split_and_read(edit bodies, context)
     kept = headers.filter(lines => is_folded(bodies[post], trial, lines.end))
     if kept.size == headers.size { return trial }
 
@@ -159,13 +147,8 @@ fn read_with_bare_copies(
 }
 
 // Whether a "wrote:" line is worth a try: it isn't copied itself, and the next line isn't new.
-fn may_start_copy(
-  bodies: [Body],
-  index: Concordance,
-  post: Size,
-  lines: Span,
-  reading: Reading,
-) -> Bool {
+fn may_start_copy(bodies: [Body], context: Context, lines: Span, reading: Reading) -> Bool {
+  Context { index, post, .. } = context
   next = Passage { post, words: bodies[post].lines[lines.end].words }
   not is_folded(bodies[post], reading, lines.start)
     and index.search(bodies, next, Position { post: 0, word: 0 }, post - 1, _ => true) is not none
@@ -176,29 +159,22 @@ fn is_folded(copying: Body, reading: Reading, line: Size) -> Bool {
   reading.repeats[at] is not none and reading.altered[at] is none
 }
 
-fn split_and_read(
-  edit bodies: [Body],
-  index: Concordance,
-  posts: [Post],
-  post: Size,
-  quoter: Size?,
-  earlier_repeats: [List<Citation?>],
-) -> Reading {
-  proved require post < bodies.size == posts.size and are_unsettled(bodies[post].paragraphs)
-  proved require index.covers(bodies)
-  claim is_read(bodies, old bodies, posts, post, result)
+fn split_and_read(edit bodies: [Body], context: Context) -> Reading {
+  proved require can_read(bodies, context)
+  claim is_read(bodies, old bodies, context, result)
 
-  var reading = read_post(bodies, index, posts, post, quoter, earlier_repeats)
+  post = context.post
+  var reading = read_post(bodies, context)
   if not reading.turns.is_empty() {
     bodies[post].start_paragraphs_at(reading.turns)
-    reading = read_post(bodies, index, posts, post, quoter, earlier_repeats)
+    reading = read_post(bodies, context)
   }
 
   // This comes second, since the parts of a paragraph that was just split may be repeats.
   inherited = repeated_turns(bodies, post, reading.repeats)
   if not inherited.is_empty() {
     bodies[post].start_paragraphs_at(inherited)
-    reading = read_post(bodies, index, posts, post, quoter, earlier_repeats)
+    reading = read_post(bodies, context)
   }
 
   reading
@@ -244,27 +220,20 @@ data Reading {
   missing: Missing,
 }
 
-fn read_post(
-  bodies: [Body],
-  index: Concordance,
-  posts: [Post],
-  post: Size,
-  quoter: Size?,
-  earlier_repeats: [List<Citation?>],
-) -> Reading {
-  proved require post < posts.size and index.covers(bodies)
-  claim is_folded_right(bodies, post, posts[post].parent, result.repeats)
-  claim result.altered.size == result.repeats.size == bodies[post].paragraphs.size
+fn read_post(bodies: [Body], context: Context) -> Reading {
+  proved require context.post < context.posts.size and context.index.covers(bodies)
+  claim is_folded_right(bodies, context.post, context.parent(), result.repeats)
+  claim result.altered.size == result.repeats.size == bodies[context.post].paragraphs.size
 
-  parent = posts[post].parent
-  repeats = quotes.find_repeats(bodies, index, posts, post, quoter, earlier_repeats)
-  quoted = alterations.find_all(bodies, index, post, parent, repeats, earlier_repeats)
-  follower = Follower { bodies, index, earlier_repeats, post, parent, quoter }
+  repeats = quotes.find_repeats(bodies, context)
+  quoted = alterations.find_all(bodies, context, repeats)
+  follower = Follower { bodies, context }
   copied = follower.follow(repeats)
   var altered = List.filled_by(repeats.size, at => quoted[at] else copied.altered[at])
-  turns = copied.turns + wraps.answer_lines(bodies, post, alterations.citations(repeats, altered))
+  turns =
+    copied.turns + wraps.answer_lines(bodies, context.post, alterations.citations(repeats, altered))
 
-  lost = Finder { bodies, posts, post, quoter, repeats, altered }.find()
+  lost = Finder { bodies, context, repeats, altered }.find()
 
   // If part of a missing message was taken for a copy of some other text, that was a mistake.
   for at in lost.copied { altered[at] = quoted[at] }

@@ -7,6 +7,7 @@ import ./body { Body, Paragraph, Span, StandIn }
 import ./concordance {
   Concordance, Passage, Position, is_word_for_word, match_at, max_telling_count,
 }
+import ./context { Context }
 import ./fold_rules { is_long, is_near, starts_stand_in }
 
 // It takes a paragraph of this many words to find the place again after a difference.
@@ -78,13 +79,11 @@ pub fn excerpt_end(bodies: [Body], place: Position, parent: Size?) -> Size? {
 
 fn ends_by(found: Passage, end: Size?) -> Bool { end is not some(word) or found.words.end <= word }
 
-// `quoter` is the earlier post that stands in for the parent, if that's missing.
+// Returns what a paragraph of a copy repeats, if that's about where the copy had got to.
 pub fn find_source(
   bodies: [Body],
-  index: Concordance,
+  context: Context,
   quote: Passage,
-  parent: Size?,
-  quoter: Size?,
   progress: Progress,
 ) -> Passage? {
   proved require progress.unmatched >= 0 and progress.header_words >= 0
@@ -93,11 +92,12 @@ pub fn find_source(
     unfolded = progress.header_words + progress.unmatched
     (progress.resume is some(resume) and is_near(bodies, found, resume.post, resume.word, unfolded))
       or (progress.follows_header
-        and (found.post == parent or is_long(found))
+        and (found.post == context.parent() or is_long(found))
         and is_near(bodies, found, found.post, 0, unfolded))
       or ((progress.follows_header or is_long(found)) and starts_stand_in(bodies, found, unfolded))
   }
 
+  Context { index, quoter, .. } = context
   if progress.adds_marks { return none }
   if progress.resume is some(resume) {
     unmatched = progress.header_words + progress.unmatched
@@ -114,7 +114,7 @@ pub fn find_source(
     }
   }
 
-  if progress.follows_header and parent is some(post) {
+  if progress.follows_header and context.parent() is some(post) {
     start = Position { post, word: 0 }
     if find_near(bodies, index, quote, start, progress.unmatched) is some(found) { return found }
   }

@@ -6,6 +6,7 @@
 import ./alterations { Alteration }
 import ./body { Body, Span }
 import ./concordance { Concordance, Passage, Position, match_at }
+import ./context { Context }
 import ./copy_folds { Progress, min_words_to_resume }
 import ./quotes { Citation, min_telling_words }
 
@@ -25,15 +26,9 @@ data Attempt {
 }
 
 // Follows the copies in one post.
-pub data Follower {
-  bodies: [Body],
-  index: read Concordance,
-  earlier_repeats: [List<Citation?>],
-  post: Size,
-  parent: Size?,
-  // The earlier post that stands in for the parent, if that's missing.
-  quoter: Size?,
-}
+pub data Follower { bodies: [Body], context: Context }
+
+fn Follower.copying(self) -> read Body { @bodies[@context.post] }
 
 pub data Copies {
   // What each of the post's paragraphs is an altered or a visible copy of.
@@ -49,7 +44,7 @@ pub fn Follower.follow(self, repeats: [Citation?]) -> Copies {
     runs = @find_runs(gap)
     var reached = gap.missing.words.start
     for at in gap.paragraphs.start..gap.paragraphs.end {
-      paragraph = @bodies[@post].paragraphs[at]
+      paragraph = @copying().paragraphs[at]
       if paragraph.depth > 0 { continue }
 
       missing = missing_at(gap, runs, paragraph.lines, reached)
@@ -68,7 +63,7 @@ pub fn Follower.follow(self, repeats: [Citation?]) -> Copies {
 // Returns the repeats that have to stay visible, since the copy leaves out what comes next. A short
 // line there may be a vote, as when "No" is cut from "Yes / No".
 pub fn Follower.find_votes(self, repeats: [Citation?], altered: [Alteration?]) -> List<Size> {
-  copying = @bodies[@post]
+  copying = @copying()
   var votes = List<Size>(), copied_below = Set<Position>()
   for at, paragraph in reverse copying.paragraphs {
     source = (repeats[at] else altered[at]?.citation else continue).source
@@ -86,8 +81,8 @@ pub fn Follower.find_votes(self, repeats: [Citation?], altered: [Alteration?]) -
 // Whether the message that a paragraph copies goes on after `source`. A header doesn't count if the
 // copy has one too, however unlike they are.
 fn Follower.has_more(self, at: Size, source: Passage) -> Bool {
-  (copying, original) = (@bodies[@post], @bodies[source.post])
-  end = copy_folds.excerpt_end(@bodies, source.start(), @parent) else original.words.size
+  (copying, original) = (@copying(), @bodies[source.post])
+  end = copy_folds.excerpt_end(@bodies, source.start(), @context.parent()) else original.words.size
   source.words.end < end
     and not (copying.paragraphs.get(at + 1)?.role == :header
       and original.lines[original.line_at(source.words.end)].role is :header)
@@ -97,12 +92,12 @@ fn Follower.has_more(self, at: Size, source: Passage) -> Bool {
 // such as "Yes." which happens to be how the next copied line starts.
 fn Follower.sure_source(self, at: Size, repeat: Citation?) -> Passage? {
   source = (try repeat).source
-  paragraph = @bodies[@post].paragraphs[at]
+  paragraph = @copying().paragraphs[at]
   if paragraph.depth > 0 or paragraph.lines.size() == 1 { return source }
 
   original = @bodies[source.post]
   end = source.words.end
-  last_line = @bodies[@post].lines[paragraph.lines.end - 1].words
+  last_line = @copying().lines[paragraph.lines.end - 1].words
   is_doubtful = not original.ends_line(end)
     and original.is_between_sentences(end)
     and original.is_between_sentences(end - last_line.size())
@@ -111,11 +106,11 @@ fn Follower.sure_source(self, at: Size, repeat: Citation?) -> Passage? {
 
 // A header ends a gap, since what's below it may be from the start of another message.
 fn Follower.find_gaps(self, sources: [Passage?]) -> List<Gap> {
-  paragraphs = @bodies[@post].paragraphs
+  paragraphs = @copying().paragraphs
   var gaps = List<Gap>(), progress = Progress {}
   for at, paragraph in paragraphs {
     if sources[at] is some(source) {
-      progress = progress.after_repeat(@bodies, paragraph, source, @parent)
+      progress = progress.after_repeat(@bodies, paragraph, source, @context.parent())
       continue
     }
 
@@ -145,7 +140,7 @@ fn Follower.find_gaps(self, sources: [Passage?]) -> List<Gap> {
 fn Follower.text_between(self, progress: Progress, next: Position?) -> Passage? {
   (from, excerpt_end) = if progress.follows_header {
     start = try @message_start(next)
-    (start, copy_folds.excerpt_end(@bodies, start, @parent))
+    (start, copy_folds.excerpt_end(@bodies, start, @context.parent()))
   } else {
     (try progress.resume, progress.excerpt_end)
   }
@@ -158,19 +153,19 @@ fn Follower.text_between(self, progress: Progress, next: Position?) -> Passage? 
 // Returns the start of the message that's copied below a header, which `next` is further on in.
 fn Follower.message_start(self, next: Position?) -> Position? {
   if next is some(place) {
-    stand_in = copy_folds.stand_in_at(@bodies, place, @parent)
+    stand_in = copy_folds.stand_in_at(@bodies, place, @context.parent())
     Position { ..place, word: stand_in?.words.start else 0 }
-  } else if @quoter is some(post) {
+  } else if @context.quoter is some(post) {
     Position { post, word: @bodies[post].stand_ins[0].words.start }
   } else {
-    Position { post: try @parent, word: 0 }
+    Position { post: try @context.parent(), word: 0 }
   }
 }
 
 // Finds the sentences in a gap that are copied exactly, in order.
 fn Follower.find_runs(self, gap: Gap) -> List<Run> {
   var runs = List<Run>()
-  for paragraph in @bodies[@post].paragraphs[gap.paragraphs.start..gap.paragraphs.end] {
+  for paragraph in @copying().paragraphs[gap.paragraphs.start..gap.paragraphs.end] {
     var lines = paragraph.lines
     while lines.size() > 0 {
       var attempt = Attempt { gap, lines, next_line: lines.start + 1 }
@@ -210,11 +205,16 @@ fn Follower.next_run(self, edit attempt: Attempt, edit runs: List<Run>) -> Run? 
 fn Follower.run_after(self, edit attempt: Attempt, reached: Size) -> Run? {
   Passage { post, words } = copy attempt.gap.missing
   source = @bodies[post]
-  line = Passage { post: @post, words: @bodies[@post].lines[attempt.lines.start].words }
+  line = Passage { post: @context.post, words: @copying().lines[attempt.lines.start].words }
   var from = reached
   while from < words.end {
-    start =
-      (try @index.search(@bodies, line, Position { post, word: from }, post, _ => true)).words.start
+    start = (try @context.index.search(
+      @bodies,
+      line,
+      Position { post, word: from },
+      post,
+      _ => true,
+    )).words.start
     sentence = source.sentences[source.sentence_at(start)]
     if sentence.start == start and @run_at(edit attempt, start) is some(run) {
       if is_enough_to_skip_to(source, run.source) { return run }
@@ -237,10 +237,10 @@ fn Follower.run_at(self, edit attempt: Attempt, start: Size) -> Run? {
   var next = Position { post: missing.post, word: start }
   for line in lines.start..lines.end {
     attempt.next_line = max(attempt.next_line, line)
-    words = @bodies[@post].lines[line].words
+    words = @copying().lines[line].words
     if next.word + words.size() > missing.words.end { return none }
 
-    next = (try match_at(@bodies, Passage { post: @post, words }, next)).end()
+    next = (try match_at(@bodies, Passage { post: @context.post, words }, next)).end()
     if @bodies[next.post].is_between_sentences(next.word) {
       return Run { lines: Span { ..lines, end: line + 1 }, source: Span { start, end: next.word } }
     }
@@ -318,8 +318,9 @@ fn Follower.is_answer(self, lines: Span, skipped: Passage, edge: Size) -> Bool {
 
 // Returns how these lines differ from the missing text, if they're a copy of some of it.
 fn Follower.compare(self, lines: Span, missing: Passage) -> Alteration? {
-  quote = Passage { post: @post, words: @bodies[@post].words_on(lines) }
-  found = try alterations.compare(@bodies, @index, quote, missing, @earlier_repeats[missing.post])
+  quote = Passage { post: @context.post, words: @copying().words_on(lines) }
+  found =
+    try alterations.compare(@bodies, @context.index, quote, missing, @context.earlier[missing.post])
   (source, copied) = (@bodies[missing.post], found.citation.source.words)
   if copied.start > missing.words.start and not is_enough_to_skip_to(source, copied) { return none }
 

@@ -2,6 +2,7 @@
 import ./alterations { Alteration }
 import ./body { Body, Span, StandIn }
 import ./concordance { Passage }
+import ./context { Context }
 import ./copy_folds { min_words_to_resume }
 import ./quotes { Citation }
 import ./thread { Post }
@@ -38,18 +39,12 @@ pub data Missing {
 }
 
 // Looks through one post, given what each of its paragraphs has been traced to.
-pub data Finder {
-  bodies: [Body],
-  posts: [Post],
-  post: Size,
-  // The earlier post that stands in for this one's parent.
-  quoter: Size?,
-  repeats: [Citation?],
-  altered: [Alteration?],
-}
+pub data Finder { bodies: [Body], context: Context, repeats: [Citation?], altered: [Alteration?] }
+
+fn Finder.quoting(self) -> read Body { @bodies[@context.post] }
 
 pub fn Finder.find(self) -> Missing {
-  quoting = @bodies[@post]
+  quoting = @quoting()
   var found = Missing {}
   for section in @find_copies() {
     found.stand_ins.push(StandIn { words: quoting.words_in(section), is_copy: true })
@@ -72,7 +67,7 @@ pub fn Finder.find(self) -> Missing {
 
 // Looks at a run of paragraphs that are quoted to one depth.
 fn Finder.add_excerpt(self, edit found: Missing, run: Span) {
-  quoting = @bodies[@post]
+  quoting = @quoting()
   untraced =
     List.filled_by(run.size(), offset => Size(run.start + offset)).filter(at => @source(at) is none)
   if untraced.is_empty() { return }
@@ -105,7 +100,7 @@ fn Finder.add_excerpt(self, edit found: Missing, run: Span) {
 
 // Returns the paragraphs of each copy of a missing message, which runs from one header to the next.
 fn Finder.find_copies(self) -> List<Span> {
-  paragraphs = @bodies[@post].paragraphs
+  paragraphs = @quoting().paragraphs
   var copies = List<Span>(), start = 0
   for end in 0..=paragraphs.size {
     if end < paragraphs.size and paragraphs[end].role is not :header { continue }
@@ -127,7 +122,7 @@ fn Finder.is_missing_copy(self, section: Span) -> Bool {
 
   var traced = List<Size>()
   for at in section.start..section.end {
-    is_marked = @bodies[@post].paragraphs[at].depth > 0 or @altered[at]?.is_wrapped_piece == true
+    is_marked = @quoting().paragraphs[at].depth > 0 or @altered[at]?.is_wrapped_piece == true
     if not is_marked and @source(at) is not none { traced.push(at) }
   }
 
@@ -142,11 +137,11 @@ fn Finder.is_missing_copy(self, section: Span) -> Bool {
 // Then they're two messages that share a closing, unless that one is the parent.
 fn Finder.starts_otherwise(self, section: Span, traced: Size) -> Bool {
   source = @source(traced) else return false
-  if source.post == @posts[@post].direct_parent() { return false }
+  if source.post == @context.direct_parent() { return false }
 
   start = @bodies[source.post].stand_in_at(source.words.start)?.words.start else 0
   for at in section.start..traced {
-    if @bodies[@post].paragraphs[at].is_own_remark() and @source(at) is none {
+    if @quoting().paragraphs[at].is_own_remark() and @source(at) is none {
       return source.words.start > start
     }
   }
@@ -156,8 +151,8 @@ fn Finder.starts_otherwise(self, section: Span, traced: Size) -> Bool {
 
 // Whether the copy is the parent with quote marks added, so that the other lines are answers.
 fn Finder.quotes_parent(self, section: Span) -> Bool {
-  paragraphs = @bodies[@post].paragraphs
-  parent = @posts[@post].direct_parent() else return false
+  paragraphs = @quoting().paragraphs
+  parent = @context.direct_parent() else return false
   if paragraphs[section.start].depth == 0 { return false }
 
   for at in section.start..section.end {
@@ -172,11 +167,11 @@ fn Finder.quotes_parent(self, section: Span) -> Bool {
 // quote marks may have left out the rest of it.
 fn Finder.may_be_from_missing(self, at: Size) -> Bool {
   source = @source(at) else return true
-  if source.post == @posts[@post].direct_parent() { return false }
+  if source.post == @context.direct_parent() { return false }
 
   original = @bodies[source.post]
   if original.depth_at(source.words.start) > 0 { return true }
-  if source.post == @quoter and original.stand_in_at(source.words.start) is not none {
+  if source.post == @context.quoter and original.stand_in_at(source.words.start) is not none {
     return false
   }
 
@@ -192,5 +187,5 @@ fn Finder.has_answers(self, section: Span, traced: [Size]) -> Bool {
   }
 
   traced.first() == section.start
-    and not @bodies[@post].paragraphs.any(each => each.is_own_remark() and not each.is_below_header)
+    and not @quoting().paragraphs.any(each => each.is_own_remark() and not each.is_below_header)
 }

@@ -8,10 +8,10 @@ import ./fold_rules {
   can_find, had_got_to, has_header_in, is_findable, is_first_said, is_folded_right,
   is_long_enough_to_find, last_repeat, may_fold, must_fold, starts_in_quotation,
 }
+import ./context { Context }
 import ./copy_folds { Progress }
 import ./mark_rules { is_remark_in }
 import ./places { Chooser, Request }
-import ./thread { Post }
 import ./wraps
 
 // Fewer words than this could match by chance.
@@ -25,19 +25,11 @@ pub data Citation {
   origin: Passage,
 }
 
-// Returns what each of a post's paragraphs repeats. `earlier_repeats` has that for the posts
-// before, and `quoter` is the one that stands in for its parent, if that's missing.
-pub fn find_repeats(
-  bodies: [Body],
-  index: Concordance,
-  posts: [Post],
-  post: Size,
-  quoter: Size?,
-  earlier_repeats: [List<Citation?>],
-) -> List<Citation?> {
-  proved require index.covers(bodies)
+// Returns what each of a post's paragraphs repeats.
+pub fn find_repeats(bodies: [Body], context: Context) -> List<Citation?> {
+  proved require context.index.covers(bodies)
 
-  Tracer { bodies, index, posts, earlier_repeats, post, parent: posts[post].parent, quoter }.trace()
+  Tracer { bodies, context }.trace()
 }
 
 // Returns the remarks that a quotation is about. Those leave out signatures and the like, and the
@@ -102,49 +94,42 @@ pub fn is_stand_in(bodies: [Body], remark: Passage) -> Bool {
 }
 
 // Traces the quotations of one post.
-type Tracer {
-  bodies: [Body],
-  index: read Concordance,
-  posts: [Post],
-  earlier_repeats: [List<Citation?>],
-  post: Size,
-  parent: Size?,
-  quoter: Size?,
-}
-  claim @index.covers(@bodies)
+type Tracer { bodies: [Body], context: Context }
+  claim @context.index.covers(@bodies)
 
 fn Tracer.trace(self) -> List<Citation?> {
-  claim is_folded_right(@bodies, @post, @parent, result)
+  claim is_folded_right(@bodies, @context.post, @context.parent(), result)
 
+  (post, parent) = (@context.post, @context.parent())
   var repeats = List<Citation?>(), progress = Progress {}, chooser = Chooser()
-  for at, paragraph in @bodies[@post].paragraphs {
-    invariant repeats.size == at and is_progress(progress, @bodies, @post, repeats)
+  for at, paragraph in @bodies[post].paragraphs {
+    invariant repeats.size == at and is_progress(progress, @bodies, post, repeats)
     invariant every index, found in repeats {
       if found is some(repeat) {
-        may_fold(@bodies, @post, @parent, repeats[..index], repeat)
-          and is_first_said(@bodies, @post, repeat.origin)
+        may_fold(@bodies, post, parent, repeats[..index], repeat)
+          and is_first_said(@bodies, post, repeat.origin)
       } else {
-        not must_fold(@bodies, @post, repeats[..index])
+        not must_fold(@bodies, post, repeats[..index])
       }
     }
 
-    quote = Passage { post: @post, words: paragraph.words }
+    quote = Passage { post, words: paragraph.words }
     found = if paragraph.depth > 0 {
       @find_source(edit chooser, quote, progress.resume, repeats)
     } else if paragraph.is_below_header {
-      copy_folds.find_source(@bodies, @index, quote, @parent, @quoter, progress)
+      copy_folds.find_source(@bodies, @context, quote, progress)
     } else {
       none
     }
 
     if found is some(source) {
       repeats.push(Citation { source, origin: @find_origin(edit chooser, quote, source) })
-      progress = progress.after_repeat(@bodies, paragraph, source, @parent)
+      progress = progress.after_repeat(@bodies, paragraph, source, parent)
     } else {
       progress = progress.after_mismatch(paragraph)
       if repeats.last() is some(some(above)) {
         // The quotation goes on from the end of a wrapped piece, though that isn't folded.
-        if wraps.find_piece(@bodies, @post, at, above) is some(piece) {
+        if wraps.find_piece(@bodies, post, at, above) is some(piece) {
           progress = Progress { ..progress, resume: piece.source.end(), unmatched: 0 }
         }
       }
@@ -177,7 +162,7 @@ fn Tracer.find_source(
   resume: Position?,
   above: [Citation?],
 ) -> Passage? {
-  proved require quote.post == @post
+  proved require quote.post == @context.post
   claim if result is some(found) { is_word_for_word(@bodies, quote, found) }
   claim if can_find(@bodies, quote, above.last() is some(some(_))) { result is not none }
 
@@ -188,28 +173,33 @@ fn Tracer.find_source(
 
   follows_fold = above.last() is some(some(_))
   must_start_sentence = follows_fold and quote.words.size() >= min_telling_words
-  if @quoter is some(post)
+  if @context.quoter is some(post)
       and @search(quote, Position { post, word: 0 }, post, follows_fold) is some(first) {
     request = Request { quote, repeats: above, first, is_stand_in: true, must_start_sentence }
-    best = chooser.choose(@bodies, @index, request)
+    best = chooser.choose(@bodies, @context.index, request)
     source = if is_too_short(@bodies, best) { first } else { best }
     if @bodies[post].stand_in_at(source.words.start) is not none { return source }
   }
 
   if @search_parent(quote, resume, follows_fold) is some(first) {
-    best =
-      chooser.choose(@bodies, @index, Request { quote, repeats: above, first, must_start_sentence })
+    best = chooser.choose(@bodies, @context.index, Request {
+      quote,
+      repeats: above,
+      first,
+      must_start_sentence,
+    })
+
     return if is_too_short(@bodies, best) { none } else { best }
   }
 
   if quote.words.size() < min_telling_words { return none }
-  @search(quote, Position { post: 0, word: 0 }, @post - 1, follows_fold)
+  @search(quote, Position { post: 0, word: 0 }, @context.post - 1, follows_fold)
 }
 
 fn Tracer.search_parent(self, quote: Passage, resume: Position?, follows_fold: Bool) -> Passage? {
   claim if result is some(found) { is_word_for_word(@bodies, quote, found) }
 
-  parent = try @parent
+  parent = try @context.parent()
   if resume is some(next) and next.post == parent {
     if @search(quote, next, parent, follows_fold) is some(found) { return found }
   }
@@ -242,7 +232,7 @@ fn Tracer.search(
     }
   }
 
-  @index.search(@bodies, quote, from, last_post, found => {
+  @context.index.search(@bodies, quote, from, last_post, found => {
     // Two folds that met in the middle of a sentence would hide that words were cut from it.
     not is_too_short(@bodies, found)
       and (not follows_fold or @bodies[found.post].is_between_sentences(found.words.start))
@@ -251,8 +241,8 @@ fn Tracer.search(
 
 // Follows some quoted words back, for as long as they lead to another quotation.
 fn Tracer.find_origin(self, edit chooser: Chooser, quote: Passage, source: Passage) -> Passage {
-  proved require quote.post == @post and is_word_for_word(@bodies, quote, source)
-  claim is_word_for_word(@bodies, quote, result) and is_first_said(@bodies, @post, result)
+  proved require quote.post == @context.post and is_word_for_word(@bodies, quote, source)
+  claim is_word_for_word(@bodies, quote, result) and is_first_said(@bodies, @context.post, result)
 
   var origin = source
   while @quoted_from(edit chooser, quote, origin) is some(earlier) { origin = earlier }
@@ -270,7 +260,7 @@ fn Tracer.quoted_from(self, edit chooser: Chooser, quote: Passage, passage: Pass
 
   index = @bodies[passage.post].paragraph_at(passage.words.start)
   paragraph = @bodies[passage.post].paragraphs[index]
-  if @earlier_repeats[passage.post][index] is some(repeat) {
+  if @context.earlier[passage.post][index] is some(repeat) {
     word = repeat.origin.words.start + passage.words.start - paragraph.words.start
     if match_at(@bodies, quote, Position { post: repeat.origin.post, word }) is some(found) {
       return found
@@ -280,11 +270,11 @@ fn Tracer.quoted_from(self, edit chooser: Chooser, quote: Passage, passage: Pass
   if not paragraph.is_quoted() or quote.words.size() < min_telling_words { return none }
 
   // That's a quotation that couldn't be traced as a whole, but this part of it may be.
-  if @posts[passage.post].parent is some(parent) {
+  if @context.posts[passage.post].parent is some(parent) {
     start = Position { post: parent, word: 0 }
     if @search(quote, start, parent, false) is some(first) {
-      request = Request { quote: passage, repeats: @earlier_repeats[passage.post], first }
-      return chooser.choose(@bodies, @index, request)
+      request = Request { quote: passage, repeats: @context.earlier[passage.post], first }
+      return chooser.choose(@bodies, @context.index, request)
     }
   }
 
