@@ -5,6 +5,8 @@ import diff
 import ./body { Body, Span }
 import ./concordance { Concordance, Passage, Position, match_at, max_telling_count }
 import ./context { Context }
+import ./findings { Alteration, Finding, if_foldable }
+import ./fold_rules { foldable }
 import ./places { Chooser, Request }
 import ./quotes { Citation, min_telling_words }
 import ./wraps
@@ -12,82 +14,75 @@ import ./wraps
 // A lone matching word that's further than this from the rest is a coincidence.
 const max_stray_distance = 3
 
-pub data Alteration {
-  citation: Citation,
-  // Each item of these lists is a run of words. Both are empty for an excerpt that's exact.
-  dropped: List<Passage> = [],
-  added: List<Passage> = [],
-  // Whether it's the end of the quoted line above it, and so needs no label of its own.
-  is_wrapped_piece: Bool = false,
-}
-
-// Returns how many of the original's words the quotation still has.
-pub fn Alteration.kept_count(self) -> Int {
-  @citation.source.words.size() - @dropped.sum(run => run.words.size())
-}
-
 // The indexes of a word in the parent and of the same word in the quotation.
 data Pair { said: Size, quoted: Size }
 
-// Returns an item for each of a post's paragraphs. `repeats` is what they repeat.
-pub fn find_all(bodies: [Body], context: Context, repeats: [Citation?]) -> List<Alteration?> {
-  Context { index, post, earlier, .. } = context
-  var found = List<Alteration?>(), above: Citation? = none, chooser = Chooser()
-  for at, paragraph in bodies[post].paragraphs {
-    quote = Passage { post, words: paragraph.words }
-    alteration: Alteration? = if paragraph.role is :divider or repeats[at] is not none {
-      none
-    } else if above is some(quoted) and wraps.find_piece(bodies, post, at, quoted) is some(piece) {
-      is_whole = piece.origin.words.size() == quote.words.size()
-      if is_whole { Alteration { citation: piece, is_wrapped_piece: true } } else { none }
-    } else if paragraph.depth == 0 {
-      none
-    } else if found.last() is some(some(piece))
-        and find_after_piece(bodies, quote, piece, earlier) is some(rest) {
-      rest
-    } else if context.parent() is some(source) {
-      likest = find(bodies, index, quote, source, earlier[source])
-      if find_excerpt(bodies, index, quote, source, likest) is some(first) {
-        best = chooser.choose(bodies, index, Request { quote, repeats, first })
-        origin = origin_of(bodies[source], best, earlier[source])
-        Alteration { citation: Citation { source: best, origin } }
-      } else {
-        likest
-      }
-    } else {
-      none
-    }
+// Adds to a post's repeats a finding for each wrapped piece, and for each quotation with marks that
+// stays visible and can be traced.
+pub fn with_visible_quotations(
+  bodies: [Body],
+  context: Context,
+  take findings: List<Finding?>,
+) -> List<Finding?> {
+  claim foldable(result) == foldable(old findings)
 
-    above = repeats[at] else alteration?.citation
-    found.push(alteration)
+  var chooser = Chooser()
+  for at in 0..findings.size {
+    invariant foldable(findings) == foldable(old findings)
+
+    if findings[at] is none {
+      findings[at] = find_visible(bodies, context, edit chooser, findings, at)
+    }
   }
 
-  found
+  findings
 }
 
-pub spec fn cited(repeats: [Citation?], altered: [Alteration?]) -> [Citation?] {
-  range_list(0, repeats.size)
-    .map(at => (repeats.get(at) else none) else (altered.get(at) else none)?.citation)
-}
-
-// Returns what each of a post's paragraphs quotes, whether it's folded or not.
-pub fn citations(repeats: [Citation?], altered: [Alteration?]) -> List<Citation?> {
-  claim result == cited(repeats, altered)
-
-  List.filled_by(repeats.size, at => repeats[at] else altered[at]?.citation)
-}
-
-// A few words that go on from a wrapped piece are from there, whatever twins they have.
-fn find_after_piece(
+// Traces a paragraph that's no repeat. Those above it have their findings already.
+fn find_visible(
   bodies: [Body],
-  quote: Passage,
-  above: Alteration,
-  repeats: [List<Citation?>],
-) -> Alteration? {
-  if not above.is_wrapped_piece { return none }
-  source = try match_at(bodies, quote, above.citation.source.end())
-  origin = origin_of(bodies[source.post], source, repeats[source.post])
-  Alteration { citation: Citation { source, origin } }
+  context: Context,
+  edit chooser: Chooser,
+  findings: [Finding?],
+  at: Size,
+) -> Finding? {
+  claim if_foldable(result) is none
+
+  Context { index, post, earlier, .. } = context
+  paragraph = bodies[post].paragraphs[at]
+  if paragraph.role is :divider { return none }
+
+  quote = Passage { post, words: paragraph.words }
+  if findings.get(at - 1) is some(some(above)) {
+    if wraps.find_piece(bodies, post, at, above.citation) is some(piece) {
+      is_whole = piece.origin.words.size() == quote.words.size()
+      return if is_whole { Finding { citation: piece, kind: :wrapped_piece } } else { none }
+    }
+
+    // A few words that go on from a wrapped piece are from there, whatever twins they have.
+    if paragraph.depth > 0
+        and above.kind is :wrapped_piece
+        and match_at(bodies, quote, above.citation.source.end()) is some(source) {
+      return excerpt_of(bodies, source, earlier[source.post])
+    }
+  }
+
+  if paragraph.depth == 0 { return none }
+
+  parent = try context.parent()
+  likest = find(bodies, index, quote, parent, earlier[parent])
+  first = find_excerpt(bodies, index, quote, parent, likest) else return likest
+  excerpt_of(
+    bodies,
+    chooser.choose(bodies, index, Request { quote, findings, first }),
+    earlier[parent],
+  )
+}
+
+// `findings` are those of the post that has `source`.
+fn excerpt_of(bodies: [Body], source: Passage, findings: [Finding?]) -> Finding {
+  origin = origin_of(bodies[source.post], source, findings)
+  Finding { citation: Citation { source, origin }, kind: :excerpt }
 }
 
 // Compares a quotation with its parent. Returns none unless that has more than half of its words.
@@ -96,10 +91,10 @@ fn find(
   index: Concordance,
   quote: Passage,
   parent: Size,
-  parent_repeats: [Citation?],
-) -> Alteration? {
+  parent_findings: [Finding?],
+) -> Finding? {
   all = Passage { post: parent, words: Span { start: 0, end: bodies[parent].words.size } }
-  found = try compare(bodies, index, quote, all, parent_repeats)
+  found = try compare(bodies, index, quote, all, parent_findings)
   if found.kept_count() * 2 > quote.words.size() { found } else { none }
 }
 
@@ -110,7 +105,7 @@ fn find_excerpt(
   index: Concordance,
   quote: Passage,
   parent: Size,
-  likest: Alteration?,
+  likest: Finding?,
 ) -> Passage? {
   is_all_kept = likest?.kept_count() == quote.words.size()
   if not is_all_kept and quote.words.size() >= min_telling_words { return none }
@@ -118,14 +113,16 @@ fn find_excerpt(
 }
 
 // Compares a quotation with the part of `text` that's most like it, however little that is.
-// `repeats` are those of the post that has `text`.
+// `findings` are those of the post that has `text`.
 pub fn compare(
   bodies: [Body],
   index: Concordance,
   quote: Passage,
   text: Passage,
-  repeats: [Citation?],
-) -> Alteration? {
+  findings: [Finding?],
+) -> Finding? {
+  claim if_foldable(result) is none
+
   source = bodies[text.post]
   count = quote.words.size()
   start = try likeliest_start(bodies, index, quote, text)
@@ -152,10 +149,15 @@ pub fn compare(
   }
 
   copied = Passage { ..text, words: said }
-  Alteration {
-    citation: Citation { source: copied, origin: origin_of(source, copied, repeats) },
-    dropped: gaps(copied, pairs.map(pair => pair.said)),
-    added: gaps(quote, pairs.map(pair => pair.quoted)),
+  dropped = gaps(copied, pairs.map(pair => pair.said))
+  added = gaps(quote, pairs.map(pair => pair.quoted))
+  Finding {
+    citation: Citation { source: copied, origin: origin_of(source, copied, findings) },
+    kind: if dropped.is_empty() and added.is_empty() {
+      :excerpt
+    } else {
+      :altered(Alteration { dropped, added })
+    },
   }
 }
 
@@ -218,11 +220,11 @@ fn without_strays(pairs: [Pair]) -> List<Pair> {
 }
 
 // If the parent was itself only quoting there, returns what it quoted.
-fn origin_of(source: Body, copied: Passage, repeats: [Citation?]) -> Passage {
+fn origin_of(source: Body, copied: Passage, findings: [Finding?]) -> Passage {
   if not source.own_remarks_in(copied.words).is_empty() { return copied }
 
   index = source.paragraph_at(copied.words.start)
-  origin = repeats[index]?.origin else return copied
+  origin = if_foldable(findings[index])?.origin else return copied
   start = origin.words.start + copied.words.start - source.paragraphs[index].words.start
   Passage {
     ..origin,

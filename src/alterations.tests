@@ -2,13 +2,18 @@ import ./discussion { Discussion }
 import ./mail { Message }
 import ./samples { numbered, opening, reply }
 
+fn changes_in(found: Finding) -> Alteration {
+  if found.kind is :altered(changes) { changes } else { Alteration { dropped: [], added: [] } }
+}
+
 // Says what the last message's first paragraph was taken from, and what it drops and adds.
 fn described(messages: [Message]) -> Text {
   whole = Discussion.new(messages)
-  found = whole.alterations[messages.size - 1][0] else return "unknown"
+  found = whole.findings[messages.size - 1][0] else return "unknown"
+  expect found.kind is not :repeat
   origin = found.citation.origin
-  changes = found.dropped.map(run => " -{whole.words_of(run, 80)}")
-    + found.added.map(run => " +{whole.words_of(run, 80)}")
+  changes = changes_in(found).dropped.map(run => " -{whole.words_of(run, 80)}")
+    + changes_in(found).added.map(run => " +{whole.words_of(run, 80)}")
   "{whole.sender(origin.post)}: {whole.preview(origin, 80)}{changes.join("")}"
 }
 
@@ -81,10 +86,13 @@ test "what's dropped and added accounts for the whole difference" (
 ) {
   whole =
     Discussion.new([opening("Ann", written(said)), reply("Bob", "Ann", "> {written(quoted)}")])
-  some(some(found)) = whole.alterations[1].first() else return
-  kept_of_quote =
-    kept(whole, Passage { post: 1, words: Span { start: 0, end: quoted.size } }, found.added)
-  expect kept(whole, found.citation.source, found.dropped) == kept_of_quote
+  some(some(found)) = whole.findings[1].first() else return
+  kept_of_quote = kept(
+    whole,
+    Passage { post: 1, words: Span { start: 0, end: quoted.size } },
+    changes_in(found).added,
+  )
+  expect kept(whole, found.citation.source, changes_in(found).dropped) == kept_of_quote
 }
 
 fn kept(whole: Discussion, passage: Passage, runs: [Passage]) -> List<Text> {

@@ -2,28 +2,25 @@
 //
 // Text without quote marks counts as the sender's own until it's found in an earlier message, and
 // that may show one paragraph to be several. So the posts are settled in turn, oldest first.
-import ./alterations { Alteration }
+import ./alterations
 import ./body { Body, Paragraph, Span, are_unsettled, has_same_paragraphs, has_same_text }
 import ./concordance { Concordance, Passage, Position }
 import ./context { Context }
 import ./copy_gaps { Follower }
-import ./fold_rules { is_folded_right }
+import ./findings { Finding, if_foldable, is_folded }
+import ./fold_rules { foldable, is_folded_right }
 import ./missing { Finder, Missing, Quoters }
-import ./quotes { Citation }
+import ./quotes
 import ./thread { Post }
 import ./wraps
 
-// Each list has an item for each paragraph of each post.
-pub data Findings { repeats: List<List<Citation?>>, alterations: List<List<Alteration?>> }
-
 // Whether no paragraph that was traced to an earlier message counts as the sender's or as a missing
 // message's, and no other is taken for a quotation unless it has quote marks or is below a header.
-pub spec fn is_marked(copying: Body, repeats: [Citation?], altered: [Alteration?]) -> Bool {
+pub spec fn is_marked(copying: Body, findings: [Finding?]) -> Bool {
   opaque
-  repeats.size == altered.size == copying.paragraphs.size
-    and every at, paragraph in copying.paragraphs {
-      has_right_role(paragraph, is_traced: repeats[at] is not none or altered[at] is not none)
-    }
+  findings.size == copying.paragraphs.size and every at, paragraph in copying.paragraphs {
+    has_right_role(paragraph, is_traced: findings[at] is not none)
+  }
 }
 
 spec fn has_right_role(paragraph: Paragraph, is_traced: Bool) -> Bool {
@@ -37,47 +34,42 @@ spec fn has_right_role(paragraph: Paragraph, is_traced: Bool) -> Bool {
 }
 
 // Splits each body's paragraphs where their author changes, and marks those that were copied.
-pub fn settle(posts: [Post], edit bodies: [Body], index: Concordance) -> Findings {
+// Returns each post's findings.
+pub fn settle(posts: [Post], edit bodies: [Body], index: Concordance) -> List<List<Finding?>> {
   proved require posts.size == bodies.size and index.covers(bodies)
   proved require every each in bodies { are_unsettled(each.paragraphs) }
   claim bodies.size == (old bodies).size
   claim every post, each in bodies { has_same_text(each, (old bodies)[post]) }
-  claim result.repeats.size == result.alterations.size == bodies.size
-  claim every post, each in bodies {
-    is_marked(each, result.repeats[post], result.alterations[post])
+  claim result.size == bodies.size
+  claim every post, each in bodies { is_marked(each, result[post]) }
+  claim every post, each in result {
+    is_folded_right(bodies, post, posts[post].parent, foldable(each))
   }
 
-  claim every post, repeats in result.repeats {
-    is_folded_right(bodies, post, posts[post].parent, repeats)
-  }
-
-  var found = Findings { repeats: [], alterations: [] }, quoters = Quoters.new()
+  var earlier = List<List<Finding?>>(), quoters = Quoters.new()
   for post in 0..bodies.size {
-    invariant bodies.size == (old bodies).size and found.repeats.size == post
-    invariant found.alterations.size == post
+    invariant bodies.size == (old bodies).size and earlier.size == post
     invariant every at in post..bodies.size { are_unsettled(bodies[at].paragraphs) }
 
     // The posts that are settled stay right, since each turn only changes a later one.
-    invariant every at, repeats in found.repeats {
-      is_folded_right(bodies, at, posts[at].parent, repeats)
+    invariant every at, each in earlier {
+      is_folded_right(bodies, at, posts[at].parent, foldable(each))
     }
 
     spec before = bodies
     quoter = quoters.for_parent_of(posts[post])
-    reading =
-      settle_post(edit bodies, Context { index, posts, post, quoter, earlier: found.repeats })
+    reading = settle_post(edit bodies, Context { index, posts, post, quoter, earlier })
     quoters.add(bodies, posts, post)
-    prove every at, repeats in found.repeats {
-      is_folded_right(bodies, at, posts[at].parent, repeats)
+    prove every at, each in earlier {
+      is_folded_right(bodies, at, posts[at].parent, foldable(each))
     } by {
-      fold_rules.is_still_folded_right(before, bodies, at, posts[at].parent, repeats)
+      fold_rules.is_still_folded_right(before, bodies, at, posts[at].parent, foldable(each))
     }
 
-    found.repeats.push(take reading.repeats)
-    found.alterations.push(take reading.altered)
+    earlier.push(take reading.findings)
   }
 
-  found
+  earlier
 }
 
 fn settle_post(edit bodies: [Body], context: Context) -> Reading {
@@ -85,8 +77,8 @@ fn settle_post(edit bodies: [Body], context: Context) -> Reading {
   claim bodies.size == (old bodies).size
     and has_same_text(bodies[context.post], (old bodies)[context.post])
   claim every at, each in bodies { at == context.post or each == (old bodies)[at] }
-  claim is_folded_right(bodies, context.post, context.parent(), result.repeats)
-  claim is_marked(bodies[context.post], result.repeats, result.altered)
+  claim is_folded_right(bodies, context.post, context.parent(), foldable(result.findings))
+  claim is_marked(bodies[context.post], result.findings)
 
   reading = read_with_bare_copies(edit bodies, context)
   spec unmarked = bodies
@@ -96,7 +88,7 @@ fn settle_post(edit bodies: [Body], context: Context) -> Reading {
     bodies,
     context.post,
     context.parent(),
-    reading.repeats,
+    foldable(reading.findings),
   )
   reading
 }
@@ -115,8 +107,8 @@ spec fn is_read(bodies: [Body], before: [Body], context: Context, reading: Readi
     and (every at, each in bodies { at == post or each == before[at] })
     and has_same_text(bodies[post], before[post])
     and are_unsettled(bodies[post].paragraphs)
-    and is_folded_right(bodies, post, posts[post].parent, reading.repeats)
-    and reading.altered.size == reading.repeats.size == bodies[post].paragraphs.size
+    and is_folded_right(bodies, post, posts[post].parent, foldable(reading.findings))
+    and reading.findings.size == bodies[post].paragraphs.size
 }
 
 // A "wrote:" line with no quote marks below it starts a copy if the next paragraph is then folded.
@@ -136,7 +128,7 @@ fn read_with_bare_copies(edit bodies: [Body], context: Context) -> Reading {
     before = copy bodies[post]
     bodies[post].start_copies_at(headers)
     trial = split_and_read(edit bodies, context)
-    kept = headers.filter(lines => is_folded(bodies[post], trial, lines.end))
+    kept = headers.filter(lines => is_line_folded(bodies[post], trial, lines.end))
     if kept.size == headers.size { return trial }
 
     bodies[post] = before
@@ -150,13 +142,12 @@ fn read_with_bare_copies(edit bodies: [Body], context: Context) -> Reading {
 fn may_start_copy(bodies: [Body], context: Context, lines: Span, reading: Reading) -> Bool {
   Context { index, post, .. } = context
   next = Passage { post, words: bodies[post].lines[lines.end].words }
-  not is_folded(bodies[post], reading, lines.start)
+  not is_line_folded(bodies[post], reading, lines.start)
     and index.search(bodies, next, Position { post: 0, word: 0 }, post - 1, _ => true) is not none
 }
 
-fn is_folded(copying: Body, reading: Reading, line: Size) -> Bool {
-  at = copying.paragraph_at(copying.lines[line].words.start)
-  reading.repeats[at] is not none and reading.altered[at] is none
+fn is_line_folded(copying: Body, reading: Reading, line: Size) -> Bool {
+  is_folded(reading.findings[copying.paragraph_at(copying.lines[line].words.start)])
 }
 
 fn split_and_read(edit bodies: [Body], context: Context) -> Reading {
@@ -171,7 +162,7 @@ fn split_and_read(edit bodies: [Body], context: Context) -> Reading {
   }
 
   // This comes second, since the parts of a paragraph that was just split may be repeats.
-  inherited = repeated_turns(bodies, post, reading.repeats)
+  inherited = repeated_turns(bodies, post, reading.findings)
   if not inherited.is_empty() {
     bodies[post].start_paragraphs_at(inherited)
     reading = read_post(bodies, context)
@@ -182,15 +173,14 @@ fn split_and_read(edit bodies: [Body], context: Context) -> Reading {
 
 fn mark_copies(edit copying: Body, reading: Reading) {
   proved require are_unsettled(copying.paragraphs)
-  proved require reading.repeats.size == reading.altered.size == copying.paragraphs.size
+  proved require reading.findings.size == copying.paragraphs.size
   claim has_same_paragraphs(copying, old copying)
-  claim is_marked(copying, reading.repeats, reading.altered)
+  claim is_marked(copying, reading.findings)
 
-  citations = alterations.citations(reading.repeats, reading.altered)
-  for at, citation in citations {
+  for at, finding in reading.findings {
     invariant every index, paragraph in copying.paragraphs {
       if index < at {
-        has_right_role(paragraph, is_traced: citations[index] is not none)
+        has_right_role(paragraph, is_traced: reading.findings[index] is not none)
       } else {
         paragraph.role is not :copied | :stand_in
       }
@@ -198,11 +188,11 @@ fn mark_copies(edit copying: Body, reading: Reading) {
 
     paragraph = copy copying.paragraphs[at]
     is_in_missing_copy = paragraph.is_below_header and reading.missing.copied.has(at)
-    if citation is none
+    if finding is none
         and (paragraph.depth > 0 or is_in_missing_copy)
         and reading.missing.remarks.has(at) {
       copying.mark_as_quoted(at, :stand_in)
-    } else if paragraph.depth == 0 and (citation is not none or is_in_missing_copy) {
+    } else if paragraph.depth == 0 and (finding is not none or is_in_missing_copy) {
       copying.mark_as_quoted(at, :copied)
     }
   }
@@ -213,8 +203,7 @@ fn mark_copies(edit copying: Body, reading: Reading) {
 
 // What one post's paragraphs quote, as they're split so far.
 data Reading {
-  repeats: List<Citation?>,
-  altered: List<Alteration?>,
+  findings: List<Finding?>,
   // The lines inside paragraphs at which the sender's words, or a missing message's, start or stop.
   turns: List<Size>,
   missing: Missing,
@@ -222,35 +211,31 @@ data Reading {
 
 fn read_post(bodies: [Body], context: Context) -> Reading {
   proved require context.post < context.posts.size and context.index.covers(bodies)
-  claim is_folded_right(bodies, context.post, context.parent(), result.repeats)
-  claim result.altered.size == result.repeats.size == bodies[context.post].paragraphs.size
+  claim is_folded_right(bodies, context.post, context.parent(), foldable(result.findings))
+  claim result.findings.size == bodies[context.post].paragraphs.size
 
-  repeats = quotes.find_repeats(bodies, context)
-  quoted = alterations.find_all(bodies, context, repeats)
   follower = Follower { bodies, context }
+  repeats = quotes.find_repeats(bodies, context)
   copied = follower.follow(repeats)
-  var altered = List.filled_by(repeats.size, at => quoted[at] else copied.altered[at])
-  turns =
-    copied.turns + wraps.answer_lines(bodies, context.post, alterations.citations(repeats, altered))
-
-  lost = Finder { bodies, context, repeats, altered }.find()
+  sure = alterations.with_visible_quotations(bodies, context, repeats)
+  likely = List.filled_by(sure.size, at => sure[at] else copied.guesses[at])
+  lost = Finder { bodies, context, findings: likely }.find()
 
   // If part of a missing message was taken for a copy of some other text, that was a mistake.
-  for at in lost.copied { altered[at] = quoted[at] }
-
-  for at in follower.find_votes(repeats, altered) {
-    altered[at] = repeats[at].map(citation => Alteration { citation })
+  kept = List.filled_by(sure.size, at => if lost.copied.has(at) { sure[at] } else { likely[at] })
+  Reading {
+    findings: follower.with_votes(kept),
+    turns: copied.turns + wraps.answer_lines(bodies, context.post, likely) + lost.turns,
+    missing: lost,
   }
-
-  Reading { repeats, altered, turns: turns + lost.turns, missing: lost }
 }
 
 // Returns the lines inside repeats at which an earlier sender's words start or stop, so that each
 // part can be traced to who typed it.
-fn repeated_turns(bodies: [Body], post: Size, repeats: [Citation?]) -> List<Size> {
+fn repeated_turns(bodies: [Body], post: Size, findings: [Finding?]) -> List<Size> {
   var turns = List<Size>()
-  for at, repeat in repeats {
-    source = repeat?.source else continue
+  for at, finding in findings {
+    source = if_foldable(finding)?.source else continue
     copied = bodies[source.post]
     last = copied.paragraph_at(source.words.end - 1)
     for index in copied.paragraph_at(source.words.start)..last {

@@ -1,7 +1,7 @@
 // What the reading of one post goes by. The bodies are passed beside it, since reading a post may
 // split its paragraphs.
 import ./concordance { Concordance }
-import ./quotes { Citation }
+import ./findings { Finding }
 import ./thread { Post }
 
 pub data Context {
@@ -11,8 +11,8 @@ pub data Context {
   post: Size,
   // The earlier post that stands in for its parent, if that's missing.
   quoter: Size?,
-  // What each paragraph of each post before it repeats.
-  earlier: [List<Citation?>],
+  // The findings of each post before it.
+  earlier: [List<Finding?>],
 }
 
 pub fn Context.parent(self) -> Size? { @posts[@post].parent }

@@ -1,6 +1,7 @@
 import ./discussion { Discussion }
 import ./mail { Message }
 import ./samples { copied, header, marks, numbered, opening, own_words, reply, shown }
+import ./findings
 
 const first = "The first thing that we need is a date for the launch."
 const second = "The second thing that we need is a person to run it."
@@ -12,7 +13,7 @@ fn visible(messages: [Message]) -> List<Text> {
   post = messages.size - 1
   var found = List<Text>()
   for index, paragraph in whole.bodies[post].paragraphs {
-    if whole.folded(post)[index] is none and paragraph.role is not :header {
+    if not findings.is_folded(whole.findings[post][index]) and paragraph.role is not :header {
       found.push(whole.bodies[post].text_of(paragraph.words))
     }
   }
@@ -53,7 +54,7 @@ test "a copy is found when its message isn't named as the parent" {
 test "a copy of a copy leads to who first said each part, and isn't taken for the sender's" {
   bob = reply("Bob", "Ann", "Fine.\n\n{header}\n\n{ann.text}")
   whole = Discussion.new([ann, bob, reply("Cy", "Bob", "{header}\n\n{bob.text}")])
-  expect whole.repeats[2].map(repeat => repeat?.origin.post) == [none, 1, 1, 0, 0, 0, 0]
+  expect samples.folded_from(whole, 2) == [none, 1, 1, 0, 0, 0, 0]
   expect whole.gist(2) is none and whole.exchanges.all(made => made.is_empty())
 }
 

@@ -3,12 +3,14 @@
 //
 // An answer often echoes the question. So a paragraph is only compared with the text that would
 // otherwise be missing from the copy at that place.
-import ./alterations { Alteration }
+import ./alterations
 import ./body { Body, Span }
 import ./concordance { Concordance, Passage, Position, match_at }
 import ./context { Context }
 import ./copy_folds { Progress, min_words_to_resume }
-import ./quotes { Citation, min_telling_words }
+import ./findings { Finding, if_foldable, is_folded }
+import ./fold_rules { foldable }
+import ./quotes { min_telling_words }
 
 // Paragraphs in a row that aren't folded, and the text that the folds around them leave out.
 data Gap { paragraphs: Span, missing: Passage }
@@ -31,15 +33,17 @@ pub data Follower { bodies: [Body], context: Context }
 fn Follower.copying(self) -> read Body { @bodies[@context.post] }
 
 pub data Copies {
-  // What each of the post's paragraphs is an altered or a visible copy of.
-  altered: List<Alteration?>,
+  // What each of the post's paragraphs seems to be an altered or a visible copy of.
+  guesses: List<Finding?>,
   // The lines inside paragraphs at which an answer starts, or the copy goes on after one.
   turns: List<Size> = [],
 }
 
-// Reads the gaps between the post's folds. `repeats` is what its paragraphs repeat.
-pub fn Follower.follow(self, repeats: [Citation?]) -> Copies {
-  var found = Copies { altered: List.filled(repeats.size, none) }
+// Reads the gaps between the post's folds. `repeats` has no findings but those.
+pub fn Follower.follow(self, repeats: [Finding?]) -> Copies {
+  claim every guess in result.guesses { if_foldable(guess) is none }
+
+  var found = Copies { guesses: List.filled(repeats.size, none) }
   for gap in @find_gaps(List.filled_by(repeats.size, at => @sure_source(at, repeats[at]))) {
     runs = @find_runs(gap)
     var reached = gap.missing.words.start
@@ -50,9 +54,9 @@ pub fn Follower.follow(self, repeats: [Citation?]) -> Copies {
       missing = missing_at(gap, runs, paragraph.lines, reached)
       if @find_turns(paragraph.lines, runs_in(runs, paragraph.lines), missing) is some(turns) {
         found.turns += turns
-      } else if repeats[at] is none and @compare(paragraph.lines, missing) is some(alteration) {
-        reached = alteration.citation.source.words.end
-        found.altered[at] = alteration
+      } else if repeats[at] is none and @compare(paragraph.lines, missing) is some(guess) {
+        reached = guess.citation.source.words.end
+        found.guesses[at] = guess
       }
     }
   }
@@ -60,22 +64,27 @@ pub fn Follower.follow(self, repeats: [Citation?]) -> Copies {
   found
 }
 
-// Returns the repeats that have to stay visible, since the copy leaves out what comes next. A short
-// line there may be a vote, as when "No" is cut from "Yes / No".
-pub fn Follower.find_votes(self, repeats: [Citation?], altered: [Alteration?]) -> List<Size> {
+// Makes a vote of each repeat that has to stay visible, since the copy leaves out what comes next.
+// A short line there may be a choice, as when "No" is cut from "Yes / No".
+pub fn Follower.with_votes(self, take findings: List<Finding?>) -> List<Finding?> {
+  claim foldable(result) == foldable(old findings)
+
   copying = @copying()
-  var votes = List<Size>(), copied_below = Set<Position>()
+  var copied_below = Set<Position>()
   for at, paragraph in reverse copying.paragraphs {
-    source = (repeats[at] else altered[at]?.citation else continue).source
+    invariant foldable(findings) == foldable(old findings)
+
+    edit finding = findings[at] else continue
+    source = copy finding.citation.source
     is_short = copying.lines[paragraph.lines.end - 1].words.size() < min_words_to_resume
-    if paragraph.depth == 0 and repeats[at] is not none and is_short {
-      if not copied_below.has(source.end()) and @has_more(at, source) { votes.push(at) }
+    if paragraph.depth == 0 and finding.kind is :repeat and is_short {
+      if not copied_below.has(source.end()) and @has_more(at, source) { finding.kind = :vote }
     }
 
     copied_below.add(source.start())
   }
 
-  votes
+  findings
 }
 
 // Whether the message that a paragraph copies goes on after `source`. A header doesn't count if the
@@ -90,8 +99,8 @@ fn Follower.has_more(self, at: Size, source: Passage) -> Bool {
 
 // Returns what a paragraph repeats, unless its last line needs a closer look. That may be an answer
 // such as "Yes." which happens to be how the next copied line starts.
-fn Follower.sure_source(self, at: Size, repeat: Citation?) -> Passage? {
-  source = (try repeat).source
+fn Follower.sure_source(self, at: Size, repeat: Finding?) -> Passage? {
+  source = try repeat?.citation.source
   paragraph = @copying().paragraphs[at]
   if paragraph.depth > 0 or paragraph.lines.size() == 1 { return source }
 
@@ -317,7 +326,9 @@ fn Follower.is_answer(self, lines: Span, skipped: Passage, edge: Size) -> Bool {
 }
 
 // Returns how these lines differ from the missing text, if they're a copy of some of it.
-fn Follower.compare(self, lines: Span, missing: Passage) -> Alteration? {
+fn Follower.compare(self, lines: Span, missing: Passage) -> Finding? {
+  claim if_foldable(result) is none
+
   quote = Passage { post: @context.post, words: @copying().words_on(lines) }
   found =
     try alterations.compare(@bodies, @context.index, quote, missing, @context.earlier[missing.post])

@@ -1,11 +1,11 @@
 // Everything that's known about the messages, whatever the screen shows of it.
-import ./alterations { Alteration }
 import ./answers { Exchange, Marks }
 import ./authorship { is_marked }
 import ./body { Body, Span }
 import ./concordance { Concordance, Passage }
 import ./doubles { are_shown_once }
-import ./fold_rules { is_folded_right }
+import ./findings { Finding, if_foldable, is_folded }
+import ./fold_rules { foldable, is_folded_right }
 import ./mail { Message }
 import ./mark_rules { Mark, are_marks_of, are_targets, is_answered_right, is_made }
 import ./quotes { Citation }
@@ -21,10 +21,8 @@ pub type Discussion {
   pub readonly replies: List<List<Size>>,
   pub readonly bodies: List<Body>,
   pub readonly index: Concordance,
-  // What each of a post's paragraphs repeats.
-  pub readonly repeats: List<List<Citation?>>,
-  // What each of its quoted paragraphs that stay visible is most like. That's exact for a repeat.
-  pub readonly alterations: List<List<Alteration?>>,
+  // What each of a post's paragraphs has been traced to, and how.
+  pub readonly findings: List<List<Finding?>>,
   // Its sign-offs that are repeats, in order.
   pub readonly sign_offs: List<List<SignOff>>,
   // Its body as it was before those were found, when they still counted as remarks.
@@ -37,8 +35,7 @@ pub type Discussion {
 }
   claim @thread.posts.size
     == @bodies.size
-    == @repeats.size
-    == @alterations.size
+    == @findings.size
     == @sign_offs.size
     == @unsigned.size
     == @targets.size
@@ -46,18 +43,16 @@ pub type Discussion {
     == @marks.size
   claim every index, post in @thread.posts { @bodies[index].text == post.message.text }
   claim every index, post in @thread.posts {
-    is_folded_right(@bodies, index, post.parent, @repeats[index])
+    is_folded_right(@bodies, index, post.parent, foldable(@findings[index]))
   }
-  claim every post, each in @bodies { is_marked(each, @repeats[post], @alterations[post]) }
+  claim every post, each in @bodies { is_marked(each, @findings[post]) }
   claim every post, each in @sign_offs {
     are_sign_offs(@thread.posts, @bodies, post, each) and have_their_role(@bodies[post], each)
   }
   claim every post, each in @sign_offs {
     only_signs_off(@bodies[post], @unsigned[post], each) and spare_replies(@unsigned[post], each)
   }
-  claim every post, each in @targets {
-    are_targets(@bodies, post, @repeats[post], @alterations[post], each)
-  }
+  claim every post, each in @targets { are_targets(@bodies, post, @findings[post], each) }
 
   claim every post, made in @exchanges { is_answered_right(@bodies, post, @targets[post], made) }
 
@@ -72,27 +67,25 @@ pub fn Discussion.new(messages: [Message]) -> Discussion {
   found = authorship.settle(whole.posts, edit bodies, index)
   spec unsigned = bodies
   signed = sign_offs.settle(whole.posts, edit bodies)
-  prove every post, repeats in found.repeats {
-    is_folded_right(bodies, post, whole.posts[post].parent, repeats)
+  prove every post, each in found {
+    is_folded_right(bodies, post, whole.posts[post].parent, foldable(each))
   } by {
-    fold_rules.is_still_folded_right(unsigned, bodies, post, whole.posts[post].parent, repeats)
+    fold_rules.is_still_folded_right(
+      unsigned,
+      bodies,
+      post,
+      whole.posts[post].parent,
+      foldable(each),
+    )
   }
 
-  prove every post, each in bodies {
-    is_marked(each, found.repeats[post], found.alterations[post])
-  }
+  prove every post, each in bodies { is_marked(each, found[post]) }
 
   addressed = targets.find_all(bodies, index, found)
   prove every post, each in addressed {
     every at, paragraph in bodies[post].paragraphs { each[at] is none or paragraph.is_quoted() }
   } by {
-    mark_rules.only_quotations_have_targets(
-      bodies,
-      post,
-      found.repeats[post],
-      found.alterations[post],
-      each,
-    )
+    mark_rules.only_quotations_have_targets(bodies, post, found[post], each)
   }
 
   exchanges = List.filled_by(bodies.size, post => {
@@ -108,8 +101,7 @@ pub fn Discussion.new(messages: [Message]) -> Discussion {
     thread: whole,
     bodies,
     index,
-    repeats: take found.repeats,
-    alterations: take found.alterations,
+    findings: found,
     sign_offs: signed,
     unsigned: proof_only(unsigned),
     targets: proof_only(addressed),
@@ -124,25 +116,15 @@ pub fn Discussion.gist(self, post: Size) -> Passage? {
   Passage { post, words: try @bodies[post].gist() }
 }
 
-// Returns what each of a post's paragraphs repeats, if it's to be folded.
-pub fn Discussion.folded(self, post: Size) -> List<Citation?> {
-  claim result.size == @repeats[post].size
-  claim every at, each in result { each is none or each == @repeats[post][at] }
-
-  List.filled_by(@repeats[post].size, at => {
-    if @alterations[post][at] is none { @repeats[post][at] } else { none }
-  })
-}
-
 // Returns the passage that best stands for some quoted paragraphs, which all have to be repeats.
 pub fn Discussion.gist_of_fold(self, post: Size, paragraphs: Span) -> Passage {
   claim any at in paragraphs.start..paragraphs.end {
-    @repeats[post][at] is some(repeat)
+    if_foldable(@findings[post][at]) is some(repeat)
       and result.post == repeat.origin.post
       and result.words.is_within(repeat.origin.words)
   }
 
-  repeats = @repeats[post][paragraphs.start..paragraphs.end].filter_map(repeat => repeat)
+  repeats = @findings[post][paragraphs.start..paragraphs.end].filter_map(each => if_foldable(each))
   remarks = quotes.addressed_remarks(@bodies, repeats)
   remarks.first_where(remark => not @bodies[remark.post].is_greeting(remark.words))
     else repeats[0].origin

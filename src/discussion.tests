@@ -204,7 +204,7 @@ test "such an answer can be quoted and answered in turn" {
 test "a quotation of such a copy credits each line to who typed it" {
   bob = answered_in_copy()
   whole = replied(bob, each(quoted(bob), copied(bob)))
-  speakers = whole.repeats[2].filter_map(repeat => repeat?.origin.post)
+  speakers = samples.folded_from(whole, 2).filter_map(post => post)
   expect speakers.last_items(5) == [0, 1, 0, 1, 0]
   expect unfolded(whole, 2) == []
 }

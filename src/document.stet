@@ -1,9 +1,9 @@
 // Lays out the messages' text as rows.
 import extra/tui
-import ./alterations { Alteration }
 import ./body { Paragraph, Span }
 import ./concordance { Passage }
 import ./discussion { Discussion }
+import ./findings { Alteration, Finding, is_folded }
 import ./folds
 import ./notices { Notice }
 import ./page { Row, RowKind, Zoom }
@@ -150,7 +150,7 @@ fn Section.add_blocks(edit self, among: Span) {
   proved require @has_reached(among.start)
   claim @has_reached(among.end)
 
-  blocks = folds.blocks(@whole.folded(@post)[among.start..among.end])
+  blocks = folds.blocks(@whole.findings[@post][among.start..among.end])
   for at, block in blocks {
     invariant @has_reached(among.start + if at == 0 { 0 } else { blocks[at - 1].paragraphs.end })
 
@@ -161,8 +161,8 @@ fn Section.add_blocks(edit self, among: Span) {
 
     first = @whole.bodies[@post].paragraphs[paragraphs.start]
     if first.follows_blank { @add_blank() }
-    if @whole.alterations[@post][paragraphs.start] is some(alteration) and not block.is_fold {
-      @add_altered(first, alteration)
+    if @whole.findings[@post][paragraphs.start] is some(finding) and not block.is_fold {
+      @add_visible_quotation(first, finding)
     } else if not block.is_fold {
       @add_paragraph(first)
     } else if @is_open(paragraphs.start) {
@@ -345,7 +345,7 @@ spec fn Section.is_next_fold(self, paragraphs: Span) -> Bool {
   paragraphs.start < paragraphs.end <= all.size
     and all[paragraphs.start].words.start == @reached
     and every at in paragraphs.start..paragraphs.end {
-      @whole.repeats[@post].get(at) is some(some(_))
+      is_folded(@whole.findings[@post].get(at) else none)
     }
 }
 
@@ -413,7 +413,7 @@ fn Section.add_open_fold(edit self, paragraphs: Span) {
       }
 
     paragraph = @whole.bodies[@post].paragraphs[index]
-    origin = @whole.repeats[@post][index]?.origin else panic("a fold has only repeats")
+    origin = @whole.findings[@post][index]?.citation.origin else panic("a fold has only repeats")
     if paragraph.follows_blank and index > paragraphs.start { @add_blank() }
 
     speaker = (origin.post, @is_secondhand(origin))
@@ -439,32 +439,37 @@ fn Section.add_credit(edit self, paragraph: Paragraph, origin: Passage, lead: St
   })
 }
 
-fn Section.add_altered(edit self, paragraph: Paragraph, alteration: Alteration) {
+fn Section.add_visible_quotation(edit self, paragraph: Paragraph, finding: Finding) {
   proved require @whole.bodies[@post].paragraphs.has(paragraph)
     and paragraph.words.start == @reached
   proved require paragraph.is_quoted() and not paragraph.is_remark()
   claim @reached == paragraph.words.end
 
-  origin = alteration.citation.origin
+  origin = finding.citation.origin
+  match finding.kind {
+    :altered(alteration) => @add_warning(paragraph, origin, alteration)
+    :vote | :excerpt => @add_credit(paragraph, origin, "  ")
+    :wrapped_piece => {}  // The quotation above it has the label.
+    :repeat => panic("a repeat is in a fold")
+  }
+
+  @add_text(paragraph, paragraph.words, :quoted, origin)
+}
+
+fn Section.add_warning(edit self, paragraph: Paragraph, origin: Passage, alteration: Alteration) {
   changes = [
     @describe("without", alteration.dropped),
     @describe("with", alteration.added),
   ].filter_map(change => change)
-  if changes.is_empty() {
-    if not alteration.is_wrapped_piece { @add_credit(paragraph, origin, "  ") }
-  } else {
-    @rows.push(Row {
-      kind: :warning,
-      post: @post,
-      words: paragraph.words,
-      link: origin,
-      lead: "≠ ",
-      name: @whole.sender(origin.post),
-      text: "{@secondhand_label(origin)}is quoted {changes.join(" and ")}",
-    })
-  }
-
-  @add_text(paragraph, paragraph.words, :quoted, origin)
+  @rows.push(Row {
+    kind: :warning,
+    post: @post,
+    words: paragraph.words,
+    link: origin,
+    lead: "≠ ",
+    name: @whole.sender(origin.post),
+    text: "{@secondhand_label(origin)}is quoted {changes.join(" and ")}",
+  })
 }
 
 fn Section.describe(self, label: Str, runs: [Passage]) -> Text? {

@@ -1,7 +1,15 @@
 // Says what may be folded, what has to be, and where a fold leads. Only claims use this module.
 import ./body { Body, has_same_paragraphs, has_same_quotations, has_same_text }
 import ./concordance { Passage, Position, has_same_words, is_word_for_word }
+import ./findings { Finding }
 import ./quotes { Citation }
+
+// What each of a post's paragraphs repeats, for these rules. A vote has to keep them too.
+pub spec fn foldable(findings: [Finding?]) -> [Citation?] {
+  findings.map(finding => {
+    if finding is some(Finding { citation, kind: :repeat | :vote }) { some(citation) } else { none }
+  })
+}
 
 // Whether a post keeps the rules of folding. `repeats` has an item for each of its paragraphs.
 pub spec fn is_folded_right(

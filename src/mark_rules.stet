@@ -1,9 +1,9 @@
 // Says which sentences lead to which answers. Only claims use this module.
-import ./alterations { Alteration, cited }
 import ./answers { Exchange, Marks }
 import ./authorship { is_marked }
 import ./body { Body, Span }
 import ./concordance { Passage }
+import ./findings { Finding }
 import ./quotes { Citation }
 
 // Whether an answer to each of a post's paragraphs goes to what that was traced to, or to the
@@ -11,13 +11,12 @@ import ./quotes { Citation }
 pub spec fn are_targets(
   bodies: [Body],
   post: Size,
-  repeats: [Citation?],
-  altered: [Alteration?],
+  findings: [Finding?],
   targets: [Citation?],
 ) -> Bool {
   paragraphs = bodies.get(post)?.paragraphs else return false
-  targets.size == paragraphs.size == repeats.size and every at, target in targets {
-    if cited(repeats, altered)[at] is some(citation) {
+  targets.size == paragraphs.size == findings.size and every at, target in targets {
+    if findings[at] is some(Finding { citation, .. }) {
       target is some(Citation { origin, .. }) and leads_on(bodies, citation.origin, origin)
     } else if paragraphs[at].role is :stand_in {
       target is some(Citation { origin, .. })
@@ -32,12 +31,11 @@ pub spec fn are_targets(
 pub proof fn only_quotations_have_targets(
   bodies: [Body],
   post: Size,
-  repeats: [Citation?],
-  altered: [Alteration?],
+  findings: [Finding?],
   targets: [Citation?],
 ) {
-  require are_targets(bodies, post, repeats, altered, targets)
-  require post < bodies.size, is_marked(bodies[post], repeats, altered)
+  require are_targets(bodies, post, findings, targets)
+  require post < bodies.size, is_marked(bodies[post], findings)
   claim every at, paragraph in bodies[post].paragraphs {
     targets[at] is none or paragraph.is_quoted()
   }

@@ -1,10 +1,9 @@
 // Finds the text that quotes messages which aren't in the thread.
-import ./alterations { Alteration }
 import ./body { Body, Span, StandIn }
 import ./concordance { Passage }
 import ./context { Context }
 import ./copy_folds { min_words_to_resume }
-import ./quotes { Citation }
+import ./findings { Finding }
 import ./thread { Post }
 
 // For the id of each missing message, the reply that has the most of it so far.
@@ -39,7 +38,7 @@ pub data Missing {
 }
 
 // Looks through one post, given what each of its paragraphs has been traced to.
-pub data Finder { bodies: [Body], context: Context, repeats: [Citation?], altered: [Alteration?] }
+pub data Finder { bodies: [Body], context: Context, findings: [Finding?] }
 
 fn Finder.quoting(self) -> read Body { @bodies[@context.post] }
 
@@ -114,7 +113,7 @@ fn Finder.find_copies(self) -> List<Span> {
   copies
 }
 
-fn Finder.source(self, at: Size) -> Passage? { (@repeats[at] else @altered[at]?.citation)?.source }
+fn Finder.source(self, at: Size) -> Passage? { @findings[at]?.citation.source }
 
 // Whether the paragraphs between two headers are a message that isn't here.
 fn Finder.is_missing_copy(self, section: Span) -> Bool {
@@ -122,7 +121,7 @@ fn Finder.is_missing_copy(self, section: Span) -> Bool {
 
   var traced = List<Size>()
   for at in section.start..section.end {
-    is_marked = @quoting().paragraphs[at].depth > 0 or @altered[at]?.is_wrapped_piece == true
+    is_marked = @quoting().paragraphs[at].depth > 0 or @findings[at]?.kind is some(:wrapped_piece)
     if not is_marked and @source(at) is not none { traced.push(at) }
   }
 
@@ -166,7 +165,8 @@ fn Finder.quotes_parent(self, section: Span) -> Bool {
 // messages may share a few words, such as a greeting. And someone who quoted the missing one with
 // quote marks may have left out the rest of it.
 fn Finder.may_be_from_missing(self, at: Size) -> Bool {
-  source = @source(at) else return true
+  finding = @findings[at] else return true
+  source = finding.citation.source
   if source.post == @context.direct_parent() { return false }
 
   original = @bodies[source.post]
@@ -175,7 +175,7 @@ fn Finder.may_be_from_missing(self, at: Size) -> Bool {
     return false
   }
 
-  (@altered[at]?.kept_count() else source.words.size()) < min_words_to_resume
+  finding.kept_count() < min_words_to_resume
 }
 
 // Whether the words around the `traced` paragraphs are the sender's all the same. They are if they

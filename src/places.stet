@@ -4,7 +4,8 @@ import ./concordance {
   Concordance, Passage, Position, is_word_for_word, match_at, max_telling_count,
 }
 import ./conventions
-import ./quotes { Citation, min_telling_words }
+import ./findings { Finding, if_foldable }
+import ./quotes { min_telling_words }
 
 // Each of these outweighs those after it.
 fn rank_of(joins_neighbor: Bool, is_parents_own: Bool, is_whole_sentences: Bool) -> Int {
@@ -17,8 +18,8 @@ const top_rank = rank_of(true, true, true)
 
 pub data Request {
   quote: Passage,
-  // What the paragraphs of its post repeat, at least as far as the one that it's in.
-  repeats: [Citation?],
+  // Its post's findings, at least as far as the paragraph that it's in.
+  findings: [Finding?],
   // The place that it's taken from unless another in the same post is better.
   first: Passage,
   // Whether that post only stands in for a missing parent.
@@ -124,7 +125,7 @@ fn neighbors_of(quoting: Body, request: Request) -> List<Neighbor> {
   Side.all.filter_map(side => {
     if side is not :lead_in and not is_unfinished { return none }
     words = try match side {
-      :lead_in => lead_in(quoting, request.repeats, quote.words.start)
+      :lead_in => lead_in(quoting, request.findings, quote.words.start)
       :ending => next_sentence(quoting, quote.words.end)
       :next_line => line_below(quoting, quote.words.end)
     }
@@ -138,11 +139,11 @@ fn has_quoted_text(paragraph: Paragraph) -> Bool {
   paragraph.is_quoted() and paragraph.role is not :divider
 }
 
-fn lead_in(quoting: Body, repeats: [Citation?], before: Size) -> Span? {
+fn lead_in(quoting: Body, findings: [Finding?], before: Size) -> Span? {
   if before == 0 { return none }
   above = quoting.paragraphs[..quoting.paragraph_at(before - 1) + 1]
   at = try above.find_last_where(each => has_quoted_text(each))
-  if repeats[at] is not none { return none }
+  if if_foldable(findings[at]) is not none { return none }
 
   end = min(above[at].words.end, before)
   Span { start: max(above[at].words.start, end - min_telling_words), end }

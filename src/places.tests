@@ -81,7 +81,7 @@ test "and those of a missing parent" {
 
 test "in a copy, the parent's own quotation isn't taken for what its sender typed" {
   whole = Discussion.new(three(approval, "Good.{samples.copied("> {approval}\n\n{approval}")}"))
-  expect whole.repeats[2].filter_map(repeat => repeat?.origin.post) == [0, 1]
+  expect samples.folded_from(whole, 2).filter_map(post => post) == [0, 1]
   expect samples.own_words(whole, 2) == "Good."
   expect shown(Discussion.new(three(approval, samples.copied(signing))), 2)[0] == "▸ Bob {approval}"
 }
@@ -154,8 +154,7 @@ test "a quotation is traced to the place that the slow model chooses" (
     ("Carla", carla.join("\n\n")),
   ]))
   at = if quoting.before is none { 0 } else { 2 }
-  source = (whole.repeats[2][at] else whole.alterations[2][at]?.citation)?.source
-    else panic("it wasn't traced")
+  source = whole.findings[2][at]?.citation.source else panic("it wasn't traced")
   expect source.post == 1
   expect whole.bodies[1].paragraph_at(source.words.start) == 2 * modeled(places, quoting) + 1
 }

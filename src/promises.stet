@@ -4,6 +4,7 @@ import ./body {
 }
 import ./concordance { Passage, Position, is_word_for_word, spelling }
 import ./conventions { has_quote_mark }
+import ./fold_rules { foldable }
 import ./phrase { Phrase }
 import ./reader { Reader }
 import ./page { Row }
@@ -70,11 +71,15 @@ pub proof fn typed_lines_are_shown(current: Reader, post: Size, number: Size, wo
 
   prove every at, paragraph in source.paragraphs {
     if paragraph.words.has(word) {
-      current.discussion.repeats[post].get(at) is not some(some(_))
+      foldable(current.discussion.findings[post]).get(at) is not some(some(_))
     }
   }
 
+  // The word is on some row, and that's no fold of quotations.
   prove has_word(current.rows, post, word)
+  prove every row in current.rows {
+    not (row.post == post and row.words.has(word) and hides_only_repeats(row, current.discussion))
+  }
 }
 
 // An answer that's typed between two quotations is never in a sign-off.
@@ -107,7 +112,7 @@ pub proof fn replies_are_no_sign_offs(current: Reader, post: Size, at: Size, wor
   source = current.discussion.bodies[post]
   body.tiles_are_in_order(source.paragraphs.map(each => each.words), source.words.size)
   prove source.paragraphs[at].is_own_remark() and source.paragraphs[at].words.has(word)
-  prove current.discussion.repeats[post].get(at) is not some(some(_))
+  prove foldable(current.discussion.findings[post]).get(at) is not some(some(_))
 
   // The word is on some row, and that's neither kind of fold.
   prove has_word(current.rows, post, word)

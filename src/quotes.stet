@@ -4,8 +4,9 @@
 // quotation that leaves out a "not" would disappear into two folds.
 import ./body { Body }
 import ./concordance { Concordance, Passage, Position, is_before, is_word_for_word, match_at }
+import ./findings { Finding, if_foldable }
 import ./fold_rules {
-  can_find, had_got_to, has_header_in, is_findable, is_first_said, is_folded_right,
+  can_find, foldable, had_got_to, has_header_in, is_findable, is_first_said, is_folded_right,
   is_long_enough_to_find, last_repeat, may_fold, must_fold, starts_in_quotation,
 }
 import ./context { Context }
@@ -25,8 +26,8 @@ pub data Citation {
   origin: Passage,
 }
 
-// Returns what each of a post's paragraphs repeats.
-pub fn find_repeats(bodies: [Body], context: Context) -> List<Citation?> {
+// Returns a finding for each of a post's paragraphs that's a repeat, and none for the others.
+pub fn find_repeats(bodies: [Body], context: Context) -> List<Finding?> {
   proved require context.index.covers(bodies)
 
   Tracer { bodies, context }.trace()
@@ -97,19 +98,22 @@ pub fn is_stand_in(bodies: [Body], remark: Passage) -> Bool {
 type Tracer { bodies: [Body], context: Context }
   claim @context.index.covers(@bodies)
 
-fn Tracer.trace(self) -> List<Citation?> {
-  claim is_folded_right(@bodies, @context.post, @context.parent(), result)
+fn Tracer.trace(self) -> List<Finding?> {
+  claim is_folded_right(@bodies, @context.post, @context.parent(), foldable(result))
 
   (post, parent) = (@context.post, @context.parent())
-  var repeats = List<Citation?>(), progress = Progress {}, chooser = Chooser()
+  var repeats = List<Finding?>(), progress = Progress {}, chooser = Chooser()
+  spec var cited: [Citation?] = []
   for at, paragraph in @bodies[post].paragraphs {
-    invariant repeats.size == at and is_progress(progress, @bodies, post, repeats)
-    invariant every index, found in repeats {
+    invariant cited == foldable(repeats)
+    invariant every found in repeats { found is none or findings.is_folded(found) }
+    invariant repeats.size == at and is_progress(progress, @bodies, post, cited)
+    invariant every index, found in cited {
       if found is some(repeat) {
-        may_fold(@bodies, post, parent, repeats[..index], repeat)
+        may_fold(@bodies, post, parent, cited[..index], repeat)
           and is_first_said(@bodies, post, repeat.origin)
       } else {
-        not must_fold(@bodies, post, repeats[..index])
+        not must_fold(@bodies, post, cited[..index])
       }
     }
 
@@ -123,18 +127,21 @@ fn Tracer.trace(self) -> List<Citation?> {
     }
 
     if found is some(source) {
-      repeats.push(Citation { source, origin: @find_origin(edit chooser, quote, source) })
+      citation = Citation { source, origin: @find_origin(edit chooser, quote, source) }
+      repeats.push(Finding { citation, kind: :repeat })
+      spec cited = cited + [some(citation)]
       progress = progress.after_repeat(@bodies, paragraph, source, parent)
     } else {
       progress = progress.after_mismatch(paragraph)
       if repeats.last() is some(some(above)) {
         // The quotation goes on from the end of a wrapped piece, though that isn't folded.
-        if wraps.find_piece(@bodies, post, at, above) is some(piece) {
+        if wraps.find_piece(@bodies, post, at, above.citation) is some(piece) {
           progress = Progress { ..progress, resume: piece.source.end(), unmatched: 0 }
         }
       }
 
       repeats.push(none)
+      spec cited = cited + [none]
     }
   }
 
@@ -160,7 +167,7 @@ fn Tracer.find_source(
   edit chooser: Chooser,
   quote: Passage,
   resume: Position?,
-  above: [Citation?],
+  above: [Finding?],
 ) -> Passage? {
   proved require quote.post == @context.post
   claim if result is some(found) { is_word_for_word(@bodies, quote, found) }
@@ -175,7 +182,7 @@ fn Tracer.find_source(
   must_start_sentence = follows_fold and quote.words.size() >= min_telling_words
   if @context.quoter is some(post)
       and @search(quote, Position { post, word: 0 }, post, follows_fold) is some(first) {
-    request = Request { quote, repeats: above, first, is_stand_in: true, must_start_sentence }
+    request = Request { quote, findings: above, first, is_stand_in: true, must_start_sentence }
     best = chooser.choose(@bodies, @context.index, request)
     source = if is_too_short(@bodies, best) { first } else { best }
     if @bodies[post].stand_in_at(source.words.start) is not none { return source }
@@ -184,7 +191,7 @@ fn Tracer.find_source(
   if @search_parent(quote, resume, follows_fold) is some(first) {
     best = chooser.choose(@bodies, @context.index, Request {
       quote,
-      repeats: above,
+      findings: above,
       first,
       must_start_sentence,
     })
@@ -260,7 +267,7 @@ fn Tracer.quoted_from(self, edit chooser: Chooser, quote: Passage, passage: Pass
 
   index = @bodies[passage.post].paragraph_at(passage.words.start)
   paragraph = @bodies[passage.post].paragraphs[index]
-  if @context.earlier[passage.post][index] is some(repeat) {
+  if if_foldable(@context.earlier[passage.post][index]) is some(repeat) {
     word = repeat.origin.words.start + passage.words.start - paragraph.words.start
     if match_at(@bodies, quote, Position { post: repeat.origin.post, word }) is some(found) {
       return found
@@ -273,7 +280,7 @@ fn Tracer.quoted_from(self, edit chooser: Chooser, quote: Passage, passage: Pass
   if @context.posts[passage.post].parent is some(parent) {
     start = Position { post: parent, word: 0 }
     if @search(quote, start, parent, false) is some(first) {
-      request = Request { quote: passage, repeats: @context.earlier[passage.post], first }
+      request = Request { quote: passage, findings: @context.earlier[passage.post], first }
       return chooser.choose(@bodies, @context.index, request)
     }
   }

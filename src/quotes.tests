@@ -5,8 +5,8 @@ import ./samples { opening, reply, typed_by }
 // Says who first said each paragraph of the last message, or "-" if it stays visible.
 fn credits(messages: [Message]) -> Text {
   whole = Discussion.new(messages)
-  whole.repeats[messages.size - 1]
-    .map(found => if found is some(repeat) { whole.sender(repeat.origin.post) } else { "-" })
+  samples.folded_from(whole, messages.size - 1)
+    .map(found => if found is some(post) { whole.sender(post) } else { "-" })
     .join(" ")
 }
 
@@ -89,7 +89,7 @@ test "a quotation is found in another branch, or without a parent, but not in a 
   expect credits([opening("Ann", proposal), opening("Bob", proposal), orphan]) == "Ann"
 
   late = Message { ..opening("Ann", proposal), date: Moment.epoch() + 1m }
-  expect Discussion.new([late, Message { ..orphan, date: Moment.epoch() }]).repeats[0] == [none]
+  expect Discussion.new([late, Message { ..orphan, date: Moment.epoch() }]).findings[0] == [none]
 }
 
 test "words that two people typed belong to the one who's being answered" {

@@ -1,6 +1,7 @@
 // Says what the rows have to show. Only claims use this module.
 import ./discussion { Discussion }
 import ./document { FoldId, Layout }
+import ./findings { Finding }
 import ./page { Row }
 
 // Whether these are the rows of the whole document. Each message starts once, and outside the
@@ -53,18 +54,18 @@ pub spec fn is_closed(row: Row, layout: Layout) -> Bool {
 pub spec fn hides_only_repeats(row: Row, whole: Discussion) -> Bool {
   opaque
   paragraphs = whole.bodies.get(row.post)?.paragraphs else return false
-  repeats = whole.repeats.get(row.post) else return false
+  findings = whole.findings.get(row.post) else return false
   link = row.link else return false
   (every word in row.words.start..row.words.end {
     any at, paragraph in paragraphs {
-      paragraph.words.has(word) and repeats.get(at) is some(some(_))
+      paragraph.words.has(word) and findings.get(at) is some(some(Finding { kind: :repeat, .. }))
     }
   })
     and any at, paragraph in paragraphs {
       paragraph.words.is_within(row.words)
-        and repeats.get(at) is some(some(repeat))
-        and link.post == repeat.origin.post
-        and link.words.is_within(repeat.origin.words)
+        and findings.get(at) is some(some(Finding { citation, kind: :repeat }))
+        and link.post == citation.origin.post
+        and link.words.is_within(citation.origin.words)
     }
 }
 

@@ -1,6 +1,7 @@
 // Makes messages for tests, and reads back what the page shows of them.
 import ./discussion { Discussion }
 import ./document { Layout }
+import ./findings
 import ./mail { Message }
 import ./outline
 import ./page { Row, Zoom }
@@ -112,6 +113,15 @@ pub fn marks(whole: Discussion) -> List<Text> {
   }
 
   found
+}
+
+// Returns the post that each of a post's paragraphs leads to, if it's folded.
+pub fn folded_from(whole: Discussion, post: Size) -> List<Size?> {
+  whole.findings[post].map(each => if findings.is_folded(each) {
+    each?.citation.origin.post
+  } else {
+    none
+  })
 }
 
 // Returns what a post's row in the outline says after its sender's name.

@@ -153,7 +153,7 @@ fn Searcher.find_in_text(edit self, post: Size) -> List<Result> {
 
   source = @whole.bodies[post]
   var found = List<Result>()
-  blocks = folds.blocks(@whole.repeats[post])
+  blocks = folds.blocks(@whole.findings[post])
   for at, block in blocks {
     invariant @are_true(found)
     invariant every first in 0..(if at == 0 {

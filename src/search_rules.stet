@@ -3,7 +3,7 @@ import ./authorship { is_marked }
 import ./body { Body, Span }
 import ./concordance { Passage, is_word_for_word, spelling }
 import ./discussion { Discussion }
-import ./fold_rules { is_folded_right }
+import ./fold_rules { foldable, is_folded_right }
 import ./phrase { Phrase }
 import ./quotes { Citation }
 import ./search { Result }
@@ -97,8 +97,10 @@ pub spec fn is_fold(repeats: [Citation?], paragraphs: Span) -> Bool {
 }
 
 pub proof fn a_fold_has_only_repeats(whole: Discussion, post: Size, paragraphs: Span, size: Int) {
-  require post < whole.bodies.size and is_fold(whole.repeats[post], paragraphs) and size > 0
-  require whole.repeats[post].size == whole.bodies[post].paragraphs.size
+  require post < whole.bodies.size
+    and is_fold(foldable(whole.findings[post]), paragraphs)
+    and size > 0
+  require whole.findings[post].size == whole.bodies[post].paragraphs.size
   claim every first in 0..whole.bodies[post].paragraphs[paragraphs.end - 1].words.end - size + 1 {
     first < whole.bodies[post].paragraphs[paragraphs.start].words.start
       or is_repeat(whole.bodies, post, first, size)
@@ -107,7 +109,7 @@ pub proof fn a_fold_has_only_repeats(whole: Discussion, post: Size, paragraphs: 
   source = whole.bodies[post]
   all = source.paragraphs
   body.tiles_are_in_order(all.map(each => each.words), source.words.size)
-  a_fold_is_word_for_word(whole.bodies, post, whole.repeats[post], paragraphs)
+  a_fold_is_word_for_word(whole.bodies, post, foldable(whole.findings[post]), paragraphs)
   words = Span { start: all[paragraphs.start].words.start, end: all[paragraphs.end - 1].words.end }
   prove is_sentence_edge(source, words.start)
   prove are_old_sentences(whole.bodies, Passage { post, words })

@@ -40,9 +40,9 @@ fn width_with_gap(trailer: Str) -> Int {
 fn is_altered(whole: Discussion, result: Result) -> Bool {
   :text(words) = result.place else return false
   source = whole.bodies[result.post]
-  whole.alterations[result.post][
+  whole.findings[result.post][
     source.paragraph_at(words.start)..source.paragraph_at(words.end - 1) + 1
-  ].any(each => each is some(found) and not (found.dropped.is_empty() and found.added.is_empty()))
+  ].any(each => each?.kind is some(:altered(_)))
 }
 
 // Returns the ways to give the count of answers and the date, with the longest first.

@@ -1,25 +1,27 @@
 // Says what an answer to each quoted paragraph is an answer to.
 import ./alterations
-import ./authorship { Findings }
 import ./body { Body, Span }
 import ./concordance { Concordance, Passage }
+import ./findings { Finding }
 import ./mark_rules { are_targets, leads_on }
 import ./quotes { Citation }
 
-// Returns an item for each paragraph of each post.
-pub fn find_all(bodies: [Body], index: Concordance, found: Findings) -> List<List<Citation?>> {
-  proved require found.repeats.size == found.alterations.size == bodies.size
-  proved require every post, each in bodies { found.repeats[post].size == each.paragraphs.size }
+// Returns an item for each paragraph of each post, as `findings` has.
+pub fn find_all(
+  bodies: [Body],
+  index: Concordance,
+  findings: [List<Finding?>],
+) -> List<List<Citation?>> {
+  proved require findings.size == bodies.size
+  proved require every post, each in bodies { findings[post].size == each.paragraphs.size }
   claim result.size == bodies.size
-  claim every post, targets in result {
-    are_targets(bodies, post, found.repeats[post], found.alterations[post], targets)
-  }
+  claim every post, targets in result { are_targets(bodies, post, findings[post], targets) }
 
   var all = List<List<Citation?>>()
   for post in 0..bodies.size {
     invariant all.size == post
 
-    all.push(Resolver { bodies, index, found, earlier: all }.targets_of(post))
+    all.push(Resolver { bodies, index, findings, earlier: all }.targets_of(post))
   }
 
   all
@@ -29,21 +31,19 @@ pub fn find_all(bodies: [Body], index: Concordance, found: Findings) -> List<Lis
 data Resolver {
   bodies: [Body],
   index: read Concordance,
-  found: read Findings,
+  findings: [List<Finding?>],
   earlier: [List<Citation?>],
 }
 
 fn Resolver.targets_of(self, post: Size) -> List<Citation?> {
-  proved require post < @bodies.size
-    and @bodies.size == @found.repeats.size == @found.alterations.size
-  proved require @found.repeats[post].size == @bodies[post].paragraphs.size
-  claim are_targets(@bodies, post, @found.repeats[post], @found.alterations[post], result)
+  proved require post < @bodies.size == @findings.size
+  proved require @findings[post].size == @bodies[post].paragraphs.size
+  claim are_targets(@bodies, post, @findings[post], result)
 
-  cited = alterations.citations(@found.repeats[post], @found.alterations[post])
-  List.filled_by(cited.size, at => {
+  List.filled_by(@findings[post].size, at => {
     paragraph = @bodies[post].paragraphs[at]
     itself = Passage { post, words: paragraph.words }
-    if cited[at] is some(citation) {
+    if @findings[post][at]?.citation is some(citation) {
       Citation { ..citation, origin: @original_of(citation.origin) }
     } else if paragraph.role is :stand_in {
       Citation { source: itself, origin: itself }
@@ -70,6 +70,6 @@ fn Resolver.original_of(self, passage: Passage) -> Passage {
   beyond = max(passage.words.end - words.end, 0)
   end = min(original.words.end + beyond, @bodies[original.post].words.size)
   text = Passage { ..original, words: Span { ..original.words, end } }
-  part = alterations.compare(@bodies, @index, passage, text, @found.repeats[text.post])
+  part = alterations.compare(@bodies, @index, passage, text, @findings[text.post])
   part?.citation.origin else original
 }

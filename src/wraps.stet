@@ -3,6 +3,7 @@
 // The sender might have typed those words, so they're never folded on the strength of this.
 import ./body { Body, Paragraph, Span }
 import ./concordance { Passage, Position, has_same_words, match_at }
+import ./findings { Finding }
 import ./fold_rules { is_piece }
 import ./quotes { Citation }
 
@@ -51,16 +52,15 @@ fn next_words(bodies: [Body], post: Size, paragraph: Paragraph, start: Position)
   Passage { post: start.post, words: Span { start: start.word, end } }
 }
 
-// Returns the first line of each answer that's directly under a wrapped piece. `citations` has what
-// each of the post's paragraphs quotes.
-pub fn answer_lines(bodies: [Body], post: Size, citations: [Citation?]) -> List<Size> {
+// Returns the first line of each answer that's directly under a wrapped piece.
+pub fn answer_lines(bodies: [Body], post: Size, findings: [Finding?]) -> List<Size> {
   source = bodies[post]
   var lines = List<Size>()
-  for index in 1..citations.size {
-    above = citations[index - 1] else continue
+  for index in 1..findings.size {
+    above = findings[index - 1]?.citation else continue
     piece = find_piece(bodies, post, index, above) else continue
     words = source.paragraphs[index].words
-    if citations[index] is none {
+    if findings[index] is none {
       lines.push(source.line_at(words.start + piece.origin.words.size()))
     }
   }
