@@ -1,10 +1,11 @@
 // Works out which earlier remarks a post answers, from where its own words stand among its
 // quotations.
-import ./body { Body, Paragraph, Span }
+import ./body { Body, Span }
 import ./concordance { Passage }
 import ./mark_rules {
-  Mark, are_marks_of, has_mark, has_no_remark_between, is_answer_listed, is_answered_right, is_made,
-  is_own, is_real, is_remark, is_remark_in, leads_to, makes, quotes_only, replies_to_lone_quotation,
+  Mark, are_answered_at, are_marks_of, are_quoted_in, are_right_so_far, ends_with_lone,
+  has_all_quoted_by, has_mark, has_no_lone_reply, has_no_remark_between, is_answered_right, is_made,
+  is_remark, is_remark_in, makes,
 }
 import ./quotes { Citation }
 
@@ -27,287 +28,228 @@ pub fn exchanges(
   claim is_answered_right(bodies, post, targets[post], result)
 
   source = bodies[post]
-  citations = targets[post]
   gist = source.gist() else return []
-
-  is_on_top =
+  has_reply_on_top =
     not source.paragraphs.any(above => above.is_quoted() and above.words.start < gist.start)
-  last_quoted = source.paragraphs.find_last_where(paragraph => paragraph.is_quoted()) else 0
-  var found = List<Exchange>(), unanswered = Span { start: 0, end: 0 }
-  for index, paragraph in source.paragraphs {
-    // Each answer so far is real, and none that has to be listed is left out.
-    invariant every exchange in found { is_real(bodies, post, citations, exchange) }
-    invariant every at in 0..index { is_answer_listed(bodies, source, citations, at, found) }
-    invariant unanswered.end == index and has_no_remark_between(source, unanswered.start - 1, index)
-    invariant unanswered.start == 0 or source.paragraphs[unanswered.start - 1].is_own_remark()
-
-    if not paragraph.is_own_remark() {
-      unanswered.end = index + 1
-      continue
-    }
-
-    quoted = quoted_in(bodies, post, citations, unanswered, is_orphan)
-
-    // Words below a header start another message, and aren't in the middle of a quotation.
-    is_inside = 0 < index < last_quoted and source.paragraphs[index - 1].role is not :header
-    nearest: Citation? = if is_inside { citations[index - 1] else quoted.last() } else { none }
-    may_be_sign_off = is_on_top and found.is_empty() and not is_inside
-    remarks = answered(bodies, targets, quoted, nearest, may_be_sign_off)
-    made = answered_by(bodies, post, index, remarks)
-
-    // These answers are real, and include the one that has to be listed.
-    prove every remark in remarks {
-      any at in unanswered.start..index {
-        citations.get(at) is some(some(citation)) and is_remark_in(bodies, remark, citation.origin)
-      }
-    }
-
-    proof are_real(bodies, post, citations, unanswered.start, index, made)
-    prove if 0 < index < last_quoted and citations[index - 1] is some(above) { nearest == above }
-    prove if replies_to_lone_quotation(source, index) and citations[index - 1] is some(above) {
-      quoted == [above] and not is_on_top
-    }
-
-    prove if (nearest is not none or replies_to_lone_quotation(source, index))
-        and citations[index - 1] is some(Citation { origin, .. })
-        and bodies.get(origin.post) is some(original) {
-      every word in origin.words.start..origin.words.end {
-        if original.is_addressed(origin.words, word) {
-          any exchange in made { leads_to(exchange, origin.post, word, paragraph.words) }
-        }
-      }
-    }
-
-    prove is_answer_listed(bodies, source, citations, index, made)
-    proof stay_listed(bodies, source, citations, found, made)
-
-    found += made
-    unanswered = Span { start: index + 1, end: index + 1 }
-  }
+  reply = Reply { bodies, targets, post, is_orphan }
+  found = reply.answers_below_quotations(has_reply_on_top)
 
   // Words in a copy that answer nothing may be from a missing message, which the reply is to.
   has_lost_copy = source.paragraphs.any(each => each.is_own_remark() and each.is_below_header)
-  if not found.is_empty() or not is_on_top or has_lost_copy { return found }
+  if not found.is_empty() or not has_reply_on_top or has_lost_copy { return found }
 
-  // A reply on top answers the quotation below it, if the sender picked that out.
-  remarks =
-    quotes.addressed_remarks(bodies, quoted_in(bodies, post, citations, unanswered, is_orphan))
-  if is_whole_message(bodies, targets, remarks) { return [] }
-  remarks.map(remark => Exchange { remark, answer: Passage { post, words: gist } })
+  reply.remarks_for_reply_on_top()
+    .map(remark => Exchange { remark, answer: Passage { post, words: gist } })
+}
+
+type Reply { bodies: [Body], targets: [List<Citation?>], post: Size, is_orphan: Bool }
+  claim @post < @bodies.size == @targets.size
+  claim @targets[@post].size == @bodies[@post].paragraphs.size
+  claim every at, paragraph in @bodies[@post].paragraphs {
+    @targets[@post][at] is none or paragraph.is_quoted()
+  }
+
+// Pairs each of the sender's remarks with what's quoted since the one before it.
+fn Reply.answers_below_quotations(self, has_reply_on_top: Bool) -> List<Exchange> {
+  proved require not has_reply_on_top or has_no_lone_reply(@bodies[@post])
+  claim are_right_so_far(@bodies, @post, @targets[@post], @targets[@post].size, result)
+
+  source = @bodies[@post]
+  last_quoted = source.paragraphs.find_last_where(paragraph => paragraph.is_quoted()) else 0
+  var found = List<Exchange>(), start = 0
+  for index, paragraph in source.paragraphs {
+    invariant are_right_so_far(@bodies, @post, @targets[@post], index, found)
+    invariant start <= index and has_no_remark_between(source, start - 1, index)
+    invariant start == 0 or source.paragraphs[start - 1].is_own_remark()
+
+    if not paragraph.is_own_remark() { continue }
+
+    // Words below a header start another message, and aren't in the middle of a quotation.
+    is_between = 0 < index < last_quoted and source.paragraphs[index - 1].role is not :header
+    above = Span { start, end: index }
+    remarks = if is_between {
+      @remarks_for_answer_between(above)
+    } else {
+      @remarks_for_last_answer(above, may_be_sign_off: has_reply_on_top and found.is_empty())
+    }
+
+    made = answered_by(@bodies, @post, index, remarks)
+    proof mark_rules.stay_right(@bodies, @post, @targets[@post], above, remarks, found, made)
+    found += made
+    start = index + 1
+  }
+
+  found
+}
+
+// An answer between two parts of a quotation is to what's quoted `above` it. The sender chose this
+// place, so the nearest of that is answered even if it's older.
+fn Reply.remarks_for_answer_between(self, above: Span) -> List<Passage> {
+  proved require 0 < above.end <= @targets[@post].size
+  proved require above.size() > 0 or @targets[@post][above.end - 1] is none
+  claim are_quoted_in(@bodies, @targets[@post], above, result)
+  claim has_all_quoted_by(@bodies, @targets[@post], above.end - 1, result)
+
+  quoted = @answerable(above)
+  var remarks = quotes.addressed_remarks(@bodies, quoted)
+  nearest = @targets[@post][above.end - 1] else quoted.last() else return remarks
+  chosen = quotes.addressed_remarks(@bodies, [nearest])
+  for at, remark in chosen {
+    invariant every done in chosen[..at] { remarks.has(done) }
+
+    remarks.push_unique(remark)
+  }
+
+  remarks
+}
+
+// The last answer is to what's quoted `above` it. But what follows a whole message, when the reply
+// has been made on top, is only a sign-off.
+fn Reply.remarks_for_last_answer(self, above: Span, may_be_sign_off: Bool) -> List<Passage> {
+  proved require above.end <= @targets[@post].size
+  claim are_quoted_in(@bodies, @targets[@post], above, result)
+  claim if not may_be_sign_off and ends_with_lone(@bodies[@post], @targets[@post], above) {
+    has_all_quoted_by(@bodies, @targets[@post], above.end - 1, result)
+  }
+
+  remarks = quotes.addressed_remarks(@bodies, @answerable(above))
+  if may_be_sign_off and is_whole_message(@bodies, @targets, remarks) { [] } else { remarks }
+}
+
+// A reply on top is to what's quoted below the sender's last words, if they picked that out.
+fn Reply.remarks_for_reply_on_top(self) -> List<Passage> {
+  claim every remark in result {
+    any at, found in @targets[@post] {
+      found is some(citation)
+        and is_remark_in(@bodies, remark, citation.origin)
+        and has_no_remark_between(@bodies[@post], at, @targets[@post].size)
+    }
+  }
+
+  paragraphs = @bodies[@post].paragraphs
+  last_own = paragraphs.find_last_where(each => each.is_own_remark()) else -1
+  below = Span { start: last_own + 1, end: paragraphs.size }
+  remarks = quotes.addressed_remarks(@bodies, @answerable(below))
+  if is_whole_message(@bodies, @targets, remarks) { [] } else { remarks }
+}
+
+// Returns what these paragraphs quote. If some are from a missing message, it leaves out the older
+// quotations that came along with that.
+fn Reply.answerable(self, paragraphs: Span) -> List<Citation> {
+  proved require paragraphs.end <= @targets[@post].size
+  claim every citation in result {
+    any at in paragraphs.start..paragraphs.end { @targets[@post][at] == some(citation) }
+  }
+
+  // A lone quotation at the end is never left out.
+  claim if ends_with_lone(@bodies[@post], @targets[@post], paragraphs)
+      and @targets[@post][paragraphs.end - 1] is some(citation) {
+    result == [citation]
+  }
+
+  citations = @targets[@post]
+  missing_depth = @shallowest_missing(paragraphs)
+  newest = if missing_depth is none { none } else { @newest_message(paragraphs) }
+  var quoted = List<Citation>()
+  for at in paragraphs.start..(newest?.end else paragraphs.end) {
+    invariant if ends_with_lone(@bodies[@post], citations, paragraphs)
+        and citations[paragraphs.end - 1] is some(last) {
+      quoted == if at < paragraphs.end { [] } else { [last] }
+    }
+
+    citation = citations[at] else continue
+    if not @is_older(at, missing_depth, newest) { quoted.push(citation) }
+  }
+
+  quoted
+}
+
+// Returns the least depth at which these paragraphs quote a missing message, if they do.
+fn Reply.shallowest_missing(self, paragraphs: Span) -> Size? {
+  claim if result is not none {
+    any at in paragraphs.start..paragraphs.end { @quotes_missing_remark(at) }
+  }
+
+  var least: Size? = none
+  for at in paragraphs.start..paragraphs.end {
+    invariant if least is not none {
+      any done in paragraphs.start..at { @quotes_missing_remark(done) }
+    }
+
+    depth = @bodies[@post].paragraphs[at].depth
+    if @quotes_missing_remark(at) { least = min(least else depth, depth) }
+  }
+
+  least
+}
+
+// How deeply the latest message is quoted in some paragraphs, and the paragraph at which the older
+// ones start that were copied below it.
+data Newest { depth: Size, end: Size }
+
+// Returns none if these paragraphs lead to no remark.
+fn Reply.newest_message(self, paragraphs: Span) -> Newest? {
+  proved require paragraphs.end <= @targets[@post].size
+  claim if result is some(found) { paragraphs.start < found.end <= paragraphs.end }
+  claim if result is some(found)
+      and (every at in paragraphs.start..paragraphs.end - 1 { @targets[@post][at] is none }) {
+    found.end == paragraphs.end
+      and found.depth == @bodies[@post].paragraphs[paragraphs.end - 1].depth
+  }
+
+  source = @bodies[@post]
+  var newest: Newest? = none
+  for at in paragraphs.start..paragraphs.end {
+    paragraph = source.paragraphs[at]
+    has_remark = @targets[@post][at] is some(Citation { origin, .. })
+      and not @bodies[origin.post].remarks_in(origin.words).is_empty()
+    if has_remark and (newest is not some(above) or paragraph.depth < above.depth) {
+      newest = Newest { depth: paragraph.depth, end: paragraphs.end }
+    }
+
+    if edit newest is some(found)
+        and paragraph.depth == found.depth
+        and source.has_header(paragraph) {
+      found.end = min(found.end, at + 1)
+    }
+  }
+
+  newest
+}
+
+// Whether a quotation only came along with that of a missing message, which is at `missing_depth`.
+fn Reply.is_older(self, at: Size, missing_depth: Size?, newest: Newest?) -> Bool {
+  depth = @bodies[@post].paragraphs[at].depth
+  missing = missing_depth else return false
+  if @quotes_missing_remark(at) { return newest is some(latest) and depth > latest.depth }
+
+  // A missing parent may have copied the older message, which is then quoted no deeper.
+  if @is_orphan { depth >= missing } else { depth > missing }
+}
+
+// Whether a paragraph quotes a remark that nobody here typed.
+fn Reply.quotes_missing_remark(self, at: Size) -> Bool {
+  claim if result { @bodies[@post].paragraphs[at].is_quoted() }
+
+  paragraph = @bodies[@post].paragraphs[at]
+  if not paragraph.is_quoted() or paragraph.role is :divider or paragraph.is_attribution {
+    return false
+  }
+
+  origin = @targets[@post][at]?.origin else return true
+  original = @bodies[origin.post]
+  original.is_quoted_at(origin.words.start) and original.own_remarks_in(origin.words).is_empty()
 }
 
 // Pairs each remark with the sender's words from this paragraph on.
 fn answered_by(bodies: [Body], post: Size, paragraph: Size, remarks: [Passage]) -> List<Exchange> {
   proved require bodies.get(post)?.paragraphs.get(paragraph) is some(typed)
     and typed.is_own_remark()
-  claim every remark in remarks {
-    any exchange in result { exchange.remark == remark }
-  }
-
-  claim every exchange in result { remarks.has(exchange.remark) }
-  claim every exchange in result { starts_at(bodies, post, paragraph, exchange.answer) }
+  claim are_answered_at(bodies, post, paragraph, remarks, result)
 
   if remarks.is_empty() { return [] }
   answer = Passage { post, words: own_words_from(bodies[post], paragraph) }
   remarks.map(remark => Exchange { remark, answer })
-}
-
-spec fn starts_at(bodies: [Body], post: Size, paragraph: Size, answer: Passage) -> Bool {
-  answer.post == post
-    and is_own(bodies, answer)
-    and bodies.get(post)?.paragraphs.get(paragraph)?.words.start == answer.words.start
-}
-
-proof fn are_real(
-  bodies: [Body],
-  post: Size,
-  citations: [Citation?],
-  first: Size,
-  index: Size,
-  made: [Exchange],
-) {
-  require bodies.get(post) is some(source) and has_no_remark_between(source, first - 1, index)
-  require every exchange in made { starts_at(bodies, post, index, exchange.answer) }
-  require every exchange in made {
-    any at in first..index {
-      citations.get(at) is some(some(citation))
-        and is_remark_in(bodies, exchange.remark, citation.origin)
-    }
-  }
-
-  claim every exchange in made { is_real(bodies, post, citations, exchange) }
-}
-
-// Returns what these paragraphs quote. If some are from a missing message, it leaves out the older
-// quotations that came along with that.
-fn quoted_in(
-  bodies: [Body],
-  post: Size,
-  citations: [Citation?],
-  paragraphs: Span,
-  is_orphan: Bool,
-) -> List<Citation> {
-  claim every citation in result {
-    any at in paragraphs.start..paragraphs.end { citations.get(at) == some(some(citation)) }
-  }
-
-  // A lone quotation at the end is never left out.
-  claim if ends_with_lone(bodies, post, citations, paragraphs)
-      and citations.get(paragraphs.end - 1) is some(some(citation)) {
-    result == [citation]
-  }
-
-  source = bodies[post]
-  spec is_lone = ends_with_lone(bodies, post, citations, paragraphs)
-  var max_depth = Int.max_value()
-  for at in paragraphs.start..paragraphs.end {
-    invariant if is_lone and max_depth < Int.max_value() {
-      at == paragraphs.end
-        and quotes_missing_remark(bodies, source.paragraphs[at - 1], citations[at - 1])
-    }
-
-    if quotes_missing_remark(bodies, source.paragraphs[at], citations[at]) {
-      // A missing parent may have copied the older message, which is then quoted no deeper.
-      max_depth = min(max_depth, source.paragraphs[at].depth - if is_orphan { 1 } else { 0 })
-    }
-  }
-
-  has_lost = max_depth < Int.max_value()
-  (depth, end) = if has_lost {
-    newest_part(bodies, source, citations, paragraphs)
-  } else {
-    (0, paragraphs.end)
-  }
-
-  var quoted = List<Citation>()
-  for at in paragraphs.start..min(end, paragraphs.end) {
-    invariant if is_lone and citations[paragraphs.end - 1] is some(last) {
-      quoted == if at < paragraphs.end { [] } else { [last] }
-    }
-
-    citation = citations[at] else continue
-    paragraph = source.paragraphs[at]
-    is_missing = has_lost and quotes_missing_remark(bodies, paragraph, citation)
-    if paragraph.depth <= if is_missing { depth } else { max_depth } { quoted.push(citation) }
-  }
-
-  quoted
-}
-
-spec fn ends_with_lone(
-  bodies: [Body],
-  post: Size,
-  citations: [Citation?],
-  paragraphs: Span,
-) -> Bool {
-  source = bodies.get(post) else return false
-  paragraphs.start < paragraphs.end <= source.paragraphs.size == citations.size
-    and quotes_only(source, paragraphs.start, paragraphs.end, paragraphs.end - 1)
-    and every at in paragraphs.start..paragraphs.end - 1 { citations[at] is none }
-}
-
-// Returns how deeply the latest message is quoted in these paragraphs, and the index at which the
-// older ones start that were copied below it.
-fn newest_part(
-  bodies: [Body],
-  source: Body,
-  citations: [Citation?],
-  paragraphs: Span,
-) -> (Int, Size) {
-  claim if paragraphs.size() > 0
-      and (every at in paragraphs.start..paragraphs.end - 1 { citations.get(at) is some(none) }) {
-    result.1 == paragraphs.end
-      and source.paragraphs.get(paragraphs.end - 1) is some(last)
-      and last.depth <= result.0
-  }
-
-  var depth = Int.max_value(), end = paragraphs.end
-  for at in paragraphs.start..paragraphs.end {
-    paragraph = source.paragraphs[at]
-    has_remark = citations[at] is some(Citation { origin, .. })
-      and not bodies[origin.post].remarks_in(origin.words).is_empty()
-    if has_remark and paragraph.depth < depth { (depth, end) = (paragraph.depth, paragraphs.end) }
-    if paragraph.depth == depth and source.has_header(paragraph) { end = min(end, at + 1) }
-  }
-
-  (depth, end)
-}
-
-// Whether a paragraph quotes a remark that nobody here typed.
-fn quotes_missing_remark(bodies: [Body], paragraph: Paragraph, citation: Citation?) -> Bool {
-  claim if result { paragraph.is_quoted() }
-
-  if not paragraph.is_quoted() or paragraph.role is :divider or paragraph.is_attribution {
-    return false
-  }
-
-  origin = citation?.origin else return true
-  original = bodies[origin.post]
-  original.is_quoted_at(origin.words.start) and original.own_remarks_in(origin.words).is_empty()
-}
-
-proof fn stay_listed(
-  bodies: [Body],
-  source: Body,
-  citations: [Citation?],
-  first: [Exchange],
-  second: [Exchange],
-) {
-  claim every at in 0..citations.size {
-    if is_answer_listed(bodies, source, citations, at, first)
-        or is_answer_listed(bodies, source, citations, at, second) {
-      is_answer_listed(bodies, source, citations, at, first + second)
-    }
-  }
-}
-
-// Returns the remarks that are answered by the words below these quotations. If those words are in
-// the middle of a quotation, `nearest` is what's right above them.
-fn answered(
-  bodies: [Body],
-  targets: [List<Citation?>],
-  above: [Citation],
-  nearest: Citation?,
-  may_be_sign_off: Bool,
-) -> List<Passage> {
-  claim every remark in result {
-    (any citation in above { is_remark_in(bodies, remark, citation.origin) })
-      or (nearest is some(citation) and is_remark_in(bodies, remark, citation.origin))
-  }
-
-  claim if nearest is some(Citation { origin, .. }) and bodies.get(origin.post) is some(original) {
-    every word in origin.words.start..origin.words.end {
-      if original.is_addressed(origin.words, word) {
-        any remark in result { remark.post == origin.post and remark.words.has(word) }
-      }
-    }
-  }
-
-  claim if above is [Citation { origin, .. }]
-      and not may_be_sign_off
-      and bodies.get(origin.post) is some(original) {
-    every word in origin.words.start..origin.words.end {
-      if original.is_addressed(origin.words, word) {
-        any remark in result { remark.post == origin.post and remark.words.has(word) }
-      }
-    }
-  }
-
-  var remarks = quotes.addressed_remarks(bodies, above)
-  if nearest is some(citation) {
-    // The sender chose this place, so what's right above is answered even if it's older.
-    chosen = quotes.addressed_remarks(bodies, [citation])
-    for at, remark in chosen {
-      invariant every done in chosen[..at] { remarks.has(done) }
-
-      remarks.push_unique(remark)
-    }
-  } else if may_be_sign_off and is_whole_message(bodies, targets, remarks) {
-    // What follows a whole message, when the reply has been made above it, is only a sign-off.
-    return []
-  }
-
-  remarks
 }
 
 // Returns the sender's words from this paragraph up to the next that isn't their remark.

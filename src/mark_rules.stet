@@ -132,15 +132,19 @@ pub spec fn is_answer_listed(
   paragraph = replying.paragraphs.get(at) else return true
   some(some(Citation { origin, .. })) = citations.get(at - 1) else return true
   original = bodies.get(origin.post) else return true
+  not must_be_listed(replying, at) or every word in origin.words.start..origin.words.end {
+    if original.is_addressed(origin.words, word) {
+      any exchange in exchanges { leads_to(exchange, origin.post, word, paragraph.words) }
+    }
+  }
+}
+
+spec fn must_be_listed(replying: Body, at: Int) -> Bool {
+  paragraph = replying.paragraphs.get(at) else return false
   is_between = paragraph.is_own_remark()
     and any below, other in replying.paragraphs { below > at and other.is_quoted() }
 
-  not (is_between or replies_to_lone_quotation(replying, at))
-    or every word in origin.words.start..origin.words.end {
-      if original.is_addressed(origin.words, word) {
-        any exchange in exchanges { leads_to(exchange, origin.post, word, paragraph.words) }
-      }
-    }
+  is_between or replies_to_lone_quotation(replying, at)
 }
 
 // Whether this is the first paragraph in which the sender says something, and the one right above
@@ -160,6 +164,105 @@ pub spec fn quotes_only(replying: Body, start: Int, end: Int, lone: Int) -> Bool
 pub spec fn leads_to(exchange: Exchange, post: Size, word: Int, typed: Span) -> Bool {
   Exchange { remark, answer } = exchange
   remark.post == post and remark.words.has(word) and answer.words.start == typed.start
+}
+
+pub spec fn has_no_lone_reply(replying: Body) -> Bool {
+  every at in 0..replying.paragraphs.size { not replies_to_lone_quotation(replying, at) }
+}
+
+// Whether the last of these paragraphs is the only one that's quoted.
+pub spec fn ends_with_lone(replying: Body, citations: [Citation?], paragraphs: Span) -> Bool {
+  paragraphs.start < paragraphs.end <= replying.paragraphs.size == citations.size
+    and quotes_only(replying, paragraphs.start, paragraphs.end, paragraphs.end - 1)
+    and every at in paragraphs.start..paragraphs.end - 1 { citations[at] is none }
+}
+
+// Whether each of the remarks is one that some of these paragraphs lead to.
+pub spec fn are_quoted_in(
+  bodies: [Body],
+  citations: [Citation?],
+  paragraphs: Span,
+  remarks: [Passage],
+) -> Bool {
+  every remark in remarks {
+    any at in paragraphs.start..paragraphs.end {
+      citations.get(at) is some(some(citation)) and is_remark_in(bodies, remark, citation.origin)
+    }
+  }
+}
+
+// Whether the remarks have every word that an answer to this paragraph would mark.
+pub spec fn has_all_quoted_by(
+  bodies: [Body],
+  citations: [Citation?],
+  at: Int,
+  remarks: [Passage],
+) -> Bool {
+  some(some(Citation { origin, .. })) = citations.get(at) else return true
+  original = bodies.get(origin.post) else return true
+  every word in origin.words.start..origin.words.end {
+    if original.is_addressed(origin.words, word) {
+      any remark in remarks { remark.post == origin.post and remark.words.has(word) }
+    }
+  }
+}
+
+// Whether the exchanges pair just these remarks with the sender's words from this paragraph on.
+pub spec fn are_answered_at(
+  bodies: [Body],
+  post: Size,
+  paragraph: Size,
+  remarks: [Passage],
+  made: [Exchange],
+) -> Bool {
+  (every remark in remarks {
+    any exchange in made { exchange.remark == remark }
+  })
+    and every exchange in made {
+      remarks.has(exchange.remark)
+        and exchange.answer.post == post
+        and is_own(bodies, exchange.answer)
+        and bodies.get(post)?.paragraphs.get(paragraph)?.words.start == exchange.answer.words.start
+    }
+}
+
+// Whether each answer is real, and none is left out that the first `count` paragraphs have to list.
+pub spec fn are_right_so_far(
+  bodies: [Body],
+  post: Size,
+  citations: [Citation?],
+  count: Int,
+  found: [Exchange],
+) -> Bool {
+  replying = bodies.get(post) else return false
+  (every exchange in found { is_real(bodies, post, citations, exchange) })
+    and every at in 0..count { is_answer_listed(bodies, replying, citations, at, found) }
+}
+
+// That stays true when the next paragraph's answer is added, to some remarks that are quoted
+// `above` it.
+pub proof fn stay_right(
+  bodies: [Body],
+  post: Size,
+  citations: [Citation?],
+  above: Span,
+  remarks: [Passage],
+  found: [Exchange],
+  made: [Exchange],
+) {
+  require post < bodies.size, are_right_so_far(bodies, post, citations, above.end, found)
+  require has_no_remark_between(bodies[post], above.start - 1, above.end)
+  require are_quoted_in(bodies, citations, above, remarks)
+  require not must_be_listed(bodies[post], above.end)
+    or has_all_quoted_by(bodies, citations, above.end - 1, remarks)
+  require are_answered_at(bodies, post, above.end, remarks, made)
+  claim are_right_so_far(bodies, post, citations, above.end + 1, found + made)
+
+  prove every exchange in made { is_real(bodies, post, citations, exchange) }
+  prove is_answer_listed(bodies, bodies[post], citations, above.end, made)
+  prove every at in 0..above.end + 1 {
+    is_answer_listed(bodies, bodies[post], citations, at, found + made)
+  }
 }
 
 // A sentence of a post, and an answer that it might lead to.
