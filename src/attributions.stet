@@ -3,6 +3,7 @@ import ./conventions {
   digits, ends_sentence_outside_date, has_prose, has_sentence_break, has_time, has_timestamp,
   is_capitalized,
 }
+import ./line_rules { has_final_colon, is_bare_address }
 
 pub const max_attribution_lines = 3
 
@@ -48,7 +49,11 @@ fn gives_date(line: Str) -> Bool {
 // Whether a line's last quote mark is really the bracket that closes the address `above` it, as
 // when a line is wrapped inside "<ann@example.com> wrote:".
 pub fn closes_address(above: Str, line: Str) -> Bool {
-  claim if result { ends_with_colon(line) }
+  claim if result and not above.bytes.has('\n') {
+    has_final_colon(line.bytes) and any open in 0..above.size {
+      above.bytes[open] == '<' and is_bare_address(above.bytes[open + 1..])
+    }
+  }
 
   ends_with_colon(line)
     and above.cut_last('<').1 is some(address)

@@ -1,8 +1,8 @@
 // A message's text, split into words, lines, paragraphs and sentences.
 import ./attributions { ends_with_colon, max_attribution_lines }
-import ./conventions { has_quote_mark }
 import ./greetings
 import ./headers { is_copy_header, starts_copy_header }
+import ./line_rules { finishes_address, has_quote_mark, mark_count }
 import ./splitting { Scan }
 
 // The items from `start` up to `end`, which isn't included.
@@ -62,8 +62,8 @@ pub data Line {
   follows_blank: Bool,
 }
 
-// Whether this is one whole line of the text that has its words on it, and has a depth just if it
-// starts with a quote mark. The end of a wrapped "wrote:" line may only seem to start with one.
+// Whether this is one whole line of the text that has its words on it, and is as deep as it has
+// quote marks. One of those may only be the bracket that closes an address.
 pub spec fn is_line_of(line: Line, text: [u8], words: [Span]) -> Bool {
   opaque
   Span { start, end } = line.bytes
@@ -71,8 +71,8 @@ pub spec fn is_line_of(line: Line, text: [u8], words: [Span]) -> Bool {
     and (start == 0 or text[start - 1] == '\n')
     and (end == text.size or text[end] == '\n')
     and not text[start..end].has('\n')
-    and ((line.depth > 0) == has_quote_mark(text[start..end])
-      or (line.depth == 0 and ends_with_colon(text[start..end])))
+    and (line.depth == mark_count(text[start..end])
+      or (line.depth == mark_count(text[start..end]) - 1 and finishes_address(text, start, end)))
     and every index in line.words.start..line.words.end {
       index < words.size and start <= words[index].start and words[index].end <= end
     }

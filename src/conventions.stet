@@ -1,6 +1,7 @@
 // The habits of mail programs and of prose: quote marks, dividers, signatures, lists, names, times
 // and ends of sentences. headers, attributions and greetings build on these.
 import unicode
+import ./line_rules { has_quote_mark, mark_count }
 
 // A > that's indented further than this is part of some code.
 pub const max_mark_indent = 3
@@ -22,22 +23,15 @@ const prose_words = [
   "as", "so", "because",
 ]
 
-// Whether a line starts with a >, after at most three spaces.
-pub spec fn has_quote_mark(line: [u8]) -> Bool {
-  line.starts_with(">")
-    or line.starts_with(" >")
-    or line.starts_with("  >")
-    or line.starts_with("   >")
-}
-
 // Returns how deeply a line is quoted, and the rest of it.
 pub fn split_quote_marks(line: Str) -> (Size, Str) {
-  claim (result.0 > 0) == has_quote_mark(line.bytes)
+  claim result.0 == mark_count(line.bytes)
   claim result.1.size <= line.size and line.bytes.ends_with(result.1.bytes)
 
   var depth = 0, start = 0
   loop {
-    invariant if depth == 0 { start == 0 } else { has_quote_mark(line.bytes) }
+    invariant start <= line.size
+      and mark_count(line.bytes) == depth + mark_count(line.bytes[start..])
 
     mark = line.bytes.skip(start, blanks)
     if mark - start > max_mark_indent or line.get(mark) != '>' { return (depth, line[start..]) }

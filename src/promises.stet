@@ -3,8 +3,8 @@ import ./body {
   Body, Line, has_header_by, has_real_headers, is_line_of, leads_into_text, starts_header,
 }
 import ./concordance { Passage, Position, is_word_for_word, spelling }
-import ./conventions { has_quote_mark }
 import ./fold_rules { foldable }
+import ./line_rules { has_quote_mark }
 import ./phrase { Phrase }
 import ./reader { Reader }
 import ./page { Row }

@@ -4,8 +4,9 @@ import ./body {
   Line, Paragraph, Role, Span, has_header_by, are_unsettled, has_real_headers, is_line_of,
   is_made_of, tiles,
 }
-import ./conventions { has_quote_mark }
+import ./conventions
 import ./headers
+import ./line_rules { finishes_address, has_quote_mark, mark_count }
 
 // Returns each word's bytes, and the lines that have any words.
 pub fn find_lines(text: Str) -> (List<Span>, List<Line>) {
@@ -18,6 +19,7 @@ pub fn find_lines(text: Str) -> (List<Span>, List<Line>) {
   var offset = 0, follows_blank = false, role = Role.remark
   while offset < text.size {
     invariant offset == 0 or offset > text.size or text[offset - 1] == '\n'
+    invariant follows_blank or lines.last() is not some(last) or last.bytes.end + 1 == offset
     invariant role == (lines.last()?.role else :remark)
 
     (line, below) = text[offset..].cut('\n')
@@ -55,7 +57,11 @@ pub fn find_lines(text: Str) -> (List<Span>, List<Line>) {
 
 // Returns how deeply a line is quoted, and the rest of it. `above` is the line right above it.
 fn split_marks(text: Str, line: Str, above: read Line?) -> (Size, Str) {
-  claim (result.0 > 0) == has_quote_mark(line.bytes) or (result.0 == 0 and ends_with_colon(line))
+  proved require above is not some(last) or is_right_above(last, text.bytes, line.bytes)
+  claim result.0 == mark_count(line.bytes)
+    or (result.0 == mark_count(line.bytes) - 1
+      and above is some(last)
+      and finishes_address(text.bytes, last.bytes.end + 1, last.bytes.end + 1 + line.size))
   claim result.1.size <= line.size
 
   (depth, content) = conventions.split_quote_marks(line)
@@ -67,6 +73,14 @@ fn split_marks(text: Str, line: Str, above: read Line?) -> (Size, Str) {
   }
 
   (depth, content)
+}
+
+spec fn is_right_above(above: Line, text: [u8], line: [u8]) -> Bool {
+  Span { start, end } = above.bytes
+  start <= above.start <= end
+    and end + 1 + line.size <= text.size
+    and text[end + 1..end + 1 + line.size] == line
+    and not text[start..end].has('\n')
 }
 
 // A header lasts until a blank line, and a signature until a quotation, a header or a postscript.
