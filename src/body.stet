@@ -1,7 +1,8 @@
 // A message's text, split into words, lines, paragraphs and sentences.
 import ./attributions { ends_with_colon, max_attribution_lines }
 import ./greetings
-import ./headers { is_copy_header, starts_copy_header }
+import ./header_rules { is_copy_header }
+import ./headers { starts_copy_header }
 import ./line_rules { finishes_address, has_quote_mark, mark_count }
 import ./splitting { Scan }
 
@@ -81,7 +82,7 @@ pub spec fn is_line_of(line: Line, text: [u8], words: [Span]) -> Bool {
 pub spec fn starts_header(line: Line, text: [u8]) -> Bool {
   opaque
   Span { start, end } = line.bytes
-  end <= text.size and is_copy_header(text[start..end], text[min(end + 1, text.size)..])
+  end <= text.size and is_copy_header(text[start..end], text[min(end + 1, text.size)..], 0)
 }
 
 // Whether a line could be part of a "wrote:" line that has no quote mark below it.

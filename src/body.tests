@@ -205,8 +205,17 @@ test "only a title, or fields with a sender and a date, start a header" {
     ("-----\nVan: Ann\nVerzonden: 4 januari 2027 9:00", false),
     ("-----Bericht-----\nZie\nVan: Ann\nVerzonden: 4 januari 2027 9:00", false),
     ("> -----Original Message-----", false),
+    ("--Bericht--\nVan:\nAnn\nVerzonden: 2027\n9:00", true),
+    ("--Bericht--\nVan: ann\nVerzonden: 2027 9:00", false),
+    ("--Bericht--\nVan: Ann\nVerzonden: 12027 9:00", false),
+    ("--Bericht--\nVan: Ann\nVerzonden: 2027\nOm: 9:00", false),
   )
   paragraphs = Body.new("Above.\n{lines}\n\nBelow.").paragraphs
   expect not paragraphs[0].is_below_header
   expect paragraphs.last()?.is_below_header == is_header
+}
+
+test "a header has its first field once" {
+  expect paragraphs("From: here on\nFrom: Ann\nSent: Monday")
+    == ["0 remark: From: here on", "0 header: From: Ann Sent: Monday"]
 }

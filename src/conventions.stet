@@ -1,7 +1,8 @@
 // The habits of mail programs and of prose: quote marks, dividers, signatures, lists, names, times
 // and ends of sentences. headers, attributions and greetings build on these.
 import unicode
-import ./line_rules { has_quote_mark, mark_count }
+import ./header_rules { is_time_at, is_year_at }
+import ./line_rules { has_quote_mark, mark_count, without_marks }
 
 // A > that's indented further than this is part of some code.
 pub const max_mark_indent = 3
@@ -25,13 +26,14 @@ const prose_words = [
 
 // Returns how deeply a line is quoted, and the rest of it.
 pub fn split_quote_marks(line: Str) -> (Size, Str) {
-  claim result.0 == mark_count(line.bytes)
+  claim result.0 == mark_count(line.bytes) and result.1.bytes == without_marks(line.bytes)
   claim result.1.size <= line.size and line.bytes.ends_with(result.1.bytes)
 
   var depth = 0, start = 0
   loop {
     invariant start <= line.size
       and mark_count(line.bytes) == depth + mark_count(line.bytes[start..])
+    invariant without_marks(line.bytes) == without_marks(line.bytes[start..])
 
     mark = line.bytes.skip(start, blanks)
     if mark - start > max_mark_indent or line.get(mark) != '>' { return (depth, line[start..]) }
@@ -89,18 +91,42 @@ pub fn ends_sentence_outside_date(word: Str) -> Bool {
 pub fn has_prose(words: [Str]) -> Bool { words.any(word => prose_words.has(word)) }
 
 pub fn has_time(line: Str) -> Bool {
+  claim if result {
+    any at in 0..line.size { is_time_at(line.bytes, at) }
+  }
+
   for at in 2..line.size {
-    if line[at - 2].is_digit() and line[at - 1] == ':' and line[at].is_digit() { return true }
+    if line[at - 2].is_digit() and line[at - 1] == ':' and line[at].is_digit() {
+      prove is_time_at(line.bytes, at - 2)
+      return true
+    }
+  }
+
+  false
+}
+
+// Whether a line has a number of four digits.
+fn has_year(line: Str) -> Bool {
+  claim if result {
+    any at in 0..line.size { is_year_at(line.bytes, at) }
+  }
+
+  var start = 0
+  while start < line.size {
+    end = line.bytes.skip(start, digits)
+    if end - start == 4 {
+      prove is_year_at(line.bytes, start)
+      return true
+    }
+
+    start = end + 1
   }
 
   false
 }
 
 // Whether a line has a year and a time of day.
-pub fn has_timestamp(line: Str) -> Bool {
-  has_time(line)
-    and line.bytes.split_where(byte => not byte.is_digit()).any(number => number.size == 4)
-}
+pub fn has_timestamp(line: Str) -> Bool { has_time(line) and has_year(line) }
 
 // Whether a word that begins a line begins an item of a list.
 pub fn is_bullet(word: Str) -> Bool {

@@ -1,46 +1,23 @@
 // Recognizes the header above a message that's copied without quote marks.
 import unicode
 import ./conventions { digits, has_timestamp, is_rule, split_quote_marks }
+import ./header_rules {
+  Fact, are_foreign_fields, field_line, fields_give, gives, has_label, is_copy_header,
+  is_first_field, later_lines, past_blank_line, value_gives,
+}
 
-const dashes = ascii_set("- \t")
+pub const dashes = ascii_set("- \t")
 
-const copy_titles = ["original message", "forwarded message"]
-const forward_title = "Begin forwarded message:"
-const sender_fields = ["From:", "*From:*", "Von:", "De :", "De:"]
-const date_fields = ["Sent:", "*Sent:*", "Date:", "*Date:*", "Gesendet:", "Envoyé", "Enviado"]
+pub const copy_titles = ["original message", "forwarded message"]
+pub const forward_title = "Begin forwarded message:"
+pub const sender_fields = ["From:", "*From:*", "Von:", "De :", "De:"]
+pub const date_fields = ["Sent:", "*Sent:*", "Date:", "*Date:*", "Gesendet:", "Envoyé", "Enviado"]
 
 // These may come before the sender and the date.
-const other_fields = [
+pub const other_fields = [
   "To:", "*To:*", "Cc:", "CC:", "Reply-To:", "Subject:", "*Subject:*", "Importance:", "An:",
   "Betreff:", "À :", "Objet :", "Para:", "Asunto:",
 ]
-
-// Whether a line could start the header above a message that's copied without quote marks: it's a
-// title such as "--Original Message", or the first of some fields that give the sender and the
-// date. `below` is the text from the next line on.
-pub spec fn is_copy_header(line: [u8], below: [u8]) -> Bool {
-  (line.starts_with("--") and any title in copy_titles { line.lower_ascii().contains(title) })
-    or is_between_dashes(line)
-    or line.starts_with(forward_title)
-    or is_first_field(line, below)
-}
-
-spec fn is_first_field(line: [u8], below: [u8]) -> Bool {
-  has_field(line, below, sender_fields)
-    and has_field(line, below, date_fields)
-    and (starts_with_any(line, sender_fields)
-      or starts_with_any(line, date_fields)
-      or starts_with_any(line, other_fields))
-}
-
-spec fn has_field(line: [u8], below: [u8], fields: [Str]) -> Bool {
-  starts_with_any(line, fields) or any at in 0..=below.size { has_field_at(below, at, fields) }
-}
-
-spec fn has_field_at(text: [u8], at: Int, fields: [Str]) -> Bool {
-  opaque
-  0 <= at <= text.size and any field in fields { text[at..].starts_with(field) }
-}
 
 fn starts_with_any(line: [u8], fields: [Str]) -> Bool {
   fields.any(field => line.starts_with(field))
@@ -54,7 +31,7 @@ fn is_between_dashes(line: [u8]) -> Bool {
 
 // `line` has no quote marks, and the lines `below` it have as many as it had, which is `depth`.
 pub fn starts_copy_header(line: Str, below: Str, depth: Size = 0) -> Bool {
-  claim if result { is_copy_header(line.bytes, below.bytes) }
+  claim if result { is_copy_header(line.bytes, below.bytes, depth) }
 
   if line.starts_with("--") {
     return copy_titles.any(title => line.lower_ascii().contains(title))
@@ -70,6 +47,8 @@ pub fn starts_copy_header(line: Str, below: Str, depth: Size = 0) -> Bool {
 }
 
 fn after_blank_line(text: Str) -> Str {
+  claim result.bytes == past_blank_line(text.bytes)
+
   (first, rest) = text.cut('\n')
   if split_quote_marks(first).1.is_blank() { rest else "" } else { text }
 }
@@ -77,6 +56,12 @@ fn after_blank_line(text: Str) -> Str {
 // Returns the first line of `text` without its quote marks, and the rest, unless a header's fields
 // would end there.
 fn next_field_line(text: Str, depth: Size) -> (Str, Str)? {
+  claim if result is some((line, rest)) {
+    field_line(text.bytes, depth) == line.bytes
+      and rest.bytes == later_lines(text.bytes)
+      and text.size > 0
+  }
+
   (first, rest) = text.cut('\n')
   (marks, line) = split_quote_marks(first)
   if marks != depth or line.is_blank() or line.starts_with("--") or is_rule(line) { return none }
@@ -86,7 +71,7 @@ fn next_field_line(text: Str, depth: Size) -> (Str, Str)? {
 // Whether a line is the first of some fields that give a sender and a date, in any order. Any other
 // line among them may have been wrapped off one.
 fn starts_fields(line: Str, below: Str, depth: Size) -> Bool {
-  claim if result { is_first_field(line.bytes, below.bytes) }
+  claim if result { is_first_field(line.bytes, below.bytes, depth) }
 
   if not line.has(':') { return false }
   first = sender_fields.first_where(field => line.starts_with(field))
@@ -98,17 +83,22 @@ fn starts_fields(line: Str, below: Str, depth: Size) -> Bool {
   var has_date = starts_with_any(line, date_fields)
   var rest = below
   while not (has_sender and has_date) {
-    invariant below.bytes.ends_with(rest.bytes)
-    invariant if has_sender { has_field(line.bytes, below.bytes, sender_fields) }
-    invariant if has_date { has_field(line.bytes, below.bytes, date_fields) }
+    invariant every fact: Fact {
+      if fields_give(rest.bytes, depth, fact) { fields_give(below.bytes, depth, fact) }
+    }
+
+    invariant if has_sender {
+      gives(line.bytes, :sender) or fields_give(below.bytes, depth, :sender)
+    }
+
+    invariant if has_date {
+      gives(line.bytes, :date) or fields_give(below.bytes, depth, :date)
+    }
 
     (next, after) = next_field_line(rest, depth) else return false
 
     // A header has each field once. Stopping here keeps a log from being read again for each line.
     if next.starts_with(first) { return false }
-    spec at = below.size - rest.size + rest.cut('\n').0.size - next.size
-    proof finds_field(below.bytes, at, next.bytes, sender_fields)
-    proof finds_field(below.bytes, at, next.bytes, date_fields)
     if starts_with_any(next, sender_fields) { has_sender = true }
     if starts_with_any(next, date_fields) { has_date = true }
     rest = after
@@ -117,20 +107,35 @@ fn starts_fields(line: Str, below: Str, depth: Size) -> Bool {
   true
 }
 
-proof fn finds_field(text: [u8], at: Int, line: [u8], fields: [Str]) {
-  require 0 <= at <= text.size and text[at..].starts_with(line)
-  claim if (any field in fields { line.starts_with(field) }) { has_field_at(text, at, fields) }
-}
-
 // Whether a text starts with fields in any language, of which one has a date and another a person.
 fn starts_foreign_fields(text: Str, depth: Size) -> Bool {
+  claim if result { are_foreign_fields(text.bytes, depth) }
+
   var values = List<Text>(), rest = text
   while next_field_line(rest, depth) is some((line, after)) {
+    invariant every fact: Fact {
+      if fields_give(rest.bytes, depth, fact) { fields_give(text.bytes, depth, fact) }
+    }
+
+    invariant if values.is_empty() {
+      rest == text
+    } else {
+      field_line(text.bytes, depth) is some(first) and has_label(first)
+    }
+
+    invariant every value in values {
+      every fact: Fact {
+        if value_gives(value.bytes, fact) { fields_give(text.bytes, depth, fact) }
+      }
+    }
+
     if field_value(line) is some(value) {
       values.push(value)
     } else {
       edit wrapped = values.last() else return false
+      spec before = wrapped
       wrapped.add(" {line}")
+      proof header_rules.wrapping_gives_nothing(before.bytes, line.bytes, wrapped.bytes)
     }
 
     rest = after
@@ -141,12 +146,21 @@ fn starts_foreign_fields(text: Str, depth: Size) -> Bool {
 
 // Returns what follows a label such as "Van:". A time of day has a colon too.
 fn field_value(line: Str) -> Str? {
+  claim if result is some(value) {
+    has_label(line.bytes) and every fact: Fact {
+      if value_gives(value.bytes, fact) { gives(line.bytes, fact) }
+    }
+  }
+
   (label, value) = if line.contains("：") { line.cut_text("：") } else { line.cut(':') }
+  proof header_rules.a_field_gives_what_its_value_does(line.bytes, (value else "").bytes)
   if label.find_in(digits) is none { value } else { none }
 }
 
 // Whether a field's value is an address or a name.
 fn is_person(value: Str) -> Bool {
+  claim if result { value_gives(value.bytes, :person) }
+
   value.has('@')
     or (value.chars.first_where(char => not char.is_space()) is some(first)
       and unicode.is_letter(first)

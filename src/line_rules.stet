@@ -16,6 +16,12 @@ pub spec fn mark_count(line: [u8]) -> Int {
   if has_quote_mark(line) { 1 + mark_count(after_mark(line)) } else { 0 }
 }
 
+pub spec fn without_marks(line: [u8]) -> [u8] {
+  decreases line.size
+
+  if has_quote_mark(line) { without_marks(after_mark(line)) } else { line }
+}
+
 // What follows a line's first quote mark, and the space after that.
 pub spec fn after_mark(line: [u8]) -> [u8] {
   mark = line.find('>') else return []

@@ -4,7 +4,8 @@ import ./body {
 }
 import ./concordance { Passage, Position, is_word_for_word, spelling }
 import ./fold_rules { foldable }
-import ./line_rules { has_quote_mark }
+import ./header_rules { is_copy_header }
+import ./line_rules { has_quote_mark, mark_count }
 import ./phrase { Phrase }
 import ./reader { Reader }
 import ./page { Row }
@@ -38,6 +39,22 @@ pub spec fn is_typed_line(text: [u8], lines: [Line], number: Int) -> Bool {
   bytes.end <= text.size
     and not has_quote_mark(text[bytes.start..bytes.end])
     and every above in 0..number + 1 { not starts_copy(lines, text, above) }
+}
+
+// A line that has a blank one below it only starts a header if it's one of the known titles. So the
+// lines below "--- Summary ---" are still typed ones, and so are fields in separate paragraphs.
+pub proof fn a_header_needs_its_fields_together(line: [u8], below: [u8]) {
+  require below.size == 0 or below[0] == '\n', is_copy_header(line, below, 0)
+  claim line.starts_with("Begin forwarded message:")
+    or line.lower_ascii().contains("original message")
+    or line.lower_ascii().contains("forwarded message")
+}
+
+// A quoted line keeps all of its marks below a line that ends in a closed address.
+pub proof fn a_closed_address_takes_no_mark(source: Body, line: Line) {
+  require source.lines.has(line), source.text.bytes.get(line.bytes.start - 2) == '>'
+  claim source.text.bytes.slice(line.bytes.start, line.bytes.end) is some(written)
+    and line.depth == mark_count(written)
 }
 
 // Whether a word is in a closed fold that has just a repeated sign-off.
