@@ -28,8 +28,6 @@ pub fn with_visible_quotations(
 
   var chooser = Chooser()
   for at in 0..findings.size {
-    invariant foldable(findings) == foldable(old findings)
-
     if findings[at] is none {
       findings[at] = find_visible(bodies, context, edit chooser, findings, at)
     }

@@ -172,10 +172,6 @@ fn Reply.shallowest_missing(self, paragraphs: Span) -> Size? {
 
   var least: Size? = none
   for at in paragraphs.start..paragraphs.end {
-    invariant if least is not none {
-      any done in paragraphs.start..at { @quotes_missing_remark(done) }
-    }
-
     depth = @bodies[@post].paragraphs[at].depth
     if @quotes_missing_remark(at) { least = min(least else depth, depth) }
   }

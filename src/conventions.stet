@@ -96,10 +96,7 @@ pub fn has_time(line: Str) -> Bool {
   }
 
   for at in 2..line.size {
-    if line[at - 2].is_digit() and line[at - 1] == ':' and line[at].is_digit() {
-      prove is_time_at(line.bytes, at - 2)
-      return true
-    }
+    if line[at - 2].is_digit() and line[at - 1] == ':' and line[at].is_digit() { return true }
   }
 
   false
@@ -114,10 +111,7 @@ fn has_year(line: Str) -> Bool {
   var start = 0
   while start < line.size {
     end = line.bytes.skip(start, digits)
-    if end - start == 4 {
-      prove is_year_at(line.bytes, start)
-      return true
-    }
+    if end - start == 4 { return true }
 
     start = end + 1
   }

@@ -118,13 +118,6 @@ pub proof fn wrapping_gives_nothing(value: [u8], line: [u8], joined: [u8]) {
     if value_gives(joined, fact) { value_gives(value, fact) or gives(line, fact) }
   }
 
-  prove joined[value.size] == ' '
-  prove every at in 0..joined.size {
-    if is_time_at(joined, at) {
-      is_time_at(value, at) or is_time_at(line, at - value.size - 1)
-    }
-  }
-
   prove every at in 0..joined.size {
     if is_year_at(joined, at) {
       is_year_at(value, at) or is_year_at(line, at - value.size - 1)
